@@ -4,7 +4,9 @@ import io
 import system
 import ./capture
 import ./clock
+import ./histogram { Histogram }
 import ./source
+import ./survey { Survey }
 
 // Works out a wireless soil probe's pulse code, and logs its moisture readings.
 type Command =
@@ -15,10 +17,18 @@ Command is cli.Cli
 const bad_input: u8 = 1
 const bad_usage: u8 = 2
 
+fn describe(widths: Histogram) -> Text {
+  clusters = widths.clusters().sorted_by(cluster => cluster.mean())
+  if clusters.is_empty() { return "none" }
+  clusters.map(cluster => "{cluster.mean()} us ({cluster.count})").join(", ")
+}
+
 fn inspect(path: Path) {
-  var input = io.reader(path), count = 0
-  length = source.each_pulse(edit input, _ => count += 1)
-  Console.print("{count} pulses in {clock.format(clock.whole_seconds(length))}")
+  var input = io.reader(path), survey = Survey.new()
+  length = source.each_pulse(edit input, pulse => survey.add(pulse))
+  Console.print("{survey.pulse_count} pulses in {clock.format(clock.whole_seconds(length))}")
+  Console.print("pulse widths: {describe(survey.on)}")
+  Console.print("gap widths: {describe(survey.off)}")
 }
 
 fn run(command: Command) {

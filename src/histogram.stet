@@ -1,0 +1,82 @@
+// A histogram of durations that has a fixed size, and the clusters in it.
+//
+// A radio's timing errors grow with the duration, so the bins do too: there are eight to each
+// doubling.
+import ./capture { Micros }
+
+// A sensor's pulses, and the gaps inside its messages, are far shorter than this 131 ms.
+pub const max_width = (1 << 17) - 1
+pub const bin_count = 120
+
+pub type Width = Int where 0 <= it <= max_width
+pub type Bin = Int where 0 <= it < bin_count
+
+// Returns the position of the top bit and the three bits below it, as a float would store them.
+pub fn bin_of(width: Width) -> Bin {
+  shift = u64(width | 8).bit_width() - 4
+  shift * 8 + (width >> shift)
+}
+
+pub fn middle_of(bin: Bin) -> Width {
+  if bin < 16 { bin } else { (2 * (8 + bin % 8) + 1) << (bin / 8 - 2) }
+}
+
+// Some durations: how many there are, and their sum.
+pub data Cluster { count: Int = 0, total: Micros = 0 }
+
+pub fn Cluster.mean(self) -> Int {
+  require @count > 0
+
+  @total / @count
+}
+
+fn Cluster.absorb(edit self, other: Cluster) {
+  @count += other.count
+  @total += other.total
+}
+
+// Widths that are within 30% of each other are too alike for a sensor to use as different symbols.
+fn Cluster.is_near(self, other: Cluster) -> Bool {
+  10 * max(@mean(), other.mean()) <= 13 * min(@mean(), other.mean())
+}
+
+pub type Histogram { bins: [Cluster; bin_count] }
+
+pub fn Histogram.new() -> Histogram { Histogram { bins: [Cluster {}; bin_count] } }
+
+pub fn Histogram.add(edit self, width: Width) {
+  @bins[bin_of(width)].absorb(Cluster { count: 1, total: width })
+}
+
+// Returns the clusters, largest first. It leaves out those with under 1/128 of the durations, which
+// are noise.
+pub fn Histogram.clusters(self) -> List<Cluster> {
+  var left = @bins, found = List<Cluster>()
+  while left.find_max_by(bin => bin.count) is some(peak) and left[peak].count > 0 {
+    var hill = Cluster {}
+    for at in foot_of_hill(left, peak, -1)..=foot_of_hill(left, peak, 1) {
+      hill.absorb(replace(edit left[at], Cluster {}))
+    }
+
+    // A coarse timer or a short capture can leave empty bins in the middle of a cluster.
+    match found.find_where(cluster => cluster.is_near(hill)) {
+      some(at) => found[at].absorb(hill)
+      none => found.push(hill)
+    }
+  }
+
+  count = @bins.sum(bin => bin.count)
+  found.filter(cluster => cluster.count * 128 >= count).sorted_by(cluster => -cluster.count)
+}
+
+// Walks away from a peak, and returns the last bin that belongs to it. A dip only ends the hill
+// once it has fallen to a quarter of its height.
+fn foot_of_hill(bins: [Cluster], peak: Int, step: Int) -> Int {
+  var at = peak
+  while bins.get(at + step) is some(next) and next.count > 0 {
+    if next.count > bins[at].count and bins[at].count * 4 <= bins[peak].count { break }
+    at += step
+  }
+
+  at
+}

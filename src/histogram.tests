@@ -1,0 +1,36 @@
+import random
+
+fn means(widths: [Width]) -> List<Int> {
+  var histogram = Histogram.new()
+  for width in widths { histogram.add(width) }
+  histogram.clusters().map(cluster => cluster.mean())
+}
+
+test "the bins are in order, and each is within 7% of its widths" {
+  for width in 1..=max_width {
+    bin = bin_of(width)
+    expect 0 <= bin - bin_of(width - 1) <= 1
+    expect (middle_of(bin) - width).abs() * 100 <= width * 7
+  }
+
+  expect bin_of(max_width) == bin_count - 1
+}
+
+test "the largest cluster comes first" {
+  expect means([]) == []
+  expect means([500, 1000, 1010, 990, 4000, 4000]) == [1000, 4000, 500]
+}
+
+test "a coarse timer doesn't split a cluster" {
+  expect means([250, 300, 300, 350, 900]) == [300, 900]
+}
+
+test "a rare width is noise" { expect means(List.filled(200, 500) + [60]) == [500] }
+
+test "two widths are found through 20% of jitter" (seed: u32, short: u8) {
+  var rng = random.new(seed)
+  centers = [200 + 10 * Int(short), 400 + 20 * Int(short)]
+  found = means(List.filled_by(600, i => centers[i % 2] * rng.between(80, 120) / 100)).sorted()
+  expect found.size == 2
+  for at, center in centers { expect (found[at] - center).abs() * 20 < center }
+}
