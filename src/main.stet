@@ -5,12 +5,14 @@ import system
 import ./capture
 import ./clock
 import ./histogram { Histogram }
+import ./simulator
 import ./source
 import ./survey { Survey }
 
 // Works out a wireless soil probe's pulse code, and logs its moisture readings.
 type Command =
   | inspect(capture: cli.File)  // show what a capture holds
+  | simulate(simulator.Garden)  // make up a capture to try
 
 Command is cli.Cli
 
@@ -34,6 +36,7 @@ fn inspect(path: Path) {
 fn run(command: Command) {
   match command {
     :inspect(file) => inspect(file.path())
+    :simulate(garden) => io.with_stdout(write => garden.write_capture(write))
   }
 }
 

@@ -23,3 +23,11 @@ test "a capture that's missing or malformed is refused" with scenarios {
     expect run_command("inspect x") == refusal(2, "\"x\": no such file or folder")
   })
 }
+
+test "simulate says what the display showed" with scenarios {
+  with_tool(() => {
+    lines = run_command("simulate --code transitions --minutes 1 --probes 2").stdout.lines()
+    expect lines.filter(line => line.starts_with("#"))
+      == ["# display: beans@0:00:00=71", "# display: leeks@0:00:20=48"]
+  })
+}
