@@ -49,7 +49,7 @@ pub fn Histogram.add(edit self, width: Width) {
 }
 
 // Returns the clusters, largest first. It leaves out those with under 1/128 of the durations, which
-// are noise.
+// are noise. No two of them are near each other.
 pub fn Histogram.clusters(self) -> List<Cluster> {
   var left = @bins, found = List<Cluster>()
   while left.find_max_by(bin => bin.count) is some(peak) and left[peak].count > 0 {
@@ -59,10 +59,11 @@ pub fn Histogram.clusters(self) -> List<Cluster> {
     }
 
     // A coarse timer or a short capture can leave empty bins in the middle of a cluster.
-    match found.find_where(cluster => cluster.is_near(hill)) {
-      some(at) => found[at].absorb(hill)
-      none => found.push(hill)
+    while found.find_where(cluster => cluster.is_near(hill)) is some(at) {
+      hill.absorb(found.remove(at))
     }
+
+    found.push(hill)
   }
 
   count = @bins.sum(bin => bin.count)

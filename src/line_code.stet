@@ -1,5 +1,6 @@
 // How a sensor turns bits into pulses.
 import cli
+import ./capture { Micros }
 
 // What carries the bits. A 1 is a long pulse, a long gap, or a fall in the middle of the bit's time
 // (Manchester code). A sensor may mean the opposite, which shows up as an inverted field.
@@ -10,3 +11,40 @@ pub table Scheme | label: Str {
 }
 
 pub Scheme is cli.Cli
+
+// The durations from `low` to `high`, including both.
+pub data Range { low: Micros, high: Micros } where low <= high
+
+pub fn Range.has(self, duration: Int) -> Bool { @low <= duration <= @high }
+
+// The one or two widths that a sensor uses for its pulses, or for its gaps.
+pub data Widths { short: Range, long: Range? = none }
+  where if long is some(range) { short.high < range.low }
+
+// What a duration means. An overlong one separates copies, and an odd one is damage.
+pub type Symbol = short | long | odd | overlong
+
+pub fn Widths.classify(self, duration: Micros) -> Symbol {
+  if @short.has(duration) { return :short }
+  longest = @long else @short
+  if duration > longest.high { :overlong } else if duration >= longest.low { :long } else { :odd }
+}
+
+pub data LineCode { scheme: Scheme, on: Widths, off: Widths } where is_usable(scheme, on, off)
+
+// Whatever carries the bits needs two widths.
+pub fn is_usable(scheme: Scheme, on: Widths, off: Widths) -> Bool {
+  match scheme {
+    :pulse_width => on.long is not none
+    :gap_width => off.long is not none
+    :transitions => on.long is not none and off.long is not none
+  }
+}
+
+test "a duration is classified by the range that it's in" {
+  two = Widths { short: Range { low: 3, high: 5 }, long: Range { low: 7, high: 9 } }
+  expect [2, 3, 5, 6, 7, 9, 10].map(duration => two.classify(duration))
+    == [:odd, :short, :short, :odd, :long, :long, :overlong]
+  one = Widths { short: two.short }
+  expect [2, 3, 5, 6].map(duration => one.classify(duration)) == [:odd, :short, :short, :overlong]
+}

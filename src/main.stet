@@ -31,6 +31,7 @@ fn inspect(path: Path) {
   Console.print("{survey.pulse_count} pulses in {clock.format(clock.whole_seconds(length))}")
   Console.print("pulse widths: {describe(survey.on)}")
   Console.print("gap widths: {describe(survey.off)}")
+  Console.print("code: {survey.line_code()?.scheme.label else "unknown"}")
 }
 
 fn run(command: Command) {

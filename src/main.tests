@@ -7,11 +7,15 @@ fn refusal(exit_code: u8, message: Str) -> CommandResult {
   CommandResult { exit_code, stderr: "pulsecode: {message}\n" }
 }
 
-test "inspect counts the pulses, and shows their widths" with scenarios {
+test "inspect counts the pulses, and shows their widths and their code" with scenarios {
   with_tool(() => {
     write_file("capture", "500 1000\n510 2000\n490 1000\n500 61000000\n")
-    expect run_command("inspect capture").stdout.lines()
-      == ["4 pulses in 0:01:01", "pulse widths: 500 us (3)", "gap widths: 1000 us (2), 2000 us (1)"]
+    expect run_command("inspect capture").stdout.lines() == [
+      "4 pulses in 0:01:01",
+      "pulse widths: 500 us (3)",
+      "gap widths: 1000 us (2), 2000 us (1)",
+      "code: gap-width",
+    ]
   })
 }
 

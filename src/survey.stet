@@ -1,21 +1,136 @@
-// Gathers the timing of a whole capture in fixed histograms.
+// Gathers the timing of a whole capture in fixed histograms, and decides what carries the bits.
 import ./capture { Pulse }
-import ./histogram { Histogram, Width }
+import ./histogram { Bin, Cluster, Histogram, Width, bin_count, bin_of, middle_of }
+import ./line_code { LineCode, Range, Symbol, Widths }
+
+// How far a duration may be from its cluster's mean, if no other cluster is in the way.
+const tolerance_percent = 40
 
 pub type Survey {
   pub readonly pulse_count: Int = 0,
   pub readonly on: Histogram = Histogram.new(),
   pub readonly off: Histogram = Histogram.new(),
+  gap_after: Pairs = Pairs {},
+  gap_before: Pairs = Pairs {},
+  previous_gap: Bin? = none,
 }
 
 pub fn Survey.new() -> Survey { Survey {} }
 
 pub fn Survey.add(edit self, pulse: Pulse) {
   @pulse_count += 1
+  previous_gap = @previous_gap.take()
 
   // This leaves out lone blips of noise, which could otherwise outnumber the sensor's pulses.
   on = Width.of(pulse.on) else return
   off = Width.of(pulse.off) else return
   @on.add(on)
   @off.add(off)
+  @gap_after.add(bin_of(on), bin_of(off))
+  if previous_gap is some(gap) { @gap_before.add(bin_of(on), gap) }
+  @previous_gap = bin_of(off)
+}
+
+// Returns none if neither the pulses nor the gaps come in two widths.
+pub fn Survey.line_code(self) -> LineCode? {
+  pulses = try Side.of(@on.clusters())
+  gaps = try Side.of(@off.clusters())
+  on = pulses.two_widths()
+  off = gaps.two_widths()
+
+  // Both sides vary in a pulse-width code that pads each bit to the same length, and in Manchester
+  // code. Only in the first does a pulse settle the gap beside it.
+  if pulses.variety() > 0 and gaps.variety() > 0 {
+    if @gap_after.are_tied(on, off) or @gap_before.are_tied(on, off) {
+      return LineCode { scheme: :pulse_width, on, off }
+    }
+
+    if are_halves_and_wholes(pulses, gaps) { return LineCode { scheme: :transitions, on, off } }
+  }
+
+  // The side that varies less has only sync pulses, pauses or noise for a second width.
+  if pulses.variety() > gaps.variety() {
+    LineCode { scheme: :pulse_width, on, off: gaps.one_width() }
+  } else if gaps.variety() > 0 {
+    LineCode { scheme: :gap_width, on: pulses.one_width(), off }
+  } else {
+    none
+  }
+}
+
+// Whether the widths are those of Manchester code. A receiver often stretches the pulses and
+// shrinks the gaps by the same amount, so this compares sums and differences, and not ratios.
+fn are_halves_and_wholes(pulses: Side, gaps: Side) -> Bool {
+  (short_on, long_on) = pulses.two_means() else return false
+  (short_off, long_off) = gaps.two_means() else return false
+  half_bit = (short_on + short_off) / 2
+  [long_on - short_on, long_off - short_off].all(step => 4 * (step - half_bit).abs() <= half_bit)
+    and 4 * min(pulses.variety(), gaps.variety()) >= max(pulses.variety(), gaps.variety())
+}
+
+// The clusters of the pulses, or of the gaps, largest first.
+type Side { clusters: List<Cluster> } where clusters.size > 0
+
+fn Side.of(take clusters: List<Cluster>) -> Side? {
+  if clusters.is_empty() { none } else { Side { clusters } }
+}
+
+// How often the second commonest width occurs.
+fn Side.variety(self) -> Int {
+  if @clusters.get(1) is some(second) { second.count } else { 0 }
+}
+
+// Returns the two commonest widths, shorter first.
+fn Side.two_means(self) -> (Int, Int)? {
+  first = @clusters[0].mean()
+  second = (try @clusters.get(1)).mean()
+  (min(first, second), max(first, second))
+}
+
+fn Side.one_width(self) -> Widths { Widths { short: @range_around(@clusters[0].mean()) } }
+
+// Returns a single width if there's no second one.
+fn Side.two_widths(self) -> Widths {
+  (short, long) = @two_means() else return @one_width()
+  Widths { short: @range_around(short), long: @range_around(long) }
+}
+
+// The range stops at the geometric mean of this width and a neighbor, so that ranges never overlap.
+fn Side.range_around(self, mean: Int) -> Range {
+  margin = mean * tolerance_percent / 100
+  var low = mean - margin, high = mean + margin
+  for other in @clusters {
+    border = (mean * other.mean()).isqrt()
+    if other.mean() < mean { low = max(low, border + 1) }
+    if other.mean() > mean { high = min(high, border) }
+  }
+
+  Range { low, high }
+}
+
+// Counts how often each width of pulse is beside each width of gap.
+type Pairs { counts: Box<[[Int; bin_count]; bin_count]> = Box.of([[0; bin_count]; bin_count]) }
+
+fn Pairs.add(edit self, pulse: Bin, gap: Bin) { @counts[pulse][gap] += 1 }
+
+// Whether short pulses nearly always go with one of the two gaps, and long ones with the other.
+fn Pairs.are_tied(self, on: Widths, off: Widths) -> Bool {
+  beside_short = @usual_gap(on, off, :short) else return false
+  beside_long = @usual_gap(on, off, :long) else return false
+  beside_short != beside_long
+}
+
+// Returns the gap that's beside this kind of pulse over nine times as often as the other is.
+fn Pairs.usual_gap(self, on: Widths, off: Widths, pulse: Symbol) -> Symbol? {
+  var short = 0, long = 0
+  for pulse_bin, row in @counts {
+    if on.classify(middle_of(pulse_bin)) != pulse { continue }
+    for gap_bin, count in row {
+      gap = off.classify(middle_of(gap_bin))
+      if gap is :short { short += count }
+      if gap is :long { long += count }
+    }
+  }
+
+  if short > 9 * long { :short } else if long > 9 * short { :long } else { none }
 }

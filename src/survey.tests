@@ -1,0 +1,86 @@
+import random
+import ./line_code { Scheme }
+import ./transmitter { Durations, Transmitter, typical }
+
+fn code_of(pulses: [Durations]) -> LineCode? {
+  var survey = Survey.new()
+  for pulse in pulses { survey.add(Pulse { start: 0, on: pulse.on, off: pulse.off }) }
+  survey.line_code()
+}
+
+// Returns twenty random messages, each after the same header.
+fn traffic(
+  radio: Transmitter,
+  seed: u32,
+  jitter_percent: Int,
+  header: [Durations] = [],
+) -> List<Durations> {
+  var rng = random.new(seed), pulses = List<Durations>()
+  for _ in 0..20 {
+    pulses.extend(header)
+    pulses.append(radio.send(transmitter.bits_of(rng.below(1 << 40), 40)))
+  }
+
+  for edit pulse in pulses {
+    pulse.on = pulse.on * rng.between(100 - jitter_percent, 100 + jitter_percent) / 100
+    pulse.off = pulse.off * rng.between(100 - jitter_percent, 100 + jitter_percent) / 100
+  }
+
+  pulses
+}
+
+// These have the shapes of codes that real sensors use.
+table Sensor   | scheme: Scheme | on: [Int; 2] | off: [Int; 2] | pause: Int {
+  fixed_period | :pulse_width   | [500, 1000]  | [1000, 500]   | 8000
+  fixed_gap    | :pulse_width   | [500, 1500]  | [1000, 1000]  | 3000
+  matching_gap | :pulse_width   | [250, 500]   | [250, 500]    | 2000
+  gaps         | :gap_width     | [500, 500]   | [1000, 2000]  | 4000
+  slow_gaps    | :gap_width     | [480, 480]   | [2000, 4000]  | 9000
+  manchester   | :transitions   | [488, 976]   | [488, 976]    | 10000
+  stretched    | :transitions   | [620, 1120]  | [380, 880]    | 5000
+}
+
+fn Sensor.radio(self) -> Transmitter {
+  Transmitter { scheme: @scheme, on: @on, off: @off, pause: @pause }
+}
+
+test "the scheme is found through 20% of jitter, and every width is read" (
+  sensor: Sensor,
+  seed: u32,
+) {
+  pulses = traffic(sensor.radio(), seed, 20)
+  code = code_of(pulses) else panic("no code was found")
+  expect code.scheme == sensor.scheme
+  expect pulses.all(pulse => code.on.classify(pulse.on) is :short | :long)
+  expect pulses.count(pulse => code.off.classify(pulse.off) is :short | :long) == pulses.size - 20
+}
+
+test "a long header pulse isn't taken for data" {
+  sensor = each(Sensor.all)
+  code = code_of(traffic(sensor.radio(), 1, 10, [Durations { on: 9000, off: 4500 }]))
+  expect code?.scheme == sensor.scheme
+  expect code.map(found => found.on.classify(9000)) == :overlong
+}
+
+test "a gap may be tied to the pulse after it" {
+  var pulses = traffic(typical(:pulse_width), 1, 10)
+  for at in 1..pulses.size { pulses[at - 1].off = pulses[at].off }
+  expect code_of(pulses)?.scheme == :pulse_width
+}
+
+test "the ranges, worked by hand" {
+  expect code_of(traffic(typical(:gap_width), 1, 0)) == LineCode {
+    scheme: :gap_width,
+    on: Widths { short: Range { low: 300, high: 700 } },
+    off: Widths { short: Range { low: 600, high: 1400 }, long: Range { low: 1415, high: 2800 } },
+  }
+}
+
+test "there's no code in silence, or in a steady beat" {
+  expect code_of([]) is none
+  expect code_of(List.filled(100, Durations { on: 500, off: 500 })) is none
+}
+
+test "any durations can be surveyed" (durations: List<(u16, u16)>) {
+  _ = code_of(durations.map(((on, off)) => Durations { on, off }))
+}
