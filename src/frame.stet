@@ -1,0 +1,54 @@
+// The bits of one copy of a sensor's message, packed into a few words.
+
+// Anything shorter is taken for noise. Sensors of this kind send from 24 to about 150 bits.
+pub const min_bits = 8
+pub const max_bits = 256
+
+pub type BitCount = Int where 0 <= it <= max_bits
+pub type FrameSize = Int where min_bits <= it <= max_bits
+
+// The first bit that was sent is the lowest of the first word. Bits past `size` are 0, so that `==`
+// compares just what was sent.
+pub type Frame { words: [u64; max_bits / 64] = [0; max_bits / 64], pub readonly size: BitCount = 0 }
+
+pub fn Frame.new() -> Frame { Frame {} }
+
+pub fn Frame.of(bits: [Bool]) -> Frame {
+  require bits.size <= max_bits
+
+  var frame = Frame {}
+  for bit in bits { frame.push(bit) }
+  frame
+}
+
+pub fn Frame.push(edit self, bit: Bool) {
+  require @size < max_bits
+
+  @words[@size >> 6] |= u64(Int(bit)) << (@size & 63)
+  @size += 1
+}
+
+pub fn Frame.bit(self, at: Int) -> Bool {
+  require 0 <= at < @size
+
+  (@words[at >> 6] >> (at & 63)) & 1 == 1
+}
+
+// Returns the bits in groups of eight.
+pub fn Frame.binary(self) -> Text {
+  var text = ""
+  for at in 0..@size {
+    if at > 0 and at % 8 == 0 { text.push(' ') }
+    text.push(if @bit(at) { '1' } else { '0' })
+  }
+
+  text
+}
+
+test "a frame holds the bits that were pushed" (seed: u64, size: BitCount) {
+  bits = List.filled_by(size, at => (seed >> (at % 61)) & 1 == 1)
+  frame = Frame.of(bits)
+  expect List.filled_by(frame.size, at => frame.bit(at)) == bits
+}
+
+expect Frame.of(List.filled_by(10, at => at % 3 == 0)).binary() == "10010010 01"

@@ -1,0 +1,97 @@
+// Cuts a stream of pulses into pieces at each overlong gap or pulse, and reads their bits.
+//
+// With good reception, a piece is one copy of a message. A fade can cut a copy into several pieces,
+// and noise in a pause can join two copies into one.
+import ./capture { Micros, Pulse }
+import ./frame { Frame, max_bits, min_bits }
+import ./line_code { LineCode, Symbol }
+
+// `frame` is none if the piece was damaged, and then `size` is about how many bits it had.
+pub data Piece { start: Micros, end: Int, size: Int, frame: Frame? }
+
+// Where the last edge was, in Manchester code. Each bit has an edge in its middle, and may have one
+// at its end. They look alike until the first long duration, which always joins two middles.
+type Phase = unknown(halves: Int) | middle | boundary
+
+pub type Slicer {
+  code: LineCode,
+  start: Micros? = none,  // This is none between pieces.
+  end: Int = 0,
+  size: Int = 0,
+  bits: Frame = Frame.new(),
+  is_damaged: Bool = false,
+  phase: Phase = :unknown(0),
+}
+
+pub fn Slicer.new(code: LineCode) -> Slicer { Slicer { code } }
+
+pub fn Slicer.is_between_pieces(self) -> Bool { @start is none }
+
+// Returns the piece that this pulse ends, if it ends one.
+pub fn Slicer.push(edit self, pulse: Pulse) -> Piece? {
+  on = @code.on.classify(pulse.on)
+  off = @code.off.classify(pulse.off)
+  if on is :overlong { return @finish() }
+  if @start is none {
+    if on is :odd { return none }  // This is noise or a sync pulse, ahead of the first bit.
+    @start = pulse.start
+  }
+
+  @end = pulse.start + pulse.on
+  if on is :odd or off is :odd { @is_damaged = true }
+  match @code.scheme {
+    :pulse_width => @add_bit(on is :long)
+    :gap_width => if off is not :overlong { @add_bit(off is :long) }
+    :transitions => {
+      @add_level(true, on)
+      if off is not :overlong { @add_level(false, off) }
+    }
+  }
+
+  if off is :overlong { @finish() } else { none }
+}
+
+// Ends the current piece, and returns it unless it's short enough to be noise.
+pub fn Slicer.finish(edit self) -> Piece? {
+  start = try @start
+
+  // With no long duration, Manchester code could be all ones or all zeros.
+  if @phase is :unknown(halves) and halves > 0 {
+    @size = halves / 2 + 1
+    @is_damaged = true
+  }
+
+  piece = Piece { start, end: @end, size: @size, frame: if @is_damaged { none } else { @bits } }
+  self = Slicer { code: @code }
+  if piece.size >= min_bits { piece } else { none }
+}
+
+fn Slicer.add_bit(edit self, bit: Bool) {
+  @size += 1
+  if @bits.size < max_bits { @bits.push(bit) } else { @is_damaged = true }
+}
+
+// Takes one duration of Manchester code, in which a bit is the level before its middle edge.
+fn Slicer.add_level(edit self, is_on: Bool, width: Symbol) {
+  is_long = width is :long
+  match @phase {
+    :unknown(halves) => {
+      if not is_long {
+        @phase = :unknown(halves + 1)
+        return
+      }
+
+      // This duration began at a middle edge. So did every second one before it, and as those edges
+      // all went the same way, their bits are all the same.
+      for _ in 0..=halves / 2 { @add_bit(not is_on) }
+    }
+    :middle => if not is_long {
+      @phase = :boundary
+      return
+    }
+    :boundary => if is_long { @is_damaged = true }
+  }
+
+  @add_bit(is_on)
+  @phase = :middle
+}

@@ -1,0 +1,67 @@
+import ./helpers { timed, typical_code }
+import ./line_code { Scheme }
+import ./transmitter { Durations, bits_of, typical }
+
+fn slice(scheme: Scheme, durations: [Durations]) -> List<Piece> {
+  var slicer = Slicer.new(typical_code(scheme)), pieces = List<Piece>()
+  for pulse in timed(durations) {
+    if slicer.push(pulse) is some(piece) { pieces.push(piece) }
+  }
+
+  if slicer.finish() is some(piece) { pieces.push(piece) }
+  pieces
+}
+
+fn frames(scheme: Scheme, durations: [Durations]) -> List<Frame?> {
+  slice(scheme, durations).map(piece => piece.frame)
+}
+
+const message: List<Bool> = bits_of(0xa73c, 16)
+
+test "every ten-bit message is read back, unless Manchester code leaves it open" {
+  scheme = each(Scheme.all)
+  for number in 0..1024 {
+    bits = bits_of(number, 10)
+    is_ambiguous = scheme is :transitions and number is 0 | 1023
+    expected: Frame? = if is_ambiguous { none } else { Frame.of(bits) }
+    sent = typical(scheme).send(bits)
+    expect frames(scheme, sent + sent) == [expected, expected]
+  }
+}
+
+test "a piece lasts from its first pulse to the end of its last" {
+  noise: List<Durations> = [Durations { on: 50, off: 950 }]
+  expect slice(:pulse_width, noise + typical(:pulse_width).send(message))
+    == [Piece { start: 1000, end: 24_000, size: 16, frame: Frame.of(message) }]
+}
+
+test "a long header pulse separates copies that have no pause" {
+  var sent = typical(:pulse_width).send(message)
+  sent[15].off = 500
+  sent.push(Durations { on: 3000, off: 500 })
+  expect frames(:pulse_width, sent + sent) == [Frame.of(message), Frame.of(message)]
+}
+
+test "an odd width damages its own copy, and no other" {
+  scheme = each(Scheme.all)
+  clean = typical(scheme).send(message)
+  var sent = copy clean
+  if each(true, false) { sent[5].on = 100 } else { sent[5].off = 100 }
+  expect frames(scheme, sent + clean) == [none, Frame.of(message)]
+}
+
+test "a whole bit with no edge in its middle is damage" {
+  var sent = typical(:transitions).send(message)
+  expect sent[2].on == 500
+  sent[2].on = 1000
+  expect frames(:transitions, sent) == [none]
+}
+
+test "a piece is noise below 8 bits, and damaged above 256" {
+  scheme = each(Scheme.all)
+  bits = List.filled_by(257, at => at % 3 == 0)
+  expect frames(scheme, typical(scheme).send(bits[..7])) == []
+  expect frames(scheme, typical(scheme).send(bits[..8])) == [Frame.of(bits[..8])]
+  expect frames(scheme, typical(scheme).send(bits[..256])) == [Frame.of(bits[..256])]
+  expect frames(scheme, typical(scheme).send(bits)) == [none]
+}
