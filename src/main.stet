@@ -7,14 +7,23 @@ import ./clock
 import ./histogram { Histogram }
 import ./simulator
 import ./source
-import ./survey { Survey }
 
 // Works out a wireless soil probe's pulse code, and logs its moisture readings.
 type Command =
-  | inspect(capture: cli.File)  // show what a capture holds
-  | simulate(simulator.Garden)  // make up a capture to try
+  | inspect(capture: cli.File, Inspect)  // show what a capture holds
+  | simulate(simulator.Garden)           // make up a capture to try
+
+data Inspect {
+  silence: Silence = default_silence,  // how much quiet ends a burst
+}
+
+// Copies follow each other within a tenth of a second, and bursts are many seconds apart.
+const default_silence = 500ms
+
+type Silence = Duration where 1ms <= it <= 1h, "must be from 1ms to 1h"
 
 Command is cli.Cli
+Inspect is cli.Cli
 
 const bad_input: u8 = 1
 const bad_usage: u8 = 2
@@ -25,18 +34,28 @@ fn describe(widths: Histogram) -> Text {
   clusters.map(cluster => "{cluster.mean()} us ({cluster.count})").join(", ")
 }
 
-fn inspect(path: Path) {
-  var input = io.reader(path), survey = Survey.new()
-  length = source.each_pulse(edit input, pulse => survey.add(pulse))
+fn inspect(path: Path, options: Inspect) {
+  var input = io.reader(path)
+  (survey, length) = source.take_survey(edit input)
   Console.print("{survey.pulse_count} pulses in {clock.format(clock.whole_seconds(length))}")
   Console.print("pulse widths: {describe(survey.on)}")
   Console.print("gap widths: {describe(survey.off)}")
-  Console.print("code: {survey.line_code()?.scheme.label else "unknown"}")
+
+  signal = source.find_signal(edit input, survey, options.silence.micros())
+  Console.print("code: {signal.code.scheme.label}, in frames of {signal.frame_size} bits")
+  source.rewind(edit input)
+  _ = source.each_burst(edit input, signal, burst => {
+    time = clock.format(clock.whole_seconds(burst.start))
+    Console.print(match burst.winner {
+      some(tally) => "{time}  {tally.frame.binary()}  {tally.votes} of {burst.copies} copies"
+      none => "{time}  no majority among {burst.copies} copies"
+    })
+  })
 }
 
 fn run(command: Command) {
   match command {
-    :inspect(file) => inspect(file.path())
+    :inspect(file, options) => inspect(file.path(), options)
     :simulate(garden) => io.with_stdout(write => garden.write_capture(write))
   }
 }
@@ -50,6 +69,7 @@ fn main() -> u8 {
   run(command) catch failure {
     return match failure {
       capture.BadLine(bad) => report(bad_input, "capture line {bad.number}: {bad.problem.message}")
+      source.Unreadable(reason) => report(bad_input, reason.message)
       io.Error(error) => report(bad_usage, "{error}")
     }
   }

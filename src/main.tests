@@ -7,15 +7,52 @@ fn refusal(exit_code: u8, message: Str) -> CommandResult {
   CommandResult { exit_code, stderr: "pulsecode: {message}\n" }
 }
 
-test "inspect counts the pulses, and shows their widths and their code" with scenarios {
+// Writes bursts in a gap-width code, ten seconds apart. A burst is its copies, with spaces between.
+fn capture_of(bursts: [Str]) -> Text {
+  var text = ""
+  for burst in bursts {
+    var left = 10_000_000
+    for bits in burst.words() {
+      for bit in bits.bytes {
+        gap = if bit == '1' { 2000 } else { 1000 }
+        text.add("500 {gap}\n")
+        left -= 500 + gap
+      }
+
+      text.add("500 4000\n")
+      left -= 4500
+    }
+
+    text.add("50 {left - 50}\n")
+  }
+
+  text
+}
+
+test "inspect shows the widths, the code and each burst" with scenarios {
   with_tool(() => {
-    write_file("capture", "500 1000\n510 2000\n490 1000\n500 61000000\n")
+    write_file("capture", capture_of(["1010011101 1010011101 1010011100", "1010011101 1010011100"]))
     expect run_command("inspect capture").stdout.lines() == [
-      "4 pulses in 0:01:01",
-      "pulse widths: 500 us (3)",
-      "gap widths: 1000 us (2), 2000 us (1)",
-      "code: gap-width",
+      "57 pulses in 0:00:20",
+      "pulse widths: 500 us (55)",
+      "gap widths: 1000 us (22), 2000 us (28), 4000 us (5)",
+      "code: gap-width, in frames of 10 bits",
+      "0:00:00  10100111 01  2 of 3 copies",
+      "0:00:10  no majority among 2 copies",
     ]
+    expect run_command("inspect capture --silence 15s").stdout.lines().last()
+      == "0:00:00  10100111 01  3 of 5 copies"
+  })
+}
+
+test "a capture with no bits in it is refused" with scenarios {
+  with_tool(() => {
+    write_file("empty", "")
+    empty = run_command("inspect empty")
+    expect empty.exit_code == 1 and empty.stderr.contains("they carry no bits")
+    write_file("scraps", capture_of(["1010 1010 1010"]))
+    scraps = run_command("inspect scraps")
+    expect scraps.exit_code == 1 and scraps.stderr.contains("no undamaged frame")
   })
 }
 

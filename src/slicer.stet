@@ -7,7 +7,7 @@ import ./frame { Frame, max_bits, min_bits }
 import ./line_code { LineCode, Symbol }
 
 // `frame` is none if the piece was damaged, and then `size` is about how many bits it had.
-pub data Piece { start: Micros, end: Int, size: Int, frame: Frame? }
+pub data Piece { start: Micros, end: Int, size: Size, frame: Frame? }
 
 // Where the last edge was, in Manchester code. Each bit has an edge in its middle, and may have one
 // at its end. They look alike until the first long duration, which always joins two middles.
@@ -17,7 +17,7 @@ pub type Slicer {
   code: LineCode,
   start: Micros? = none,  // This is none between pieces.
   end: Int = 0,
-  size: Int = 0,
+  size: Size = 0,
   bits: Frame = Frame.new(),
   is_damaged: Bool = false,
   phase: Phase = :unknown(0),

@@ -1,9 +1,14 @@
-// Streams the pulses of a capture from a file or a pipe.
+// The passes over a capture. None of them keeps its pulses, so working out a signal takes several.
 import io
 import ./capture { Micros, Parser, Pulse }
+import ./frame { FrameSize, max_bits }
+import ./line_code { LineCode }
+import ./receiver { Burst, Receiver, Signal }
+import ./slicer { Piece, Slicer }
+import ./survey { Survey }
 
 // Calls `handle` with each pulse that's left in the input, and returns how long they lasted.
-pub fn each_pulse<E>(edit input: io.Reader, handle: fn(Pulse) fails E) -> Micros {
+fn each_pulse<E>(edit input: io.Reader, handle: fn(Pulse) fails E) -> Micros {
   var parser = Parser.new()
   while input.fill(1) > 0 {
     parser.feed(input.buffered(), handle)
@@ -12,4 +17,56 @@ pub fn each_pulse<E>(edit input: io.Reader, handle: fn(Pulse) fails E) -> Micros
 
   parser.finish(handle)
   parser.elapsed
+}
+
+// Calls `handle` with each burst that's left in the input, as soon as it has ended. Returns how
+// long the input lasted.
+pub fn each_burst<E>(edit input: io.Reader, signal: Signal, handle: fn(Burst) fails E) -> Micros {
+  var receiver = Receiver.new(signal)
+  length = each_pulse(edit input, pulse => {
+    if receiver.push(pulse) is some(burst) { handle(burst) }
+  })
+
+  if receiver.finish() is some(burst) { handle(burst) }
+  length
+}
+
+pub table Unreadable | message: Str {
+  not_a_file         | "the capture is read several times, so save it in a file first"
+  no_code            | "neither the pulses nor the gaps come in two widths, so they carry no bits"
+  no_frames          | "the capture has no undamaged frame of 8 to 256 bits"
+}
+
+pub fn rewind(edit input: io.Reader) {
+  if input.size() is none { fail Unreadable.not_a_file }
+  _ = input.seek(0)
+}
+
+// Returns the survey of the whole capture, and how long the capture lasts.
+pub fn take_survey(edit input: io.Reader) -> (Survey, Micros) {
+  rewind(edit input)
+  var survey = Survey.new()
+  length = each_pulse(edit input, pulse => survey.add(pulse))
+  (survey, length)
+}
+
+pub fn find_signal(edit input: io.Reader, survey: Survey, silence: Micros) -> Signal {
+  code = survey.line_code() else fail Unreadable.no_code
+  Signal { code, frame_size: find_frame_size(edit input, code), silence }
+}
+
+// Returns the size of the undamaged pieces that hold the most bits between them. Counting pieces
+// instead could choose a short preamble that's sent before each copy.
+fn find_frame_size(edit input: io.Reader, code: LineCode) -> FrameSize {
+  rewind(edit input)
+  var slicer = Slicer.new(code), bits_by_size = [0; max_bits + 1]
+  _ = each_pulse(edit input, pulse => count_bits(edit bits_by_size, slicer.push(pulse)))
+  count_bits(edit bits_by_size, slicer.finish())
+  size = bits_by_size.find_max_by(bits => bits) else panic("the array isn't empty")
+  if bits_by_size[size] == 0 { fail Unreadable.no_frames }
+  size
+}
+
+fn count_bits(edit bits_by_size: [Int; max_bits + 1], piece: Piece?) {
+  if piece?.frame is some(frame) { bits_by_size[frame.size] += frame.size }
 }

@@ -2,5 +2,8 @@
 # Runs the built program, $PROGRAM, as a gardener would.
 set -eu
 
-printf '500 1000\n500 61000000\n' > capture.txt
-"$PROGRAM" inspect capture.txt | grep -q '2 pulses in 0:01:01'
+for code in pulse-width gap-width transitions; do
+  "$PROGRAM" simulate --code $code > capture.txt
+  "$PROGRAM" inspect capture.txt > out
+  grep -q "code: $code, in frames of 36 bits" out
+done

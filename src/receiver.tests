@@ -1,0 +1,80 @@
+import ./frame { Frame }
+import ./helpers { timed, typical_code }
+import ./line_code { Scheme }
+import ./transmitter { Durations, bits_of, typical }
+
+const silence = 500_000
+const good = 0xa7_3c_51_e9
+const other = 0xa7_3c_53_e9
+
+fn receive(scheme: Scheme, durations: [Durations]) -> List<Burst> {
+  var receiver = Receiver.new(Signal { code: typical_code(scheme), frame_size: 32, silence })
+  var bursts = List<Burst>()
+  for pulse in timed(durations) {
+    if receiver.push(pulse) is some(burst) { bursts.push(burst) }
+  }
+
+  if receiver.finish() is some(burst) { bursts.push(burst) }
+  bursts
+}
+
+// What can happen to one copy on its way.
+type Fate = clean | flipped | glitched | faded
+
+fn sent(scheme: Scheme, fate: Fate) -> List<Durations> {
+  var pulses = typical(scheme).send(bits_of(if fate is :flipped { other } else { good }, 32))
+  if fate is :glitched { pulses[3].on = 50 }
+  if fate is :faded { pulses[pulses.size / 3].off = 5000 }
+  pulses
+}
+
+fn with_last_gap(take pulses: List<Durations>, gap: Int) -> List<Durations> {
+  pulses[pulses.size - 1].off = gap
+  pulses
+}
+
+fn tally(number: Int, votes: Size) -> Tally {
+  Tally { frame: Frame.of(bits_of(number, 32)), votes }
+}
+
+test "a burst gives one result, which is what most of its copies say" (
+  scheme: Scheme,
+  first: Fate,
+  rest: List<Fate>,
+) {
+  fates = [first] + rest
+  clean = fates.count(fate => fate is :clean)
+  flipped = fates.count(fate => fate is :flipped)
+  var winner: Tally? = none
+  if 2 * clean > fates.size { winner = tally(good, clean) }
+  if 2 * flipped > fates.size { winner = tally(other, flipped) }
+  expect receive(scheme, fates.flat_map(fate => sent(scheme, fate)))
+    == [Burst { start: 0, copies: fates.size, winner }]
+}
+
+test "it takes the whole silence to end a burst" {
+  one = sent(:gap_width, :clean)
+  expect receive(:gap_width, with_last_gap(one, silence - 1) + one).map(burst => burst.copies)
+    == [2]
+  expect receive(:gap_width, with_last_gap(one, silence) + one).map(burst => burst.copies) == [1, 1]
+}
+
+test "blips of noise neither join two bursts nor make one" {
+  one = sent(:pulse_width, :clean)
+  noise = List.filled(100, Durations { on: 500, off: 20_000 })
+  expect receive(:pulse_width, noise + one + noise + one + noise).map(burst => burst.winner)
+    == [tally(good, 1), tally(good, 1)]
+}
+
+test "two copies that run together count as two damaged ones" {
+  one = sent(:pulse_width, :clean)
+  expect receive(:pulse_width, one + one + with_last_gap(one, 500) + one)
+    == [Burst { start: 0, copies: 4, winner: none }]
+}
+
+test "copies that are cut short agree with nothing, even each other" {
+  short = typical(:pulse_width).send(bits_of(good, 20))
+  one = sent(:pulse_width, :clean)
+  expect receive(:pulse_width, short + short + short + one + one + one)
+    == [Burst { start: 0, copies: 6, winner: none }]
+}
