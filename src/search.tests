@@ -1,0 +1,67 @@
+import random
+import ./transmitter { bits_of }
+
+const plain = Style { order: :high_first, polarity: :plain, digits: :binary }
+
+// Puts each reading in the middle byte of a frame whose other bits never change.
+fn samples_of(readings: [Units]) -> List<Sample> {
+  readings.map(units => Sample { frame: Frame.of(bits_of(0xff_00_ff | (units << 8), 24)), units })
+}
+
+fn texts(verdict: Verdict) -> List<Text> {
+  match verdict {
+    :nothing => []
+    :one(field) => [field.text()]
+    :several(fields) => fields.map(field => field.text())
+  }
+}
+
+test "low readings leave the width open, and a high one settles it" {
+  expect texts(search(samples_of([43, 37, 52]), 24, 100))
+    == ["9-15 high-first plain binary", "10-15 high-first plain binary"]
+  expect search(samples_of([43, 37, 71]), 24, 100)
+    == :one(Field { start: 9, width: 7, style: plain })
+}
+
+test "a display that stops at 63 needs no seventh bit" {
+  expect search(samples_of([43, 37, 52]), 24, 63)
+    == :one(Field { start: 10, width: 6, style: plain })
+}
+
+test "nothing fits if one reading is off by one" {
+  var samples = samples_of([43, 37, 71, 90])
+  samples[each(0..4)].units += 1
+  expect search(samples, 24, 100) == :nothing
+}
+
+// Writes a number the way that a sensor would, and shares nothing with `Field.read`.
+fn spelled(number: Int, style: Style) -> List<Bool> {
+  var bits = match style.digits {
+    :binary => bits_of(number, 7)
+    :bcd => bits_of(number / 100, 1) + bits_of(number / 10 % 10, 4) + bits_of(number % 10, 4)
+  }
+
+  if style.order is :low_first { bits.reverse() }
+  bits.map(bit => if style.polarity is :inverted { not bit } else { bit })
+}
+
+type Offset = Int where 0 <= it <= 240
+
+test "a field among random bits is never dropped, and is alone in the end" (
+  style: Style,
+  start: Offset,
+  seed: u32,
+) {
+  var rng = random.new(seed), samples = List<Sample>()
+  planted = Field { start, width: spelled(0, style).size, style }
+  size = start + planted.width + rng.below(7) + 1
+  for units in [42, 100, 0, 99] + List.filled_by(20, at => 5 * at + 1) {
+    var bits = List<Bool>()
+    for _ in 0..size { bits.push(rng.chance(0.5)) }
+    bits[start..start + planted.width].copy_from(spelled(units, style))
+    samples.push(Sample { frame: Frame.of(bits), units })
+  }
+
+  expect texts(search(samples[..1], size, 100)).has(planted.text())
+  expect search(samples, size, 100) == :one(planted)
+}
