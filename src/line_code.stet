@@ -4,10 +4,10 @@ import ./capture { Micros }
 
 // What carries the bits. A 1 is a long pulse, a long gap, or a fall in the middle of the bit's time
 // (Manchester code). A sensor may mean the opposite, which shows up as an inverted field.
-pub table Scheme | label: Str {
-  pulse_width    | "pulse-width"
-  gap_width      | "gap-width"
-  transitions    | "transitions"
+pub table Scheme | label: Str    | varies_pulses: Bool | varies_gaps: Bool {
+  pulse_width    | "pulse-width" | true                | false
+  gap_width      | "gap-width"   | false               | true
+  transitions    | "transitions" | true                | true
 }
 
 pub Scheme is cli.Cli
@@ -30,16 +30,10 @@ pub fn Widths.classify(self, duration: Micros) -> Symbol {
   if duration > longest.high { :overlong } else if duration >= longest.low { :long } else { :odd }
 }
 
-pub data LineCode { scheme: Scheme, on: Widths, off: Widths } where is_usable(scheme, on, off)
-
 // Whatever carries the bits needs two widths.
-pub fn is_usable(scheme: Scheme, on: Widths, off: Widths) -> Bool {
-  match scheme {
-    :pulse_width => on.long is not none
-    :gap_width => off.long is not none
-    :transitions => on.long is not none and off.long is not none
-  }
-}
+pub data LineCode { scheme: Scheme, on: Widths, off: Widths }
+  where (on.long is not none or not scheme.varies_pulses),
+    (off.long is not none or not scheme.varies_gaps)
 
 test "a duration is classified by the range that it's in" {
   two = Widths { short: Range { low: 3, high: 5 }, long: Range { low: 7, high: 9 } }

@@ -1,0 +1,129 @@
+// The decoding table, which is all that's needed to log a sensor, and its form as text.
+import ./amount { Amount }
+import ./capture { Micros }
+import ./field { Digits, Field, Order, Polarity, Style, Width }
+import ./frame { FrameSize }
+import ./line_code { LineCode, Range, Scheme, Widths }
+import ./receiver { Signal }
+
+pub const heading = "pulsecode table 1"
+
+// `top` is the largest number that the display can show, with as many places as it shows.
+pub data Table { signal: Signal, moisture: Field, top: Amount }
+
+// Returns the table's lines. A blank one ends it, so that a log can follow in the same file.
+pub fn Table.text(self) -> Text {
+  code = @signal.code
+  """
+    {heading}
+    code       {code.scheme.label}
+    pulses-us  {widths_text(code.on)}
+    gaps-us    {widths_text(code.off)}
+    silence-us {@signal.silence}
+    frame-bits {@signal.frame_size}
+    moisture   {@moisture.text()}
+    max        {@top.text()}
+
+    """
+}
+
+fn widths_text(widths: Widths) -> Text {
+  short = "{widths.short.low}-{widths.short.high}"
+  if widths.long is some(long) { "{short} {long.low}-{long.high}" } else { short }
+}
+
+pub data BadLine { number: Int, expected: Text }
+
+// Reads the lines that come before the blank one.
+pub fn Table.parse(lines: [Text]) -> Table {
+  var rows = Rows { lines }
+  _ = rows.read("pulsecode", "table 1", words => if words == ["table", "1"] { true } else { none })
+  scheme = rows.read("code", "SCHEME", parse_scheme)
+  on = rows.read(
+    "pulses-us",
+    ranges_form(scheme.varies_pulses),
+    words => parse_widths(words, scheme.varies_pulses),
+  )
+  off = rows.read(
+    "gaps-us",
+    ranges_form(scheme.varies_gaps),
+    words => parse_widths(words, scheme.varies_gaps),
+  )
+  silence = rows.read("silence-us", "N", words => Micros.of(try only_number(words)))
+  frame_size = rows.read("frame-bits", "8..256", words => FrameSize.of(try only_number(words)))
+  moisture = rows.read(
+    "moisture",
+    "FIRST-LAST ORDER POLARITY DIGITS",
+    words => parse_field(words, frame_size),
+  )
+  top = rows.read("max", "N", words => Amount.parse(try only(words)))
+  if rows.done < lines.size {
+    fail BadLine { number: rows.done + 1, expected: "a blank line" }
+  }
+
+  Table {
+    signal: Signal { code: LineCode { scheme, on, off }, frame_size, silence },
+    moisture,
+    top,
+  }
+}
+
+type Rows { lines: [Text], done: Size = 0 }
+
+// Passes `parse` the words after `key` on the next line. `form` describes them, for the failure.
+fn Rows.read<T: Owned>(edit self, key: Str, form: Str, parse: fn([Str]) -> T?) -> T {
+  @done += 1
+  if @lines.get(@done - 1) is some(line) {
+    words = line.words().list()
+    if words.first() == key and parse(words[1..]) is some(value) { return value }
+  }
+
+  fail BadLine { number: @done, expected: "`{key} {form}`" }
+}
+
+fn only(words: [Str]) -> Str? {
+  if words is [word] { word } else { none }
+}
+
+fn only_number(words: [Str]) -> Int? { (try only(words)).parse_digits(10) }
+
+fn parse_scheme(words: [Str]) -> Scheme? {
+  word = try only(words)
+  Scheme.all.first_where(scheme => scheme.label == word)
+}
+
+fn parse_range(word: Str) -> Range? {
+  (before, after) = word.cut('-')
+  low = try Micros.of(try before.parse_digits(10))
+  high = try Micros.of(try (try after).parse_digits(10))
+  if low <= high { Range { low, high } } else { none }
+}
+
+fn ranges_form(needs_two: Bool) -> Str {
+  if needs_two { "LOW-HIGH LOW-HIGH" } else { "LOW-HIGH" }
+}
+
+fn parse_widths(words: [Str], needs_two: Bool) -> Widths? {
+  match words {
+    [one] if not needs_two => Widths { short: try parse_range(one) }
+    [first, second] => {
+      short = try parse_range(first)
+      long = try parse_range(second)
+      if short.high < long.low { Widths { short, long } } else { none }
+    }
+    else => none
+  }
+}
+
+fn parse_field(words: [Str], frame_size: FrameSize) -> Field? {
+  [range, order, polarity, digits] = words else return none
+  bits = try parse_range(range)
+  if bits.high >= frame_size { return none }
+  style = Style {
+    order: try Order.all.first_where(each => each.label == order),
+    polarity: try Polarity.all.first_where(each => each.label == polarity),
+    digits: try Digits.all.first_where(each => each.label == digits),
+  }
+
+  Field { start: bits.low, width: try Width.of(bits.high - bits.low + 1), style }
+}

@@ -1,0 +1,66 @@
+const sample = """
+  pulsecode table 1
+  code       gap-width
+  pulses-us  300-700
+  gaps-us    600-1400 1415-2800
+  silence-us 500000
+  frame-bits 36
+  moisture   21-27 high-first plain binary
+  max        100.0
+
+  """
+
+fn parse(text: Str) -> Table { Table.parse(text.lines().map(line => "{line}")) }
+
+expect parse(sample).text() == sample
+
+test "every table reads back as it was" (
+  code: LineCode,
+  frame_size: FrameSize,
+  silence: Micros,
+  moisture: Field,
+  top: u16,
+  places: amount.Places,
+) {
+  width = min(moisture.width, frame_size)
+  table = Table {
+    signal: Signal { code, frame_size, silence },
+    moisture: Field { ..moisture, start: moisture.start % (frame_size - width + 1), width },
+    top: Amount { units: top, places },
+  }
+
+  expect parse(table.text()) == table
+}
+
+test "a mistake is refused, with its line" {
+  (right, wrong, line) = each(
+    ("table 1", "table 2", 1),
+    ("gap-width", "morse", 2),
+    ("gap-width", "transitions", 3),
+    ("300-700", "700-300", 3),
+    (" 1415-2800", "", 4),
+    ("1415-", "1400-", 4),
+    ("silence-us", "silence", 5),
+    ("36", "257", 6),
+    ("21-27", "30-36", 7),
+    ("21-27", "0-32", 7),
+    ("binary", "", 7),
+    ("max        100.0\n", "", 8),
+    ("100.0\n", "100.0\nmore\n", 9),
+  )
+
+  failed_at = {
+    _ = parse(sample.replace(right, wrong))
+    0
+  } catch bad {
+    bad.number
+  }
+
+  expect failed_at == line
+}
+
+test "a damaged table is read or refused" (position: u8, byte: u8) {
+  var bytes = copy sample.bytes
+  bytes[Int(position) % bytes.size] = byte
+  _ = parse(bytes.utf8_lossy()) catch _ { return }
+}
