@@ -4,14 +4,17 @@ import io
 import system
 import ./capture
 import ./clock
+import ./decoding { Table }
 import ./histogram { Histogram }
+import ./logbook { Logbook }
 import ./simulator
 import ./source
 
 // Works out a wireless soil probe's pulse code, and logs its moisture readings.
 type Command =
-  | inspect(capture: cli.File, Inspect)  // show what a capture holds
-  | simulate(simulator.Garden)           // make up a capture to try
+  | decode(table: cli.File, capture: cli.File?)  // log a capture, or standard input, with a table
+  | inspect(capture: cli.File, Inspect)          // show what a capture holds
+  | simulate(simulator.Garden)                   // make up a capture to try
 
 data Inspect {
   silence: Silence = default_silence,  // how much quiet ends a burst
@@ -27,6 +30,34 @@ Inspect is cli.Cli
 
 const bad_input: u8 = 1
 const bad_usage: u8 = 2
+
+fn decode(table_path: Path, capture_path: Path?) {
+  table = read_table(table_path)
+  var input = io.reader_or_stdin(capture_path)
+  print_log(edit input, table)
+}
+
+// Reads no further than it has to, since a long log may follow the table, or the file may be a
+// capture that was named by mistake.
+fn read_table(path: Path) -> Table {
+  var input = io.reader(path), lines = List<Text>()
+  while input.read_line() is some(line) and not line.trim().is_empty() {
+    lines.push(line.utf8_lossy())
+    if lines[0].trim() != decoding.heading { break }
+  }
+
+  Table.parse(lines)
+}
+
+fn print_log(edit input: io.Reader, table: Table) {
+  var book = Logbook.new()
+  Console.print(logbook.heading)
+  _ = source.each_burst(edit input, table.signal, burst => {
+    if book.record(table, burst) is some(line) { Console.print(line) }
+  })
+
+  io.print_error("pulsecode: {book.summary()}")
+}
 
 fn describe(widths: Histogram) -> Text {
   clusters = widths.clusters().sorted_by(cluster => cluster.mean())
@@ -55,6 +86,7 @@ fn inspect(path: Path, options: Inspect) {
 
 fn run(command: Command) {
   match command {
+    :decode(table, file) => decode(table.path(), file?.path())
     :inspect(file, options) => inspect(file.path(), options)
     :simulate(garden) => io.with_stdout(write => garden.write_capture(write))
   }
@@ -69,6 +101,7 @@ fn main() -> u8 {
   run(command) catch failure {
     return match failure {
       capture.BadLine(bad) => report(bad_input, "capture line {bad.number}: {bad.problem.message}")
+      decoding.BadLine(bad) => report(bad_input, "table line {bad.number}: expected {bad.expected}")
       source.Unreadable(reason) => report(bad_input, reason.message)
       io.Error(error) => report(bad_usage, "{error}")
     }

@@ -1,5 +1,5 @@
 // These tests run the real main on a simulated machine.
-import server/scenarios { CommandResult, run_command, write_file }
+import server/scenarios { CommandResult, becomes_true, run_command, start_command, write_file }
 
 fn with_tool(scene: fn()) { scenarios.run(main, autostart: false, scene) }
 
@@ -70,5 +70,51 @@ test "simulate says what the display showed" with scenarios {
     lines = run_command("simulate --code transitions --minutes 1 --probes 2").stdout.lines()
     expect lines.filter(line => line.starts_with("#"))
       == ["# display: beans@0:00:00=71", "# display: leeks@0:00:20=48"]
+  })
+}
+
+const small_table = """
+  pulsecode table 1
+  code       gap-width
+  pulses-us  300-700
+  gaps-us    600-1400 1415-2800
+  silence-us 500000
+  frame-bits 10
+  moisture   3-9 high-first plain binary
+  max        100
+
+  """
+
+test "decode logs a burst once, and only if most copies agree on a possible value" with scenarios {
+  capture = capture_of([
+    "1010101010 1010101010 1010101010",
+    "1010101011 1010101001 1010101001",
+    "1010101011 1010101001",
+    "1011100100",
+    "1011100101",
+  ])
+
+  expected = CommandResult {
+    stdout: "time,moisture,agreeing,copies\n0:00:00,42,3,3\n0:00:10,41,2,3\n0:00:30,100,1,1\n",
+    stderr: "pulsecode: logged 3 of 5 bursts; 1 had no majority; "
+      + "1 had a value that the display can't show\n",
+  }
+
+  with_tool(() => {
+    write_file("table", small_table)
+    write_file("capture", capture)
+    expect run_command("decode table capture") == expected
+    expect run_command("decode table", input: capture) == expected
+    expect run_command("decode capture table")
+      == refusal(1, "table line 1: expected `pulsecode table 1`")
+  })
+}
+
+test "decode logs a burst while its input is still open" with scenarios {
+  with_tool(() => {
+    write_file("table", small_table)
+    process = start_command("decode table")
+    process.type_text(capture_of(["1010101010"]))
+    expect becomes_true(1s, () => process.stdout().contains("0:00:00,42,1,1"))
   })
 }

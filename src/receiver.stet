@@ -9,7 +9,12 @@ import ./slicer { Piece, Slicer }
 pub data Signal { code: LineCode, frame_size: FrameSize, silence: Micros }
 
 // `copies` includes the damaged ones. `winner` is none unless more than half of them agree.
-pub data Burst { start: Micros, copies: Size, winner: Tally? }
+pub type Burst {
+  pub readonly start: Micros,
+  pub readonly copies: Size,
+  pub readonly winner: Tally?,
+}
+  claim if @winner is some(tally) { 2 * tally.votes > @copies }
 
 pub type Receiver {
   frame_size: FrameSize,
