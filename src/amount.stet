@@ -16,6 +16,13 @@ pub fn Amount.parse(text: Str) -> Amount? {
   Amount { units: whole * 10.pow(places) + (try decimals.parse_digits(10)), places }
 }
 
+// Returns the units that this amount has on a display with at least as many places.
+pub fn Amount.units_at(self, places: Places) -> Int {
+  require places >= @places
+
+  @units * 10.pow(places - @places)
+}
+
 pub fn Amount.text(self) -> Text {
   scale = 10.pow(@places)
   if @places == 0 { "{@units}" } else { "{@units / scale}.{(@units % scale).zero_pad(@places)}" }

@@ -8,5 +8,25 @@ pub fn format(seconds: Int) -> Text {
   "{seconds / 3600}:{(seconds / 60 % 60).zero_pad(2)}:{(seconds % 60).zero_pad(2)}"
 }
 
+// Returns the seconds in H:MM:SS. All three parts are needed, since 5:00 could mean two things.
+pub fn parse(text: Str) -> Int? {
+  [hours, minutes, seconds] = text.split(':').list() else return none
+  (try (try hours.parse_digits(10)).checked_mul(3600)).checked_add(
+    60 * (try parse_sixtieths(minutes)) + (try parse_sixtieths(seconds))
+  )
+}
+
+fn parse_sixtieths(text: Str) -> Int? {
+  number = try text.parse_digits(10)
+  if text.size == 2 and number < 60 { number } else { none }
+}
+
+test "a time reads back" (seconds: u32) { expect parse(format(seconds)) == Int(seconds) }
+
+test "anything else is refused" {
+  expect parse(each("5:00", "0:5:00", "0:60:00", "0:00:60", "-1:00:00", "9999999999999999:00:00"))
+    is none
+}
+
 expect format(whole_seconds(59_999_999)) == "0:00:59"
 expect format(100 * 3600 + 62) == "100:01:02"

@@ -5,16 +5,31 @@ import system
 import ./capture
 import ./clock
 import ./decoding { Table }
+import ./field { Field }
 import ./histogram { Histogram }
+import ./learner
 import ./logbook { Logbook }
+import ./reading { Match, Reading }
 import ./simulator
 import ./source
 
 // Works out a wireless soil probe's pulse code, and logs its moisture readings.
 type Command =
+  // print a decoding table and a log, given readings such as 0:05:00=42
+  | learn(capture: cli.File, readings: Readings, Learn)
   | decode(table: cli.File, capture: cli.File?)  // log a capture, or standard input, with a table
   | inspect(capture: cli.File, Inspect)          // show what a capture holds
   | simulate(simulator.Garden)                   // make up a capture to try
+
+type Readings = List<Reading> where it.size > 0
+
+data Learn {
+  max: learner.Max = 100,              // the largest number that the display can show
+  choose: Choice?,                     // if several fields fit, use this one from the list
+  silence: Silence = default_silence,  // how much quiet ends a burst
+}
+
+type Choice = Int where it >= 1
 
 data Inspect {
   silence: Silence = default_silence,  // how much quiet ends a burst
@@ -26,10 +41,39 @@ const default_silence = 500ms
 type Silence = Duration where 1ms <= it <= 1h, "must be from 1ms to 1h"
 
 Command is cli.Cli
+Learn is cli.Cli
 Inspect is cli.Cli
 
 const bad_input: u8 = 1
 const bad_usage: u8 = 2
+const needs_another_reading: u8 = 3
+
+fn learn(path: Path, readings: [Reading], options: Learn) {
+  var input = io.reader(path)
+  (survey, length) = source.take_survey(edit input)
+  signal = source.find_signal(edit input, survey, options.silence.micros())
+
+  var matches = readings.map(Match.new)
+  source.rewind(edit input)
+  _ = source.each_burst(edit input, signal, burst => {
+    for edit candidate in matches { candidate.consider(burst) }
+  })
+
+  table = learner.learn(signal, matches, clock.whole_seconds(length), options.max, options.choose)
+  Console.print(table.text())
+  source.rewind(edit input)
+  print_log(edit input, table)
+}
+
+fn ask_for_another_reading(fields: [Field]) -> u8 {
+  io.print_error("pulsecode: {fields.size} fields fit every reading:")
+  for at, field in fields { io.print_error("  {at + 1}. bits {field.text()}") }
+  io.print_error("""
+    Please add another reading, unlike the ones you gave, such as one from just after watering.
+    If no reading tells them apart, lower --max or pick one with --choose.
+    """)
+  needs_another_reading
+}
 
 fn decode(table_path: Path, capture_path: Path?) {
   table = read_table(table_path)
@@ -86,6 +130,7 @@ fn inspect(path: Path, options: Inspect) {
 
 fn run(command: Command) {
   match command {
+    :learn(file, readings, options) => learn(file.path(), readings, options)
     :decode(table, file) => decode(table.path(), file?.path())
     :inspect(file, options) => inspect(file.path(), options)
     :simulate(garden) => io.with_stdout(write => garden.write_capture(write))
@@ -102,6 +147,12 @@ fn main() -> u8 {
     return match failure {
       capture.BadLine(bad) => report(bad_input, "capture line {bad.number}: {bad.problem.message}")
       decoding.BadLine(bad) => report(bad_input, "table line {bad.number}: expected {bad.expected}")
+      reading.BadReading(bad) => report(bad_input, "reading {bad.reading}: {bad.problem.message}")
+      learner.Unsettled(:several_fit(fields)) => ask_for_another_reading(fields)
+      learner.Unsettled(:none_fits) =>
+        report(bad_input, "no field gives every reading, so check their times and values")
+      learner.Unsettled(:no_such_choice(count)) =>
+        report(bad_usage, "--choose must be from 1 to {count}")
       source.Unreadable(reason) => report(bad_input, reason.message)
       io.Error(error) => report(bad_usage, "{error}")
     }

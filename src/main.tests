@@ -118,3 +118,77 @@ test "decode logs a burst while its input is still open" with scenarios {
     expect becomes_true(1s, () => process.stdout().contains("0:00:00,42,1,1"))
   })
 }
+
+// The moisture is 43, 37, 71, 52 and then unreadable.
+fn write_garden() {
+  write_file("capture", capture_of([
+    "1010101011 1010101011",
+    "1010100101 1010100101",
+    "1011000111 1011000111",
+    "1010110100 1010110100",
+    "1010110100 1010110101",
+  ]))
+}
+
+test "learn prints a table and then a log, and decode gets the same log from them" with scenarios {
+  log = "time,moisture,agreeing,copies\n0:00:00,43,2,2\n0:00:10,37,2,2\n0:00:20,71,2,2\n0:00:30,52,2,2\n"
+  with_tool(() => {
+    write_garden()
+    learned = run_command("learn capture 0:00:20=71 0:00:09=43")
+    expect learned == CommandResult {
+      stdout: "{small_table}\n{log}",
+      stderr: "pulsecode: logged 4 of 5 bursts; 1 had no majority\n",
+    }
+
+    write_file("table", learned.stdout)
+    expect run_command("decode table capture") == CommandResult { ..learned, stdout: log }
+  })
+}
+
+test "when several fields fit, learn lists them and prints no table" with scenarios {
+  with_tool(() => {
+    write_garden()
+    command = "learn capture 0:00:00=43 0:00:10=37 0:00:30=52"
+    asked = run_command(command)
+    expect asked.exit_code == 3 and asked.stdout == ""
+    expect asked.stderr.lines()[..3] == [
+      "pulsecode: 2 fields fit every reading:",
+      "  1. bits 3-9 high-first plain binary",
+      "  2. bits 4-9 high-first plain binary",
+    ]
+    expect asked.stderr.lines()[3].starts_with("Please add another reading")
+
+    expect run_command("{command} --choose 1").stdout.starts_with(small_table)
+    expect run_command("{command} --choose 2").stdout.contains("moisture   4-9 ")
+    expect run_command("{command} --choose 3") == refusal(2, "--choose must be from 1 to 2")
+    expect run_command("{command} --max 63").stdout.contains("moisture   4-9 ")
+  })
+}
+
+test "a display may have decimal places" with scenarios {
+  with_tool(() => {
+    write_garden()
+    lines = run_command("learn capture 0:00:00=4.3 0:00:20=7.1 --max 10").stdout.lines()
+    expect lines.has("max        10.0") and lines.has("0:00:10,3.7,2,2")
+  })
+}
+
+test "a reading that can't be used is refused" with scenarios {
+  with_tool(() => {
+    write_garden()
+    expect run_command("learn capture 0:00:00=43 0:00:20=72")
+      == refusal(1, "no field gives every reading, so check their times and values")
+    expect run_command("learn capture 0:00:45=52")
+      == refusal(1, "reading 0:00:45=52: its burst has no majority, so use another reading")
+    expect run_command("learn capture 0:00:51=52")
+      == refusal(1, "reading 0:00:51=52: the capture had ended by then")
+    expect run_command("learn capture 0:00:00=101")
+      == refusal(1, "reading 0:00:00=101: it's more than the display can show, so raise --max")
+    expect run_command("learn capture 43").exit_code == 2
+    expect run_command("learn capture").exit_code == 2
+
+    write_file("late", "50 2000000\n" + capture_of(["1010101011"]))
+    expect run_command("learn late 0:00:01=43")
+      == refusal(1, "reading 0:00:01=43: no burst had begun by then")
+  })
+}

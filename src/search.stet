@@ -33,7 +33,7 @@ pub fn search(samples: [Sample], frame_size: FrameSize, top: Units) -> Verdict {
   }
 }
 
-spec fn explains(field: Field, samples: [Sample]) -> Bool {
+pub spec fn explains(field: Field, samples: [Sample]) -> Bool {
   every sample in samples { field.read(sample.frame) == sample.units }
 }
 
@@ -48,7 +48,7 @@ spec fn fields_in(verdict: Verdict) -> [Field] {
 // This leaves out the fields that no reading could tell from another. One bit has no order, and
 // four bits are the same in BCD and in binary. Bits above those that `top` needs are always 0, so a
 // percentage in a whole byte is found as its low seven bits.
-fn is_candidate(field: Field, frame_size: FrameSize, top: Units) -> Bool {
+pub fn is_candidate(field: Field, frame_size: FrameSize, top: Units) -> Bool {
   field.start + field.width <= frame_size
     and (field.width > 1 or field.style.order is :high_first)
     and (field.width > 4 or field.style.digits is :binary)

@@ -1,0 +1,57 @@
+// A reading that the gardener copied from the display, and the burst that it belongs to.
+import ./amount { Amount }
+import ./clock
+import ./frame { Frame }
+import ./receiver { Burst }
+
+// `seconds` is counted from the beginning of the capture.
+pub data Reading { seconds: Int, shown: Amount }
+
+pub Reading is Shown {
+  fn text(self) -> Text { "{clock.format(@seconds)}={@shown.text()}" }
+}
+
+pub Reading is FromText {
+  misfit = "must be H:MM:SS=VALUE, such as 0:05:00=42"
+
+  fn read(text: Str) -> Reading? {
+    (time, value) = text.cut('=')
+    Reading { seconds: try clock.parse(time), shown: try Amount.parse(try value) }
+  }
+}
+
+pub table Problem | message: Str {
+  too_early       | "no burst had begun by then"
+  too_late        | "the capture had ended by then"
+  no_majority     | "its burst has no majority, so use another reading"
+  above_max       | "it's more than the display can show, so raise --max"
+}
+
+pub data BadReading { reading: Reading, problem: Problem }
+
+// A reading, and the last burst so far that had begun by its time.
+pub type Match { pub readonly reading: Reading, burst: Burst? = none }
+
+pub fn Match.new(reading: Reading) -> Match { Match { reading } }
+
+// The bursts have to come in order.
+pub fn Match.consider(edit self, burst: Burst) {
+  if clock.whole_seconds(burst.start) <= @reading.seconds { @burst = burst }
+}
+
+// An earlier burst is never used in place of a spoiled one, since the display may have caught what
+// this receiver missed.
+pub fn Match.frame(self, capture_seconds: Int) -> Frame {
+  if @reading.seconds > capture_seconds { fail @bad(:too_late) }
+  burst = @burst else fail @bad(:too_early)
+  tally = burst.winner else fail @bad(:no_majority)
+  tally.frame
+}
+
+fn Match.bad(self, problem: Problem) -> BadReading { BadReading { reading: @reading, problem } }
+
+test "a reading is a time and a value" {
+  expect Reading.read("1:02:03=42.5")
+    == Reading { seconds: 3723, shown: Amount { units: 425, places: 1 } }
+  expect Reading.read(each("42", "0:05:00", "0:05:00=", "=42", "5:00=42", "0:05:00=4=2")) is none
+}
