@@ -2,19 +2,20 @@
 import ./amount { Amount }
 import ./capture { Micros }
 import ./field { Digits, Field, Order, Polarity, Style, Width }
-import ./frame { FrameSize }
+import ./frame { Frame, FrameSize }
 import ./line_code { LineCode, Range, Scheme, Widths }
+import ./probes { Name, Probe }
 import ./receiver { Signal }
 
 pub const heading = "pulsecode table 1"
 
 // `top` is the largest number that the display can show, with as many places as it shows.
-pub data Table { signal: Signal, moisture: Field, top: Amount }
+pub data Table { signal: Signal, moisture: Field, top: Amount, probes: List<Probe> }
 
 // Returns the table's lines. A blank one ends it, so that a log can follow in the same file.
 pub fn Table.text(self) -> Text {
   code = @signal.code
-  """
+  var text = """
     {heading}
     code       {code.scheme.label}
     pulses-us  {widths_text(code.on)}
@@ -25,6 +26,8 @@ pub fn Table.text(self) -> Text {
     max        {@top.text()}
 
     """
+  for probe in @probes { text.add("probe      {probe.name} {probe.id.binary()}\n") }
+  text
 }
 
 fn widths_text(widths: Widths) -> Text {
@@ -57,14 +60,16 @@ pub fn Table.parse(lines: [Text]) -> Table {
     words => parse_field(words, frame_size),
   )
   top = rows.read("max", "N", words => Amount.parse(try only(words)))
-  if rows.done < lines.size {
-    fail BadLine { number: rows.done + 1, expected: "a blank line" }
+  var named = List<Probe>()
+  while rows.done < lines.size {
+    named.push(rows.read("probe", "NAME BITS", words => parse_probe(words, frame_size)))
   }
 
   Table {
     signal: Signal { code: LineCode { scheme, on, off }, frame_size, silence },
     moisture,
     top,
+    probes: named,
   }
 }
 
@@ -126,4 +131,10 @@ fn parse_field(words: [Str], frame_size: FrameSize) -> Field? {
   }
 
   Field { start: bits.low, width: try Width.of(bits.high - bits.low + 1), style }
+}
+
+fn parse_probe(words: [Str], frame_size: FrameSize) -> Probe? {
+  name = try Name.of(try words.first())
+  id = try Frame.parse(words[1..].join(""))
+  if 1 <= id.size <= frame_size { Probe { name, id } } else { none }
 }

@@ -1,3 +1,5 @@
+import ./transmitter { bits_of }
+
 const sample = """
   pulsecode table 1
   code       gap-width
@@ -7,6 +9,7 @@ const sample = """
   frame-bits 36
   moisture   21-27 high-first plain binary
   max        100.0
+  probe      beans 10100111 0
 
   """
 
@@ -21,12 +24,14 @@ test "every table reads back as it was" (
   moisture: Field,
   top: u16,
   places: amount.Places,
+  named: List<(Name, u8)>,
 ) {
   width = min(moisture.width, frame_size)
   table = Table {
     signal: Signal { code, frame_size, silence },
     moisture: Field { ..moisture, start: moisture.start % (frame_size - width + 1), width },
     top: Amount { units: top, places },
+    probes: named.map(((name, id)) => Probe { name, id: Frame.of(bits_of(id, 1 + id % 8)) }),
   }
 
   expect parse(table.text()) == table
@@ -47,6 +52,9 @@ test "a mistake is refused, with its line" {
     ("binary", "", 7),
     ("max        100.0\n", "", 8),
     ("100.0\n", "100.0\nmore\n", 9),
+    ("10100111 0", "", 9),
+    ("10100111 0", "102", 9),
+    ("beans", "a,b", 9),
   )
 
   failed_at = {

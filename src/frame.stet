@@ -34,6 +34,27 @@ pub fn Frame.bit(self, at: Int) -> Bool {
   (@words[at >> 6] >> (at & 63)) & 1 == 1
 }
 
+pub fn Frame.first_bits(self, count: Size) -> Frame {
+  Frame.of(List.filled_by(count, at => @bit(at)))
+}
+
+// Returns how many bits the two frames begin with in common.
+pub fn Frame.shared_bits(self, other: Frame) -> BitCount {
+  size = min(@size, other.size)
+  for at in 0..size {
+    if @bit(at) != other.bit(at) { return at }
+  }
+
+  size
+}
+
+// Reads what `binary` writes.
+pub fn Frame.parse(text: Str) -> Frame? {
+  digits = text.bytes.filter(byte => byte != ' ')
+  if digits.size > max_bits or digits.any(digit => digit is not '0' | '1') { return none }
+  Frame.of(digits.map(digit => digit == '1'))
+}
+
 // Returns the bits in groups of eight.
 pub fn Frame.binary(self) -> Text {
   var text = ""
@@ -49,6 +70,7 @@ test "a frame holds the bits that were pushed" (seed: u64, size: BitCount) {
   bits = List.filled_by(size, at => (seed >> (at % 61)) & 1 == 1)
   frame = Frame.of(bits)
   expect List.filled_by(frame.size, at => frame.bit(at)) == bits
+  expect Frame.parse(frame.binary()) == frame
 }
 
 expect Frame.of(List.filled_by(10, at => at % 3 == 0)).binary() == "10010010 01"

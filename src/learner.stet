@@ -3,6 +3,7 @@ import ./amount { Amount, max_whole }
 import ./decoding { Table }
 import ./field { Field }
 import ./frame { FrameSize }
+import ./probes { Probe }
 import ./reading { BadReading, Match }
 import ./receiver { Signal }
 import ./search { Sample, Units, explains, is_candidate }
@@ -22,7 +23,14 @@ pub fn learn(
   places = matches.map(each => each.reading.shown.places).max() else 0
   top = Amount { units: max_shown * 10.pow(places), places }
   samples = matches.map(each => sample_of(each, capture_seconds, top))
-  Table { signal, moisture: propose(samples, signal.frame_size, top.units, choice), top }
+  moisture = propose(samples, signal.frame_size, top.units, choice)
+
+  var sightings = List<Probe>()
+  for at, matched in matches {
+    if matched.reading.probe is some(name) { sightings.push(Probe { name, id: samples[at].frame }) }
+  }
+
+  Table { signal, moisture, top, probes: probes.identify(sightings, moisture.start) }
 }
 
 fn sample_of(matched: Match, capture_seconds: Int, top: Amount) -> Sample {

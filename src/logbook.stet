@@ -2,9 +2,19 @@
 import ./amount { Amount }
 import ./clock
 import ./decoding { Table }
+import ./frame { Frame }
+import ./probes
 import ./receiver { Burst }
 
-pub const heading = "time,moisture,agreeing,copies"
+// There's only a column for the probe if the table names some.
+pub fn heading(table: Table) -> Text {
+  "time,{if table.probes.is_empty() { "" } else { "probe," }}moisture,agreeing,copies"
+}
+
+fn probe_column(table: Table, frame: Frame) -> Text {
+  if table.probes.is_empty() { return "" }
+  "{probes.sender_of(frame, table.probes)?.name else "?"},"
+}
 
 // Counts what became of the bursts, so that none is left out of the log in silence.
 pub type Logbook { logged: Size = 0, without_majority: Size = 0, out_of_range: Size = 0 }
@@ -25,7 +35,8 @@ pub fn Logbook.record(edit self, table: Table, burst: Burst) -> Text? {
   if table.moisture.read(tally.frame) is some(units) and units <= table.top.units {
     @logged += 1
     moisture = Amount { units, places: table.top.places }
-    return "{clock.format(clock.whole_seconds(burst.start))},{moisture.text()},{tally.votes},{burst.copies}"
+    time = clock.format(clock.whole_seconds(burst.start))
+    return "{time},{probe_column(table, tally.frame)}{moisture.text()},{tally.votes},{burst.copies}"
   }
 
   @out_of_range += 1

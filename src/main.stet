@@ -9,13 +9,14 @@ import ./field { Field }
 import ./histogram { Histogram }
 import ./learner
 import ./logbook { Logbook }
+import ./probes
 import ./reading { Match, Reading }
 import ./simulator
 import ./source
 
 // Works out a wireless soil probe's pulse code, and logs its moisture readings.
 type Command =
-  // print a decoding table and a log, given readings such as 0:05:00=42
+  // print a decoding table and a log, given readings such as 0:05:00=42 or beans@0:05:00=42
   | learn(capture: cli.File, readings: Readings, Learn)
   | decode(table: cli.File, capture: cli.File?)  // log a capture, or standard input, with a table
   | inspect(capture: cli.File, Inspect)          // show what a capture holds
@@ -95,7 +96,7 @@ fn read_table(path: Path) -> Table {
 
 fn print_log(edit input: io.Reader, table: Table) {
   var book = Logbook.new()
-  Console.print(logbook.heading)
+  Console.print(logbook.heading(table))
   _ = source.each_burst(edit input, table.signal, burst => {
     if book.record(table, burst) is some(line) { Console.print(line) }
   })
@@ -153,6 +154,10 @@ fn main() -> u8 {
         report(bad_input, "no field gives every reading, so check their times and values")
       learner.Unsettled(:no_such_choice(count)) =>
         report(bad_usage, "--choose must be from 1 to {count}")
+      probes.Indistinct(_) => report(
+        bad_input,
+        "no bits before the moisture match the probes' names, so check or drop the names",
+      )
       source.Unreadable(reason) => report(bad_input, reason.message)
       io.Error(error) => report(bad_usage, "{error}")
     }

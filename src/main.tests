@@ -192,3 +192,49 @@ test "a reading that can't be used is refused" with scenarios {
       == refusal(1, "reading 0:00:01=43: no burst had begun by then")
   })
 }
+
+test "named probes get a column, and a stranger gets a question mark" with scenarios {
+  with_tool(() => {
+    write_file("capture", capture_of(["1010101011", "0111000111", "1010100101", "0010110100"]))
+    learned = run_command("learn capture beans@0:00:00=43 leeks@0:00:10=71")
+    expect learned.stdout == small_table + """
+      probe      beans 101
+      probe      leeks 011
+
+      time,probe,moisture,agreeing,copies
+      0:00:00,beans,43,1,1
+      0:00:10,leeks,71,1,1
+      0:00:20,beans,37,1,1
+      0:00:30,?,52,1,1
+
+      """
+    expect run_command("learn capture beans@0:00:00=43 0:00:10=71 leeks@0:00:20=37") == refusal(
+      1,
+      "no bits before the moisture match the probes' names, so check or drop the names",
+    )
+  })
+}
+
+// The simulator's comments say what the display showed. No copy is damaged, so each gives an entry.
+test "a simulated garden's log is what its display showed" with scenarios {
+  code = each("pulse-width", "gap-width", "transitions")
+  with_tool(() => {
+    write_file(
+      "first",
+      run_command("simulate --code {code} --probes 3 --minutes 2 --damage 0").stdout,
+    )
+    write_file(
+      "table",
+      run_command("learn first beans@0:00:00=71 leeks@0:00:25=48 squash@0:01:40=33").stdout,
+    )
+
+    later = run_command("simulate --code {code} --probes 3 --minutes 5 --damage 0 --seed 2").stdout
+    shown = later.lines().filter_map(line => line.strip_prefix("# display: "))
+    logged = run_command("decode table", input: later).stdout.lines()[1..].map(line => {
+      columns = line.split(',').list()
+      "{columns[1]}@{columns[0]}={columns[2]}"
+    })
+
+    expect shown.size == 15 and logged.join(" ") == shown.join(" ")
+  })
+}

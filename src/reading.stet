@@ -2,21 +2,27 @@
 import ./amount { Amount }
 import ./clock
 import ./frame { Frame }
+import ./probes { Name }
 import ./receiver { Burst }
 
 // `seconds` is counted from the beginning of the capture.
-pub data Reading { seconds: Int, shown: Amount }
+pub data Reading { probe: Name? = none, seconds: Int, shown: Amount }
 
 pub Reading is Shown {
-  fn text(self) -> Text { "{clock.format(@seconds)}={@shown.text()}" }
+  fn text(self) -> Text {
+    prefix = if @probe is some(name) { "{name}@" } else { "" }
+    "{prefix}{clock.format(@seconds)}={@shown.text()}"
+  }
 }
 
 pub Reading is FromText {
-  misfit = "must be H:MM:SS=VALUE, such as 0:05:00=42"
+  misfit = "must look like 0:05:00=42, or beans@0:05:00=42"
 
   fn read(text: Str) -> Reading? {
-    (time, value) = text.cut('=')
-    Reading { seconds: try clock.parse(time), shown: try Amount.parse(try value) }
+    (before, after) = text.cut('@')
+    probe: Name? = if after is none { none } else { try Name.of(before) }
+    (time, value) = (after else before).cut('=')
+    Reading { probe, seconds: try clock.parse(time), shown: try Amount.parse(try value) }
   }
 }
 
@@ -49,6 +55,11 @@ pub fn Match.frame(self, capture_seconds: Int) -> Frame {
 }
 
 fn Match.bad(self, problem: Problem) -> BadReading { BadReading { reading: @reading, problem } }
+
+test "a reading may name its probe" {
+  expect Reading.read("bed-2@0:00:01=7")?.probe == "bed-2"
+  expect Reading.read("{each("", "a b", "a,b", "?")}@0:00:01=7") is none
+}
 
 test "a reading is a time and a value" {
   expect Reading.read("1:02:03=42.5")
