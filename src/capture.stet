@@ -34,9 +34,41 @@ pub fn Parser.new() -> Parser { Parser {} }
 
 // Calls `handle` with each pulse that this chunk completes.
 pub fn Parser.feed<E>(edit self, chunk: [u8], handle: fn(Pulse) fails E) {
-  for byte in chunk {
-    if @step(byte) is some(pulse) { handle(pulse) }
+  var at = 0
+  while at < chunk.size {
+    // Nearly every line is two short numbers with one space between, which take a load each.
+    while @place is :before_on and at <= chunk.size - 16 {
+      on = short_number(chunk.load_le64(at), ' ') else break
+      off = short_number(chunk.load_le64(at + on.size), '\n') else break
+      pulse = @next_pulse(on.value, off.value)
+      @line_number += 1
+      at += on.size + off.size
+      handle(pulse)
+    }
+
+    if at == chunk.size { break }
+    if @step(chunk[at]) is some(pulse) { handle(pulse) }
+    at += 1
   }
+}
+
+// `size` includes the byte that ends the number.
+data ShortNumber { value: u32, size: Int } where 2 <= size <= 8
+
+// Reads one to seven digits and then `terminator`, from eight bytes that were loaded lowest first.
+inline fn short_number(word: u64, terminator: u8) -> ShortNumber? {
+  // A digit's byte becomes 0 to 9. Any other has a high bit set, at least once 6 is added to it. A
+  // carry can only spoil bytes after the first of those.
+  values = word ^ 0x3030_3030_3030_3030
+  not_digits = (values | (values +% 0x0606_0606_0606_0606)) & 0xf0f0_f0f0_f0f0_f0f0
+  count = not_digits.trailing_zeros() / 8
+  if count == 0 or count == 8 or u8.wrap(word >> (8 * count)) != terminator { return none }
+
+  // Shifting pads the number with leading zeros. Each multiplication then joins neighboring groups.
+  digits = values <<% (64 - 8 * count)
+  pairs = ((digits *% (1 + (10 << 8))) >> 8) & 0x00ff_00ff_00ff_00ff
+  fours = ((pairs *% (1 + (100 << 16))) >> 16) & 0x0000_ffff_0000_ffff
+  ShortNumber { value: u32((fours *% (1 + (10_000 << 32))) >> 32), size: count + 1 }
 }
 
 // Ends the input, whose last line needs no line feed.

@@ -30,3 +30,44 @@ test "any durations are read back" (durations: List<(u32, u32)>, chunk_size: u8)
   text = durations.map(((on, off)) => "{on} {off}").join("\n")
   expect parse(text, Int(chunk_size) + 1).map(pulse => (u32(pulse.on), u32(pulse.off))) == durations
 }
+
+// Reads a capture in the slow and obvious way. Returns the durations, or the first bad line's
+// number.
+fn plain_parse(text: [u8]) -> (List<Int>, Int?) {
+  var durations = List<Int>()
+  for at, line in text.split('\n').list() {
+    numbers = line.cut('#').0.cut(';').0.replace("\t", " ").replace("\r", " ")
+    words = numbers.split(' ').filter(word => not word.is_empty())
+    parsed = words.filter_map(word => word.parse_digits(10))
+    if parsed.size != words.size or parsed.size is not 0 | 2 { return ([], at + 1) }
+    durations.extend(parsed)
+  }
+
+  (durations, none)
+}
+
+fn check_against_plain(text: [u8], chunk_size: Int) {
+  actual: (List<Int>, Int?) = {
+    (parse(text, chunk_size).flat_map(pulse => [Int(pulse.on), Int(pulse.off)]), none)
+  } catch bad {
+    ([], bad.number)
+  }
+
+  expect actual == plain_parse(text)
+}
+
+test "the fast path reads numbers of every length" {
+  digits = "9081726354"
+  line = "{digits[..each(1..=10)]} {digits[10 - each(1..=10)..]}\n"
+  check_against_plain(line.repeat(6), 4096)
+}
+
+test "the fast path agrees with a plain parser, whichever byte is changed" {
+  for at in 0..26 {
+    for byte in 0..256 {
+      var text = copy "500 1000\n1234567 7654321\n1 2\n400 2000\n500 1000\n".bytes
+      text[at] = u8(byte)
+      check_against_plain(text, 4096)
+    }
+  }
+}

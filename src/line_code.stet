@@ -15,8 +15,6 @@ pub Scheme is cli.Cli
 // The durations from `low` to `high`, including both.
 pub data Range { low: Micros, high: Micros } where low <= high
 
-pub fn Range.has(self, duration: Int) -> Bool { @low <= duration <= @high }
-
 // The one or two widths that a sensor uses for its pulses, or for its gaps.
 pub data Widths { short: Range, long: Range? = none }
   where if long is some(range) { short.high < range.low }
@@ -24,10 +22,13 @@ pub data Widths { short: Range, long: Range? = none }
 // What a duration means. An overlong one separates copies, and an odd one is damage.
 pub type Symbol = short | long | odd | overlong
 
-pub fn Widths.classify(self, duration: Micros) -> Symbol {
-  if @short.has(duration) { return :short }
+// Short and long are as unpredictable as the bits, so no branch depends on which one it is.
+pub inline fn Widths.classify(self, duration: Micros) -> Symbol {
   longest = @long else @short
-  if duration > longest.high { :overlong } else if duration >= longest.low { :long } else { :odd }
+  if duration > longest.high { return :overlong }
+  is_long = duration > @short.high
+  if (duration < @short.low) | (is_long & (duration < longest.low)) { return :odd }
+  if is_long { :long } else { :short }
 }
 
 // Whatever carries the bits needs two widths.

@@ -45,7 +45,7 @@ pub fn Logbook.record(edit self, table: Table, burst: Burst) -> Text? {
 
 pub fn Logbook.summary(self) -> Text {
   bursts = @logged + @without_majority + @out_of_range
-  var text = "logged {@logged} of {bursts.with_noun("burst", "bursts")}"
+  var text = "logged {@logged} of {bursts} {if bursts == 1 { "burst" } else { "bursts" }}"
   if @without_majority > 0 { text.add("; {@without_majority} had no majority") }
   if @out_of_range > 0 {
     text.add("; {@out_of_range} had a value that the display can't show")

@@ -28,7 +28,7 @@ pub fn Slicer.new(code: LineCode) -> Slicer { Slicer { code } }
 pub fn Slicer.is_between_pieces(self) -> Bool { @start is none }
 
 // Returns the piece that this pulse ends, if it ends one.
-pub fn Slicer.push(edit self, pulse: Pulse) -> Piece? {
+pub inline fn Slicer.push(edit self, pulse: Pulse) -> Piece? {
   on = @code.on.classify(pulse.on)
   off = @code.off.classify(pulse.off)
   if on is :overlong { return @finish() }
