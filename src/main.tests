@@ -34,8 +34,8 @@ test "inspect shows the widths, the code and each burst" with scenarios {
     write_file("capture", capture_of(["1010011101 1010011101 1010011100", "1010011101 1010011100"]))
     expect run_command("inspect capture").stdout.lines() == [
       "57 pulses in 0:00:20",
-      "pulse widths: 500 us (55)",
-      "gap widths: 1000 us (22), 2000 us (28), 4000 us (5)",
+      "pulse widths: 500 us (50)",
+      "gap widths: 1000 us (19), 2000 us (26), 4000 us (5)",
       "code: gap-width, in frames of 10 bits",
       "0:00:00  10100111 01  2 of 3 copies",
       "0:00:10  no majority among 2 copies",

@@ -2,6 +2,7 @@
 import ./capture { Pulse }
 import ./histogram { Bin, Cluster, Histogram, Width, bin_count, bin_of, middle_of }
 import ./line_code { LineCode, Range, Symbol, Widths }
+import ./squelch { Squelch }
 
 // How far a duration may be from its cluster's mean, if no other cluster is in the way.
 const tolerance_percent = 40
@@ -13,6 +14,7 @@ pub type Survey {
   gap_after: Pairs = Pairs {},
   gap_before: Pairs = Pairs {},
   previous_gap: Bin? = none,
+  squelch: Squelch = Squelch.new(),
 }
 
 pub fn Survey.new() -> Survey { Survey {} }
@@ -21,9 +23,10 @@ pub fn Survey.add(edit self, pulse: Pulse) {
   @pulse_count += 1
   previous_gap = @previous_gap.take()
 
-  // This leaves out lone blips of noise, which could otherwise outnumber the sensor's pulses.
+  // This leaves out lone blips and hiss, which could otherwise outnumber the sensor's pulses.
   on = Width.of(pulse.on) else return
   off = Width.of(pulse.off) else return
+  if not @squelch.admit(bin_of(on), bin_of(off)) { return }
   @on.add(on)
   @off.add(off)
   @gap_after.add(bin_of(on), bin_of(off))

@@ -84,3 +84,19 @@ test "there's no code in silence, or in a steady beat" {
 test "any durations can be surveyed" (durations: List<(u16, u16)>) {
   _ = code_of(durations.map(((on, off)) => Durations { on, off }))
 }
+
+test "the scheme is found in five times as much hiss" (sensor: Sensor, seed: u32) {
+  var rng = random.new(seed), pulses = List<Durations>()
+  for burst in traffic(sensor.radio(), seed, 10).chunks(200) {
+    for _ in 0..5 * burst.size {
+      pulses.push(Durations {
+        on: rng.between(16, 32) << rng.below(6),
+        off: rng.between(32, 64) << rng.below(9),
+      })
+    }
+
+    pulses.extend(burst)
+  }
+
+  expect code_of(pulses)?.scheme == sensor.scheme
+}

@@ -1,0 +1,43 @@
+// Tells a sensor's pulses from a receiver's hiss, before anything is known about the sensor.
+//
+// A sensor has only a few shapes of pulse and gap, so it keeps repeating itself, and hiss doesn't.
+import ./histogram { Bin }
+
+const memory = 8
+const bins_of_jitter = 2
+const opens_at = 3
+const max_score = 8
+
+pub type Squelch {
+  // These are the bins of the latest pulses and their gaps, in a ring. No bin is near 255.
+  pulses: [u8; memory] = [255; memory],
+  gaps: [u8; memory] = [255; memory],
+  oldest: Int = 0,
+  score: Int = 0,
+} where 0 <= oldest < memory, 0 <= score <= max_score
+
+pub fn Squelch.new() -> Squelch { Squelch {} }
+
+// Returns whether the pulses before this one were repeating themselves. Its own shape doesn't
+// matter, so that a sensor's rare sync pulses get through too.
+pub fn Squelch.admit(edit self, pulse: Bin, gap: Bin) -> Bool {
+  was_open = @score >= opens_at
+  var is_familiar = false
+  for at in 0..memory {
+    is_familiar |= are_alike(@pulses[at], pulse) & are_alike(@gaps[at], gap)
+  }
+
+  @score = (@score + 2 * Int(is_familiar) - 1).clamp(0, max_score)
+  @pulses[@oldest] = u8(pulse)
+  @gaps[@oldest] = u8(gap)
+  @oldest = (@oldest + 1) % memory
+  was_open
+}
+
+inline fn are_alike(a: u8, b: Bin) -> Bool { (Int(a) - b).abs() <= bins_of_jitter }
+
+test "it opens after three repeats, and stays open for one stray" {
+  var squelch = Squelch.new(), admitted = List<Bool>()
+  for bin in [50, 51, 49, 50, 50, 50, 90, 50] { admitted.push(squelch.admit(bin, 60)) }
+  expect admitted == [false, false, false, false, true, true, true, true]
+}
