@@ -2,8 +2,30 @@
 # Runs the built program, $PROGRAM, as a gardener would.
 set -eu
 
+# Checks that each line of a log is what the display showed, that no burst is logged twice, and
+# that at least 95% are logged.
+check_log() {
+  sed -n 's/^# display: //p' "$1" | sort > shown
+  awk -F, 'NR > 1 { print $2 "@" $1 "=" $3 }' "$2" | sort > logged
+  test -z "$(comm -13 shown logged)"
+  test $(($(wc -l < logged) * 100)) -ge $(($(wc -l < shown) * 95))
+}
+
 for code in pulse-width gap-width transitions; do
-  "$PROGRAM" simulate --code $code > capture.txt
-  "$PROGRAM" inspect capture.txt > out
-  grep -q "code: $code, in frames of 36 bits" out
+  # The table comes from an hour, and is then used on ten days with other noise, through a pipe.
+  "$PROGRAM" simulate --code $code --probes 3 > hour.txt
+  "$PROGRAM" learn hour.txt beans@0:00:00=71 leeks@0:10:20=43 squash@0:00:40=33 > table.txt
+  grep -qx "code       $code" table.txt
+  sed '1,/^$/d' table.txt > hour.csv
+  check_log hour.txt hour.csv
+
+  "$PROGRAM" simulate --code $code --probes 3 --minutes 14400 --seed 2 | tee days.txt |
+    "$PROGRAM" decode table.txt > days.csv
+  check_log days.txt days.csv
 done
+
+# A pipe can't be read twice.
+status=0
+cat hour.txt | "$PROGRAM" learn /dev/stdin 0:00:00=71 2> err || status=$?
+test $status = 1
+grep -q 'save it in a file first' err
