@@ -21,7 +21,7 @@ pub type Ballot {
     }
   }
 
-spec fn copies_of(heard: [Frame], frame: Frame) -> Int { heard.count(other => other == frame) }
+pub spec fn copies_of(heard: [Frame], frame: Frame) -> Int { heard.count(other => other == frame) }
 
 pub fn Ballot.new() -> Ballot {
   claim result.heard.is_empty()

@@ -7,6 +7,8 @@ import ./line_code { LineCode, Range, Scheme, Widths }
 import ./probes { Name, Probe }
 import ./receiver { Signal }
 
+must only panic explicitly
+
 pub const heading = "pulsecode table 1"
 
 // `top` is the largest number that the display can show, with as many places as it shows.

@@ -35,6 +35,8 @@ pub fn Frame.bit(self, at: Int) -> Bool {
 }
 
 pub fn Frame.first_bits(self, count: Size) -> Frame {
+  require count <= @size
+
   Frame.of(List.filled_by(count, at => @bit(at)))
 }
 

@@ -238,3 +238,28 @@ test "a simulated garden's log is what its display showed" with scenarios {
     expect shown.size == 15 and logged.join(" ") == shown.join(" ")
   })
 }
+
+// Something that can turn up in a capture.
+type Event = burst(u16) | steady(on: u16, off: u16, count: u8) | pulse(on: u32, off: u32)
+
+test "any mix of bursts and noise is learned or refused, and is always decoded" (
+  events: List<Event>,
+) with scenarios {
+  var capture = ""
+  for event in events {
+    capture.add(match event {
+      :burst(bits) => capture_of([Int(bits % 1024).to_radix(2, 10)])
+      :steady(on, off, count) => "{on} {off}\n".repeat(count)
+      :pulse(on, off) => "{on} {off}\n"
+    })
+  }
+
+  with_tool(() => {
+    write_file("capture", capture)
+    write_file("table", small_table)
+    learned = run_command("learn capture 0:00:00=1")
+    expect learned.exit_code is 0 | 1 | 3
+    expect (learned.exit_code == 0) == (learned.stdout != "")
+    expect run_command("decode table capture").exit_code == 0
+  })
+}

@@ -1,5 +1,5 @@
 // Groups pieces into bursts, and puts each burst to a vote.
-import ./ballot { Ballot, Tally }
+import ./ballot { Ballot, Tally, copies_of }
 import ./capture { Micros, Pulse }
 import ./frame { FrameSize }
 import ./line_code { LineCode }
@@ -61,6 +61,14 @@ fn Receiver.add(edit self, piece: Piece) {
 }
 
 fn Receiver.close(edit self) -> Burst? {
+  claim if result is some(burst) and burst.winner is some(tally) {
+    tally.votes == copies_of(old @ballot.heard, tally.frame)
+      and burst.copies >= (old @ballot.heard).size
+  }
+
+  // No copy is counted in two bursts.
+  claim if result is not none { @ballot.heard.is_empty() }
+
   start = try @start.take()
   damaged = @wreckage.copies(@frame_size)
   burst = Burst { start, copies: @ballot.clean_copies + damaged, winner: @ballot.winner(damaged) }

@@ -20,6 +20,8 @@ pub type Survey {
 pub fn Survey.new() -> Survey { Survey {} }
 
 pub fn Survey.add(edit self, pulse: Pulse) {
+  claim never allocates
+
   @pulse_count += 1
   previous_gap = @previous_gap.take()
 
