@@ -38,7 +38,11 @@ pub table Unreadable | message: Str {
 }
 
 pub fn rewind(edit input: io.Reader) {
-  if input.size() is none { fail Unreadable.not_a_file }
+  if input.size() is none {
+    _ = input.fill(1)  // A folder has no size either, and reading it gives the right failure.
+    fail Unreadable.not_a_file
+  }
+
   _ = input.seek(0)
 }
 

@@ -29,3 +29,8 @@ status=0
 cat hour.txt | "$PROGRAM" learn /dev/stdin 0:00:00=71 2> err || status=$?
 test $status = 1
 grep -q 'save it in a file first' err
+
+status=0
+"$PROGRAM" inspect . 2> err || status=$?
+test $status = 2
+grep -q folder err
