@@ -57,6 +57,13 @@ fn propose(samples: [Sample], frame_size: FrameSize, top: Units, choice: Int?) -
     }
   }
 
+  // Nor is it turned away: it's either proposed, or on the list that the gardener is shown.
+  claim every real: Field {
+    if choice is none and is_candidate(real, frame_size, top) and explains(real, samples) {
+      succeeds or (fails Unsettled(:several_fit(listed)) and listed.size > 1 and listed.has(real))
+    }
+  }
+
   fields = match search.search(samples, frame_size, top) {
     :nothing => fail Unsettled.none_fits
     :one(field) => [field]
