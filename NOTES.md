@@ -14,3 +14,19 @@
 4. The table that's printed decodes later captures just as it decoded the first.
 5. However long the capture is, it takes the same memory.
 6. No capture, however noisy or malformed, crashes the command.
+
+## Other rules
+- The log's times are counted from the start of each capture, and rounded down to a second. A burst's time is when it began.
+- A burst ends once the silence, which may be from 1 ms to an hour, has passed since its last copy. Blips of noise don't hold it open. Two probes that send within that time of each other share one vote.
+- Copies agree only if every bit is the same. No checksum is looked for, so an error in a burst's only copy, or the same error in most copies, is logged.
+- Fewer than 8 bits in a row are noise. Longer damaged pieces count as one copy for each frame's worth of bits, and at least one for each piece of over half a frame.
+- Only the first 64 different frames in a burst can win its vote.
+- One table has one code and one frame size, which are the commonest in the capture.
+- Learning ignores pulses and gaps of over 131 ms, and stretches whose pulses don't repeat themselves. `inspect`'s counts for each width leave those out. Two widths have to differ by over 30%.
+- A Manchester frame whose bits are all the same is treated as damaged, since it could be all ones or all zeros.
+- A field has no more bits than `--max` needs, so a percentage in a byte is found as seven bits. `--max` is at most 99,999, and a reading has at most three decimals. The log has as many as the longest reading.
+- A burst whose value is above the table's `max`, or isn't valid BCD, isn't logged. A line on standard error counts the bursts that were left out, and the exit code is still 0.
+- A reading is refused if its burst has no majority, if no burst came before it, or if the capture had ended.
+- A probe's id is the fewest leading bits that tell the named probes apart, and the rest of that byte as far as the readings agree on it. It has to come before the moisture. A probe with another id is logged as `?`, but a stranger that shares those bits gets the name. With no names, all probes share one log.
+- A probe's name has letters, digits, `-` and `_`.
+- A malformed line stops a capture, with its number. What was logged before it stays printed.
