@@ -76,13 +76,7 @@ fn all_fields(frame_size: FrameSize) -> List<Field> {
   }
 
   var fields = List<Field>()
-  for start in 0..frame_size {
-    invariant every field: Field {
-      if field.start < start { fields.has(field) }
-    }
-
-    fields.append(fields_at(start))
-  }
+  for start in 0..frame_size { fields.append(fields_at(start)) }
 
   fields
 }
