@@ -193,6 +193,41 @@ test "a reading that can't be used is refused" with scenarios {
   })
 }
 
+test "a reading may be as high as --max, and no higher" with scenarios {
+  (highest, too_high, max) = each(("100", "101", 100), ("10.0", "10.1", 10), ("1.00", "1.01", 1))
+  with_tool(() => {
+    write_file("capture", capture_of(["1011100100", "1010101011"]))
+    expect run_command("learn capture 0:00:00={highest} --max {max}").stdout
+      .lines()
+      .has("0:00:00,{highest},1,1")
+    expect run_command("learn capture 0:00:00={too_high} --max {max}") == refusal(
+      1,
+      "reading 0:00:00={too_high}: it's more than the display can show, so raise --max",
+    )
+  })
+}
+
+test "a reading may be in the capture's last second, and no later" with scenarios {
+  // The capture lasts for 20 seconds, or for just under 21.
+  tail = each("", "50 999949\n")
+  with_tool(() => {
+    write_file("capture", capture_of(["1010101011", "1011000111"]) + tail)
+    expect run_command("learn capture 0:00:00=43 0:00:20=71").stdout.starts_with(small_table)
+    expect run_command("learn capture 0:00:00=43 0:00:21=71")
+      == refusal(1, "reading 0:00:21=71: the capture had ended by then")
+  })
+}
+
+test "a reading belongs to a burst that began in its second, and to no later one" with scenarios {
+  with_tool(() => {
+    bursts = capture_of(["1011000111", "1010101011"])
+    write_file("just-in", "50 999949\n" + bursts)
+    expect run_command("learn just-in 0:00:00=71 0:00:10=43").stdout.starts_with(small_table)
+    write_file("just-out", "50 999950\n" + bursts)
+    expect run_command("learn just-out 0:00:10=71 0:00:11=43").stdout.starts_with(small_table)
+  })
+}
+
 test "named probes get a column, and a stranger gets a question mark" with scenarios {
   with_tool(() => {
     write_file("capture", capture_of(["1010101011", "0111000111", "1010100101", "0010110100"]))
