@@ -29,4 +29,5 @@
 - A reading is refused if its burst has no majority, if no burst came before it, or if the capture had ended.
 - A probe's id is the fewest leading bits that tell the named probes apart, and the rest of that byte as far as the readings agree on it. It has to come before the moisture. A probe with another id is logged as `?`, but a stranger that shares those bits gets the name. With no names, all probes share one log.
 - A probe's name has letters, digits, `-` and `_`.
+- A table takes at most 256 KB, with its blank line. `decode` reads no more of one, and `learn` refuses names that would need more.
 - A malformed line stops a capture, with its number. What was logged before it stays printed.

@@ -11,6 +11,11 @@ must only panic explicitly
 
 pub const heading = "pulsecode table 1"
 
+// The most that a table and its blank line may take, so that a wrong file can't fill the memory.
+// It's room for thousands of probes.
+pub const max_kilobytes = 256
+pub const max_bytes = max_kilobytes * 1024
+
 // `top` is the largest number that the display can show, with as many places as it shows.
 pub data Table { signal: Signal, moisture: Field, top: Amount, probes: List<Probe> }
 
@@ -36,6 +41,8 @@ fn widths_text(widths: Widths) -> Text {
   short = "{widths.short.low}-{widths.short.high}"
   if widths.long is some(long) { "{short} {long.low}-{long.high}" } else { short }
 }
+
+pub data TooLarge {}
 
 pub data BadLine { number: Int, expected: Text }
 

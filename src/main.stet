@@ -61,9 +61,16 @@ fn learn(path: Path, readings: [Reading], options: Learn) {
   })
 
   table = learner.learn(signal, matches, clock.whole_seconds(length), options.max, options.choose)
-  Console.print(table.text())
+  print_table(table)
   source.rewind(edit input)
   print_log(edit input, table)
+}
+
+// A table that `decode` would refuse isn't printed.
+fn print_table(table: Table) {
+  text = table.text()
+  if text.size >= decoding.max_bytes { fail decoding.TooLarge {} }
+  Console.print(text)
 }
 
 fn ask_for_another_reading(fields: [Field]) -> u8 {
@@ -86,8 +93,16 @@ fn decode(table_path: Path, capture_path: Path?) {
 // capture that was named by mistake.
 fn read_table(path: Path) -> Table {
   var input = io.reader(path), lines = List<Text>()
-  while input.read_line() is some(line) and not line.trim().is_empty() {
-    lines.push(line.utf8_lossy())
+  loop {
+    room = max(decoding.max_bytes - input.position(), 0)
+    line = input.read_line(room) catch io.Error { reason: :too_large, .. } {
+      _ = Table.parse(lines)  // A mistake in what was read says more than the size does.
+      fail decoding.TooLarge {}
+    }
+
+    bytes = line else break
+    if bytes.trim().is_empty() { break }
+    lines.push(bytes.utf8_lossy())
     if lines[0].trim() != decoding.heading { break }
   }
 
@@ -148,6 +163,7 @@ fn main() -> u8 {
     return match failure {
       capture.BadLine(bad) => report(bad_input, "capture line {bad.number}: {bad.problem.message}")
       decoding.BadLine(bad) => report(bad_input, "table line {bad.number}: expected {bad.expected}")
+      decoding.TooLarge(_) => report(bad_input, "a table can't be over {decoding.max_kilobytes} KB")
       reading.BadReading(bad) => report(bad_input, "reading {bad.reading}: {bad.problem.message}")
       learner.Unsettled(:several_fit(fields)) => ask_for_another_reading(fields)
       learner.Unsettled(:none_fits) =>

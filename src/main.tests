@@ -250,6 +250,35 @@ test "named probes get a column, and a stranger gets a question mark" with scena
   })
 }
 
+test "the largest table that learn prints is the largest that decode reads" with scenarios {
+  too_large = refusal(1, "a table can't be over 256 KB")
+  name = "n".repeat(256 * 1024 - "{small_table}probe       101\n\n".size)
+  with_tool(() => {
+    write_file("capture", capture_of(["1011100100"]))
+    learned = run_command("learn capture {name}@0:00:00=100")
+    write_file("table", learned.stdout)
+    expect run_command("decode table capture").stdout
+      == "time,probe,moisture,agreeing,copies\n0:00:00,{name},100,1,1\n"
+
+    expect run_command("learn capture {name}n@0:00:00=100") == too_large
+    write_file("table", learned.stdout.replace(name, "{name}n"))
+    expect run_command("decode table capture") == too_large
+  })
+}
+
+test "a file that's too large for a table is refused at its first mistake" with scenarios {
+  (start, filler, message) = each(
+    ("", "x", "table line 1: expected `pulsecode table 1`"),
+    ("pulsecode table 1\n", "x", "table line 2: expected `code SCHEME`"),
+    (small_table, "500 1000\n", "table line 9: expected `probe NAME BITS`"),
+  )
+
+  with_tool(() => {
+    write_file("table", "{start}{filler.repeat(300_000 / filler.size)}")
+    expect run_command("decode table") == refusal(1, message)
+  })
+}
+
 // The simulator's comments say what the display showed. No copy is damaged, so each gives an entry.
 test "a simulated garden's log is what its display showed" with scenarios {
   code = each("pulse-width", "gap-width", "transitions")

@@ -34,3 +34,13 @@ status=0
 "$PROGRAM" inspect . 2> err || status=$?
 test $status = 2
 grep -q folder err
+
+# A table that never ends is refused, whether it's one line or many. A program that kept it all
+# would reach the end of these 300 MB, and so would let the writer leave its mark.
+for filler in 'cat /dev/zero' 'yes 500 1000' 'yes probe beans 1'; do
+  status=0
+  { sed '/^$/,$d' table.txt; $filler | head -c 300000000 && touch read-it-all; } |
+    "$PROGRAM" decode /dev/stdin hour.txt 2> err || status=$?
+  test $status = 1
+  test ! -e read-it-all
+done
