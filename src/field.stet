@@ -1,6 +1,8 @@
 // A run of bits in a frame, and the way that it spells a number.
 import ./frame { Frame, max_bits }
 
+part proofs/field
+
 // This is enough for a display of eight digits.
 pub const max_width = 32
 
@@ -28,15 +30,69 @@ pub data Style { order: Order, polarity: Polarity, digits: Digits }
 // The first bit of a frame is bit 0.
 pub data Field { start: Start, width: Width, style: Style }
 
+// What a field means, for the claims. It's the sum of what its set bits are worth.
+pub spec fn number_in(field: Field, frame: Frame) -> Int? {
+  if field.start + field.width > frame.size { return none }
+  if field.style.digits is :bcd and any digit in 0..8 { is_above_nine(field, frame, digit) } {
+    return none
+  }
+
+  worth_below(field, frame, field.width)
+}
+
+// Place 0 is the least significant. Any place outside the field is clear.
+spec fn is_set(field: Field, frame: Frame, place: Int) -> Bool {
+  at = match field.style.order {
+    :low_first => field.start + place
+    :high_first => field.start + field.width - 1 - place
+  }
+
+  0 <= place < field.width and at < frame.size and match field.style.polarity {
+    :plain => frame.bit(at)
+    :inverted => not frame.bit(at)
+  }
+}
+
+// A digit is 10 or more if it has an 8, and a 4 or a 2.
+spec fn is_above_nine(field: Field, frame: Frame, digit: Int) -> Bool {
+  is_set(field, frame, 4 * digit + 3)
+    and (is_set(field, frame, 4 * digit + 2) or is_set(field, frame, 4 * digit + 1))
+}
+
+spec fn worth_below(field: Field, frame: Frame, places: Int) -> Int {
+  claim result >= 0
+
+  if places <= 0 { return 0 }
+  worth_below(field, frame, places - 1)
+    + if is_set(field, frame, places - 1) { worth(places - 1, field.style.digits) } else { 0 }
+}
+
+// In binary that's 1, 2, 4, 8, 16, 32 and so on, and in BCD it's 1, 2, 4, 8, 10, 20.
+pub spec fn worth(place: Int, digits: Digits) -> Int {
+  claim result >= 1
+
+  if place <= 0 { return 1 }
+  if digits is :bcd and place >= 4 {
+    10 * worth(place - 4, digits)
+  } else {
+    2 * worth(place - 1, digits)
+  }
+}
+
 // Returns none if the field isn't inside the frame, or if it has a BCD digit above 9.
 pub fn Field.read(self, frame: Frame) -> Int? {
+  claim result == number_in(self, frame)
+
   if @start + @width > frame.size { return none }
   var bits = u32(0)
   for place in 0..@width {
+    invariant every k in 0..32 { has_bit(bits, k) == (k < place and is_set(self, frame, k)) }
+
     at = if @style.order is :low_first { @start + place } else { @start + @width - 1 - place }
     if frame.bit(at) != (@style.polarity is :inverted) { bits |= u32(1) << place }
   }
 
+  proof bits_add_up(self, frame, bits)
   match @style.digits {
     :binary => Int(bits)
     :bcd => from_bcd(bits)
@@ -44,6 +100,9 @@ pub fn Field.read(self, frame: Frame) -> Int? {
 }
 
 fn from_bcd(bits: u32) -> Int? {
+  claim (result is none) == any digit in 0..8 { nibble(bits, digit) > 9 }
+  claim if result is some(number) { number == nibbles_below(bits, 8, :bcd) }
+
   var number = 0
   for place in reverse 0..max_width / 4 {
     digit = (bits >> (4 * place)) & 15
