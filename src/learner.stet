@@ -6,7 +6,7 @@ import ./frame { FrameSize }
 import ./probes { Probe }
 import ./reading { BadReading, Match }
 import ./receiver { Signal }
-import ./search { Sample, Units, explains, is_candidate }
+import ./search { Sample, Units, could_be_used, explains, is_searched, stands_in_for }
 
 pub type Max = Int where 1 <= it <= max_whole
 
@@ -51,7 +51,7 @@ fn propose(samples: [Sample], frame_size: FrameSize, top: Units, choice: Int?) -
   claim every real: Field {
     if succeeds
         and choice is none
-        and is_candidate(real, frame_size, top)
+        and is_searched(real, frame_size, top)
         and explains(real, samples) {
       result == real
     }
@@ -59,8 +59,17 @@ fn propose(samples: [Sample], frame_size: FrameSize, top: Units, choice: Int?) -
 
   // Nor is it turned away: it's either proposed, or on the list that the gardener is shown.
   claim every real: Field {
-    if choice is none and is_candidate(real, frame_size, top) and explains(real, samples) {
+    if choice is none and is_searched(real, frame_size, top) and explains(real, samples) {
       succeeds or (fails Unsettled(:several_fit(listed)) and listed.size > 1 and listed.has(real))
+    }
+  }
+
+  // Both also hold of a field that's left out of the search: another gives the same numbers.
+  claim every real: Field {
+    if choice is none and could_be_used(real, samples, frame_size, top) {
+      (succeeds and stands_in_for(result, real, top))
+        or (fails Unsettled(:several_fit(listed))
+          and any field in listed { stands_in_for(field, real, top) })
     }
   }
 

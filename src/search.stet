@@ -1,5 +1,8 @@
 // Finds the fields that explain the readings from the display.
-import ./field { Digits, Field, Order, Polarity, Start, Style, Width, max_width }
+import ./field {
+  Digits, Field, Order, Polarity, Start, Style, Width, max_width, number_in, stand_in,
+  stand_in_agrees, worth, worth_is_a_power,
+}
 import ./frame { Frame, FrameSize }
 
 // A number on the display, without its decimal point.
@@ -17,12 +20,22 @@ pub fn search(samples: [Sample], frame_size: FrameSize, top: Units) -> Verdict {
 
   // No other field does, so a field that's proposed alone can't be a wrong guess.
   claim every field: Field {
-    if is_candidate(field, frame_size, top) and explains(field, samples) {
+    if is_searched(field, frame_size, top) and explains(field, samples) {
       fields_in(result).has(field)
     }
   }
 
+  // The sensor's own field needn't be among those that are searched, as when it has spare bits.
+  claim every real: Field {
+    if could_be_used(real, samples, frame_size, top) {
+      any field in fields_in(result) { stands_in_for(field, real, top) }
+    }
+  } by {
+    every_field_has_a_stand_in(real, samples, frame_size, top)
+  }
+
   claim if result is :several(fields) { fields.size > 1 }
+  claim every field in fields_in(result) { is_searched(field, frame_size, top) }
 
   fields = candidates(frame_size, top)
     .filter(field => samples.all(sample => field.read(sample.frame) == sample.units))
@@ -34,7 +47,54 @@ pub fn search(samples: [Sample], frame_size: FrameSize, top: Units) -> Verdict {
 }
 
 pub spec fn explains(field: Field, samples: [Sample]) -> Bool {
-  every sample in samples { field.read(sample.frame) == sample.units }
+  every sample in samples { number_in(field, sample.frame) == sample.units }
+}
+
+// The fields that rule 2 is about, in words that share nothing with the search. Such a field is
+// inside the frame, has no bit that's worth more than the display can show, and isn't just another
+// name for a plainer one.
+pub spec fn is_searched(field: Field, frame_size: Int, top: Int) -> Bool {
+  is_alias = (field.width == 1 and field.style.order is :low_first)
+    or (field.width <= 4 and field.style.digits is :bcd)
+  field.start + field.width <= frame_size
+    and worth(field.width - 1, field.style.digits) <= top
+    and not is_alias
+}
+
+// Whether `field` gives the same number as `real` for any frame that the display could show.
+pub spec fn stands_in_for(field: Field, real: Field, top: Int) -> Bool {
+  every frame: Frame {
+    if number_in(real, frame) is some(units) and units <= top { number_in(field, frame) == units }
+  }
+}
+
+// Whether a sensor that uses this field, of any width and style, would have given these readings.
+pub spec fn could_be_used(real: Field, samples: [Sample], frame_size: Int, top: Int) -> Bool {
+  real.start + real.width <= frame_size
+    and explains(real, samples)
+    and top >= 1
+    and every sample in samples { sample.units <= top }
+}
+
+proof fn every_field_has_a_stand_in(
+  real: Field,
+  samples: [Sample],
+  frame_size: FrameSize,
+  top: Int,
+) {
+  claim if could_be_used(real, samples, frame_size, top) {
+    is_searched(stand_in(real, top), frame_size, top)
+      and stands_in_for(stand_in(real, top), real, top)
+      and explains(stand_in(real, top), samples)
+  }
+
+  prove every frame: Frame {
+    if number_in(real, frame) is some(units) and units <= top {
+      number_in(stand_in(real, top), frame) == units
+    }
+  } by {
+    stand_in_agrees(real, top, frame)
+  }
 }
 
 spec fn fields_in(verdict: Verdict) -> [Field] {
@@ -48,7 +108,9 @@ spec fn fields_in(verdict: Verdict) -> [Field] {
 // This leaves out the fields that no reading could tell from another. One bit has no order, and
 // four bits are the same in BCD and in binary. Bits above those that `top` needs are always 0, so a
 // percentage in a whole byte is found as its low seven bits.
-pub fn is_candidate(field: Field, frame_size: FrameSize, top: Units) -> Bool {
+fn is_candidate(field: Field, frame_size: FrameSize, top: Units) -> Bool {
+  claim result == is_searched(field, frame_size, top)
+
   field.start + field.width <= frame_size
     and (field.width > 1 or field.style.order is :high_first)
     and (field.width > 4 or field.style.digits is :binary)
@@ -56,6 +118,9 @@ pub fn is_candidate(field: Field, frame_size: FrameSize, top: Units) -> Bool {
 }
 
 fn value_of_top_bit(width: Width, digits: Digits) -> Int {
+  claim result == worth(width - 1, digits)
+
+  proof worth_is_a_power(width - 1)
   match digits {
     :binary => 1 << (width - 1)
     :bcd => (1 << ((width - 1) % 4)) * 10.pow((width - 1) / 4)
@@ -63,9 +128,7 @@ fn value_of_top_bit(width: Width, digits: Digits) -> Int {
 }
 
 fn candidates(frame_size: FrameSize, top: Units) -> List<Field> {
-  claim every field: Field {
-    if is_candidate(field, frame_size, top) { result.has(field) }
-  }
+  claim every field: Field { result.has(field) == is_searched(field, frame_size, top) }
 
   all_fields(frame_size).filter(field => is_candidate(field, frame_size, top))
 }

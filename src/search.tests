@@ -65,3 +65,20 @@ test "a field among random bits is never dropped, and is alone in the end" (
   expect texts(search(samples[..1], size, 100)).has(planted.text())
   expect search(samples, size, 100) == :one(planted)
 }
+
+// The claims are about every value of Field, so they wouldn't notice if that type shrank.
+test "the widest display is found at either end of the longest frame" {
+  start = each(0, 224)
+  digits = bits_of(0x9876_5432, 32)
+  frame = Frame.of(List.filled(start, false) + digits + List.filled(224 - start, false))
+  expect search([Sample { frame, units: 98_765_432 }], 256, 99_999_000)
+    == :one(Field { start, width: 32, style: Style { ..plain, digits: :bcd } })
+}
+
+test "a display of 0 or 1 lists each bit once" {
+  expect texts(search([Sample { frame: Frame.of(bits_of(0b1000_0001, 8)), units: 1 }], 8, 1))
+    == List.filled_by(
+      8,
+      at => "{at}-{at} high-first {if at is 0 | 7 { "plain" } else { "inverted" }} binary",
+    )
+}

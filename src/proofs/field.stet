@@ -73,3 +73,87 @@ proof fn nibbles_in_binary(bits: u32, count: Int) {
     unfold worth(4 * count, :binary) 4
   }
 }
+
+pub proof fn worth_is_a_power(place: Int) {
+  require 0 <= place < max_width
+  claim worth(place, :binary) == 1 << place
+  claim worth(place, :bcd) == (1 << (place % 4)) * 10.power(place / 4) by { cases place }
+
+  if place > 0 { worth_is_a_power(place - 1) }
+  if place >= 4 { worth_is_a_power(place - 4) }
+}
+
+// The field without the bits that are worth more than `top`, under its plainest name.
+pub spec fn stand_in(real: Field, top: Int) -> Field {
+  decreases real.width
+  claim real.start <= result.start and result.start + result.width <= real.start + real.width
+  claim if top >= 1 and real.start + real.width <= max_bits {
+    worth(result.width - 1, result.style.digits) <= top
+  }
+
+  claim result.width > 1 or result.style.order is :high_first
+  claim result.width > 4 or result.style.digits is :binary
+
+  if worth(real.width - 1, real.style.digits) > top and without_top_bit(real) is some(narrower) {
+    stand_in(narrower, top)
+  } else {
+    plainest(real)
+  }
+}
+
+spec fn without_top_bit(field: Field) -> Field? {
+  if field.width == 1 or field.start + field.width > max_bits { return none }
+  Field {
+    start: if field.style.order is :high_first { field.start + 1 } else { field.start },
+    width: field.width - 1,
+    style: field.style,
+  }
+}
+
+spec fn plainest(field: Field) -> Field {
+  Field {
+    ..field,
+    style: Style {
+      order: if field.width == 1 { :high_first } else { field.style.order },
+      polarity: field.style.polarity,
+      digits: if field.width <= 4 { :binary } else { field.style.digits },
+    },
+  }
+}
+
+pub proof fn stand_in_agrees(real: Field, top: Int, frame: Frame) {
+  decreases real.width
+  claim if number_in(real, frame) is some(units) and units <= top {
+    number_in(stand_in(real, top), frame) == units
+  }
+
+  if number_in(real, frame) is some(units) and units <= top {
+    if worth(real.width - 1, real.style.digits) > top and without_top_bit(real) is some(narrower) {
+      prove not is_set(real, frame, real.width - 1)
+      prove every place in 0..32 { is_set(narrower, frame, place) == is_set(real, frame, place) }
+      same_places_add_up_alike(narrower, real, frame, narrower.width)
+      prove every digit in 0..8 {
+        is_above_nine(narrower, frame, digit) == is_above_nine(real, frame, digit)
+      }
+
+      prove number_in(narrower, frame) == units
+      stand_in_agrees(narrower, top, frame)
+    } else {
+      same_places_add_up_alike(plainest(real), real, frame, real.width)
+    }
+  }
+}
+
+proof fn same_places_add_up_alike(a: Field, b: Field, frame: Frame, places: Int) {
+  require a.style.digits == b.style.digits or places <= 4
+  require every place in 0..places { is_set(a, frame, place) == is_set(b, frame, place) }
+  claim worth_below(a, frame, places) == worth_below(b, frame, places)
+
+  if places > 0 {
+    same_places_add_up_alike(a, b, frame, places - 1)
+    prove worth(places - 1, a.style.digits) == worth(places - 1, b.style.digits) by {
+      unfold worth(places - 1, a.style.digits) 4
+      unfold worth(places - 1, b.style.digits) 4
+    }
+  }
+}
