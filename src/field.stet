@@ -48,8 +48,8 @@ spec fn is_set(field: Field, frame: Frame, place: Int) -> Bool {
   }
 
   0 <= place < field.width and at < frame.size and match field.style.polarity {
-    :plain => frame.bit(at)
-    :inverted => not frame.bit(at)
+    :plain => frame.bits()[at]
+    :inverted => not frame.bits()[at]
   }
 }
 
@@ -86,7 +86,7 @@ pub fn Field.read(self, frame: Frame) -> Int? {
   if @start + @width > frame.size { return none }
   var bits = u32(0)
   for place in 0..@width {
-    invariant every k in 0..32 { has_bit(bits, k) == (k < place and is_set(self, frame, k)) }
+    invariant every k in 0..32 { has_bit32(bits, k) == (k < place and is_set(self, frame, k)) }
 
     at = if @style.order is :low_first { @start + place } else { @start + @width - 1 - place }
     if frame.bit(at) != (@style.polarity is :inverted) { bits |= u32(1) << place }

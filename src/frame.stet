@@ -1,4 +1,5 @@
 // The bits of one copy of a sensor's message, packed into a few words.
+import lemmas
 
 must only panic explicitly
 
@@ -12,38 +13,80 @@ pub type FrameSize = Int where min_bits <= it <= max_bits
 // The first bit that was sent is the lowest of the first word. Bits past `size` are 0, so that `==`
 // compares just what was sent.
 pub type Frame { words: [u64; max_bits / 64] = [0; max_bits / 64], pub readonly size: BitCount = 0 }
+  claim every at in @size..max_bits { not has_bit(@words[at / 64], at % 64) }
 
-pub fn Frame.new() -> Frame { Frame {} }
+// The bits that were sent, in order.
+pub spec fn Frame.bits(self) -> [Bool] {
+  claim result.size == @size
+  claim every at in 0..@size { result[at] == has_bit(@words[at / 64], at % 64) }
+
+  range_list(0, @size).map(at => has_bit(@words[at / 64], at % 64))
+}
+
+// Copies agree if every bit is the same, and only then.
+pub proof fn equal_frames_have_equal_bits(a: Frame, b: Frame) {
+  claim (a == b) == (a.bits() == b.bits())
+
+  if a.bits() == b.bits() {
+    prove every word in 0..4 { a.words[word] == b.words[word] } by {
+      prove every k in 0..64 { has_bit(a.words[word], k) == has_bit(b.words[word], k) } by {
+        prove (64 * word + k) / 64 == word and (64 * word + k) % 64 == k
+        prove if 64 * word + k < a.size { a.bits()[64 * word + k] == b.bits()[64 * word + k] }
+      }
+
+      lemmas.same_bits_are_equal(a.words[word], b.words[word])
+    }
+  }
+}
+
+pub fn Frame.new() -> Frame {
+  claim result.size == 0
+
+  Frame {}
+}
 
 pub fn Frame.of(bits: [Bool]) -> Frame {
   require bits.size <= max_bits
+  claim result.bits() == bits
 
   var frame = Frame {}
-  for bit in bits { frame.push(bit) }
+  for at, bit in bits {
+    invariant frame.bits() == bits[..at]
+
+    frame.push(bit)
+  }
+
   frame
 }
 
 pub fn Frame.push(edit self, bit: Bool) {
   require @size < max_bits
+  claim @bits() == (old self).bits() + [bit]
 
+  proof set_bit_if(@words[@size >> 6], @size & 63, bit)
   @words[@size >> 6] |= u64(Int(bit)) << (@size & 63)
   @size += 1
 }
 
 pub fn Frame.bit(self, at: Int) -> Bool {
   require 0 <= at < @size
+  claim result == @bits()[at]
 
   (@words[at >> 6] >> (at & 63)) & 1 == 1
 }
 
 pub fn Frame.first_bits(self, count: Size) -> Frame {
   require count <= @size
+  claim result.bits() == @bits()[..count]
 
   Frame.of(List.filled_by(count, at => @bit(at)))
 }
 
 // Returns how many bits the two frames begin with in common.
 pub fn Frame.shared_bits(self, other: Frame) -> BitCount {
+  claim result <= @size and result <= other.size and @bits()[..result] == other.bits()[..result]
+  claim result == @size or result == other.size or @bits()[result] != other.bits()[result]
+
   size = min(@size, other.size)
   for at in 0..size {
     if @bit(at) != other.bit(at) { return at }

@@ -1,8 +1,6 @@
 // Why the shifts and masks in `Field.read` give the number that the field means.
 part of field
 
-spec fn has_bit(bits: u32, place: Int) -> Bool { 0 <= place < 32 and (bits >> place) & 1 == 1 }
-
 spec fn nibble(bits: u32, digit: Int) -> Int {
   if 0 <= digit < 8 { Int((bits >> (4 * digit)) & 15) } else { 0 }
 }
@@ -14,7 +12,7 @@ spec fn nibbles_below(bits: u32, count: Int, digits: Digits) -> Int {
 }
 
 proof fn bits_add_up(field: Field, frame: Frame, bits: u32) {
-  require every k in 0..32 { has_bit(bits, k) == is_set(field, frame, k) }
+  require every k in 0..32 { has_bit32(bits, k) == is_set(field, frame, k) }
   claim worth_below(field, frame, field.width) == nibbles_below(bits, 8, field.style.digits)
   claim nibbles_below(bits, 8, :binary) == bits
   claim every digit in 0..8 {
@@ -34,10 +32,10 @@ proof fn bits_add_up(field: Field, frame: Frame, bits: u32) {
 proof fn nibble_has_bits(bits: u32, digit: Int) {
   require 0 <= digit < 8
   claim nibble(bits, digit)
-      == Int(has_bit(bits, 4 * digit))
-        + 2 * Int(has_bit(bits, 4 * digit + 1))
-        + 4 * Int(has_bit(bits, 4 * digit + 2))
-        + 8 * Int(has_bit(bits, 4 * digit + 3)) by {
+      == Int(has_bit32(bits, 4 * digit))
+        + 2 * Int(has_bit32(bits, 4 * digit + 1))
+        + 4 * Int(has_bit32(bits, 4 * digit + 2))
+        + 8 * Int(has_bit32(bits, 4 * digit + 3)) by {
     cases digit
   }
 }
@@ -52,7 +50,7 @@ proof fn worth_doubles_in_nibble(digit: Int, digits: Digits) {
 }
 
 proof fn nibbles_add_up(field: Field, frame: Frame, bits: u32, count: Int) {
-  require 0 <= count <= 8, every k in 0..32 { has_bit(bits, k) == is_set(field, frame, k) }
+  require 0 <= count <= 8, every k in 0..32 { has_bit32(bits, k) == is_set(field, frame, k) }
   claim worth_below(field, frame, 4 * count) == nibbles_below(bits, count, field.style.digits)
 
   if count > 0 {
