@@ -9,8 +9,42 @@ pub type Places = Int where 0 <= it <= 3
 
 pub data Amount { units: Units, places: Places }
 
+// Whether the text is this amount: its digits are the units, and `places` of them follow a point.
+pub spec fn spells(text: [u8], amount: Amount) -> Bool {
+  (whole, after) = text.cut('.')
+  decimals = after else []
+  is_digits(whole)
+    and (after is none or is_digits(decimals))
+    and decimals.size == amount.places
+    and value_of_digits(whole + decimals, 10) == amount.units
+}
+
+spec fn is_digits(text: [u8]) -> Bool {
+  text.size > 0 and every c in text { '0' <= c <= '9' }
+}
+
+pub spec fn Amount.is_in_range(self) -> Bool { @units < (max_whole + 1) * 10.power(@places) }
+
+// 42 and 42.0 are the same number.
+pub spec fn is_same_number(a: Amount, b: Amount) -> Bool {
+  a.units * 10.power(b.places) == b.units * 10.power(a.places)
+}
+
+proof fn digits_join(a: [u8], b: [u8]) {
+  claim value_of_digits(a + b, 10)
+    == value_of_digits(a, 10) * 10.power(b.size) + value_of_digits(b, 10)
+
+  if b.size > 0 { digits_join(a, b[..b.size - 1]) }
+}
+
 pub fn Amount.parse(text: Str) -> Amount? {
+  claim if result is some(amount) { spells(text, amount) and amount.is_in_range() }
+  claim every amount: Amount {
+    if spells(text, amount) and amount.is_in_range() { result == amount }
+  }
+
   (before, after) = text.cut('.')
+  proof digits_join(before, after else "")
   whole = try before.parse_digits(10)
   if whole > max_whole { return none }
   decimals = after else return Amount { units: whole, places: 0 }
@@ -26,7 +60,15 @@ pub fn Amount.units_at(self, places: Places) -> Int {
 }
 
 pub fn Amount.text(self) -> Text {
+  claim spells(result, self)
+
   scale = 10.pow(@places)
+  spec whole = decimal(@units / scale)
+  spec decimals = zero_padded(@units % scale, @places)
+  proof number_reads_back(@units / scale, 0)
+  proof number_reads_back(@units % scale, @places)
+  proof cut_join(whole, '.', decimals)
+  proof digits_join(whole, decimals)
   if @places == 0 { "{@units}" } else { "{@units / scale}.{(@units % scale).zero_pad(@places)}" }
 }
 

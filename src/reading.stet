@@ -8,6 +8,15 @@ import ./receiver { Burst }
 // `seconds` is counted from the beginning of the capture.
 pub data Reading { probe: Name? = none, seconds: Int, shown: Amount }
 
+// Whether the text is this reading, as [NAME@]H:MM:SS=VALUE.
+pub spec fn is_typed_as(text: [u8], reading: Reading) -> Bool {
+  prefix = if reading.probe is some(name) { name + "@" } else { "" }
+  text.starts_with(prefix)
+    and text[prefix.size..].cut('=') is (time, some(value))
+    and clock.spells(time, reading.seconds)
+    and amount.spells(value, reading.shown)
+}
+
 pub Reading is Shown {
   fn text(self) -> Text {
     prefix = if @probe is some(name) { "{name}@" } else { "" }
@@ -19,6 +28,8 @@ pub Reading is FromText {
   misfit = "must look like 0:05:00=42, or beans@0:05:00=42"
 
   fn read(text: Str) -> Reading? {
+    claim if result is some(reading) { is_typed_as(text, reading) }
+
     (before, after) = text.cut('@')
     probe: Name? = if after is none { none } else { try Name.of(before) }
     (time, value) = (after else before).cut('=')
