@@ -21,10 +21,30 @@ pub data Indistinct {}
 // So this takes just enough bits to tell the names apart, and then the rest of that byte if the
 // readings agree on it, which keeps most strangers out.
 pub fn identify(sightings: [Probe], moisture_start: Int) -> List<Probe> {
+  // Each reading's own frame gets that reading's name.
+  claim if succeeds {
+    every sighting in sightings { gives_name(result, sighting.id, sighting.name) }
+  }
+
+  // An id ends before the moisture begins.
+  claim if succeeds {
+    every probe in result { 1 <= probe.id.size <= moisture_start }
+  }
+
   if sightings.is_empty() { return [] }
   var needed = 1, steady = moisture_start
-  for a in sightings {
-    for b in sightings {
+  for done, a in sightings {
+    invariant 1 <= needed, steady <= moisture_start
+    invariant every x in sightings[..done], y in sightings { are_sorted_out(x, y, needed, steady) }
+
+    for at, b in sightings {
+      invariant 1 <= needed, steady <= moisture_start
+      invariant every x in sightings[..done], y in sightings {
+        are_sorted_out(x, y, needed, steady)
+      }
+
+      invariant every y in sightings[..at] { are_sorted_out(a, y, needed, steady) }
+
       shared = a.id.shared_bits(b.id)
       if a.name == b.name { steady = min(steady, shared) } else { needed = max(needed, shared + 1) }
     }
@@ -33,13 +53,44 @@ pub fn identify(sightings: [Probe], moisture_start: Int) -> List<Probe> {
   if needed > steady { fail Indistinct {} }
   size = min(needed.round_up(8), steady)
   var probes = List<Probe>()
-  for sighting in sightings {
+  for done, sighting in sightings {
+    invariant every probe in probes {
+      any x in sightings { is_cut_from(probe, x, size) }
+    }
+
+    invariant every x in sightings[..done] {
+      any probe in probes { is_cut_from(probe, x, size) }
+    }
+
     probes.push_unique(Probe { ..sighting, id: sighting.id.first_bits(size) })
   }
 
   probes
 }
 
+// Two frames begin alike for `steady` bits if they have one name, and else differ within `needed`.
+spec fn are_sorted_out(a: Probe, b: Probe, needed: Int, steady: Int) -> Bool {
+  if a.name == b.name { a.id.shared_bits(b.id) >= steady } else { a.id.shared_bits(b.id) < needed }
+}
+
+spec fn is_cut_from(probe: Probe, sighting: Probe, size: Int) -> Bool {
+  probe.name == sighting.name and probe.id.size == size and sends(probe, sighting.id)
+}
+
+pub spec fn sends(probe: Probe, frame: Frame) -> Bool { probe.id.bits().is_prefix_of(frame.bits()) }
+
+// Whether a probe of this name sends the frame, and none of another name does.
+pub spec fn gives_name(probes: [Probe], frame: Frame, name: Name) -> Bool {
+  (any probe in probes { sends(probe, frame) }) and every probe in probes {
+    if sends(probe, frame) { probe.name == name }
+  }
+}
+
 pub fn sender_of(frame: Frame, probes: [Probe]) -> read Probe? {
+  claim match result {
+    some(probe) => probes.has(probe) and sends(probe, frame)
+    none => every probe in probes { not sends(probe, frame) }
+  }
+
   probes.first_where(probe => frame.shared_bits(probe.id) == probe.id.size)
 }
