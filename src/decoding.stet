@@ -1,10 +1,11 @@
 // The decoding table, which is all that's needed to log a sensor, and its form as text.
-import ./amount { Amount }
+import ./amount { Amount, is_same_number }
 import ./capture { Micros }
-import ./field { Digits, Field, Order, Polarity, Style, Width }
+import ./field { Digits, Field, Order, Polarity, Style, Width, number_in }
 import ./frame { Frame, FrameSize }
 import ./line_code { LineCode, Range, Scheme, Widths }
-import ./probes { Name, Probe }
+import ./probes { Name, Probe, gives_name }
+import ./reading { Reading }
 import ./receiver { Signal }
 
 must only panic explicitly
@@ -18,6 +19,14 @@ pub const max_bytes = max_kilobytes * 1024
 
 // `top` is the largest number that the display can show, with as many places as it shows.
 pub data Table { signal: Signal, moisture: Field, top: Amount, probes: List<Probe> }
+
+// Whether the table reads this frame as the reading: the same number, from the same probe.
+pub spec fn Table.gives(self, frame: Frame, reading: Reading) -> Bool {
+  number_in(@moisture, frame) is some(units)
+    and units <= @top.units
+    and is_same_number(Amount { units, places: @top.places }, reading.shown)
+    and if reading.probe is some(name) { gives_name(@probes, frame, name) } else { true }
+}
 
 // Returns the table's lines. A blank one ends it, so that a log can follow in the same file.
 pub fn Table.text(self) -> Text {

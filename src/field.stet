@@ -32,6 +32,8 @@ pub data Field { start: Start, width: Width, style: Style }
 
 // What a field means, for the claims. It's the sum of what its set bits are worth.
 pub spec fn number_in(field: Field, frame: Frame) -> Int? {
+  claim if result is some(number) { number >= 0 }
+
   if field.start + field.width > frame.size { return none }
   if field.style.digits is :bcd and any digit in 0..8 { is_above_nine(field, frame, digit) } {
     return none

@@ -1,9 +1,9 @@
 // Turns readings and their bursts into a decoding table.
-import ./amount { Amount, max_whole }
+import ./amount { Amount, Places, max_whole }
 import ./decoding { Table }
-import ./field { Field }
+import ./field { Field, number_in }
 import ./frame { FrameSize }
-import ./probes { Probe }
+import ./probes { Indistinct, Probe }
 import ./reading { BadReading, Match }
 import ./receiver { Signal }
 import ./search { Sample, Units, could_be_used, explains, is_searched, stands_in_for }
@@ -12,6 +12,46 @@ pub type Max = Int where 1 <= it <= max_whole
 
 pub type Unsettled = none_fits | several_fit(List<Field>) | no_such_choice(count: Int)
 
+pub spec fn gives_all(table: Table, matches: [Match]) -> Bool {
+  every matched in matches {
+    matched.agreed() is some(frame) and table.gives(frame, matched.reading)
+  }
+}
+
+// Whether the field gives the reading, on a display with this many places.
+spec fn fits(field: Field, matched: Match, places: Places) -> Bool {
+  shown = matched.reading.shown
+  matched.agreed() is some(frame)
+    and number_in(field, frame) is some(units)
+    and units * 10.power(shown.places) == shown.units * 10.power(places)
+}
+
+spec fn is_usable(matched: Match, capture_seconds: Int, max_shown: Int) -> Bool {
+  shown = matched.reading.shown
+  matched.reading.seconds <= capture_seconds
+    and matched.agreed() is not none
+    and shown.units <= max_shown * 10.power(shown.places)
+}
+
+// `--max`, with as many places as the longest reading has.
+spec fn top_for(matches: [Match], max_shown: Max) -> Amount {
+  places = if uses_places(matches, 3) {
+    3
+  } else if uses_places(matches, 2) {
+    2
+  } else if uses_places(matches, 1) {
+    1
+  } else {
+    0
+  }
+
+  Amount { units: max_shown * 10.power(places), places }
+}
+
+spec fn uses_places(matches: [Match], places: Int) -> Bool {
+  any matched in matches { matched.reading.shown.places == places }
+}
+
 pub fn learn(
   signal: Signal,
   matches: [Match],
@@ -19,6 +59,39 @@ pub fn learn(
   max_shown: Max,
   choice: Int?,
 ) -> Table {
+  // The table gives every reading as it was typed, from that reading's burst.
+  claim if succeeds { gives_all(result, matches) }
+  claim if succeeds {
+    result.signal == signal and result.top == top_for(matches, max_shown)
+  }
+
+  // A reading is refused for the reasons in the notes, and for no other.
+  claim (fails BadReading)
+    == any matched in matches { not is_usable(matched, capture_seconds, max_shown) }
+
+  // Whichever field the sensor really uses, the table's gives the same numbers, or the gardener is
+  // shown one that does and asked for another reading. Only the names can still be refused.
+  claim every real: Field {
+    top = top_for(matches, max_shown)
+    if choice is none
+        and real.start + real.width <= signal.frame_size
+        and (every matched in matches {
+          is_usable(matched, capture_seconds, max_shown) and fits(real, matched, top.places)
+        }) {
+      (succeeds and stands_in_for(result.moisture, real, top.units))
+        or (fails Unsettled(:several_fit(listed))
+          and any field in listed { stands_in_for(field, real, top.units) })
+        or fails Indistinct
+    }
+  }
+
+  // Each field on that list gives every reading too.
+  claim if fails Unsettled(:several_fit(listed)) {
+    every field in listed, matched in matches {
+      fits(field, matched, top_for(matches, max_shown).places)
+    }
+  }
+
   // The gardener may have left out a final ".0".
   places = matches.map(each => each.reading.shown.places).max() else 0
   top = Amount { units: max_shown * 10.pow(places), places }
@@ -27,6 +100,12 @@ pub fn learn(
 
   var sightings = List<Probe>()
   for at, matched in matches {
+    invariant every i in 0..at {
+      if matches[i].reading.probe is some(name) {
+        sightings.has(Probe { name, id: samples[i].frame })
+      }
+    }
+
     if matched.reading.probe is some(name) { sightings.push(Probe { name, id: samples[at].frame }) }
   }
 
@@ -44,7 +123,13 @@ fn sample_of(matched: Match, capture_seconds: Int, top: Amount) -> Sample {
 
 // `choice` is a position in the list of fields that fit, counted from 1.
 fn propose(samples: [Sample], frame_size: FrameSize, top: Units, choice: Int?) -> Field {
-  claim if succeeds { explains(result, samples) }
+  claim if succeeds {
+    explains(result, samples) and is_searched(result, frame_size, top)
+  }
+
+  claim if fails Unsettled(:several_fit(listed)) {
+    every field in listed { explains(field, samples) }
+  }
 
   // The harm would be a log of some other number. Whichever field the sensor really uses, no other
   // is proposed unless the gardener chose it.

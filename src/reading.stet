@@ -47,18 +47,34 @@ pub table Problem | message: Str {
 pub data BadReading { reading: Reading, problem: Problem }
 
 // A reading, and the last burst so far that had begun by its time.
-pub type Match { pub readonly reading: Reading, burst: Burst? = none }
+pub type Match { pub readonly reading: Reading, pub readonly burst: Burst? = none }
+  claim if @burst is some(burst) { had_begun(burst, @reading.seconds) }
 
-pub fn Match.new(reading: Reading) -> Match { Match { reading } }
+spec fn had_begun(burst: Burst, second: Int) -> Bool { burst.start < (second + 1) * 1_000_000 }
+
+// The frame that most copies of the reading's burst agree on.
+pub spec fn Match.agreed(self) -> Frame? { (try (try @burst).winner).frame }
+
+pub fn Match.new(reading: Reading) -> Match {
+  claim result.reading == reading and result.burst is none
+
+  Match { reading }
+}
 
 // The bursts have to come in order.
 pub fn Match.consider(edit self, burst: Burst) {
+  claim @reading == old @reading
+  claim if had_begun(burst, @reading.seconds) { @burst == burst } else { @burst == old @burst }
+
   if clock.whole_seconds(burst.start) <= @reading.seconds { @burst = burst }
 }
 
 // An earlier burst is never used in place of a spoiled one, since the display may have caught what
 // this receiver missed.
 pub fn Match.frame(self, capture_seconds: Int) -> Frame {
+  claim succeeds == (@reading.seconds <= capture_seconds and @agreed() is not none)
+  claim if succeeds { @agreed() == result }
+
   if @reading.seconds > capture_seconds { fail @bad(:too_late) }
   burst = @burst else fail @bad(:too_early)
   tally = burst.winner else fail @bad(:no_majority)
