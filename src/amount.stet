@@ -61,6 +61,7 @@ pub fn Amount.units_at(self, places: Places) -> Int {
 
 pub fn Amount.text(self) -> Text {
   claim spells(result, self)
+  claim every c in result { c is '0'..='9' | '.' }
 
   scale = 10.pow(@places)
   spec whole = decimal(@units / scale)

@@ -15,7 +15,7 @@ pub spec fn spells(text: [u8], seconds: Int) -> Bool {
 
 // Returns H:MM:SS. The hours go on past 24.
 pub fn format(seconds: Int) -> Text {
-  claim if seconds >= 0 { spells(result, seconds) }
+  claim if seconds >= 0 { spells(result, seconds) and not result.has(',') }
 
   "{seconds / 3600}:{(seconds / 60 % 60).zero_pad(2)}:{(seconds % 60).zero_pad(2)}"
 }

@@ -20,11 +20,16 @@ pub const max_bytes = max_kilobytes * 1024
 // `top` is the largest number that the display can show, with as many places as it shows.
 pub data Table { signal: Signal, moisture: Field, top: Amount, probes: List<Probe> }
 
+// What the display would show for this frame, if it could show it.
+pub spec fn Table.moisture_in(self, frame: Frame) -> Amount? {
+  units = try number_in(@moisture, frame)
+  if units <= @top.units { Amount { units, places: @top.places } } else { none }
+}
+
 // Whether the table reads this frame as the reading: the same number, from the same probe.
 pub spec fn Table.gives(self, frame: Frame, reading: Reading) -> Bool {
-  number_in(@moisture, frame) is some(units)
-    and units <= @top.units
-    and is_same_number(Amount { units, places: @top.places }, reading.shown)
+  @moisture_in(frame) is some(moisture)
+    and is_same_number(moisture, reading.shown)
     and if reading.probe is some(name) { gives_name(@probes, frame, name) } else { true }
 }
 

@@ -11,6 +11,7 @@ import ./learner
 import ./logbook { Logbook }
 import ./probes
 import ./reading { Match, Reading }
+import ./receiver { Signal }
 import ./simulator
 import ./source
 
@@ -50,9 +51,31 @@ const bad_usage: u8 = 2
 const needs_another_reading: u8 = 3
 
 fn learn(path: Path, readings: [Reading], options: Learn) {
+  // The table that's printed gives every reading, from a burst that was found with its own signal.
+  claim before print_table(table) {
+    any match_readings(_, signal, asked) returned matches {
+      asked == readings and signal == table.signal and learner.gives_all(table, matches)
+    }
+  }
+
+  // Nothing else is printed but the log, which is made with that same table.
+  claim before print_log(_, table) { print_table(table) returned _ }
+  claim print_table.calls.size <= 1
+  claim if succeeds { print_log returned _ }
+  claim never uses Console except [print_table, print_log]
+
   var input = io.reader(path)
   (survey, length) = source.take_survey(edit input)
   signal = source.find_signal(edit input, survey, options.silence.micros())
+  matches = match_readings(edit input, signal, readings)
+  table = learner.learn(signal, matches, clock.whole_seconds(length), options.max, options.choose)
+  print_table(table)
+  source.rewind(edit input)
+  print_log(edit input, table)
+}
+
+fn match_readings(edit input: io.Reader, signal: Signal, readings: [Reading]) -> List<Match> {
+  claim if succeeds { are_for(result, readings) }
 
   var matches = readings.map(Match.new)
   source.rewind(edit input)
@@ -60,10 +83,12 @@ fn learn(path: Path, readings: [Reading], options: Learn) {
     for edit candidate in matches { candidate.consider(burst) }
   })
 
-  table = learner.learn(signal, matches, clock.whole_seconds(length), options.max, options.choose)
-  print_table(table)
-  source.rewind(edit input)
-  print_log(edit input, table)
+  matches
+}
+
+spec fn are_for(matches: [Match], readings: [Reading]) -> Bool {
+  matches.size == readings.size
+    and every at in 0..matches.size { matches[at].reading == readings[at] }
 }
 
 // A table that `decode` would refuse isn't printed.
@@ -110,9 +135,23 @@ fn read_table(path: Path) -> Table {
 }
 
 fn print_log(edit input: io.Reader, table: Table) {
+  // After its heading, each line of the log is the one that this table gave for the latest burst.
+  claim before Console.print(line) {
+    if Logbook.record called {
+      last Logbook.record(_, used, _) returned some(entry) and used == table and entry == line
+    } else {
+      line == logbook.heading(table)
+    }
+  }
+
   var book = Logbook.new()
   Console.print(logbook.heading(table))
   _ = source.each_burst(edit input, table.signal, burst => {
+    // A burst is recorded once, and its line is printed once.
+    claim Logbook.record.calls.size == 1 and Console.print.calls.size <= 1
+    claim before Logbook.record(_, _, recorded) { recorded == burst }
+    claim after Logbook.record(_, _, _) returned some(line) { Console.print(line) called }
+
     if book.record(table, burst) is some(line) { Console.print(line) }
   })
 
