@@ -2,6 +2,7 @@
 import ./ballot { Ballot, Tally, copies_of }
 import ./capture { Micros, Pulse }
 import ./frame { FrameSize }
+import ./heard { Heard, clean_pieces_add_up }
 import ./line_code { LineCode }
 import ./slicer { Piece, Slicer }
 
@@ -13,8 +14,38 @@ pub type Burst {
   pub readonly start: Micros,
   pub readonly copies: Size,
   pub readonly winner: Tally?,
+  pub readonly heard: ProofOnly<Heard>,
 }
   claim if @winner is some(tally) { 2 * tally.votes > @copies }
+  claim if @heard.pieces.first() is some(piece) { @start == piece.start }
+
+  // The copies are counted as the notes say, and each vote is a whole copy of the winner.
+  claim @copies == @heard.copies()
+  claim if @winner is some(tally) {
+    tally.frame.size == @heard.frame_size
+      and tally.votes == @heard.pieces.count(piece => piece.frame == tally.frame)
+  }
+
+  // The harm would be a value that most of what arrived doesn't bear out. However the damage is
+  // counted, a winner has over half of the bits, and of the pieces that are over half a frame.
+  claim if @winner is some(tally) {
+    2 * tally.votes * tally.frame.size > @heard.pieces.sum(piece => piece.size)
+      and 2 * tally.votes > @heard.pieces.count(piece => 2 * piece.size > tally.frame.size)
+  }
+
+  // A majority is never missed among up to 64 clean copies.
+  claim if @winner is none and @heard.clean().size <= 64 {
+    every frame in @heard.clean() { 2 * copies_of(@heard.clean(), frame) <= @copies }
+  }
+
+// Whether all that was heard is in the burst that's returned, or is still waiting, or was too
+// little to be one copy. It's never in both.
+spec fn is_handed_on(heard: Heard, burst: Burst?, waiting: Heard) -> Bool {
+  match burst {
+    some(ended) => ended.heard == heard and waiting.pieces.is_empty()
+    none => waiting == heard or (waiting.pieces.is_empty() and heard.copies() == 0)
+  }
+}
 
 pub type Receiver {
   frame_size: FrameSize,
@@ -24,13 +55,21 @@ pub type Receiver {
   end: Int = 0,
   ballot: Ballot = Ballot.new(),
   wreckage: Wreckage = Wreckage {},
+  heard: ProofOnly<Heard>,
 }
+  claim @heard.frame_size == @frame_size and @ballot.heard == @heard.clean()
+  claim @wreckage.bits == @heard.damaged_bits() and @wreckage.large_pieces == @heard.large_damaged()
+  claim match @start {
+    some(start) => @heard.pieces.first()?.start == start and @heard.pieces.last()?.end == @end
+    none => @heard.pieces.is_empty()
+  }
 
 pub fn Receiver.new(signal: Signal) -> Receiver {
   Receiver {
     frame_size: signal.frame_size,
     silence: signal.silence,
     slicer: Slicer.new(signal.code),
+    heard: proof_only(Heard { pieces: [], frame_size: signal.frame_size }),
   }
 }
 
@@ -39,6 +78,16 @@ pub fn Receiver.new(signal: Signal) -> Receiver {
 pub fn Receiver.push(edit self, pulse: Pulse) -> Burst? {
   claim never allocates
 
+  // No piece is lost, or counted in two bursts.
+  claim last Slicer.push(_, _) returned piece
+    and is_handed_on((old @heard).plus(piece), result, @heard)
+
+  // A burst is never cut in two before its silence has passed.
+  claim if result is some(burst) {
+    burst.heard.pieces.last() is some(piece)
+      and pulse.start + pulse.on + pulse.off >= piece.end + @silence
+  }
+
   if @slicer.push(pulse) is some(piece) { @add(piece) }
   now = pulse.start + pulse.on + pulse.off
   if @slicer.is_between_pieces() and now - @end >= @silence { @close() } else { none }
@@ -46,11 +95,18 @@ pub fn Receiver.push(edit self, pulse: Pulse) -> Burst? {
 
 // Returns the burst that the end of the capture cut off, if there was one.
 pub fn Receiver.finish(edit self) -> Burst? {
+  claim last Slicer.finish(_) returned piece
+    and is_handed_on((old @heard).plus(piece), result, @heard)
+  claim @heard.pieces.is_empty()
+
   if @slicer.finish() is some(piece) { @add(piece) }
   @close()
 }
 
 fn Receiver.add(edit self, piece: Piece) {
+  claim @heard == (old @heard).plus(piece)
+
+  @heard = proof_only(@heard.plus(piece))
   @start = @start else piece.start
   @end = piece.end
   if piece.frame is some(frame) and frame.size == @frame_size {
@@ -69,9 +125,14 @@ fn Receiver.close(edit self) -> Burst? {
   // No copy is counted in two bursts.
   claim if result is not none { @ballot.heard.is_empty() }
 
+  claim is_handed_on(old @heard, result, @heard) and @heard.pieces.is_empty()
+
   start = try @start.take()
   damaged = @wreckage.copies(@frame_size)
-  burst = Burst { start, copies: @ballot.clean_copies + damaged, winner: @ballot.winner(damaged) }
+  winner = @ballot.winner(damaged)
+  proof if winner is some(tally) { clean_pieces_add_up(@heard, tally.frame) }
+  burst = Burst { start, copies: @ballot.clean_copies + damaged, winner, heard: @heard }
+  @heard = proof_only(Heard { pieces: [], frame_size: @frame_size })
   @ballot = Ballot.new()
   @wreckage = Wreckage {}
   if burst.copies > 0 { burst } else { none }

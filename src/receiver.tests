@@ -7,7 +7,10 @@ const silence = 500_000
 const good = 0xa7_3c_51_e9
 const other = 0xa7_3c_53_e9
 
-fn receive(scheme: Scheme, durations: [Durations]) -> List<Burst> {
+// A burst, without what only its claims keep.
+data Outcome { start: Micros, copies: Size, winner: Tally? }
+
+fn receive(scheme: Scheme, durations: [Durations]) -> List<Outcome> {
   var receiver = Receiver.new(Signal { code: typical_code(scheme), frame_size: 32, silence })
   var bursts = List<Burst>()
   for pulse in timed(durations) {
@@ -15,7 +18,7 @@ fn receive(scheme: Scheme, durations: [Durations]) -> List<Burst> {
   }
 
   if receiver.finish() is some(burst) { bursts.push(burst) }
-  bursts
+  bursts.map(burst => Outcome { start: burst.start, copies: burst.copies, winner: burst.winner })
 }
 
 // What can happen to one copy on its way.
@@ -49,7 +52,7 @@ test "a burst gives one result, which is what most of its copies say" (
   if 2 * clean > fates.size { winner = tally(good, clean) }
   if 2 * flipped > fates.size { winner = tally(other, flipped) }
   expect receive(scheme, fates.flat_map(fate => sent(scheme, fate)))
-    == [Burst { start: 0, copies: fates.size, winner }]
+    == [Outcome { start: 0, copies: fates.size, winner }]
 }
 
 test "it takes the whole silence to end a burst" {
@@ -69,12 +72,39 @@ test "blips of noise neither join two bursts nor make one" {
 test "two copies that run together count as two damaged ones" {
   one = sent(:pulse_width, :clean)
   expect receive(:pulse_width, one + one + with_last_gap(one, 500) + one)
-    == [Burst { start: 0, copies: 4, winner: none }]
+    == [Outcome { start: 0, copies: 4, winner: none }]
 }
 
 test "copies that are cut short agree with nothing, even each other" {
   short = typical(:pulse_width).send(bits_of(good, 20))
   one = sent(:pulse_width, :clean)
   expect receive(:pulse_width, short + short + short + one + one + one)
-    == [Burst { start: 0, copies: 6, winner: none }]
+    == [Outcome { start: 0, copies: 6, winner: none }]
+}
+
+test "scraps count by their bits, to the nearest frame, and large ones count singly" {
+  (sizes, damaged) = each(
+    ([7, 7, 7, 7, 7], 0),
+    ([15], 0),
+    ([16], 1),
+    ([16, 16], 1),
+    ([17, 17], 2),
+    ([47], 1),
+    ([48], 2),
+    ([8, 8, 8, 8, 8, 8], 2),
+  )
+
+  var pulses = sent(:pulse_width, :clean)
+  for size in sizes {
+    pulses.append(typical(:pulse_width).send(bits_of(good, size)))
+  }
+
+  winner: Tally? = if damaged == 0 { tally(good, 1) } else { none }
+  expect receive(:pulse_width, pulses) == [Outcome { start: 0, copies: 1 + damaged, winner }]
+}
+
+test "a scrap by itself is no burst, and doesn't count against the next one" {
+  scrap = with_last_gap(typical(:pulse_width).send(bits_of(good, 15)), silence)
+  one = sent(:pulse_width, :clean)
+  expect receive(:pulse_width, scrap + scrap + one).map(burst => burst.winner) == [tally(good, 1)]
 }

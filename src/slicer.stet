@@ -8,6 +8,7 @@ import ./line_code { LineCode, Symbol }
 
 // `frame` is none if the piece was damaged, and then `size` is about how many bits it had.
 pub data Piece { start: Micros, end: Int, size: Size, frame: Frame? }
+  where size >= min_bits, if frame is some(bits) { bits.size == size }
 
 // Where the last edge was, in Manchester code. Each bit has an edge in its middle, and may have one
 // at its end. They look alike until the first long duration, which always joins two middles.
@@ -22,6 +23,7 @@ pub type Slicer {
   is_damaged: Bool = false,
   phase: Phase = :unknown(0),
 }
+  claim @is_damaged or @bits.size == @size
 
 pub fn Slicer.new(code: LineCode) -> Slicer { Slicer { code } }
 
@@ -61,9 +63,15 @@ pub fn Slicer.finish(edit self) -> Piece? {
     @is_damaged = true
   }
 
-  piece = Piece { start, end: @end, size: @size, frame: if @is_damaged { none } else { @bits } }
+  frame: Frame? = if @is_damaged { none } else { @bits }
+  piece: Piece? = if @size >= min_bits {
+    Piece { start, end: @end, size: @size, frame }
+  } else {
+    none
+  }
+
   self = Slicer { code: @code }
-  if piece.size >= min_bits { piece } else { none }
+  piece
 }
 
 fn Slicer.add_bit(edit self, bit: Bool) {

@@ -1,0 +1,52 @@
+// The pieces of one burst, and how many copies they make. Only the claims use this, since the
+// receiver keeps just running totals.
+import ./ballot { copies_of }
+import ./frame { Frame, FrameSize }
+import ./slicer { Piece }
+
+pub spec data Heard { pieces: List<Piece>, frame_size: FrameSize }
+
+spec fn is_clean(piece: Piece, frame_size: Int) -> Bool {
+  piece.frame is not none and piece.size == frame_size
+}
+
+pub spec fn Heard.clean(self) -> [Frame] {
+  @pieces.filter(piece => is_clean(piece, @frame_size)).map(piece => piece.frame else Frame.new())
+}
+
+pub spec fn Heard.damaged_bits(self) -> Int {
+  @pieces.sum(piece => if is_clean(piece, @frame_size) { 0 } else { piece.size })
+}
+
+pub spec fn Heard.large_damaged(self) -> Int {
+  @pieces.count(piece => not is_clean(piece, @frame_size) and 2 * piece.size > @frame_size)
+}
+
+// Damaged pieces count as one copy for each frame's worth of bits, to the nearest, and as at least
+// one for each piece of over half a frame.
+pub spec fn Heard.copies(self) -> Int {
+  nearest_frames = (2 * @damaged_bits() + @frame_size) / (2 * @frame_size)
+  @clean().size + max(nearest_frames, @large_damaged())
+}
+
+pub spec fn Heard.plus(self, piece: Piece?) -> Heard {
+  Heard { ..self, pieces: if piece is some(next) { @pieces + [next] } else { @pieces } }
+}
+
+pub proof fn clean_pieces_add_up(heard: Heard, frame: Frame) {
+  decreases heard.pieces.size
+  claim heard.pieces.sum(piece => piece.size)
+    == heard.clean().size * heard.frame_size + heard.damaged_bits()
+  claim heard.pieces.count(piece => 2 * piece.size > heard.frame_size)
+    == heard.clean().size + heard.large_damaged()
+  claim copies_of(heard.clean(), frame)
+    == if frame.size == heard.frame_size {
+      heard.pieces.count(piece => piece.frame == frame)
+    } else {
+      0
+    }
+
+  if heard.pieces.size > 0 {
+    clean_pieces_add_up(Heard { ..heard, pieces: heard.pieces[..heard.pieces.size - 1] }, frame)
+  }
+}
