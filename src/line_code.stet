@@ -24,6 +24,10 @@ pub type Symbol = short | long | odd | overlong
 
 // Short and long are as unpredictable as the bits, so no branch depends on which one it is.
 pub inline fn Widths.classify(self, duration: Micros) -> Symbol {
+  claim (result is :short) == (@short.low <= duration <= @short.high)
+  claim (result is :long) == (@long is some(range) and range.low <= duration <= range.high)
+  claim (result is :overlong) == (duration > @short.high and duration > (@long?.high else 0))
+
   longest = @long else @short
   if duration > longest.high { return :overlong }
   is_long = duration > @short.high

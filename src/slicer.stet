@@ -24,6 +24,32 @@ pub type Slicer {
   phase: Phase = :unknown(0),
 }
   claim @is_damaged or @bits.size == @size
+  claim if @start is none { @size == 0 and not @is_damaged }
+  claim if @code.scheme is not :transitions { @phase == :unknown(0) }
+
+// Whether this pulse is part of a piece. An odd one doesn't begin a piece, and an overlong one ends
+// it.
+spec fn Slicer.takes(self, pulse: Pulse) -> Bool {
+  match @code.on.classify(pulse.on) {
+    :short | :long => true
+    :odd => @start is not none
+    :overlong => false
+  }
+}
+
+spec fn Slicer.is_spoiled_after(self, pulse: Pulse) -> Bool {
+  @is_damaged
+    or (@takes(pulse)
+      and (@code.on.classify(pulse.on) is :odd or @code.off.classify(pulse.off) is :odd))
+}
+
+// In a gap-width code, the gap that ends a piece is no bit.
+spec fn Slicer.bits_in(self, pulse: Pulse) -> Int {
+  Int(
+    @takes(pulse)
+      and (@code.scheme is :pulse_width or @code.off.classify(pulse.off) is not :overlong)
+  )
+}
 
 pub fn Slicer.new(code: LineCode) -> Slicer { Slicer { code } }
 
@@ -31,6 +57,22 @@ pub fn Slicer.is_between_pieces(self) -> Bool { @start is none }
 
 // Returns the piece that this pulse ends, if it ends one.
 pub inline fn Slicer.push(edit self, pulse: Pulse) -> Piece? {
+  // Once a piece has had an odd width, it never gives a frame, so it can't vote.
+  claim if (old self).is_spoiled_after(pulse) {
+    result?.frame is none and (@is_between_pieces() or @is_damaged)
+  }
+
+  // Damaged or not, a piece grows by a bit for each width that carries one, so that its copies can
+  // be counted. A piece of 8 bits or more is never dropped.
+  claim if (old @code).scheme is not :transitions {
+    size = old @size + (old self).bits_in(pulse)
+    if @is_between_pieces() {
+      (result?.size else 0) == (if size >= 8 { size } else { 0 })
+    } else {
+      @size == size and result is none
+    }
+  }
+
   on = @code.on.classify(pulse.on)
   off = @code.off.classify(pulse.off)
   if on is :overlong { return @finish() }
@@ -75,12 +117,16 @@ pub fn Slicer.finish(edit self) -> Piece? {
 }
 
 fn Slicer.add_bit(edit self, bit: Bool) {
+  proved require @start is not none
+
   @size += 1
   if @bits.size < max_bits { @bits.push(bit) } else { @is_damaged = true }
 }
 
 // Takes one duration of Manchester code, in which a bit is the level before its middle edge.
 fn Slicer.add_level(edit self, is_on: Bool, width: Symbol) {
+  proved require @start is not none, @code.scheme is :transitions
+
   is_long = width is :long
   match @phase {
     :unknown(halves) => {
