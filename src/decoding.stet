@@ -2,11 +2,16 @@
 import ./amount { Amount, is_same_number }
 import ./capture { Micros }
 import ./field { Digits, Field, Order, Polarity, Style, Width, number_in }
-import ./frame { Frame, FrameSize }
+import ./frame { Frame, FrameSize, digits_of }
 import ./line_code { LineCode, Range, Scheme, Widths }
 import ./probes { Name, Probe, gives_name }
 import ./reading { Reading }
 import ./receiver { Signal }
+import ./words {
+  is_one_line, is_word, leading_spaces, one_word, range_word, word_then_more, words_rejoin,
+}
+
+part proofs/decoding
 
 must only panic explicitly
 
@@ -33,25 +38,83 @@ pub spec fn Table.gives(self, frame: Frame, reading: Reading) -> Bool {
     and if reading.probe is some(name) { gives_name(@probes, frame, name) } else { true }
 }
 
-// Returns the table's lines. A blank one ends it, so that a log can follow in the same file.
-pub fn Table.text(self) -> Text {
-  code = @signal.code
-  var text = """
-    {heading}
-    code       {code.scheme.label}
-    pulses-us  {widths_text(code.on)}
-    gaps-us    {widths_text(code.off)}
-    silence-us {@signal.silence}
-    frame-bits {@signal.frame_size}
-    moisture   {@moisture.text()}
-    max        {@top.text()}
+// What `parse` insists on, beyond the types.
+pub spec fn Table.is_consistent(self) -> Bool {
+  @moisture.start + @moisture.width <= @signal.frame_size
+    and @top.is_in_range()
+    and every probe in @probes { 1 <= probe.id.size <= @signal.frame_size }
+}
 
-    """
-  for probe in @probes { text.add("probe      {probe.name} {probe.id.binary()}\n") }
-  text
+// The table that's printed is the table that's read back.
+pub proof fn reads_back(table: Table) {
+  require table.is_consistent()
+  claim Table.parse(table.lines()) == table
+}
+
+// A blank line ends a table, so that a log can follow in the same file. That isn't among these.
+pub fn Table.lines(self) -> List<Text> {
+  claim are_rows_of(result, self)
+  claim every line in result { is_one_line(line) and not line.trim().is_empty() }
+
+  code = @signal.code
+  settings: List<Text> = [
+    heading,
+    row("code", code.scheme.label),
+    row("pulses-us", widths_text(code.on)),
+    row("gaps-us", widths_text(code.off)),
+    row("silence-us", number_text(@signal.silence)),
+    row("frame-bits", number_text(@signal.frame_size)),
+    row("moisture", @moisture.text()),
+    row("max", @top.text()),
+  ]
+
+  proof word_then_more("pulsecode", "table 1")
+  proof word_then_more("table", "1")
+  proof one_word("1")
+  proof one_word(code.scheme.label)
+  proof one_word(@top.text())
+  settings + @probes.map(probe_row)
+}
+
+fn row(key: Str, value: Str) -> Text {
+  proved require is_word(key), is_one_line(value)
+  claim is_row(result, key) and values_in(result) == value.word_list()
+  claim is_one_line(result) and not result.trim().is_empty()
+
+  spec padding = repeated_byte(' ', max(10 - key.char_count(), 0))
+  proof leading_spaces(padding.size, value)
+  proof word_then_more(key, padding + value)
+  prove key + padding + " " + value == key + " " + (padding + value)
+  "{key.pad_end(10)} {value}"
+}
+
+fn number_text(number: Micros) -> Text {
+  claim result.word_list() == [decimal(number)] and is_one_line(result)
+
+  proof number_reads_back(number, 0)
+  proof one_word(decimal(number))
+  "{number}"
+}
+
+fn probe_row(probe: Probe) -> Text {
+  claim is_row(result, "probe") and spells_probe(values_in(result), probe)
+  claim is_one_line(result) and not result.trim().is_empty()
+
+  id = probe.id.binary()
+  proof word_then_more(probe.name, id)
+  proof words_rejoin(id)
+  row("probe", "{probe.name} {id}")
 }
 
 fn widths_text(widths: Widths) -> Text {
+  claim result.word_list() == widths_words(widths) and is_one_line(result)
+
+  proof one_word(range_word(widths.short.low, widths.short.high))
+  proof if widths.long is some(long) {
+    one_word(range_word(long.low, long.high))
+    word_then_more(range_word(widths.short.low, widths.short.high), range_word(long.low, long.high))
+  }
+
   short = "{widths.short.low}-{widths.short.high}"
   if widths.long is some(long) { "{short} {long.low}-{long.high}" } else { short }
 }
@@ -62,6 +125,10 @@ pub data BadLine { number: Int, expected: Text }
 
 // Reads the lines that come before the blank one.
 pub fn Table.parse(lines: [Text]) -> Table {
+  claim every table: Table {
+    if table.is_consistent() and are_rows_of(lines, table) { succeeds and result == table }
+  }
+
   var rows = Rows { lines }
   _ = rows.read("pulsecode", "table 1", words => if words == ["table", "1"] { true } else { none })
   scheme = rows.read("code", "SCHEME", parse_scheme)
@@ -85,6 +152,11 @@ pub fn Table.parse(lines: [Text]) -> Table {
   top = rows.read("max", "N", words => Amount.parse(try only(words)))
   var named = List<Probe>()
   while rows.done < lines.size {
+    invariant rows.lines == lines and rows.done == 8 + named.size
+    invariant every table: Table {
+      if table.is_consistent() and are_rows_of(lines, table) { named.is_prefix_of(table.probes) }
+    }
+
     named.push(rows.read("probe", "NAME BITS", words => parse_probe(words, frame_size)))
   }
 
@@ -116,11 +188,19 @@ fn only(words: [Str]) -> Str? {
 fn only_number(words: [Str]) -> Int? { (try only(words)).parse_digits(10) }
 
 fn parse_scheme(words: [Str]) -> Scheme? {
+  claim every scheme: Scheme {
+    if words == [scheme.label] { result == scheme }
+  }
+
   word = try only(words)
   Scheme.all.first_where(scheme => scheme.label == word)
 }
 
 fn parse_range(word: Str) -> Range? {
+  claim every range: Range {
+    if word == range_word(range.low, range.high) { result == range }
+  }
+
   (before, after) = word.cut('-')
   low = try Micros.of(try before.parse_digits(10))
   high = try Micros.of(try (try after).parse_digits(10))
@@ -132,6 +212,12 @@ fn ranges_form(needs_two: Bool) -> Str {
 }
 
 fn parse_widths(words: [Str], needs_two: Bool) -> Widths? {
+  claim every widths: Widths {
+    if words == widths_words(widths) and (widths.long is not none or not needs_two) {
+      result == widths
+    }
+  }
+
   match words {
     [one] if not needs_two => Widths { short: try parse_range(one) }
     [first, second] => {
@@ -144,6 +230,10 @@ fn parse_widths(words: [Str], needs_two: Bool) -> Widths? {
 }
 
 fn parse_field(words: [Str], frame_size: FrameSize) -> Field? {
+  claim every field: Field {
+    if words == field.words() and field.start + field.width <= frame_size { result == field }
+  }
+
   [range, order, polarity, digits] = words else return none
   bits = try parse_range(range)
   if bits.high >= frame_size { return none }
@@ -157,6 +247,10 @@ fn parse_field(words: [Str], frame_size: FrameSize) -> Field? {
 }
 
 fn parse_probe(words: [Str], frame_size: FrameSize) -> Probe? {
+  claim every probe: Probe {
+    if spells_probe(words, probe) and 1 <= probe.id.size <= frame_size { result == probe }
+  }
+
   name = try Name.of(try words.first())
   id = try Frame.parse(words[1..].join(""))
   if 1 <= id.size <= frame_size { Probe { name, id } } else { none }

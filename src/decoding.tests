@@ -15,7 +15,7 @@ const sample = """
 
 fn parse(text: Str) -> Table { Table.parse(text.lines().map(line => "{line}")) }
 
-expect parse(sample).text() == sample
+expect parse(sample).lines().join("\n") + "\n" == sample
 
 test "every table reads back as it was" (
   code: LineCode,
@@ -34,7 +34,7 @@ test "every table reads back as it was" (
     probes: named.map(((name, id)) => Probe { name, id: Frame.of(bits_of(id, 1 + id % 8)) }),
   }
 
-  expect parse(table.text()) == table
+  expect parse(table.lines().join("\n")) == table
 }
 
 test "a mistake is refused, with its line" {

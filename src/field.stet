@@ -1,5 +1,6 @@
 // A run of bits in a frame, and the way that it spells a number.
 import ./frame { Frame, max_bits }
+import ./words { is_one_line, one_word, range_word, word_then_more }
 
 part proofs/field
 
@@ -117,5 +118,20 @@ fn from_bcd(bits: u32) -> Int? {
 
 // Returns the field's first and last bits, and its style, as in "20-26 high-first plain binary".
 pub fn Field.text(self) -> Text {
+  claim result.word_list() == @words() and is_one_line(result)
+
+  proof one_word(@words()[3])
+  proof word_then_more(@words()[2], @words()[3])
+  proof word_then_more(@words()[1], @words()[2] + " " + @words()[3])
+  proof word_then_more(@words()[0], @words()[1] + " " + @words()[2] + " " + @words()[3])
   "{@start}-{@start + @width - 1} {@style.order.label} {@style.polarity.label} {@style.digits.label}"
+}
+
+pub spec fn Field.words(self) -> [[u8]] {
+  [
+    range_word(@start, @start + @width - 1),
+    @style.order.label,
+    @style.polarity.label,
+    @style.digits.label,
+  ]
 }

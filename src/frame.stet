@@ -95,8 +95,22 @@ pub fn Frame.shared_bits(self, other: Frame) -> BitCount {
   size
 }
 
+pub spec fn spells(text: [u8], frame: Frame) -> Bool {
+  text.filter(byte => byte != ' ') == digits_of(frame.bits())
+}
+
+pub spec fn digits_of(bits: [Bool]) -> [u8] {
+  bits.map(bit => if bit { u8('1') } else { u8('0') })
+}
+
 // Reads what `binary` writes.
 pub fn Frame.parse(text: Str) -> Frame? {
+  claim every frame: Frame {
+    if spells(text, frame) { result == frame }
+  } by {
+    if result is some(parsed) { equal_frames_have_equal_bits(parsed, frame) }
+  }
+
   digits = text.bytes.filter(byte => byte != ' ')
   if digits.size > max_bits or digits.any(digit => digit is not '0' | '1') { return none }
   Frame.of(digits.map(digit => digit == '1'))
@@ -104,8 +118,12 @@ pub fn Frame.parse(text: Str) -> Frame? {
 
 // Returns the bits in groups of eight.
 pub fn Frame.binary(self) -> Text {
+  claim spells(result, self) and every byte in result { byte is '0' | '1' | ' ' }
+
   var text = ""
   for at in 0..@size {
+    invariant text.bytes.filter(byte => byte != ' ') == digits_of(@bits()[..at])
+
     if at > 0 and at % 8 == 0 { text.push(' ') }
     text.push(if @bit(at) { '1' } else { '0' })
   }

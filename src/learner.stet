@@ -65,6 +65,8 @@ pub fn learn(
     result.signal == signal and result.top == top_for(matches, max_shown)
   }
 
+  claim if succeeds { result.is_consistent() }
+
   // A reading is refused for the reasons in the notes, and for no other.
   claim (fails BadReading)
     == any matched in matches { not is_usable(matched, capture_seconds, max_shown) }

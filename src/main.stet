@@ -93,7 +93,18 @@ spec fn are_for(matches: [Match], readings: [Reading]) -> Bool {
 
 // A table that `decode` would refuse isn't printed.
 fn print_table(table: Table) {
-  text = table.text()
+  proved require table.is_consistent()
+
+  // What's printed is lines that read back as this very table, and then a blank one.
+  claim before Console.print(text) {
+    any Table.lines(_) returned lines {
+      text == lines.join("\n") + "\n" and decoding.are_rows_of(lines, table)
+    }
+  }
+
+  claim Console.print.calls.size == Int(succeeds)
+
+  text = table.lines().join("\n") + "\n"
   if text.size >= decoding.max_bytes { fail decoding.TooLarge {} }
   Console.print(text)
 }
@@ -109,6 +120,9 @@ fn ask_for_another_reading(fields: [Field]) -> u8 {
 }
 
 fn decode(table_path: Path, capture_path: Path?) {
+  claim before print_log(_, table) { last Table.parse(_) returned table }
+  claim never uses Console except [print_log]
+
   table = read_table(table_path)
   var input = io.reader_or_stdin(capture_path)
   print_log(edit input, table)
