@@ -2,7 +2,9 @@
 //
 // A radio's timing errors grow with the duration, so the bins do too: there are eight to each
 // doubling.
-import ./capture { Micros }
+import ./counts { add_counts }
+
+must only panic explicitly
 
 // A sensor's pulses, and the gaps inside its messages, are far shorter than this 131 ms.
 pub const max_width = (1 << 17) - 1
@@ -22,21 +24,28 @@ pub fn middle_of(bin: Bin) -> Width {
 }
 
 // Some durations: how many there are, and their sum.
-pub data Cluster { count: Int = 0, total: Micros = 0 }
+pub data Cluster { count: Size = 0, total: i128 = 0 } where 0 <= total <= i128(count) * max_width
 
-pub fn Cluster.mean(self) -> Int {
+pub fn Cluster.mean(self) -> Width {
   require @count > 0
 
-  @total / @count
+  Int(@total / @count)
 }
 
 fn Cluster.absorb(edit self, other: Cluster) {
-  @count += other.count
-  @total += other.total
+  self = Cluster { count: add_counts(@count, other.count), total: @total + other.total }
+}
+
+// Whether each cluster has a mean, and no two have the same one.
+pub spec fn are_distinct(clusters: [Cluster]) -> Bool {
+  (every cluster in clusters { cluster.count > 0 })
+    and every a in 0..clusters.size, b in 0..a { clusters[a].mean() != clusters[b].mean() }
 }
 
 // Widths that are within 30% of each other are too alike for a sensor to use as different symbols.
 fn Cluster.is_near(self, other: Cluster) -> Bool {
+  require @count > 0, other.count > 0
+
   10 * max(@mean(), other.mean()) <= 13 * min(@mean(), other.mean())
 }
 
@@ -51,15 +60,23 @@ pub fn Histogram.add(edit self, width: Width) {
 // Returns the clusters, largest first. It leaves out those with under 1/128 of the durations, which
 // are noise. No two of them are near each other.
 pub fn Histogram.clusters(self) -> List<Cluster> {
+  claim are_distinct(result)
+
   var left = @bins, found = List<Cluster>()
   while left.find_max_by(bin => bin.count) is some(peak) and left[peak].count > 0 {
+    invariant are_distinct(found)
+
     var hill = Cluster {}
-    for at in foot_of_hill(left, peak, -1)..=foot_of_hill(left, peak, 1) {
+    for at in foot_of_hill(left, peak, -1)..foot_of_hill(left, peak, 1) + 1 {
+      invariant if at <= peak { left[peak].count > 0 } else { hill.count > 0 }
+
       hill.absorb(replace(edit left[at], Cluster {}))
     }
 
     // A coarse timer or a short capture can leave empty bins in the middle of a cluster.
     while found.find_where(cluster => cluster.is_near(hill)) is some(at) {
+      invariant are_distinct(found) and hill.count > 0
+
       hill.absorb(found.remove(at))
     }
 
@@ -67,12 +84,15 @@ pub fn Histogram.clusters(self) -> List<Cluster> {
   }
 
   count = @bins.sum(bin => bin.count)
-  found.filter(cluster => cluster.count * 128 >= count).sorted_by(cluster => -cluster.count)
+  found.filter(cluster => cluster.count >= count.ceil_div(128)).sorted_by(cluster => -cluster.count)
 }
 
 // Walks away from a peak, and returns the last bin that belongs to it. A dip only ends the hill
 // once it has fallen to a quarter of its height.
-fn foot_of_hill(bins: [Cluster], peak: Int, step: Int) -> Int {
+fn foot_of_hill(bins: [Cluster; bin_count], peak: Bin, step: Int) -> Bin {
+  require step is -1 | 1
+  claim if step < 0 { result <= peak } else { result >= peak }
+
   var at = peak
   while bins.get(at + step) is some(next) and next.count > 0 {
     if next.count > bins[at].count and bins[at].count * 4 <= bins[peak].count { break }

@@ -1,8 +1,11 @@
 // Gathers the timing of a whole capture in fixed histograms, and decides what carries the bits.
 import ./capture { Pulse }
-import ./histogram { Bin, Cluster, Histogram, Width, bin_count, bin_of, middle_of }
+import ./counts { add_counts }
+import ./histogram { Bin, Cluster, Histogram, Width, are_distinct, bin_count, bin_of, middle_of }
 import ./line_code { LineCode, Range, Symbol, Widths }
 import ./squelch { Squelch }
+
+must only panic explicitly
 
 // How far a duration may be from its cluster's mean, if no other cluster is in the way.
 const tolerance_percent = 40
@@ -75,18 +78,21 @@ fn are_halves_and_wholes(pulses: Side, gaps: Side) -> Bool {
 
 // The clusters of the pulses, or of the gaps, largest first.
 type Side { clusters: List<Cluster> } where clusters.size > 0
+  claim are_distinct(@clusters)
 
 fn Side.of(take clusters: List<Cluster>) -> Side? {
+  proved require are_distinct(clusters)
+
   if clusters.is_empty() { none } else { Side { clusters } }
 }
 
 // How often the second commonest width occurs.
-fn Side.variety(self) -> Int {
+fn Side.variety(self) -> Size {
   if @clusters.get(1) is some(second) { second.count } else { 0 }
 }
 
 // Returns the two commonest widths, shorter first.
-fn Side.two_means(self) -> (Int, Int)? {
+fn Side.two_means(self) -> (Width, Width)? {
   first = @clusters[0].mean()
   second = (try @clusters.get(1)).mean()
   (min(first, second), max(first, second))
@@ -101,11 +107,17 @@ fn Side.two_widths(self) -> Widths {
 }
 
 // The range stops at the geometric mean of this width and a neighbor, so that ranges never overlap.
-fn Side.range_around(self, mean: Int) -> Range {
+fn Side.range_around(self, mean: Width) -> Range {
+  claim result.low <= mean <= result.high
+  claim every other in @clusters { stops_short(result.low, result.high, mean, other.mean()) }
+
   margin = mean * tolerance_percent / 100
   var low = mean - margin, high = mean + margin
-  for other in @clusters {
-    border = (mean * other.mean()).isqrt()
+  for at, other in @clusters {
+    invariant 0 <= low <= mean <= high <= 2 * mean
+    invariant every done in @clusters[..at] { stops_short(low, high, mean, done.mean()) }
+
+    border = geometric_mean(mean, other.mean())
     if other.mean() < mean { low = max(low, border + 1) }
     if other.mean() > mean { high = min(high, border) }
   }
@@ -113,8 +125,19 @@ fn Side.range_around(self, mean: Int) -> Range {
   Range { low, high }
 }
 
+spec fn stops_short(low: Int, high: Int, mean: Width, other: Width) -> Bool {
+  border = geometric_mean(min(mean, other), max(mean, other))
+  (other >= mean or low > border) and (other <= mean or high <= border)
+}
+
+fn geometric_mean(a: Width, b: Width) -> Int {
+  claim min(a, b) <= result and (a == b or result < max(a, b))
+
+  (a * b).isqrt()
+}
+
 // Counts how often each width of pulse is beside each width of gap.
-type Pairs { counts: Box<[[Int; bin_count]; bin_count]> = Box.of([[0; bin_count]; bin_count]) }
+type Pairs { counts: Box<[[Size; bin_count]; bin_count]> = Box.of([[0; bin_count]; bin_count]) }
 
 fn Pairs.add(edit self, pulse: Bin, gap: Bin) { @counts[pulse][gap] += 1 }
 
@@ -127,13 +150,13 @@ fn Pairs.are_tied(self, on: Widths, off: Widths) -> Bool {
 
 // Returns the gap that's beside this kind of pulse over nine times as often as the other is.
 fn Pairs.usual_gap(self, on: Widths, off: Widths, pulse: Symbol) -> Symbol? {
-  var short = 0, long = 0
+  var short: Size = 0, long: Size = 0
   for pulse_bin, row in @counts {
     if on.classify(middle_of(pulse_bin)) != pulse { continue }
     for gap_bin, count in row {
       gap = off.classify(middle_of(gap_bin))
-      if gap is :short { short += count }
-      if gap is :long { long += count }
+      if gap is :short { short = add_counts(short, count) }
+      if gap is :long { long = add_counts(long, count) }
     }
   }
 
