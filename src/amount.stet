@@ -1,8 +1,6 @@
 // A number as the display shows it, such as 42 or 42.5. It's kept exactly, as a count of units.
 import ./search { Units }
 
-must only panic explicitly
-
 pub const max_whole = 99_999
 
 pub type Places = Int where 0 <= it <= 3

@@ -4,8 +4,6 @@
 // The parser takes chunks of any size and keeps none of their bytes, so even an endless line takes
 // no memory.
 
-must only panic explicitly
-
 // This is over 3,000 years. It leaves room in an Int to add times, and to append a digit to one.
 pub const max_micros = 100_000_000_000_000_000
 

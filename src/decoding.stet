@@ -13,8 +13,6 @@ import ./words {
 
 part proofs/decoding
 
-must only panic explicitly
-
 pub const heading = "pulsecode table 1"
 
 // The most that a table and its blank line may take, so that a wrong file can't fill the memory.

@@ -1,8 +1,6 @@
 // The bits of one copy of a sensor's message, packed into a few words.
 import lemmas
 
-must only panic explicitly
-
 // Anything shorter is taken for noise. Sensors of this kind send from 24 to about 150 bits.
 pub const min_bits = 8
 pub const max_bits = 256

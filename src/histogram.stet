@@ -4,8 +4,6 @@
 // doubling.
 import ./counts { add_counts }
 
-must only panic explicitly
-
 // A sensor's pulses, and the gaps inside its messages, are far shorter than this 131 ms.
 pub const max_width = (1 << 17) - 1
 pub const bin_count = 120

@@ -115,6 +115,8 @@ pub fn learn(
 }
 
 fn sample_of(matched: Match, capture_seconds: Int, top: Amount) -> Sample {
+  require matched.reading.shown.places <= top.places
+
   units = matched.reading.shown.units_at(top.places)
   if units > top.units {
     fail BadReading { reading: matched.reading, problem: :above_max }

@@ -15,6 +15,9 @@ import ./receiver { Signal }
 import ./simulator
 import ./source
 
+// This covers every module. `stet check -v` lists the few panics that are written out.
+must only panic explicitly
+
 // Works out a wireless soil probe's pulse code, and logs its moisture readings.
 type Command =
   // print a decoding table and a log, given readings such as 0:05:00=42 or beans@0:05:00=42
@@ -173,9 +176,9 @@ fn print_log(edit input: io.Reader, table: Table) {
 }
 
 fn describe(widths: Histogram) -> Text {
-  clusters = widths.clusters().sorted_by(cluster => cluster.mean())
+  clusters = widths.clusters().map(cluster => (cluster.mean(), cluster.count)).sorted()
   if clusters.is_empty() { return "none" }
-  clusters.map(cluster => "{cluster.mean()} us ({cluster.count})").join(", ")
+  clusters.map(((mean, count)) => "{mean} us ({count})").join(", ")
 }
 
 fn inspect(path: Path, options: Inspect) {

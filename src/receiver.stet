@@ -1,10 +1,11 @@
 // Groups pieces into bursts, and puts each burst to a vote.
 import ./ballot { Ballot, Tally, copies_of }
 import ./capture { Micros, Pulse }
+import ./counts { add_counts }
 import ./frame { FrameSize }
 import ./heard { Heard, clean_pieces_add_up }
 import ./line_code { LineCode }
-import ./slicer { Piece, Slicer }
+import ./slicer { End, Piece, Slicer }
 
 // How a sensor sends: its code, the size of its frames, and how much silence ends a burst.
 pub data Signal { code: LineCode, frame_size: FrameSize, silence: Micros }
@@ -52,7 +53,7 @@ pub type Receiver {
   silence: Micros,
   slicer: Slicer,
   start: Micros? = none,  // This is none between bursts.
-  end: Int = 0,
+  end: End = 0,
   ballot: Ballot = Ballot.new(),
   wreckage: Wreckage = Wreckage {},
   heard: ProofOnly<Heard>,
@@ -131,7 +132,7 @@ fn Receiver.close(edit self) -> Burst? {
   damaged = @wreckage.copies(@frame_size)
   winner = @ballot.winner(damaged)
   proof if winner is some(tally) { clean_pieces_add_up(@heard, tally.frame) }
-  burst = Burst { start, copies: @ballot.clean_copies + damaged, winner, heard: @heard }
+  burst = Burst { start, copies: add_counts(@ballot.clean_copies, damaged), winner, heard: @heard }
   @heard = proof_only(Heard { pieces: [], frame_size: @frame_size })
   @ballot = Ballot.new()
   @wreckage = Wreckage {}
@@ -143,7 +144,7 @@ fn Receiver.close(edit self) -> Burst? {
 type Wreckage { bits: Size = 0, large_pieces: Size = 0 }
 
 fn Wreckage.add(edit self, size: Size, frame_size: FrameSize) {
-  @bits += size
+  @bits = add_counts(@bits, size)
   if 2 * size > frame_size { @large_pieces += 1 }
 }
 

@@ -6,7 +6,7 @@ import cli
 import random
 import ./clock
 import ./line_code { Scheme }
-import ./transmitter { Durations, Transmitter, bits_of }
+import ./transmitter { Durations, Length, Transmitter, bits_of }
 
 const copies_per_burst = 5
 const jitter_percent = 10
@@ -63,12 +63,16 @@ pub fn Garden.write_capture<E>(self, write: fn([u8]) fails E) {
 fn Bed.moisture(self, minute: Int) -> Int { 85 - (85 - @first_moisture + minute / 2) % 66 }
 
 fn frame_of(id: Int, temperature: Int, moisture: Int) -> List<Bool> {
-  checksum = (id + temperature + moisture) % 256
+  claim result.size == 36
+
+  checksum = (id +% temperature +% moisture) & 255
   bits_of(id, 8) + bits_of(temperature, 12) + bits_of(moisture, 8) + bits_of(checksum, 8)
 }
 
 // Returns the copies of a frame, and then enough silence to fill `micros`.
-fn Garden.burst(self, frame: [Bool], micros: Int, edit rng: random.Rng) -> List<Durations> {
+fn Garden.burst(self, frame: [Bool], micros: Length, edit rng: random.Rng) -> List<Durations> {
+  require not frame.is_empty()
+
   radio = transmitter.typical(@code)
   var pulses = List<Durations>()
   for _ in 0..copies_per_burst {
@@ -77,18 +81,25 @@ fn Garden.burst(self, frame: [Bool], micros: Int, edit rng: random.Rng) -> List<
     )
   }
 
+  var left = micros
   for edit pulse in pulses {
-    pulse.on = pulse.on * rng.between(100 - jitter_percent, 100 + jitter_percent) / 100
-    pulse.off = pulse.off * rng.between(100 - jitter_percent, 100 + jitter_percent) / 100
+    pulse.on = length(pulse.on * rng.between(100 - jitter_percent, 100 + jitter_percent) / 100)
+    pulse.off = length(pulse.off * rng.between(100 - jitter_percent, 100 + jitter_percent) / 100)
+    left = length(left - pulse.on - pulse.off)
   }
 
-  pulses[pulses.size - 1].off += micros - pulses.sum(pulse => pulse.on + pulse.off)
+  if edit pulses.last() is some(last) { last.off = length(last.off + left) }
   pulses
 }
 
+fn length(micros: Int) -> Length { Length.of(micros) else panic("a burst fits in its turn") }
+
 // Returns a copy in which a bit is flipped, a pulse has faded out or a pulse is cut short.
 fn damaged(radio: Transmitter, frame: [Bool], edit rng: random.Rng) -> List<Durations> {
+  require not frame.is_empty()
+
   var pulses = radio.send(frame)
+  if pulses.size < 2 { panic("a frame of 36 bits takes several pulses") }
   at = rng.between(1, pulses.size - 1)
   match rng.below(3) {
     0 => {
@@ -97,7 +108,7 @@ fn damaged(radio: Transmitter, frame: [Bool], edit rng: random.Rng) -> List<Dura
     }
     1 => {
       lost = pulses.remove(at)
-      pulses[at - 1].off += lost.on + lost.off
+      pulses[at - 1].off = length(pulses[at - 1].off + lost.on + lost.off)
     }
     else => pulses[at].on = rng.between(20, 200)
   }

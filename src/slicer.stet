@@ -2,22 +2,26 @@
 //
 // With good reception, a piece is one copy of a message. A fade can cut a copy into several pieces,
 // and noise in a pause can join two copies into one.
-import ./capture { Micros, Pulse }
+import ./capture { Micros, Pulse, max_micros }
+import ./counts { add_counts }
 import ./frame { Frame, max_bits, min_bits }
 import ./line_code { LineCode, Symbol }
 
+// When a pulse ends, which is its start plus its width.
+pub type End = Int where 0 <= it <= 2 * max_micros
+
 // `frame` is none if the piece was damaged, and then `size` is about how many bits it had.
-pub data Piece { start: Micros, end: Int, size: Size, frame: Frame? }
+pub data Piece { start: Micros, end: End, size: Size, frame: Frame? }
   where size >= min_bits, if frame is some(bits) { bits.size == size }
 
 // Where the last edge was, in Manchester code. Each bit has an edge in its middle, and may have one
 // at its end. They look alike until the first long duration, which always joins two middles.
-type Phase = unknown(halves: Int) | middle | boundary
+type Phase = unknown(halves: Size) | middle | boundary
 
 pub type Slicer {
   code: LineCode,
   start: Micros? = none,  // This is none between pieces.
-  end: Int = 0,
+  end: End = 0,
   size: Size = 0,
   bits: Frame = Frame.new(),
   is_damaged: Bool = false,
@@ -131,7 +135,7 @@ fn Slicer.add_level(edit self, is_on: Bool, width: Symbol) {
   match @phase {
     :unknown(halves) => {
       if not is_long {
-        @phase = :unknown(halves + 1)
+        @phase = :unknown(add_counts(halves, 1))
         return
       }
 

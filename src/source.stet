@@ -1,7 +1,8 @@
 // The passes over a capture. None of them keeps its pulses, so working out a signal takes several.
 import io
 import ./capture { Micros, Parser, Pulse }
-import ./frame { FrameSize, max_bits }
+import ./counts { add_counts }
+import ./frame { FrameSize, max_bits, min_bits }
 import ./line_code { LineCode }
 import ./receiver { Burst, Receiver, Signal }
 import ./slicer { Piece, Slicer }
@@ -63,14 +64,16 @@ pub fn find_signal(edit input: io.Reader, survey: Survey, silence: Micros) -> Si
 // instead could choose a short preamble that's sent before each copy.
 fn find_frame_size(edit input: io.Reader, code: LineCode) -> FrameSize {
   rewind(edit input)
-  var slicer = Slicer.new(code), bits_by_size = [0; max_bits + 1]
+  var slicer = Slicer.new(code), bits_by_size: [Size; max_bits + 1] = [0; max_bits + 1]
   _ = each_pulse(edit input, pulse => count_bits(edit bits_by_size, slicer.push(pulse)))
   count_bits(edit bits_by_size, slicer.finish())
-  size = bits_by_size.find_max_by(bits => bits) else panic("the array isn't empty")
+  size = min_bits + (bits_by_size[min_bits..].find_max_by(bits => bits) else never)
   if bits_by_size[size] == 0 { fail Unreadable.no_frames }
   size
 }
 
-fn count_bits(edit bits_by_size: [Int; max_bits + 1], piece: Piece?) {
-  if piece?.frame is some(frame) { bits_by_size[frame.size] += frame.size }
+fn count_bits(edit bits_by_size: [Size; max_bits + 1], piece: Piece?) {
+  if piece?.frame is some(frame) {
+    bits_by_size[frame.size] = add_counts(bits_by_size[frame.size], frame.size)
+  }
 }

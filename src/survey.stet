@@ -5,8 +5,6 @@ import ./histogram { Bin, Cluster, Histogram, Width, are_distinct, bin_count, bi
 import ./line_code { LineCode, Range, Symbol, Widths }
 import ./squelch { Squelch }
 
-must only panic explicitly
-
 // How far a duration may be from its cluster's mean, if no other cluster is in the way.
 const tolerance_percent = 40
 

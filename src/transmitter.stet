@@ -1,11 +1,14 @@
 // Turns bits into pulses, as a sensor would. The simulator and the tests use it.
 import ./line_code { Scheme }
 
-pub data Durations { on: Int, off: Int }
+// Nothing that's made up lasts longer than the minute between a probe's bursts.
+pub type Length = Int where 0 <= it <= 60_000_000
+
+pub data Durations { on: Length, off: Length }
 
 // `on` and `off` each have the width for a 0 and then for a 1. For transitions, they have the width
 // of half a bit and then of a whole one. `pause` follows each copy.
-pub data Transmitter { scheme: Scheme, on: [Int; 2], off: [Int; 2], pause: Int }
+pub data Transmitter { scheme: Scheme, on: [Length; 2], off: [Length; 2], pause: Length }
 
 pub table typical(scheme: Scheme) -> Transmitter {
   :pulse_width => Transmitter { scheme, on: [500, 1000], off: [1000, 500], pause: 8000 }
@@ -15,6 +18,9 @@ pub table typical(scheme: Scheme) -> Transmitter {
 
 // Returns the low bits of a number, highest first.
 pub fn bits_of(number: Int, width: Size) -> List<Bool> {
+  require width <= 64
+  claim result.size == width
+
   List.filled_by(width, at => (number >> (width - 1 - at)) & 1 == 1)
 }
 
@@ -30,7 +36,8 @@ pub fn Transmitter.send(self, bits: [Bool]) -> List<Durations> {
 
   // It takes one more pulse to show where the last gap ends.
   if @scheme is :gap_width { pulses.push(Durations { on: @on[0], off: 0 }) }
-  pulses[pulses.size - 1].off = @pause
+  edit last = pulses.last() else panic("each bit is on for some of its time")
+  last.off = @pause
   pulses
 }
 
@@ -38,6 +45,7 @@ fn Transmitter.send_transitions(self, bits: [Bool]) -> List<Durations> {
   var halves = List<Bool>(), pulses = List<Durations>()
   for bit in bits { halves.extend([bit, not bit]) }
   for run in halves.chunks_by(is_on => is_on) {
+    if run.size > 2 { panic("each bit has an edge in its middle") }
     if run[0] {
       pulses.push(Durations { on: @on[run.size - 1], off: 0 })
     } else if not pulses.is_empty() {
