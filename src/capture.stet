@@ -75,6 +75,8 @@ inline fn short_number(word: u64, terminator: u8) -> ShortNumber? {
 pub fn Parser.finish<E>(edit self, handle: fn(Pulse) fails E) { @feed("\n", handle) }
 
 fn Parser.step(edit self, byte: u8) -> Pulse? {
+  claim never allocates
+
   if @place is :in_comment and byte != '\n' { return none }
   match byte {
     '0'..='9' => @add_digit(byte - '0')

@@ -18,6 +18,17 @@ import ./source
 // This covers every module. `stet check -v` lists the few panics that are written out.
 must only panic explicitly
 
+// Nothing reads a file or a line whole. A capture comes a chunk at a time, and a table has a limit.
+claim never uses files except [
+  io.reader,
+  io.reader_or_stdin,
+  io.Reader.fill,
+  io.Reader.seek,
+  io.Reader.read_line,
+]
+
+claim never uses io.Reader.read_line except [read_table]
+
 // Works out a wireless soil probe's pulse code, and logs its moisture readings.
 type Command =
   // print a decoding table and a log, given readings such as 0:05:00=42 or beans@0:05:00=42
@@ -134,6 +145,11 @@ fn decode(table_path: Path, capture_path: Path?) {
 // Reads no further than it has to, since a long log may follow the table, or the file may be a
 // capture that was named by mistake.
 fn read_table(path: Path) -> Table {
+  // No line is read past the table's limit.
+  claim before io.Reader.read_line(reader, room) {
+    room == 0 or reader.position() + room <= 256 * 1024
+  }
+
   var input = io.reader(path), lines = List<Text>()
   loop {
     room = max(decoding.max_bytes - input.position(), 0)

@@ -1,5 +1,7 @@
 // These tests run the real main on a simulated machine.
 import server/scenarios { CommandResult, becomes_true, run_command, start_command, write_file }
+import ./receiver
+import ./slicer
 
 fn with_tool(scene: fn()) { scenarios.run(main, autostart: false, scene) }
 
@@ -301,6 +303,16 @@ test "a simulated garden's log is what its display showed" with scenarios {
 
     expect shown.size == 15 and logged.join(" ") == shown.join(" ")
   })
+}
+
+// A Plain value owns no memory, so this only compiles for a type that can't grow.
+fn has_fixed_size<T: Plain>() -> Bool { true }
+
+test "what's kept from one line or burst to the next can't grow" {
+  expect has_fixed_size<capture.Parser>()
+  expect has_fixed_size<slicer.Slicer>()
+  expect has_fixed_size<receiver.Receiver>()
+  expect has_fixed_size<Logbook>()
 }
 
 // Something that can turn up in a capture.

@@ -63,6 +63,7 @@ pub fn Match.new(reading: Reading) -> Match {
 
 // The bursts have to come in order.
 pub fn Match.consider(edit self, burst: Burst) {
+  claim never allocates
   claim @reading == old @reading
   claim if had_begun(burst, @reading.seconds) { @burst == burst } else { @burst == old @burst }
 

@@ -10,6 +10,9 @@ import ./survey { Survey }
 
 // Calls `handle` with each pulse that's left in the input, and returns how long they lasted.
 fn each_pulse<E>(edit input: io.Reader, handle: fn(Pulse) fails E) -> Micros {
+  // The reader's buffer only grows to what's asked of it, which is never more than a byte.
+  claim before io.Reader.fill(_, wanted) { wanted == 1 }
+
   var parser = Parser.new()
   while input.fill(1) > 0 {
     parser.feed(input.buffered(), handle)
@@ -73,6 +76,8 @@ fn find_frame_size(edit input: io.Reader, code: LineCode) -> FrameSize {
 }
 
 fn count_bits(edit bits_by_size: [Size; max_bits + 1], piece: Piece?) {
+  claim never allocates
+
   if piece?.frame is some(frame) {
     bits_by_size[frame.size] = add_counts(bits_by_size[frame.size], frame.size)
   }

@@ -1,0 +1,40 @@
+#!/bin/sh
+# Measures the peak memory of each command, on an hour and on the largest inputs. It needs GNU time
+# and 2 GB of disk, and the gate doesn't run it. Usage: slow/memory.sh PROGRAM
+set -eu
+
+program=$(realpath "$1")
+folder=$(mktemp -d)
+trap 'rm -r "$folder"' EXIT
+cd "$folder"
+
+# Takes a limit in KB, the exit code to expect, and a command.
+measure() {
+  limit=$1 expected=$2 status=0
+  shift 2
+  env time -q -f %M -o peak "$program" "$@" > /dev/null 2>&1 || status=$?
+  echo "$(cat peak) KB: $*"
+  test $status = "$expected"
+  test "$(cat peak)" -le "$limit"
+}
+
+readings='0:00:00=71 0:10:00=66 0:50:00=46'
+"$program" simulate > hour
+"$program" learn hour $readings > table 2> /dev/null
+"$program" simulate --minutes 525600 > year
+{ cat hour; printf '#'; head -c 300000000 /dev/zero; } > long-comment
+
+# This has no silence, so its millions of copies are all one burst.
+{ cat hour; awk 'NF == 2 && $2 > 100000 { $2 = 4000 } /^[0-9]/' year | head -n 30000000; } > long-burst
+
+for capture in hour year long-comment long-burst; do
+  measure 2048 0 decode table $capture
+  measure 2048 0 learn $capture $readings
+  measure 2048 0 inspect $capture
+done
+
+# A table of the shortest lines costs the most for its 256 KB.
+head -c 300000000 /dev/zero > one-line
+{ head -n 1 table; yes x | head -c 300000000; } > many-lines
+measure 2048 1 decode one-line hour
+measure 8192 1 decode many-lines hour
