@@ -21,7 +21,7 @@
 - Copies agree only if every bit is the same. No checksum is looked for, so an error in a burst's only copy, or the same error in most copies, is logged.
 - Fewer than 8 bits in a row are noise. Longer damaged pieces count as one copy for each frame's worth of bits, and at least one for each piece of over half a frame.
 - Only the first 64 different frames in a burst can win its vote.
-- One table has one code and one frame size, which are the commonest in the capture.
+- One table has one code and one frame size, which are the commonest in the capture. If the two commonest gaps give no frame, and one could be the pause between copies, the third is tried in its place.
 - Learning ignores pulses and gaps of over 131 ms, and stretches whose pulses don't repeat themselves. `inspect`'s counts for each width leave those out. Two widths have to differ by over 30%.
 - A Manchester frame whose bits are all the same is treated as damaged, since it could be all ones or all zeros.
 - A field has no more bits than `--max` needs, so a percentage in a byte is found as seven bits. `--max` is at most 99,999, and a reading has at most three decimals. The log has as many as the longest reading.

@@ -47,6 +47,15 @@ test "inspect shows the widths, the code and each burst" with scenarios {
   })
 }
 
+test "a frame may have only one bit that's unlike the rest" with scenarios {
+  bits = each("10000000 0000", "00000000 0001", "01111111 1111")
+  with_tool(() => {
+    write_file("capture", capture_of(["{bits.replace(" ", "")} ".repeat(5)]))
+    expect run_command("inspect capture").stdout.lines()[3..]
+      == ["code: gap-width, in frames of 12 bits", "0:00:00  {bits}  5 of 5 copies"]
+  })
+}
+
 test "a capture with no bits in it is refused" with scenarios {
   with_tool(() => {
     write_file("empty", "")

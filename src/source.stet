@@ -59,20 +59,25 @@ pub fn take_survey(edit input: io.Reader) -> (Survey, Micros) {
 }
 
 pub fn find_signal(edit input: io.Reader, survey: Survey, silence: Micros) -> Signal {
-  code = survey.line_code() else fail Unreadable.no_code
-  Signal { code, frame_size: find_frame_size(edit input, code), silence }
+  first_guess = survey.line_code() else fail Unreadable.no_code
+  if find_frame_size(edit input, first_guess) is some(frame_size) {
+    return Signal { code: first_guess, frame_size, silence }
+  }
+
+  code = survey.second_guess() else fail Unreadable.no_frames
+  frame_size = find_frame_size(edit input, code) else fail Unreadable.no_frames
+  Signal { code, frame_size, silence }
 }
 
 // Returns the size of the undamaged pieces that hold the most bits between them. Counting pieces
 // instead could choose a short preamble that's sent before each copy.
-fn find_frame_size(edit input: io.Reader, code: LineCode) -> FrameSize {
+fn find_frame_size(edit input: io.Reader, code: LineCode) -> FrameSize? {
   rewind(edit input)
   var slicer = Slicer.new(code), bits_by_size: [Size; max_bits + 1] = [0; max_bits + 1]
   _ = each_pulse(edit input, pulse => count_bits(edit bits_by_size, slicer.push(pulse)))
   count_bits(edit bits_by_size, slicer.finish())
   size = min_bits + (bits_by_size[min_bits..].find_max_by(bits => bits) else never)
-  if bits_by_size[size] == 0 { fail Unreadable.no_frames }
-  size
+  if bits_by_size[size] > 0 { size } else { none }
 }
 
 fn count_bits(edit bits_by_size: [Size; max_bits + 1], piece: Piece?) {

@@ -38,9 +38,19 @@ pub fn Survey.add(edit self, pulse: Pulse) {
 }
 
 // Returns none if neither the pulses nor the gaps come in two widths.
-pub fn Survey.line_code(self) -> LineCode? {
+pub fn Survey.line_code(self) -> LineCode? { @code_with(try Side.of(@off.clusters())) }
+
+// Frames that are nearly all one bit can have as many pauses between them as they have gaps for the
+// other bit. So if the second commonest gap could be the pause, this takes the third in its place.
+pub fn Survey.second_guess(self) -> LineCode? {
+  var gaps = @off.clusters()
+  if gaps.size < 3 or gaps[1].mean() < max(gaps[0].mean(), gaps[2].mean()) { return none }
+  gaps.swap(1, 2)
+  @code_with(try Side.of(gaps))
+}
+
+fn Survey.code_with(self, gaps: Side) -> LineCode? {
   pulses = try Side.of(@on.clusters())
-  gaps = try Side.of(@off.clusters())
   on = pulses.two_widths()
   off = gaps.two_widths()
 
@@ -74,7 +84,7 @@ fn are_halves_and_wholes(pulses: Side, gaps: Side) -> Bool {
     and 4 * min(pulses.variety(), gaps.variety()) >= max(pulses.variety(), gaps.variety())
 }
 
-// The clusters of the pulses, or of the gaps, largest first.
+// The clusters of the pulses, or of the gaps. Those likeliest to carry the bits come first.
 type Side { clusters: List<Cluster> } where clusters.size > 0
   claim are_distinct(@clusters)
 
