@@ -1,4 +1,5 @@
 // These tests run the real main on a simulated machine.
+import sim
 import server/scenarios { CommandResult, becomes_true, run_command, start_command, write_file }
 import ./receiver
 import ./slicer
@@ -311,6 +312,98 @@ test "a simulated garden's log is what its display showed" with scenarios {
     })
 
     expect shown.size == 15 and logged.join(" ") == shown.join(" ")
+  })
+}
+
+// Reads a field from a frame's text, by working on strings as one would on paper.
+fn number_on_paper(bits: Str, order: Str, polarity: Str, digits: Str) -> Int? {
+  var text =
+    bits.bytes.map(bit => if (bit == '1') == (polarity == "plain") { u8('1') } else { '0' })
+  if order == "low-first" { text.reverse() }
+  number = try text.parse_digits(2)
+
+  // A number in BCD looks like a decimal one when it's written in hex.
+  if digits == "binary" { number } else { number.to_radix(16, 1).parse_digits(10) }
+}
+
+// Lists the fields of a 12-bit frame that give every reading, on a display that goes up to 100.
+fn fields_on_paper(readings: [(Text, Int)]) -> List<Text> {
+  var fields = List<Text>()
+  for first in 0..12 {
+    for last in first..12 {
+      width = last - first + 1
+      for (digits, narrowest, widest) in [("binary", 1, 7), ("bcd", 5, 9)] {
+        if not narrowest <= width <= widest { continue }
+        for order in ["high-first", "low-first"][..min(width, 2)] {
+          for polarity in ["plain", "inverted"] {
+            if readings.all(
+              ((bits, shown)) => number_on_paper(bits[first..=last], order, polarity, digits)
+                == shown
+            ) {
+              fields.push("{first}-{last} {order} {polarity} {digits}")
+            }
+          }
+        }
+      }
+    }
+  }
+
+  fields
+}
+
+// One burst, and how long after it the gardener copied the display, if at all.
+data Visit { moisture: Percent, other_bits: u8, delay: Delay? }
+type Percent = Int where 0 <= it <= 100
+type Delay = Int where 0 <= it <= 9
+type Visits = List<Visit> where it.size <= 5
+
+test "learn lists just the fields that fit, and each one logs the readings as they were typed" (
+  first: Percent,
+  rest: Visits,
+  is_bcd: Bool,
+  is_reversed: Bool,
+  has_tenths: Bool,
+) with scenarios {
+  var frames = List<Text>(), readings = List<(Text, Int)>(), typed = "", lines = List<Text>()
+  for at, visit in [Visit { moisture: first, other_bits: 0, delay: 0 }] + rest {
+    number = if is_bcd { "{visit.moisture}".parse_digits(16) else never } else { visit.moisture }
+    var bits = "10{number.to_radix(2, 9)}{visit.other_bits % 2}".bytes.map(bit => bit)
+    if is_reversed { bits.reverse() }
+    frames.push(bits.utf8_lossy())
+    delay = visit.delay else continue
+    value = if has_tenths {
+      "{visit.moisture / 10}.{visit.moisture % 10}"
+    } else {
+      "{visit.moisture}"
+    }
+
+    // The readings are given latest first.
+    typed = "0:00:{at}{delay}={value} {typed}"
+    readings.push((frames[at], visit.moisture))
+    lines.push("0:00:{at}0,{value},5,5")
+  }
+
+  expected = fields_on_paper(readings)
+  with_tool(() => {
+    bursts = frames.map(bits => "{bits} ".repeat(5))
+    write_file("capture", capture_of(bursts.map(burst => burst[..])))
+    command = "learn capture {typed}--max {if has_tenths { 10 } else { 100 }}"
+    learned = run_command(command)
+    if expected.size == 1 {
+      expect learned.exit_code == 0 and learned.stdout.contains("moisture   {expected[0]}\n")
+    } else {
+      expect learned.exit_code == 3 and learned.stdout == ""
+      expect learned.stderr.lines().filter(line => line.starts_with("  ")).map(line => copy line)
+        == List.filled_by(expected.size, at => "  {at + 1}. bits {expected[at]}")
+    }
+
+    position = Sim.below(expected.size)
+    chosen = run_command("{command} --choose {position + 1}").stdout
+    expect chosen.contains("moisture   {expected[position]}\n")
+    expect lines.all(line => chosen.lines().has(line))
+
+    write_file("table", chosen)
+    expect chosen.cut_text("\n\n").1 == run_command("decode table capture").stdout
   })
 }
 
