@@ -25,6 +25,14 @@ test "a coarse timer doesn't split a cluster" {
   expect means([250, 300, 300, 350, 900]) == [300, 900]
 }
 
+test "a dip only ends a hill once it's down to a quarter of the peak" {
+  // These widths are in five neighboring bins.
+  dip = each(10, 11)
+  var widths = List<Width>()
+  for at, count in [40, dip, dip, dip, 30] { widths.grow_by(count, 512 + 64 * at) }
+  expect means(widths).size == if dip == 10 { 2 } else { 1 }
+}
+
 test "a rare width is noise" { expect means(List.filled(200, 500) + [60]) == [500] }
 
 test "two widths are found through 20% of jitter" (seed: u32, short: u8) {

@@ -62,6 +62,7 @@ test "a capture with no bits in it is refused" with scenarios {
     write_file("empty", "")
     empty = run_command("inspect empty")
     expect empty.exit_code == 1 and empty.stderr.contains("they carry no bits")
+    expect empty.stdout == "0 pulses in 0:00:00\npulse widths: none\ngap widths: none\n"
     write_file("scraps", capture_of(["1010 1010 1010"]))
     scraps = run_command("inspect scraps")
     expect scraps.exit_code == 1 and scraps.stderr.contains("no undamaged frame")
@@ -182,6 +183,15 @@ test "a display may have decimal places" with scenarios {
     write_garden()
     lines = run_command("learn capture 0:00:00=4.3 0:00:20=7.1 --max 10").stdout.lines()
     expect lines.has("max        10.0") and lines.has("0:00:10,3.7,2,2")
+  })
+}
+
+test "a capture may end in its only copy's last gap" with scenarios {
+  with_tool(() => {
+    write_file("capture", capture_of(["1011100100"]).cut_text("500 4000").0)
+    learned = run_command("learn capture 0:00:00=100")
+    expect learned.stdout.ends_with("copies\n0:00:00,100,1,1\n")
+    expect learned.stderr == "pulsecode: logged 1 of 1 burst\n"
   })
 }
 

@@ -25,6 +25,11 @@ test "probes aren't told apart by their moisture, or by bits that change" {
   ) fails Indistinct {}
 }
 
+test "an id may need every bit before the moisture" {
+  expect identify([probe("a", "1010 0111"), probe("b", "1011 0111")], 4)
+    == [probe("a", "1010"), probe("b", "1011")]
+}
+
 test "a stranger has no name" {
   expect sender_of(probe("x", "10101111").id, [probe("a", "1011"), probe("b", "0")]) is none
 }

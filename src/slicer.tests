@@ -65,3 +65,9 @@ test "a piece is noise below 8 bits, and damaged above 256" {
   expect frames(scheme, typical(scheme).send(bits[..256])) == [Frame.of(bits[..256])]
   expect frames(scheme, typical(scheme).send(bits)) == [none]
 }
+
+test "a Manchester copy whose bits are all the same is damaged, and has its full size" {
+  size = each(8, 9, 36)
+  pieces = slice(:transitions, typical(:transitions).send(List.filled(size, each(true, false))))
+  expect pieces.size == 1 and pieces[0].size == size and pieces[0].frame is none
+}

@@ -41,3 +41,10 @@ test "it opens after three repeats, and stays open for one stray" {
   for bin in [50, 51, 49, 50, 50, 50, 90, 50] { admitted.push(squelch.admit(bin, 60)) }
   expect admitted == [false, false, false, false, true, true, true, true]
 }
+
+test "pulses are alike within two bins, and no further" {
+  var squelch = Squelch.new(), admitted = List<Bool>()
+  step = each(2, 3)
+  for at in 0..6 { admitted.push(squelch.admit(50 + step * at, 60)) }
+  expect admitted.has(true) == (step == 2)
+}

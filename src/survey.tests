@@ -68,6 +68,26 @@ test "a gap may be tied to the pulse after it" {
   expect code_of(pulses)?.scheme == :pulse_width
 }
 
+test "two widths on each side aren't Manchester code unless they're halves and wholes" {
+  var pulses = traffic(typical(:gap_width), 1, 0)
+  for at in 0..pulses.size by 4 { pulses[at].on = 800 }
+  expect code_of(pulses)?.scheme == :gap_width
+}
+
+test "nor are they if one side's second width is only a sync pulse" {
+  radio = Transmitter { scheme: :gap_width, on: [500, 500], off: [500, 1000], pause: 4000 }
+  expect code_of(traffic(radio, 1, 0, [Durations { on: 1000, off: 500 }]))?.scheme == :gap_width
+}
+
+test "there's no second guess if the second commonest gap is too short for a pause" {
+  var survey = Survey.new()
+  for pulse in traffic(typical(:gap_width), 1, 0) {
+    survey.add(Pulse { start: 0, on: pulse.on, off: pulse.off })
+  }
+
+  expect survey.off.clusters().size == 3 and survey.second_guess() is none
+}
+
 test "the ranges, worked by hand" {
   expect code_of(traffic(typical(:gap_width), 1, 0)) == LineCode {
     scheme: :gap_width,

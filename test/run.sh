@@ -24,7 +24,12 @@ for code in pulse-width gap-width transitions; do
   check_log days.txt days.csv
 done
 
-# A pipe can't be read twice.
+# A pipe can't be read twice, so it's refused without waiting for its end.
+status=0
+yes 500 1000 | timeout 60 "$PROGRAM" learn /dev/stdin 0:00:00=71 2> err || status=$?
+test $status = 1
+grep -q 'save it in a file first' err
+
 status=0
 cat hour.txt | "$PROGRAM" learn /dev/stdin 0:00:00=71 2> err || status=$?
 test $status = 1
