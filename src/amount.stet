@@ -64,9 +64,7 @@ pub fn Amount.text(self) -> Text {
   scale = 10.pow(@places)
   spec whole = decimal(@units / scale)
   spec decimals = zero_padded(@units % scale, @places)
-  proof number_reads_back(@units / scale, 0)
   proof number_reads_back(@units % scale, @places)
-  proof cut_join(whole, '.', decimals)
   proof digits_join(whole, decimals)
   if @places == 0 { "{@units}" } else { "{@units / scale}.{(@units % scale).zero_pad(@places)}" }
 }

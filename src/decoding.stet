@@ -81,16 +81,12 @@ fn row(key: Str, value: Str) -> Text {
 
   spec padding = repeated_byte(' ', max(10 - key.char_count(), 0))
   proof leading_spaces(padding.size, value)
-  proof word_then_more(key, padding + value)
-  prove key + padding + " " + value == key + " " + (padding + value)
   "{key.pad_end(10)} {value}"
 }
 
 fn number_text(number: Micros) -> Text {
   claim result.word_list() == [decimal(number)] and is_one_line(result)
 
-  proof number_reads_back(number, 0)
-  proof one_word(decimal(number))
   "{number}"
 }
 
@@ -107,9 +103,7 @@ fn probe_row(probe: Probe) -> Text {
 fn widths_text(widths: Widths) -> Text {
   claim result.word_list() == widths_words(widths) and is_one_line(result)
 
-  proof one_word(range_word(widths.short.low, widths.short.high))
   proof if widths.long is some(long) {
-    one_word(range_word(long.low, long.high))
     word_then_more(range_word(widths.short.low, widths.short.high), range_word(long.low, long.high))
   }
 

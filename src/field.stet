@@ -89,6 +89,7 @@ pub fn Field.read(self, frame: Frame) -> Int? {
   if @start + @width > frame.size { return none }
   var bits = u32(0)
   for place in 0..@width {
+    // `bits` has the field's places that are done, and nothing else.
     invariant every k in 0..32 { has_bit32(bits, k) == (k < place and is_set(self, frame, k)) }
 
     at = if @style.order is :low_first { @start + place } else { @start + @width - 1 - place }
@@ -120,8 +121,6 @@ fn from_bcd(bits: u32) -> Int? {
 pub fn Field.text(self) -> Text {
   claim result.word_list() == @words() and is_one_line(result)
 
-  proof one_word(@words()[3])
-  proof word_then_more(@words()[2], @words()[3])
   proof word_then_more(@words()[1], @words()[2] + " " + @words()[3])
   proof word_then_more(@words()[0], @words()[1] + " " + @words()[2] + " " + @words()[3])
   "{@start}-{@start + @width - 1} {@style.order.label} {@style.polarity.label} {@style.digits.label}"

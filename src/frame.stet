@@ -27,11 +27,6 @@ pub proof fn equal_frames_have_equal_bits(a: Frame, b: Frame) {
 
   if a.bits() == b.bits() {
     prove every word in 0..4 { a.words[word] == b.words[word] } by {
-      prove every k in 0..64 { has_bit(a.words[word], k) == has_bit(b.words[word], k) } by {
-        prove (64 * word + k) / 64 == word and (64 * word + k) % 64 == k
-        prove if 64 * word + k < a.size { a.bits()[64 * word + k] == b.bits()[64 * word + k] }
-      }
-
       lemmas.same_bits_are_equal(a.words[word], b.words[word])
     }
   }
@@ -48,11 +43,7 @@ pub fn Frame.of(bits: [Bool]) -> Frame {
   claim result.bits() == bits
 
   var frame = Frame {}
-  for at, bit in bits {
-    invariant frame.bits() == bits[..at]
-
-    frame.push(bit)
-  }
+  for bit in bits { frame.push(bit) }
 
   frame
 }
@@ -61,7 +52,6 @@ pub fn Frame.push(edit self, bit: Bool) {
   require @size < max_bits
   claim @bits() == (old self).bits() + [bit]
 
-  proof set_bit_if(@words[@size >> 6], @size & 63, bit)
   @words[@size >> 6] |= u64(Int(bit)) << (@size & 63)
   @size += 1
 }

@@ -62,8 +62,6 @@ pub fn Histogram.clusters(self) -> List<Cluster> {
 
   var left = @bins, found = List<Cluster>()
   while left.find_max_by(bin => bin.count) is some(peak) and left[peak].count > 0 {
-    invariant are_distinct(found)
-
     var hill = Cluster {}
     for at in foot_of_hill(left, peak, -1)..foot_of_hill(left, peak, 1) + 1 {
       invariant if at <= peak { left[peak].count > 0 } else { hill.count > 0 }

@@ -37,13 +37,10 @@ pub fn identify(sightings: [Probe], moisture_start: Int) -> List<Probe> {
     invariant 1 <= needed, steady <= moisture_start
     invariant every x in sightings[..done], y in sightings { are_sorted_out(x, y, needed, steady) }
 
-    for at, b in sightings {
-      invariant 1 <= needed, steady <= moisture_start
+    for b in sightings {
       invariant every x in sightings[..done], y in sightings {
         are_sorted_out(x, y, needed, steady)
       }
-
-      invariant every y in sightings[..at] { are_sorted_out(a, y, needed, steady) }
 
       shared = a.id.shared_bits(b.id)
       if a.name == b.name { steady = min(steady, shared) } else { needed = max(needed, shared + 1) }

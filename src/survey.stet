@@ -121,10 +121,7 @@ fn Side.range_around(self, mean: Width) -> Range {
 
   margin = mean * tolerance_percent / 100
   var low = mean - margin, high = mean + margin
-  for at, other in @clusters {
-    invariant 0 <= low <= mean <= high <= 2 * mean
-    invariant every done in @clusters[..at] { stops_short(low, high, mean, done.mean()) }
-
+  for other in @clusters {
     border = geometric_mean(mean, other.mean())
     if other.mean() < mean { low = max(low, border + 1) }
     if other.mean() > mean { high = min(high, border) }

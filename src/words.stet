@@ -30,23 +30,16 @@ pub proof fn one_word(text: [u8]) {
   claim text.word_list() == [text]
 }
 
-proof fn leading_space(text: [u8]) { claim (" " + text).word_list() == text.word_list() }
-
 pub proof fn word_then_more(word: [u8], rest: [u8]) {
   require is_word(word)
   claim (word + " " + rest).word_list() == [word] + rest.word_list()
-
-  leading_space(rest)
 }
 
 pub proof fn leading_spaces(count: Int, text: [u8]) {
   require count >= 0
   claim (repeated_byte(' ', count) + text).word_list() == text.word_list()
 
-  if count > 0 {
-    leading_spaces(count - 1, text)
-    leading_space(repeated_byte(' ', count - 1) + text)
-  }
+  if count > 0 { leading_spaces(count - 1, text) }
 }
 
 pub proof fn words_rejoin(text: [u8]) {
@@ -57,10 +50,8 @@ pub proof fn words_rejoin(text: [u8]) {
   if start < text.size {
     end = text.word_end(start + 1)
     words_rejoin(text[end..])
-    prove text == text[..start] + text[start..end] + text[end..]
     prove text[..start].filter(c => not is_gap(c)).size == 0
     prove text[start..end].filter(c => not is_gap(c)) == text[start..end]
-    prove text.word_list() == [text[start..end]] + text[end..].word_list()
     prove text.word_list().join("") == text[start..end] + text[end..].word_list().join("")
   }
 }

@@ -26,18 +26,15 @@ proof fn bits_add_up(field: Field, frame: Frame, bits: u32) {
   }
 
   nibbles_add_up(field, frame, bits, 8)
-  nibbles_in_binary(bits, 8)
 }
 
 proof fn nibble_has_bits(bits: u32, digit: Int) {
   require 0 <= digit < 8
   claim nibble(bits, digit)
-      == Int(has_bit32(bits, 4 * digit))
-        + 2 * Int(has_bit32(bits, 4 * digit + 1))
-        + 4 * Int(has_bit32(bits, 4 * digit + 2))
-        + 8 * Int(has_bit32(bits, 4 * digit + 3)) by {
-    cases digit
-  }
+    == Int(has_bit32(bits, 4 * digit))
+      + 2 * Int(has_bit32(bits, 4 * digit + 1))
+      + 4 * Int(has_bit32(bits, 4 * digit + 2))
+      + 8 * Int(has_bit32(bits, 4 * digit + 3))
 }
 
 proof fn worth_doubles_in_nibble(digit: Int, digits: Digits) {
@@ -57,25 +54,13 @@ proof fn nibbles_add_up(field: Field, frame: Frame, bits: u32, count: Int) {
     nibbles_add_up(field, frame, bits, count - 1)
     nibble_has_bits(bits, count - 1)
     worth_doubles_in_nibble(count - 1, field.style.digits)
-    unfold worth_below(field, frame, 4 * count) 4
-  }
-}
-
-proof fn nibbles_in_binary(bits: u32, count: Int) {
-  require 0 <= count <= 8
-  claim worth(4 * count, :binary) == 1 << (4 * count) by { cases count }
-  claim nibbles_below(bits, count, :binary) == Int(bits) % (1 << (4 * count)) by { cases count }
-
-  if count > 0 {
-    nibbles_in_binary(bits, count - 1)
-    unfold worth(4 * count, :binary) 4
   }
 }
 
 pub proof fn worth_is_a_power(place: Int) {
   require 0 <= place < max_width
   claim worth(place, :binary) == 1 << place
-  claim worth(place, :bcd) == (1 << (place % 4)) * 10.power(place / 4) by { cases place }
+  claim worth(place, :bcd) == (1 << (place % 4)) * 10.power(place / 4)
 
   if place > 0 { worth_is_a_power(place - 1) }
   if place >= 4 { worth_is_a_power(place - 4) }
@@ -127,14 +112,8 @@ pub proof fn stand_in_agrees(real: Field, top: Int, frame: Frame) {
 
   if number_in(real, frame) is some(units) and units <= top {
     if worth(real.width - 1, real.style.digits) > top and without_top_bit(real) is some(narrower) {
+      // The top bit is worth more than the whole number, so it's clear, and can go.
       prove not is_set(real, frame, real.width - 1)
-      prove every place in 0..32 { is_set(narrower, frame, place) == is_set(real, frame, place) }
-      same_places_add_up_alike(narrower, real, frame, narrower.width)
-      prove every digit in 0..8 {
-        is_above_nine(narrower, frame, digit) == is_above_nine(real, frame, digit)
-      }
-
-      prove number_in(narrower, frame) == units
       stand_in_agrees(narrower, top, frame)
     } else {
       same_places_add_up_alike(plainest(real), real, frame, real.width)
@@ -149,9 +128,6 @@ proof fn same_places_add_up_alike(a: Field, b: Field, frame: Frame, places: Int)
 
   if places > 0 {
     same_places_add_up_alike(a, b, frame, places - 1)
-    prove worth(places - 1, a.style.digits) == worth(places - 1, b.style.digits) by {
-      unfold worth(places - 1, a.style.digits) 4
-      unfold worth(places - 1, b.style.digits) 4
-    }
+    prove worth(places - 1, a.style.digits) == worth(places - 1, b.style.digits)
   }
 }
