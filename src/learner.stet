@@ -87,6 +87,20 @@ pub fn learn(
     }
   }
 
+  // No searched field that fits is passed over for another, or left off that list.
+  claim every field: Field {
+    top = top_for(matches, max_shown)
+    if choice is none
+        and is_searched(field, signal.frame_size, top.units)
+        and (every matched in matches {
+          is_usable(matched, capture_seconds, max_shown) and fits(field, matched, top.places)
+        }) {
+      (succeeds and result.moisture == field)
+        or (fails Unsettled(:several_fit(listed)) and listed.size > 1 and listed.has(field))
+        or fails Indistinct
+    }
+  }
+
   // Each field on that list gives every reading too.
   claim if fails Unsettled(:several_fit(listed)) {
     every field in listed, matched in matches {

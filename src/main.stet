@@ -11,7 +11,7 @@ import ./learner
 import ./logbook { Logbook }
 import ./probes
 import ./reading { Match, Reading }
-import ./receiver { Signal }
+import ./receiver { Receiver, Signal }
 import ./simulator
 import ./source
 
@@ -72,6 +72,14 @@ fn learn(path: Path, readings: [Reading], options: Learn) {
     }
   }
 
+  // It's the one that was learned with the gardener's own options, so no choice is made for them.
+  claim before print_table(table) { learner.learn returned table }
+  claim before learner.learn(_, _, seconds, max_shown, choice) {
+    max_shown == options.max
+      and choice == options.choose
+      and any source.take_survey(_) returned survey { seconds == survey.1 / 1_000_000 }
+  }
+
   // Nothing else is printed but the log, which is made with that same table.
   claim before print_log(_, table) { print_table(table) returned _ }
   claim print_table.calls.size <= 1
@@ -90,6 +98,7 @@ fn learn(path: Path, readings: [Reading], options: Learn) {
 
 fn match_readings(edit input: io.Reader, signal: Signal, readings: [Reading]) -> List<Match> {
   claim if succeeds { are_for(result, readings) }
+  claim before Receiver.new(used) { used == signal }
 
   var matches = readings.map(Match.new)
   source.rewind(edit input)
@@ -168,6 +177,8 @@ fn read_table(path: Path) -> Table {
 }
 
 fn print_log(edit input: io.Reader, table: Table) {
+  claim before Receiver.new(signal) { signal == table.signal }
+
   // After its heading, each line of the log is the one that this table gave for the latest burst.
   claim before Console.print(line) {
     if Logbook.record called {

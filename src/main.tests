@@ -1,7 +1,6 @@
 // These tests run the real main on a simulated machine.
 import sim
 import server/scenarios { CommandResult, becomes_true, run_command, start_command, write_file }
-import ./receiver
 import ./slicer
 
 fn with_tool(scene: fn()) { scenarios.run(main, autostart: false, scene) }
@@ -423,7 +422,7 @@ fn has_fixed_size<T: Plain>() -> Bool { true }
 test "what's kept from one line or burst to the next can't grow" {
   expect has_fixed_size<capture.Parser>()
   expect has_fixed_size<slicer.Slicer>()
-  expect has_fixed_size<receiver.Receiver>()
+  expect has_fixed_size<Receiver>()
   expect has_fixed_size<Logbook>()
 }
 

@@ -65,7 +65,11 @@ pub type Receiver {
     none => @heard.pieces.is_empty()
   }
 
+  claim every method { @frame_size == old @frame_size and @silence == old @silence }
+
 pub fn Receiver.new(signal: Signal) -> Receiver {
+  claim result.frame_size == signal.frame_size and result.silence == signal.silence
+
   Receiver {
     frame_size: signal.frame_size,
     silence: signal.silence,

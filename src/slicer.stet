@@ -101,6 +101,12 @@ pub inline fn Slicer.push(edit self, pulse: Pulse) -> Piece? {
 
 // Ends the current piece, and returns it unless it's short enough to be noise.
 pub fn Slicer.finish(edit self) -> Piece? {
+  claim @is_between_pieces()
+  claim if old @is_damaged { result?.frame is none }
+  claim if (old @code).scheme is not :transitions {
+    (result?.size else 0) == (if old @size >= 8 { old @size } else { 0 })
+  }
+
   start = try @start
 
   // With no long duration, Manchester code could be all ones or all zeros.
