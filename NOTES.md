@@ -6,6 +6,7 @@
 - **What is "most"?** Here it's more than half of the copies that were heard, counting damaged ones. So a tie gives no entry, and a burst with a single clean copy gives one.
 - **Which fields are searched?** Here, any run of neighboring bits, read in either direction, plain or inverted, as binary or as decimal digits. A sensor whose display applies an offset or a curve has no such field, and is refused.
 - **What if two fields always agree,** as when a sensor sends its value twice? No reading could settle that, so the gardener may choose one from the list.
+- **How large may a table be?** The spec asks for constant memory, and gives no limit. Here it's 256 KB, which is room for thousands of probes.
 
 ## Rules that must always hold
 1. A field is proposed only if it gives every reading that I copied from the display, exactly.
