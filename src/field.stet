@@ -1,6 +1,6 @@
 // A run of bits in a frame, and the way that it spells a number.
 import ./frame { Frame, max_bits }
-import ./words { is_one_line, one_word, range_word, word_then_more }
+import ./words { is_one_line, range_word }
 
 part proofs/field
 
@@ -121,8 +121,6 @@ fn from_bcd(bits: u32) -> Int? {
 pub fn Field.text(self) -> Text {
   claim result.word_list() == @words() and is_one_line(result)
 
-  proof word_then_more(@words()[1], @words()[2] + " " + @words()[3])
-  proof word_then_more(@words()[0], @words()[1] + " " + @words()[2] + " " + @words()[3])
   "{@start}-{@start + @width - 1} {@style.order.label} {@style.polarity.label} {@style.digits.label}"
 }
 

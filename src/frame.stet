@@ -1,5 +1,4 @@
 // The bits of one copy of a sensor's message, packed into a few words.
-import lemmas
 
 // Anything shorter is taken for noise. Sensors of this kind send from 24 to about 150 bits.
 pub const min_bits = 8
@@ -27,9 +26,13 @@ pub proof fn equal_frames_have_equal_bits(a: Frame, b: Frame) {
 
   if a.bits() == b.bits() {
     prove every word in 0..4 { a.words[word] == b.words[word] } by {
-      lemmas.same_bits_are_equal(a.words[word], b.words[word])
+      same_bits_are_equal(a.words[word], b.words[word])
     }
   }
+}
+
+proof fn same_bits_are_equal(a: u64, b: u64) {
+  claim if every k in 0..64 { has_bit(a, k) == has_bit(b, k) } { a == b } by bits
 }
 
 pub fn Frame.new() -> Frame {
