@@ -1,4 +1,5 @@
 // These tests run the real main on a simulated machine.
+import random
 import sim
 import server/scenarios { CommandResult, becomes_true, run_command, start_command, write_file }
 import ./slicer
@@ -154,6 +155,29 @@ test "learn prints a table and then a log, and decode gets the same log from the
 
     write_file("table", learned.stdout)
     expect run_command("decode table capture") == CommandResult { ..learned, stdout: log }
+  })
+}
+
+test "a receiver's hiss between the bursts doesn't change the log" with scenarios {
+  var rng = random.new(1), capture = ""
+  for bits in ["1010101011", "1011000111"] {
+    // The hiss takes the place of the silence, and lasts for about five seconds.
+    capture.add(capture_of(["{bits} ".repeat(5)]).cut_text("\n50 ").0 + "\n")
+    for _ in 0..5000 {
+      on = rng.between(16, 32) << rng.below(6)
+      off = rng.between(16, 32) << rng.below(8)
+      capture.add("{on} {off}\n")
+    }
+
+    capture.add("50 100000\n")
+  }
+
+  with_tool(() => {
+    write_file("table", small_table)
+    expect run_command("decode table", input: capture) == CommandResult {
+      stdout: "time,moisture,agreeing,copies\n0:00:00,43,5,5\n0:00:05,71,5,5\n",
+      stderr: "pulsecode: logged 2 of 2 bursts\n",
+    }
   })
 }
 
