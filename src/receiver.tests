@@ -1,7 +1,7 @@
 import ./frame { Frame }
 import ./helpers { timed, typical_code }
 import ./line_code { Scheme }
-import ./transmitter { Durations, bits_of, typical }
+import ./transmitter { Durations, Length, bits_of, typical }
 
 const silence = 500_000
 const good = 0xa7_3c_51_e9
@@ -36,6 +36,8 @@ fn with_last_gap(take pulses: List<Durations>, gap: Int) -> List<Durations> {
   pulses
 }
 
+fn length_of(pulses: [Durations]) -> Int { pulses.sum(pulse => pulse.on + pulse.off) }
+
 fn tally(number: Int, votes: Size) -> Tally {
   Tally { frame: Frame.of(bits_of(number, 32)), votes }
 }
@@ -67,6 +69,44 @@ test "blips of noise neither join two bursts nor make one" {
   noise = List.filled(100, Durations { on: 500, off: 20_000 })
   expect receive(:pulse_width, noise + one + noise + one + noise).map(burst => burst.winner)
     == [tally(good, 1), tally(good, 1)]
+}
+
+// Two pulses of hiss. The first is anything at all, and the second is too short on one side or
+// both.
+data Crackle { on: HissWidth, off: HissWidth, blip: Blip }
+type HissWidth = Int where 0 <= it <= 3000
+
+table Blip | on: Length | off: Length {
+  pulse    | 100        | 1000
+  gap      | 500        | 100
+  both     | 100        | 100
+}
+
+test "hiss is no copy, makes no burst, and neither holds a burst open nor moves it" (
+  scheme: Scheme,
+  first: Crackle,
+  rest: List<Crackle>,
+) {
+  pattern = ([first] + rest).flat_map(crackle => [
+    Durations { on: crackle.on, off: crackle.off },
+    Durations { on: crackle.blip.on, off: crackle.blip.off },
+  ])
+
+  var hiss = List<Durations>()
+  for _ in 0..=silence / length_of(pattern) { hiss.extend(pattern) }
+  turn = sent(scheme, :clean) + with_last_gap(hiss, 5000)
+  expect receive(scheme, turn + turn) == [
+    Outcome { start: 0, copies: 1, winner: tally(good, 1) },
+    Outcome { start: length_of(turn), copies: 1, winner: tally(good, 1) },
+  ]
+}
+
+test "a copy with an odd width in every sixth pulse still counts against the rest" {
+  scheme = each(Scheme.all)
+  var weak = sent(scheme, :clean)
+  for at in each(1..6)..weak.size by 6 { weak[at].on = 50 }
+  expect receive(scheme, weak + sent(scheme, :flipped)).map(burst => (burst.copies, burst.winner))
+    == [(2, none)]
 }
 
 test "two copies that run together count as two damaged ones" {
