@@ -3,7 +3,7 @@
 ## Open questions about the spec
 - **What does a capture look like?** The spec doesn't say. Here it's text, with one pulse on each line: its on time and its off time, in microseconds.
 - **Which burst does a reading belong to?** Here the gardener notes the time since the capture began, and the reading belongs to the last burst that had begun by that second.
-- **What is "most"?** Here it's more than half of the copies that were heard, counting damaged ones. So a tie gives no entry, and a burst with a single clean copy gives one.
+- **What is "most"?** Here it's more than half of the copies that were heard, counting damaged ones. So a tie gives no entry, and a burst with a single clean copy gives one. A copy that's so wrecked that it looks like hiss isn't counted at all.
 - **Which fields are searched?** Here, any run of neighboring bits, read in either direction, plain or inverted, as binary or as decimal digits. A sensor whose display applies an offset or a curve has no such field, and is refused.
 - **What if two fields always agree,** as when a sensor sends its value twice? No reading could settle that, so the gardener may choose one from the list.
 - **How large may a table be?** The spec asks for constant memory, and gives no limit. Here it's 256 KB, which is room for thousands of probes.
@@ -18,9 +18,9 @@
 
 ## Other rules
 - The log's times are counted from the start of each capture, and rounded down to a second. A burst's time is when it began.
-- A burst ends once the silence, which may be from 1 ms to an hour, has passed since its last copy. Blips of noise don't hold it open. Two probes that send within that time of each other share one vote.
+- A burst ends once the silence, which may be from 1 ms to an hour, has passed since its last copy. Blips and hiss don't hold it open. Two probes that send within that time of each other share one vote.
 - Copies agree only if every bit is the same. No checksum is looked for, so an error in a burst's only copy, or the same error in most copies, is logged.
-- Fewer than 8 bits in a row are noise. Longer damaged pieces count as one copy for each frame's worth of bits, and at least one for each piece of over half a frame.
+- A piece ends at a pause, or at its fourth pulse with an odd width. It's noise, and counts for nothing, if it has fewer than 8 bits or if over a quarter of its pulses are odd. Other damaged pieces count as one copy for each frame's worth of bits, and at least one for each piece of over half a frame.
 - Only the first 64 different frames in a burst can win its vote.
 - One table has one code and one frame size, which are the commonest in the capture. If the two commonest gaps give no frame, and one could be the pause between copies, the third is tried in its place.
 - Learning ignores pulses and gaps of over 131 ms, and stretches whose pulses don't repeat themselves. `inspect`'s counts for each width leave those out. Two widths have to differ by over 30%.

@@ -2,10 +2,17 @@
 //
 // With good reception, a piece is one copy of a message. A fade can cut a copy into several pieces,
 // and noise in a pause can join two copies into one.
+//
+// A receiver's hiss has no pauses to speak of, and most of its widths are odd. So a piece also ends
+// after a few odd pulses, and is dropped as noise if they were too much of it.
 import ./capture { Micros, Pulse, max_micros }
 import ./counts { add_counts }
 import ./frame { Frame, max_bits, min_bits }
 import ./line_code { LineCode, Symbol }
+
+// A pulse is odd if its own width is, or its gap's.
+const max_odd_pulses = 4
+const min_pulses_per_odd = 4
 
 // When a pulse ends, which is its start plus its width.
 pub type End = Int where 0 <= it <= 2 * max_micros
@@ -22,13 +29,17 @@ pub type Slicer {
   code: LineCode,
   start: Micros? = none,  // This is none between pieces.
   end: End = 0,
+  pulses: Size = 0,
+  odd_pulses: Size = 0,
   size: Size = 0,
   bits: Frame = Frame.new(),
   is_damaged: Bool = false,
   phase: Phase = :unknown(0),
 }
   claim @is_damaged or @bits.size == @size
-  claim if @start is none { @size == 0 and not @is_damaged }
+  claim if @start is none {
+    @size == 0 and @pulses == 0 and @odd_pulses == 0 and not @is_damaged
+  }
   claim if @code.scheme is not :transitions { @phase == :unknown(0) }
 
 // Whether this pulse is part of a piece. An odd one doesn't begin a piece, and an overlong one ends
@@ -41,10 +52,8 @@ spec fn Slicer.takes(self, pulse: Pulse) -> Bool {
   }
 }
 
-spec fn Slicer.is_spoiled_after(self, pulse: Pulse) -> Bool {
-  @is_damaged
-    or (@takes(pulse)
-      and (@code.on.classify(pulse.on) is :odd or @code.off.classify(pulse.off) is :odd))
+spec fn Slicer.takes_as_odd(self, pulse: Pulse) -> Bool {
+  @takes(pulse) and (@code.on.classify(pulse.on) is :odd or @code.off.classify(pulse.off) is :odd)
 }
 
 // In a gap-width code, the gap that ends a piece is no bit.
@@ -62,16 +71,28 @@ pub fn Slicer.is_between_pieces(self) -> Bool { @start is none }
 // Returns the piece that this pulse ends, if it ends one.
 pub inline fn Slicer.push(edit self, pulse: Pulse) -> Piece? {
   // Once a piece has had an odd width, it never gives a frame, so it can't vote.
-  claim if (old self).is_spoiled_after(pulse) {
+  claim if old @is_damaged or (old self).takes_as_odd(pulse) {
     result?.frame is none and (@is_between_pieces() or @is_damaged)
   }
 
+  // A piece ends at an overlong width or at its fourth odd pulse, and nowhere else.
+  claim @is_between_pieces()
+    == (not (old self).takes(pulse)
+      or (old @code).off.classify(pulse.off) is :overlong
+      or old @odd_pulses + Int((old self).takes_as_odd(pulse)) >= 4)
+  claim if not @is_between_pieces() {
+    @pulses == old @pulses + 1
+      and @odd_pulses == old @odd_pulses + Int((old self).takes_as_odd(pulse))
+  }
+
   // Damaged or not, a piece grows by a bit for each width that carries one, so that its copies can
-  // be counted. A piece of 8 bits or more is never dropped.
+  // be counted. A piece of 8 bits or more is only dropped if over a quarter of its pulses are odd.
   claim if (old @code).scheme is not :transitions {
     size = old @size + (old self).bits_in(pulse)
+    pulses = old @pulses + Int((old self).takes(pulse))
+    odd_pulses = old @odd_pulses + Int((old self).takes_as_odd(pulse))
     if @is_between_pieces() {
-      (result?.size else 0) == (if size >= 8 { size } else { 0 })
+      (result?.size else 0) == (if size >= 8 and 4 * odd_pulses <= pulses { size } else { 0 })
     } else {
       @size == size and result is none
     }
@@ -86,7 +107,12 @@ pub inline fn Slicer.push(edit self, pulse: Pulse) -> Piece? {
   }
 
   @end = pulse.start + pulse.on
-  if on is :odd or off is :odd { @is_damaged = true }
+  @pulses += 1
+  if on is :odd or off is :odd {
+    @odd_pulses += 1
+    @is_damaged = true
+  }
+
   match @code.scheme {
     :pulse_width => @add_bit(on is :long)
     :gap_width => if off is not :overlong { @add_bit(off is :long) }
@@ -96,15 +122,16 @@ pub inline fn Slicer.push(edit self, pulse: Pulse) -> Piece? {
     }
   }
 
-  if off is :overlong { @finish() } else { none }
+  if off is :overlong or @odd_pulses >= max_odd_pulses { @finish() } else { none }
 }
 
-// Ends the current piece, and returns it unless it's short enough to be noise.
+// Ends the current piece, and returns it unless it's short enough or odd enough to be noise.
 pub fn Slicer.finish(edit self) -> Piece? {
   claim @is_between_pieces()
   claim if old @is_damaged { result?.frame is none }
   claim if (old @code).scheme is not :transitions {
-    (result?.size else 0) == (if old @size >= 8 { old @size } else { 0 })
+    (result?.size else 0)
+      == (if old @size >= 8 and 4 * old @odd_pulses <= old @pulses { old @size } else { 0 })
   }
 
   start = try @start
@@ -116,7 +143,7 @@ pub fn Slicer.finish(edit self) -> Piece? {
   }
 
   frame: Frame? = if @is_damaged { none } else { @bits }
-  piece: Piece? = if @size >= min_bits {
+  piece: Piece? = if @size >= min_bits and @pulses >= min_pulses_per_odd * @odd_pulses {
     Piece { start, end: @end, size: @size, frame }
   } else {
     none
