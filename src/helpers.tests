@@ -1,7 +1,22 @@
 // What the tests of several modules share.
 import ./capture { Pulse }
 import ./line_code { LineCode, Range, Scheme, Widths }
-import ./transmitter { Durations }
+import ./transmitter { Durations, Length, Transmitter }
+
+// These have the shapes of codes that real sensors use.
+pub table Sensor | scheme: Scheme | on: [Length; 2] | off: [Length; 2] | pause: Length {
+  fixed_period   | :pulse_width   | [500, 1000]     | [1000, 500]      | 8000
+  fixed_gap      | :pulse_width   | [500, 1500]     | [1000, 1000]     | 3000
+  matching_gap   | :pulse_width   | [250, 500]      | [250, 500]       | 2000
+  gaps           | :gap_width     | [500, 500]      | [1000, 2000]     | 4000
+  slow_gaps      | :gap_width     | [480, 480]      | [2000, 4000]     | 9000
+  manchester     | :transitions   | [488, 976]      | [488, 976]       | 10000
+  stretched      | :transitions   | [620, 1120]     | [380, 880]       | 5000
+}
+
+pub fn Sensor.radio(self) -> Transmitter {
+  Transmitter { scheme: @scheme, on: @on, off: @off, pause: @pause }
+}
 
 fn around(short: Int, long: Int) -> Widths {
   Widths {

@@ -2,7 +2,10 @@
 import random
 import sim
 import server/scenarios { CommandResult, becomes_true, run_command, start_command, write_file }
+import ./frame { Frame }
+import ./helpers { Sensor }
 import ./slicer
+import ./transmitter { Durations, bits_of }
 
 fn with_tool(scene: fn()) { scenarios.run(main, autostart: false, scene) }
 
@@ -55,6 +58,49 @@ test "a frame may have only one bit that's unlike the rest" with scenarios {
     expect run_command("inspect capture").stdout.lines()[3..]
       == ["code: gap-width, in frames of 12 bits", "0:00:00  {bits}  5 of 5 copies"]
   })
+}
+
+// None of these has two 1s together, and each has a different number of them.
+const moistures = [65, 42, 85]
+
+const sync = Durations { on: 3000, off: 13_000 }
+
+// Sends five copies of each moisture, ten seconds apart, and checks that they're all read as they
+// were sent. `header` comes before each copy, and `hum` blips come after each burst.
+fn check_is_read(sensor: Sensor, id: u16, header: [Durations], hum: u8 = 0) {
+  var capture = "", expected: List<Text> = ["code: {sensor.scheme.label}, in frames of 24 bits"]
+  for at, moisture in moistures {
+    bits = bits_of(id, 16) + bits_of(moisture, 8)
+    var pulses = List<Durations>()
+    for _ in 0..5 { pulses.append(header + sensor.radio().send(bits)) }
+    pulses.grow_by(hum, Durations { on: 50, off: 19_950 })
+    for pulse in pulses { capture.add("{pulse.on} {pulse.off}\n") }
+    capture.add("0 {10_000_000 - pulses.sum(pulse => pulse.on + pulse.off)}\n")
+    expected.push("0:00:{at}0  {Frame.of(bits).binary()}  5 of 5 copies")
+  }
+
+  with_tool(() => {
+    write_file("capture", capture)
+    expect run_command("inspect capture").stdout.lines()[3..].join("\n") == expected.join("\n")
+  })
+}
+
+test "sync pulses may outnumber one of the bits" with scenarios {
+  check_is_read(each(:fixed_period, :gaps), 0x4100, List.filled(8, sync))
+}
+
+test "Manchester code needn't have two 1s together" with scenarios {
+  check_is_read(:manchester, 0x4100, [])
+}
+
+test "a pulse-width code may have a preamble of even pulses and gaps" with scenarios {
+  var preamble = List.filled(6, Durations { on: 500, off: 500 })
+  preamble[5].off = 5000
+  check_is_read(:fixed_period, 0xa73c, preamble)
+}
+
+test "a steady hum may outnumber the sensor's pulses" with scenarios {
+  check_is_read(:gaps, 0xa73c, [], hum: 250)
 }
 
 test "a capture with no bits in it is refused" with scenarios {

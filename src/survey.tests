@@ -1,6 +1,6 @@
 import random
-import ./line_code { Scheme }
-import ./transmitter { Durations, Length, Transmitter, typical }
+import ./helpers { Sensor }
+import ./transmitter { Durations, Transmitter, typical }
 
 fn code_of(pulses: [Durations]) -> LineCode? {
   var survey = Survey.new()
@@ -27,21 +27,6 @@ fn traffic(
   }
 
   pulses
-}
-
-// These have the shapes of codes that real sensors use.
-table Sensor   | scheme: Scheme | on: [Length; 2] | off: [Length; 2] | pause: Length {
-  fixed_period | :pulse_width   | [500, 1000]     | [1000, 500]      | 8000
-  fixed_gap    | :pulse_width   | [500, 1500]     | [1000, 1000]     | 3000
-  matching_gap | :pulse_width   | [250, 500]      | [250, 500]       | 2000
-  gaps         | :gap_width     | [500, 500]      | [1000, 2000]     | 4000
-  slow_gaps    | :gap_width     | [480, 480]      | [2000, 4000]     | 9000
-  manchester   | :transitions   | [488, 976]      | [488, 976]       | 10000
-  stretched    | :transitions   | [620, 1120]     | [380, 880]       | 5000
-}
-
-fn Sensor.radio(self) -> Transmitter {
-  Transmitter { scheme: @scheme, on: @on, off: @off, pause: @pause }
 }
 
 test "the scheme is found through 20% of jitter, and every width is read" (
