@@ -103,6 +103,17 @@ test "a steady hum may outnumber the sensor's pulses" with scenarios {
   check_is_read(:gaps, 0xa73c, [], hum: 250)
 }
 
+type SyncCount = Int where 0 <= it <= 12
+
+test "any sensor's bits are read as they were sent, whatever its id, its sync and the hum" (
+  sensor: Sensor,
+  id: u16,
+  syncs: SyncCount,
+  hum: u8,
+) with scenarios {
+  check_is_read(sensor, id, List.filled(syncs, sync), hum)
+}
+
 test "a capture with no bits in it is refused" with scenarios {
   with_tool(() => {
     write_file("empty", "")
