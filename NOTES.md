@@ -22,8 +22,8 @@
 - Copies agree only if every bit is the same. No checksum is looked for, so an error in a burst's only copy, or the same error in most copies, is logged.
 - A piece ends at a pause, or at its fourth pulse with an odd width. It's noise, and counts for nothing, if it has fewer than 8 bits or if over a quarter of its pulses are odd. Other damaged pieces count as one copy for each frame's worth of bits, and at least one for each piece of over half a frame.
 - Only the first 64 different frames in a burst can win its vote.
-- One table has one code and one frame size, which are the commonest in the capture. If the two commonest gaps give no frame, and one could be the pause between copies, the third is tried in its place.
-- Learning ignores pulses and gaps of over 131 ms, and stretches whose pulses don't repeat themselves. `inspect`'s counts for each width leave those out. Two widths have to differ by over 30%.
+- One table has one code and one frame size, so a capture should hold one make of sensor. Every code that can be made of the four commonest pulses and the five commonest gaps is tried, on up to about a million pulses from all through the capture. The one that reads the most as undamaged frames of one size is kept.
+- Learning ignores pulses and gaps of over 131 ms, and stretches whose pulses don't repeat themselves. `inspect`'s counts for each width leave those out. Two widths have to differ by over 30%, and one with under 1/128 of the pulses or gaps is taken for noise.
 - A Manchester frame whose bits are all the same is treated as damaged, since it could be all ones or all zeros.
 - A field has no more bits than `--max` needs, so a percentage in a byte is found as seven bits. `--max` is at most 99,999, and a reading has at most three decimals. The log has as many as the longest reading.
 - A burst whose value is above the table's `max`, or isn't valid BCD, isn't logged. A line on standard error counts the bursts that were left out, and the exit code is still 0.

@@ -33,6 +33,11 @@ for capture in hour year long-comment long-burst; do
   measure 2048 0 inspect $capture
 done
 
+# Four widths of pulse and five of gap give the most codes to try.
+for pulse in '100 100' '200 250' '1500 8000'; do yes "$pulse" | head -n 1000; done |
+  cat hour - > many-widths
+measure 2048 0 learn many-widths $readings
+
 # A table of the shortest lines costs the most for its 256 KB.
 head -c 300000000 /dev/zero > one-line
 { head -n 1 table; yes x | head -c 300000000; } > many-lines

@@ -6,6 +6,7 @@ import ./frame { Frame }
 import ./helpers { Sensor }
 import ./slicer
 import ./transmitter { Durations, bits_of }
+import ./trial
 
 fn with_tool(scene: fn()) { scenarios.run(main, autostart: false, scene) }
 
@@ -503,6 +504,7 @@ fn has_fixed_size<T: Plain>() -> Bool { true }
 test "what's kept from one line or burst to the next can't grow" {
   expect has_fixed_size<capture.Parser>()
   expect has_fixed_size<slicer.Slicer>()
+  expect has_fixed_size<trial.Trial>()
   expect has_fixed_size<Receiver>()
   expect has_fixed_size<Logbook>()
 }

@@ -7,6 +7,7 @@ import ./line_code { LineCode }
 import ./receiver { Burst, Receiver, Signal }
 import ./slicer { Piece, Slicer }
 import ./survey { Survey }
+import ./trial { Trial }
 
 // Calls `handle` with each pulse that's left in the input, and returns how long they lasted.
 fn each_pulse<E>(edit input: io.Reader, handle: fn(Pulse) fails E) -> Micros {
@@ -59,14 +60,30 @@ pub fn take_survey(edit input: io.Reader) -> (Survey, Micros) {
 }
 
 pub fn find_signal(edit input: io.Reader, survey: Survey, silence: Micros) -> Signal {
-  first_guess = survey.line_code() else fail Unreadable.no_code
-  if find_frame_size(edit input, first_guess) is some(frame_size) {
-    return Signal { code: first_guess, frame_size, silence }
-  }
-
-  code = survey.second_guess() else fail Unreadable.no_frames
+  code = find_code(edit input, survey) else fail Unreadable.no_code
   frame_size = find_frame_size(edit input, code) else fail Unreadable.no_frames
   Signal { code, frame_size, silence }
+}
+
+// There can be nearly 200 guesses, so a long capture is only tried in evenly spaced stretches.
+const stretch_pulses = 4096
+const sample_pulses = 1 << 20
+
+// Returns the guess that reads the capture best, or the likeliest of those that tie.
+fn find_code(edit input: io.Reader, survey: Survey) -> LineCode? {
+  rewind(edit input)
+  period = stretch_pulses * (survey.pulse_count / sample_pulses + 1)
+  var trials = survey.guesses().map(Trial.new), seen: Size = 0
+  _ = each_pulse(edit input, pulse => {
+    if seen < stretch_pulses {
+      for edit trial in trials { trial.add(pulse) }
+    }
+
+    seen += 1
+    if seen == period { seen = 0 }
+  })
+
+  trials.max_by(trial => trial.score())?.guess.code
 }
 
 // Returns the size of the undamaged pieces that hold the most bits between them. Counting pieces

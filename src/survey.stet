@@ -1,15 +1,20 @@
-// Gathers the timing of a whole capture in fixed histograms, and decides what carries the bits.
+// Gathers the timing of a whole capture in fixed histograms, and guesses what carries the bits.
 import ./capture { Pulse }
 import ./counts { add_counts }
 import ./histogram { Bin, Cluster, Histogram, Width, are_distinct, bin_count, bin_of, middle_of }
 import ./line_code { LineCode, Range, Symbol, Widths }
 import ./squelch { Squelch }
+import ./trial { Guess }
 
 // How far a duration may be from its cluster's mean, if no other cluster is in the way.
 const tolerance_percent = 40
 
+// The bits' two widths may be outnumbered by a sync's and a hum's, and their gaps by a pause too.
+const pulses_tried = 4
+const gaps_tried = 5
+
 pub type Survey {
-  pub readonly pulse_count: Int = 0,
+  pub readonly pulse_count: Size = 0,
   pub readonly on: Histogram = Histogram.new(),
   pub readonly off: Histogram = Histogram.new(),
   gap_after: Pairs = Pairs {},
@@ -37,29 +42,64 @@ pub fn Survey.add(edit self, pulse: Pulse) {
   @previous_gap = bin_of(off)
 }
 
-// Returns none if neither the pulses nor the gaps come in two widths.
-pub fn Survey.line_code(self) -> LineCode? { @code_with(try Side.of(@off.clusters())) }
+// Returns the codes that are worth a trial, likeliest first. There are none if neither the pulses
+// nor the gaps come in two widths.
+pub fn Survey.guesses(self) -> List<Guess> {
+  likeliest = @line_code() else return []
+  var codes: List<LineCode> = [likeliest]
+  gap_choices = choices_in(@off, gaps_tried)
+  for on in choices_in(@on, pulses_tried) {
+    for off in gap_choices {
+      if on.long is not none {
+        codes.push_unique(LineCode { scheme: :pulse_width, on, off })
+        if off.long is not none {
+          codes.push_unique(LineCode { scheme: :transitions, on, off })
+        }
+      } else if off.long is not none {
+        codes.push_unique(LineCode { scheme: :gap_width, on, off })
+      }
+    }
+  }
 
-// Frames that are nearly all one bit can have as many pauses between them as they have gaps for the
-// other bit. So if the second commonest gap could be the pause, this takes the third in its place.
-pub fn Survey.second_guess(self) -> LineCode? {
-  var gaps = @off.clusters()
-  if gaps.size < 3 or gaps[1].mean() < max(gaps[0].mean(), gaps[2].mean()) { return none }
-  gaps.swap(1, 2)
-  @code_with(try Side.of(gaps))
+  codes.map(code => Guess { code, explains_gaps: @explains_gaps(code) })
 }
 
-fn Survey.code_with(self, gaps: Side) -> LineCode? {
+// Returns each of the `count` commonest widths by itself, and then each pair of them.
+fn choices_in(durations: Histogram, count: Size) -> List<Widths> {
+  side = Side.of(durations.clusters()) else return []
+  means = side.clusters.first_items(count).map(cluster => cluster.mean())
+  var choices = means.map(mean => Widths { short: side.range_around(mean) })
+  for a in 0..means.size {
+    for b in 0..a {
+      choices.push(Widths {
+        short: side.range_around(min(means[a], means[b])),
+        long: side.range_around(max(means[a], means[b])),
+      })
+    }
+  }
+
+  choices
+}
+
+fn Survey.explains_gaps(self, code: LineCode) -> Bool {
+  code.scheme.varies_gaps or code.off.long is none or @pulses_settle_gaps(code.on, code.off)
+}
+
+fn Survey.pulses_settle_gaps(self, on: Widths, off: Widths) -> Bool {
+  @gap_after.are_tied(on, off) or @gap_before.are_tied(on, off)
+}
+
+// Returns the code that the commonest widths suggest.
+fn Survey.line_code(self) -> LineCode? {
   pulses = try Side.of(@on.clusters())
+  gaps = try Side.of(@off.clusters())
   on = pulses.two_widths()
   off = gaps.two_widths()
 
   // Both sides vary in a pulse-width code that pads each bit to the same length, and in Manchester
   // code. Only in the first does a pulse settle the gap beside it.
   if pulses.variety() > 0 and gaps.variety() > 0 {
-    if @gap_after.are_tied(on, off) or @gap_before.are_tied(on, off) {
-      return LineCode { scheme: :pulse_width, on, off }
-    }
+    if @pulses_settle_gaps(on, off) { return LineCode { scheme: :pulse_width, on, off } }
 
     if are_halves_and_wholes(pulses, gaps) { return LineCode { scheme: :transitions, on, off } }
   }

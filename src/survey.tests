@@ -64,15 +64,6 @@ test "nor are they if one side's second width is only a sync pulse" {
   expect code_of(traffic(radio, 1, 0, [Durations { on: 1000, off: 500 }]))?.scheme == :gap_width
 }
 
-test "there's no second guess if the second commonest gap is too short for a pause" {
-  var survey = Survey.new()
-  for pulse in traffic(typical(:gap_width), 1, 0) {
-    survey.add(Pulse { start: 0, on: pulse.on, off: pulse.off })
-  }
-
-  expect survey.off.clusters().size == 3 and survey.second_guess() is none
-}
-
 test "the ranges, worked by hand" {
   expect code_of(traffic(typical(:gap_width), 1, 0)) == LineCode {
     scheme: :gap_width,

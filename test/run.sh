@@ -24,6 +24,16 @@ for code in pulse-width gap-width transitions; do
   check_log days.txt days.csv
 done
 
+# Codes are only tried on a sample of a long capture. Here the probe isn't heard until late, and its
+# sync pulses make the likeliest code a wrong one.
+{
+  yes 50 200000 | head -n 3000000
+  "$PROGRAM" simulate --code pulse-width --minutes 600 |
+    awk '{ print } /^[0-9]/ && $2 > 7000 { for (n = 0; n < 20; n++) print "3000 3000" }'
+} > late.txt
+"$PROGRAM" inspect late.txt > seen
+grep -qx 'code: pulse-width, in frames of 36 bits' seen
+
 # A pipe can't be read twice, so it's refused without waiting for its end.
 status=0
 yes 500 1000 | timeout 60 "$PROGRAM" learn /dev/stdin 0:00:00=71 2> err || status=$?
