@@ -22,3 +22,10 @@ readings='0:00:00=71 0:10:00=66 0:50:00=46'
 
 # A live stream never ends, so the loss can't wait for the exit.
 "$PROGRAM" simulate --minutes 1000000000 | check_stops decode table.txt
+
+check_stops decode table.txt hour.txt
+check_stops decode table.txt /dev/null
+check_stops learn hour.txt $readings
+check_stops inspect hour.txt
+check_stops simulate --minutes 1
+check_stops simulate --minutes 1000000000
