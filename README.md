@@ -49,7 +49,7 @@ A capture is text with a line for each pulse, such as `500 2000`: the microsecon
 
 A reading belongs to the last burst that had begun by its time. So with several probes, note the time just as that probe's number updates. Readings may have decimals, as in `0:05:00=42.5`. `--max` is the largest number that the display can show (100), and `--silence` is how much quiet ends a burst (500ms).
 
-It knows pulse-width, gap-width and Manchester codes, in frames of 8 to 256 bits. It exits with 1 for a capture, table or reading that it can't use, 2 for a wrong option or a file that it can't read, 3 when it needs another reading, and 101 if its output was lost.
+It knows pulse-width, gap-width and Manchester codes, in frames of 8 to 256 bits. It exits with 1 for a capture, table or reading that it can't use, 2 for a wrong option or a file that it can't read, 3 when it needs another reading, and 101 as soon as its output is lost, as on a full disk.
 
 A year of one probe's pulses (870 MB) takes about 2 seconds to decode and 8 to learn from, in the same 1 MB or so of memory as an hour's.
 

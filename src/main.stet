@@ -9,6 +9,7 @@ import ./field { Field }
 import ./histogram { Histogram }
 import ./learner
 import ./logbook { Logbook }
+import ./output
 import ./probes
 import ./reading { Match, Reading }
 import ./receiver { Receiver, Signal }
@@ -63,6 +64,7 @@ Inspect is cli.Cli
 const bad_input: u8 = 1
 const bad_usage: u8 = 2
 const needs_another_reading: u8 = 3
+const lost_output: u8 = 101
 
 fn learn(path: Path, readings: [Reading], options: Learn) {
   // The table that's printed gives every reading, from a burst that was found with its own signal.
@@ -199,6 +201,7 @@ fn print_log(edit input: io.Reader, table: Table) {
     if book.record(table, burst) is some(line) { Console.print(line) }
   })
 
+  output.flush()  // The summary mustn't count lines that were lost.
   io.print_error("pulsecode: {book.summary()}")
 }
 
@@ -232,7 +235,9 @@ fn run(command: Command) {
     :learn(file, readings, options) => learn(file.path(), readings, options)
     :decode(table, file) => decode(table.path(), file?.path())
     :inspect(file, options) => inspect(file.path(), options)
-    :simulate(garden) => io.with_stdout(write => garden.write_capture(write))
+    :simulate(garden) => io.with_stdout(write => garden.write_capture(write)) catch e {
+      fail output.Lost { reason: e.reason }
+    }
   }
 }
 
@@ -258,6 +263,7 @@ fn main() -> u8 {
         "no bits before the moisture match the probes' names, so check or drop the names",
       )
       source.Unreadable(reason) => report(bad_input, reason.message)
+      output.Lost(lost) => report(lost_output, lost.message())
       io.Error(error) => report(bad_usage, "{error}")
     }
   }

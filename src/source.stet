@@ -4,6 +4,7 @@ import ./capture { Micros, Parser, Pulse }
 import ./counts { add_counts }
 import ./frame { FrameSize, max_bits, min_bits }
 import ./line_code { LineCode }
+import ./output
 import ./receiver { Burst, Receiver, Signal }
 import ./slicer { Piece, Slicer }
 import ./survey { Survey }
@@ -18,6 +19,9 @@ fn each_pulse<E>(edit input: io.Reader, handle: fn(Pulse) fails E) -> Micros {
   while input.fill(1) > 0 {
     parser.feed(input.buffered(), handle)
     input.skip(input.buffered().size)
+
+    // A live stream never ends, so lost output has to stop it. The next read would flush anyway.
+    output.flush()
   }
 
   parser.finish(handle)
