@@ -181,6 +181,20 @@ test "decode logs a burst once, and only if most copies agree on a possible valu
   })
 }
 
+fn check_reads_as_small_table(text: Str) {
+  with_tool(() => {
+    write_file("table", text)
+    expect run_command("decode table", input: capture_of(["1010101010"])) == CommandResult {
+      stdout: "time,moisture,agreeing,copies\n0:00:00,42,1,1\n",
+      stderr: "pulsecode: logged 1 of 1 burst\n",
+    }
+  })
+}
+
+test "a table's heading may be lined up with its other rows" with scenarios {
+  check_reads_as_small_table(small_table.replace("pulsecode ", "pulsecode  "))
+}
+
 test "decode logs a burst while its input is still open" with scenarios {
   with_tool(() => {
     write_file("table", small_table)
