@@ -195,6 +195,11 @@ test "a table's heading may be lined up with its other rows" with scenarios {
   check_reads_as_small_table(small_table.replace("pulsecode ", "pulsecode  "))
 }
 
+test "the space around a table's words doesn't matter, on any line" with scenarios {
+  text = small_table.replace(" ", each(" ", "  ", "\t")).replace("\n", each("\n", "\r\n", " \n "))
+  check_reads_as_small_table(each("", " ") + text)
+}
+
 test "decode logs a burst while its input is still open" with scenarios {
   with_tool(() => {
     write_file("table", small_table)
