@@ -13,7 +13,9 @@ import ./words {
 
 part proofs/decoding
 
-pub const heading = "pulsecode table 1"
+const heading = "pulsecode table 1"
+
+pub fn is_heading(line: Str) -> Bool { line.words().list() == heading.words().list() }
 
 // The most that a table and its blank line may take, so that a wrong file can't fill the memory.
 // It's room for thousands of probes.

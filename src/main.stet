@@ -172,7 +172,7 @@ fn read_table(path: Path) -> Table {
     bytes = line else break
     if bytes.trim().is_empty() { break }
     lines.push(bytes.utf8_lossy())
-    if lines[0].trim() != decoding.heading { break }
+    if lines.size == 1 and not decoding.is_heading(lines[0]) { break }
   }
 
   Table.parse(lines)
