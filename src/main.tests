@@ -61,6 +61,8 @@ test "a frame may have only one bit that's unlike the rest" with scenarios {
   })
 }
 
+fn text_of(pulses: [Durations]) -> Text { pulses.map(pulse => "{pulse.on} {pulse.off}\n").join("") }
+
 // None of these has two 1s together, and each has a different number of them.
 const moistures = [65, 42, 85]
 
@@ -75,7 +77,7 @@ fn check_is_read(sensor: Sensor, id: u16, header: [Durations], hum: u8 = 0) {
     var pulses = List<Durations>()
     for _ in 0..5 { pulses.append(header + sensor.radio().send(bits)) }
     pulses.grow_by(hum, Durations { on: 50, off: 19_950 })
-    for pulse in pulses { capture.add("{pulse.on} {pulse.off}\n") }
+    capture.add(text_of(pulses))
     capture.add("0 {10_000_000 - pulses.sum(pulse => pulse.on + pulse.off)}\n")
     expected.push("0:00:{at}0  {Frame.of(bits).binary()}  5 of 5 copies")
   }
@@ -113,6 +115,28 @@ test "any sensor's bits are read as they were sent, whatever its id, its sync an
   hum: u8,
 ) with scenarios {
   check_is_read(sensor, id, List.filled(syncs, sync), hum)
+}
+
+fn code_found_in(pulses: [Durations]) -> Text {
+  write_file("capture", text_of(pulses))
+  run_command("inspect capture").stdout.lines()[3]
+}
+
+test "copies aren't joined into one frame, even if the pause follows their only 1" with scenarios {
+  sent = Sensor.fixed_period.radio().send(bits_of(1, 12))
+  with_tool(() => {
+    expect code_found_in(sent + sent + sent) == "code: pulse-width, in frames of 12 bits"
+  })
+}
+
+test "Manchester code isn't passed over for a code that would accept its damaged copy"
+    with scenarios {
+  sent = Sensor.manchester.radio().send(bits_of(0xa73c, 16))
+  var damaged = copy sent
+  damaged[2].on *= 2
+  with_tool(() => {
+    expect code_found_in(sent + sent + damaged) == "code: transitions, in frames of 16 bits"
+  })
 }
 
 test "a capture with no bits in it is refused" with scenarios {
