@@ -28,13 +28,11 @@ pub fn Trial.add(edit self, pulse: Pulse) {
   claim never allocates
 
   code = @guess.code
-  width = if code.scheme.varies_pulses {
-    code.on.classify(pulse.on)
-  } else {
-    code.off.classify(pulse.off)
-  }
+  on = code.on.classify(pulse.on)
+  width = if code.scheme.varies_pulses { on } else { code.off.classify(pulse.off) }
 
-  if width is :short | :long and @width != width {
+  // An overlong pulse is no part of the piece that it ends, and nor is its gap.
+  if on is not :overlong and width is :short | :long and @width != width {
     @runs += 1
     @width = width
   }
