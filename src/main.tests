@@ -124,8 +124,10 @@ fn code_found_in(pulses: [Durations]) -> Text {
 
 test "copies aren't joined into one frame, even if the pause follows their only 1" with scenarios {
   sent = Sensor.fixed_period.radio().send(bits_of(1, 12))
+  var burst = sent + sent + sent
+  burst[35].off = 10_000_000
   with_tool(() => {
-    expect code_found_in(sent + sent + sent) == "code: pulse-width, in frames of 12 bits"
+    expect code_found_in(burst) == "code: pulse-width, in frames of 12 bits"
   })
 }
 
@@ -136,6 +138,17 @@ test "Manchester code isn't passed over for a code that would accept its damaged
   damaged[2].on *= 2
   with_tool(() => {
     expect code_found_in(sent + sent + damaged) == "code: transitions, in frames of 16 bits"
+  })
+}
+
+test "a code is found from a single copy, even if the capture ends before its pause"
+    with scenarios {
+  sensor = each(Sensor.all)
+  var sent = sensor.radio().send(bits_of(0xa7_ff_c0_02_55, 40))
+  if sensor.scheme is :gap_width { _ = sent.pop() }  // Its closing pulse comes after the last bit.
+  sent[sent.size - 1].off = sensor.off[1]
+  with_tool(() => {
+    expect code_found_in(sent) == "code: {sensor.scheme.label}, in frames of 40 bits"
   })
 }
 
