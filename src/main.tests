@@ -144,9 +144,9 @@ test "Manchester code isn't passed over for a code that would accept its damaged
 test "a code is found from a single copy, even if the capture ends before its pause"
     with scenarios {
   sensor = each(Sensor.all)
-  var sent = sensor.radio().send(bits_of(0xa7_ff_c0_02_55, 40))
+  var sent = sensor.radio().send(bits_of(0xa7_ff_c0_03_6d, 40))
   if sensor.scheme is :gap_width { _ = sent.pop() }  // Its closing pulse comes after the last bit.
-  sent[sent.size - 1].off = sensor.off[1]
+  sent[sent.size - 1].off = sensor.off[0]
   with_tool(() => {
     expect code_found_in(sent) == "code: {sensor.scheme.label}, in frames of 40 bits"
   })

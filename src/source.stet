@@ -87,6 +87,7 @@ fn find_code(edit input: io.Reader, survey: Survey) -> LineCode? {
     if seen == period { seen = 0 }
   })
 
+  for edit trial in trials { trial.finish() }
   trials.max_by(trial => trial.score())?.guess.code
 }
 

@@ -7,7 +7,7 @@ import ./capture { Pulse }
 import ./counts { add_counts }
 import ./frame { max_bits }
 import ./line_code { LineCode, Symbol }
-import ./slicer { Slicer }
+import ./slicer { Piece, Slicer }
 
 // `explains_gaps` is false if the code allows two gaps that have nothing to do with its bits.
 pub data Guess { code: LineCode, explains_gaps: Bool }
@@ -37,7 +37,14 @@ pub fn Trial.add(edit self, pulse: Pulse) {
     @width = width
   }
 
-  if @slicer.push(pulse)?.frame is some(frame) {
+  @count(@slicer.push(pulse))
+}
+
+// Scores the frame that the end of the capture cut off, if there was one.
+pub fn Trial.finish(edit self) { @count(@slicer.finish()) }
+
+inline fn Trial.count(edit self, piece: Piece?) {
+  if piece?.frame is some(frame) {
     @points_by_size[frame.size] = add_counts(@points_by_size[frame.size], add_counts(@runs, 1))
   }
 
