@@ -1,12 +1,17 @@
 # Notes
 
 ## Open questions about the spec
-- **What does a capture look like?** The spec doesn't say. Here it's text, with one pulse on each line: its on time and its off time, in microseconds.
-- **Which burst does a reading belong to?** Here the gardener notes the time since the capture began, and the reading belongs to the last burst that had begun by that second.
+- **What does a capture look like?** The spec doesn't say. Here it's text, with one pulse on each line: its on time and its off time, in microseconds. A byte-order mark is refused, and so is a last line with only one number, as when the recorder is still writing. Should those be skipped?
+- **Which burst does a reading belong to?** Here the gardener notes the time since the capture began, and the reading belongs to the last burst that had begun by that second, however long before. Should a reading be refused if its burst is minutes old?
 - **What is "most"?** Here it's more than half of the copies that were heard, counting damaged ones. So a tie gives no entry, and a burst with a single clean copy gives one. A copy that's so wrecked that it looks like hiss isn't counted at all.
 - **Which fields are searched?** Here, any run of neighboring bits, read in either direction, plain or inverted, as binary or as decimal digits. A sensor whose display applies an offset or a curve has no such field, and is refused.
 - **What if two fields always agree,** as when a sensor sends its value twice? No reading could settle that, so the gardener may choose one from the list.
 - **How large may a table be?** The spec asks for constant memory, and gives no limit. Here it's 256 KB, which is room for thousands of probes.
+- **Should the bits above `--max` be checked?** Here they aren't, so a byte of 130 or 200 is logged as 2 or 72 with no warning. That happens if a probe sends an error code, or if `--max` is left at 100 for a display that goes higher. Checking them would drop good values from a probe that keeps a battery flag there.
+- **How long is a probe's id?** Here it's guessed from the named probes. If every probe's frame begins with the same byte and only one is named, they're all logged under that name. An option could give the id's length.
+- **Must a table end in its blank line?** Here it needn't, so one that's cut off inside its `max` or a probe's id is used as it stands, and can log the wrong name. Requiring the line would refuse some hand-written tables.
+- **Which preambles have to work?** Here a sensor can't be learned if each copy has a separate preamble of over half a frame, or a sync or stop pulse of an odd width with no pause to set it apart. Those count as damage. The table could describe them instead.
+- **What if two codes read a capture equally well?** A few Manchester frames, all with the same number of pulses, can pass for a pulse-width code, and are taken for one. A capture with more values settles it. An option could name the code.
 
 ## Rules that must always hold
 1. A field is proposed only if it gives every reading that I copied from the display, exactly.

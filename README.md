@@ -54,16 +54,16 @@ It knows pulse-width, gap-width and Manchester codes, in frames of 8 to 256 bits
 A year of one probe's pulses (870 MB) takes about 2 seconds to decode and 8 to learn from, in the same 1 MB or so of memory as an hour's.
 
 ## What's proved
-These follow the six rules in NOTES.md. The proofs take Stet's own library as correct.
+These follow the six rules in NOTES.md. The proofs take Stet's own library as correct. They're about the bits as they were read: that `learn` finds your probe's real code and frame size is only tested.
 
 1. **Your readings.** The table that `learn` prints gives each reading from the burst that was matched to it. Logged with that table, the burst gets a line with the number that you typed, and the name if you gave one. Of the bursts that it's offered, a reading keeps the last that had begun by its second. A reading is called unusable just if it's over `--max`, is after the capture's end, or has no burst with a majority. *Only tested:* that each pass over the capture hands on every burst, once and in order.
-2. **No guessing.** Say that the probe really uses some run of up to 32 bits, in any of the styles, that your readings are right, and that one of them has all of the display's decimals. Unless you use `--choose`, a table that's learned gives the same number as that run does, whenever the display could show it. If several fields fit, there's no table, and the list has one that's as good. Every field on the list gives every reading. One that fits is only left off if it has a bit that's worth more than `--max`, or is another name for a plainer field. *Only tested:* printing that list.
-3. **The vote.** A burst is logged just if it has a winning frame whose value the display can show, and then in one line. A winner has more than half of the copies, with the damaged ones counted as NOTES.md says. It also has more than half of all the burst's bits, leaving out what NOTES.md calls noise. No such majority is missed among up to 64 undamaged copies. A run of pulses with an odd width inside it never votes, no copy is counted in two bursts, and no burst ends before its silence has passed or the capture has ended. *Only tested:* which bits the pulses stand for, how many bits a damaged Manchester copy had, and that a burst does end once its silence has passed.
+2. **No guessing.** Say that the probe really uses some run of up to 32 bits, in any of the styles, that your readings and `--max` are right, and that one reading has all of the display's decimals. Unless you use `--choose`, a table that's learned gives the same number as that run does, whenever that's no more than `--max`. A larger one can be logged wrongly, as 130 is logged as 2. If several fields fit, there's no table, and the list has one that's as good. Every field on the list gives every reading. One that fits is only left off if it has a bit that's worth more than `--max`, or is another name for a plainer field. *Only tested:* printing that list.
+3. **The vote.** A burst is logged just if it has a winning frame whose value the display can show, and then in one line. A winner has more than half of the copies, with the damaged ones counted as NOTES.md says. It also has more than half of all the burst's bits, leaving out what NOTES.md calls noise. No such majority is missed among up to 64 undamaged copies. A run of pulses with an odd width inside it never votes, no copy is counted in two bursts, and no burst ends before its silence has passed or the capture has ended. *Only tested:* which bits the pulses stand for, how many bits a damaged Manchester copy had and whether it's noise, and that a burst does end once its silence has passed.
 4. **The table.** The lines that `learn` prints parse back to exactly the table that it logs with, and `decode` logs with the table that it parsed, by the same code. *Only tested:* splitting the table's file into those lines, and that `learn` and `decode` agree on its size limit.
 5. **Memory.** Adding a pulse to the histograms, to a code's trial or to a burst, and matching a burst to a reading, allocate nothing. The parser, a trial, the receiver and the log's counts have types that can't grow. A capture is only read a chunk at a time, and no line of a table is read past its first 256 KB. *Only measured, by hand:* the whole program's memory. `slow/memory.sh ./pulsecode` does that for a year's capture, a 300 MB line and a burst that never ends, which all take about 1 MB, and for the worst table, which takes 6 MB.
 6. **No crash.** `learn`, `decode` and `inspect` can't overflow, index out of range or panic, whatever the capture or the table holds, unless a count of lines, bits or copies passes 2^56. That's checked at run time, and would take a capture of 2^55 lines. `simulate` also checks four facts about its own made-up frames at run time. *Only tested:* that the commands finish.
 
 ## What's only tested
-Besides what's marked above: the numbers that are read from a capture, the squelch, the clusters, the choice of code and of frame size, that names which can be told apart are accepted, the messages and the exit codes.
+Besides what's marked above: the numbers that are read from a capture, the squelch, the clusters, that hiss is taken for noise, that lost output stops a command, that names which can be told apart are accepted, the messages and the exit codes.
 
 The tests compare the capture's parser with a plain one, `learn` with a search on paper, and the log with the simulated display over ten days in each code. No real radio has been tried.
