@@ -438,6 +438,48 @@ test "a file that's too large for a table is refused at its first mistake" with 
   })
 }
 
+// Writes bursts a minute apart.
+fn minutes_of(bursts: [List<Durations>]) -> Text {
+  var text = ""
+  for burst in bursts {
+    var pulses = copy burst
+    pulses[pulses.size - 1].off += 60_000_000 - burst.sum(pulse => pulse.on + pulse.off)
+    text.add(text_of(pulses))
+  }
+
+  text
+}
+
+fn thrice(pulses: [Durations]) -> List<Durations> { pulses + pulses + pulses }
+
+// One copy of a frame with a byte of id and a byte of moisture.
+fn two_bytes(sensor: Sensor, moisture: Int) -> List<Durations> {
+  sensor.radio().send(bits_of(0xa7, 8) + bits_of(moisture, 8))
+}
+
+const two_byte_table = small_table.replace("bits 10", "bits 16").replace("3-9", "9-15")
+const drying = [78, 41, 23]
+const drying_readings = "0:00:05=78 0:01:05=41 0:02:05=23"
+const drying_log = "time,moisture,agreeing,copies\n0:00:00,78,3,3\n0:01:00,41,3,3\n0:02:00,23,3,3\n"
+
+test "a capture may begin with a byte-order mark, and stop in the middle of a line" with scenarios {
+  whole = minutes_of(drying.map(moisture => thrice(two_bytes(:gaps, moisture))))
+  (mark, cut) = each(("\u{feff}", "50"), ("\u{feff}", ""), ("", "500 "))
+  with_tool(() => {
+    write_file("whole", whole)
+    write_file("capture", "{mark}{whole}{cut}")
+    write_file("table", two_byte_table)
+    expect run_command("learn capture {drying_readings}") == CommandResult {
+      stdout: "{two_byte_table}\n{drying_log}",
+      stderr: "pulsecode: logged 3 of 3 bursts\n",
+    }
+
+    expect run_command("decode table", input: "{mark}{whole}{cut}")
+      == run_command("decode table whole")
+    expect run_command("inspect capture") == run_command("inspect whole")
+  })
+}
+
 // The simulator's comments say what the display showed. No copy is damaged, so each gives an entry.
 test "a simulated garden's log is what its display showed" with scenarios {
   code = each("pulse-width", "gap-width", "transitions")
