@@ -35,7 +35,9 @@ test "any durations are read back" (durations: List<(u32, u32)>, chunk_size: u8)
 // number.
 fn plain_parse(text: [u8]) -> (List<Int>, Int?) {
   var durations = List<Int>()
-  for at, line in text.split('\n').list() {
+  lines = (text.strip_prefix("\u{feff}") else text).split('\n').list()
+  for at, line in lines {
+    if at == lines.size - 1 and line.trim().all(byte => byte.is_digit()) { break }
     numbers = line.cut('#').0.cut(';').0.replace("\t", " ").replace("\r", " ")
     words = numbers.split(' ').filter(word => not word.is_empty())
     parsed = words.filter_map(word => word.parse_digits(10))
@@ -69,5 +71,36 @@ test "the fast path agrees with a plain parser, whichever byte is changed" {
       text[at] = u8(byte)
       check_against_plain(text, 4096)
     }
+  }
+}
+
+test "wherever a recorder stops, every whole line is read, and half a line adds nothing" (
+  first: (u32, u32),
+  second: (u32, u32),
+  has_mark: Bool,
+) {
+  mark = if has_mark { "\u{feff}" } else { "" }
+  text = "{mark}{first.0} {first.1}\n {second.0}\t {second.1} \r\n# 7\n500 1000\n"
+  for size in mark.size..=text.size {
+    expect plain_parse(text.bytes[..size]).1 is none
+    for chunk_size in [1, 2, 4096] { check_against_plain(text.bytes[..size], chunk_size) }
+  }
+}
+
+test "only a whole mark at the very start is skipped, and only a lone number at the very end" {
+  tokens: List<List<u8>> = [[0xef, 0xbb, 0xbf], [0xef], [0xbb], ['7'], [' '], ['#'], ['\n']]
+  var texts: List<List<u8>> = [[]]
+  for _ in 0..5 {
+    texts = texts.flat_map(text => tokens.map(token => text + token))
+    for text in texts { check_against_plain(text, 2) }
+  }
+}
+
+test "a number that's cut off adds no time, however large it is" {
+  huge = "9".repeat(30)
+  expect parse("1 2\n{huge}{each("", " ")}") == parse("1 2\n")
+  expect parse("1 2\n{huge}{each("\n", " 1", " 1\n")}") fails BadLine {
+    number: 2,
+    problem: :too_long,
   }
 }
