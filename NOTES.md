@@ -1,7 +1,6 @@
 # Notes
 
 ## Open questions about the spec
-- **What does a capture look like?** The spec doesn't say. Here it's text, with one pulse on each line: its on time and its off time, in microseconds. A byte-order mark is refused, and so is a last line with only one number, as when the recorder is still writing. Should those be skipped?
 - **Which burst does a reading belong to?** Here the gardener notes the time since the capture began, and the reading belongs to the last burst that had begun by that second, however long before. Should a reading be refused if its burst is minutes old?
 - **What is "most"?** Here it's more than half of the copies that were heard, counting damaged ones. So a tie gives no entry, and a burst with a single clean copy gives one. A copy that's so wrecked that it looks like hiss isn't counted at all.
 - **Which fields are searched?** Here, any run of neighboring bits, read in either direction, plain or inverted, as binary or as decimal digits. A sensor whose display applies an offset or a curve has no such field, and is refused.
@@ -22,6 +21,7 @@
 6. No capture, however noisy or malformed, crashes the command.
 
 ## Other rules
+- One UTF-8 byte-order mark at the very start of a capture is skipped. So is a last line that has just one number, perhaps with spaces, and no line end. It adds no time. With a line end or a comment, it's malformed.
 - The log's times are counted from the start of each capture, and rounded down to a second. A burst's time is when it began.
 - A burst ends once the silence, which may be from 1 ms to an hour, has passed since its last copy. Blips and hiss don't hold it open. Two probes that send within that time of each other share one vote.
 - Copies agree only if every bit is the same. No checksum is looked for, so an error in a burst's only copy, or the same error in most copies, is logged.

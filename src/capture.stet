@@ -1,5 +1,6 @@
 // Reads a capture, which has one pulse on each line: how long the carrier was on, and then how long
-// it was off, in microseconds. Blank lines are skipped, and # or ; begins a comment.
+// it was off, in microseconds. Blank lines are skipped, and # or ; begins a comment. A byte-order
+// mark may come first.
 //
 // The parser takes chunks of any size and keeps none of their bytes, so even an endless line takes
 // no memory.
@@ -19,16 +20,19 @@ pub table Problem | message: Str {
 
 pub data BadLine { number: Int, problem: Problem }
 
-// Where the parser is in the current line.
-type Place = before_on | in_on | before_off | in_off | after_off | in_comment
+const byte_order_mark: [u8; 3] = [0xef, 0xbb, 0xbf]
+
+// Where the parser is in the current line. Only the first line begins `in_mark`.
+type Place = in_mark | before_on | in_on | before_off | in_off | after_off | in_comment
 
 pub type Parser {
-  place: Place = :before_on,
-  on: Micros = 0,
+  place: Place = :in_mark,
+  mark_bytes: Int = 0,
+  on: Micros? = 0,  // This is none if it's too long, which is no mistake if the line is cut off.
   off: Micros = 0,
   line_number: Int = 1,
   pub readonly elapsed: Micros = 0,
-}
+} where 0 <= mark_bytes <= byte_order_mark.size
 
 pub fn Parser.new() -> Parser { Parser {} }
 
@@ -71,12 +75,16 @@ inline fn short_number(word: u64, terminator: u8) -> ShortNumber? {
   ShortNumber { value: u32((fours *% (1 + (10_000 << 32))) >> 32), size: count + 1 }
 }
 
-// Ends the input, whose last line needs no line feed.
-pub fn Parser.finish<E>(edit self, handle: fn(Pulse) fails E) { @feed("\n", handle) }
+// Ends the input, whose last line needs no line feed. If that has just one number, the recorder
+// stopped in the middle of it, and it's skipped.
+pub fn Parser.finish<E>(edit self, handle: fn(Pulse) fails E) {
+  if @place is not :in_on | :before_off { @feed("\n", handle) }
+}
 
 fn Parser.step(edit self, byte: u8) -> Pulse? {
   claim never allocates
 
+  if @place is :in_mark and @skips_as_mark(byte) { return none }
   if @place is :in_comment and byte != '\n' { return none }
   match byte {
     '0'..='9' => @add_digit(byte - '0')
@@ -96,10 +104,22 @@ fn Parser.step(edit self, byte: u8) -> Pulse? {
   none
 }
 
+// Returns whether the byte is the next of a byte-order mark. Part of a mark is malformed.
+fn Parser.skips_as_mark(edit self, byte: u8) -> Bool {
+  if byte_order_mark.get(@mark_bytes) == byte {
+    @mark_bytes += 1
+    return true
+  }
+
+  if 0 < @mark_bytes < byte_order_mark.size { fail @bad_line(:not_a_pulse) }
+  @place = :before_on
+  false
+}
+
 fn Parser.add_digit(edit self, digit: u8) {
   match @place {
-    :before_on | :in_on => {
-      @on = Micros.of(@on * 10 + digit) else fail @bad_line(:too_long)
+    :in_mark | :before_on | :in_on => {
+      if @on is some(on) { @on = Micros.of(on * 10 + digit) }
       @place = :in_on
     }
     :before_off | :in_off => {
@@ -112,10 +132,11 @@ fn Parser.add_digit(edit self, digit: u8) {
 
 // Returns the pulse that the line holds, if there's one that hasn't been returned yet.
 fn Parser.end_numbers(edit self) -> Pulse? {
+  on = replace(edit @on, 0) else fail @bad_line(:too_long)
   match @place {
-    :before_on | :in_comment => none
+    :in_mark | :before_on | :in_comment => none
     :in_on | :before_off => fail @bad_line(:not_a_pulse)
-    :in_off | :after_off => @next_pulse(replace(edit @on, 0), replace(edit @off, 0))
+    :in_off | :after_off => @next_pulse(on, replace(edit @off, 0))
   }
 }
 
