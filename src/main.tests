@@ -480,6 +480,29 @@ test "a capture may begin with a byte-order mark, and stop in the middle of a li
   })
 }
 
+// The frames of this make all begin with the same byte, and the id follows.
+fn burst_from(id: Int, moisture: Int) -> List<Durations> {
+  thrice(Sensor.gaps.radio().send(bits_of(0x51, 8) + bits_of(id, 8) + bits_of(moisture, 8)))
+}
+
+fn beans_then_leeks() -> Text {
+  minutes_of(drying.map(moisture => burst_from(0xa7, moisture)) + [burst_from(0x3c, 60)])
+}
+
+const three_byte_table = small_table.replace("bits 10", "bits 24").replace("3-9", "17-23")
+
+fn cut_off_at(line: Int) -> CommandResult {
+  refusal(1, "table line {line}: it has no line end, so it may have been cut off")
+}
+
+test "a table that's cut off inside an id is refused" with scenarios {
+  with_tool(() => {
+    write_file("table", "{three_byte_table}probe      beans 010100")
+    write_file("capture", beans_then_leeks())
+    expect run_command("decode table capture") == cut_off_at(9)
+  })
+}
+
 // The simulator's comments say what the display showed. No copy is damaged, so each gives an entry.
 test "a simulated garden's log is what its display showed" with scenarios {
   code = each("pulse-width", "gap-width", "transitions")
