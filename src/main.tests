@@ -503,6 +503,36 @@ test "a table that's cut off inside an id is refused" with scenarios {
   })
 }
 
+test "wherever a printed table is cut off, it's refused, or logs the same values and no wrong name"
+    with scenarios {
+  (mark, line_end) = each(("", "\n"), ("\u{feff}", "\r\n"))
+  with_tool(() => {
+    write_file("capture", beans_then_leeks())
+    printed = run_command("learn capture beans@0:00:05=78 beans@0:01:05=41 leeks@0:03:05=60").stdout
+    (table, some(log)) = printed.cut_text("\n\n") else panic("no table was learned")
+    with_names = [
+      log.replace("probe,", "").replace("beans,", "").replace("leeks,", ""),
+      log.replace("leeks", "?"),
+      "{log}",
+    ]
+
+    saved = "{table}\n\ntime,".replace("\n", line_end)
+    for size in 1..=saved.size {
+      left = saved[..size]
+      write_file("table", "{mark}{left}")
+      decoded = run_command("decode table capture")
+      whole_lines = left.count("\n")
+      if whole_lines < 10 and not left.ends_with("\n") {
+        expect decoded == cut_off_at(whole_lines + 1)
+      } else if whole_lines < 8 {
+        expect decoded.exit_code == 1 and decoded.stdout == ""
+      } else {
+        expect decoded.exit_code == 0 and decoded.stdout == with_names[min(whole_lines, 10) - 8]
+      }
+    }
+  })
+}
+
 // The simulator's comments say what the display showed. No copy is damaged, so each gives an entry.
 test "a simulated garden's log is what its display showed" with scenarios {
   code = each("pulse-width", "gap-width", "transitions")
