@@ -8,7 +8,6 @@
 - **How large may a table be?** The spec asks for constant memory, and gives no limit. Here it's 256 KB, which is room for thousands of probes.
 - **Should the bits above `--max` be checked?** Here they aren't, so a byte of 130 or 200 is logged as 2 or 72 with no warning. That happens if a probe sends an error code, or if `--max` is left at 100 for a display that goes higher. Checking them would drop good values from a probe that keeps a battery flag there.
 - **How long is a probe's id?** Here it's guessed from the named probes. If every probe's frame begins with the same byte and only one is named, they're all logged under that name. An option could give the id's length.
-- **Must a table end in its blank line?** Here it needn't, so one that's cut off inside its `max` or a probe's id is used as it stands, and can log the wrong name. Requiring the line would refuse some hand-written tables.
 - **Which preambles have to work?** Here a sensor can't be learned if each copy has a separate preamble of over half a frame, or a sync or stop pulse of an odd width with no pause to set it apart. Those count as damage. The table could describe them instead.
 - **What if two codes read a capture equally well?** A few Manchester frames, all with the same number of pulses, can pass for a pulse-width code, and are taken for one. A capture with more values settles it. An option could name the code.
 
@@ -19,6 +18,7 @@
 4. The table that's printed decodes later captures just as it decoded the first.
 5. However long the capture is, it takes the same memory.
 6. No capture, however noisy or malformed, crashes the command.
+7. Wherever a printed table is cut off, `decode` refuses it, or logs the same values and no wrong name.
 
 ## Other rules
 - One UTF-8 byte-order mark at the very start of a capture is skipped. So is a last line that has just one number, perhaps with spaces, and no line end. It adds no time. With a line end or a comment, it's malformed.
@@ -36,4 +36,5 @@
 - A probe's id is the fewest leading bits that tell the named probes apart, and the rest of that byte as far as the readings agree on it. It has to come before the moisture. A probe with another id is logged as `?`, but a stranger that shares those bits gets the name. With no names, all probes share one log.
 - A probe's name has letters, digits, `-` and `_`.
 - A table takes at most 256 KB, with its blank line. `decode` reads no more of one, and `learn` refuses names that would need more.
+- A table whose own last line has no line end is refused, with that line's number, as perhaps cut off. Its closing blank line is optional, and what follows that doesn't matter. So one that's cut just after a line can lose probes, which are then logged as `?`, or with no names.
 - A malformed line stops a capture, with its number. What was logged before it stays printed.

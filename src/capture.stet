@@ -20,7 +20,7 @@ pub table Problem | message: Str {
 
 pub data BadLine { number: Int, problem: Problem }
 
-const byte_order_mark: [u8; 3] = [0xef, 0xbb, 0xbf]
+pub const byte_order_mark: [u8; 3] = [0xef, 0xbb, 0xbf]
 
 // Where the parser is in the current line. Only the first line begins `in_mark`.
 type Place = in_mark | before_on | in_on | before_off | in_off | after_off | in_comment

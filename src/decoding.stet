@@ -115,6 +115,8 @@ fn widths_text(widths: Widths) -> Text {
 
 pub data TooLarge {}
 
+pub data CutOff { line_number: Int }
+
 pub data BadLine { number: Int, expected: Text }
 
 // Reads the lines that come before the blank one.

@@ -25,10 +25,10 @@ claim never uses files except [
   io.reader_or_stdin,
   io.Reader.fill,
   io.Reader.seek,
-  io.Reader.read_line,
+  io.Reader.read_until,
 ]
 
-claim never uses io.Reader.read_line except [read_table]
+claim never uses io.Reader.read_until except [read_table]
 
 // Works out a wireless soil probe's pulse code, and logs its moisture readings.
 type Command =
@@ -157,21 +157,27 @@ fn decode(table_path: Path, capture_path: Path?) {
 // capture that was named by mistake.
 fn read_table(path: Path) -> Table {
   // No line is read past the table's limit.
-  claim before io.Reader.read_line(reader, room) {
+  claim before io.Reader.read_until(reader, _, room) {
     room == 0 or reader.position() + room <= 256 * 1024
   }
 
   var input = io.reader(path), lines = List<Text>()
   loop {
-    room = max(decoding.max_bytes - input.position(), 0)
-    line = input.read_line(room) catch io.Error { reason: :too_large, .. } {
+    start = input.position()
+    room = max(decoding.max_bytes - start, 0)
+    line = input.read_until('\n', room) catch io.Error { reason: :too_large, .. } {
       _ = Table.parse(lines)  // A mistake in what was read says more than the size does.
       fail decoding.TooLarge {}
     }
 
     bytes = line else break
-    if bytes.trim().is_empty() { break }
-    lines.push(bytes.utf8_lossy())
+    has_line_end = input.position() - start > bytes.size
+    text = if start == 0 { bytes.strip_prefix(capture.byte_order_mark) else bytes } else { bytes }
+    if text.trim().is_empty() { break }
+
+    // What's left of a `max` or an id would still parse, and give a wrong log.
+    if not has_line_end { fail decoding.CutOff { line_number: lines.size + 1 } }
+    lines.push(text.utf8_lossy())
     if lines.size == 1 and not decoding.is_heading(lines[0]) { break }
   }
 
@@ -251,6 +257,10 @@ fn main() -> u8 {
     return match failure {
       capture.BadLine(bad) => report(bad_input, "capture line {bad.number}: {bad.problem.message}")
       decoding.BadLine(bad) => report(bad_input, "table line {bad.number}: expected {bad.expected}")
+      decoding.CutOff(cut) => report(
+        bad_input,
+        "table line {cut.line_number}: it has no line end, so it may have been cut off",
+      )
       decoding.TooLarge(_) => report(bad_input, "a table can't be over {decoding.max_kilobytes} KB")
       reading.BadReading(bad) => report(bad_input, "reading {bad.reading}: {bad.problem.message}")
       learner.Unsettled(:several_fit(fields)) => ask_for_another_reading(fields)
