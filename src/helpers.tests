@@ -18,6 +18,12 @@ pub fn Sensor.radio(self) -> Transmitter {
   Transmitter { scheme: @scheme, on: @on, off: @off, pause: @pause }
 }
 
+// Ends a copy with a stop pulse. In a gap-width code, that takes the closing pulse's place.
+pub fn Sensor.with_stop(self, take pulses: List<Durations>, width: Length) -> List<Durations> {
+  if @scheme is :gap_width { _ = pulses.pop() } else { pulses[pulses.size - 1].off = @off[0] }
+  pulses + [Durations { on: width, off: @pause }]
+}
+
 fn around(short: Int, long: Int) -> Widths {
   Widths {
     short: Range { low: short * 3 / 4, high: short * 5 / 4 },

@@ -533,6 +533,38 @@ test "wherever a printed table is cut off, it's refused, or logs the same values
   })
 }
 
+test "a probe that ends each copy with a short stop pulse is learned" with scenarios {
+  sent = [78, 41, 23, 55].map(
+    moisture => Sensor.fixed_gap.with_stop(two_bytes(:fixed_gap, moisture), 150)
+  )
+  var bursts = sent.map(pulses => thrice(pulses))
+  bursts[3][12].on = 150  // With no pause after it, this one is damage.
+  with_tool(() => {
+    write_file("capture", minutes_of(bursts))
+    expect run_command("learn capture {drying_readings}").stdout == """
+      pulsecode table 1
+      code       pulse-width
+      pulses-us  300-700 900-2100
+      gaps-us    600-1400
+      silence-us 500000
+      frame-bits 16
+      moisture   9-15 high-first plain binary
+      max        100
+
+      {drying_log}0:03:00,55,2,3
+
+      """
+  })
+}
+
+test "a gap-width copy may be closed by a short stop pulse" with scenarios {
+  bursts = drying.map(moisture => thrice(Sensor.gaps.with_stop(two_bytes(:gaps, moisture), 150)))
+  with_tool(() => {
+    write_file("table", two_byte_table)
+    expect run_command("decode table", input: minutes_of(bursts)).stdout == drying_log
+  })
+}
+
 // The simulator's comments say what the display showed. No copy is damaged, so each gives an entry.
 test "a simulated garden's log is what its display showed" with scenarios {
   code = each("pulse-width", "gap-width", "transitions")
