@@ -68,14 +68,25 @@ const moistures = [65, 42, 85]
 
 const sync = Durations { on: 3000, off: 13_000 }
 
+// These are too short for any sensor's bits.
+type StopWidth = Int where 1 <= it < 150
+
 // Sends five copies of each moisture, ten seconds apart, and checks that they're all read as they
-// were sent. `header` comes before each copy, and `hum` blips come after each burst.
-fn check_is_read(sensor: Sensor, id: u16, header: [Durations], hum: u8 = 0) {
+// were sent. `header` comes before each copy, `stop` ends it, and `hum` blips come after each
+// burst.
+fn check_is_read(
+  sensor: Sensor,
+  id: u16,
+  header: [Durations],
+  hum: u8 = 0,
+  stop: StopWidth? = none,
+) {
   var capture = "", expected: List<Text> = ["code: {sensor.scheme.label}, in frames of 24 bits"]
   for at, moisture in moistures {
     bits = bits_of(id, 16) + bits_of(moisture, 8)
-    var pulses = List<Durations>()
-    for _ in 0..5 { pulses.append(header + sensor.radio().send(bits)) }
+    var sent = sensor.radio().send(bits), pulses = List<Durations>()
+    if stop is some(width) { sent = sensor.with_stop(sent, width) }
+    for _ in 0..5 { pulses.append(header + sent) }
     pulses.grow_by(hum, Durations { on: 50, off: 19_950 })
     capture.add(text_of(pulses))
     capture.add("0 {10_000_000 - pulses.sum(pulse => pulse.on + pulse.off)}\n")
@@ -115,6 +126,15 @@ test "any sensor's bits are read as they were sent, whatever its id, its sync an
   hum: u8,
 ) with scenarios {
   check_is_read(sensor, id, List.filled(syncs, sync), hum)
+}
+
+test "any sensor's bits are read as they were sent, whatever its stop pulse" (
+  sensor: Sensor,
+  id: u16,
+  syncs: SyncCount,
+  stop: StopWidth,
+) with scenarios {
+  check_is_read(sensor, id, List.filled(syncs, sync), stop: stop)
 }
 
 fn code_found_in(pulses: [Durations]) -> Text {

@@ -10,8 +10,8 @@ const other = 0xa7_3c_53_e9
 // A burst, without what only its claims keep.
 data Outcome { start: Micros, copies: Size, winner: Tally? }
 
-fn receive(scheme: Scheme, durations: [Durations]) -> List<Outcome> {
-  var receiver = Receiver.new(Signal { code: typical_code(scheme), frame_size: 32, silence })
+fn receive(scheme: Scheme, durations: [Durations], frame_size: FrameSize = 32) -> List<Outcome> {
+  var receiver = Receiver.new(Signal { code: typical_code(scheme), frame_size, silence })
   var bursts = List<Burst>()
   for pulse in timed(durations) {
     if receiver.push(pulse) is some(burst) { bursts.push(burst) }
@@ -147,4 +147,14 @@ test "a scrap by itself is no burst, and doesn't count against the next one" {
   scrap = with_last_gap(typical(:pulse_width).send(bits_of(good, 15)), silence)
   one = sent(:pulse_width, :clean)
   expect receive(:pulse_width, scrap + scrap + one).map(burst => burst.winner) == [tally(good, 1)]
+}
+
+test "a copy whose last bit is taken for a stop pulse is still damaged, however small the frame" {
+  scheme = each(Scheme.pulse_width, Scheme.transitions)
+  size = each(8, 9, 32)
+  whole = typical(scheme).send(bits_of(0xa7, size))
+  var short = copy whole
+  short[short.size - 1].on = 50
+  expect receive(scheme, short + short + whole, size)
+    == [Outcome { start: 0, copies: 3, winner: none }]
 }

@@ -71,3 +71,16 @@ test "a Manchester copy whose bits are all the same is damaged, and has its full
   pieces = slice(:transitions, typical(:transitions).send(List.filled(size, each(true, false))))
   expect pieces.size == 1 and pieces[0].size == size and pieces[0].frame is none
 }
+
+test "an odd pulse before a pause is like an overlong one, wherever it falls in a copy" {
+  scheme = each(Scheme.all)
+  odd = each(100, if scheme.varies_pulses { 700 } else { 374 })
+  var sent = typical(scheme).send(message + message)
+  for at in 0..each(0..4) { sent[2 * at + 1].on = 100 }
+  for at in 0..sent.size {
+    var stopped = copy sent, overlong = copy sent
+    stopped[at] = Durations { on: odd, off: 8000 }
+    overlong[at] = Durations { on: 3000, off: 5000 + odd }
+    expect slice(scheme, stopped) == slice(scheme, overlong)
+  }
+}
