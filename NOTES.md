@@ -8,7 +8,7 @@
 - **How large may a table be?** The spec asks for constant memory, and gives no limit. Here it's 256 KB, which is room for thousands of probes.
 - **Should the bits above `--max` be checked?** Here they aren't, so a byte of 130 or 200 is logged as 2 or 72 with no warning. That happens if a probe sends an error code, or if `--max` is left at 100 for a display that goes higher. Checking them would drop good values from a probe that keeps a battery flag there.
 - **How long is a probe's id?** Here it's guessed from the named probes. If every probe's frame begins with the same byte and only one is named, they're all logged under that name. An option could give the id's length.
-- **Which preambles have to work?** Here a sensor can't be learned if each copy has a separate preamble of over half a frame, or a sync or stop pulse of an odd width with no pause to set it apart. Those count as damage. The table could describe them instead.
+- **Which preambles have to work?** Here a sensor can't be learned if each copy has a separate preamble of over half a frame, or a sync pulse of an odd width with no pause to set it apart. Those count as damage. The table could describe them instead.
 - **What if two codes read a capture equally well?** A few Manchester frames, all with the same number of pulses, can pass for a pulse-width code, and are taken for one. A capture with more values settles it. An option could name the code.
 
 ## Rules that must always hold
@@ -26,6 +26,7 @@
 - A burst ends once the silence, which may be from 1 ms to an hour, has passed since its last copy. Blips and hiss don't hold it open. Two probes that send within that time of each other share one vote.
 - Copies agree only if every bit is the same. No checksum is looked for, so an error in a burst's only copy, or the same error in most copies, is logged.
 - A piece ends at a pause, or at its fourth pulse with an odd width. It's noise, and counts for nothing, if it has fewer than 8 bits or if over a quarter of its pulses are odd. Other damaged pieces count as one copy for each frame's worth of bits, and at least one for each piece of over half a frame.
+- In every code, a pulse of an odd width that has a pause straight after it is a stop pulse. Like an overlong pulse, it ends the piece, is no part of it and does no damage. A copy that it leaves a bit short is still damaged, even in a frame of 8 bits. The gap before it is read as usual, so in Manchester code that can be one bit more. The capture's last pulse is only a stop pulse if its gap, as written, is a pause.
 - Only the first 64 different frames in a burst can win its vote.
 - One table has one code and one frame size, so a capture should hold one make of sensor. Every code that can be made of the four commonest pulses and the five commonest gaps is tried, on up to about a million pulses from all through the capture. The one that reads the most as undamaged frames of one size is kept.
 - Learning ignores pulses and gaps of over 131 ms, and stretches whose pulses don't repeat themselves. `inspect`'s counts for each width leave those out. Two widths have to differ by over 30%, and one with under 1/128 of the pulses or gaps is taken for noise.

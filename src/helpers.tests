@@ -18,10 +18,11 @@ pub fn Sensor.radio(self) -> Transmitter {
   Transmitter { scheme: @scheme, on: @on, off: @off, pause: @pause }
 }
 
-// Ends a copy with a stop pulse. In a gap-width code, that takes the closing pulse's place.
-pub fn Sensor.with_stop(self, take pulses: List<Durations>, width: Length) -> List<Durations> {
-  if @scheme is :gap_width { _ = pulses.pop() } else { pulses[pulses.size - 1].off = @off[0] }
-  pulses + [Durations { on: width, off: @pause }]
+// The stop pulse is where the pulse of one more 0 would be, or else the closing pulse.
+pub fn Sensor.send_with_stop(self, bits: [Bool], width: Length) -> List<Durations> {
+  var pulses = @radio().send(if @scheme is :gap_width { copy bits } else { bits + [false] })
+  pulses[pulses.size - 1].on = width
+  pulses
 }
 
 fn around(short: Int, long: Int) -> Widths {

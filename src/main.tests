@@ -81,16 +81,19 @@ fn check_is_read(
   hum: u8 = 0,
   stop: StopWidth? = none,
 ) {
-  var capture = "", expected: List<Text> = ["code: {sensor.scheme.label}, in frames of 24 bits"]
+  // In Manchester code, the gap before a stop pulse is one more bit, as before an overlong pulse.
+  extra = List.filled(Int(stop is not none and sensor.scheme is :transitions), false)
+  var expected: List<Text> = ["code: {sensor.scheme.label}, in frames of {24 + extra.size} bits"]
+  var capture = ""
   for at, moisture in moistures {
     bits = bits_of(id, 16) + bits_of(moisture, 8)
     var sent = sensor.radio().send(bits), pulses = List<Durations>()
-    if stop is some(width) { sent = sensor.with_stop(sent, width) }
+    if stop is some(width) { sent = sensor.send_with_stop(bits, width) }
     for _ in 0..5 { pulses.append(header + sent) }
     pulses.grow_by(hum, Durations { on: 50, off: 19_950 })
     capture.add(text_of(pulses))
     capture.add("0 {10_000_000 - pulses.sum(pulse => pulse.on + pulse.off)}\n")
-    expected.push("0:00:{at}0  {Frame.of(bits).binary()}  5 of 5 copies")
+    expected.push("0:00:{at}0  {Frame.of(bits + extra).binary()}  5 of 5 copies")
   }
 
   with_tool(() => {
@@ -555,7 +558,7 @@ test "wherever a printed table is cut off, it's refused, or logs the same values
 
 test "a probe that ends each copy with a short stop pulse is learned" with scenarios {
   sent = [78, 41, 23, 55].map(
-    moisture => Sensor.fixed_gap.with_stop(two_bytes(:fixed_gap, moisture), 150)
+    moisture => Sensor.fixed_gap.send_with_stop(bits_of(0xa700 + moisture, 16), 150)
   )
   var bursts = sent.map(pulses => thrice(pulses))
   bursts[3][12].on = 150  // With no pause after it, this one is damage.
@@ -578,7 +581,8 @@ test "a probe that ends each copy with a short stop pulse is learned" with scena
 }
 
 test "a gap-width copy may be closed by a short stop pulse" with scenarios {
-  bursts = drying.map(moisture => thrice(Sensor.gaps.with_stop(two_bytes(:gaps, moisture), 150)))
+  bursts =
+    drying.map(moisture => thrice(Sensor.gaps.send_with_stop(bits_of(0xa700 + moisture, 16), 150)))
   with_tool(() => {
     write_file("table", two_byte_table)
     expect run_command("decode table", input: minutes_of(bursts)).stdout == drying_log

@@ -73,7 +73,7 @@ pub fn Receiver.new(signal: Signal) -> Receiver {
   Receiver {
     frame_size: signal.frame_size,
     silence: signal.silence,
-    slicer: Slicer.new(signal.code),
+    slicer: Slicer.new(signal.code, signal.frame_size),
     heard: proof_only(Heard { pieces: [], frame_size: signal.frame_size }),
   }
 }

@@ -1,4 +1,5 @@
-// Cuts a stream of pulses into pieces at each overlong gap or pulse, and reads their bits.
+// Cuts a stream of pulses into pieces at each overlong gap or pulse, and reads their bits. A
+// stop pulse, which has an odd width and a pause after it, cuts the stream as an overlong one does.
 //
 // With good reception, a piece is one copy of a message. A fade can cut a copy into several pieces,
 // and noise in a pause can join two copies into one.
@@ -7,7 +8,7 @@
 // after a few odd pulses, and is dropped as noise if they were too much of it.
 import ./capture { Micros, Pulse, max_micros }
 import ./counts { add_counts }
-import ./frame { Frame, max_bits, min_bits }
+import ./frame { Frame, FrameSize, max_bits, min_bits }
 import ./line_code { LineCode, Symbol }
 
 // A pulse is odd if its own width is, or its gap's.
@@ -27,7 +28,8 @@ type Phase = unknown(halves: Size) | middle | boundary
 
 pub type Slicer {
   code: LineCode,
-  start: Micros? = none,  // This is none between pieces.
+  frame_size: FrameSize?,  // This is none until it has been learned.
+  start: Micros? = none,   // This is none between pieces.
   end: End = 0,
   pulses: Size = 0,
   odd_pulses: Size = 0,
@@ -42,12 +44,13 @@ pub type Slicer {
   }
   claim if @code.scheme is not :transitions { @phase == :unknown(0) }
 
-// Whether this pulse is part of a piece. An odd one doesn't begin a piece, and an overlong one ends
-// it.
+// Whether this pulse is part of a piece. An odd one doesn't begin a piece, and an overlong one or a
+// stop pulse ends it.
 spec fn Slicer.takes(self, pulse: Pulse) -> Bool {
   match @code.on.classify(pulse.on) {
     :short | :long => true
     :odd => @start is not none
+      and (@code.off.classify(pulse.off) is not :overlong or (@frame_size == 8 and @size == 7))
     :overlong => false
   }
 }
@@ -64,7 +67,9 @@ spec fn Slicer.bits_in(self, pulse: Pulse) -> Int {
   )
 }
 
-pub fn Slicer.new(code: LineCode) -> Slicer { Slicer { code } }
+pub fn Slicer.new(code: LineCode, frame_size: FrameSize? = none) -> Slicer {
+  Slicer { code, frame_size }
+}
 
 pub fn Slicer.is_between_pieces(self) -> Bool { @start is none }
 
@@ -100,7 +105,8 @@ pub inline fn Slicer.push(edit self, pulse: Pulse) -> Piece? {
 
   on = @code.on.classify(pulse.on)
   off = @code.off.classify(pulse.off)
-  if on is :overlong { return @finish() }
+  is_stop = on is :odd and off is :overlong and not @needs_last_bit()
+  if on is :overlong or is_stop { return @finish() }
   if @start is none {
     if on is :odd { return none }  // This is noise or a sync pulse, ahead of the first bit.
     @start = pulse.start
@@ -124,6 +130,10 @@ pub inline fn Slicer.push(edit self, pulse: Pulse) -> Piece? {
 
   if off is :overlong or @odd_pulses >= max_odd_pulses { @finish() } else { none }
 }
+
+// A copy of the smallest frame would be noise without its last bit, and wouldn't count against the
+// rest. So an odd pulse in that place stays in the piece, as damage.
+fn Slicer.needs_last_bit(self) -> Bool { @frame_size == min_bits and @size == min_bits - 1 }
 
 // Ends the current piece, and returns it unless it's short enough or odd enough to be noise.
 pub fn Slicer.finish(edit self) -> Piece? {
@@ -149,7 +159,7 @@ pub fn Slicer.finish(edit self) -> Piece? {
     none
   }
 
-  self = Slicer { code: @code }
+  self = Slicer { code: @code, frame_size: @frame_size }
   piece
 }
 

@@ -84,3 +84,12 @@ test "an odd pulse before a pause is like an overlong one, wherever it falls in 
     expect slice(scheme, stopped) == slice(scheme, overlong)
   }
 }
+
+test "half a bit's gap before a stop pulse ends a Manchester 1, and adds a bit after a 0" {
+  last_bit = each(true, false)
+  var sent = typical(:transitions).send(message + [last_bit])
+  sent[sent.size - 1].off = 500
+  sent.push(Durations { on: each(1, 3000), off: 8000 })
+  ending: List<Bool> = if last_bit { [true] } else { [false, false] }
+  expect frames(:transitions, sent) == [Frame.of(message + ending)]
+}
