@@ -589,6 +589,20 @@ test "a gap-width copy may be closed by a short stop pulse" with scenarios {
   })
 }
 
+test "two wrecked copies count against one with a flipped bit" with scenarios {
+  clean = two_bytes(:gaps, 78)
+  var wrecked = copy clean
+  for at in [1, 3, 5, 8, 10, 12] { wrecked[at].on = 200 }
+  capture = minutes_of([wrecked + two_bytes(:gaps, 14) + wrecked, clean + wrecked + clean])
+  with_tool(() => {
+    write_file("table", two_byte_table)
+    expect run_command("decode table", input: capture) == CommandResult {
+      stdout: "time,moisture,agreeing,copies\n0:01:00,78,2,3\n",
+      stderr: "pulsecode: logged 1 of 2 bursts; 1 had no majority\n",
+    }
+  })
+}
+
 // The simulator's comments say what the display showed. No copy is damaged, so each gives an entry.
 test "a simulated garden's log is what its display showed" with scenarios {
   code = each("pulse-width", "gap-width", "transitions")
