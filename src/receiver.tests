@@ -1,3 +1,4 @@
+import random
 import ./frame { Frame }
 import ./helpers { timed, typical_code }
 import ./line_code { Scheme }
@@ -157,4 +158,121 @@ test "a copy whose last bit is taken for a stop pulse is still damaged, however 
   short[short.size - 1].on = 50
   expect receive(scheme, short + short + whole, size)
     == [Outcome { start: 0, copies: 3, winner: none }]
+}
+
+fn width_code(varies_gaps: Bool) -> Scheme {
+  if varies_gaps { :gap_width } else { :pulse_width }
+}
+
+fn striped(scheme: Scheme, size: Size) -> List<Durations> {
+  typical(scheme).send(List.filled_by(size, at => at % 3 == 0))
+}
+
+// Cuts short `count` of the pulses, or their gaps, but not the pause.
+fn wrecked(take pulses: List<Durations>, count: Size, edit rng: random.Rng) -> List<Durations> {
+  var places = List.filled_by(pulses.size, at => at)
+  rng.shuffle(edit places)
+  for at in places[..count] {
+    if at == pulses.size - 1 or rng.below(2) == 0 {
+      pulses[at].on = 100
+    } else {
+      pulses[at].off = 100
+    }
+  }
+
+  pulses
+}
+
+// A pulse that carries no bit, at either end of a copy.
+table Marker | on: Length {
+  odd        | 100
+  overlong   | 3000
+}
+
+test "a copy with up to half of its pulses odd is one copy, wherever they are" (
+  varies_gaps: Bool,
+  size: FrameSize,
+  sync: Marker?,
+  stop: Marker?,
+  are_wrecked: [Bool; 5],
+  seed: u32,
+) {
+  scheme = width_code(varies_gaps)
+  clean = striped(scheme, size)
+  var rng = random.new(seed), pulses = List<Durations>()
+  for is_wrecked in are_wrecked {
+    // An odd sync pulse is among the half, and at least one odd pulse isn't the closing one.
+    most = (clean.size - Int(sync == :odd) - Int(varies_gaps and stop is not none)) / 2
+    count = if rng.below(2) == 0 { most } else { 2 + rng.below(most - 1) }
+    if sync is some(marker) { pulses.push(Durations { on: marker.on, off: 1000 }) }
+    pulses.append(wrecked(clean, if is_wrecked { count } else { 0 }, edit rng))
+    if stop is some(marker) {
+      if varies_gaps { _ = pulses.pop() } else { pulses[pulses.size - 1].off = 1000 }
+      pulses.push(Durations { on: marker.on, off: 8000 })
+    }
+  }
+
+  votes = are_wrecked.count(is_wrecked => not is_wrecked)
+  expect receive(scheme, pulses, size)
+      .map(burst => (burst.start, burst.copies, burst.winner?.votes else 0))
+    == [
+      (
+        if sync is some(marker) { marker.on + 1000 } else { 0 },
+        5,
+        if votes >= 3 { votes } else { 0 },
+      ),
+    ]
+}
+
+test "a wrecked copy joins a burst and holds it open just as a clean one does" (
+  varies_gaps: Bool,
+  seed: u32,
+) {
+  scheme = width_code(varies_gaps)
+  var rng = random.new(seed)
+  clean = sent(scheme, :clean)
+  wreck = wrecked(clean, 16, edit rng)
+  for gap in [silence - 1, silence] {
+    bursts = receive(scheme, with_last_gap(clean, gap) + with_last_gap(wreck, gap) + clean)
+    expected: List<Size> = if gap < silence { [3] } else { [1, 1, 1] }
+    expect bursts.map(burst => burst.copies) == expected
+  }
+}
+
+// Cuts short every second pulse, but neither the first nor the last.
+fn riddled(take pulses: List<Durations>) -> List<Durations> {
+  for at in 1..pulses.size - 1 by 2 { pulses[at].on = 100 }
+  pulses
+}
+
+test "the capture's end is a wrecked copy's pause" {
+  scheme = width_code(each(true, false))
+  cut = with_last_gap(copy riddled(striped(scheme, 32))[..32], 1000)
+  expect receive(scheme, sent(scheme, :flipped) + cut)
+    == [Outcome { start: 0, copies: 2, winner: none }]
+}
+
+type Flaw = too_short | too_long | too_odd | overlong_pulse | no_pause_before | no_pause_after
+
+test "a run that just misses being a wrecked copy is noise" {
+  scheme = width_code(each(true, false))
+  var run = riddled(striped(scheme, 32))
+  hiss = with_last_gap(riddled(striped(scheme, each(1..70))), 1000)
+  match each(Flaw.all) {
+    :too_short => run = riddled(striped(scheme, 31))
+    :too_long => run = riddled(striped(scheme, 33))
+    :too_odd => for at in [2, 4][..34 - run.size] { run[at].off = 100 }
+    :overlong_pulse => run[9].on = 3000
+    :no_pause_before => run = hiss + run
+    :no_pause_after => run = with_last_gap(run, 1000) + hiss
+  }
+
+  expect receive(scheme, sent(scheme, :clean) + run)
+    == [Outcome { start: 0, copies: 1, winner: tally(good, 1) }]
+}
+
+test "a wrecked Manchester copy is noise" {
+  wreck = riddled(typical(:transitions).send(bits_of(each(0, 1, good), 32)))
+  expect receive(:transitions, sent(:transitions, :clean) + wreck)
+    == [Outcome { start: 0, copies: 1, winner: tally(good, 1) }]
 }
