@@ -2,7 +2,6 @@
 
 ## Open questions about the spec
 - **Which burst does a reading belong to?** Here the gardener notes the time since the capture began, and the reading belongs to the last burst that had begun by that second, however long before. Should a reading be refused if its burst is minutes old?
-- **What is "most"?** Here it's more than half of the copies that were heard, counting damaged ones. So a tie gives no entry, and a burst with a single clean copy gives one. A copy that's so wrecked that it looks like hiss isn't counted at all.
 - **Which fields are searched?** Here, any run of neighboring bits, read in either direction, plain or inverted, as binary or as decimal digits. A sensor whose display applies an offset or a curve has no such field, and is refused.
 - **What if two fields always agree,** as when a sensor sends its value twice? No reading could settle that, so the gardener may choose one from the list.
 - **How large may a table be?** The spec asks for constant memory, and gives no limit. Here it's 256 KB, which is room for thousands of probes.
@@ -14,7 +13,7 @@
 ## Rules that must always hold
 1. A field is proposed only if it gives every reading that I copied from the display, exactly.
 2. If several fields fit, I'm shown all of them and asked for another reading. The command never guesses.
-3. A burst gives at most one line in my log, and only if more than half of its copies agree.
+3. A burst gives at most one line in my log, and only if more than half of its copies agree, counting damaged and wrecked ones. Hiss leaves my log alone.
 4. The table that's printed decodes later captures just as it decoded the first.
 5. However long the capture is, it takes the same memory.
 6. No capture, however noisy or malformed, crashes the command.
@@ -25,7 +24,10 @@
 - The log's times are counted from the start of each capture, and rounded down to a second. A burst's time is when it began.
 - A burst ends once the silence, which may be from 1 ms to an hour, has passed since its last copy. Blips and hiss don't hold it open. Two probes that send within that time of each other share one vote.
 - Copies agree only if every bit is the same. No checksum is looked for, so an error in a burst's only copy, or the same error in most copies, is logged.
-- A piece ends at a pause, or at its fourth pulse with an odd width. It's noise, and counts for nothing, if it has fewer than 8 bits or if over a quarter of its pulses are odd. Other damaged pieces count as one copy for each frame's worth of bits, and at least one for each piece of over half a frame.
+- A tie gives no entry, and a burst with a single clean copy gives one.
+- In a pulse-width or gap-width code, a run from one pause to the next that has exactly a frame's number of bits, with no more than half of its pulses odd, is one copy and never noise. A pause is an overlong gap, or the capture's start or end.
+- An odd pulse at either end of such a run may be a bit, or a sync or stop pulse, whichever makes a frame. A stop pulse isn't counted toward the half, but an odd sync pulse is. Overlong pulses may come before or after the bits, and aren't counted. They're no pause, and a run with one among its bits isn't such a copy.
+- Any other run is cut into pieces. A piece ends at a pause, at an overlong pulse, or at its fourth pulse with an odd width. It's noise, and counts for nothing, if it has fewer than 8 bits or if over a quarter of its pulses are odd. Other damaged pieces count as one copy for each frame's worth of bits, and at least one for each piece of over half a frame.
 - In every code, a pulse of an odd width that has a pause straight after it is a stop pulse. Like an overlong pulse, it ends the piece, is no part of it and does no damage. A copy that it leaves a bit short is still damaged, even in a frame of 8 bits. The gap before it is read as usual, so in Manchester code that can be one bit more. The capture's last pulse is only a stop pulse if its gap, as written, is a pause.
 - Only the first 64 different frames in a burst can win its vote.
 - One table has one code and one frame size, so a capture should hold one make of sensor. Every code that can be made of the four commonest pulses and the five commonest gaps is tried, on up to about a million pulses from all through the capture. The one that reads the most as undamaged frames of one size is kept.

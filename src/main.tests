@@ -4,6 +4,7 @@ import sim
 import server/scenarios { CommandResult, becomes_true, run_command, start_command, write_file }
 import ./frame { Frame }
 import ./helpers { Sensor }
+import ./listener
 import ./slicer
 import ./transmitter { Durations, bits_of }
 import ./trial
@@ -726,6 +727,7 @@ test "what's kept from one line or burst to the next can't grow" {
   expect has_fixed_size<capture.Parser>()
   expect has_fixed_size<slicer.Slicer>()
   expect has_fixed_size<trial.Trial>()
+  expect has_fixed_size<listener.Listener>()
   expect has_fixed_size<Receiver>()
   expect has_fixed_size<Logbook>()
 }

@@ -80,7 +80,7 @@ pub fn Receiver.new(signal: Signal) -> Receiver {
 
 // Returns the burst that this pulse's gap ends, if it ends one. Silence is counted from the burst's
 // last piece, so blips of noise don't hold it open.
-pub fn Receiver.push(edit self, pulse: Pulse) -> Burst? {
+pub inline fn Receiver.push(edit self, pulse: Pulse) -> Burst? {
   claim never allocates
 
   // No piece is lost, or counted in two bursts.
@@ -94,6 +94,30 @@ pub fn Receiver.push(edit self, pulse: Pulse) -> Burst? {
   }
 
   if @slicer.push(pulse) is some(piece) { @add(piece) }
+  @close_if_silent(pulse)
+}
+
+// Takes the place of `push` for all the pulses of a wrecked copy, from `first` to `last`.
+pub fn Receiver.push_wreck(edit self, first: Pulse, last: Pulse) -> Burst? {
+  claim never allocates
+
+  // It's one whole copy that doesn't vote, in just one burst.
+  spec wreck = Piece {
+    start: first.start,
+    end: last.start + last.on,
+    size: old @frame_size,
+    frame: none,
+  }
+
+  claim is_handed_on((old @heard).plus(wreck), result, @heard)
+  claim (old @heard).plus(wreck).copies() == (old @heard).copies() + 1
+  claim if result is not none { last.off >= @silence }
+
+  @add(Piece { start: first.start, end: last.start + last.on, size: @frame_size, frame: none })
+  @close_if_silent(last)
+}
+
+inline fn Receiver.close_if_silent(edit self, pulse: Pulse) -> Burst? {
   now = pulse.start + pulse.on + pulse.off
   if @slicer.is_between_pieces() and now - @end >= @silence { @close() } else { none }
 }

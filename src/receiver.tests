@@ -2,6 +2,7 @@ import random
 import ./frame { Frame }
 import ./helpers { timed, typical_code }
 import ./line_code { Scheme }
+import ./listener { Listener }
 import ./transmitter { Durations, Length, bits_of, typical }
 
 const silence = 500_000
@@ -12,13 +13,10 @@ const other = 0xa7_3c_53_e9
 data Outcome { start: Micros, copies: Size, winner: Tally? }
 
 fn receive(scheme: Scheme, durations: [Durations], frame_size: FrameSize = 32) -> List<Outcome> {
-  var receiver = Receiver.new(Signal { code: typical_code(scheme), frame_size, silence })
+  var listener = Listener.new(Signal { code: typical_code(scheme), frame_size, silence })
   var bursts = List<Burst>()
-  for pulse in timed(durations) {
-    if receiver.push(pulse) is some(burst) { bursts.push(burst) }
-  }
-
-  if receiver.finish() is some(burst) { bursts.push(burst) }
+  for pulse in timed(durations) { listener.push(pulse, burst => bursts.push(burst)) }
+  listener.finish(burst => bursts.push(burst))
   bursts.map(burst => Outcome { start: burst.start, copies: burst.copies, winner: burst.winner })
 }
 
@@ -213,15 +211,14 @@ test "a copy with up to half of its pulses odd is one copy, wherever they are" (
   }
 
   votes = are_wrecked.count(is_wrecked => not is_wrecked)
-  expect receive(scheme, pulses, size)
-      .map(burst => (burst.start, burst.copies, burst.winner?.votes else 0))
-    == [
-      (
-        if sync is some(marker) { marker.on + 1000 } else { 0 },
-        5,
-        if votes >= 3 { votes } else { 0 },
-      ),
-    ]
+  [burst] = receive(scheme, pulses, size) else panic("not one burst")
+  expect burst.copies == 5
+  expect (burst.winner?.votes else 0) == (if votes >= 3 { votes } else { 0 })
+
+  // An odd sync and a spoiled last bit look just like a spoiled first bit and a stop pulse.
+  is_sync_a_bit = sync == :odd and not varies_gaps and stop is none and pulses[size].on == 100
+  expect burst.start
+    == (if sync is some(marker) and not is_sync_a_bit { marker.on + 1000 } else { 0 })
 }
 
 test "a wrecked copy joins a burst and holds it open just as a clean one does" (
@@ -232,10 +229,15 @@ test "a wrecked copy joins a burst and holds it open just as a clean one does" (
   var rng = random.new(seed)
   clean = sent(scheme, :clean)
   wreck = wrecked(clean, 16, edit rng)
-  for gap in [silence - 1, silence] {
-    bursts = receive(scheme, with_last_gap(clean, gap) + with_last_gap(wreck, gap) + clean)
-    expected: List<Size> = if gap < silence { [3] } else { [1, 1, 1] }
-    expect bursts.map(burst => burst.copies) == expected
+  var twin = copy clean
+  if varies_gaps { twin[32] = wreck[32] }  // If this is odd it's a stop pulse, in both.
+  for gap in [silence / 2, silence - 1, silence] {
+    seen = [wreck, twin].map(middle => {
+      pulses = with_last_gap(clean, gap) + with_last_gap(middle, gap) + clean
+      receive(scheme, pulses).map(burst => burst.copies)
+    })
+
+    expect seen[0] == seen[1]
   }
 }
 

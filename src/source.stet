@@ -4,8 +4,9 @@ import ./capture { Micros, Parser, Pulse }
 import ./counts { add_counts }
 import ./frame { FrameSize, max_bits, min_bits }
 import ./line_code { LineCode }
+import ./listener { Listener }
 import ./output
-import ./receiver { Burst, Receiver, Signal }
+import ./receiver { Burst, Signal }
 import ./slicer { Piece, Slicer }
 import ./survey { Survey }
 import ./trial { Trial }
@@ -31,12 +32,9 @@ fn each_pulse<E>(edit input: io.Reader, handle: fn(Pulse) fails E) -> Micros {
 // Calls `handle` with each burst that's left in the input, as soon as it has ended. Returns how
 // long the input lasted.
 pub fn each_burst<E>(edit input: io.Reader, signal: Signal, handle: fn(Burst) fails E) -> Micros {
-  var receiver = Receiver.new(signal)
-  length = each_pulse(edit input, pulse => {
-    if receiver.push(pulse) is some(burst) { handle(burst) }
-  })
-
-  if receiver.finish() is some(burst) { handle(burst) }
+  var listener = Listener.new(signal)
+  length = each_pulse(edit input, pulse => listener.push(pulse, handle))
+  listener.finish(handle)
   length
 }
 
