@@ -604,6 +604,26 @@ test "two wrecked copies count against one with a flipped bit" with scenarios {
   })
 }
 
+const learn_beans = "learn capture beans@0:00:05=78 beans@0:01:05=41 beans@0:02:05=23"
+
+test "with --id-bits, a stranger that begins with the same byte gets no name" with scenarios {
+  log = """
+    time,probe,moisture,agreeing,copies
+    0:00:00,beans,78,3,3
+    0:01:00,beans,41,3,3
+    0:02:00,beans,23,3,3
+    0:03:00,?,60,3,3
+
+    """
+  with_tool(() => {
+    write_file("capture", beans_then_leeks())
+    learned = run_command("{learn_beans} --id-bits 16")
+    expect learned.stdout == "{three_byte_table}probe      beans 0101000110100111\n\n{log}"
+    write_file("table", learned.stdout)
+    expect run_command("decode table capture") == CommandResult { ..learned, stdout: log }
+  })
+}
+
 // The simulator's comments say what the display showed. No copy is damaged, so each gives an entry.
 test "a simulated garden's log is what its display showed" with scenarios {
   code = each("pulse-width", "gap-width", "transitions")
