@@ -624,6 +624,87 @@ test "with --id-bits, a stranger that begins with the same byte gets no name" wi
   })
 }
 
+// A burst whose id differs from the usual one in at most one bit, and the name on its reading.
+data Sender { flipped: IdPlace?, is_leeks: Bool? }
+type IdPlace = Int where 0 <= it <= 16
+type Senders = List<Sender> where it.size <= 4
+type TriedSize = Int where 1 <= it <= 26
+
+test "with --id-bits, a line has a name just if it begins as that name's readings do" (
+  others: Senders,
+  size: TriedSize,
+) with scenarios {
+  var frames = List<List<Bool>>(), named = List<(Text, List<Bool>)>(), command = "learn capture"
+  for at, sender in [Sender { flipped: none, is_leeks: false }] + others {
+    var bits = bits_of(0x51_a7_00 + 100, 24)
+    if sender.flipped is some(place) { bits[place] = not bits[place] }
+    frames.push(bits)
+    name = if (sender.is_leeks else continue) { "leeks" } else { "beans" }
+    named.push((name, copy bits.first_items(size)))
+    command.add(" {name}@0:0{at}:05=100")
+  }
+
+  // These have no name, and settle the field.
+  for moisture in drying {
+    command.add(" 0:0{frames.size}:05={moisture}")
+    frames.push(bits_of(0x51_3c_00 + moisture, 24))
+  }
+
+  with_tool(() => {
+    write_file("capture", minutes_of(frames.map(bits => thrice(Sensor.gaps.radio().send(bits)))))
+    learned = run_command("{command} --id-bits {size}")
+    if size > 17 or named.any(a => named.any(b => (a.0 == b.0) != (a.1 == b.1))) {
+      expect learned.exit_code == 1
+        and learned.stdout == ""
+        and learned.stderr.contains("--id-bits")
+      return
+    }
+
+    for at, bits in frames {
+      name =
+        named.first_where(each => each.1 == bits.first_items(size)).map(each => each.0) else "?"
+      expect learned.stdout.contains("\n0:0{at}:00,{name},")
+    }
+  })
+}
+
+test "--id-bits is refused if it doesn't fit the readings" with scenarios {
+  with_tool(() => {
+    write_file("capture", beans_then_leeks())
+    expect run_command("{learn_beans} leeks@0:03:05=60 --id-bits 8")
+      == refusal(1, "beans and leeks would share an id, so check the names or raise --id-bits")
+    expect run_command("{learn_beans} beans@0:03:05=60 --id-bits 9")
+      == refusal(1, "beans would have two ids, so check the names or lower --id-bits")
+    expect run_command("{learn_beans} --id-bits {each(18, 255)}")
+      == refusal(1, "the id would reach into the moisture at bit 17, so lower --id-bits")
+  })
+}
+
+test "--id-bits needs a number from 1 to 255, and a name" with scenarios {
+  command = each(
+    "{learn_beans} --id-bits 0",
+    "{learn_beans} --id-bits 256",
+    "{learn_beans} --id-bits -1",
+    "{learn_beans} --id-bits 1.5",
+    "learn capture 0:00:05=78 --id-bits 8",
+  )
+
+  with_tool(() => {
+    write_file("capture", beans_then_leeks())
+    refused = run_command(command)
+    expect refused.exit_code == 2 and refused.stdout == "" and refused.stderr.contains("--id-bits")
+  })
+}
+
+test "without --id-bits, an id is guessed, and is written in bytes" with scenarios {
+  with_tool(() => {
+    write_file("capture", beans_then_leeks())
+    expect run_command(learn_beans).stdout.contains("beans 01010001\n")
+    expect run_command("{learn_beans} leeks@0:03:05=60").stdout
+      .contains("beans 01010001 10100111\n")
+  })
+}
+
 // The simulator's comments say what the display showed. No copy is damaged, so each gives an entry.
 test "a simulated garden's log is what its display showed" with scenarios {
   code = each("pulse-width", "gap-width", "transitions")
