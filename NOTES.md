@@ -6,7 +6,6 @@
 - **What if two fields always agree,** as when a sensor sends its value twice? No reading could settle that, so the gardener may choose one from the list.
 - **How large may a table be?** The spec asks for constant memory, and gives no limit. Here it's 256 KB, which is room for thousands of probes.
 - **Should the bits above `--max` be checked?** Here they aren't, so a byte of 130 or 200 is logged as 2 or 72 with no warning. That happens if a probe sends an error code, or if `--max` is left at 100 for a display that goes higher. Checking them would drop good values from a probe that keeps a battery flag there.
-- **How long is a probe's id?** Here it's guessed from the named probes. If every probe's frame begins with the same byte and only one is named, they're all logged under that name. An option could give the id's length.
 - **Which preambles have to work?** Here a sensor can't be learned if each copy has a separate preamble of over half a frame, or a sync pulse of an odd width with no pause to set it apart. Those count as damage. The table could describe them instead.
 - **What if two codes read a capture equally well?** A few Manchester frames, all with the same number of pulses, can pass for a pulse-width code, and are taken for one. A capture with more values settles it. An option could name the code.
 
@@ -18,6 +17,7 @@
 5. However long the capture is, it takes the same memory.
 6. No capture, however noisy or malformed, crashes the command.
 7. Wherever a printed table is cut off, `decode` refuses it, or logs the same values and no wrong name.
+8. With `--id-bits N`, a line has a probe's name only if its frame's first N bits are those of that probe's readings.
 
 ## Other rules
 - One UTF-8 byte-order mark at the very start of a capture is skipped. So is a last line that has just one number, perhaps with spaces, and no line end. It adds no time. With a line end or a comment, it's malformed.
@@ -36,7 +36,8 @@
 - A field has no more bits than `--max` needs, so a percentage in a byte is found as seven bits. `--max` is at most 99,999, and a reading has at most three decimals. The log has as many as the longest reading.
 - A burst whose value is above the table's `max`, or isn't valid BCD, isn't logged. A line on standard error counts the bursts that were left out, and the exit code is still 0.
 - A reading is refused if its burst has no majority, if no burst came before it, or if the capture had ended.
-- A probe's id is the fewest leading bits that tell the named probes apart, and the rest of that byte as far as the readings agree on it. It has to come before the moisture. A probe with another id is logged as `?`, but a stranger that shares those bits gets the name. With no names, all probes share one log.
+- With `--id-bits N`, each id is exactly the first N bits of its frame, and the table has it with no spaces. `learn` exits with 2 unless N is from 1 to 255 and a reading has a name. Once the moisture's field is settled, it prints no table and exits with 1 if two names would share an id, one would have two, or the id would reach into that field.
+- Without `--id-bits`, a probe's id is the fewest leading bits that tell the named probes apart, and the rest of that byte as far as the readings agree on it. It has to come before the moisture. A probe with another id is logged as `?`, but a stranger that shares those bits gets the name. With no names, all probes share one log.
 - A probe's name has letters, digits, `-` and `_`.
 - A table takes at most 256 KB, with its blank line. `decode` reads no more of one, and `learn` refuses names that would need more.
 - A table whose own last line has no line end is refused, with that line's number, as perhaps cut off. Its closing blank line is optional, and what follows that doesn't matter. So one that's cut just after a line can lose probes, which are then logged as `?`, or with no names.

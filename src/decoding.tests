@@ -25,6 +25,7 @@ test "every table reads back as it was" (
   top: u16,
   places: amount.Places,
   named: List<(Name, u8)>,
+  groups_ids: Bool,
 ) {
   width = min(moisture.width, frame_size)
   table = Table {
@@ -34,7 +35,7 @@ test "every table reads back as it was" (
     probes: named.map(((name, id)) => Probe { name, id: Frame.of(bits_of(id, 1 + id % 8)) }),
   }
 
-  expect parse(table.lines().join("\n")) == table
+  expect parse(table.lines(groups_ids).join("\n")) == table
 }
 
 test "a mistake is refused, with its line" {

@@ -3,7 +3,7 @@ import ./amount { Amount, Places, max_whole }
 import ./decoding { Table }
 import ./field { Field, number_in }
 import ./frame { FrameSize }
-import ./probes { Indistinct, Probe }
+import ./probes { IdBits, Indistinct, Probe, sends }
 import ./reading { BadReading, Match }
 import ./receiver { Signal }
 import ./search { Sample, Units, could_be_used, explains, is_searched, stands_in_for }
@@ -15,6 +15,20 @@ pub type Unsettled = none_fits | several_fit(List<Field>) | no_such_choice(count
 pub spec fn gives_all(table: Table, matches: [Match]) -> Bool {
   every matched in matches {
     matched.agreed() is some(frame) and table.gives(frame, matched.reading)
+  }
+}
+
+// Whether each of the table's names is one that the gardener gave, and goes only to frames whose
+// first `size` bits are those of all its readings.
+pub spec fn names_only(table: Table, matches: [Match], size: Int) -> Bool {
+  every probe in table.probes {
+    probe.id.size == size
+      and (any matched in matches { matched.reading.probe == probe.name })
+      and every matched in matches {
+        if matched.reading.probe == probe.name {
+          matched.agreed() is some(frame) and sends(probe, frame)
+        }
+      }
   }
 }
 
@@ -58,6 +72,7 @@ pub fn learn(
   capture_seconds: Int,
   max_shown: Max,
   choice: Int?,
+  id_bits: IdBits?,
 ) -> Table {
   // The table gives every reading as it was typed, from that reading's burst.
   claim if succeeds { gives_all(result, matches) }
@@ -66,6 +81,7 @@ pub fn learn(
   }
 
   claim if succeeds { result.is_consistent() }
+  claim if succeeds and id_bits is some(size) { names_only(result, matches, size) }
 
   // A reading is refused for the reasons in the notes, and for no other.
   claim (fails BadReading)
@@ -125,7 +141,7 @@ pub fn learn(
     if matched.reading.probe is some(name) { sightings.push(Probe { name, id: samples[at].frame }) }
   }
 
-  Table { signal, moisture, top, probes: probes.identify(sightings, moisture.start) }
+  Table { signal, moisture, top, probes: probes.identify(sightings, moisture.start, id_bits) }
 }
 
 fn sample_of(matched: Match, capture_seconds: Int, top: Amount) -> Sample {

@@ -43,10 +43,13 @@ type Readings = List<Reading> where it.size > 0
 data Learn {
   max: learner.Max = 100,              // the largest number that the display can show
   choose: Choice?,                     // if several fields fit, use this one from the list
+  id_bits: probes.IdBits?,             // how many bits at the start of a frame are the probe's id
   silence: Silence = default_silence,  // how much quiet ends a burst
 }
 
 type Choice = Int where it >= 1
+
+data NoNames {}
 
 data Inspect {
   silence: Silence = default_silence,  // how much quiet ends a burst
@@ -68,32 +71,48 @@ const lost_output: u8 = 101
 
 fn learn(path: Path, readings: [Reading], options: Learn) {
   // The table that's printed gives every reading, from a burst that was found with its own signal.
-  claim before print_table(table) {
+  claim before print_table(table, _) {
     any match_readings(_, signal, asked) returned matches {
-      asked == readings and signal == table.signal and learner.gives_all(table, matches)
+      asked == readings
+        and signal == table.signal
+        and learner.gives_all(table, matches)
+        and if options.id_bits is some(size) {
+          learner.names_only(table, matches, size)
+        } else {
+          true
+        }
     }
   }
 
   // It's the one that was learned with the gardener's own options, so no choice is made for them.
-  claim before print_table(table) { learner.learn returned table }
-  claim before learner.learn(_, _, seconds, max_shown, choice) {
+  claim before print_table(table, _) { learner.learn returned table }
+  claim before learner.learn(_, _, seconds, max_shown, choice, id_bits) {
     max_shown == options.max
       and choice == options.choose
+      and id_bits == options.id_bits
       and any source.take_survey(_) returned survey { seconds == survey.1 / 1_000_000 }
   }
 
   // Nothing else is printed but the log, which is made with that same table.
-  claim before print_log(_, table) { print_table(table) returned _ }
+  claim before print_log(_, table) { print_table(table, _) returned _ }
   claim print_table.calls.size <= 1
   claim if succeeds { print_log returned _ }
   claim never uses Console except [print_table, print_log]
 
+  if options.id_bits is not none and readings.all(each => each.probe is none) { fail NoNames {} }
   var input = io.reader(path)
   (survey, length) = source.take_survey(edit input)
   signal = source.find_signal(edit input, survey, options.silence.micros())
   matches = match_readings(edit input, signal, readings)
-  table = learner.learn(signal, matches, clock.whole_seconds(length), options.max, options.choose)
-  print_table(table)
+  table = learner.learn(
+    signal,
+    matches,
+    clock.whole_seconds(length),
+    options.max,
+    options.choose,
+    options.id_bits,
+  )
+  print_table(table, groups_ids: options.id_bits is none)
   source.rewind(edit input)
   print_log(edit input, table)
 }
@@ -117,19 +136,19 @@ spec fn are_for(matches: [Match], readings: [Reading]) -> Bool {
 }
 
 // A table that `decode` would refuse isn't printed.
-fn print_table(table: Table) {
+fn print_table(table: Table, groups_ids: Bool) {
   proved require table.is_consistent()
 
   // What's printed is lines that read back as this very table, and then a blank one.
   claim before Console.print(text) {
-    any Table.lines(_) returned lines {
+    any Table.lines(_, _) returned lines {
       text == lines.join("\n") + "\n" and decoding.are_rows_of(lines, table)
     }
   }
 
   claim Console.print.calls.size == Int(succeeds)
 
-  text = table.lines().join("\n") + "\n"
+  text = table.lines(groups_ids).join("\n") + "\n"
   if text.size >= decoding.max_bytes { fail decoding.TooLarge {} }
   Console.print(text)
 }
@@ -247,6 +266,16 @@ fn run(command: Command) {
   }
 }
 
+fn message_for(problem: probes.Indistinct) -> Text {
+  match problem {
+    :no_id => "no bits before the moisture match the probes' names, so check or drop the names"
+    :shared_id(a, b) => "{a} and {b} would share an id, so check the names or raise --id-bits"
+    :two_ids(name) => "{name} would have two ids, so check the names or lower --id-bits"
+    :reaches_moisture(start) =>
+      "the id would reach into the moisture at bit {start}, so lower --id-bits"
+  }
+}
+
 fn report(exit_code: u8, message: Str) -> u8 {
   io.report(exit_code, "pulsecode: {system.unquoted_line(message)}")
 }
@@ -268,10 +297,8 @@ fn main() -> u8 {
         report(bad_input, "no field gives every reading, so check their times and values")
       learner.Unsettled(:no_such_choice(count)) =>
         report(bad_usage, "--choose must be from 1 to {count}")
-      probes.Indistinct(_) => report(
-        bad_input,
-        "no bits before the moisture match the probes' names, so check or drop the names",
-      )
+      NoNames(_) => report(bad_usage, "--id-bits needs a named reading, such as beans@0:05:00=42")
+      probes.Indistinct(problem) => report(bad_input, message_for(problem))
       source.Unreadable(reason) => report(bad_input, reason.message)
       output.Lost(lost) => report(lost_output, lost.message())
       io.Error(error) => report(bad_usage, "{error}")

@@ -13,14 +13,13 @@ fn is_name(text: Str) -> Bool {
 // The frames that begin with `id` come from this probe.
 pub data Probe { name: Name, id: Frame }
 
-pub data Indistinct {}
+pub type IdBits = Int where 1 <= it <= 255
+
+// The first is for an id whose size was guessed, and the rest for one whose size was given.
+pub type Indistinct = no_id | shared_id(Name, Name) | two_ids(Name) | reaches_moisture(start: Int)
 
 // Takes a whole frame for each named reading, and returns one Probe for each name.
-//
-// Nothing marks where an id ends, and the bits after it, such as a temperature, may change later.
-// So this takes just enough bits to tell the names apart, and then the rest of that byte if the
-// readings agree on it, which keeps most strangers out.
-pub fn identify(sightings: [Probe], moisture_start: Int) -> List<Probe> {
+pub fn identify(sightings: [Probe], moisture_start: Int, id_bits: IdBits? = none) -> List<Probe> {
   // Each reading's own frame gets that reading's name.
   claim if succeeds {
     every sighting in sightings { gives_name(result, sighting.id, sighting.name) }
@@ -31,7 +30,62 @@ pub fn identify(sightings: [Probe], moisture_start: Int) -> List<Probe> {
     every probe in result { 1 <= probe.id.size <= moisture_start }
   }
 
+  // With a size, an id is just that many bits of every reading with its name, and there's one.
+  claim if succeeds and id_bits is some(size) {
+    every probe in result {
+      (any sighting in sightings { is_cut_from(probe, sighting, size) })
+        and every sighting in sightings {
+          if sighting.name == probe.name { sends(probe, sighting.id) }
+        }
+    }
+  }
+
   if sightings.is_empty() { return [] }
+  size = match id_bits {
+    some(given) => checked_size(sightings, moisture_start, given)
+    none => guessed_size(sightings, moisture_start)
+  }
+
+  var probes = List<Probe>()
+  for done, sighting in sightings {
+    invariant every probe in probes {
+      any x in sightings { is_cut_from(probe, x, size) }
+    }
+
+    invariant every x in sightings[..done] {
+      any probe in probes { is_cut_from(probe, x, size) }
+    }
+
+    probes.push_unique(Probe { ..sighting, id: sighting.id.first_bits(size) })
+  }
+
+  probes
+}
+
+fn checked_size(sightings: [Probe], moisture_start: Int, size: IdBits) -> Int {
+  claim succeeds == (size <= moisture_start and tells_apart(sightings, size))
+  claim if succeeds { result == size }
+
+  if size > moisture_start { fail Indistinct.reaches_moisture(moisture_start) }
+  for a in sightings {
+    for b in sightings {
+      have_one_id = a.id.shared_bits(b.id) >= size
+      if a.name == b.name and not have_one_id { fail Indistinct.two_ids(a.name) }
+      if a.name != b.name and have_one_id { fail Indistinct.shared_id(a.name, b.name) }
+    }
+  }
+
+  size
+}
+
+// Nothing marks where an id ends, and the bits after it, such as a temperature, may change later.
+// So this takes just enough bits to tell the names apart, and then the rest of that byte if the
+// readings agree on it, which keeps most strangers out.
+fn guessed_size(sightings: [Probe], moisture_start: Int) -> Int {
+  claim if succeeds {
+    1 <= result <= moisture_start and tells_apart(sightings, result)
+  }
+
   var needed = 1, steady = moisture_start
   for done, a in sightings {
     invariant 1 <= needed, steady <= moisture_start
@@ -47,22 +101,12 @@ pub fn identify(sightings: [Probe], moisture_start: Int) -> List<Probe> {
     }
   }
 
-  if needed > steady { fail Indistinct {} }
-  size = min(needed.round_up(8), steady)
-  var probes = List<Probe>()
-  for done, sighting in sightings {
-    invariant every probe in probes {
-      any x in sightings { is_cut_from(probe, x, size) }
-    }
+  if needed > steady { fail Indistinct.no_id }
+  min(needed.round_up(8), steady)
+}
 
-    invariant every x in sightings[..done] {
-      any probe in probes { is_cut_from(probe, x, size) }
-    }
-
-    probes.push_unique(Probe { ..sighting, id: sighting.id.first_bits(size) })
-  }
-
-  probes
+spec fn tells_apart(sightings: [Probe], size: Int) -> Bool {
+  every a in sightings, b in sightings { are_sorted_out(a, b, size, size) }
 }
 
 // Two frames begin alike for `steady` bits if they have one name, and else differ within `needed`.

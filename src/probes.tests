@@ -17,12 +17,12 @@ test "an id leaves out bits that changed between one probe's readings" {
 }
 
 test "probes aren't told apart by their moisture, or by bits that change" {
-  expect identify([probe("a", "1010 0111"), probe("b", "1010 1111")], 4) fails Indistinct {}
-  expect identify([probe("a", "1010 0111")], 0) fails Indistinct {}
+  expect identify([probe("a", "1010 0111"), probe("b", "1010 1111")], 4) fails :no_id
+  expect identify([probe("a", "1010 0111")], 0) fails :no_id
   expect identify(
     [probe("a", "1010 0111"), probe("a", "0010 0111"), probe("b", "1110 0111")],
     4,
-  ) fails Indistinct {}
+  ) fails :no_id
 }
 
 test "an id may need every bit before the moisture" {
