@@ -50,3 +50,20 @@ pub proof fn clean_pieces_add_up(heard: Heard, frame: Frame) {
     clean_pieces_add_up(Heard { ..heard, pieces: heard.pieces[..heard.pieces.size - 1] }, frame)
   }
 }
+
+// Whatever other damage the burst has, a wrecked copy adds just one to its count.
+pub proof fn wreck_is_one_copy(heard: Heard, wreck: Piece) {
+  require wreck.frame is none, wreck.size == heard.frame_size
+  claim heard.plus(wreck).copies() == heard.copies() + 1
+
+  more = heard.plus(wreck)
+  prove more.clean().size == heard.clean().size
+  prove more.large_damaged() == heard.large_damaged() + 1
+  prove more.damaged_bits() == heard.damaged_bits() + heard.frame_size
+  one_more_divisor(2 * heard.damaged_bits() + heard.frame_size, 2 * heard.frame_size)
+}
+
+proof fn one_more_divisor(number: Int, divisor: Int) {
+  require number >= 0, divisor > 0
+  claim (number + divisor) / divisor == number / divisor + 1
+}

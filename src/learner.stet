@@ -138,6 +138,10 @@ pub fn learn(
       }
     }
 
+    invariant every sighting in sightings {
+      any named in matches { named.reading.probe == sighting.name }
+    }
+
     if matched.reading.probe is some(name) { sightings.push(Probe { name, id: samples[at].frame }) }
   }
 

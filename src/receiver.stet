@@ -110,7 +110,6 @@ pub fn Receiver.push_wreck(edit self, first: Pulse, last: Pulse) -> Burst? {
   }
 
   claim is_handed_on((old @heard).plus(wreck), result, @heard)
-  claim (old @heard).plus(wreck).copies() == (old @heard).copies() + 1
   claim if result is not none { last.off >= @silence }
 
   @add(Piece { start: first.start, end: last.start + last.on, size: @frame_size, frame: none })

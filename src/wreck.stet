@@ -10,9 +10,35 @@ import ./line_code { LineCode }
 // Where a copy's own pulses are in a run, from `first` up to but not including `end`.
 pub data Span { first: Size, end: Size } where first < end
 
+spec fn has_odd_width(pulse: Pulse, code: LineCode) -> Bool {
+  (code.on.classify(pulse.on), code.off.classify(pulse.off)) is (:odd, _) | (:short | :long, :odd)
+}
+
+spec fn bits_in(run: [Pulse], code: LineCode) -> Int {
+  last = run.last() else return 0
+  run.size - Int(code.scheme is :gap_width and code.off.classify(last.off) is :overlong)
+}
+
 // Takes the pulses from one pause to the next. Returns the copy that they hold, if it has an odd
 // width in it.
 pub fn wreck_in(run: [Pulse], code: LineCode, frame_size: FrameSize) -> Span? {
+  // A run of a frame's bits with up to half of its pulses odd is never missed.
+  claim if bits_in(run, code) == frame_size
+      and 2 * run.count(pulse => has_odd_width(pulse, code)) <= run.size
+      and (any at in 0..run.size - 1 { has_odd_width(run[at], code) })
+      and (every pulse in run { code.on.classify(pulse.on) is not :overlong }) {
+    result is not none
+  }
+
+  // The harm would be a flawless copy that loses its vote, or hiss that counts against the rest.
+  // Only a stop pulse may take the odd ones past half.
+  claim if result is some(span) {
+    span.end <= run.size
+      and bits_in(run[span.first..span.end], code) == frame_size
+      and (any pulse in run[span.first..span.end] { has_odd_width(pulse, code) })
+      and 2 * run.count(pulse => has_odd_width(pulse, code)) <= run.size + 1
+  }
+
   if not run.any(pulse => is_odd(pulse, code)) { return none }
   last = run[run.size - 1]
   has_stop = code.on.classify(last.on) is :odd and code.off.classify(last.off) is :overlong
