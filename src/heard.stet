@@ -60,10 +60,4 @@ pub proof fn wreck_is_one_copy(heard: Heard, wreck: Piece) {
   prove more.clean().size == heard.clean().size
   prove more.large_damaged() == heard.large_damaged() + 1
   prove more.damaged_bits() == heard.damaged_bits() + heard.frame_size
-  one_more_divisor(2 * heard.damaged_bits() + heard.frame_size, 2 * heard.frame_size)
-}
-
-proof fn one_more_divisor(number: Int, divisor: Int) {
-  require number >= 0, divisor > 0
-  claim (number + divisor) / divisor == number / divisor + 1
 }
