@@ -705,6 +705,26 @@ test "without --id-bits, an id is guessed, and is written in bytes" with scenari
   })
 }
 
+test "widening the moisture by hand leaves out the values above the max" with scenarios {
+  capture = minutes_of([78, 130, 200, 100].map(value => thrice(two_bytes(:gaps, value)))) + "500 "
+  with_tool(() => {
+    write_file("table", two_byte_table)
+    expect run_command("decode table", input: capture).stdout.lines().has("0:01:00,2,3,3")
+    write_file("table", two_byte_table.replace("9-15", "8-15"))
+    expect run_command("decode table", input: capture).stdout
+      == "time,moisture,agreeing,copies\n0:00:00,78,3,3\n0:03:00,100,3,3\n"
+  })
+}
+
+test "a live burst is logged during hiss that never pauses" with scenarios {
+  with_tool(() => {
+    write_file("table", two_byte_table)
+    process = start_command("decode table")
+    process.type_text(text_of(two_bytes(:gaps, 78)) + "100 1000\n".repeat(500))
+    expect becomes_true(1s, () => process.stdout().contains("0:00:00,78,1,1"))
+  })
+}
+
 // The simulator's comments say what the display showed. No copy is damaged, so each gives an entry.
 test "a simulated garden's log is what its display showed" with scenarios {
   code = each("pulse-width", "gap-width", "transitions")
