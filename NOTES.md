@@ -1,14 +1,5 @@
 # Notes
 
-## Open questions about the spec
-- **Which burst does a reading belong to?** Here the gardener notes the time since the capture began, and the reading belongs to the last burst that had begun by that second, however long before. Should a reading be refused if its burst is minutes old?
-- **Which fields are searched?** Here, any run of neighboring bits, read in either direction, plain or inverted, as binary or as decimal digits. A sensor whose display applies an offset or a curve has no such field, and is refused.
-- **What if two fields always agree,** as when a sensor sends its value twice? No reading could settle that, so the gardener may choose one from the list.
-- **How large may a table be?** The spec asks for constant memory, and gives no limit. Here it's 256 KB, which is room for thousands of probes.
-- **Should the bits above `--max` be checked?** Here they aren't, so a byte of 130 or 200 is logged as 2 or 72 with no warning. That happens if a probe sends an error code, or if `--max` is left at 100 for a display that goes higher. Checking them would drop good values from a probe that keeps a battery flag there.
-- **Which preambles have to work?** Here a sensor can't be learned if each copy has a separate preamble of over half a frame, or a sync pulse of an odd width with no pause to set it apart. Those count as damage. The table could describe them instead.
-- **What if two codes read a capture equally well?** A few Manchester frames, all with the same number of pulses, can pass for a pulse-width code, and are taken for one. A capture with more values settles it. An option could name the code.
-
 ## Rules that must always hold
 1. A field is proposed only if it gives every reading that I copied from the display, exactly.
 2. If several fields fit, I'm shown all of them and asked for another reading. The command never guesses.
@@ -20,6 +11,7 @@
 8. With `--id-bits N`, a line has a probe's name only if its frame's first N bits are those of that probe's readings.
 
 ## Other rules
+- A capture is text, with one pulse on each line: its on time and its off time, in microseconds.
 - One UTF-8 byte-order mark at the very start of a capture is skipped. So is a last line that has just one number, perhaps with spaces, and no line end. It adds no time. With a line end or a comment, it's malformed.
 - The log's times are counted from the start of each capture, and rounded down to a second. A burst's time is when it began.
 - A burst ends once the silence, which may be from 1 ms to an hour, has passed since its last copy. Blips and hiss don't hold it open. Two probes that send within that time of each other share one vote.
@@ -31,11 +23,15 @@
 - In every code, a pulse of an odd width that has a pause straight after it is a stop pulse. Like an overlong pulse, it ends the piece, is no part of it and does no damage. A copy that it leaves a bit short is still damaged, even in a frame of 8 bits. The gap before it is read as usual, so in Manchester code that can be one bit more. The capture's last pulse is only a stop pulse if its gap, as written, is a pause.
 - Only the first 64 different frames in a burst can win its vote.
 - One table has one code and one frame size, so a capture should hold one make of sensor. Every code that can be made of the four commonest pulses and the five commonest gaps is tried, on up to about a million pulses from all through the capture. The one that reads the most as undamaged frames of one size is kept.
+- A few Manchester frames, all with the same number of pulses, can be read equally well as a pulse-width code, and are taken for one.
+- A separate preamble of over half a frame counts as a damaged copy, and a sync pulse of an odd width inside a piece damages it. A sensor that sends either with each copy can't be learned.
 - Learning ignores pulses and gaps of over 131 ms, and stretches whose pulses don't repeat themselves. `inspect`'s counts for each width leave those out. Two widths have to differ by over 30%, and one with under 1/128 of the pulses or gaps is taken for noise.
 - A Manchester frame whose bits are all the same is treated as damaged, since it could be all ones or all zeros.
-- A field has no more bits than `--max` needs, so a percentage in a byte is found as seven bits. `--max` is at most 99,999, and a reading has at most three decimals. The log has as many as the longest reading.
+- The fields that are searched are the runs of neighboring bits, read in either direction, plain or inverted, as binary or as decimal digits. A sensor whose display applies an offset or a curve has no such field, and is refused.
+- If two fields always agree, as when a sensor sends its value twice, the gardener may choose one from the list.
+- A field has no more bits than `--max` needs, so a percentage in a byte is found as seven bits. The bits above those aren't checked. `--max` is at most 99,999, and a reading has at most three decimals. The log has as many as the longest reading.
 - A burst whose value is above the table's `max`, or isn't valid BCD, isn't logged. A line on standard error counts the bursts that were left out, and the exit code is still 0.
-- A reading is refused if its burst has no majority, if no burst came before it, or if the capture had ended.
+- A reading belongs to the last burst that had begun by its second, however long before. It's refused if its burst has no majority, if no burst came before it, or if the capture had ended.
 - With `--id-bits N`, each id is exactly the first N bits of its frame, and the table has it with no spaces. `learn` exits with 2 unless N is from 1 to 255 and a reading has a name. Once the moisture's field is settled, it prints no table and exits with 1 if two names would share an id, one would have two, or the id would reach into that field.
 - Without `--id-bits`, a probe's id is the fewest leading bits that tell the named probes apart, and the rest of that byte as far as the readings agree on it. It has to come before the moisture. A probe with another id is logged as `?`, but a stranger that shares those bits gets the name. With no names, all probes share one log.
 - A probe's name has letters, digits, `-` and `_`.

@@ -80,7 +80,7 @@ pub inline fn Slicer.push(edit self, pulse: Pulse) -> Piece? {
     result?.frame is none and (@is_between_pieces() or @is_damaged)
   }
 
-  // A piece ends at an overlong width or at its fourth odd pulse, and nowhere else.
+  // A piece ends at an overlong width, a stop pulse or its fourth odd pulse, and nowhere else.
   claim @is_between_pieces()
     == (not (old self).takes(pulse)
       or (old @code).off.classify(pulse.off) is :overlong
