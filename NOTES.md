@@ -3,7 +3,7 @@
 ## Rules that must always hold
 1. A field is proposed only if it gives every reading that I copied from the display, exactly.
 2. If several fields fit, I'm shown all of them and asked for another reading. The command never guesses.
-3. A burst gives at most one line in my log, and only if more than half of its copies agree, counting damaged and wrecked ones. Hiss leaves my log alone.
+3. A burst gives at most one line in my log, and only if more than half of its copies agree, counting damaged and wrecked ones. Hiss leaves my log alone, unless the rules below make it a copy.
 4. The table that's printed decodes later captures just as it decoded the first.
 5. However long the capture is, it takes the same memory.
 6. No capture, however noisy or malformed, crashes the command.
