@@ -5,10 +5,11 @@
 2. If several fields fit, I'm shown all of them and asked for another reading. The command never guesses.
 3. A burst gives at most one line in my log, and only if more than half of its copies agree, counting damaged and wrecked ones. Hiss leaves my log alone, unless the rules below make it a copy.
 4. The table that's printed decodes later captures just as it decoded the first.
-5. However long the capture is, it takes the same memory.
+5. However long the capture is, and however many senders it has, it takes the same memory.
 6. No capture, however noisy or malformed, crashes the command.
 7. Wherever a printed table is cut off, `decode` refuses it, or logs the same values and no wrong name.
 8. With `--id-bits N`, a line has a probe's name only if its frame's first N bits are those of that probe's readings.
+9. With `--glance`, a table is printed only if exactly one pairing fits its field, and its names are that pairing, in whatever order I type the readings.
 
 ## Other rules
 - A capture is text, with one pulse on each line: its on time and its off time, in microseconds.
@@ -31,9 +32,22 @@
 - If two fields always agree, as when a sensor sends its value twice, the gardener may choose one from the list.
 - A field has no more bits than `--max` needs, so a percentage in a byte is found as seven bits. The bits above those aren't checked. `--max` is at most 99,999, and a reading has at most three decimals. The log has as many as the longest reading.
 - A burst whose value is above the table's `max`, or isn't valid BCD, isn't logged. A line on standard error counts the bursts that were left out, and the exit code is still 0.
-- A reading belongs to the last burst that had begun by its second, however long before. It's refused if its burst has no majority, if no burst came before it, or if the capture had ended.
-- With `--id-bits N`, each id is exactly the first N bits of its frame, and the table has it with no spaces. `learn` exits with 2 unless N is from 1 to 255 and a reading has a name. Once the moisture's field is settled, it prints no table and exits with 1 if two names would share an id, one would have two, or the id would reach into that field.
+- Without `--glance`, a reading belongs to the last burst that had begun by its second, however long before. It's refused if its burst has no majority, if no burst came before it, or if the capture had ended.
+- With `--id-bits N`, each id is exactly the first N bits of its frame. `learn` exits with 2 unless N is from 1 to 255 and a reading has a name. Once the moisture's field is settled, it prints no table and exits with 1 if two names would share an id, one would have two, or the id would reach into that field.
 - Without `--id-bits`, a probe's id is the fewest leading bits that tell the named probes apart, and the rest of that byte as far as the readings agree on it. It has to come before the moisture. A probe with another id is logged as `?`, but a stranger that shares those bits gets the name. With no names, all probes share one log.
+- Every id is printed with a space between its bytes. `decode` reads one with or without them.
+- A *sender* is the first N bits of a burst's winning frame. A burst with no majority has none, and is passed over.
+- `inspect --id-bits N` takes N from 1 to 255. After the bursts, it lists the first 256 senders in the order first heard, each with its count of bursts and when the last began, over the whole capture. Then it prints `and more senders` if there were more. If N is more than the frame's size, it stops after the line that gives that size, and exits with 1.
+- `learn --glance` exits with 2, before it reads the capture, unless it has `--id-bits` and a name on every reading.
+- A *pairing* gives each name a different sender, and may leave senders over. It *fits* a field that gives every reading from the last burst of its name's sender that had begun by the reading's second, however long before. A field fits if any pairing fits it, even a field inside the id.
+- With `--glance`, the first of these that applies is the answer, and only the last prints on standard output:
+  - N is more than the frame's size, or over 256 senders had begun by the latest reading's second: exit 1.
+  - A reading is over `--max`, after the capture's end, or before every sender's first burst: exit 1, naming the first such reading that was typed.
+  - No field fits: exit 1.
+  - Several fields fit and there's no `--choose`: exit 3. `--choose` picks a field, never a pairing, and exits with 2 if it's past the end of the list.
+  - The id would reach into the field: exit 1.
+  - Several pairings fit the field: exit 3. Each name in doubt gets a line, in the order first typed, with the senders that it has in some such pairing. They're in ascending order, with `or` between each two.
+  - One pairing fits: the table has its names in the order first typed, and other senders are logged as `?`.
 - A probe's name has letters, digits, `-` and `_`.
 - A table takes at most 256 KB, with its blank line. `decode` reads no more of one, and `learn` refuses names that would need more.
 - A table whose own last line has no line end is refused, with that line's number, as perhaps cut off. Its closing blank line is optional, and what follows that doesn't matter. So one that's cut just after a line can lose probes, which are then logged as `?`, or with no names.
