@@ -46,13 +46,13 @@ pub spec fn Table.is_consistent(self) -> Bool {
 }
 
 // The table that's printed is the table that's read back.
-pub proof fn reads_back(table: Table, groups_ids: Bool) {
+pub proof fn reads_back(table: Table) {
   require table.is_consistent()
-  claim Table.parse(table.lines(groups_ids)) == table
+  claim Table.parse(table.lines()) == table
 }
 
 // A blank line ends a table, so that a log can follow in the same file. That isn't among these.
-pub fn Table.lines(self, groups_ids: Bool = true) -> List<Text> {
+pub fn Table.lines(self) -> List<Text> {
   claim are_rows_of(result, self)
   claim every line in result { is_one_line(line) and not line.trim().is_empty() }
 
@@ -73,7 +73,7 @@ pub fn Table.lines(self, groups_ids: Bool = true) -> List<Text> {
   proof one_word("1")
   proof one_word(code.scheme.label)
   proof one_word(@top.text())
-  settings + @probes.map(probe => probe_row(probe, groups_ids))
+  settings + @probes.map(probe_row)
 }
 
 fn row(key: Str, value: Str) -> Text {
@@ -92,11 +92,11 @@ fn number_text(number: Micros) -> Text {
   "{number}"
 }
 
-fn probe_row(probe: Probe, is_grouped: Bool) -> Text {
+fn probe_row(probe: Probe) -> Text {
   claim is_row(result, "probe") and spells_probe(values_in(result), probe)
   claim is_one_line(result) and not result.trim().is_empty()
 
-  id = probe.id.binary(is_grouped)
+  id = probe.id.binary()
   proof word_then_more(probe.name, id)
   proof words_rejoin(id)
   row("probe", "{probe.name} {id}")

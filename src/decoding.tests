@@ -24,18 +24,24 @@ test "every table reads back as it was" (
   moisture: Field,
   top: u16,
   places: amount.Places,
-  named: List<(Name, u8)>,
-  groups_ids: Bool,
+  named: List<(Name, u16)>,
 ) {
   width = min(moisture.width, frame_size)
   table = Table {
     signal: Signal { code, frame_size, silence },
     moisture: Field { ..moisture, start: moisture.start % (frame_size - width + 1), width },
     top: Amount { units: top, places },
-    probes: named.map(((name, id)) => Probe { name, id: Frame.of(bits_of(id, 1 + id % 8)) }),
+    probes: named.map(((name, id)) => Probe {
+      name,
+      id: Frame.of(bits_of(id, 1 + Int(id) % min(frame_size, 16))),
+    }),
   }
 
-  expect parse(table.lines(groups_ids).join("\n")) == table
+  expect parse(table.lines().join("\n")) == table
+
+  // `--id-bits` used to print its ids with no spaces.
+  old_rows = table.probes.map(probe => "probe {probe.name} {probe.id.binary().replace(" ", "")}")
+  expect Table.parse(table.lines()[..8] + old_rows) == table
 }
 
 test "a mistake is refused, with its line" {

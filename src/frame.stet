@@ -107,15 +107,15 @@ pub fn Frame.parse(text: Str) -> Frame? {
   Frame.of(digits.map(digit => digit == '1'))
 }
 
-// `is_grouped` puts a space after each eight bits.
-pub fn Frame.binary(self, is_grouped: Bool = true) -> Text {
+// There's a space between each two bytes.
+pub fn Frame.binary(self) -> Text {
   claim spells(result, self) and every byte in result { byte is '0' | '1' | ' ' }
 
   var text = ""
   for at in 0..@size {
     invariant text.bytes.filter(byte => byte != ' ') == digits_of(@bits()[..at])
 
-    if is_grouped and at > 0 and at % 8 == 0 { text.push(' ') }
+    if at > 0 and at % 8 == 0 { text.push(' ') }
     text.push(if @bit(at) { '1' } else { '0' })
   }
 

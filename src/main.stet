@@ -71,7 +71,7 @@ const lost_output: u8 = 101
 
 fn learn(path: Path, readings: [Reading], options: Learn) {
   // The table that's printed gives every reading, from a burst that was found with its own signal.
-  claim before print_table(table, _) {
+  claim before print_table(table) {
     any match_readings(_, signal, asked) returned matches {
       asked == readings
         and signal == table.signal
@@ -85,7 +85,7 @@ fn learn(path: Path, readings: [Reading], options: Learn) {
   }
 
   // It's the one that was learned with the gardener's own options, so no choice is made for them.
-  claim before print_table(table, _) { learner.learn returned table }
+  claim before print_table(table) { learner.learn returned table }
   claim before learner.learn(_, _, seconds, max_shown, choice, id_bits) {
     max_shown == options.max
       and choice == options.choose
@@ -94,7 +94,7 @@ fn learn(path: Path, readings: [Reading], options: Learn) {
   }
 
   // Nothing else is printed but the log, which is made with that same table.
-  claim before print_log(_, table) { print_table(table, _) returned _ }
+  claim before print_log(_, table) { print_table(table) returned _ }
   claim print_table.calls.size <= 1
   claim if succeeds { print_log returned _ }
   claim never uses Console except [print_table, print_log]
@@ -112,7 +112,7 @@ fn learn(path: Path, readings: [Reading], options: Learn) {
     options.choose,
     options.id_bits,
   )
-  print_table(table, groups_ids: options.id_bits is none)
+  print_table(table)
   source.rewind(edit input)
   print_log(edit input, table)
 }
@@ -136,19 +136,19 @@ spec fn are_for(matches: [Match], readings: [Reading]) -> Bool {
 }
 
 // A table that `decode` would refuse isn't printed.
-fn print_table(table: Table, groups_ids: Bool) {
+fn print_table(table: Table) {
   proved require table.is_consistent()
 
   // What's printed is lines that read back as this very table, and then a blank one.
   claim before Console.print(text) {
-    any Table.lines(_, _) returned lines {
+    any Table.lines(_) returned lines {
       text == lines.join("\n") + "\n" and decoding.are_rows_of(lines, table)
     }
   }
 
   claim Console.print.calls.size == Int(succeeds)
 
-  text = table.lines(groups_ids).join("\n") + "\n"
+  text = table.lines().join("\n") + "\n"
   if text.size >= decoding.max_bytes { fail decoding.TooLarge {} }
   Console.print(text)
 }

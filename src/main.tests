@@ -618,9 +618,11 @@ test "with --id-bits, a stranger that begins with the same byte gets no name" wi
   with_tool(() => {
     write_file("capture", beans_then_leeks())
     learned = run_command("{learn_beans} --id-bits 16")
-    expect learned.stdout == "{three_byte_table}probe      beans 0101000110100111\n\n{log}"
+    expect learned.stdout == "{three_byte_table}probe      beans 01010001 10100111\n\n{log}"
     write_file("table", learned.stdout)
     expect run_command("decode table capture") == CommandResult { ..learned, stdout: log }
+    write_file("old-table", "{three_byte_table}probe      beans 0101000110100111\n\n{log}")
+    expect run_command("decode old-table capture") == CommandResult { ..learned, stdout: log }
   })
 }
 
