@@ -70,7 +70,10 @@ pub fn Frame.first_bits(self, count: Size) -> Frame {
   require count <= @size
   claim result.bits() == @bits()[..count]
 
-  Frame.of(List.filled_by(count, at => @bit(at)))
+  var first = Frame {}
+  for at in 0..count { first.push(@bit(at)) }
+
+  first
 }
 
 // Returns how many bits the two frames begin with in common.

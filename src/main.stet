@@ -13,6 +13,7 @@ import ./output
 import ./probes
 import ./reading { Match, Reading }
 import ./receiver { Receiver, Signal }
+import ./senders { Roster }
 import ./simulator
 import ./source
 
@@ -52,6 +53,7 @@ type Choice = Int where it >= 1
 data NoNames {}
 
 data Inspect {
+  id_bits: probes.IdBits?,             // list the senders, taking this many bits for the id
   silence: Silence = default_silence,  // how much quiet ends a burst
 }
 
@@ -245,6 +247,7 @@ fn inspect(path: Path, options: Inspect) {
 
   signal = source.find_signal(edit input, survey, options.silence.micros())
   Console.print("code: {signal.code.scheme.label}, in frames of {signal.frame_size} bits")
+  var roster = options.id_bits.map(size => Roster.new(size, signal.frame_size))
   source.rewind(edit input)
   _ = source.each_burst(edit input, signal, burst => {
     time = clock.format(clock.whole_seconds(burst.start))
@@ -252,7 +255,20 @@ fn inspect(path: Path, options: Inspect) {
       some(tally) => "{time}  {tally.frame.binary()}  {tally.votes} of {burst.copies} copies"
       none => "{time}  no majority among {burst.copies} copies"
     })
+
+    if edit roster is some(heard) { _ = heard.add(burst) }
   })
+
+  if roster is some(heard) { print_senders(heard) }
+}
+
+fn print_senders(roster: Roster) {
+  for sender in roster.senders() {
+    time = clock.format(clock.whole_seconds(sender.last_start))
+    Console.print("sender {sender.id.binary()}  bursts {sender.bursts}  last {time}")
+  }
+
+  if roster.has_more { Console.print("and more senders") }
 }
 
 fn run(command: Command) {
@@ -299,6 +315,8 @@ fn main() -> u8 {
         report(bad_usage, "--choose must be from 1 to {count}")
       NoNames(_) => report(bad_usage, "--id-bits needs a named reading, such as beans@0:05:00=42")
       probes.Indistinct(problem) => report(bad_input, message_for(problem))
+      senders.IdTooLong(id) =>
+        report(bad_input, "a frame has only {id.frame_size} bits, so lower --id-bits")
       source.Unreadable(reason) => report(bad_input, reason.message)
       output.Lost(lost) => report(lost_output, lost.message())
       io.Error(error) => report(bad_usage, "{error}")

@@ -707,6 +707,79 @@ test "without --id-bits, an id is guessed, and is written in bytes" with scenari
   })
 }
 
+// Writes bursts of two copies, each with a byte of id and a byte of moisture. A burst is the
+// millisecond when it begins, its id and its moisture, which is none if its copies disagree.
+fn beds_of(bursts: [(Int, Int, Int?)], end_ms: Int) -> Text {
+  var text = "", now = 0
+  for (ms, id, moisture) in bursts {
+    values = if moisture is some(value) { [value, value] } else { [23, 22] }
+    pulses = values.flat_map(value => Sensor.gaps.radio().send(bits_of(id, 8) + bits_of(value, 8)))
+    if 1000 * ms > now { text.add("0 {1000 * ms - now}\n") }
+    text.add(text_of(pulses))
+    now = 1000 * ms + pulses.sum(pulse => pulse.on + pulse.off)
+  }
+
+  "{text}0 {1000 * end_ms - now}\n"
+}
+
+test "inspect --id-bits lists the senders after the bursts" with scenarios {
+  capture = beds_of(
+    [
+      (0, 0xa7, 78),
+      (20_000, 0x3c, 41),
+      (40_000, 0x59, none),
+      (60_000, 0xa7, 77),
+      (120_000, 0xa7, 130),
+    ],
+    130_000,
+  )
+
+  with_tool(() => {
+    write_file("capture", capture)
+    plain = run_command("inspect capture").stdout
+    expect run_command("inspect capture --id-bits 8") == CommandResult {
+      stdout: plain + """
+        sender 10100111  bursts 3  last 0:02:00
+        sender 00111100  bursts 1  last 0:00:20
+
+        """,
+    }
+
+    expect run_command("inspect capture --id-bits 16").stdout.lines().last()
+      == "sender 10100111 10000010  bursts 1  last 0:02:00"
+    expect run_command("inspect capture --id-bits 17") == CommandResult {
+      ..refusal(1, "a frame has only 16 bits, so lower --id-bits"),
+      stdout: plain.lines()[..4].join("\n") + "\n",
+    }
+
+    for size in [0, 256] {
+      expect run_command("inspect capture --id-bits {size}").exit_code == 2
+    }
+  })
+}
+
+// With ids of nine bits, a new sender begins each second. Then the first one sends again.
+fn crowd_of(count: Size) -> Text {
+  var bursts = List<(Int, Int, Int?)>()
+  for at in 0..count {
+    bursts.push((1000 * at, at / 2, at % 2 * 128 + if at == 0 { 78 } else { 0 }))
+  }
+
+  bursts.push((1000 * count, 0, 78))
+  beds_of(bursts, 1000 * (count + 1))
+}
+
+test "inspect lists 256 senders, and goes on counting them if there are more" with scenarios {
+  (count, last, more) = each((256, "0:04:16", ""), (257, "0:04:17", "and more senders\n"))
+  with_tool(() => {
+    write_file("capture", crowd_of(count))
+    shown = run_command("inspect capture --id-bits 9").stdout
+    expect shown.count("\nsender ") == 256
+    expect shown.contains("copies\nsender 00000000 0  bursts 2  last {last}\n")
+    expect shown.ends_with("\nsender 01111111 1  bursts 1  last 0:04:15\n{more}")
+  })
+}
+
 test "widening the moisture by hand leaves out the values above the max" with scenarios {
   capture = minutes_of([78, 130, 200, 100].map(value => thrice(two_bytes(:gaps, value)))) + "500 "
   with_tool(() => {
@@ -853,6 +926,7 @@ test "what's kept from one line or burst to the next can't grow" {
   expect has_fixed_size<listener.Listener>()
   expect has_fixed_size<Receiver>()
   expect has_fixed_size<Logbook>()
+  expect has_fixed_size<Roster>()
 }
 
 // Something that can turn up in a capture.
