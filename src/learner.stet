@@ -4,7 +4,7 @@ import ./decoding { Table }
 import ./field { Field, number_in }
 import ./frame { FrameSize }
 import ./probes { IdBits, Indistinct, Probe, sends }
-import ./reading { BadReading, Match }
+import ./reading { BadReading, Match, Reading }
 import ./receiver { Signal }
 import ./search { Sample, Units, could_be_used, explains, is_searched, stands_in_for }
 
@@ -124,9 +124,7 @@ pub fn learn(
     }
   }
 
-  // The gardener may have left out a final ".0".
-  places = matches.map(each => each.reading.shown.places).max() else 0
-  top = Amount { units: max_shown * 10.pow(places), places }
+  top = top_of(matches.map(each => each.reading), max_shown)
   samples = matches.map(each => sample_of(each, capture_seconds, top))
   moisture = propose(samples, signal.frame_size, top.units, choice)
 
@@ -148,6 +146,12 @@ pub fn learn(
   Table { signal, moisture, top, probes: probes.identify(sightings, moisture.start, id_bits) }
 }
 
+// The longest reading has the display's places, since the gardener may have left out a final ".0".
+pub fn top_of(readings: [Reading], max_shown: Max) -> Amount {
+  places = readings.map(each => each.shown.places).max() else 0
+  Amount { units: max_shown * 10.pow(places), places }
+}
+
 fn sample_of(matched: Match, capture_seconds: Int, top: Amount) -> Sample {
   require matched.reading.shown.places <= top.places
 
@@ -159,7 +163,6 @@ fn sample_of(matched: Match, capture_seconds: Int, top: Amount) -> Sample {
   Sample { frame: matched.frame(capture_seconds), units }
 }
 
-// `choice` is a position in the list of fields that fit, counted from 1.
 fn propose(samples: [Sample], frame_size: FrameSize, top: Units, choice: Int?) -> Field {
   claim if succeeds {
     explains(result, samples) and is_searched(result, frame_size, top)
@@ -199,9 +202,15 @@ fn propose(samples: [Sample], frame_size: FrameSize, top: Units, choice: Int?) -
   fields = match search.search(samples, frame_size, top) {
     :nothing => fail Unsettled.none_fits
     :one(field) => [field]
-    :several(fields) => if choice is none { fail Unsettled.several_fit(fields) } else { fields }
+    :several(fields) => fields
   }
 
+  choose(fields, choice)
+}
+
+// `choice` is a position in the list of fields that fit, counted from 1.
+pub fn choose(fields: [Field], choice: Int?) -> Field {
+  if choice is none and fields.size > 1 { fail Unsettled.several_fit(fields) }
   position = choice else 1
   if not 1 <= position <= fields.size { fail Unsettled.no_such_choice(fields.size) }
   fields[position - 1]

@@ -6,6 +6,8 @@ import ./capture
 import ./clock
 import ./decoding { Table }
 import ./field { Field }
+import ./glance { Doubt }
+import ./glimpse { Glimpses }
 import ./histogram { Histogram }
 import ./learner
 import ./logbook { Logbook }
@@ -45,12 +47,16 @@ data Learn {
   max: learner.Max = 100,              // the largest number that the display can show
   choose: Choice?,                     // if several fields fit, use this one from the list
   id_bits: probes.IdBits?,             // how many bits at the start of a frame are the probe's id
+  glance: Bool,                        // work out which probe each named reading is from
   silence: Silence = default_silence,  // how much quiet ends a burst
 }
 
 type Choice = Int where it >= 1
 
-data NoNames {}
+table Misuse | message: Str {
+  no_names   | "--id-bits needs a named reading, such as beans@0:05:00=42"
+  bad_glance | "--glance needs --id-bits N, and a name on every reading, as in beans@0:05:00=42"
+}
 
 data Inspect {
   id_bits: probes.IdBits?,             // list the senders, taking this many bits for the id
@@ -101,7 +107,10 @@ fn learn(path: Path, readings: [Reading], options: Learn) {
   claim if succeeds { print_log returned _ }
   claim never uses Console except [print_table, print_log]
 
-  if options.id_bits is not none and readings.all(each => each.probe is none) { fail NoNames {} }
+  if options.id_bits is not none and readings.all(each => each.probe is none) {
+    fail Misuse.no_names
+  }
+
   var input = io.reader(path)
   (survey, length) = source.take_survey(edit input)
   signal = source.find_signal(edit input, survey, options.silence.micros())
@@ -137,6 +146,31 @@ spec fn are_for(matches: [Match], readings: [Reading]) -> Bool {
     and every at in 0..matches.size { matches[at].reading == readings[at] }
 }
 
+fn learn_from_glance(path: Path, readings: [Reading], options: Learn) {
+  id_bits = options.id_bits else fail Misuse.bad_glance
+  if readings.any(each => each.probe is none) { fail Misuse.bad_glance }
+  var input = io.reader(path)
+  (survey, length) = source.take_survey(edit input)
+  signal = source.find_signal(edit input, survey, options.silence.micros())
+  seen = gather_glimpses(edit input, signal, readings, id_bits)
+  table = glance.learn(signal, seen, clock.whole_seconds(length), options.max, options.choose)
+  print_table(table)
+  source.rewind(edit input)
+  print_log(edit input, table)
+}
+
+fn gather_glimpses(
+  edit input: io.Reader,
+  signal: Signal,
+  readings: [Reading],
+  id_bits: probes.IdBits,
+) -> Glimpses {
+  var seen = Glimpses.new(readings, id_bits, signal.frame_size)
+  source.rewind(edit input)
+  _ = source.each_burst(edit input, signal, burst => seen.consider(burst))
+  seen
+}
+
 // A table that `decode` would refuse isn't printed.
 fn print_table(table: Table) {
   proved require table.is_consistent()
@@ -162,6 +196,17 @@ fn ask_for_another_reading(fields: [Field]) -> u8 {
     Please add another reading, unlike the ones you gave, such as one from just after watering.
     If no reading tells them apart, lower --max or pick one with --choose.
     """)
+  needs_another_reading
+}
+
+fn ask_for_another_glance(doubts: [Doubt]) -> u8 {
+  io.print_error("pulsecode: the readings don't show which probe is which:")
+  for doubt in doubts {
+    ids = doubt.ids.map(id => id.binary()).sorted()
+    io.print_error("  {doubt.name} could be {ids.join(" or ")}")
+  }
+
+  io.print_error("Please add another glance, from a time when those beds differ.")
   needs_another_reading
 }
 
@@ -273,6 +318,8 @@ fn print_senders(roster: Roster) {
 
 fn run(command: Command) {
   match command {
+    :learn(file, readings, options) if options.glance =>
+      learn_from_glance(file.path(), readings, options)
     :learn(file, readings, options) => learn(file.path(), readings, options)
     :decode(table, file) => decode(table.path(), file?.path())
     :inspect(file, options) => inspect(file.path(), options)
@@ -313,7 +360,14 @@ fn main() -> u8 {
         report(bad_input, "no field gives every reading, so check their times and values")
       learner.Unsettled(:no_such_choice(count)) =>
         report(bad_usage, "--choose must be from 1 to {count}")
-      NoNames(_) => report(bad_usage, "--id-bits needs a named reading, such as beans@0:05:00=42")
+      glance.Unpaired(:several_pairings(doubts)) => ask_for_another_glance(doubts)
+      glance.Unpaired(:no_pairing) =>
+        report(bad_input, "no field gives every reading, so check the readings and --id-bits")
+      glimpse.TooManySenders(_) => report(
+        bad_input,
+        "over {senders.max_senders} senders were heard by the latest reading, so lower --id-bits",
+      )
+      Misuse(misuse) => report(bad_usage, misuse.message)
       probes.Indistinct(problem) => report(bad_input, message_for(problem))
       senders.IdTooLong(id) =>
         report(bad_input, "a frame has only {id.frame_size} bits, so lower --id-bits")

@@ -780,6 +780,176 @@ test "inspect lists 256 senders, and goes on counting them if there are more" wi
   })
 }
 
+fn glance_at(readings: Str) -> CommandResult {
+  run_command("learn capture --glance --id-bits 8 {readings}")
+}
+
+// The fourth sender is next door's.
+fn write_three_beds() {
+  write_file(
+    "capture",
+    beds_of(
+      [
+        (0, 0xa7, 78),
+        (15_000, 0x3c, 41),
+        (30_000, 0x59, 23),
+        (45_000, 0xc5, 60),
+        (60_000, 0xa7, 77),
+        (75_000, 0x3c, 40),
+      ],
+      90_000,
+    ),
+  )
+}
+
+const three_beds = "leeks@0:00:50=41 beans@0:00:50=78 kale@0:00:50=23"
+
+test "a glance finds which probe is which, and decode gets the same log" with scenarios {
+  log = """
+    time,probe,moisture,agreeing,copies
+    0:00:00,beans,78,2,2
+    0:00:15,leeks,41,2,2
+    0:00:30,kale,23,2,2
+    0:00:45,?,60,2,2
+    0:01:00,beans,77,2,2
+    0:01:15,leeks,40,2,2
+
+    """
+  with_tool(() => {
+    write_three_beds()
+    learned = glance_at(three_beds)
+    expect learned.stdout == two_byte_table + """
+      probe      leeks 00111100
+      probe      beans 10100111
+      probe      kale 01011001
+
+      {log}
+      """
+    write_file("table", learned.stdout)
+    expect run_command("decode table capture") == CommandResult { ..learned, stdout: log }
+  })
+}
+
+test "a name is settled once another has taken its other sender" with scenarios {
+  var capture = ""
+  for (id, moisture) in [(0xa7, 41), (0x3c, 41), (0x59, 23), (0xa7, 78), (0x3c, 40)] {
+    bits = "01010001{id.to_radix(2, 8)}{moisture.to_radix(2, 8)}"
+    capture.add(capture_of(["{bits} {bits}"]) + "0 10000000\n")
+  }
+
+  readings = "leeks@0:00:50=41 beans@0:00:50=41 kale@0:00:50=23 beans@0:01:30=78"
+  with_tool(() => {
+    write_file("capture", capture)
+    expect run_command("learn capture --glance --id-bits 16 {readings}").stdout
+      == three_byte_table + """
+        probe      leeks 01010001 00111100
+        probe      beans 01010001 10100111
+        probe      kale 01010001 01011001
+
+        time,probe,moisture,agreeing,copies
+        0:00:00,beans,41,2,2
+        0:00:20,leeks,41,2,2
+        0:00:40,kale,23,2,2
+        0:01:00,beans,78,2,2
+        0:01:20,leeks,40,2,2
+
+        """
+  })
+}
+
+fn in_doubt(lines: Str) -> CommandResult {
+  CommandResult {
+    exit_code: 3,
+    stderr: "pulsecode: the readings don't show which probe is which:\n{lines}"
+      + "Please add another glance, from a time when those beds differ.\n",
+  }
+}
+
+test "beds that show the same number need another glance, even with --choose" with scenarios {
+  capture =
+    beds_of([(0, 0xa7, 41), (15_000, 0x3c, 41), (30_000, 0x59, 23), (45_000, 0xc5, 78)], 60_000)
+  readings = "beans@0:00:50=41 leeks@0:00:50=41 kale@0:00:50=23 mint@0:00:50=78"
+  with_tool(() => {
+    write_file("capture", capture)
+    expect glance_at("{readings}{each("", " --choose 1")}")
+      == in_doubt("  beans could be 00111100 or 10100111\n  leeks could be 00111100 or 10100111\n")
+    expect run_command("learn capture --glance --id-bits 10 {readings}")
+      == refusal(1, "the id would reach into the moisture at bit 9, so lower --id-bits")
+  })
+}
+
+test "a glance passes over a spoiled burst, and sees one that began in its second" with scenarios {
+  capture = beds_of(
+    [
+      (0, 0xa7, 78),
+      (10_000, 0x3c, 55),
+      (20_000, 0x59, 23),
+      (30_000, 0xa7, none),
+      (40_700, 0x3c, 41),
+      (42_000, 0xc5, 23),
+    ],
+    60_000,
+  )
+
+  with_tool(() => {
+    write_file("capture", capture)
+    expect glance_at("beans@0:00:40=78 leeks@0:00:40=41 kale@0:00:40=23").stdout
+      == two_byte_table + """
+        probe      beans 10100111
+        probe      leeks 00111100
+        probe      kale 01011001
+
+        time,probe,moisture,agreeing,copies
+        0:00:00,beans,78,2,2
+        0:00:10,leeks,55,2,2
+        0:00:20,kale,23,2,2
+        0:00:40,leeks,41,2,2
+        0:00:42,?,23,2,2
+
+        """
+  })
+}
+
+test "when several fields fit a glance, they're listed" with scenarios {
+  capture =
+    beds_of([(0, 0xa7, 41), (20_000, 0x3c, 23), (40_000, 0x59, 58), (60_000, 0xa7, 78)], 80_000)
+  readings = "beans@0:00:50=41 leeks@0:00:50=23 kale@0:00:50=58"
+  with_tool(() => {
+    write_file("capture", capture)
+    asked = glance_at(readings)
+    expect asked.exit_code == 3 and asked.stderr.contains("  2. bits 10-15 ")
+    expect asked == run_command("learn capture 0:00:00=41 0:00:20=23 0:00:40=58")
+    expect glance_at("{readings} --choose 2").stdout.contains("moisture   10-15 ")
+    expect glance_at("{readings} --choose 3") == refusal(2, "--choose must be from 1 to 2")
+  })
+}
+
+const no_pairing = "no field gives every reading, so check the readings and --id-bits"
+
+test "three names can't share two senders" with scenarios {
+  capture = beds_of(
+    [(0, 0xa7, 41), (15_000, 0x3c, 41), (30_000, 0x59, 41), (45_000, 0xc5, 78), (55_000, 0x59, 23)],
+    70_000,
+  )
+
+  with_tool(() => {
+    write_file("capture", capture)
+    expect glance_at("beans@0:01:00=41 leeks@0:01:00=41 kale@0:01:00=41 mint@0:01:00=78")
+      == refusal(1, no_pairing)
+  })
+}
+
+test "--glance needs --id-bits, and a name on every reading" with scenarios {
+  rest = each(three_beds, "--id-bits 8 {three_beds} 0:00:50=60", "--id-bits 8 0:00:50=60")
+  with_tool(() => {
+    write_three_beds()
+    expect run_command("learn capture --glance {rest}") == refusal(
+      2,
+      "--glance needs --id-bits N, and a name on every reading, as in beans@0:05:00=42",
+    )
+  })
+}
+
 test "widening the moisture by hand leaves out the values above the max" with scenarios {
   capture = minutes_of([78, 130, 200, 100].map(value => thrice(two_bytes(:gaps, value)))) + "500 "
   with_tool(() => {

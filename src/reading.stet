@@ -39,6 +39,7 @@ pub Reading is FromText {
 
 pub table Problem | message: Str {
   too_early       | "no burst had begun by then"
+  no_sender       | "no burst with a majority had begun by then"
   too_late        | "the capture had ended by then"
   no_majority     | "its burst has no majority, so use another reading"
   above_max       | "it's more than the display can show, so raise --max"

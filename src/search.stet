@@ -127,7 +127,7 @@ fn value_of_top_bit(width: Width, digits: Digits) -> Int {
   }
 }
 
-fn candidates(frame_size: FrameSize, top: Units) -> List<Field> {
+pub fn candidates(frame_size: FrameSize, top: Units) -> List<Field> {
   claim every field: Field { result.has(field) == is_searched(field, frame_size, top) }
 
   all_fields(frame_size).filter(field => is_candidate(field, frame_size, top))
