@@ -950,6 +950,53 @@ test "--glance needs --id-bits, and a name on every reading" with scenarios {
   })
 }
 
+test "a glance is refused for the first reason that applies" with scenarios {
+  capture = beds_of([(0, 0xa7, none), (10_000, 0xa7, 78), (20_000, 0x3c, 41)], 30_000)
+  with_tool(() => {
+    write_file("capture", capture)
+    expect run_command("learn capture --glance --id-bits 17 beans@0:00:10=101")
+      == refusal(1, "a frame has only 16 bits, so lower --id-bits")
+
+    // The leeks hadn't sent by then, so no field would fit any of these.
+    unfit = "beans@0:00:10=78 beans@0:00:20=78 leeks@0:00:19=41"
+    expect glance_at(unfit) == refusal(1, no_pairing)
+    for (reading, problem) in [
+      ("kale@0:00:30=101", "it's more than the display can show, so raise --max"),
+      ("kale@0:00:30=100.1", "it's more than the display can show, so raise --max"),
+      ("kale@0:00:31=100", "the capture had ended by then"),
+      ("kale@999999999999:00:00=1", "the capture had ended by then"),
+      ("kale@0:00:09=100", "no burst with a majority had begun by then"),
+    ] {
+      expect glance_at("{unfit} {reading}") == refusal(1, "reading {reading}: {problem}")
+    }
+
+    expect glance_at("{unfit} kale@0:00:30=100") == refusal(1, no_pairing)
+    several = run_command("learn capture --glance --id-bits 16 leeks@0:00:20=41")
+    expect several.exit_code == 3 and several.stderr.contains("fields fit every reading")
+  })
+}
+
+test "a glance only counts the senders that had begun by its latest reading" with scenarios {
+  command = "learn capture --glance --id-bits 9 beans@0:00:00=78"
+  with_tool(() => {
+    write_file("capture", crowd_of(257))
+    expect run_command("{command} beans@0:04:15=78").stdout
+      .starts_with("{two_byte_table}probe      beans 00000000 0\n\n")
+    for value in [78, 101] {
+      expect run_command("{command} beans@0:04:16={value} beans@0:00:01=78")
+        == refusal(1, "over 256 senders were heard by the latest reading, so lower --id-bits")
+    }
+  })
+}
+
+test "a glance may have decimals, and leave out a final .0" with scenarios {
+  with_tool(() => {
+    write_three_beds()
+    lines = glance_at("mint@0:00:50=6 beans@0:00:50=7.8 kale@0:00:50=2.3 --max 10").stdout.lines()
+    expect lines.has("max        10.0") and lines.has("0:00:45,mint,6.0,2,2")
+  })
+}
+
 test "widening the moisture by hand leaves out the values above the max" with scenarios {
   capture = minutes_of([78, 130, 200, 100].map(value => thrice(two_bytes(:gaps, value)))) + "500 "
   with_tool(() => {
@@ -1084,6 +1131,115 @@ test "learn lists just the fields that fit, and each one logs the readings as th
     write_file("table", chosen)
     expect chosen.cut_text("\n\n").1 == run_command("decode table capture").stdout
   })
+}
+
+// With so few senders, moistures and names, they often coincide.
+type OneOfFour = Int where 0 <= it < 4
+const turn_ids = ["101", "011", "110", "001"]
+const turn_moistures = [78, 41, 100, 0]
+
+// A burst, and the reading of some sender that the gardener may have copied after it. The display
+// catches a burst that was spoiled here. A `wrong_name` is used in place of that sender's own.
+data Turn {
+  sender: OneOfFour,
+  moisture: OneOfFour,
+  damage: OneOfFour,
+  noted: OneOfFour?,
+  wrong_name: OneOfFour?,
+}
+
+type Turns = List<Turn> where it.size <= 7
+
+// `frames` has the last unspoiled frame of each sender.
+data Note { name: Text, seconds: Int, shown: Int, frames: List<Text?> }
+
+// Returns the turns' capture, and the readings. There's always one of the first burst.
+fn play(turns: [Turn]) -> (Text, List<Note>) {
+  var capture = "", notes = List<Note>()
+  var frames: List<Text?> = [none, none, none, none], display: List<Int?> = [none, none, none, none]
+  for at, turn in [Turn { sender: 0, moisture: 0, damage: 0, noted: 0, wrong_name: none }] + turns {
+    moisture = turn_moistures[turn.moisture]
+    bits = "{turn_ids[turn.sender]}{moisture.to_radix(2, 7)}10"
+    is_spoiled = turn.damage == 3
+    capture.add(capture_of(["{bits} {bits[..11]}{Int(is_spoiled)}"]))
+    if not is_spoiled { frames[turn.sender] = bits }
+    display[turn.sender] = moisture
+    noted = turn.noted else continue
+    shown = display[noted] else continue
+    notes.push(Note { name: "bed{turn.wrong_name else noted}", seconds: 10 * at, shown, frames })
+  }
+
+  (capture, notes)
+}
+
+// Tries every way to give the names different senders, and lists each under the fields that it
+// fits.
+fn pairings_on_paper(names: [Text], notes: [Note]) -> Map<Text, List<List<Int>>> {
+  var by_field = Map<Text, List<List<Int>>>()
+  for number in 0..4.pow(names.size) {
+    given = List.filled_by(names.size, at => number / 4.pow(at) % 4)
+    if Set.of(given).size < names.size { continue }
+    readings = notes.filter_map(note => {
+      note.frames[given[names.find(note.name) else never]].map(bits => (bits, note.shown))
+    })
+
+    if readings.size < notes.size { continue }
+    for field in fields_on_paper(readings) { by_field.get_or_insert(field, []).push(given) }
+  }
+
+  by_field
+}
+
+test "a glance gets the answer that trying every pairing gives, in any order of its readings" (
+  turns: Turns,
+  seed: u32,
+) with scenarios {
+  (capture, in_order) = play(turns)
+  var notes = in_order, names = List<Text>(), rng = random.new(seed)
+  rng.shuffle(edit notes)
+  for note in notes { names.push_unique(note.name) }
+  typed = notes.map(note => "{note.name}@{clock.format(note.seconds)}={note.shown}").join(" ")
+  by_field = pairings_on_paper(names, notes)
+  fields = fields_on_paper([]).filter(field => by_field.has(field))
+  with_tool(() => {
+    write_file("capture", capture)
+    command = "learn capture --glance --id-bits 3 {typed}"
+    var learned = run_command(command), position = 0
+    if fields.is_empty() {
+      expect learned == refusal(1, no_pairing)
+      return
+    }
+
+    if fields.size > 1 {
+      expect learned.exit_code == 3 and learned.stdout == ""
+      expect learned.stderr.lines().filter(line => line.starts_with("  ")).map(line => copy line)
+        == List.filled_by(fields.size, at => "  {at + 1}. bits {fields[at]}")
+      position = Sim.below(fields.size)
+      learned = run_command("{command} --choose {position + 1}")
+    }
+
+    check_outcome(learned, fields[position], names, by_field[fields[position]])
+  })
+}
+
+fn check_outcome(learned: CommandResult, field: Str, names: [Text], pairings: [List<Int>]) {
+  start = field.cut('-').0.to_int() else never
+  var doubts = "", rows = ""
+  for at, name in names {
+    ids = Set.of(pairings.map(given => "{turn_ids[given[at]]}")).keys().sorted()
+    if ids.size > 1 { doubts.add("  {name} could be {ids.join(" or ")}\n") }
+    rows.add("probe      {name} {ids[0]}\n")
+  }
+
+  if start < 3 {
+    expect learned
+      == refusal(1, "the id would reach into the moisture at bit {start}, so lower --id-bits")
+  } else if pairings.size > 1 {
+    expect learned == in_doubt(doubts)
+  } else {
+    expect learned.exit_code == 0
+    expect learned.stdout.contains("moisture   {field}\nmax        100\n{rows}\n")
+  }
 }
 
 // A Plain value owns no memory, so this only compiles for a type that can't grow.
