@@ -1154,10 +1154,11 @@ type Turns = List<Turn> where it.size <= 7
 data Note { name: Text, seconds: Int, shown: Int, frames: List<Text?> }
 
 // Returns the turns' capture, and the readings. There's always one of the first burst.
-fn play(turns: [Turn]) -> (Text, List<Note>) {
+fn play(first: OneOfFour, turns: [Turn]) -> (Text, List<Note>) {
   var capture = "", notes = List<Note>()
   var frames: List<Text?> = [none, none, none, none], display: List<Int?> = [none, none, none, none]
-  for at, turn in [Turn { sender: 0, moisture: 0, damage: 0, noted: 0, wrong_name: none }] + turns {
+  opening = Turn { sender: 0, moisture: first, damage: 0, noted: 0, wrong_name: none }
+  for at, turn in [opening] + turns {
     moisture = turn_moistures[turn.moisture]
     bits = "{turn_ids[turn.sender]}{moisture.to_radix(2, 7)}10"
     is_spoiled = turn.damage == 3
@@ -1191,10 +1192,11 @@ fn pairings_on_paper(names: [Text], notes: [Note]) -> Map<Text, List<List<Int>>>
 }
 
 test "a glance gets the answer that trying every pairing gives, in any order of its readings" (
+  first: OneOfFour,
   turns: Turns,
   seed: u32,
 ) with scenarios {
-  (capture, in_order) = play(turns)
+  (capture, in_order) = play(first, turns)
   var notes = in_order, names = List<Text>(), rng = random.new(seed)
   rng.shuffle(edit notes)
   for note in notes { names.push_unique(note.name) }
