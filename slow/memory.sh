@@ -19,6 +19,7 @@ measure() {
 }
 
 readings='0:00:00=71 0:10:00=66 0:50:00=46'
+named=$(printf 'beans@%s ' $readings)
 "$program" simulate > hour
 "$program" learn hour $readings > table 2> /dev/null
 "$program" simulate --minutes 525600 > year
@@ -31,7 +32,13 @@ for capture in hour year long-comment long-burst; do
   measure 2048 0 decode table $capture
   measure 2048 0 learn $capture $readings
   measure 2048 0 inspect $capture
+  measure 2048 0 inspect $capture --id-bits 8
+  measure 2048 0 learn $capture --glance --id-bits 8 $named
 done
+
+# With 36 bits for an id, the year has thousands of senders.
+measure 2048 0 inspect year --id-bits 36
+measure 2048 1 learn year --glance --id-bits 36 beans@8759:59:00=84
 
 # Four widths of pulse and five of gap give the most codes to try.
 for pulse in '100 100' '200 250' '1500 8000'; do yes "$pulse" | head -n 1000; done |
