@@ -1,21 +1,89 @@
 // Learns a table from named readings, by working out which sender each name is.
 import ./amount { Amount, Places }
 import ./decoding { Table }
-import ./field { Field }
-import ./frame { Frame }
+import ./field { Field, number_in }
+import ./frame { Frame, FrameSize }
 import ./glimpse { Glimpse, Glimpses }
-import ./learner { Max }
-import ./pairing { Pairing, SlotSet }
+import ./learner { Max, Unsettled }
+import ./pairing { Pairing, SlotSet, are_different, is_pairing }
 import ./probes { Indistinct, Name, Probe }
 import ./reading { BadReading }
 import ./receiver { Signal }
-import ./search
-import ./senders { Roster, max_senders }
+import ./search { is_searched }
+import ./senders { Roster, Slot, has_one_sender, max_senders }
 
 // The senders that a name has in some pairing that fits.
 pub data Doubt { name: Name, ids: List<Frame> }
 
 pub type Unpaired = no_pairing | several_pairings(List<Doubt>)
+
+// Whether the field gives the reading from this sender, on a display with this many places.
+spec fn gives(field: Field, glimpse: Glimpse, slot: Slot, places: Places) -> Bool {
+  shown = glimpse.reading.shown
+  glimpse.frames[slot] is some(frame)
+    and number_in(field, frame) is some(units)
+    and units * 10.power(shown.places) == shown.units * 10.power(places)
+}
+
+spec fn could_be(
+  name: Name,
+  slot: Slot,
+  glimpses: [Glimpse],
+  field: Field,
+  places: Places,
+) -> Bool {
+  every glimpse in glimpses {
+    if glimpse.reading.probe == name { gives(field, glimpse, slot, places) }
+  }
+}
+
+// Whether giving each name the sender at its position is a pairing that fits the field.
+spec fn fits(
+  slots: [Slot],
+  names: [Name],
+  glimpses: [Glimpse],
+  field: Field,
+  places: Places,
+) -> Bool {
+  slots.size == names.size
+    and are_different(slots)
+    and every at in 0..names.size { could_be(names[at], slots[at], glimpses, field, places) }
+}
+
+spec fn has_pairing(names: [Name], glimpses: [Glimpse], field: Field, places: Places) -> Bool {
+  any slots: List<Slot> { fits(slots, names, glimpses, field, places) }
+}
+
+spec fn are_paired_as(probes: [Probe], names: [Name], slots: [Slot], roster: Roster) -> Bool {
+  probes.size == names.size and slots.size == names.size and every at in 0..names.size {
+    probes[at].name == names[at] and probes[at].id == roster.slots[slots[at]].id
+  }
+}
+
+spec fn are_names_in(names: [Name], glimpses: [Glimpse]) -> Bool {
+  (every name in names {
+    any glimpse in glimpses { glimpse.reading.probe == name }
+  })
+    and every glimpse in glimpses {
+      if glimpse.reading.probe is some(name) { names.has(name) }
+    }
+}
+
+// Whether, at each named reading's time, the table reads some sender's last frame as that reading.
+pub spec fn gives_all(table: Table, glimpses: [Glimpse]) -> Bool {
+  every glimpse in glimpses {
+    glimpse.reading.probe is none or any slot in 0..max_senders {
+      glimpse.frames[slot] is some(frame) and table.gives(frame, glimpse.reading)
+    }
+  }
+}
+
+spec fn is_usable(glimpse: Glimpse, capture_seconds: Int, max_shown: Int) -> Bool {
+  shown = glimpse.reading.shown
+  glimpse.reading.seconds <= capture_seconds
+    and shown.units <= max_shown * 10.power(shown.places)
+    and any frame in glimpse.frames { frame is not none }
+}
 
 pub fn learn(
   signal: Signal,
@@ -24,25 +92,78 @@ pub fn learn(
   max_shown: Max,
   choice: Int?,
 ) -> Table {
-  top = learner.top_of(seen.all.map(glimpse => glimpse.reading), max_shown)
-  for glimpse in seen.all { check_usable(glimpse, capture_seconds, top) }
+  // A pairing fits the table's field, and any that does has just the table's names and ids.
+  claim if succeeds {
+    has_pairing(names_in(seen.all), seen.all, result.moisture, result.top.places)
+  }
+
+  claim every slots: List<Slot> {
+    if succeeds and fits(slots, names_in(seen.all), seen.all, result.moisture, result.top.places) {
+      are_paired_as(result.probes, names_in(seen.all), slots, seen.roster)
+    }
+  }
+
+  // The harm would be a log that disagrees with what the gardener saw beside a bed's name.
+  claim if succeeds { gives_all(result, seen.all) }
+  claim if succeeds {
+    every probe in result.probes { probe.id.size == seen.roster.id_bits }
+  }
+
+  claim if succeeds {
+    result.signal == signal and result.top == top_for(seen, max_shown)
+  }
+
+  claim if succeeds { result.is_consistent() }
+  claim (fails BadReading)
+    == any glimpse in seen.all { not is_usable(glimpse, capture_seconds, max_shown) }
+
+  // No searched field that fits is turned away, passed over for another, or left off the list.
+  claim every field: Field {
+    top = top_for(seen, max_shown)
+    if choice is none
+        and is_searched(field, signal.frame_size, top.units)
+        and has_pairing(names_in(seen.all), seen.all, field, top.places) {
+      (succeeds and result.moisture == field)
+        or (fails Unsettled(:several_fit(listed)) and listed.has(field))
+        or fails Unpaired(:several_pairings(_))
+        or fails Indistinct
+        or fails BadReading
+    }
+  }
+
+  claim if fails Unsettled(:several_fit(listed)) {
+    every field in listed {
+      has_pairing(names_in(seen.all), seen.all, field, top_for(seen, max_shown).places)
+    }
+  }
+
+  top = top_for(seen, max_shown)
+  for glimpse in seen.all { check_usable(glimpse, capture_seconds, max_shown) }
 
   names = names_in(seen.all)
-  fields = search.candidates(signal.frame_size, top.units)
-    .filter(field => pair(names, seen.all, field, top.places) is not none)
+  fields = fields_that_fit(names, seen.all, signal.frame_size, top)
   if fields.is_empty() { fail Unpaired.no_pairing }
   moisture = learner.choose(fields, choice)
   if seen.roster.id_bits > moisture.start { fail Indistinct.reaches_moisture(moisture.start) }
 
   pairing = pair(names, seen.all, moisture, top.places) else never
-  Table { signal, moisture, top, probes: settle(names, pairing, seen.roster) }
+  table = Table { signal, moisture, top, probes: settle(names, pairing, seen.roster) }
+  proof logs_the_readings(table, seen, names, pairing.slots, max_shown)
+  table
 }
 
-fn check_usable(glimpse: Glimpse, capture_seconds: Int, top: Amount) {
-  require glimpse.reading.shown.places <= top.places
+fn top_for(seen: Glimpses, max_shown: Max) -> Amount {
+  claim every glimpse in seen.all { glimpse.reading.shown.places <= result.places }
+  claim result.units == max_shown * 10.power(result.places) and result.is_in_range()
+
+  learner.top_of(seen.all.map(glimpse => glimpse.reading), max_shown)
+}
+
+fn check_usable(glimpse: Glimpse, capture_seconds: Int, max_shown: Max) {
+  claim succeeds == is_usable(glimpse, capture_seconds, max_shown)
 
   reading = glimpse.reading
-  if reading.shown.units_at(top.places) > top.units {
+  if reading.shown.units > max_shown * 10.pow(reading.shown.places) {
     fail BadReading { reading, problem: :above_max }
   }
 
@@ -52,6 +173,8 @@ fn check_usable(glimpse: Glimpse, capture_seconds: Int, top: Amount) {
 
 // Returns each name once, in the order that they were first typed.
 fn names_in(glimpses: [Glimpse]) -> List<Name> {
+  claim are_names_in(result, glimpses) and result.all_distinct(name => name)
+
   var names = List<Name>()
   for glimpse in glimpses {
     if glimpse.reading.probe is some(name) { names.push_unique(name) }
@@ -60,18 +183,61 @@ fn names_in(glimpses: [Glimpse]) -> List<Name> {
   names
 }
 
-// Returns a pairing that fits the field, if there's any.
-fn pair(names: [Name], glimpses: [Glimpse], field: Field, places: Places) -> Pairing? {
-  var pairing = Pairing.new()
-  for name in names {
-    if not pairing.add(options_for(name, glimpses, field, places)) { return none }
+fn fields_that_fit(
+  names: [Name],
+  glimpses: [Glimpse],
+  frame_size: FrameSize,
+  top: Amount,
+) -> List<Field> {
+  proved require every glimpse in glimpses { glimpse.reading.shown.places <= top.places }
+  claim every field: Field {
+    result.has(field)
+      == (is_searched(field, frame_size, top.units)
+        and has_pairing(names, glimpses, field, top.places))
   }
 
+  search.candidates(frame_size, top.units)
+    .filter(field => pair(names, glimpses, field, top.places) is not none)
+}
+
+// Returns a pairing that fits the field, if there's any.
+fn pair(names: [Name], glimpses: [Glimpse], field: Field, places: Places) -> Pairing? {
+  proved require every glimpse in glimpses { glimpse.reading.shown.places <= places }
+  claim (result is not none) == has_pairing(names, glimpses, field, places)
+  claim every slots: List<Slot> {
+    if result is some(found) {
+      is_pairing(slots, found.options) == fits(slots, names, glimpses, field, places)
+    }
+  }
+
+  var pairing = Pairing.new()
+  for done, name in names {
+    invariant pairing.options.size == done
+    invariant every at in 0..done, slot in 0..max_senders {
+      pairing.options[at][slot] == could_be(names[at], slot, glimpses, field, places)
+    }
+
+    options = options_for(name, glimpses, field, places)
+    prove every slots: List<Slot> {
+      if fits(slots, names, glimpses, field, places) {
+        is_pairing(slots[..done + 1], pairing.options + [options])
+      }
+    }
+
+    if not pairing.add(options) { return none }
+  }
+
+  prove fits(pairing.slots, names, glimpses, field, places)
   pairing
 }
 
 // Returns the senders from which the field gives every reading with this name.
 fn options_for(name: Name, glimpses: [Glimpse], field: Field, places: Places) -> SlotSet {
+  proved require every glimpse in glimpses { glimpse.reading.shown.places <= places }
+  claim every slot in 0..max_senders {
+    result[slot] == could_be(name, slot, glimpses, field, places)
+  }
+
   var options: SlotSet = [true; max_senders]
   for glimpse in glimpses {
     if glimpse.reading.probe != name { continue }
@@ -88,9 +254,20 @@ fn options_for(name: Name, glimpses: [Glimpse], field: Field, places: Places) ->
 // Gives each name its sender, unless some name could have several.
 fn settle(names: [Name], pairing: Pairing, roster: Roster) -> List<Probe> {
   require names.size == pairing.slots.size
+  claim every slots: List<Slot> {
+    if succeeds and is_pairing(slots, pairing.options) {
+      are_paired_as(result, names, slots, roster)
+    }
+  }
 
   var doubts = List<Doubt>()
   for at, name in names {
+    invariant every done in 0..at, slots: List<Slot> {
+      if doubts.is_empty() and is_pairing(slots, pairing.options) {
+        slots[done] == pairing.slots[done]
+      }
+    }
+
     ids = pairing.slots_for(at).map(slot => roster.slots[slot].id)
     if ids.size > 1 { doubts.push(Doubt { name, ids }) }
   }
@@ -100,4 +277,39 @@ fn settle(names: [Name], pairing: Pairing, roster: Roster) -> List<Probe> {
     name: names[at],
     id: roster.slots[pairing.slots[at]].id,
   })
+}
+
+proof fn logs_the_readings(
+  table: Table,
+  seen: Glimpses,
+  names: [Name],
+  slots: [Slot],
+  max_shown: Max,
+) {
+  require are_names_in(names, seen.all), are_paired_as(table.probes, names, slots, seen.roster)
+  require fits(slots, names, seen.all, table.moisture, table.top.places)
+  require table.top.units == max_shown * 10.power(table.top.places)
+  require every glimpse in seen.all {
+    glimpse.reading.shown.units <= max_shown * 10.power(glimpse.reading.shown.places)
+  }
+
+  claim gives_all(table, seen.all)
+  claim every probe in table.probes { probe.id.size == seen.roster.id_bits }
+
+  prove every at in 0..names.size { slots[at] < seen.roster.count }
+  prove every glimpse in seen.all, at in 0..names.size {
+    if glimpse.reading.probe == names[at] {
+      glimpse.frames[slots[at]] is some(frame) and table.gives(frame, glimpse.reading)
+    }
+  } by {
+    if glimpse.frames[slots[at]] is some(frame) {
+      prove every other in 0..names.size {
+        probes.sends(table.probes[other], frame) == (other == at)
+      } by {
+        has_one_sender(seen.roster, frame, slots[at], slots[other])
+      }
+
+      prove probes.gives_name(table.probes, frame, names[at])
+    }
+  }
 }

@@ -148,6 +148,10 @@ pub fn learn(
 
 // The longest reading has the display's places, since the gardener may have left out a final ".0".
 pub fn top_of(readings: [Reading], max_shown: Max) -> Amount {
+  claim result.units == max_shown * 10.power(result.places) and result.is_in_range()
+  claim every reading in readings { reading.shown.places <= result.places }
+  claim result.places == 0 or any reading in readings { reading.shown.places == result.places }
+
   places = readings.map(each => each.shown.places).max() else 0
   Amount { units: max_shown * 10.pow(places), places }
 }
@@ -210,6 +214,10 @@ fn propose(samples: [Sample], frame_size: FrameSize, top: Units, choice: Int?) -
 
 // `choice` is a position in the list of fields that fit, counted from 1.
 pub fn choose(fields: [Field], choice: Int?) -> Field {
+  claim if succeeds {
+    fields.has(result) and (choice is not none or fields == [result])
+  }
+
   if choice is none and fields.size > 1 { fail Unsettled.several_fit(fields) }
   position = choice else 1
   if not 1 <= position <= fields.size { fail Unsettled.no_such_choice(fields.size) }

@@ -147,6 +147,24 @@ spec fn are_for(matches: [Match], readings: [Reading]) -> Bool {
 }
 
 fn learn_from_glance(path: Path, readings: [Reading], options: Learn) {
+  // The table that's printed was learned from the gardener's own readings and options.
+  claim before print_table(table) { glance.learn returned table }
+  claim before glance.learn(signal, seen, seconds, max_shown, choice) {
+    gather_glimpses(_, signal, _, _) returned seen
+      and options.id_bits is some(size)
+      and seen.are_for(readings, size)
+      and (every reading in readings { reading.probe is not none })
+      and max_shown == options.max
+      and choice == options.choose
+      and any source.take_survey(_) returned survey { seconds == survey.1 / 1_000_000 }
+  }
+
+  // Nothing else is printed but the log, which is made with that same table.
+  claim before print_log(_, table) { print_table(table) returned _ }
+  claim print_table.calls.size <= 1
+  claim if succeeds { print_log returned _ }
+  claim never uses Console except [print_table, print_log]
+
   id_bits = options.id_bits else fail Misuse.bad_glance
   if readings.any(each => each.probe is none) { fail Misuse.bad_glance }
   var input = io.reader(path)
@@ -165,6 +183,9 @@ fn gather_glimpses(
   readings: [Reading],
   id_bits: probes.IdBits,
 ) -> Glimpses {
+  claim if succeeds { result.are_for(readings, id_bits) }
+  claim before Receiver.new(used) { used == signal }
+
   var seen = Glimpses.new(readings, id_bits, signal.frame_size)
   source.rewind(edit input)
   _ = source.each_burst(edit input, signal, burst => seen.consider(burst))

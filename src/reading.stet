@@ -51,7 +51,7 @@ pub data BadReading { reading: Reading, problem: Problem }
 pub type Match { pub readonly reading: Reading, pub readonly burst: Burst? = none }
   claim if @burst is some(burst) { had_begun(burst, @reading.seconds) }
 
-spec fn had_begun(burst: Burst, second: Int) -> Bool { burst.start < (second + 1) * 1_000_000 }
+pub spec fn had_begun(burst: Burst, second: Int) -> Bool { burst.start < (second + 1) * 1_000_000 }
 
 // The frame that most copies of the reading's burst agree on.
 pub spec fn Match.agreed(self) -> Frame? { (try (try @burst).winner).frame }
