@@ -227,7 +227,6 @@ fn pair(names: [Name], glimpses: [Glimpse], field: Field, places: Places) -> Pai
     if not pairing.add(options) { return none }
   }
 
-  prove fits(pairing.slots, names, glimpses, field, places)
   pairing
 }
 

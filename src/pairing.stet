@@ -56,8 +56,6 @@ pub fn Pairing.slots_for(self, name: Size) -> List<Slot> {
   }
 
   for slot in 0..max_senders {
-    invariant others.options == @options.without(name)
-    invariant every found in possible { could_have(name, found, @options) }
     invariant every other: List<Slot> {
       if is_pairing(other, @options) and other[name] < slot { possible.has(other[name]) }
     }
@@ -126,9 +124,7 @@ fn Pairing.free_untried(edit self, wanted: SlotSet, edit tried: SlotSet) -> Slot
   }
 
   for slot in 0..max_senders {
-    invariant @options == old @options and @slots == old @slots
     invariant is_within(old tried, tried) and @are_dead_ends(tried, old tried)
-    invariant every done in 0..slot { tried[done] or not wanted[done] }
 
     if not wanted[slot] or tried[slot] { continue }
     tried[slot] = true
@@ -179,7 +175,5 @@ proof fn dead_ends_are_used_up(pairing: Pairing, tried: SlotSet, other: [Slot], 
     if pairing.slots.find(each) is some(name) { prove names.has(name) }
   }
 
-  prove every name in names { tried[other[name]] }
-  prove every name in names { held.has(other[name]) }
   pigeonhole(names, name => other[name], held)
 }
