@@ -5,7 +5,7 @@ import ./field { Field, number_in }
 import ./frame { Frame, FrameSize }
 import ./glimpse { Glimpse, Glimpses }
 import ./learner { Max, Unsettled }
-import ./pairing { Pairing, SlotSet, are_different, is_pairing }
+import ./pairing { Pairing, SlotSet, are_different, is_pairing, only }
 import ./probes { Indistinct, Name, Probe }
 import ./reading { BadReading }
 import ./receiver { Signal }
@@ -13,9 +13,10 @@ import ./search { is_searched }
 import ./senders { Roster, Slot, has_one_sender, max_senders }
 
 // The senders that a name has in some pairing that fits.
-pub data Doubt { name: Name, ids: List<Frame> }
+pub data Doubt { name: Name, possible: SlotSet }
 
-pub type Unpaired = no_pairing | several_pairings(List<Doubt>)
+// `ids` has the sender in each slot.
+pub type Unpaired = no_pairing | several_pairings(List<Doubt>, ids: List<Frame>)
 
 // Whether the field gives the reading from this sender, on a display with this many places.
 spec fn gives(field: Field, glimpse: Glimpse, slot: Slot, places: Places) -> Bool {
@@ -125,7 +126,7 @@ pub fn learn(
         and has_pairing(names_in(seen.all), seen.all, field, top.places) {
       (succeeds and result.moisture == field)
         or (fails Unsettled(:several_fit(listed)) and listed.has(field))
-        or fails Unpaired(:several_pairings(_))
+        or fails Unpaired(:several_pairings(_, _))
         or fails Indistinct
         or fails BadReading
     }
@@ -267,11 +268,14 @@ fn settle(names: [Name], pairing: Pairing, roster: Roster) -> List<Probe> {
       }
     }
 
-    ids = pairing.slots_for(at).map(slot => roster.slots[slot].id)
-    if ids.size > 1 { doubts.push(Doubt { name, ids }) }
+    possible = pairing.slots_for(at)
+    if possible != only(pairing.slots[at]) { doubts.push(Doubt { name, possible }) }
   }
 
-  if not doubts.is_empty() { fail Unpaired.several_pairings(doubts) }
+  if not doubts.is_empty() {
+    fail Unpaired.several_pairings(doubts, roster.senders().map(sender => sender.id))
+  }
+
   List.filled_by(names.size, at => Probe {
     name: names[at],
     id: roster.slots[pairing.slots[at]].id,

@@ -6,6 +6,7 @@ import ./capture
 import ./clock
 import ./decoding { Table }
 import ./field { Field }
+import ./frame { Frame }
 import ./glance { Doubt }
 import ./glimpse { Glimpses }
 import ./histogram { Histogram }
@@ -220,11 +221,15 @@ fn ask_for_another_reading(fields: [Field]) -> u8 {
   needs_another_reading
 }
 
-fn ask_for_another_glance(doubts: [Doubt]) -> u8 {
+fn ask_for_another_glance(doubts: [Doubt], ids: [Frame]) -> u8 {
   io.print_error("pulsecode: the readings don't show which probe is which:")
   for doubt in doubts {
-    ids = doubt.ids.map(id => id.binary()).sorted()
-    io.print_error("  {doubt.name} could be {ids.join(" or ")}")
+    var texts = List<Text>()
+    for slot, id in ids {
+      if doubt.possible.get(slot) == true { texts.push(id.binary()) }
+    }
+
+    io.print_error("  {doubt.name} could be {texts.sorted().join(" or ")}")
   }
 
   io.print_error("Please add another glance, from a time when those beds differ.")
@@ -381,7 +386,7 @@ fn main() -> u8 {
         report(bad_input, "no field gives every reading, so check their times and values")
       learner.Unsettled(:no_such_choice(count)) =>
         report(bad_usage, "--choose must be from 1 to {count}")
-      glance.Unpaired(:several_pairings(doubts)) => ask_for_another_glance(doubts)
+      glance.Unpaired(:several_pairings(doubts, ids)) => ask_for_another_glance(doubts, ids)
       glance.Unpaired(:no_pairing) =>
         report(bad_input, "no field gives every reading, so check the readings and --id-bits")
       glimpse.TooManySenders(_) => report(

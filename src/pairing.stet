@@ -3,6 +3,12 @@ import ./senders { Slot, max_senders }
 
 pub type SlotSet = [Bool; max_senders]
 
+pub fn only(slot: Slot) -> SlotSet {
+  var set: SlotSet = [false; max_senders]
+  set[slot] = true
+  set
+}
+
 // Whether each name has one of its options, and no two have the same.
 pub spec fn is_pairing(slots: [Slot], options: [SlotSet]) -> Bool {
   slots.size == options.size
@@ -40,15 +46,17 @@ pub fn Pairing.add(edit self, options: SlotSet) -> Bool {
 }
 
 // Returns the senders that this name has in some pairing.
-pub fn Pairing.slots_for(self, name: Size) -> List<Slot> {
+pub fn Pairing.slots_for(self, name: Size) -> SlotSet {
   require name < @slots.size
   claim every other: List<Slot> {
-    if is_pairing(other, @options) { result.has(other[name]) }
+    if is_pairing(other, @options) { result[other[name]] }
   }
 
-  claim every slot in result { could_have(name, slot, @options) }
+  claim every slot in 0..max_senders {
+    if result[slot] { could_have(name, slot, @options) }
+  }
 
-  var others = @without(name), possible = List<Slot>()
+  var others = @without(name), possible: SlotSet = [false; max_senders]
   prove every other: List<Slot> {
     if is_pairing(other, @options) {
       is_pairing(other.without(name), others.options) and not other.without(name).has(other[name])
@@ -57,14 +65,12 @@ pub fn Pairing.slots_for(self, name: Size) -> List<Slot> {
 
   for slot in 0..max_senders {
     invariant every other: List<Slot> {
-      if is_pairing(other, @options) and other[name] < slot { possible.has(other[name]) }
+      if is_pairing(other, @options) and other[name] < slot { possible[other[name]] }
     }
 
-    var only: SlotSet = [false; max_senders]
-    only[slot] = true
-    if @options[name][slot] and others.free_one_of(only) is not none {
+    if @options[name][slot] and others.free_one_of(only(slot)) is not none {
       proof rejoins(@options, name, slot, others.slots)
-      possible.push(slot)
+      possible[slot] = true
     }
   }
 

@@ -4,6 +4,10 @@ fn set_of(slots: [Int]) -> SlotSet {
   set
 }
 
+fn list_of(set: SlotSet) -> List<Int> {
+  List.filled_by(max_senders, slot => Int(slot)).filter(slot => set[slot])
+}
+
 // Returns the senders that each name has in some pairing, or none if there's no pairing.
 fn possible(options: [List<Int>]) -> List<List<Int>>? {
   var pairing = Pairing.new()
@@ -11,7 +15,7 @@ fn possible(options: [List<Int>]) -> List<List<Int>>? {
     if not pairing.add(set_of(slots)) { return none }
   }
 
-  List.filled_by(options.size, name => pairing.slots_for(name).map(slot => Int(slot)))
+  List.filled_by(options.size, name => list_of(pairing.slots_for(name)))
 }
 
 test "a name gives way to a later one that has no other sender" {
