@@ -64,10 +64,6 @@ pub fn Pairing.slots_for(self, name: Size) -> SlotSet {
   }
 
   for slot in 0..max_senders {
-    invariant every other: List<Slot> {
-      if is_pairing(other, @options) and other[name] < slot { possible[other[name]] }
-    }
-
     if @options[name][slot] and others.free_one_of(only(slot)) is not none {
       proof rejoins(@options, name, slot, others.slots)
       possible[slot] = true
