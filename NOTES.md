@@ -10,6 +10,7 @@
 7. Wherever a printed table is cut off, `decode` refuses it, or logs the same values and no wrong name.
 8. With `--id-bits N`, a line has a probe's name only if its frame's first N bits are those of that probe's readings.
 9. With `--glance`, a table is printed only if exactly one pairing fits its field, and its names are that pairing, in whatever order I type the readings.
+10. With `--zero`, the log shows the same numbers as my display.
 
 ## Other rules
 - A capture is text, with one pulse on each line: its on time and its off time, in microseconds.
@@ -28,10 +29,14 @@
 - A separate preamble of over half a frame counts as a damaged copy, and a sync pulse of an odd width inside a piece damages it. A sensor that sends either with each copy can't be learned.
 - Learning ignores pulses and gaps of over 131 ms, and stretches whose pulses don't repeat themselves. `inspect`'s counts for each width leave those out. Two widths have to differ by over 30%, and one with under 1/128 of the pulses or gaps is taken for noise.
 - A Manchester frame whose bits are all the same is treated as damaged, since it could be all ones or all zeros.
-- The fields that are searched are the runs of neighboring bits, read in either direction, plain or inverted, as binary or as decimal digits. A sensor whose display applies an offset or a curve has no such field, and is refused.
+- The fields that are searched are the runs of neighboring bits, read in either direction, plain or inverted, as binary or as decimal digits. A sensor whose display applies a curve, or an offset that `--zero` doesn't give, has no such field, and is refused.
+- With `--zero N`, with or without `--glance`, the display shows the field's number minus N whole units, so with one decimal, 625 and `--zero 20` show 42.5. Readings, `--max`, the table's `max` and the log are in the display's numbers. N isn't searched for, and serves all of a table's probes.
+- `learn` exits with 2, before it reads the capture, unless N is a whole number from 0, the default, and `--max` plus N is at most 99,999.
+- Unless N is 0, `learn` prints `zero N` just before `max`. Every table needs its `max`, so one that's cut off can't lose its `zero` and still be read (rule 7).
+- `decode` takes one `zero` line anywhere between `moisture` and the table's end, with a whole number from 0 to 99,999, whatever `max` is. It refuses a second one, or any other number, with that line's number and exit code 1.
 - If two fields always agree, as when a sensor sends its value twice, the gardener may choose one from the list.
-- A field has no more bits than `--max` needs, so a percentage in a byte is found as seven bits. The bits above those aren't checked. `--max` is at most 99,999, and a reading has at most three decimals. The log has as many as the longest reading.
-- A burst whose value is above the table's `max`, or isn't valid BCD, isn't logged. A line on standard error counts the bursts that were left out, and the exit code is still 0.
+- A field has no more bits than `--max` plus `--zero` needs, so a percentage in a byte is found as seven bits. The bits above those aren't checked. `--max` is at most 99,999, and a reading has at most three decimals. The log has as many as the longest reading.
+- A burst whose value comes to less than 0 or more than the table's `max`, or isn't valid BCD, isn't logged. A line on standard error counts the bursts that were left out, and the exit code is still 0.
 - Without `--glance`, a reading belongs to the last burst that had begun by its second, however long before. It's refused if its burst has no majority, if no burst came before it, or if the capture had ended.
 - With `--id-bits N`, each id is exactly the first N bits of its frame. `learn` exits with 2 unless N is from 1 to 255 and a reading has a name. Once the moisture's field is settled, it prints no table and exits with 1 if two names would share an id, one would have two, or the id would reach into that field.
 - Without `--id-bits`, a probe's id is the fewest leading bits that tell the named probes apart, and the rest of that byte as far as the readings agree on it. It has to come before the moisture. A probe with another id is logged as `?`, but a stranger that shares those bits gets the name. With no names, all probes share one log.
