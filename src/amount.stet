@@ -5,6 +5,9 @@ pub const max_whole = 99_999
 
 pub type Places = Int where 0 <= it <= 3
 
+// What a probe sends when its display shows 0, in whole units.
+pub type Zero = Int where 0 <= it <= max_whole
+
 pub data Amount { units: Units, places: Places }
 
 // Whether the text is this amount: its digits are the units, and `places` of them follow a point.

@@ -1,5 +1,5 @@
 // The decoding table, which is all that's needed to log a sensor, and its form as text.
-import ./amount { Amount, is_same_number }
+import ./amount { Amount, Zero, is_same_number }
 import ./capture { Micros }
 import ./field { Digits, Field, Order, Polarity, Style, Width, number_in }
 import ./frame { Frame, FrameSize, digits_of }
@@ -23,12 +23,12 @@ pub const max_kilobytes = 256
 pub const max_bytes = max_kilobytes * 1024
 
 // `top` is the largest number that the display can show, with as many places as it shows.
-pub data Table { signal: Signal, moisture: Field, top: Amount, probes: List<Probe> }
+pub data Table { signal: Signal, moisture: Field, zero: Zero = 0, top: Amount, probes: List<Probe> }
 
 // What the display would show for this frame, if it could show it.
 pub spec fn Table.moisture_in(self, frame: Frame) -> Amount? {
-  units = try number_in(@moisture, frame)
-  if units <= @top.units { Amount { units, places: @top.places } } else { none }
+  units = (try number_in(@moisture, frame)) - @zero * 10.power(@top.places)
+  if 0 <= units <= @top.units { Amount { units, places: @top.places } } else { none }
 }
 
 // Whether the table reads this frame as the reading: the same number, from the same probe.
@@ -57,7 +57,7 @@ pub fn Table.lines(self) -> List<Text> {
   claim every line in result { is_one_line(line) and not line.trim().is_empty() }
 
   code = @signal.code
-  settings: List<Text> = [
+  var settings: List<Text> = [
     heading,
     row("code", code.scheme.label),
     row("pulses-us", widths_text(code.on)),
@@ -65,8 +65,11 @@ pub fn Table.lines(self) -> List<Text> {
     row("silence-us", number_text(@signal.silence)),
     row("frame-bits", number_text(@signal.frame_size)),
     row("moisture", @moisture.text()),
-    row("max", @top.text()),
   ]
+
+  // This comes before `max`, so that a table that's cut off can't lose it and still be read.
+  if @zero > 0 { settings.push(row("zero", number_text(@zero))) }
+  settings.push(row("max", @top.text()))
 
   proof word_then_more("pulsecode", "table 1")
   proof word_then_more("table", "1")
@@ -145,20 +148,27 @@ pub fn Table.parse(lines: [Text]) -> Table {
     "FIRST-LAST ORDER POLARITY DIGITS",
     words => parse_field(words, frame_size),
   )
+  var zero: Zero? = none
+  rows.read_zero(edit zero)
   top = rows.read("max", "N", words => Amount.parse(try only(words)))
+  rows.read_zero(edit zero)
   var named = List<Probe>()
   while rows.done < lines.size {
-    invariant rows.lines == lines and rows.done == 8 + named.size
+    invariant rows.lines == lines and rows.done == 8 + Int(zero is not none) + named.size
     invariant every table: Table {
-      if table.is_consistent() and are_rows_of(lines, table) { named.is_prefix_of(table.probes) }
+      if table.is_consistent() and are_rows_of(lines, table) {
+        named.is_prefix_of(table.probes) and zero == if table.zero > 0 { table.zero } else { none }
+      }
     }
 
     named.push(rows.read("probe", "NAME BITS", words => parse_probe(words, frame_size)))
+    rows.read_zero(edit zero)
   }
 
   Table {
     signal: Signal { code: LineCode { scheme, on, off }, frame_size, silence },
     moisture,
+    zero: zero else 0,
     top,
     probes: named,
   }
@@ -175,6 +185,21 @@ fn Rows.read<T: Owned>(edit self, key: Str, form: Str, parse: fn([Str]) -> T?) -
   }
 
   fail BadLine { number: @done, expected: "`{key} {form}`" }
+}
+
+// Reads the `zero` line if it's next, and refuses a second one.
+fn Rows.read_zero(edit self, edit zero: Zero?) {
+  if zero is none and @is_at("zero") {
+    zero = @read("zero", "0..99999", words => Zero.of(try only_number(words)))
+  }
+
+  if @is_at("zero") {
+    fail BadLine { number: @done + 1, expected: "only one `zero` line" }
+  }
+}
+
+fn Rows.is_at(self, key: Str) -> Bool {
+  @lines.get(@done) is some(line) and line.words().first() == key
 }
 
 fn only(words: [Str]) -> Str? {

@@ -22,6 +22,7 @@ test "every table reads back as it was" (
   frame_size: FrameSize,
   silence: Micros,
   moisture: Field,
+  zero: Zero,
   top: u16,
   places: amount.Places,
   named: List<(Name, u16)>,
@@ -30,6 +31,7 @@ test "every table reads back as it was" (
   table = Table {
     signal: Signal { code, frame_size, silence },
     moisture: Field { ..moisture, start: moisture.start % (frame_size - width + 1), width },
+    zero,
     top: Amount { units: top, places },
     probes: named.map(((name, id)) => Probe {
       name,
@@ -41,7 +43,49 @@ test "every table reads back as it was" (
 
   // `--id-bits` used to print its ids with no spaces.
   old_rows = table.probes.map(probe => "probe {probe.name} {probe.id.binary().replace(" ", "")}")
-  expect Table.parse(table.lines()[..8] + old_rows) == table
+  expect Table.parse(table.lines()[..8 + Int(zero > 0)] + old_rows) == table
+}
+
+// Returns the sample with two probes, and `line` after the first `at` of its ten lines.
+fn sample_with(line: Str, at: Int) -> List<Text> {
+  var lines = "{sample}probe      zero 0".lines().map(each => "{each}")
+  lines.insert(at, line)
+  lines
+}
+
+fn refusal_of(lines: [Text]) -> BadLine? {
+  _ = Table.parse(lines) catch bad { return bad }
+  none
+}
+
+test "`zero` is read anywhere after `moisture`, and is printed before `max` unless it's 0" {
+  zero = each(0, 1, 20, 99_999)
+  table = Table.parse(sample_with(" zero\t{zero}", each(7..=10)))
+  var expected = sample_with("zero       {zero}", 7)
+  if zero == 0 { _ = expected.remove(7) }
+  expect table.zero == zero and table.lines() == expected
+}
+
+test "`zero` is refused before `moisture`, and doesn't take the place of `max`" {
+  at = each(0..7)
+  expect refusal_of(sample_with("zero 20", at))?.number == at + 1
+  expect refusal_of(sample_with("zero 20", 7)[..8]) == BadLine { number: 9, expected: "`max N`" }
+}
+
+test "`zero` needs one whole number from 0 to 99,999" {
+  value = each("", "2.5", "20.0", "-1", "+1", "100000", "99999999999999999999", "20 20", "x")
+  at = each(7..=10)
+  expect refusal_of(sample_with("zero {value}", at))
+    == BadLine { number: at + 1, expected: "`zero 0..99999`" }
+}
+
+test "a second `zero` is refused, even if they agree" {
+  line = each("zero 0", "zero 20")
+  first = each(7..=10)
+  second = each(first + 1..=11)
+  var lines = sample_with(line, first)
+  lines.insert(second, line)
+  expect refusal_of(lines) == BadLine { number: second + 1, expected: "only one `zero` line" }
 }
 
 test "a mistake is refused, with its line" {

@@ -96,9 +96,11 @@ pub fn Logbook.record(edit self, table: Table, burst: Burst) -> Text? {
     return none
   }
 
-  if table.moisture.read(tally.frame) is some(units) and units <= table.top.units {
+  offset = table.zero * 10.pow(table.top.places)
+  if table.moisture.read(tally.frame) is some(number)
+      and offset <= number <= offset + table.top.units {
     @logged += 1
-    moisture = Amount { units, places: table.top.places }
+    moisture = Amount { units: number - offset, places: table.top.places }
     time = clock.format(clock.whole_seconds(burst.start))
     return line_of(
       time,

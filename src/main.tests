@@ -1008,6 +1008,82 @@ test "widening the moisture by hand leaves out the values above the max" with sc
   })
 }
 
+// Writes a burst for each id and number, ten seconds apart. A frame has a byte of each, and 1101.
+fn numbers_of(bursts: [(Int, Int)]) -> Text {
+  copies = bursts.map(((id, number)) => "{id.to_radix(2, 8)}{number.to_radix(2, 8)}1101 ".repeat(3))
+  capture_of(copies.map(burst => burst[..]))
+}
+
+const byte_table = small_table.replace("bits 10", "bits 20").replace("3-9", "8-15")
+const two_probes = "probe      beans 10100111\nprobe      leeks 00111100\n"
+
+test "a `zero` at a table's end is taken off each number, which must then be from 0 to the max"
+    with scenarios {
+  capture = numbers_of([(0xa7, 98), (0x3c, 20), (0xa7, 19), (0x3c, 120), (0xa7, 121), (0x59, 61)])
+  with_tool(() => {
+    write_file("table", "{byte_table}{two_probes}zero       20\n")
+    expect run_command("decode table", input: capture) == CommandResult {
+      stdout: """
+        time,probe,moisture,agreeing,copies
+        0:00:00,beans,78,3,3
+        0:00:10,leeks,0,3,3
+        0:00:30,leeks,100,3,3
+        0:00:50,?,41,3,3
+
+        """,
+      stderr: "pulsecode: logged 4 of 6 bursts; 2 had a value that the display can't show\n",
+    }
+  })
+}
+
+test "a `zero` counts whole units, on a display with decimals" with scenarios {
+  bursts = [0x625, 0x200, 0x199, 0x205, 0x1200, 0x1201].map(digits => {
+    field = bits_of(digits, 13).reversed().map(bit => not bit)
+    thrice(Sensor.gaps.radio().send(bits_of(0xa7, 8) + field + bits_of(0b101, 3)))
+  })
+
+  table = small_table
+    .replace("bits 10", "bits 24")
+    .replace("3-9 high-first plain binary", "8-20 low-first inverted bcd")
+    .replace(" 100\n", " 100.0\nzero       20\n")
+  with_tool(() => {
+    write_file("table", table)
+    expect run_command("decode table", input: minutes_of(bursts)).stdout.lines()[1..]
+      == ["0:00:00,42.5,3,3", "0:01:00,0.0,3,3", "0:03:00,0.5,3,3", "0:04:00,100.0,3,3"]
+  })
+}
+
+test "a table may have both the largest `zero` and the largest `max`" with scenarios {
+  bursts = [99_998_999, 99_999_000, 199_998_999, 199_999_000, 0xffff_ffff].map(
+    number => thrice(Sensor.gaps.radio().send(bits_of(number, 32)))
+  )
+  table = small_table
+    .replace("bits 10", "bits 32")
+    .replace("3-9", "0-31")
+    .replace(" 100\n", " 99999.999\nzero 99999\n")
+  with_tool(() => {
+    write_file("table", table)
+    expect run_command("decode table", input: minutes_of(bursts)).stdout.lines()[1..]
+      == ["0:01:00,0.000,3,3", "0:02:00,99999.999,3,3"]
+  })
+}
+
+test "a `zero` that's repeated, isn't whole or is cut off is refused" with scenarios {
+  (rest, expected) = each(
+    (
+      "zero       20\n{two_probes}zero       20\n",
+      refusal(1, "table line 12: expected only one `zero` line"),
+    ),
+    ("{two_probes}zero       2.5\n", refusal(1, "table line 11: expected `zero 0..99999`")),
+    ("{two_probes}zero       2", cut_off_at(11)),
+  )
+
+  with_tool(() => {
+    write_file("table", "{byte_table}{rest}")
+    expect run_command("decode table", input: numbers_of([(0xa7, 98)])) == expected
+  })
+}
+
 test "a live burst is logged during hiss that never pauses" with scenarios {
   with_tool(() => {
     write_file("table", two_byte_table)

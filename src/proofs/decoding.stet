@@ -3,7 +3,8 @@ part of decoding
 
 pub spec fn are_rows_of(lines: [Text], table: Table) -> Bool {
   code = table.signal.code
-  lines.size == 8 + table.probes.size
+  max_at = if table.zero > 0 { 8 } else { 7 }
+  lines.size == max_at + 1 + table.probes.size
     and has_words(lines[0], "pulsecode", ["table", "1"])
     and has_words(lines[1], "code", [code.scheme.label])
     and has_words(lines[2], "pulses-us", widths_words(code.on))
@@ -11,11 +12,13 @@ pub spec fn are_rows_of(lines: [Text], table: Table) -> Bool {
     and has_words(lines[4], "silence-us", [decimal(table.signal.silence)])
     and has_words(lines[5], "frame-bits", [decimal(table.signal.frame_size)])
     and has_words(lines[6], "moisture", table.moisture.words())
-    and is_row(lines[7], "max")
-    and values_in(lines[7]) is [top]
+    and (table.zero == 0 or has_words(lines[7], "zero", [decimal(table.zero)]))
+    and is_row(lines[max_at], "max")
+    and values_in(lines[max_at]) is [top]
     and amount.spells(top, table.top)
     and every at, probe in table.probes {
-      is_row(lines[8 + at], "probe") and spells_probe(values_in(lines[8 + at]), probe)
+      is_row(lines[max_at + 1 + at], "probe")
+        and spells_probe(values_in(lines[max_at + 1 + at]), probe)
     }
 }
 
