@@ -53,11 +53,19 @@ pub fn Amount.parse(text: Str) -> Amount? {
   Amount { units: whole * 10.pow(places) + (try decimals.parse_digits(10)), places }
 }
 
-// Returns the units that this amount has on a display with at least as many places.
-pub fn Amount.units_at(self, places: Places) -> Int {
-  require places >= @places
+// How the display shows a field's number: with this many places, and `zero` less.
+pub data Scale { places: Places, zero: Zero }
 
-  @units * 10.pow(places - @places)
+pub spec fn Scale.shows(self, number: Int, shown: Amount) -> Bool {
+  (number - @zero * 10.power(@places)) * 10.power(shown.places) == shown.units * 10.power(@places)
+}
+
+// Returns the number that a probe sends for this amount.
+pub fn Scale.number_for(self, shown: Amount) -> Int {
+  require @places >= shown.places
+  claim every number: Int { @shows(number, shown) == (number == result) }
+
+  shown.units * 10.pow(@places - shown.places) + @zero * 10.pow(@places)
 }
 
 pub fn Amount.text(self) -> Text {

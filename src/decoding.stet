@@ -1,5 +1,5 @@
 // The decoding table, which is all that's needed to log a sensor, and its form as text.
-import ./amount { Amount, Zero, is_same_number }
+import ./amount { Amount, Scale, Zero, is_same_number }
 import ./capture { Micros }
 import ./field { Digits, Field, Order, Polarity, Style, Width, number_in }
 import ./frame { Frame, FrameSize, digits_of }
@@ -24,6 +24,8 @@ pub const max_bytes = max_kilobytes * 1024
 
 // `top` is the largest number that the display can show, with as many places as it shows.
 pub data Table { signal: Signal, moisture: Field, zero: Zero = 0, top: Amount, probes: List<Probe> }
+
+pub spec fn Table.scale(self) -> Scale { Scale { places: @top.places, zero: @zero } }
 
 // What the display would show for this frame, if it could show it.
 pub spec fn Table.moisture_in(self, frame: Frame) -> Amount? {

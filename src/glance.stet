@@ -1,5 +1,5 @@
 // Learns a table from named readings, by working out which sender each name is.
-import ./amount { Amount, Places }
+import ./amount { Amount, Scale, Zero, max_whole }
 import ./decoding { Table }
 import ./field { Field, number_in }
 import ./frame { Frame, FrameSize }
@@ -9,7 +9,7 @@ import ./pairing { Pairing, SlotSet, are_different, is_pairing, only }
 import ./probes { Indistinct, Name, Probe }
 import ./reading { BadReading }
 import ./receiver { Signal }
-import ./search { is_searched }
+import ./search { Units, is_searched }
 import ./senders { Roster, Slot, has_one_sender, max_senders }
 
 // The senders that a name has in some pairing that fits.
@@ -18,23 +18,16 @@ pub data Doubt { name: Name, possible: SlotSet }
 // `ids` has the sender in each slot.
 pub type Unpaired = no_pairing | several_pairings(List<Doubt>, ids: List<Frame>)
 
-// Whether the field gives the reading from this sender, on a display with this many places.
-spec fn gives(field: Field, glimpse: Glimpse, slot: Slot, places: Places) -> Bool {
-  shown = glimpse.reading.shown
+// Whether the field gives the reading from this sender, on a display with this scale.
+spec fn gives(field: Field, glimpse: Glimpse, slot: Slot, scale: Scale) -> Bool {
   glimpse.frames[slot] is some(frame)
-    and number_in(field, frame) is some(units)
-    and units * 10.power(shown.places) == shown.units * 10.power(places)
+    and number_in(field, frame) is some(number)
+    and scale.shows(number, glimpse.reading.shown)
 }
 
-spec fn could_be(
-  name: Name,
-  slot: Slot,
-  glimpses: [Glimpse],
-  field: Field,
-  places: Places,
-) -> Bool {
+spec fn could_be(name: Name, slot: Slot, glimpses: [Glimpse], field: Field, scale: Scale) -> Bool {
   every glimpse in glimpses {
-    if glimpse.reading.probe == name { gives(field, glimpse, slot, places) }
+    if glimpse.reading.probe == name { gives(field, glimpse, slot, scale) }
   }
 }
 
@@ -44,15 +37,15 @@ spec fn fits(
   names: [Name],
   glimpses: [Glimpse],
   field: Field,
-  places: Places,
+  scale: Scale,
 ) -> Bool {
   slots.size == names.size
     and are_different(slots)
-    and every at in 0..names.size { could_be(names[at], slots[at], glimpses, field, places) }
+    and every at in 0..names.size { could_be(names[at], slots[at], glimpses, field, scale) }
 }
 
-spec fn has_pairing(names: [Name], glimpses: [Glimpse], field: Field, places: Places) -> Bool {
-  any slots: List<Slot> { fits(slots, names, glimpses, field, places) }
+spec fn has_pairing(names: [Name], glimpses: [Glimpse], field: Field, scale: Scale) -> Bool {
+  any slots: List<Slot> { fits(slots, names, glimpses, field, scale) }
 }
 
 spec fn are_paired_as(probes: [Probe], names: [Name], slots: [Slot], roster: Roster) -> Bool {
@@ -91,15 +84,18 @@ pub fn learn(
   seen: Glimpses,
   capture_seconds: Int,
   max_shown: Max,
+  zero: Zero,
   choice: Int?,
 ) -> Table {
+  proved require max_shown + zero <= max_whole
+
   // A pairing fits the table's field, and any that does has just the table's names and ids.
   claim if succeeds {
-    has_pairing(names_in(seen.all), seen.all, result.moisture, result.top.places)
+    has_pairing(names_in(seen.all), seen.all, result.moisture, result.scale())
   }
 
   claim every slots: List<Slot> {
-    if succeeds and fits(slots, names_in(seen.all), seen.all, result.moisture, result.top.places) {
+    if succeeds and fits(slots, names_in(seen.all), seen.all, result.moisture, result.scale()) {
       are_paired_as(result.probes, names_in(seen.all), slots, seen.roster)
     }
   }
@@ -111,7 +107,7 @@ pub fn learn(
   }
 
   claim if succeeds {
-    result.signal == signal and result.top == top_for(seen, max_shown)
+    result.signal == signal and result.zero == zero and result.top == top_for(seen, max_shown)
   }
 
   claim if succeeds { result.is_consistent() }
@@ -120,10 +116,10 @@ pub fn learn(
 
   // No searched field that fits is turned away, passed over for another, or left off the list.
   claim every field: Field {
-    top = top_for(seen, max_shown)
+    places = top_for(seen, max_shown).places
     if choice is none
-        and is_searched(field, signal.frame_size, top.units)
-        and has_pairing(names_in(seen.all), seen.all, field, top.places) {
+        and is_searched(field, signal.frame_size, (max_shown + zero) * 10.power(places))
+        and has_pairing(names_in(seen.all), seen.all, field, Scale { places, zero }) {
       (succeeds and result.moisture == field)
         or (fails Unsettled(:several_fit(listed)) and listed.has(field))
         or fails Unpaired(:several_pairings(_, _))
@@ -133,8 +129,9 @@ pub fn learn(
   }
 
   claim if fails Unsettled(:several_fit(listed)) {
+    places = top_for(seen, max_shown).places
     every field in listed {
-      has_pairing(names_in(seen.all), seen.all, field, top_for(seen, max_shown).places)
+      has_pairing(names_in(seen.all), seen.all, field, Scale { places, zero })
     }
   }
 
@@ -142,13 +139,14 @@ pub fn learn(
   for glimpse in seen.all { check_usable(glimpse, capture_seconds, max_shown) }
 
   names = names_in(seen.all)
-  fields = fields_that_fit(names, seen.all, signal.frame_size, top)
+  scale = Scale { places: top.places, zero }
+  fields = fields_that_fit(names, seen.all, signal.frame_size, scale.number_for(top), scale)
   if fields.is_empty() { fail Unpaired.no_pairing }
   moisture = learner.choose(fields, choice)
   if seen.roster.id_bits > moisture.start { fail Indistinct.reaches_moisture(moisture.start) }
 
-  pairing = pair(names, seen.all, moisture, top.places) else never
-  table = Table { signal, moisture, top, probes: settle(names, pairing, seen.roster) }
+  pairing = pair(names, seen.all, moisture, scale) else never
+  table = Table { signal, moisture, zero, top, probes: settle(names, pairing, seen.roster) }
   proof logs_the_readings(table, seen, names, pairing.slots, max_shown)
   table
 }
@@ -188,26 +186,26 @@ fn fields_that_fit(
   names: [Name],
   glimpses: [Glimpse],
   frame_size: FrameSize,
-  top: Amount,
+  top: Units,
+  scale: Scale,
 ) -> List<Field> {
-  proved require every glimpse in glimpses { glimpse.reading.shown.places <= top.places }
+  proved require every glimpse in glimpses { glimpse.reading.shown.places <= scale.places }
   claim every field: Field {
     result.has(field)
-      == (is_searched(field, frame_size, top.units)
-        and has_pairing(names, glimpses, field, top.places))
+      == (is_searched(field, frame_size, top) and has_pairing(names, glimpses, field, scale))
   }
 
-  search.candidates(frame_size, top.units)
-    .filter(field => pair(names, glimpses, field, top.places) is not none)
+  search.candidates(frame_size, top)
+    .filter(field => pair(names, glimpses, field, scale) is not none)
 }
 
 // Returns a pairing that fits the field, if there's any.
-fn pair(names: [Name], glimpses: [Glimpse], field: Field, places: Places) -> Pairing? {
-  proved require every glimpse in glimpses { glimpse.reading.shown.places <= places }
-  claim (result is not none) == has_pairing(names, glimpses, field, places)
+fn pair(names: [Name], glimpses: [Glimpse], field: Field, scale: Scale) -> Pairing? {
+  proved require every glimpse in glimpses { glimpse.reading.shown.places <= scale.places }
+  claim (result is not none) == has_pairing(names, glimpses, field, scale)
   claim every slots: List<Slot> {
     if result is some(found) {
-      is_pairing(slots, found.options) == fits(slots, names, glimpses, field, places)
+      is_pairing(slots, found.options) == fits(slots, names, glimpses, field, scale)
     }
   }
 
@@ -215,12 +213,12 @@ fn pair(names: [Name], glimpses: [Glimpse], field: Field, places: Places) -> Pai
   for done, name in names {
     invariant pairing.options.size == done
     invariant every at in 0..done, slot in 0..max_senders {
-      pairing.options[at][slot] == could_be(names[at], slot, glimpses, field, places)
+      pairing.options[at][slot] == could_be(names[at], slot, glimpses, field, scale)
     }
 
-    options = options_for(name, glimpses, field, places)
+    options = options_for(name, glimpses, field, scale)
     prove every slots: List<Slot> {
-      if fits(slots, names, glimpses, field, places) {
+      if fits(slots, names, glimpses, field, scale) {
         is_pairing(slots[..done + 1], pairing.options + [options])
       }
     }
@@ -232,16 +230,16 @@ fn pair(names: [Name], glimpses: [Glimpse], field: Field, places: Places) -> Pai
 }
 
 // Returns the senders from which the field gives every reading with this name.
-fn options_for(name: Name, glimpses: [Glimpse], field: Field, places: Places) -> SlotSet {
-  proved require every glimpse in glimpses { glimpse.reading.shown.places <= places }
+fn options_for(name: Name, glimpses: [Glimpse], field: Field, scale: Scale) -> SlotSet {
+  proved require every glimpse in glimpses { glimpse.reading.shown.places <= scale.places }
   claim every slot in 0..max_senders {
-    result[slot] == could_be(name, slot, glimpses, field, places)
+    result[slot] == could_be(name, slot, glimpses, field, scale)
   }
 
   var options: SlotSet = [true; max_senders]
   for glimpse in glimpses {
     if glimpse.reading.probe != name { continue }
-    units = glimpse.reading.shown.units_at(places)
+    units = scale.number_for(glimpse.reading.shown)
     for slot in 0..max_senders {
       options[slot] =
         options[slot] and glimpse.frames[slot] is some(frame) and field.read(frame) == units
@@ -290,7 +288,7 @@ proof fn logs_the_readings(
   max_shown: Max,
 ) {
   require are_names_in(names, seen.all), are_paired_as(table.probes, names, slots, seen.roster)
-  require fits(slots, names, seen.all, table.moisture, table.top.places)
+  require fits(slots, names, seen.all, table.moisture, table.scale())
   require table.top.units == max_shown * 10.power(table.top.places)
   require every glimpse in seen.all {
     glimpse.reading.shown.units <= max_shown * 10.power(glimpse.reading.shown.places)

@@ -1,5 +1,5 @@
 // Turns readings and their bursts into a decoding table.
-import ./amount { Amount, Places, max_whole }
+import ./amount { Amount, Scale, Zero, max_whole }
 import ./decoding { Table }
 import ./field { Field, number_in }
 import ./frame { FrameSize }
@@ -32,12 +32,11 @@ pub spec fn names_only(table: Table, matches: [Match], size: Int) -> Bool {
   }
 }
 
-// Whether the field gives the reading, on a display with this many places.
-spec fn fits(field: Field, matched: Match, places: Places) -> Bool {
-  shown = matched.reading.shown
+// Whether the field gives the reading, on a display with this scale.
+spec fn fits(field: Field, matched: Match, scale: Scale) -> Bool {
   matched.agreed() is some(frame)
-    and number_in(field, frame) is some(units)
-    and units * 10.power(shown.places) == shown.units * 10.power(places)
+    and number_in(field, frame) is some(number)
+    and scale.shows(number, matched.reading.shown)
 }
 
 spec fn is_usable(matched: Match, capture_seconds: Int, max_shown: Int) -> Bool {
@@ -71,13 +70,18 @@ pub fn learn(
   matches: [Match],
   capture_seconds: Int,
   max_shown: Max,
+  zero: Zero,
   choice: Int?,
   id_bits: IdBits?,
 ) -> Table {
+  proved require max_shown + zero <= max_whole
+  spec places = top_for(matches, max_shown).places
+  spec largest = (max_shown + zero) * 10.power(places)
+
   // The table gives every reading as it was typed, from that reading's burst.
   claim if succeeds { gives_all(result, matches) }
   claim if succeeds {
-    result.signal == signal and result.top == top_for(matches, max_shown)
+    result.signal == signal and result.zero == zero and result.top == top_for(matches, max_shown)
   }
 
   claim if succeeds { result.is_consistent() }
@@ -90,26 +94,26 @@ pub fn learn(
   // Whichever field the sensor really uses, the table's gives the same numbers, or the gardener is
   // shown one that does and asked for another reading. Only the names can still be refused.
   claim every real: Field {
-    top = top_for(matches, max_shown)
     if choice is none
         and real.start + real.width <= signal.frame_size
         and (every matched in matches {
-          is_usable(matched, capture_seconds, max_shown) and fits(real, matched, top.places)
+          is_usable(matched, capture_seconds, max_shown)
+            and fits(real, matched, Scale { places, zero })
         }) {
-      (succeeds and stands_in_for(result.moisture, real, top.units))
+      (succeeds and stands_in_for(result.moisture, real, largest))
         or (fails Unsettled(:several_fit(listed))
-          and any field in listed { stands_in_for(field, real, top.units) })
+          and any field in listed { stands_in_for(field, real, largest) })
         or fails Indistinct
     }
   }
 
   // No searched field that fits is passed over for another, or left off that list.
   claim every field: Field {
-    top = top_for(matches, max_shown)
     if choice is none
-        and is_searched(field, signal.frame_size, top.units)
+        and is_searched(field, signal.frame_size, largest)
         and (every matched in matches {
-          is_usable(matched, capture_seconds, max_shown) and fits(field, matched, top.places)
+          is_usable(matched, capture_seconds, max_shown)
+            and fits(field, matched, Scale { places, zero })
         }) {
       (succeeds and result.moisture == field)
         or (fails Unsettled(:several_fit(listed)) and listed.size > 1 and listed.has(field))
@@ -119,14 +123,13 @@ pub fn learn(
 
   // Each field on that list gives every reading too.
   claim if fails Unsettled(:several_fit(listed)) {
-    every field in listed, matched in matches {
-      fits(field, matched, top_for(matches, max_shown).places)
-    }
+    every field in listed, matched in matches { fits(field, matched, Scale { places, zero }) }
   }
 
   top = top_of(matches.map(each => each.reading), max_shown)
-  samples = matches.map(each => sample_of(each, capture_seconds, top))
-  moisture = propose(samples, signal.frame_size, top.units, choice)
+  scale = Scale { places: top.places, zero }
+  samples = matches.map(each => sample_of(each, capture_seconds, top, scale))
+  moisture = propose(samples, signal.frame_size, scale.number_for(top), choice)
 
   var sightings = List<Probe>()
   for at, matched in matches {
@@ -143,7 +146,7 @@ pub fn learn(
     if matched.reading.probe is some(name) { sightings.push(Probe { name, id: samples[at].frame }) }
   }
 
-  Table { signal, moisture, top, probes: probes.identify(sightings, moisture.start, id_bits) }
+  Table { signal, moisture, zero, top, probes: probes.identify(sightings, moisture.start, id_bits) }
 }
 
 // The longest reading has the display's places, since the gardener may have left out a final ".0".
@@ -156,11 +159,11 @@ pub fn top_of(readings: [Reading], max_shown: Max) -> Amount {
   Amount { units: max_shown * 10.pow(places), places }
 }
 
-fn sample_of(matched: Match, capture_seconds: Int, top: Amount) -> Sample {
-  require matched.reading.shown.places <= top.places
+fn sample_of(matched: Match, capture_seconds: Int, top: Amount, scale: Scale) -> Sample {
+  require matched.reading.shown.places <= top.places, top.places == scale.places
 
-  units = matched.reading.shown.units_at(top.places)
-  if units > top.units {
+  units = scale.number_for(matched.reading.shown)
+  if units > scale.number_for(top) {
     fail BadReading { reading: matched.reading, problem: :above_max }
   }
 

@@ -2,6 +2,7 @@
 import cli
 import io
 import system
+import ./amount
 import ./capture
 import ./clock
 import ./decoding { Table }
@@ -46,11 +47,12 @@ type Readings = List<Reading> where it.size > 0
 
 data Learn {
   max: learner.Max = 100,              // the largest number that the display can show
+  zero: amount.Zero = 0,               // what a probe sends when its display shows 0
   choose: Choice?,                     // if several fields fit, use this one from the list
   id_bits: probes.IdBits?,             // how many bits at the start of a frame are the probe's id
   glance: Bool,                        // work out which probe each named reading is from
   silence: Silence = default_silence,  // how much quiet ends a burst
-}
+} where max + zero <= amount.max_whole, "--max plus --zero can't be over 99,999"
 
 type Choice = Int where it >= 1
 
@@ -95,8 +97,9 @@ fn learn(path: Path, readings: [Reading], options: Learn) {
 
   // It's the one that was learned with the gardener's own options, so no choice is made for them.
   claim before print_table(table) { learner.learn returned table }
-  claim before learner.learn(_, _, seconds, max_shown, choice, id_bits) {
+  claim before learner.learn(_, _, seconds, max_shown, zero, choice, id_bits) {
     max_shown == options.max
+      and zero == options.zero
       and choice == options.choose
       and id_bits == options.id_bits
       and any source.take_survey(_) returned survey { seconds == survey.1 / 1_000_000 }
@@ -121,6 +124,7 @@ fn learn(path: Path, readings: [Reading], options: Learn) {
     matches,
     clock.whole_seconds(length),
     options.max,
+    options.zero,
     options.choose,
     options.id_bits,
   )
@@ -150,12 +154,13 @@ spec fn are_for(matches: [Match], readings: [Reading]) -> Bool {
 fn learn_from_glance(path: Path, readings: [Reading], options: Learn) {
   // The table that's printed was learned from the gardener's own readings and options.
   claim before print_table(table) { glance.learn returned table }
-  claim before glance.learn(signal, seen, seconds, max_shown, choice) {
+  claim before glance.learn(signal, seen, seconds, max_shown, zero, choice) {
     gather_glimpses(_, signal, _, _) returned seen
       and options.id_bits is some(size)
       and seen.are_for(readings, size)
       and (every reading in readings { reading.probe is not none })
       and max_shown == options.max
+      and zero == options.zero
       and choice == options.choose
       and any source.take_survey(_) returned survey { seconds == survey.1 / 1_000_000 }
   }
@@ -172,7 +177,14 @@ fn learn_from_glance(path: Path, readings: [Reading], options: Learn) {
   (survey, length) = source.take_survey(edit input)
   signal = source.find_signal(edit input, survey, options.silence.micros())
   seen = gather_glimpses(edit input, signal, readings, id_bits)
-  table = glance.learn(signal, seen, clock.whole_seconds(length), options.max, options.choose)
+  table = glance.learn(
+    signal,
+    seen,
+    clock.whole_seconds(length),
+    options.max,
+    options.zero,
+    options.choose,
+  )
   print_table(table)
   source.rewind(edit input)
   print_log(edit input, table)

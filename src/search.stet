@@ -5,15 +5,15 @@ import ./field {
 }
 import ./frame { Frame, FrameSize }
 
-// A number on the display, without its decimal point.
+// A number on the display without its decimal point, or the number that a probe sends for it.
 pub type Units = Int where 0 <= it <= 99_999_999
 
-// What the display showed for one frame.
+// The number that one frame should hold, going by the display.
 pub data Sample { frame: Frame, units: Units }
 
 pub type Verdict = nothing | one(Field) | several(List<Field>)
 
-// `top` is the largest number that the display can show.
+// `top` is what a probe sends for the largest number that the display can show.
 pub fn search(samples: [Sample], frame_size: FrameSize, top: Units) -> Verdict {
   // Whatever is proposed or listed gives every reading.
   claim every field in fields_in(result) { explains(field, samples) }
@@ -51,7 +51,7 @@ pub spec fn explains(field: Field, samples: [Sample]) -> Bool {
 }
 
 // The fields that rule 2 is about, in words that share nothing with the search. Such a field is
-// inside the frame, has no bit that's worth more than the display can show, and isn't just another
+// inside the frame, has no bit that's worth more than `top`, and isn't just another
 // name for a plainer one.
 pub spec fn is_searched(field: Field, frame_size: Int, top: Int) -> Bool {
   is_alias = (field.width == 1 and field.style.order is :low_first)
