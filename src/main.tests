@@ -1269,19 +1269,24 @@ fn number_on_paper(bits: Str, order: Str, polarity: Str, digits: Str) -> Int? {
   if digits == "binary" { number } else { number.to_radix(16, 1).parse_digits(10) }
 }
 
-// Lists the fields of a 12-bit frame that give every reading, on a display that goes up to 100.
-fn fields_on_paper(readings: [(Text, Int)]) -> List<Text> {
+// With 100 added, this still fits in nine bits of BCD.
+type Offset = Int where 0 <= it <= 99
+
+// Lists the fields of a 12-bit frame that give every reading, on a display that goes up to 100
+// and shows `offset` less than the field's number.
+fn fields_on_paper(readings: [(Text, Int)], offset: Offset) -> List<Text> {
+  widest_binary = (100 + offset).to_radix(2, 1).size
   var fields = List<Text>()
   for first in 0..12 {
     for last in first..12 {
       width = last - first + 1
-      for (digits, narrowest, widest) in [("binary", 1, 7), ("bcd", 5, 9)] {
+      for (digits, narrowest, widest) in [("binary", 1, widest_binary), ("bcd", 5, 9)] {
         if not narrowest <= width <= widest { continue }
         for order in ["high-first", "low-first"][..min(width, 2)] {
           for polarity in ["plain", "inverted"] {
             if readings.all(
               ((bits, shown)) => number_on_paper(bits[first..=last], order, polarity, digits)
-                == shown
+                == shown + offset
             ) {
               fields.push("{first}-{last} {order} {polarity} {digits}")
             }
@@ -1292,6 +1297,10 @@ fn fields_on_paper(readings: [(Text, Int)]) -> List<Text> {
   }
 
   fields
+}
+
+fn zero_option(zero: Int) -> Text {
+  if zero == 0 { "" } else { " --zero {zero}" }
 }
 
 // One burst, and how long after it the gardener copied the display, if at all.
@@ -1306,10 +1315,14 @@ test "learn lists just the fields that fit, and each one logs the readings as th
   is_bcd: Bool,
   is_reversed: Bool,
   has_tenths: Bool,
+  drawn: Offset,
 ) with scenarios {
+  zero = each(0, if has_tenths { drawn / 10 } else { drawn })
+  offset = if has_tenths { 10 * zero } else { zero }
   var frames = List<Text>(), readings = List<(Text, Int)>(), typed = "", lines = List<Text>()
   for at, visit in [Visit { moisture: first, other_bits: 0, delay: 0 }] + rest {
-    number = if is_bcd { "{visit.moisture}".parse_digits(16) else never } else { visit.moisture }
+    sent = visit.moisture + offset
+    number = if is_bcd { "{sent}".parse_digits(16) else never } else { sent }
     var bits = "10{number.to_radix(2, 9)}{visit.other_bits % 2}".bytes.map(bit => bit)
     if is_reversed { bits.reverse() }
     frames.push(bits.utf8_lossy())
@@ -1326,11 +1339,11 @@ test "learn lists just the fields that fit, and each one logs the readings as th
     lines.push("0:00:{at}0,{value},5,5")
   }
 
-  expected = fields_on_paper(readings)
+  expected = fields_on_paper(readings, offset)
   with_tool(() => {
     bursts = frames.map(bits => "{bits} ".repeat(5))
     write_file("capture", capture_of(bursts.map(burst => burst[..])))
-    command = "learn capture {typed}--max {if has_tenths { 10 } else { 100 }}"
+    command = "learn capture {typed}--max {if has_tenths { 10 } else { 100 }}{zero_option(zero)}"
     learned = run_command(command)
     if expected.size == 1 {
       expect learned.exit_code == 0 and learned.stdout.contains("moisture   {expected[0]}\n")
@@ -1365,19 +1378,22 @@ data Turn {
   wrong_name: OneOfFour?,
 }
 
+// With 100 added, this still fits in seven bits.
+type SmallZero = Int where 0 <= it <= 27
+
 type Turns = List<Turn> where it.size <= 7
 
 // `frames` has the last unspoiled frame of each sender.
 data Note { name: Text, seconds: Int, shown: Int, frames: List<Text?> }
 
 // Returns the turns' capture, and the readings. There's always one of the first burst.
-fn play(first: OneOfFour, turns: [Turn]) -> (Text, List<Note>) {
+fn play(first: OneOfFour, turns: [Turn], zero: SmallZero) -> (Text, List<Note>) {
   var capture = "", notes = List<Note>()
   var frames: List<Text?> = [none, none, none, none], display: List<Int?> = [none, none, none, none]
   opening = Turn { sender: 0, moisture: first, damage: 0, noted: 0, wrong_name: none }
   for at, turn in [opening] + turns {
     moisture = turn_moistures[turn.moisture]
-    bits = "{turn_ids[turn.sender]}{moisture.to_radix(2, 7)}10"
+    bits = "{turn_ids[turn.sender]}{(moisture + zero).to_radix(2, 7)}10"
     is_spoiled = turn.damage == 3
     capture.add(capture_of(["{bits} {bits[..11]}{Int(is_spoiled)}"]))
     if not is_spoiled { frames[turn.sender] = bits }
@@ -1392,7 +1408,7 @@ fn play(first: OneOfFour, turns: [Turn]) -> (Text, List<Note>) {
 
 // Tries every way to give the names different senders, and lists each under the fields that it
 // fits.
-fn pairings_on_paper(names: [Text], notes: [Note]) -> Map<Text, List<List<Int>>> {
+fn pairings_on_paper(names: [Text], notes: [Note], offset: Offset) -> Map<Text, List<List<Int>>> {
   var by_field = Map<Text, List<List<Int>>>()
   for number in 0..4.pow(names.size) {
     given = List.filled_by(names.size, at => number / 4.pow(at) % 4)
@@ -1402,7 +1418,7 @@ fn pairings_on_paper(names: [Text], notes: [Note]) -> Map<Text, List<List<Int>>>
     })
 
     if readings.size < notes.size { continue }
-    for field in fields_on_paper(readings) { by_field.get_or_insert(field, []).push(given) }
+    for field in fields_on_paper(readings, offset) { by_field.get_or_insert(field, []).push(given) }
   }
 
   by_field
@@ -1412,17 +1428,19 @@ test "a glance gets the answer that trying every pairing gives, in any order of 
   first: OneOfFour,
   turns: Turns,
   seed: u32,
+  drawn: SmallZero,
 ) with scenarios {
-  (capture, in_order) = play(first, turns)
+  zero = each(0, drawn)
+  (capture, in_order) = play(first, turns, zero)
   var notes = in_order, names = List<Text>(), rng = random.new(seed)
   rng.shuffle(edit notes)
   for note in notes { names.push_unique(note.name) }
   typed = notes.map(note => "{note.name}@{clock.format(note.seconds)}={note.shown}").join(" ")
-  by_field = pairings_on_paper(names, notes)
-  fields = fields_on_paper([]).filter(field => by_field.has(field))
+  by_field = pairings_on_paper(names, notes, zero)
+  fields = fields_on_paper([], zero).filter(field => by_field.has(field))
   with_tool(() => {
     write_file("capture", capture)
-    command = "learn capture --glance --id-bits 3 {typed}"
+    command = "learn capture --glance --id-bits 3 {typed}{zero_option(zero)}"
     var learned = run_command(command), position = 0
     if fields.is_empty() {
       expect learned == refusal(1, no_pairing)
@@ -1437,11 +1455,17 @@ test "a glance gets the answer that trying every pairing gives, in any order of 
       learned = run_command("{command} --choose {position + 1}")
     }
 
-    check_outcome(learned, fields[position], names, by_field[fields[position]])
+    check_outcome(learned, fields[position], zero, names, by_field[fields[position]])
   })
 }
 
-fn check_outcome(learned: CommandResult, field: Str, names: [Text], pairings: [List<Int>]) {
+fn check_outcome(
+  learned: CommandResult,
+  field: Str,
+  zero: Int,
+  names: [Text],
+  pairings: [List<Int>],
+) {
   start = field.cut('-').0.to_int() else never
   var doubts = "", rows = ""
   for at, name in names {
@@ -1457,7 +1481,8 @@ fn check_outcome(learned: CommandResult, field: Str, names: [Text], pairings: [L
     expect learned == in_doubt(doubts)
   } else {
     expect learned.exit_code == 0
-    expect learned.stdout.contains("moisture   {field}\nmax        100\n{rows}\n")
+    zero_row = if zero == 0 { "" } else { "zero       {zero}\n" }
+    expect learned.stdout.contains("moisture   {field}\n{zero_row}max        100\n{rows}\n")
   }
 }
 
