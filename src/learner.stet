@@ -2,7 +2,7 @@
 import ./amount { Amount, Scale, Zero, max_whole }
 import ./decoding { Table }
 import ./field { Field, number_in }
-import ./frame { FrameSize }
+import ./frame { Frame, FrameSize }
 import ./probes { IdBits, Indistinct, Probe, sends }
 import ./reading { BadReading, Match, Reading }
 import ./receiver { Signal }
@@ -107,6 +107,20 @@ pub fn learn(
     }
   }
 
+  // The harm would be a log that disagrees with the display, on a frame that had no reading.
+  claim every real: Field, frame: Frame, shown: Amount {
+    if succeeds
+        and choice is none
+        and real.start + real.width <= signal.frame_size
+        and (every matched in matches { fits(real, matched, Scale { places, zero }) })
+        and number_in(real, frame) is some(number)
+        and Scale { places, zero }.shows(number, shown)
+        and shown.places == places
+        and shown.units <= max_shown * 10.power(places) {
+      result.moisture_in(frame) == shown
+    }
+  }
+
   // No searched field that fits is passed over for another, or left off that list.
   claim every field: Field {
     if choice is none
@@ -128,8 +142,9 @@ pub fn learn(
 
   top = top_of(matches.map(each => each.reading), max_shown)
   scale = Scale { places: top.places, zero }
-  samples = matches.map(each => sample_of(each, capture_seconds, top, scale))
-  moisture = propose(samples, signal.frame_size, scale.number_for(top), choice)
+  top_sent = scale.number_for(top)
+  samples = matches.map(each => sample_of(each, capture_seconds, scale, top_sent))
+  moisture = propose(samples, signal.frame_size, top_sent, choice)
 
   var sightings = List<Probe>()
   for at, matched in matches {
@@ -159,11 +174,11 @@ pub fn top_of(readings: [Reading], max_shown: Max) -> Amount {
   Amount { units: max_shown * 10.pow(places), places }
 }
 
-fn sample_of(matched: Match, capture_seconds: Int, top: Amount, scale: Scale) -> Sample {
-  require matched.reading.shown.places <= top.places, top.places == scale.places
+fn sample_of(matched: Match, capture_seconds: Int, scale: Scale, top: Units) -> Sample {
+  require matched.reading.shown.places <= scale.places
 
   units = scale.number_for(matched.reading.shown)
-  if units > scale.number_for(top) {
+  if units > top {
     fail BadReading { reading: matched.reading, problem: :above_max }
   }
 
