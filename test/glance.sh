@@ -46,3 +46,9 @@ grep -q 'no field' err
 # Each bed is read just after its probe first sends, so it's only settled by all those before it.
 glance 60 0 $(seq 255 -1 0 | awk '{ printf "bed%d@0:%02d:%02d=100\n", $1, $1 / 30, $1 % 30 * 2 }')
 test "$(sed -n 's/^0:.*,bed\([0-9]*\),100,1,1$/\1/p' out)" = "$(seq 0 255)"
+
+# The same, on a display that shows 20 less than is sent.
+glance 60 0 --zero 20 $(seq 255 -1 0 | awk '{ printf "bed%d@0:%02d:%02d=80\n", $1, $1 / 30, $1 % 30 * 2 }')
+test "$(sed -n 's/^0:.*,bed\([0-9]*\),80,1,1$/\1/p' out)" = "$(seq 0 255)"
+sed '1,/^$/d' out > log
+"$PROGRAM" decode out rain.txt | cmp - log
