@@ -60,6 +60,17 @@ If your display shows several beds at once, write them all down together, and `-
 
 Each name gets a different sender, and each reading is compared with that sender's last burst that had begun by its time. Other senders, such as next door's, are logged as `?`. If the readings leave a name in doubt, there's no table, and you get lines such as `leeks could be 00111100 or 10100111`. Add another glance, from a time when those beds differ. At most 256 senders may have been heard by your latest reading.
 
+## A probe that sends more than it shows
+If your probe sends 98 when its display shows 78, give `learn` the option `--zero 20`, with or without `--glance`. `learn` doesn't search for that number, and one number serves all the probes in a table. It's a whole number from 0, the default, and with `--max` it may add up to 99,999. It counts whole units, so with one decimal, a field of 625 shows as 42.5.
+
+Readings, `--max`, the table's `max` and the log all stay in the display's numbers. A burst that comes to less than 0 or more than `max` isn't logged, and is counted with those that the display can't show. The table gets one more line, unless the number is 0:
+
+    moisture   21-27 high-first plain binary
+    zero       20
+    max        100
+
+It's printed before `max`, so a table that's cut off can't lose it and still be read. By hand, you can put it anywhere after `moisture`, such as at the table's end. That's above the blank line, since `decode` reads no further. A second `zero`, or one without a whole number from 0 to 99,999, is refused.
+
 ## With your own probes
 A capture is text with a line for each pulse, such as `500 2000`: the microseconds on, and then off. `#` or `;` begins a comment. A byte-order mark at the start is skipped, and so is a last line that stops after its first number. `learn` and `inspect` read it several times, so they need a file.
 
@@ -74,23 +85,25 @@ A year of one probe's pulses (870 MB) takes 2 or 3 seconds to decode and about 1
 ## Limits
 - **An id is a guess without `--id-bits`.** If your probes' frames all begin alike and you name only one, the others are logged under its name. Compare their frames with `inspect`, and give `--id-bits` enough bits to tell them apart.
 - **A glance can be compared with an older burst.** If the display caught a burst that your receiver missed or spoiled, the reading is compared with an older one, so glance again. Use the new glance in place of the old one, which may fit no field, or fit another sender that had the same number.
-- **The bits above `--max` aren't checked,** so 130 can be logged as 2. Widen `moisture` in the table by hand, as from `9-15` to `8-15`, and such values are left out of the log. If the display really goes that high, raise `--max`.
+- **The bits above `--max` plus `--zero` aren't checked,** so by default 130 can be logged as 2. Widen `moisture` in the table by hand, as from `9-15` to `8-15`, and such values are left out of the log. If the display really goes that high, raise `--max`.
+- **A `zero` that you add by hand doesn't widen `moisture`.** Check that it has enough bits for `max` plus `zero`, or learn again with `--zero`.
 - **A copy that's too badly wrecked isn't counted,** so the rest can win without it. In a pulse-width or gap-width code, a copy always counts if it has a pause on each side, exactly a frame's number of bits with no overlong pulse among them, and no more than half of its pulses odd. Beyond that, and in Manchester code, it may be taken for hiss. Hiss that happens to meet that rule counts as a copy. Distrust a line with fewer `copies` than your probe sends, and move the receiver closer.
 - **A separate preamble of over half a frame before each copy can't be learned.** It counts as a damaged copy, so no burst has a majority. No option helps, so it has to be taken out of the capture.
 - **A few Manchester frames can pass for pulse-width.** Learn from a longer capture, with more different values in it.
 
 ## What's proved
-These follow the nine rules in NOTES.md. The proofs take Stet's own library as correct. They're about the bits as they were read: that `learn` finds your probe's real code and frame size is only tested. Items 1, 2 and 8 are about `learn` without `--glance`, and item 9 says what's proved with it.
+These follow the ten rules in NOTES.md. The proofs take Stet's own library as correct. They're about the bits as they were read: that `learn` finds your probe's real code and frame size is only tested. Items 1, 2 and 8 are about `learn` without `--glance`, and item 9 says what's proved with it. All of them hold with any `--zero`.
 
 1. **Your readings.** The table that `learn` prints gives each reading from the burst that was matched to it. Logged with that table, the burst gets a line with the number that you typed, and the name if you gave one. Of the bursts that it's offered, a reading keeps the last that had begun by its second. A reading is called unusable just if it's over `--max`, is after the capture's end, or has no burst with a majority. *Only tested:* that each pass over the capture hands on every burst, once and in order.
-2. **No guessing.** Say that the probe really uses some run of up to 32 bits, in any of the styles, that your readings and `--max` are right, and that one reading has all of the display's decimals. Unless you use `--choose`, a table that's learned gives the same number as that run does, whenever that's no more than `--max`. A larger one can be logged wrongly, as 130 is logged as 2. If several fields fit, there's no table, and the list has one that's as good. Every field on the list gives every reading. One that fits is only left off if it has a bit that's worth more than `--max`, or is another name for a plainer field. *Only tested:* printing that list.
+2. **No guessing.** Say that the probe really uses some run of up to 32 bits, in any of the styles, that your readings, `--max` and `--zero` are right, and that one reading has all of the display's decimals. Unless you use `--choose`, a table that's learned gives the same number as that run does, whenever that's no more than `--max` plus `--zero`. A larger one can be logged wrongly, as 130 is logged as 2. If several fields fit, there's no table, and the list has one that's as good. Every field on the list gives every reading. One that fits is only left off if it has a bit that's worth more than `--max` plus `--zero`, or is another name for a plainer field. *Only tested:* printing that list.
 3. **The vote.** A burst is logged just if it has a winning frame whose value the display can show, and then in one line. A winner has more than half of the copies, with the damaged ones counted as NOTES.md says. It also has more than half of all the burst's bits, leaving out what NOTES.md calls noise. No such majority is missed among up to 64 undamaged copies. A piece with an odd width inside it never votes, no copy is counted in two bursts, and no burst ends before its silence has passed or the capture has ended. In a pulse-width or gap-width code, a run of a frame's bits is found to be a wrecked copy if it has no overlong pulse, an odd one before its last, and no more than half odd. That adds just one to the count. A run with no odd pulse is never taken for one. *Only tested:* cutting the capture into those runs and passing each on, wrecked copies that have sync or stop pulses, which bits the pulses stand for, how many bits a damaged Manchester copy had and whether it's noise, and that a burst does end once its silence has passed.
-4. **The table.** The lines that `learn` prints parse back to exactly the table that it logs with, and `decode` logs with the table that it parsed, by the same code. *Only tested:* splitting the table's file into those lines, and that `learn` and `decode` agree on its size limit.
+4. **The table.** The lines that `learn` prints parse back to exactly the table that it logs with, and `decode` logs with the table that it parsed, by the same code. *Only tested:* splitting the table's file into those lines, a `zero` line that's added by hand, and that `learn` and `decode` agree on its size limit.
 5. **Memory.** Adding a pulse to the histograms, to a code's trial or to a burst, matching a burst to a reading or a glance, and counting its sender, allocate nothing. The parser, a trial, the pulses that wait for a pause, the receiver, the list of senders and the log's counts have types that can't grow. A capture is only read a chunk at a time, and no line of a table is read past its first 256 KB. *Only measured, by hand:* the whole program's memory. `slow/memory.sh ./pulsecode` does that for a year's capture, thousands of senders, a 300 MB line and a burst that never ends, which all take about 1 MB, and for the worst table, which takes 6 MB.
 6. **No crash.** `learn`, `decode` and `inspect` can't overflow, index out of range or panic, whatever the capture or the table holds, unless a count of lines, bits or copies passes 2^56. That's checked at run time, and would take a capture of 2^55 lines. `simulate` also checks four facts about its own made-up frames at run time, and `--id-bits` checks again that a winning frame is long enough to have a sender. *Only tested:* that the commands finish, and that pairing 256 senders fits on the stack.
-7. **A cut table.** This is *only tested,* by cutting a printed table at each of its bytes.
+7. **A cut table.** This is *only tested,* by cutting a printed table at each of its bytes, with and without a `zero`.
 8. **Names.** With `--id-bits N`, each id in the table that `learn` prints has N bits and a name that you gave, and begins the frame of every reading with that name. A line only has a name if its frame begins with that name's id.
 9. **A glance.** If a table is printed, exactly one pairing fits its field, and its names and N-bit ids are that pairing, whatever order the readings are in. The table gives each reading, with its name, from the frame that was kept for its sender. Of the bursts that it's offered, a reading keeps each sender's last that had begun by its second. A reading is called unusable just if it's over `--max`, is after the capture's end, or has no sender's frame. Unless you use `--choose`, no searched field that fits is turned away, passed over or left off the list, and each one on the list fits. The senders that are found for a name are just those that it has in some pairing. *Only tested:* that each burst is offered once and in order, that a single pairing does get its table, the order of the names and of the refusals, the refusal of over 256 senders, printing the names in doubt, and `inspect`'s counts and times.
+10. **A zero.** The table that `learn` prints has your `--zero`, with or without `--glance`. A line's moisture is the field's number minus the table's `zero` whole units, and a burst that comes to less than 0 or more than `max` is counted and not logged. On the terms of item 2, and so without `--glance` or `--choose`, the table gives what the display shows for every frame that shows from 0 to `--max`, even one that you gave no reading for.
 
 ## What's only tested
 Besides what's marked above: the numbers that are read from a capture, the squelch, the clusters, that a byte-order mark and half a last line are skipped, that hiss is taken for noise, that lost output stops a command, that names which can be told apart are accepted, the messages and the exit codes.

@@ -51,8 +51,8 @@ pub spec fn explains(field: Field, samples: [Sample]) -> Bool {
 }
 
 // The fields that rule 2 is about, in words that share nothing with the search. Such a field is
-// inside the frame, has no bit that's worth more than `top`, and isn't just another
-// name for a plainer one.
+// inside the frame, has no bit that's worth more than `top`, and isn't just another name for a
+// plainer one.
 pub spec fn is_searched(field: Field, frame_size: Int, top: Int) -> Bool {
   is_alias = (field.width == 1 and field.style.order is :low_first)
     or (field.width <= 4 and field.style.digits is :bcd)
