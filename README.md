@@ -92,18 +92,33 @@ A year of one probe's pulses (870 MB) takes 2 or 3 seconds to decode and about 1
 - **A few Manchester frames can pass for pulse-width.** Learn from a longer capture, with more different values in it.
 
 ## What's proved
-These follow the ten rules in NOTES.md. The proofs take Stet's own library as correct. They're about the bits as they were read: that `learn` finds your probe's real code and frame size is only tested. Items 1, 2 and 8 are about `learn` without `--glance`, and item 9 says what's proved with it. All of them hold with any `--zero`.
+These follow the ten rules in NOTES.md, and hold with any `--zero`. The proofs take Stet's own library as correct. Items 1, 2 and 8 are about `learn` without `--glance`, and item 9 says what's proved with it. A *field* is the run of bits in a frame that a table reads the moisture from.
 
-1. **Your readings.** The table that `learn` prints gives each reading from the burst that was matched to it. Logged with that table, the burst gets a line with the number that you typed, and the name if you gave one. Of the bursts that it's offered, a reading keeps the last that had begun by its second. A reading is called unusable just if it's over `--max`, is after the capture's end, or has no burst with a majority. *Only tested:* that each pass over the capture hands on every burst, once and in order.
-2. **No guessing.** Say that the probe really uses some run of up to 32 bits, in any of the styles, that your readings, `--max` and `--zero` are right, and that one reading has all of the display's decimals. Unless you use `--choose`, a table that's learned gives the same number as that run does, whenever that's no more than `--max` plus `--zero`. A larger one can be logged wrongly, as 130 is logged as 2. If several fields fit, there's no table, and the list has one that's as good. Every field on the list gives every reading. One that fits is only left off if it has a bit that's worth more than `--max` plus `--zero`, or is another name for a plainer field. *Only tested:* printing that list.
-3. **The vote.** A burst is logged just if it has a winning frame whose value the display can show, and then in one line. A winner has more than half of the copies, with the damaged ones counted as NOTES.md says. It also has more than half of all the burst's bits, leaving out what NOTES.md calls noise. No such majority is missed among up to 64 undamaged copies. A piece with an odd width inside it never votes, no copy is counted in two bursts, and no burst ends before its silence has passed or the capture has ended. In a pulse-width or gap-width code, a run of a frame's bits is found to be a wrecked copy if it has no overlong pulse, an odd one before its last, and no more than half odd. That adds just one to the count. A run with no odd pulse is never taken for one. *Only tested:* cutting the capture into those runs and passing each on, wrecked copies that have sync or stop pulses, which bits the pulses stand for, how many bits a damaged Manchester copy had and whether it's noise, and that a burst does end once its silence has passed.
-4. **The table.** The lines that `learn` prints parse back to exactly the table that it logs with, and `decode` logs with the table that it parsed, by the same code. *Only tested:* splitting the table's file into those lines, a `zero` line that's added by hand, and that `learn` and `decode` agree on its size limit.
-5. **Memory.** Adding a pulse to the histograms, to a code's trial or to a burst, matching a burst to a reading or a glance, and counting its sender, allocate nothing. The parser, a trial, the pulses that wait for a pause, the receiver, the list of senders and the log's counts have types that can't grow. A capture is only read a chunk at a time, and no line of a table is read past its first 256 KB. *Only measured, by hand:* the whole program's memory. `slow/memory.sh ./pulsecode` does that for a year's capture, thousands of senders, a 300 MB line and a burst that never ends, which all take about 1 MB, and for the worst table, which takes 6 MB.
-6. **No crash.** `learn`, `decode` and `inspect` can't overflow, index out of range or panic, whatever the capture or the table holds, unless a count of lines, bits or copies passes 2^56. That's checked at run time, and would take a capture of 2^55 lines. `simulate` also checks four facts about its own made-up frames at run time, and `--id-bits` checks again that a winning frame is long enough to have a sender. *Only tested:* that the commands finish, and that pairing 256 senders fits on the stack.
+Three gaps are shared by several rules:
+- **The proofs are about the bits as they were read.** It's only tested that `learn` finds your probe's real code and frame size, and that each pass over a capture hands on every burst, once and in order.
+- **A reading is matched by its time.** Nothing proves that this finds the burst that your display was showing. If your receiver missed that one, an older burst or another probe's is used.
+- **Only the field's own bits are checked against `max`.** If your probe sends more than `--max` plus `--zero`, the log can have a wrong number. By default, 130 is logged as 2, and with `--zero 20`, so is 150.
+
+1. **Your readings.** A reading is matched to the last burst that had begun by its second. With the table that `learn` prints, that burst is logged with the number that you typed, and the name if you gave one. A reading is called unusable just if it's over `--max`, is after the capture's end, or has no such burst or one with no majority.
+2. **No guessing.** Suppose that your probe really uses a field of up to 32 bits, in a style that NOTES.md lists. Suppose too that `--max` and `--zero` are right, that each reading is what its matched burst sent, and that one has all of the display's decimals. Then, unless you use `--choose`, a table that's learned gives what the display shows for every frame that shows from 0 to `--max`, even one that you gave no reading for. If several fields fit, there's no table. Each field on the list that you get gives every reading, and one of them would make such a table. A field that fits is only left off if it has a bit that's worth more than `--max` plus `--zero`, or is another name for a plainer field. *Only tested:* printing that list.
+3. **The vote.** A burst gets one line if it has a winning frame whose field gives a number from 0 to `max`, and otherwise none. NOTES.md says what a piece, an odd width, noise and a damaged copy are.
+   - A winner has more than half of the copies, counting the damaged ones, and more than half of the bits that aren't noise. No such majority is missed among up to 64 undamaged copies.
+   - A piece with an odd width inside it never votes, and no copy is counted in two bursts.
+   - No burst ends before the table's silence has passed or the capture has ended. That it does end then isn't proved, and nor is it that the table has your `--silence`.
+   - In a pulse-width or gap-width code, a run of pulses that has a frame's number of bits counts as just one wrecked copy if no pulse is overlong, one before the last is odd, and no more than half are odd. A run with no odd pulse never does.
+   - *Only tested:* cutting the capture into those runs and passing each on, wrecked copies that have sync or stop pulses, which bits the pulses stand for, and how many bits a damaged Manchester copy had and whether it's noise.
+4. **The table.** The lines that `learn` prints read back as exactly the table that it logs with, and `decode` logs with the table that it read, by the same code. *Only tested:* splitting the table's file into those lines, a `zero` line that's added by hand, and that `learn` and `decode` agree on the size limit.
+5. **Memory.** It takes no new memory to add a pulse to the histograms, to a code's trial or to a burst, to match a burst to a reading or a glance, or to count its sender. The parser, a trial, the pulses that wait for a pause, the receiver, the list of senders and the log's counts each have a fixed size. A capture is only read a chunk at a time, and no line is read past a table's first 256 KB. *Only measured, by hand:* the whole program's memory. `slow/memory.sh ./pulsecode` does that for a year's capture, thousands of senders, a 300 MB line and a burst that never ends, which all take about 1 MB, and for the worst table, which takes 6 MB.
+6. **No crash.** `learn`, `decode` and `inspect` can't overflow, index out of range or panic, whatever the capture or the table holds. *Checked as they run, and not proved:* that no count of lines, bits or copies passes 2^56, which would take a capture of 2^55 lines, and that a winning frame is long enough for `--id-bits`. `simulate` checks four facts about its own made-up frames in that way. *Only tested:* that the commands finish, and that pairing 256 senders fits on the stack.
 7. **A cut table.** This is *only tested,* by cutting a printed table at each of its bytes, with and without a `zero`.
 8. **Names.** With `--id-bits N`, each id in the table that `learn` prints has N bits and a name that you gave, and begins the frame of every reading with that name. A line only has a name if its frame begins with that name's id.
-9. **A glance.** If a table is printed, exactly one pairing fits its field, and its names and N-bit ids are that pairing, whatever order the readings are in. The table gives each reading, with its name, from the frame that was kept for its sender. Of the bursts that it's offered, a reading keeps each sender's last that had begun by its second. A reading is called unusable just if it's over `--max`, is after the capture's end, or has no sender's frame. Unless you use `--choose`, no searched field that fits is turned away, passed over or left off the list, and each one on the list fits. The senders that are found for a name are just those that it has in some pairing. *Only tested:* that each burst is offered once and in order, that a single pairing does get its table, the order of the names and of the refusals, the refusal of over 256 senders, printing the names in doubt, and `inspect`'s counts and times.
-10. **A zero.** The table that `learn` prints has your `--zero`, with or without `--glance`. A line's moisture is the field's number minus the table's `zero` whole units, and a burst that comes to less than 0 or more than `max` is counted and not logged. On the terms of item 2, and so without `--glance` or `--choose`, the table gives what the display shows for every frame that shows from 0 to `--max`, even one that you gave no reading for.
+9. **A glance.** A *pairing* gives each name a different sender, and it *fits* a field that then gives every reading.
+   - A reading is compared with each sender's last burst that had begun by its second. It's called unusable just if it's over `--max`, is after the capture's end, or has no such burst.
+   - If a table is printed, exactly one pairing fits its field, and the table has that pairing's names and N-bit ids, whatever order the readings are in. It gives each reading, with its name, from that sender's burst.
+   - Unless you use `--choose`, no table is printed if a second field fits. A list of fields has just those that fit. Both leave out the same fields as item 2's list. Item 2's promise about frames that had no reading isn't proved for a glance.
+   - The senders that are found for a name are just those that it has in some pairing that fits.
+   - *Only tested:* that a single pairing does get its table, and several fields their list, the order of the names and of the refusals, the refusal of over 256 senders, printing the names in doubt, and `inspect`'s counts and times.
+10. **A zero.** The table that `learn` prints has your `--zero`, with or without `--glance`. A line's moisture is the field's number minus the table's `zero` whole units. If that's less than 0 or more than `max`, the burst is counted and not logged. That the log shows the same numbers as your display is proved for your own readings, and beyond them only on the terms of item 2.
 
 ## What's only tested
 Besides what's marked above: the numbers that are read from a capture, the squelch, the clusters, that a byte-order mark and half a last line are skipped, that hiss is taken for noise, that lost output stops a command, that names which can be told apart are accepted, the messages and the exit codes.
