@@ -67,3 +67,108 @@ README.md or NOTES.md names each of these gaps. I tried them, and they could hur
 10. **Two refusals blame the readings.** A separate preamble of over half a frame gets `use another reading`, though none would do. Three Manchester frames that pass for pulse-width (5 of 1,500 tries) get `check their times and values`.
 
 A `zero` that's added by hand to too narrow a field was harmless in my tries: those bursts were left out, and counted.
+
+## 2027-01-08, of d8a8ccf
+Five more bugs. The code is the same as in the review above, so its bugs and gaps still stand.
+
+### What I tried
+- 5,880 captures of three probes with close widths, heavy jitter, or clocks that differ or drift, and probes whose pulses are stretched by different amounts (bugs 1 and 3).
+- Probes that send every 10 to 60 minutes, in up to three days of hiss (bug 4).
+- 1,800 probes with an offset and no `--zero` (bug 2).
+- 12,000 captures of one to eight bursts, with each table that was learned then tried on every value from 0 to 100. Five were wrong (gap 13).
+- 24,000 bursts with wrecked copies, with and without sync and stop pulses, in frames of 8 to 256 bits. I found no fault in the count of copies.
+- Manchester stop pulses at five distances, a mains hum, a second make, and an id after the moisture.
+- Names in other scripts, odd `--silence` values, closed standard streams, and a capture that `learn` appends to.
+
+### Bug 1: a bed vanishes if its pulses arrive a little shorter than the others'
+A receiver stretches a near probe's pulses and shrinks a far one's. Here that's by 70 us in 500, and no copy is damaged.
+
+    ./pulsecode simulate --damage 0 --probes 3 > even.txt
+    awk '/#/ { by = /leeks/ ? -70 : 70 } !/#/ { $1 += by; $2 -= by } 1' even.txt > far.txt
+    ./pulsecode learn far.txt 0:00:00=71 0:10:00=66 0:00:40=33
+    ./pulsecode learn far.txt beans@0:00:00=71 leeks@0:10:20=43 squash@0:00:40=33
+
+**Right:** 180 lines from each. The probes are one make, with one code and one frame size. One table can read them all: the one that's learned from even.txt logs all 180 bursts of far.txt, each with 5 of 5 copies.
+
+**Seen:** the first exits with 0 and says `logged 120 of 120 bursts`. The leeks' 60 bursts aren't logged or counted, and `inspect --id-bits 8` doesn't list their sender. The second exits with 1 and says `no field gives every reading, so check their times and values`. A glance is refused too.
+
+It happens in all three codes, at 70, 80 and 100 us, but not at 60. A gap-width probe whose clock is 30% slower than another's vanishes in the same way.
+
+### Bug 2: a probe with an offset can get a wrong table, where NOTES.md says it's refused
+This is the ticket's probe, whose display shows 20 less than it sends, before the gardener knows to give `--zero`.
+
+    ./pulsecode simulate --damage 0 > quiet.txt
+    ./pulsecode learn quiet.txt 0:10:00=46
+    ./pulsecode learn quiet.txt 0:00:00=51 0:03:00=50
+
+**Right:** no table. NOTES.md says that a sensor with "an offset that `--zero` doesn't give, has no such field, and is refused".
+
+**Seen:** exit 0 and a full log from each, with no warning. The display falls from 51 to 22 in that hour. The first table reads the id as the moisture, and always logs 46. The second reads the temperature, and logs 50 to 53.
+
+With random probes and this offset, 14 of 150 got a wrong table from one reading, 4 from two, and none from three. An offset of 64 is worse: 40 of 150 from three readings. With 41, 23 and 55, it logs 78 as 14.
+
+These fields do give every reading, as SPEC.md asks, so the owner may prefer to withdraw the promise.
+
+### Bug 3: two widths that differ by 45% are taken for one
+This flawless probe has gaps of 950 and 1,380 us, with the simulator's usual jitter.
+
+    awk '!/#/ { gap = $2
+      if (gap < 1400) $2 = int(gap * 0.95); else if (gap < 2800) $2 = int(gap * 0.69)
+      owed += gap - $2; if (gap > 1e6) { $2 += owed; owed = 0 } } 1' quiet.txt > close.txt
+    ./pulsecode learn close.txt 0:00:00=71 0:10:00=66 0:18:00=62
+
+**Right:** a table of 36 bits, and 60 lines. NOTES.md only asks that two widths "differ by over 30%". They don't overlap: the short gaps run from 855 to 1,045 us, and the long ones from 1,242 to 1,517. A table with `gaps-us 600-1140 1141-2000` logs all 60.
+
+**Seen:** exit 1, with `no field gives every reading, so check their times and values`. `inspect` shows one width of 1,151 us for both, and `frames of 184 bits`.
+
+With 10% jitter, 36 of 120 random probes were refused when the widths were 33% apart, 2 at 40%, and none at 50%. Pulse-width codes fail in the same way.
+
+### Bug 4: `learn` refuses twelve hours of a capture, though it learns from the first six
+Save this as rare.py. It keeps one burst in each half hour, and fills the other minutes with hiss that's spread over many doublings.
+
+    import random, sys
+    random.seed(1)
+    for minute, burst in enumerate(sys.stdin.read().split('#')[1:]):
+        if minute % 30 == 10:
+            print('#' + burst, end='')
+            continue
+        left = 60000000
+        while left > 50000:
+            on, off = (int(2 ** random.uniform(4, 14)) for _ in range(2))
+            print(on, off)
+            left -= on + off
+        print(50, left - 50)
+
+Then run:
+
+    ./pulsecode simulate --damage 0 --minutes 360 | python3 rare.py > six.txt
+    ./pulsecode simulate --damage 0 --minutes 720 | python3 rare.py > twelve.txt
+    ./pulsecode learn six.txt 0:10:00=66 0:40:00=51 1:10:00=36 > table.txt
+    ./pulsecode learn twelve.txt 0:10:00=66 0:40:00=51 1:10:00=36
+
+**Right:** a table like the first, and 24 lines, as `decode table.txt twelve.txt` gives. The readings and their bursts are the same, and the rest is more of the same.
+
+**Seen:** exit 1, with `reading 0:40:00=51: its burst has no majority, so use another reading`. It's refused in all three codes.
+
+`inspect` says `transitions, in frames of 8 bits`, as in the first review's bug 1. But here its widths are right, and hiss is only about 5% of their counts. It's touchy: with `left > 2000000`, every length that I tried was learned, up to a day.
+
+### Bug 5: a table and a capture in one pipe lose the capture's start
+This one is minor.
+
+    { sed '/^$/q' table.txt; ./pulsecode simulate --minutes 5; } > both.txt
+    cat both.txt | ./pulsecode decode /dev/stdin
+
+**Right:** a log of all five bursts, or a refusal, as `decode -` gives.
+
+**Seen:** exit 0 and `logged 2 of 3 bursts`. The first two bursts are gone, and the log's times are two minutes early. Another capture got `capture line 1: expected two whole numbers`.
+
+### For the owner to decide
+These follow the ten above. README.md or NOTES.md names or implies each one.
+
+11. **A Manchester probe with a stop pulse can lose half of its log.** README.md says "with or without a stop pulse", and NOTES.md that the gap before it "can be one bit more". With a 150 us pulse 500 us after each copy's last one, the frame's size depends on its last bit. Of 60 flawless bursts, 28 had no majority, and a reading at one of those is refused.
+12. **An id after the moisture swaps the beds, with no warning.** With frames of temperature, moisture and id, beans at 18 degrees and leeks at 19 got those temperatures as their ids. When the beans warmed to 19, they were logged as `leeks`.
+13. **Manchester that passes for pulse-width can give a wrong table,** and not just the refusal in gap 10. One burst of `00000010 01010000`, read as 80, gave a table with exit 0. Of the values from 0 to 100, it then logged 54, and 53 of them wrongly.
+14. **Next door's busier sensor stops `learn`, which blames the readings.** With a second make in the capture, seven of nine mixes got `use another reading` or `check their times and values`. No option picks the make.
+15. **A steady hum hides a probe that seldom sends.** With a 50 Hz blip between the bursts, a probe that sends each minute was learned. One that sends every five was refused in all three codes, mostly with `neither the pulses nor the gaps come in two widths`.
+16. **A lost copy can make two lines of one burst.** With copies 250 ms apart and the fourth of five lost, the fifth was logged by itself, as 1 of 1. A longer `--silence` should avoid it.
+17. **A capture whose lines end in a bare CR is one comment,** if it begins with one. `decode` says `logged 0 of 0 bursts`, and exits with 0.
