@@ -462,12 +462,14 @@ test "a file that's too large for a table is refused at its first mistake" with 
   })
 }
 
-// Writes bursts a minute apart.
-fn minutes_of(bursts: [List<Durations>]) -> Text {
+fn minutes_of(bursts: [List<Durations>]) -> Text { spaced(bursts, 60_000_000) }
+
+// Writes bursts that begin this many microseconds apart.
+fn spaced(bursts: [List<Durations>], apart: Int) -> Text {
   var text = ""
   for burst in bursts {
     var pulses = copy burst
-    pulses[pulses.size - 1].off += 60_000_000 - burst.sum(pulse => pulse.on + pulse.off)
+    pulses[pulses.size - 1].off += apart - burst.sum(pulse => pulse.on + pulse.off)
     text.add(text_of(pulses))
   }
 
@@ -1484,6 +1486,46 @@ fn check_outcome(
     zero_row = if zero == 0 { "" } else { "zero       {zero}\n" }
     expect learned.stdout.contains("moisture   {field}\n{zero_row}max        100\n{rows}\n")
   }
+}
+
+// Three copies of a frame with a byte of id, a byte of moisture and 1010.
+fn twenty_bits(id: Int, moisture: Int) -> List<Durations> {
+  thrice(Sensor.gaps.radio().send(bits_of(id, 8) + bits_of(moisture, 8) + bits_of(0b1010, 4)))
+}
+
+const four_turns = [58, 41, 23, 78]
+
+// Takes bursts that are to be 20 seconds apart, whose moistures begin with `four_turns`. Three
+// readings leave two fields, and the fourth has to give a log of every copy.
+fn check_is_learned(bursts: [List<Durations>], shown: [Int], frame_size: Int, copies: Int) {
+  command = "learn capture 0:00:05=58 0:00:25=41 0:00:45=23"
+  var log = "\n\ntime,moisture,agreeing,copies\n"
+  for at, moisture in shown {
+    log.add("{clock.format(20 * at)},{moisture},{copies},{copies}\n")
+  }
+
+  with_tool(() => {
+    write_file("capture", spaced(bursts, 20_000_000))
+    asked = run_command(command)
+    expect asked.stderr.contains("2. bits 10-15 ") and asked.exit_code == 3 and asked.stdout == ""
+    learned = run_command("{command} 0:01:05=78").stdout
+    expect learned.contains("frame-bits {frame_size}\n") and learned.ends_with(log)
+  })
+}
+
+fn stretched(pulses: [Durations], micros: Int) -> List<Durations> {
+  pulses.map(pulse => Durations { on: pulse.on + micros, off: pulse.off - micros })
+}
+
+test "a far bed is logged, though its pulses are 70 us short and the others' 70 us long"
+    with scenarios {
+  shown = [58, 41, 23, 78, 34, 54]
+  bursts = List.filled_by(6, at => {
+    (id, stretch) = [(0xa7, 70), (0x3c, -70), (0xa9, 70)][at % 3]
+    stretched(twenty_bits(id, shown[at]), stretch)
+  })
+
+  check_is_learned(bursts, shown, 20, 3)
 }
 
 // A Plain value owns no memory, so this only compiles for a type that can't grow.
