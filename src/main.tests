@@ -4,6 +4,7 @@ import sim
 import server/scenarios { CommandResult, becomes_true, run_command, start_command, write_file }
 import ./frame { Frame }
 import ./helpers { Sensor }
+import ./line_code { Scheme }
 import ./listener
 import ./slicer
 import ./transmitter { Durations, bits_of }
@@ -1526,6 +1527,54 @@ test "a far bed is logged, though its pulses are 70 us short and the others' 70 
   })
 
   check_is_learned(bursts, shown, 20, 3)
+}
+
+type JitterPercent = Int where 0 <= it <= 10
+
+fn jittered(pulses: [Durations], percent: JitterPercent, edit rng: random.Rng) -> List<Durations> {
+  pulses.map(pulse => Durations {
+    on: pulse.on + pulse.on * rng.between(-10 * percent, 10 * percent) / 1000,
+    off: pulse.off + pulse.off * rng.between(-10 * percent, 10 * percent) / 1000,
+  })
+}
+
+fn random_frames(count: Size, edit rng: random.Rng) -> List<List<Bool>> {
+  List.filled_by(count, _ => bits_of(0xa7, 8) + bits_of(rng.below(1 << 28), 28))
+}
+
+// Takes a burst of three copies for each frame. Checks that the code and the size are found, and
+// that every copy is read as it was sent.
+fn check_all_are_read(scheme: Scheme, frames: [List<Bool>], bursts: [List<Durations>]) {
+  var expected: List<Text> = ["code: {scheme.label}, in frames of {frames[0].size} bits"]
+  for at, bits in frames {
+    expected.push("{clock.format(60 * at)}  {Frame.of(bits).binary()}  3 of 3 copies")
+  }
+
+  with_tool(() => {
+    write_file("capture", minutes_of(bursts))
+    expect run_command("inspect capture").stdout.lines()[3..].join("\n") == expected.join("\n")
+  })
+}
+
+type Stretch = Int where -100 <= it <= 100
+type Stretches = List<Stretch> where it.size <= 5
+
+test "every bed is read, however its pulses are stretched, by up to 100 us either way" (
+  scheme: Scheme,
+  stretch: Stretch,
+  others: Stretches,
+  jitter: JitterPercent,
+  seed: u32,
+) with scenarios {
+  var rng = random.new(seed)
+  beds = [stretch, -stretch] + others
+  frames = random_frames(2 * beds.size, edit rng)
+  bursts = List.filled_by(frames.size, at => {
+    sent = jittered(thrice(transmitter.typical(scheme).send(frames[at])), jitter, edit rng)
+    stretched(sent, beds[at % beds.size])
+  })
+
+  check_all_are_read(scheme, frames, bursts)
 }
 
 // A Plain value owns no memory, so this only compiles for a type that can't grow.
