@@ -55,6 +55,16 @@ pub fn Histogram.add(edit self, width: Width) {
   @bins[bin_of(width)].absorb(Cluster { count: 1, total: width })
 }
 
+// Counts the durations in the bins whose means pass the test.
+pub fn Histogram.count(self, is_wanted: fn(Width) -> Bool) -> Size {
+  var count: Size = 0
+  for bin in @bins {
+    if bin.count > 0 and is_wanted(bin.mean()) { count = add_counts(count, bin.count) }
+  }
+
+  count
+}
+
 // Returns the clusters, largest first. It leaves out those with under 1/128 of the durations, which
 // are noise. No two of them are near each other.
 pub fn Histogram.clusters(self) -> List<Cluster> {

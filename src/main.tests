@@ -6,6 +6,7 @@ import ./frame { Frame }
 import ./helpers { Sensor }
 import ./line_code { Scheme }
 import ./listener
+import ./rehearsal
 import ./slicer
 import ./transmitter { Durations, bits_of }
 import ./trial
@@ -1577,6 +1578,17 @@ test "every bed is read, however its pulses are stretched, by up to 100 us eithe
   check_all_are_read(scheme, frames, bursts)
 }
 
+test "a width that's too far from the rest for a far bed's is still damage" with scenarios {
+  var bursts = drying.map(moisture => thrice(two_bytes(:gaps, moisture)))
+  width = each(200, 250)
+  for at in [5, 7, 9] { bursts[1][at].on = width }
+  with_tool(() => {
+    write_file("capture", minutes_of(bursts))
+    expect run_command("learn capture {drying_readings}").stdout
+      .ends_with(drying_log.replace("41,3,3", "41,2,3"))
+  })
+}
+
 // A Plain value owns no memory, so this only compiles for a type that can't grow.
 fn has_fixed_size<T: Plain>() -> Bool { true }
 
@@ -1585,6 +1597,7 @@ test "what's kept from one line or burst to the next can't grow" {
   expect has_fixed_size<slicer.Slicer>()
   expect has_fixed_size<trial.Trial>()
   expect has_fixed_size<listener.Listener>()
+  expect has_fixed_size<rehearsal.Rehearsal>()
   expect has_fixed_size<Receiver>()
   expect has_fixed_size<Logbook>()
   expect has_fixed_size<Roster>()

@@ -7,6 +7,7 @@ import ./line_code { LineCode }
 import ./listener { Listener }
 import ./output
 import ./receiver { Burst, Signal }
+import ./rehearsal { Rehearsal }
 import ./slicer { Piece, Slicer }
 import ./survey { Survey }
 import ./trial { Trial }
@@ -64,7 +65,23 @@ pub fn take_survey(edit input: io.Reader) -> (Survey, Micros) {
 pub fn find_signal(edit input: io.Reader, survey: Survey, silence: Micros) -> Signal {
   code = find_code(edit input, survey) else fail Unreadable.no_code
   frame_size = find_frame_size(edit input, code) else fail Unreadable.no_frames
-  Signal { code, frame_size, silence }
+  signal = Signal { code, frame_size, silence }
+  fullest_log(edit input, signal, [Signal { ..signal, code: survey.recentered(code) }])
+}
+
+// Returns the first signal, unless one of the others gives a better log of the whole capture.
+fn fullest_log(edit input: io.Reader, first: Signal, others: [Signal]) -> Signal {
+  var signals: List<Signal> = [first]
+  for other in others { signals.push_unique(other) }
+  if signals.size == 1 { return first }
+  var rehearsals = signals.map(Rehearsal.new)
+  rewind(edit input)
+  _ = each_pulse(edit input, pulse => {
+    for edit rehearsal in rehearsals { rehearsal.add(pulse) }
+  })
+
+  for edit rehearsal in rehearsals { rehearsal.finish() }
+  (rehearsals.max_by(rehearsal => rehearsal.score()) else never).signal
 }
 
 // There can be nearly 200 guesses, so a long capture is only tried in evenly spaced stretches.

@@ -13,6 +13,10 @@ const tolerance_percent = 40
 const pulses_tried = 4
 const gaps_tried = 5
 
+// A receiver stretches a near probe's pulses and shrinks a far one's, by up to 100 us, and the gaps
+// make up the difference. So one width can have clusters that are 200 us apart, or a little more.
+const max_spread = 220
+
 pub type Survey {
   pub readonly pulse_count: Size = 0,
   pub readonly on: Histogram = Histogram.new(),
@@ -67,7 +71,7 @@ pub fn Survey.guesses(self) -> List<Guess> {
 // Returns each of the `count` commonest widths by itself, and then each pair of them.
 fn choices_in(durations: Histogram, count: Size) -> List<Widths> {
   side = Side.of(durations.clusters()) else return []
-  means = side.clusters.first_items(count).map(cluster => cluster.mean())
+  means = means_of(side.clusters.first_items(count))
   var choices = means.map(mean => Widths { short: side.range_around(mean) })
   for a in 0..means.size {
     for b in 0..a {
@@ -79,6 +83,60 @@ fn choices_in(durations: Histogram, count: Size) -> List<Widths> {
   }
 
   choices
+}
+
+// A code may fit just the near probes, or just the far ones. Returns one that's centered between
+// them.
+pub fn Survey.recentered(self, code: LineCode) -> LineCode {
+  LineCode { scheme: code.scheme, on: recentered(code.on, @on), off: recentered(code.off, @off) }
+}
+
+// Moves the short width to where its range takes in the most, if that's more than it does now. The
+// probes' long widths are near enough to each other to make one cluster.
+fn recentered(widths: Widths, durations: Histogram) -> Widths {
+  claim (result.long is none) == (widths.long is none)
+
+  means = means_of(durations.clusters())
+  short = commonest_in(widths.short, means) else return widths
+  long = commonest_in(widths.long else widths.short, means) else return widths
+
+  var best = List<Widths>(), most = taken_in(widths.short, short, widths, durations) + 1
+  for shift in -max_spread..max_spread by 20 {
+    invariant every each in best { (each.long is none) == (widths.long is none) }
+
+    center = Width.of(short + shift) else continue
+
+    // The ranges still stop short of a pause or a sync, but not of another probe's clusters.
+    var others = means.filter(mean => mean > long + long / 10 + max_spread)
+    moved = if widths.long is none {
+      Widths { short: range_around(center, others) }
+    } else {
+      if center >= long { break }
+      others.extend([center, long])
+      Widths { short: range_around(center, others), long: range_around(long, others) }
+    }
+
+    count = taken_in(moved.short, short, widths, durations)
+    if count > most { best.clear() }
+    if count >= most { best.push(moved) }
+    most = max(most, count)
+  }
+
+  best.get(best.size / 2) else widths
+}
+
+// Counts the durations that could be some probe's `short` width, and are in the range with half a
+// bin to spare.
+fn taken_in(range: Range, short: Width, widths: Widths, durations: Histogram) -> Size {
+  durations.count(width => {
+    (width - short).abs() <= max_spread
+      and widths.classify(width) is not :long
+      and range.low + width / 16 <= width <= range.high - width / 16
+  })
+}
+
+fn commonest_in(range: Range, means: [Width]) -> Width? {
+  means.first_where(mean => range.low <= mean <= range.high)
 }
 
 fn Survey.explains_gaps(self, code: LineCode) -> Bool {
@@ -154,17 +212,30 @@ fn Side.two_widths(self) -> Widths {
   Widths { short: @range_around(short), long: @range_around(long) }
 }
 
-// The range stops at the geometric mean of this width and a neighbor, so that ranges never overlap.
 fn Side.range_around(self, mean: Width) -> Range {
   claim result.low <= mean <= result.high
   claim every other in @clusters { stops_short(result.low, result.high, mean, other.mean()) }
 
+  range_around(mean, means_of(@clusters))
+}
+
+fn means_of(clusters: [Cluster]) -> List<Width> {
+  proved require every cluster in clusters { cluster.count > 0 }
+
+  clusters.map(cluster => cluster.mean())
+}
+
+// The range stops at the geometric mean of this width and a neighbor, so that ranges never overlap.
+fn range_around(mean: Width, others: [Width]) -> Range {
+  claim result.low <= mean <= result.high
+  claim every other in others { stops_short(result.low, result.high, mean, other) }
+
   margin = mean * tolerance_percent / 100
   var low = mean - margin, high = mean + margin
-  for other in @clusters {
-    border = geometric_mean(mean, other.mean())
-    if other.mean() < mean { low = max(low, border + 1) }
-    if other.mean() > mean { high = min(high, border) }
+  for other in others {
+    border = geometric_mean(mean, other)
+    if other < mean { low = max(low, border + 1) }
+    if other > mean { high = min(high, border) }
   }
 
   Range { low, high }
