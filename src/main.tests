@@ -1589,6 +1589,61 @@ test "a width that's too far from the rest for a far bed's is still damage" with
   })
 }
 
+const long_table = two_byte_table.replace("bits 16", "bits 36")
+
+fn long_frame(id: Int, moisture: Int) -> List<Bool> {
+  bits_of(id, 8) + bits_of(moisture, 8) + bits_of(0xa65c5, 20)
+}
+
+fn long_copy(id: Int, moisture: Int) -> List<Durations> {
+  Sensor.gaps.radio().send(long_frame(id, moisture))
+}
+
+// Writes pulses, and then enough silence to fill this many milliseconds.
+fn lasting(ms: Int, pulses: [Durations]) -> Text { spaced([copy pulses], 1000 * ms) }
+
+fn nine_strays() -> List<Durations> { Sensor.gaps.radio().send(bits_of(0, 8)) }
+
+fn check_decodes(parts: [Text], log: Str) {
+  with_tool(() => {
+    write_file("table", long_table)
+    decoded = run_command("decode table", input: parts.join(""))
+    expect decoded.stdout == "time,moisture,agreeing,copies\n{log}" and decoded.exit_code == 0
+  })
+}
+
+test "stray pulses between two probes' bursts don't join them" with scenarios {
+  check_decodes(
+    [
+      lasting(620, thrice(long_copy(0xa7, 71))),
+      lasting(420, nine_strays()),
+      lasting(8960, thrice(long_copy(0x3c, 48))),
+    ],
+    "0:00:00,71,3,3\n0:00:01,48,3,3\n",
+  )
+}
+
+fn in_three_pieces(take pulses: List<Durations>) -> List<Durations> {
+  for at in [11, 23] { pulses[at].off = 4000 }
+  pulses
+}
+
+test "a faded copy sets a burst's time and holds it open, and stray pulses don't" with scenarios {
+  check_decodes(
+    [
+      lasting(19_700, thrice(long_copy(0xa7, 71))),
+      lasting(300, nine_strays()),
+      lasting(19_700, thrice(long_copy(0xa7, 70))),
+      lasting(300, in_three_pieces(long_copy(0xa7, 69))),
+      lasting(20_000, long_copy(0xa7, 69) + long_copy(0xa7, 69)),
+      lasting(400, long_copy(0xa7, 68)),
+      lasting(400, in_three_pieces(long_copy(0xa7, 68))),
+      lasting(9200, long_copy(0xa7, 68)),
+    ],
+    "0:00:00,71,3,3\n0:00:20,70,3,3\n0:00:39,69,2,3\n0:01:00,68,2,3\n",
+  )
+}
+
 // A Plain value owns no memory, so this only compiles for a type that can't grow.
 fn has_fixed_size<T: Plain>() -> Bool { true }
 
