@@ -278,3 +278,43 @@ test "a wrecked Manchester copy is noise" {
   expect receive(:transitions, sent(:transitions, :clean) + wreck)
     == [Outcome { start: 0, copies: 1, winner: tally(good, 1) }]
 }
+
+// Cuts a copy into three pieces, each of under half a frame.
+fn shattered(scheme: Scheme) -> List<Durations> {
+  bits = bits_of(good, 32)
+  [bits[..10], bits[10..21], bits[21..]].flat_map(part => typical(scheme).send(part))
+}
+
+// A copy with no fate is shattered.
+type Copies = List<Fate?> where 1 <= it.size <= 4
+
+fn burst_of(scheme: Scheme, copies: Copies) -> List<Durations> {
+  copies.flat_map(each => if each is some(fate) { sent(scheme, fate) } else { shattered(scheme) })
+}
+
+// These are too many bits for hiss, and too few for a copy.
+type StrayBits = Int where 8 <= it < 16
+
+// This is longer than a copy can last.
+type Clearance = Int where 110_000 <= it <= 600_000
+
+test "noise that's no copy changes no burst, whatever is on each side of it" (
+  scheme: Scheme,
+  first: Copies,
+  second: Copies,
+  size: StrayBits,
+  before: Clearance,
+  after: Clearance,
+) {
+  noise = with_last_gap(typical(scheme).send(bits_of(other, size)), max(after, silence - before))
+  earlier = burst_of(scheme, first)
+  later = burst_of(scheme, second)
+  quiet = with_last_gap(earlier, before + length_of(noise))
+  bursts = receive(scheme, quiet + later)
+  expect bursts.map(burst => (burst.start, burst.copies))
+    == [(0, first.size), (length_of(quiet), second.size)]
+  expect receive(
+    scheme,
+    with_last_gap(earlier, before) + noise + with_last_gap(later, before) + noise,
+  ) == bursts
+}
