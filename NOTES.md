@@ -1,9 +1,12 @@
 # Notes
 
+## Open questions
+- Stray pulses just beside a faded copy that has room for their bits look like part of it, and are taken for that, so they can move its time by up to a copy's length. And a first or last copy that fades to under half a frame looks like stray pulses, and isn't counted. Is that the right side to err on in each?
+
 ## Rules that must always hold
 1. A field is proposed only if it gives every reading that I copied from the display, exactly.
 2. If several fields fit, I'm shown all of them and asked for another reading. The command never guesses.
-3. A burst gives at most one line in my log, and only if more than half of its copies agree, counting damaged and wrecked ones. Hiss leaves my log alone, unless the rules below make it a copy.
+3. A burst gives at most one line in my log, and only if more than half of its copies agree, counting damaged and wrecked ones. Noise between bursts that adds up to no copy never changes a line of my log.
 4. The table that's printed decodes later captures just as it decoded the first.
 5. However long the capture is, and however many senders it has, it takes the same memory.
 6. No capture, however noisy or malformed, crashes the command.
@@ -15,13 +18,15 @@
 ## Other rules
 - A capture is text, with one pulse on each line: its on time and its off time, in microseconds.
 - One UTF-8 byte-order mark at the very start of a capture is skipped. So is a last line that has just one number, perhaps with spaces, and no line end. It adds no time. With a line end or a comment, it's malformed.
-- The log's times are counted from the start of each capture, and rounded down to a second. A burst's time is when it began.
-- A burst ends once the silence, which may be from 1 ms to an hour, has passed since its last copy. Blips and hiss don't hold it open. Two probes that send within that time of each other share one vote.
+- The log's times are counted from the start of each capture, and rounded down to a second. A burst's time is when its first copy began.
+- A burst ends once the silence, which may be from 1 ms to an hour, has passed since its last copy. Noise that adds up to no copy doesn't hold it open, though a live stream's line waits until that's known. Two probes that send within that time of each other share one vote.
 - Copies agree only if every bit is the same. No checksum is looked for, so an error in a burst's only copy, or the same error in most copies, is logged.
 - A tie gives no entry, and a burst with a single clean copy gives one.
 - In a pulse-width or gap-width code, a run from one pause to the next that has exactly a frame's number of bits, with no more than half of its pulses odd, is one copy and never noise. A pause is an overlong gap, or the capture's start or end.
 - An odd pulse at either end of such a run may be a bit, or a sync or stop pulse, whichever makes a frame. A stop pulse isn't counted toward the half, but an odd sync pulse is. Overlong pulses may come before or after the bits, and aren't counted. They're no pause, and a run with one among its bits isn't such a copy.
 - Any other run is cut into pieces. A piece ends at a pause, at an overlong pulse, or at its fourth pulse with an odd width. It's noise, and counts for nothing, if it has fewer than 8 bits or if over a quarter of its pulses are odd. Other damaged pieces count as one copy for each frame's worth of bits, and at least one for each piece of over half a frame.
+- A *scrap* is a piece of under half a frame. Neighboring pieces are parts of one faded copy if together they have from half a frame to 4 bits over a whole one, and last no longer than a frame of the table's longest widths. They all count, set the burst's time and hold it open.
+- The other scraps between one copy or silence and the next do the same if they add up to half a frame. If they don't, they're noise, except that between two copies of one burst their bits are added to its damage.
 - In every code, a pulse of an odd width that has a pause straight after it is a stop pulse. Like an overlong pulse, it ends the piece, is no part of it and does no damage. A copy that it leaves a bit short is still damaged, even in a frame of 8 bits. The gap before it is read as usual, so in Manchester code that can be one bit more. The capture's last pulse is only a stop pulse if its gap, as written, is a pause.
 - Only the first 64 different frames in a burst can win its vote.
 - One table has one code and one frame size, so a capture should hold one make of sensor. Every code that can be made of the four commonest pulses and the five commonest gaps is tried, on up to about a million pulses from all through the capture. The one that reads the most as undamaged frames of one size is kept.

@@ -33,6 +33,36 @@ pub spec fn Heard.plus(self, piece: Piece?) -> Heard {
   Heard { ..self, pieces: if piece is some(next) { @pieces + [next] } else { @pieces } }
 }
 
+// All that the vote depends on.
+pub spec data Totals {
+  frame_size: FrameSize,
+  clean: List<Frame>,
+  damaged_bits: Int,
+  large_damaged: Int,
+}
+
+pub spec fn Heard.totals(self) -> Totals {
+  Totals {
+    frame_size: @frame_size,
+    clean: @clean(),
+    damaged_bits: @damaged_bits(),
+    large_damaged: @large_damaged(),
+  }
+}
+
+pub spec fn Totals.plus(self, piece: Piece?) -> Totals {
+  next = piece else return self
+  if is_clean(next, @frame_size) {
+    return Totals { ..self, clean: @clean + [next.frame else Frame.new()] }
+  }
+
+  Totals {
+    ..self,
+    damaged_bits: @damaged_bits + next.size,
+    large_damaged: @large_damaged + Int(2 * next.size > @frame_size),
+  }
+}
+
 pub proof fn clean_pieces_add_up(heard: Heard, frame: Frame) {
   decreases heard.pieces.size
   claim heard.pieces.sum(piece => piece.size)

@@ -19,6 +19,8 @@ pub data Range { low: Micros, high: Micros } where low <= high
 pub data Widths { short: Range, long: Range? = none }
   where if long is some(range) { short.high < range.low }
 
+pub inline fn Widths.longest(self) -> Range { @long else @short }
+
 // What a duration means. An overlong one separates copies, and an odd one is damage.
 pub type Symbol = short | long | odd | overlong
 
@@ -28,7 +30,7 @@ pub inline fn Widths.classify(self, duration: Micros) -> Symbol {
   claim (result is :long) == (@long is some(range) and range.low <= duration <= range.high)
   claim (result is :overlong) == (duration > @short.high and duration > (@long?.high else 0))
 
-  longest = @long else @short
+  longest = @longest()
   if duration > longest.high { return :overlong }
   is_long = duration > @short.high
   if (duration < @short.low) | (is_long & (duration < longest.low)) { return :odd }

@@ -38,7 +38,7 @@ pub inline fn Listener.push<E>(edit self, pulse: Pulse, handle: fn(Burst) fails 
 
   // Any number of overlong pulses may come before a copy, so they take no room.
   if @room == 0 or (@held == 0 and @signal.code.on.classify(pulse.on) is :overlong) {
-    if @receiver.push(pulse) is some(burst) { handle(burst) }
+    pass_on(edit @receiver, [pulse], handle)
   } else {
     @run[@held] = pulse
     @held += 1
@@ -50,6 +50,7 @@ pub inline fn Listener.push<E>(edit self, pulse: Pulse, handle: fn(Burst) fails 
 // The end of the capture counts as a pause, and ends the last burst.
 pub fn Listener.finish<E>(edit self, handle: fn(Burst) fails E) {
   @end_run(handle)
+  if @receiver.push_end() is some(burst) { handle(burst) }
   if @receiver.finish() is some(burst) { handle(burst) }
 }
 
@@ -58,7 +59,9 @@ fn Listener.end_run<E>(edit self, handle: fn(Burst) fails E) {
   run = @run[..@held]
   if wreck_in(run, @signal.code, @signal.frame_size) is some(span) {
     pass_on(edit @receiver, run[..span.first], handle)
-    if @receiver.push_wreck(run[span.first], run[span.end - 1]) is some(burst) { handle(burst) }
+    last = run[span.end - 1]
+    if @receiver.push_wreck(run[span.first], last) is some(burst) { handle(burst) }
+    if @receiver.wait(last) is some(burst) { handle(burst) }
     pass_on(edit @receiver, run[span.end..], handle)
   } else {
     pass_on(edit @receiver, run, handle)
@@ -71,5 +74,6 @@ fn Listener.end_run<E>(edit self, handle: fn(Burst) fails E) {
 fn pass_on<E>(edit receiver: Receiver, pulses: [Pulse], handle: fn(Burst) fails E) {
   for pulse in pulses {
     if receiver.push(pulse) is some(burst) { handle(burst) }
+    if receiver.wait(pulse) is some(burst) { handle(burst) }
   }
 }

@@ -1,11 +1,18 @@
 // Groups pieces into bursts, and puts each burst to a vote.
+//
+// A scrap is a piece of under half a frame. It may be stray pulses or part of a faded copy, and
+// only what follows can tell. So scraps are held back until they add up to a copy, or turn out to
+// be between two copies of one burst. Otherwise they're dropped.
 import ./ballot { Ballot, Tally, copies_of }
 import ./capture { Micros, Pulse }
 import ./counts { add_counts }
 import ./frame { FrameSize }
-import ./heard { Heard, clean_pieces_add_up }
+import ./heard { Heard, Totals, clean_pieces_add_up }
 import ./line_code { LineCode }
 import ./slicer { End, Piece, Slicer }
+
+// A glitch can cut a pulse in two, so a damaged copy may have a few bits too many.
+const glitch_bits = 4
 
 // How a sensor sends: its code, the size of its frames, and how much silence ends a burst.
 pub data Signal { code: LineCode, frame_size: FrameSize, silence: Micros }
@@ -39,19 +46,28 @@ pub type Burst {
     every frame in @heard.clean() { 2 * copies_of(@heard.clean(), frame) <= @copies }
   }
 
-// Whether all that was heard is in the burst that's returned, or is still waiting, or was too
-// little to be one copy. It's never in both.
-spec fn is_handed_on(heard: Heard, burst: Burst?, waiting: Heard) -> Bool {
-  match burst {
-    some(ended) => ended.heard == heard and waiting.pieces.is_empty()
-    none => waiting == heard or (waiting.pieces.is_empty() and heard.copies() == 0)
+// Whether each copy that was heard is in the burst that's returned or is still waiting, and never
+// in both. The bits that were dropped are too few to be one copy.
+spec fn is_handed_on(heard: Totals, burst: Burst?, waiting: Totals) -> Bool {
+  ended = if burst is some(closed) {
+    closed.heard.totals()
+  } else {
+    Totals { frame_size: heard.frame_size, clean: [], damaged_bits: 0, large_damaged: 0 }
   }
+
+  dropped = heard.damaged_bits - ended.damaged_bits - waiting.damaged_bits
+  ended.clean + waiting.clean == heard.clean
+    and ended.large_damaged + waiting.large_damaged == heard.large_damaged
+    and 0 <= 2 * dropped < heard.frame_size
 }
 
 pub type Receiver {
   frame_size: FrameSize,
   silence: Micros,
+  longest_bit: End,
   slicer: Slicer,
+  latest: Piece? = none,  // The last pieces that could be parts of one copy, joined.
+  strays: Piece? = none,  // The scraps between those and the copy before, joined.
   start: Micros? = none,  // This is none between bursts.
   end: End = 0,
   ballot: Ballot = Ballot.new(),
@@ -65,6 +81,15 @@ pub type Receiver {
     none => @heard.pieces.is_empty()
   }
 
+  // Noise alone never begins a burst.
+  claim if @start is not none {
+    @ballot.clean_copies > 0 or 2 * @wreckage.bits >= @frame_size
+  }
+
+  claim if @start is none {
+    @strays == if_scrap(@strays, @frame_size) and @latest == if_scrap(@latest, @frame_size)
+  }
+
   claim every method { @frame_size == old @frame_size and @silence == old @silence }
 
 pub fn Receiver.new(signal: Signal) -> Receiver {
@@ -73,28 +98,36 @@ pub fn Receiver.new(signal: Signal) -> Receiver {
   Receiver {
     frame_size: signal.frame_size,
     silence: signal.silence,
+    longest_bit: signal.code.on.longest().high + signal.code.off.longest().high,
     slicer: Slicer.new(signal.code, signal.frame_size),
     heard: proof_only(Heard { pieces: [], frame_size: signal.frame_size }),
   }
 }
 
-// Returns the burst that this pulse's gap ends, if it ends one. Silence is counted from the burst's
-// last piece, so blips of noise don't hold it open.
+// The burst so far, and the scraps that are held back.
+spec fn Receiver.waiting(self) -> Totals {
+  held =
+    (if_scrap(@strays, @frame_size)?.size else 0) + (if_scrap(@latest, @frame_size)?.size else 0)
+  Totals { ..@heard.totals(), damaged_bits: @heard.damaged_bits() + held }
+}
+
+// The bits of the scraps that have come since the last copy.
+spec fn Receiver.scrap_bits(self) -> Int {
+  (@strays?.size else 0) + (if_scrap(@latest, @frame_size)?.size else 0)
+}
+
+spec fn Receiver.holds_only_noise(self) -> Bool { 2 * @scrap_bits() < @frame_size }
+
+// Returns the burst before, if this pulse completes a copy that began too late to be part of it.
 pub inline fn Receiver.push(edit self, pulse: Pulse) -> Burst? {
   claim never allocates
 
-  // No piece is lost, or counted in two bursts.
+  // No copy is lost, or counted in two bursts.
   claim last Slicer.push(_, _) returned piece
-    and is_handed_on((old @heard).plus(piece), result, @heard)
+    and is_handed_on((old self).waiting().plus(piece), result, @waiting())
+  claim @follows_silence(result)
 
-  // A burst is never cut in two before its silence has passed.
-  claim if result is some(burst) {
-    burst.heard.pieces.last() is some(piece)
-      and pulse.start + pulse.on + pulse.off >= piece.end + @silence
-  }
-
-  if @slicer.push(pulse) is some(piece) { @add(piece) }
-  @close_if_silent(pulse)
+  @hear(try @slicer.push(pulse))
 }
 
 // Takes the place of `push` for all the pulses of a wrecked copy, from `first` to `last`.
@@ -109,33 +142,150 @@ pub fn Receiver.push_wreck(edit self, first: Pulse, last: Pulse) -> Burst? {
     frame: none,
   }
 
-  claim is_handed_on((old @heard).plus(wreck), result, @heard)
-  claim if result is not none { last.off >= @silence }
+  claim is_handed_on((old self).waiting().plus(wreck), result, @waiting())
+  claim @follows_silence(result)
 
-  @add(Piece { start: first.start, end: last.start + last.on, size: @frame_size, frame: none })
-  @close_if_silent(last)
+  @hear(Piece { start: first.start, end: last.start + last.on, size: @frame_size, frame: none })
 }
 
-inline fn Receiver.close_if_silent(edit self, pulse: Pulse) -> Burst? {
-  now = pulse.start + pulse.on + pulse.off
-  if @slicer.is_between_pieces() and now - @end >= @silence { @close() } else { none }
-}
-
-// Returns the burst that the end of the capture cut off, if there was one.
-pub fn Receiver.finish(edit self) -> Burst? {
+// Takes the place of `push` for the end of the capture, which ends the last piece.
+pub fn Receiver.push_end(edit self) -> Burst? {
   claim last Slicer.finish(_) returned piece
-    and is_handed_on((old @heard).plus(piece), result, @heard)
-  claim @heard.pieces.is_empty()
+    and is_handed_on((old self).waiting().plus(piece), result, @waiting())
+  claim @follows_silence(result)
 
-  if @slicer.finish() is some(piece) { @add(piece) }
+  @hear(try @slicer.finish())
+}
+
+// A burst is never cut in two before its silence has passed.
+spec fn Receiver.follows_silence(self, ended: Burst?) -> Bool {
+  if ended is some(burst) {
+    burst.heard.pieces.last() is some(piece)
+      and @start is some(start)
+      and start >= piece.end + @silence
+  } else {
+    true
+  }
+}
+
+// Returns the burst that this pulse's gap ends, if it ends one. Silence is counted from the last
+// piece, so blips of noise don't hold it open.
+pub inline fn Receiver.wait(edit self, pulse: Pulse) -> Burst? {
+  claim never allocates
+  claim is_handed_on((old self).waiting(), result, @waiting())
+  claim if result is some(burst) {
+    burst.heard.pieces.last() is some(piece)
+      and pulse.start + pulse.on + pulse.off >= piece.end + @silence
+  }
+
+  now = pulse.start + pulse.on + pulse.off
+  if not @slicer.is_between_pieces() { return none }
+  if now - max((try @latest).end, @end) >= @silence { @finish() } else { none }
+}
+
+// Ends the burst, and returns it if there was one.
+pub fn Receiver.finish(edit self) -> Burst? {
+  claim is_handed_on((old self).waiting(), result, @waiting())
+  claim @heard.pieces.is_empty() and @scrap_bits() == 0
+  claim if (old self).holds_only_noise() and result is some(burst) { burst.heard == old @heard }
+
+  @set_aside()
+  @strays = none
   @close()
 }
 
-fn Receiver.add(edit self, piece: Piece) {
-  claim @heard == (old @heard).plus(piece)
+fn Receiver.hear(edit self, piece: Piece) -> Burst? {
+  claim is_handed_on((old self).waiting().plus(piece), result, @waiting())
+  claim @follows_silence(result)
 
-  @heard = proof_only(@heard.plus(piece))
-  @start = @start else piece.start
+  // The harm would be noise that changes a burst, joins it to the next, or gives the next its time.
+  claim if 2 * ((old self).scrap_bits() + piece.size) < @frame_size
+      and not (old self).could_complete_latest(piece) {
+    result is none and @heard == old @heard
+  }
+
+  claim if (old self).holds_only_noise()
+      and piece.size == @frame_size
+      and (old @start is none or piece.start >= old @end + @silence) {
+    @heard.pieces == [piece]
+      and if result is some(burst) { burst.heard == old @heard } else { true }
+  }
+
+  if not @could_complete_latest(piece) { @set_aside() }
+  earlier = @latest.take()
+  whole = joined(earlier, piece)
+  var ended: Burst? = none
+  if earlier is some(part) and not is_scrap(part, @frame_size) {
+    @add(none, piece)  // This is more of a copy that already counts.
+  } else if not is_scrap(whole, @frame_size) {
+    ended = @add_copy(earlier, piece)
+  }
+
+  @latest = whole
+  ended
+}
+
+// Adds a new copy, and returns the burst before if the silence had passed when it began.
+fn Receiver.add_copy(edit self, held: Piece?, piece: Piece) -> Burst? {
+  proved require @latest is none, held == if_scrap(held, @frame_size)
+  proved require 2 * ((held?.size else 0) + piece.size) >= @frame_size
+  claim is_handed_on((old self).waiting().plus(held).plus(piece), result, @waiting())
+  claim @follows_silence(result)
+
+  between = if_scrap(@strays.take(), @frame_size)
+  ended = if (held else piece).start - @end >= @silence { @close() } else { none }
+  if @start is not none and between is some(scrap) { @add(none, scrap) }
+  @add(held, piece)
+  ended
+}
+
+// The parts of one copy have hardly more bits than a frame, and last no longer than one can.
+fn Receiver.could_complete_latest(self, piece: Piece) -> Bool {
+  @latest is some(latest)
+    and latest.size + piece.size <= @frame_size + glitch_bits
+    and (piece.end - latest.start) / @frame_size <= @longest_bit
+}
+
+// Gives up waiting for more of the latest copy. If it's only a scrap, it joins the strays, which
+// all count once they add up to a copy.
+fn Receiver.set_aside(edit self) {
+  claim @latest is none and @waiting() == (old self).waiting()
+  claim @end == old @end or @end == (old @latest)?.end
+  claim if (old self).holds_only_noise() { @heard == old @heard and @holds_only_noise() }
+
+  scrap = if_scrap(@latest.take(), @frame_size) else return
+  earlier = if_scrap(@strays, @frame_size)
+  strays = joined(@strays, scrap)
+  if not is_scrap(strays, @frame_size) { @add(earlier, scrap) }
+  @strays = strays
+}
+
+fn is_scrap(piece: Piece, frame_size: FrameSize) -> Bool { 2 * piece.size < frame_size }
+
+fn if_scrap(piece: Piece?, frame_size: FrameSize) -> Piece? {
+  if is_scrap(try piece, frame_size) { piece } else { none }
+}
+
+fn joined(earlier: Piece?, piece: Piece) -> Piece {
+  first = earlier else return piece
+  Piece {
+    start: first.start,
+    end: piece.end,
+    size: add_counts(first.size, piece.size),
+    frame: none,
+  }
+}
+
+// Adds a piece to the burst, after the scrap that was held for it, if there was one.
+fn Receiver.add(edit self, held: Piece?, piece: Piece) {
+  proved require held == if_scrap(held, @frame_size)
+  proved require @start is not none or 2 * ((held?.size else 0) + piece.size) >= @frame_size
+  claim @heard == (old @heard).plus(held).plus(piece)
+  claim @heard.totals() == (old @heard).totals().plus(held).plus(piece)
+
+  @heard = proof_only(@heard.plus(held).plus(piece))
+  @start = @start else (held else piece).start
+  if held is some(scrap) { @wreckage.add(scrap.size, @frame_size) }
   @end = piece.end
   if piece.frame is some(frame) and frame.size == @frame_size {
     @ballot.add(frame)
@@ -145,6 +295,7 @@ fn Receiver.add(edit self, piece: Piece) {
 }
 
 fn Receiver.close(edit self) -> Burst? {
+  proved require @strays is none, @latest is none
   claim if result is some(burst) and burst.winner is some(tally) {
     tally.votes == copies_of(old @ballot.heard, tally.frame)
       and burst.copies >= (old @ballot.heard).size
@@ -153,7 +304,13 @@ fn Receiver.close(edit self) -> Burst? {
   // No copy is counted in two bursts.
   claim if result is not none { @ballot.heard.is_empty() }
 
-  claim is_handed_on(old @heard, result, @heard) and @heard.pieces.is_empty()
+  claim @heard.pieces.is_empty()
+  claim is_handed_on((old @heard).totals(), result, @heard.totals())
+  claim if result is some(burst) {
+    burst.heard == old @heard
+  } else {
+    (old @heard).pieces.is_empty()
+  }
 
   start = try @start.take()
   damaged = @wreckage.copies(@frame_size)
@@ -163,7 +320,7 @@ fn Receiver.close(edit self) -> Burst? {
   @heard = proof_only(Heard { pieces: [], frame_size: @frame_size })
   @ballot = Ballot.new()
   @wreckage = Wreckage {}
-  if burst.copies > 0 { burst } else { none }
+  burst
 }
 
 // The pieces of a burst that aren't clean frames. They can't simply be counted, since a fade cuts

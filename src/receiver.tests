@@ -318,3 +318,34 @@ test "noise that's no copy changes no burst, whatever is on each side of it" (
     with_last_gap(earlier, before) + noise + with_last_gap(later, before) + noise,
   ) == bursts
 }
+
+test "noise is no part of a whole copy, however close it comes" {
+  scheme = each(Scheme.all)
+  noise = typical(scheme).send(bits_of(other, 15))
+  bursts = receive(scheme, noise + sent(scheme, each(:clean, :glitched)) + noise)
+  expect bursts.map(burst => (burst.start, burst.copies)) == [(length_of(noise), 1)]
+}
+
+test "a faded copy holds a burst open from its first piece to its last" {
+  scheme = each(Scheme.all)
+  one = sent(scheme, :clean)
+  (gap, copies) = each((silence - 1, 3), (silence, 1))
+  pulses = with_last_gap(one, gap) + with_last_gap(shattered(scheme), gap) + one
+  expect receive(scheme, pulses).map(burst => burst.copies) == List.filled(3 / copies, copies)
+}
+
+test "scraps that add up to a copy still count, however they're spread" {
+  one = with_last_gap(sent(:pulse_width, :clean), 400_000)
+  scrap = with_last_gap(typical(:pulse_width).send(bits_of(good, 10)), 400_000)
+  expect receive(:pulse_width, one + scrap + scrap + scrap + one)
+    == [Outcome { start: 0, copies: 3, winner: tally(good, 2) }]
+  expect receive(:pulse_width, each(scrap + scrap + one, one + scrap + scrap))
+    == [Outcome { start: 0, copies: 2, winner: none }]
+}
+
+test "the scraps between a burst's copies are added up" {
+  one = sent(:pulse_width, :clean)
+  scrap = typical(:pulse_width).send(bits_of(good, 10))
+  expect receive(:pulse_width, one + scrap + one + scrap + one)
+    == [Outcome { start: 0, copies: 4, winner: tally(good, 3) }]
+}
