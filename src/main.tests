@@ -1644,6 +1644,30 @@ test "a faded copy sets a burst's time and holds it open, and stray pulses don't
   )
 }
 
+// Follows a burst with a gap, and then pulses and gaps of random widths from 20 us to `widest`.
+fn with_hiss(
+  take pulses: List<Durations>,
+  gap: Int,
+  count: Size,
+  widest: Int,
+  edit rng: random.Rng,
+) -> List<Durations> {
+  pulses[pulses.size - 1].off = gap
+  for _ in 0..count {
+    pulses.push(Durations { on: rng.between(20, widest), off: rng.between(20, widest) })
+  }
+
+  pulses
+}
+
+test "a probe is learned through hiss of 20 to 1,000 us" with scenarios {
+  var rng = random.new(each(1, 2, 3, 4))
+  bursts = four_turns.map(
+    moisture => with_hiss(twenty_bits(0xa7, moisture), 1_870_000, 5000, 1000, edit rng)
+  )
+  check_is_learned(bursts, four_turns, 20, 3)
+}
+
 // A Plain value owns no memory, so this only compiles for a type that can't grow.
 fn has_fixed_size<T: Plain>() -> Bool { true }
 
