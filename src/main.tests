@@ -1668,6 +1668,34 @@ test "a probe is learned through hiss of 20 to 1,000 us" with scenarios {
   check_is_learned(bursts, four_turns, 20, 3)
 }
 
+type WidestHiss = Int where 200 <= it <= 3000
+type HissCount = Int where 0 <= it <= 4000
+
+// Hiss that the rules count as a copy still counts, so this only looks at the bursts with a
+// majority.
+test "any code and its frame size are found through hiss, whatever its widths and its length" (
+  scheme: Scheme,
+  widest: WidestHiss,
+  count: HissCount,
+  jitter: JitterPercent,
+  seed: u32,
+) with scenarios {
+  var rng = random.new(seed), bursts = List<List<Durations>>()
+  var expected: List<Text> = ["code: {scheme.label}, in frames of 36 bits"]
+  for at, bits in random_frames(4, edit rng) {
+    sent = jittered(thrice(transmitter.typical(scheme).send(bits)), jitter, edit rng)
+    bursts.push(with_hiss(sent, 1_000_000, count, widest, edit rng))
+    expected.push("0:0{at}:00  {Frame.of(bits).binary()}  3 of 3 copies")
+  }
+
+  with_tool(() => {
+    write_file("capture", minutes_of(bursts))
+    shown = run_command("inspect capture").stdout
+    expect shown.lines()[3..].filter(line => not line.contains("no majority")).join("\n")
+      == expected.join("\n")
+  })
+}
+
 // A Plain value owns no memory, so this only compiles for a type that can't grow.
 fn has_fixed_size<T: Plain>() -> Bool { true }
 
