@@ -30,10 +30,11 @@
 - In every code, a pulse of an odd width that has a pause straight after it is a stop pulse. Like an overlong pulse, it ends the piece, is no part of it and does no damage. A copy that it leaves a bit short is still damaged, even in a frame of 8 bits. The gap before it is read as usual, so in Manchester code that can be one bit more. The capture's last pulse is only a stop pulse if its gap, as written, is a pause.
 - Only the first 64 different frames in a burst can win its vote.
 - One table has one code and one frame size, so a capture should hold one make of sensor. Every code that can be made of the four commonest pulses and the five commonest gaps is tried, on up to about a million pulses from all through the capture. The one that reads the most as undamaged frames of one size is kept.
+- If learning ignores over half of a capture's pulses, it looks again at just the bursts that repeat themselves closely for some twenty pulses. It narrows the ranges from 40% to 20% either way, if that logs more by the next rule's measure.
 - Probes whose 500 us pulses arrive up to 100 us long or short, with gaps that make up the difference, share one table. Its ranges are centered between them if that logs more of the capture: more lines, or else more agreeing copies, or else fewer bursts with no majority.
 - A few Manchester frames, all with the same number of pulses, can be read equally well as a pulse-width code, and are taken for one.
 - A separate preamble of over half a frame counts as a damaged copy, and a sync pulse of an odd width inside a piece damages it. A sensor that sends either with each copy can't be learned.
-- Learning ignores pulses and gaps of over 131 ms, and stretches whose pulses don't repeat themselves. `inspect`'s counts for each width leave those out. Two widths have to differ by over 30%, and one with under 1/128 of the pulses or gaps is taken for noise.
+- Learning ignores pulses and gaps of over 131 ms, and stretches whose pulses don't repeat themselves. `inspect`'s counts for each width leave those out, though they have about a twentieth of evenly spread hiss. Two widths have to differ by over 30%, and one with under 1/128 of the pulses or gaps is taken for noise.
 - A Manchester frame whose bits are all the same is treated as damaged, since it could be all ones or all zeros.
 - The fields that are searched are the runs of neighboring bits, read in either direction, plain or inverted, as binary or as decimal digits. A sensor whose display applies a curve, or an offset that `--zero` doesn't give, has no such field, and is refused.
 - With `--zero N`, with or without `--glance`, the display shows the field's number minus N whole units, so with one decimal, 625 and `--zero 20` show 42.5. Readings, `--max`, the table's `max` and the log are in the display's numbers. N isn't searched for, and serves all of a table's probes.

@@ -3,6 +3,7 @@ import random
 import sim
 import server/scenarios { CommandResult, becomes_true, run_command, start_command, write_file }
 import ./frame { Frame }
+import ./gate
 import ./helpers { Sensor }
 import ./line_code { Scheme }
 import ./listener
@@ -1696,12 +1697,34 @@ test "any code and its frame size are found through hiss, whatever its widths an
   })
 }
 
+test "a burst that's too short to be picked out is still found in mild hiss" with scenarios {
+  var rng = random.new(1)
+  bursts = List.filled_by(12, at => {
+    var pulses = Sensor.gaps.radio().send(bits_of(0x280 + 5 * at, 10))
+    for _ in 0..100 {
+      pulses.push(Durations {
+        on: rng.between(16, 32) << rng.below(9),
+        off: rng.between(16, 32) << rng.below(9),
+      })
+    }
+
+    pulses
+  })
+
+  with_tool(() => {
+    write_file("capture", minutes_of(bursts))
+    shown = run_command("inspect capture").stdout
+    expect shown.contains("code: gap-width, in frames of 10 bits") and shown.count("1 of 1") == 12
+  })
+}
+
 // A Plain value owns no memory, so this only compiles for a type that can't grow.
 fn has_fixed_size<T: Plain>() -> Bool { true }
 
 test "what's kept from one line or burst to the next can't grow" {
   expect has_fixed_size<capture.Parser>()
   expect has_fixed_size<slicer.Slicer>()
+  expect has_fixed_size<gate.Gate>()
   expect has_fixed_size<trial.Trial>()
   expect has_fixed_size<listener.Listener>()
   expect has_fixed_size<rehearsal.Rehearsal>()

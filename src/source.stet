@@ -3,14 +3,16 @@ import io
 import ./capture { Micros, Parser, Pulse }
 import ./counts { add_counts }
 import ./frame { FrameSize, max_bits, min_bits }
+import ./gate { Gate }
 import ./line_code { LineCode }
 import ./listener { Listener }
 import ./output
 import ./receiver { Burst, Signal }
 import ./rehearsal { Rehearsal }
 import ./slicer { Piece, Slicer }
+import ./squelch { Setting }
 import ./survey { Survey }
-import ./trial { Trial }
+import ./trial { Guess, Trial }
 
 // Calls `handle` with each pulse that's left in the input, and returns how long they lasted.
 fn each_pulse<E>(edit input: io.Reader, handle: fn(Pulse) fails E) -> Micros {
@@ -54,19 +56,62 @@ pub fn rewind(edit input: io.Reader) {
   _ = input.seek(0)
 }
 
-// Returns the survey of the whole capture, and how long the capture lasts.
-pub fn take_survey(edit input: io.Reader) -> (Survey, Micros) {
+// Reads the capture from its start, and returns how long it lasts. With a tight setting, `handle`
+// only gets the pulses in and around the bursts.
+fn replay(edit input: io.Reader, setting: Setting, handle: fn(Pulse)) -> Micros {
   rewind(edit input)
-  var survey = Survey.new()
-  length = each_pulse(edit input, pulse => survey.add(pulse))
+  if setting is :loose { return each_pulse(edit input, handle) }
+  var gate = Gate.new()
+  each_pulse(edit input, pulse => gate.push(pulse, handle))
+}
+
+// Returns the survey of the whole capture, and how long the capture lasts.
+pub fn take_survey(edit input: io.Reader, setting: Setting = :loose) -> (Survey, Micros) {
+  var survey = Survey.new(setting)
+  length = replay(edit input, setting, pulse => survey.add(pulse))
   (survey, length)
 }
 
 pub fn find_signal(edit input: io.Reader, survey: Survey, silence: Micros) -> Signal {
-  code = find_code(edit input, survey) else fail Unreadable.no_code
-  frame_size = find_frame_size(edit input, code) else fail Unreadable.no_frames
+  first = best_of(run_trials(edit input, survey, survey.guesses()))?.guess
+
+  // Enough hiss has more frames than a sensor does.
+  if survey.has_hiss() {
+    (closer, _) = take_survey(edit input, :tight)
+    if look_again(edit input, closer, first, silence) is some(signal) { return signal }
+  }
+
+  code = first?.code else fail Unreadable.no_code
+  frame_size = find_frame_size(edit input, survey.setting, code) else fail Unreadable.no_frames
   signal = Signal { code, frame_size, silence }
-  fullest_log(edit input, signal, [Signal { ..signal, code: survey.recentered(code) }])
+  fullest_log(edit input, signal, variants_of(signal, survey))
+}
+
+// Sets the `first` guess against the best from a closer survey. Returns none if neither finds a
+// frame in what that surveyed.
+fn look_again(edit input: io.Reader, survey: Survey, first: Guess?, silence: Micros) -> Signal? {
+  earlier: List<Guess> = if first is some(guess) { [guess] } else { [] }
+  trials = run_trials(edit input, survey, earlier + survey.guesses())
+  top_score = (try best_of(trials)).score()
+
+  // A code can gain a few points by taking a stop pulse for a bit, so the logs settle a close race.
+  finalists = [trials[..earlier.size], trials[earlier.size..]].filter_map(best_of)
+  var signals = List<Signal>()
+  for trial in finalists.sorted_by(trial => -trial.score()) {
+    if 4 * trial.score() < 3 * top_score { continue }
+    frame_size = find_frame_size(edit input, survey.setting, trial.guess.code) else continue
+    signals.push(Signal { code: trial.guess.code, frame_size, silence })
+  }
+
+  variants = signals.flat_map(signal => variants_of(signal, survey))
+  fullest_log(edit input, try signals.first(), signals + variants)
+}
+
+// Returns the signals that differ from this one in their ranges, and might log more.
+fn variants_of(signal: Signal, survey: Survey) -> List<Signal> {
+  var codes: List<LineCode> = [survey.recentered(signal.code)]
+  if survey.setting is :tight { codes.push(survey.narrowed(signal.code)) }
+  codes.map(code => Signal { ..signal, code })
 }
 
 // Returns the first signal, unless one of the others gives a better log of the whole capture.
@@ -88,12 +133,13 @@ fn fullest_log(edit input: io.Reader, first: Signal, others: [Signal]) -> Signal
 const stretch_pulses = 4096
 const sample_pulses = 1 << 20
 
-// Returns the guess that reads the capture best, or the likeliest of those that tie.
-fn find_code(edit input: io.Reader, survey: Survey) -> LineCode? {
-  rewind(edit input)
+// Tries each guess on the pulses that were surveyed.
+fn run_trials(edit input: io.Reader, survey: Survey, guesses: [Guess]) -> List<Trial> {
+  claim if succeeds { result.size == guesses.size }
+
   period = stretch_pulses * (survey.pulse_count / sample_pulses + 1)
-  var trials = survey.guesses().map(Trial.new), seen: Size = 0
-  _ = each_pulse(edit input, pulse => {
+  var trials = guesses.map(Trial.new), seen: Size = 0
+  _ = replay(edit input, survey.setting, pulse => {
     if seen < stretch_pulses {
       for edit trial in trials { trial.add(pulse) }
     }
@@ -103,15 +149,17 @@ fn find_code(edit input: io.Reader, survey: Survey) -> LineCode? {
   })
 
   for edit trial in trials { trial.finish() }
-  trials.max_by(trial => trial.score())?.guess.code
+  trials
 }
+
+// Returns the earliest of those that tie, which is the likeliest.
+fn best_of(trials: [Trial]) -> Trial? { trials.max_by(trial => trial.score()) }
 
 // Returns the size of the undamaged pieces that hold the most bits between them. Counting pieces
 // instead could choose a short preamble that's sent before each copy.
-fn find_frame_size(edit input: io.Reader, code: LineCode) -> FrameSize? {
-  rewind(edit input)
+fn find_frame_size(edit input: io.Reader, setting: Setting, code: LineCode) -> FrameSize? {
   var slicer = Slicer.new(code), bits_by_size: [Size; max_bits + 1] = [0; max_bits + 1]
-  _ = each_pulse(edit input, pulse => count_bits(edit bits_by_size, slicer.push(pulse)))
+  _ = replay(edit input, setting, pulse => count_bits(edit bits_by_size, slicer.push(pulse)))
   count_bits(edit bits_by_size, slicer.finish())
   size = min_bits + (bits_by_size[min_bits..].find_max_by(bits => bits) else never)
   if bits_by_size[size] > 0 { size } else { none }

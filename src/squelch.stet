@@ -4,11 +4,17 @@
 import ./histogram { Bin }
 
 const memory = 8
-const bins_of_jitter = 2
-const opens_at = 3
 const max_score = 8
 
+// A loose squelch opens for the shortest and most jittery sensors, but for a twentieth of some hiss
+// too. A tight one takes some twenty pulses to open, and hiss hardly ever opens it.
+pub table Setting | bins_of_jitter: u8 | opens_at: u8 {
+  loose           | 2                  | 3
+  tight           | 1                  | 8
+}
+
 pub type Squelch {
+  setting: Setting,
   // These are the bins of the latest pulses and their gaps, in a ring. No bin is near 255.
   pulses: [u8; memory] = [255; memory],
   gaps: [u8; memory] = [255; memory],
@@ -16,15 +22,16 @@ pub type Squelch {
   score: Int = 0,
 } where 0 <= oldest < memory, 0 <= score <= max_score
 
-pub fn Squelch.new() -> Squelch { Squelch {} }
+pub fn Squelch.new(setting: Setting = :loose) -> Squelch { Squelch { setting } }
 
 // Returns whether the pulses before this one were repeating themselves. Its own shape doesn't
 // matter, so that a sensor's rare sync pulses get through too.
 pub fn Squelch.admit(edit self, pulse: Bin, gap: Bin) -> Bool {
-  was_open = @score >= opens_at
+  was_open = @score >= @setting.opens_at
+  jitter = @setting.bins_of_jitter
   var is_familiar = false
   for at in 0..memory {
-    is_familiar |= are_alike(@pulses[at], pulse) & are_alike(@gaps[at], gap)
+    is_familiar |= are_alike(@pulses[at], pulse, jitter) & are_alike(@gaps[at], gap, jitter)
   }
 
   @score = (@score + 2 * Int(is_familiar) - 1).clamp(0, max_score)
@@ -34,7 +41,7 @@ pub fn Squelch.admit(edit self, pulse: Bin, gap: Bin) -> Bool {
   was_open
 }
 
-inline fn are_alike(a: u8, b: Bin) -> Bool { (Int(a) - b).abs() <= bins_of_jitter }
+inline fn are_alike(a: u8, b: Bin, jitter: u8) -> Bool { (Int(a) - b).abs() <= jitter }
 
 test "it opens after three repeats, and stays open for one stray" {
   var squelch = Squelch.new(), admitted = List<Bool>()

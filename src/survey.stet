@@ -3,11 +3,12 @@ import ./capture { Pulse }
 import ./counts { add_counts }
 import ./histogram { Bin, Cluster, Histogram, Width, are_distinct, bin_count, bin_of, middle_of }
 import ./line_code { LineCode, Range, Symbol, Widths }
-import ./squelch { Squelch }
+import ./squelch { Setting, Squelch }
 import ./trial { Guess }
 
 // How far a duration may be from its cluster's mean, if no other cluster is in the way.
 const tolerance_percent = 40
+const tolerance_percent_in_hiss = 20
 
 // The bits' two widths may be outnumbered by a sync's and a hum's, and their gaps by a pause too.
 const pulses_tried = 4
@@ -18,16 +19,19 @@ const gaps_tried = 5
 const max_spread = 220
 
 pub type Survey {
+  pub readonly setting: Setting,
   pub readonly pulse_count: Size = 0,
   pub readonly on: Histogram = Histogram.new(),
   pub readonly off: Histogram = Histogram.new(),
   gap_after: Pairs = Pairs {},
   gap_before: Pairs = Pairs {},
   previous_gap: Bin? = none,
-  squelch: Squelch = Squelch.new(),
+  squelch: Squelch,
 }
 
-pub fn Survey.new() -> Survey { Survey {} }
+pub fn Survey.new(setting: Setting = :loose) -> Survey {
+  Survey { setting, squelch: Squelch.new(setting) }
+}
 
 pub fn Survey.add(edit self, pulse: Pulse) {
   claim never allocates
@@ -45,6 +49,9 @@ pub fn Survey.add(edit self, pulse: Pulse) {
   if previous_gap is some(gap) { @gap_before.add(bin_of(on), gap) }
   @previous_gap = bin_of(off)
 }
+
+// Whether there's so much hiss that what gets past a loose squelch could mislead.
+pub fn Survey.has_hiss(self) -> Bool { 2 * @on.count(_ => true) < @pulse_count }
 
 // Returns the codes that are worth a trial, likeliest first. There are none if neither the pulses
 // nor the gaps come in two widths.
@@ -137,6 +144,27 @@ fn taken_in(range: Range, short: Width, widths: Widths, durations: Histogram) ->
 
 fn commonest_in(range: Range, means: [Width]) -> Width? {
   means.first_where(mean => range.low <= mean <= range.high)
+}
+
+// Returns the code with less room around its widths, so that less hiss passes for bits.
+pub fn Survey.narrowed(self, code: LineCode) -> LineCode {
+  LineCode { scheme: code.scheme, on: narrowed(code.on, @on), off: narrowed(code.off, @off) }
+}
+
+fn narrowed(widths: Widths, durations: Histogram) -> Widths {
+  means = means_of(durations.clusters())
+  Widths {
+    short: narrowed_range(widths.short, means),
+    long: widths.long.map(range => narrowed_range(range, means)),
+  }
+}
+
+fn narrowed_range(range: Range, means: [Width]) -> Range {
+  claim range.low <= result.low and result.high <= range.high
+
+  mean = commonest_in(range, means) else return range
+  margin = mean * tolerance_percent_in_hiss / 100
+  Range { low: max(range.low, mean - margin), high: min(range.high, mean + margin) }
 }
 
 fn Survey.explains_gaps(self, code: LineCode) -> Bool {
