@@ -1718,6 +1718,59 @@ test "a burst that's too short to be picked out is still found in mild hiss" wit
   })
 }
 
+// Puts a stop pulse this long after a copy's last pulse.
+fn stopped(take pulses: List<Durations>, gap: Int, width: Int = 150) -> List<Durations> {
+  pulses[pulses.size - 1].off = gap
+  pulses + [Durations { on: width, off: 9000 }]
+}
+
+fn stopped_burst(moisture: Int, gap: Int) -> List<Durations> {
+  thrice(stopped(transmitter.typical(:transitions).send(bits_of(0xa700 + moisture, 16)), gap))
+}
+
+const manchester_table = """
+  pulsecode table 1
+  code       transitions
+  pulses-us  300-700 708-1400
+  gaps-us    300-700 708-1400
+  silence-us 500000
+  frame-bits 16
+  moisture   9-15 high-first plain binary
+  max        100
+
+  """
+
+test "a Manchester probe with a stop pulse is logged, whichever bit its frame ends in"
+    with scenarios {
+  bursts = [78, 42, 24, 41, 23, 60, 77].map(moisture => stopped_burst(moisture, 500))
+  with_tool(() => {
+    write_file("capture", spaced(bursts, 20_000_000))
+    expect run_command("learn capture 0:00:05=78 0:00:45=24 0:01:05=41").stdout
+      == manchester_table + """
+
+        time,moisture,agreeing,copies
+        0:00:00,78,3,3
+        0:00:20,42,3,3
+        0:00:40,24,3,3
+        0:01:00,41,3,3
+        0:01:20,23,3,3
+        0:01:40,60,3,3
+        0:02:00,77,3,3
+
+        """
+  })
+}
+
+test "a saved table may count the gap before a stop pulse as one more bit" with scenarios {
+  capture =
+    spaced([stopped_burst(24, 500), stopped_burst(41, 1000), stopped_burst(23, 1000)], 20_000_000)
+  with_tool(() => {
+    write_file("table", manchester_table.replace("bits 16", "bits 17"))
+    expect run_command("decode table", input: capture).stdout
+      == "time,moisture,agreeing,copies\n0:00:00,24,3,3\n0:00:20,41,3,3\n0:00:40,23,3,3\n"
+  })
+}
+
 // A Plain value owns no memory, so this only compiles for a type that can't grow.
 fn has_fixed_size<T: Plain>() -> Bool { true }
 
