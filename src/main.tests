@@ -1771,6 +1771,24 @@ test "a saved table may count the gap before a stop pulse as one more bit" with 
   })
 }
 
+// Each frame comes once with each last bit, and `is_late` has an entry for each.
+test "a stop pulse changes no Manchester frame, whether it's half a bit or a whole one after it" (
+  is_late: [Bool; 2],
+  width: StopWidth?,
+  jitter: JitterPercent,
+  seed: u32,
+) with scenarios {
+  var rng = random.new(seed)
+  frames = random_frames(3, edit rng).flat_map(bits => [bits + [false], bits + [true]])
+  bursts = List.filled_by(frames.size, at => {
+    sent = transmitter.typical(:transitions).send(frames[at])
+    gap = if is_late[at % 2] { 1000 } else { 500 }
+    jittered(thrice(stopped(sent, gap, width else 3000)), jitter, edit rng)
+  })
+
+  check_all_are_read(:transitions, frames, bursts)
+}
+
 // A Plain value owns no memory, so this only compiles for a type that can't grow.
 fn has_fixed_size<T: Plain>() -> Bool { true }
 
