@@ -27,7 +27,8 @@
 - Any other run is cut into pieces. A piece ends at a pause, at an overlong pulse, or at its fourth pulse with an odd width. It's noise, and counts for nothing, if it has fewer than 8 bits or if over a quarter of its pulses are odd. Other damaged pieces count as one copy for each frame's worth of bits, and at least one for each piece of over half a frame.
 - A *scrap* is a piece of under half a frame. Neighboring pieces are parts of one faded copy if together they have from half a frame to 4 bits over a whole one, and last no longer than a frame of the table's longest widths. They all count, set the burst's time and hold it open.
 - The other scraps between one copy or silence and the next do the same if they add up to half a frame. If they don't, they're noise, except that between two copies of one burst their bits are added to its damage.
-- In every code, a pulse of an odd width that has a pause straight after it is a stop pulse. Like an overlong pulse, it ends the piece, is no part of it and does no damage. A copy that it leaves a bit short is still damaged, even in a frame of 8 bits. The gap before it is read as usual, so in Manchester code that can be one bit more. The capture's last pulse is only a stop pulse if its gap, as written, is a pause.
+- In every code, a pulse of an odd width that has a pause straight after it is a stop pulse. Like an overlong pulse, it ends the piece, is no part of it and does no damage. A copy that it leaves a bit short is still damaged, even in a frame of 8 bits. The capture's last pulse is only a stop pulse if its gap, as written, is a pause.
+- In Manchester code, the gap before a stop pulse, an overlong pulse or the capture's end is no part of the frame size that's learned. With a table, it's read as usual unless the bits before it are a whole frame, so a table that counts it as one more bit still works. An odd gap there is damage.
 - Only the first 64 different frames in a burst can win its vote.
 - One table has one code and one frame size, so a capture should hold one make of sensor. Every code that can be made of the four commonest pulses and the five commonest gaps is tried, on up to about a million pulses from all through the capture. The one that reads the most as undamaged frames of one size is kept.
 - If learning ignores over half of a capture's pulses, it looks again at just the bursts that repeat themselves closely for some twenty pulses. It narrows the ranges from 40% to 20% either way, if that logs more by the next rule's measure.

@@ -85,9 +85,7 @@ fn check_is_read(
   hum: u8 = 0,
   stop: StopWidth? = none,
 ) {
-  // In Manchester code, the gap before a stop pulse is one more bit, as before an overlong pulse.
-  extra = List.filled(Int(stop is not none and sensor.scheme is :transitions), false)
-  var expected: List<Text> = ["code: {sensor.scheme.label}, in frames of {24 + extra.size} bits"]
+  var expected: List<Text> = ["code: {sensor.scheme.label}, in frames of 24 bits"]
   var capture = ""
   for at, moisture in moistures {
     bits = bits_of(id, 16) + bits_of(moisture, 8)
@@ -97,7 +95,7 @@ fn check_is_read(
     pulses.grow_by(hum, Durations { on: 50, off: 19_950 })
     capture.add(text_of(pulses))
     capture.add("0 {10_000_000 - pulses.sum(pulse => pulse.on + pulse.off)}\n")
-    expected.push("0:00:{at}0  {Frame.of(bits + extra).binary()}  5 of 5 copies")
+    expected.push("0:00:{at}0  {Frame.of(bits).binary()}  5 of 5 copies")
   }
 
   with_tool(() => {

@@ -8,7 +8,7 @@
 // after a few odd pulses, and is dropped as noise if they were too much of it.
 import ./capture { Micros, Pulse, max_micros }
 import ./counts { add_counts }
-import ./frame { Frame, FrameSize, max_bits, min_bits }
+import ./frame { BitCount, Frame, FrameSize, max_bits, min_bits }
 import ./line_code { LineCode, Symbol }
 
 // A pulse is odd if its own width is, or its gap's.
@@ -37,12 +37,19 @@ pub type Slicer {
   bits: Frame = Frame.new(),
   is_damaged: Bool = false,
   phase: Phase = :unknown(0),
-}
+
+  // In Manchester code, how many bits there were as the last pulse ended. It's 0 if they were
+  // damaged.
+  bits_before_gap: BitCount = 0,
+} where bits_before_gap <= bits.size
   claim @is_damaged or @bits.size == @size
   claim if @start is none {
     @size == 0 and @pulses == 0 and @odd_pulses == 0 and not @is_damaged
   }
-  claim if @code.scheme is not :transitions { @phase == :unknown(0) }
+  claim if @code.scheme is not :transitions { @phase == :unknown(0) and @bits_before_gap == 0 }
+
+// Whether the piece is damaged, whatever its last gap turns out to be.
+spec fn Slicer.is_spoiled(self) -> Bool { @is_damaged and @bits_before_gap == 0 }
 
 // Whether this pulse is part of a piece. An odd one doesn't begin a piece, and an overlong one or a
 // stop pulse ends it.
@@ -76,8 +83,8 @@ pub fn Slicer.is_between_pieces(self) -> Bool { @start is none }
 // Returns the piece that this pulse ends, if it ends one.
 pub inline fn Slicer.push(edit self, pulse: Pulse) -> Piece? {
   // Once a piece has had an odd width, it never gives a frame, so it can't vote.
-  claim if old @is_damaged or (old self).takes_as_odd(pulse) {
-    result?.frame is none and (@is_between_pieces() or @is_damaged)
+  claim if (old self).is_spoiled() or (old self).takes_as_odd(pulse) {
+    result?.frame is none and (@is_between_pieces() or @is_spoiled())
   }
 
   // A piece ends at an overlong width, a stop pulse or its fourth odd pulse, and nowhere else.
@@ -124,6 +131,7 @@ pub inline fn Slicer.push(edit self, pulse: Pulse) -> Piece? {
     :gap_width => if off is not :overlong { @add_bit(off is :long) }
     :transitions => {
       @add_level(true, on)
+      @bits_before_gap = if @is_damaged { 0 } else { @bits.size }
       if off is not :overlong { @add_level(false, off) }
     }
   }
@@ -138,13 +146,21 @@ fn Slicer.needs_last_bit(self) -> Bool { @frame_size == min_bits and @size == mi
 // Ends the current piece, and returns it unless it's short enough or odd enough to be noise.
 pub fn Slicer.finish(edit self) -> Piece? {
   claim @is_between_pieces()
-  claim if old @is_damaged { result?.frame is none }
+  claim if (old self).is_spoiled() { result?.frame is none }
   claim if (old @code).scheme is not :transitions {
     (result?.size else 0)
       == (if old @size >= 8 and 4 * old @odd_pulses <= old @pulses { old @size } else { 0 })
   }
 
   start = try @start
+
+  // The gap before a stop pulse only looks like a bit. It stays if the piece is no frame without
+  // it, since a saved table may count it as one.
+  if @bits_before_gap >= min_bits and (@frame_size is none or @frame_size == @bits_before_gap) {
+    if @bits.size > @bits_before_gap { @bits = @bits.first_bits(@bits_before_gap) }
+    @size = @bits.size
+    @is_damaged = false
+  }
 
   // With no long duration, Manchester code could be all ones or all zeros.
   if @phase is :unknown(halves) and halves > 0 {

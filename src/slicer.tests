@@ -2,8 +2,8 @@ import ./helpers { timed, typical_code }
 import ./line_code { Scheme }
 import ./transmitter { Durations, bits_of, typical }
 
-fn slice(scheme: Scheme, durations: [Durations]) -> List<Piece> {
-  var slicer = Slicer.new(typical_code(scheme)), pieces = List<Piece>()
+fn slice(scheme: Scheme, durations: [Durations], size: FrameSize? = none) -> List<Piece> {
+  var slicer = Slicer.new(typical_code(scheme), size), pieces = List<Piece>()
   for pulse in timed(durations) {
     if slicer.push(pulse) is some(piece) { pieces.push(piece) }
   }
@@ -12,8 +12,8 @@ fn slice(scheme: Scheme, durations: [Durations]) -> List<Piece> {
   pieces
 }
 
-fn frames(scheme: Scheme, durations: [Durations]) -> List<Frame?> {
-  slice(scheme, durations).map(piece => piece.frame)
+fn frames(scheme: Scheme, durations: [Durations], size: FrameSize? = none) -> List<Frame?> {
+  slice(scheme, durations, size).map(piece => piece.frame)
 }
 
 const message: List<Bool> = bits_of(0xa73c, 16)
@@ -85,11 +85,15 @@ test "an odd pulse before a pause is like an overlong one, wherever it falls in 
   }
 }
 
-test "half a bit's gap before a stop pulse ends a Manchester 1, and adds a bit after a 0" {
+test "the gap before a stop pulse is only a Manchester bit if the frame's size calls for it" {
   last_bit = each(true, false)
   var sent = typical(:transitions).send(message + [last_bit])
   sent[sent.size - 1].off = 500
   sent.push(Durations { on: each(1, 3000), off: 8000 })
+  expect frames(:transitions, sent) == [Frame.of(message + [last_bit])]
+  expect frames(:transitions, sent, 17) == [Frame.of(message + [last_bit])]
+
+  // Half a bit's gap ends a 1, and adds a bit after a 0.
   ending: List<Bool> = if last_bit { [true] } else { [false, false] }
-  expect frames(:transitions, sent) == [Frame.of(message + ending)]
+  expect frames(:transitions, sent, 18) == [Frame.of(message + ending)]
 }
