@@ -9,7 +9,7 @@ import ./line_code { Scheme }
 import ./listener
 import ./rehearsal
 import ./slicer
-import ./transmitter { Durations, bits_of }
+import ./transmitter { Durations, Transmitter, bits_of }
 import ./trial
 
 fn with_tool(scene: fn()) { scenarios.run(main, autostart: false, scene) }
@@ -1785,6 +1785,18 @@ test "a stop pulse changes no Manchester frame, whether it's half a bit or a who
   })
 
   check_all_are_read(:transitions, frames, bursts)
+}
+
+test "gaps of 950 and 1,380 us are two widths" with scenarios {
+  radio = Transmitter { ..Sensor.gaps.radio(), off: [950, 1380] }
+  var rng = random.new(1)
+  shown = List.filled_by(each(4, 60), at => four_turns[at % 4])
+  bursts = shown.map(moisture => {
+    sent = radio.send(long_frame(0xa7, moisture))
+    jittered(thrice(sent) + sent + sent, 10, edit rng)
+  })
+
+  check_is_learned(bursts, shown, 36, 5)
 }
 
 // A Plain value owns no memory, so this only compiles for a type that can't grow.
