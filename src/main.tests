@@ -1799,6 +1799,42 @@ test "gaps of 950 and 1,380 us are two widths" with scenarios {
   check_is_learned(bursts, shown, 36, 5)
 }
 
+type ShortWidth = Int where 200 <= it <= 2500
+type PercentApart = Int where 40 <= it <= 60
+
+// A coarse timer leaves just a few values of each width.
+fn coarsely_jittered(pulses: [Durations], edit rng: random.Rng) -> List<Durations> {
+  pulses.map(pulse => Durations {
+    on: pulse.on + pulse.on / 10 * rng.between(-1, 1),
+    off: pulse.off + pulse.off / 10 * rng.between(-1, 1),
+  })
+}
+
+test "two widths that are 40% apart are told apart, with up to 10% of jitter" (
+  scheme: Scheme,
+  short: ShortWidth,
+  apart: PercentApart,
+  jitter: JitterPercent?,
+  seed: u32,
+) with scenarios {
+  long = short + (short * apart).ceil_div(100)
+  radio = Transmitter {
+    scheme,
+    on: if scheme.varies_pulses { [short, long] } else { [500, 500] },
+    off: if scheme.varies_gaps { [short, long] } else { [long, short] },
+    pause: 4 * long,
+  }
+
+  var rng = random.new(seed)
+  frames = random_frames(6, edit rng)
+  bursts = frames.map(bits => match jitter {
+    some(percent) => jittered(thrice(radio.send(bits)), percent, edit rng)
+    none => coarsely_jittered(thrice(radio.send(bits)), edit rng)
+  })
+
+  check_all_are_read(scheme, frames, bursts)
+}
+
 // A Plain value owns no memory, so this only compiles for a type that can't grow.
 fn has_fixed_size<T: Plain>() -> Bool { true }
 
