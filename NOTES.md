@@ -35,7 +35,8 @@
 - Probes whose 500 us pulses arrive up to 100 us long or short, with gaps that make up the difference, share one table. Its ranges are centered between them if that logs more of the capture: more lines, or else more agreeing copies, or else fewer bursts with no majority.
 - A few Manchester frames, all with the same number of pulses, can be read equally well as a pulse-width code, and are taken for one.
 - A separate preamble of over half a frame counts as a damaged copy, and a sync pulse of an odd width inside a piece damages it. A sensor that sends either with each copy can't be learned.
-- Learning ignores pulses and gaps of over 131 ms, and stretches whose pulses don't repeat themselves. `inspect`'s counts for each width leave those out, though they have about a twentieth of evenly spread hiss. Two widths have to differ by over 30%, and one with under 1/128 of the pulses or gaps is taken for noise.
+- Learning ignores pulses and gaps of over 131 ms, and stretches whose pulses don't repeat themselves. `inspect`'s counts for each width leave those out, though they have about a twentieth of evenly spread hiss.
+- Two pulses or two gaps that are 40% or more apart, with up to 10% of jitter, are told apart. Closer ones may be, but never if their averages in the capture are within 30%. A width with under 1/128 of the pulses or gaps is taken for noise.
 - A Manchester frame whose bits are all the same is treated as damaged, since it could be all ones or all zeros.
 - The fields that are searched are the runs of neighboring bits, read in either direction, plain or inverted, as binary or as decimal digits. A sensor whose display applies a curve, or an offset that `--zero` doesn't give, has no such field, and is refused.
 - With `--zero N`, with or without `--glance`, the display shows the field's number minus N whole units, so with one decimal, 625 and `--zero 20` show 42.5. Readings, `--max`, the table's `max` and the log are in the display's numbers. N isn't searched for, and serves all of a table's probes.

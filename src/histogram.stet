@@ -47,7 +47,7 @@ fn Cluster.is_near(self, other: Cluster) -> Bool {
   10 * max(@mean(), other.mean()) <= 13 * min(@mean(), other.mean())
 }
 
-pub type Histogram { bins: [Cluster; bin_count] }
+pub type Histogram { bins: [Cluster; bin_count], is_sharp: Bool = false }
 
 pub fn Histogram.new() -> Histogram { Histogram { bins: [Cluster {}; bin_count] } }
 
@@ -70,7 +70,7 @@ pub fn Histogram.count(self, is_wanted: fn(Width) -> Bool) -> Size {
 pub fn Histogram.clusters(self) -> List<Cluster> {
   claim are_distinct(result)
 
-  var left = @bins, found = List<Cluster>()
+  var left = if @is_sharp { @gathered() } else { @bins }, found = List<Cluster>()
   while left.find_max_by(bin => bin.count) is some(peak) and left[peak].count > 0 {
     var hill = Cluster {}
     for at in foot_of_hill(left, peak, -1)..foot_of_hill(left, peak, 1) + 1 {
@@ -89,8 +89,48 @@ pub fn Histogram.clusters(self) -> List<Cluster> {
     found.push(hill)
   }
 
-  count = @bins.sum(bin => bin.count)
-  found.filter(cluster => cluster.count >= count.ceil_div(128)).sorted_by(cluster => -cluster.count)
+  least = @least_count()
+  found.filter(cluster => cluster.count >= least).sorted_by(cluster => -cluster.count)
+}
+
+fn Histogram.least_count(self) -> Int { @bins.sum(bin => bin.count).ceil_div(128) }
+
+// From now on, `clusters` tells closer widths apart, but may split a jittery one.
+pub fn Histogram.sharpen(edit self) { @is_sharp = true }
+
+// Two widths that are 40% apart, with 10% of jitter, may have no empty bin between them, nor even a
+// dip. But each spans at most 23%, and there's a step of at least 14% from one to the other, which
+// the bins' means show. This moves each such width into its middle bin, so that it's a hill by
+// itself.
+fn Histogram.gathered(self) -> [Cluster; bin_count] {
+  // Bins that hold only noise are passed over, so that strays can't hide a step.
+  least = @least_count()
+  var busy = List<Busy>()
+  for at, bin in @bins {
+    if bin.count > 0 and bin.count >= least { busy.push(Busy { at, mean: bin.mean() }) }
+  }
+
+  var bins = @bins, first = 0
+  while first < busy.size {
+    var last = first
+    while last + 1 < busy.size and 100 * busy[last + 1].mean <= 123 * busy[first].mean { last += 1 }
+    if has_step_before(busy, first) and has_step_before(busy, last + 1) {
+      var width = Cluster {}
+      for at in busy[first].at..=busy[last].at { width.absorb(replace(edit bins[at], Cluster {})) }
+      bins[(busy[first].at + busy[last].at) / 2] = width
+      first = last
+    }
+
+    first += 1
+  }
+
+  bins
+}
+
+data Busy { at: Bin, mean: Width }
+
+fn has_step_before(busy: [Busy], next: Size) -> Bool {
+  next == 0 or next >= busy.size or 100 * busy[next].mean >= 114 * busy[next - 1].mean
 }
 
 // Walks away from a peak, and returns the last bin that belongs to it. A dip only ends the hill

@@ -1,8 +1,9 @@
 import random
 
-fn means(widths: [Width]) -> List<Int> {
+fn means(widths: [Width], is_sharp: Bool = false) -> List<Int> {
   var histogram = Histogram.new()
   for width in widths { histogram.add(width) }
+  if is_sharp { histogram.sharpen() }
   histogram.clusters().map(cluster => cluster.mean())
 }
 
@@ -41,4 +42,17 @@ test "two widths are found through 20% of jitter" (seed: u32, short: u8) {
   found = means(List.filled_by(600, i => centers[i % 2] * rng.between(80, 120) / 100)).sorted()
   expect found.size == 2
   for at, center in centers { expect (found[at] - center).abs() * 20 < center }
+}
+
+test "a sharp histogram splits widths 40% apart, wherever they fall in its bins, despite a stray" {
+  for short in 500..1000 by 10 {
+    shorts: List<Width> = List.filled_by(201, at => short * (900 + at) / 1000)
+    longs: List<Width> = List.filled_by(201, at => short * 14 * (900 + at) / 10_000)
+    stray: List<Width> = [short * 118 / 100]
+    found = means(shorts + longs + stray, is_sharp: true).sorted()
+    expect found.size == 2
+
+    // The stray, and the few widths that spill into a bin of their own, may join either side.
+    for at, own in means(shorts) + means(longs) { expect (found[at] - own).abs() * 200 < own }
+  }
 }

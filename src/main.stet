@@ -316,7 +316,9 @@ fn print_log(edit input: io.Reader, table: Table) {
 }
 
 fn describe(widths: Histogram) -> Text {
-  clusters = widths.clusters().map(cluster => (cluster.mean(), cluster.count)).sorted()
+  var sharp = copy widths
+  sharp.sharpen()
+  clusters = sharp.clusters().map(cluster => (cluster.mean(), cluster.count)).sorted()
   if clusters.is_empty() { return "none" }
   clusters.map(((mean, count)) => "{mean} us ({count})").join(", ")
 }

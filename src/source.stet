@@ -73,11 +73,14 @@ pub fn take_survey(edit input: io.Reader, setting: Setting = :loose) -> (Survey,
 }
 
 pub fn find_signal(edit input: io.Reader, survey: Survey, silence: Micros) -> Signal {
-  first = best_of(run_trials(edit input, survey, survey.guesses()))?.guess
+  guesses = survey.guesses()
+  first = best_of(run_trials(edit input, survey, guesses))?.guess
 
-  // Enough hiss has more frames than a sensor does.
-  if survey.has_hiss() {
-    (closer, _) = take_survey(edit input, :tight)
+  // Enough hiss has more frames than a sensor does, and two close widths can pass for one. A closer
+  // survey sees through both, but can miss a short burst or split a jittery width.
+  var closer = if survey.has_hiss() { take_survey(edit input, :tight).0 } else { copy survey }
+  closer.sharpen()
+  if survey.has_hiss() or closer.guesses() != guesses {
     if look_again(edit input, closer, first, silence) is some(signal) { return signal }
   }
 

@@ -53,6 +53,11 @@ pub fn Survey.add(edit self, pulse: Pulse) {
 // Whether there's so much hiss that what gets past a loose squelch could mislead.
 pub fn Survey.has_hiss(self) -> Bool { 2 * @on.count(_ => true) < @pulse_count }
 
+pub fn Survey.sharpen(edit self) {
+  @on.sharpen()
+  @off.sharpen()
+}
+
 // Returns the codes that are worth a trial, likeliest first. There are none if neither the pulses
 // nor the gaps come in two widths.
 pub fn Survey.guesses(self) -> List<Guess> {
