@@ -112,6 +112,10 @@ test "Manchester code needn't have two 1s together" with scenarios {
   check_is_read(:manchester, 0x4100, [])
 }
 
+test "Manchester code isn't taken for a code that cuts it at its long gaps" with scenarios {
+  check_is_read(:stretched, 0x3f80, List.filled(5, sync), stop: 1)
+}
+
 test "a pulse-width code may have a preamble of even pulses and gaps" with scenarios {
   var preamble = List.filled(6, Durations { on: 500, off: 500 })
   preamble[5].off = 5000
