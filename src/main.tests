@@ -116,6 +116,13 @@ test "Manchester code isn't taken for a code that cuts it at its long gaps" with
   check_is_read(:stretched, 0x3f80, List.filled(5, sync), stop: 1)
 }
 
+// Such an id has few long gaps, so the pieces between them are long enough for frames.
+test "Manchester code is read, wherever its id's only run of 1s is" with scenarios {
+  low = each(0..16)
+  high = each(low + 1..=16)
+  check_is_read(:stretched, u16((1 << high) - (1 << low)), List.filled(5, sync))
+}
+
 test "a pulse-width code may have a preamble of even pulses and gaps" with scenarios {
   var preamble = List.filled(6, Durations { on: 500, off: 500 })
   preamble[5].off = 5000
