@@ -30,7 +30,7 @@
 - In every code, a pulse of an odd width that has a pause straight after it is a stop pulse. Like an overlong pulse, it ends the piece, is no part of it and does no damage. A copy that it leaves a bit short is still damaged, even in a frame of 8 bits. The capture's last pulse is only a stop pulse if its gap, as written, is a pause.
 - In Manchester code, the gap before a stop pulse, an overlong pulse or the capture's end is no part of the frame size that's learned. With a table, it's read as usual unless the bits before it are a whole frame, so a table that counts it as one more bit still works. An odd gap there is damage.
 - Only the first 64 different frames in a burst can win its vote.
-- One table has one code and one frame size, so a capture should hold one make of sensor. Every code that can be made of the four commonest pulses and the five commonest gaps is tried, on up to about a million pulses from all through the capture. The one that reads the most as undamaged frames of one size is kept.
+- One table has one code and one frame size, so a capture should hold one make of sensor. Every code that can be made of the four commonest pulses and the five commonest gaps is tried, on up to about a million pulses from all through the capture. The one that reads the most as undamaged frames of one size is kept, unless a Manchester code that comes close logs more.
 - If learning ignores over half of a capture's pulses, it looks again at just the bursts that repeat themselves closely for some twenty pulses. It narrows the ranges from 40% to 20% either way, if that logs more by the next rule's measure.
 - Probes whose 500 us pulses arrive up to 100 us long or short, with gaps that make up the difference, share one table. Its ranges are centered between them if that logs more of the capture: more lines, or else more agreeing copies, or else fewer bursts with no majority.
 - A few Manchester frames, all with the same number of pulses, can be read equally well as a pulse-width code, and are taken for one.

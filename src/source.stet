@@ -74,20 +74,19 @@ pub fn take_survey(edit input: io.Reader, setting: Setting = :loose) -> (Survey,
 
 pub fn find_signal(edit input: io.Reader, survey: Survey, silence: Micros) -> Signal {
   guesses = survey.guesses()
-  first = best_of(run_trials(edit input, survey, guesses))?.guess
+  trials = run_trials(edit input, survey, guesses)
 
   // Enough hiss has more frames than a sensor does, and two close widths can pass for one. A closer
   // survey sees through both, but can miss a short burst or split a jittery width.
   var closer = if survey.has_hiss() { take_survey(edit input, :tight).0 } else { copy survey }
   closer.sharpen()
   if survey.has_hiss() or closer.guesses() != guesses {
+    first = best_of(trials)?.guess
     if look_again(edit input, closer, first, silence) is some(signal) { return signal }
   }
 
-  code = first?.code else fail Unreadable.no_code
-  frame_size = find_frame_size(edit input, survey.setting, code) else fail Unreadable.no_frames
-  signal = Signal { code, frame_size, silence }
-  fullest_log(edit input, signal, variants_of(signal, survey))
+  if trials.is_empty() { fail Unreadable.no_code }
+  settle(edit input, survey, finalists_in(trials), silence) else fail Unreadable.no_frames
 }
 
 // Sets the `first` guess against the best from a closer survey. Returns none if neither finds a
@@ -95,10 +94,21 @@ pub fn find_signal(edit input: io.Reader, survey: Survey, silence: Micros) -> Si
 fn look_again(edit input: io.Reader, survey: Survey, first: Guess?, silence: Micros) -> Signal? {
   earlier: List<Guess> = if first is some(guess) { [guess] } else { [] }
   trials = run_trials(edit input, survey, earlier + survey.guesses())
-  top_score = (try best_of(trials)).score()
+  finalists = finalists_in(trials[..earlier.size]) + finalists_in(trials[earlier.size..])
+  settle(edit input, survey, finalists, silence)
+}
 
-  // A code can gain a few points by taking a stop pulse for a bit, so the logs settle a close race.
-  finalists = [trials[..earlier.size], trials[earlier.size..]].filter_map(best_of)
+// Returns the best trial, and the best in Manchester code if that's another.
+fn finalists_in(trials: [Trial]) -> List<Trial> {
+  best = best_of(trials) else return []
+  manchester = best_of(trials.filter(trial => trial.guess.code.scheme is :transitions))
+  if manchester is some(other) and other.guess != best.guess { [best, other] } else { [best] }
+}
+
+// A code can gain a few points by taking a stop pulse for a bit, or Manchester code's long gaps for
+// pauses. So their logs settle a close race. Returns none if no finalist finds a frame.
+fn settle(edit input: io.Reader, survey: Survey, finalists: [Trial], silence: Micros) -> Signal? {
+  top_score = (try best_of(finalists)).score()
   var signals = List<Signal>()
   for trial in finalists.sorted_by(trial => -trial.score()) {
     if 4 * trial.score() < 3 * top_score { continue }
