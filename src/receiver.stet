@@ -200,7 +200,8 @@ fn Receiver.hear(edit self, piece: Piece) -> Burst? {
 
   // The harm would be noise that changes a burst, joins it to the next, or gives the next its time.
   claim if 2 * ((old self).scrap_bits() + piece.size) < @frame_size
-      and not (old self).could_complete_latest(piece) {
+      and (if_scrap(old @latest, @frame_size) is not none
+        or not (old self).could_complete_latest(piece)) {
     result is none and @heard == old @heard
   }
 
