@@ -45,6 +45,11 @@ for pulse in '100 100' '200 250' '1500 8000'; do yes "$pulse" | head -n 1000; do
   cat hour - > many-widths
 measure 2048 0 learn many-widths $readings
 
+# Mostly hiss, which gets a second survey and has several signals rehearsed.
+awk 'BEGIN { for (n = 0; n < 30000000; n++) print 20 + int(981 * rand()), 20 + int(981 * rand()) }' |
+  cat hour - > hiss
+measure 2048 0 learn hiss $readings
+
 # A table of the shortest lines costs the most for its 256 KB.
 head -c 300000000 /dev/zero > one-line
 { head -n 1 table; yes x | head -c 300000000; } > many-lines
