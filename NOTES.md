@@ -38,7 +38,7 @@
 - Learning ignores pulses and gaps of over 131 ms, and stretches whose pulses don't repeat themselves. `inspect`'s counts for each width leave those out, though they have about a twentieth of evenly spread hiss.
 - Two pulses or two gaps that are 40% or more apart, with up to 10% of jitter, are told apart. Closer ones may be, but never if their averages in the capture are within 30%. A width with under 1/128 of the pulses or gaps is taken for noise.
 - A Manchester frame whose bits are all the same is treated as damaged, since it could be all ones or all zeros.
-- The fields that are searched are the runs of neighboring bits, read in either direction, plain or inverted, as binary or as decimal digits. A sensor whose display applies a curve, or an offset that `--zero` doesn't give, has no such field, and is refused.
+- The fields that are searched are the runs of neighboring bits, read in either direction, plain or inverted, as binary or as decimal digits. A sensor whose display applies a curve, or an offset that `--zero` doesn't give, has no such field, though a wrong one can fit a few readings.
 - With `--zero N`, with or without `--glance`, the display shows the field's number minus N whole units, so with one decimal, 625 and `--zero 20` show 42.5. Readings, `--max`, the table's `max` and the log are in the display's numbers. N isn't searched for, and serves all of a table's probes.
 - `learn` exits with 2, before it reads the capture, unless N is a whole number from 0, the default, and `--max` plus N is at most 99,999.
 - Unless N is 0, `learn` prints `zero N` just before `max`. Every table needs its `max`, so one that's cut off can't lose its `zero` and still be read (rule 7).

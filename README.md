@@ -78,9 +78,9 @@ Without `--glance`, a reading belongs to the last burst that had begun by its ti
 
 If you edit a table, end its last line. `decode` refuses one that has no line end there, since it may have been cut off.
 
-It knows pulse-width, gap-width and Manchester codes, in frames of 8 to 256 bits, with or without a stop pulse. It exits with 1 for a capture, table or reading that it can't use, 2 for a wrong option or a file that it can't read, 3 when it needs another reading or glance, and 101 as soon as its output is lost, as on a full disk.
+It knows pulse-width, gap-width and Manchester codes, in frames of 8 to 256 bits, with or without a stop pulse. It tells apart widths that differ by 40% or more, through 10% of jitter, and one table serves near and far beds whose 500 us pulses arrive up to 100 us long or short. It exits with 1 for a capture, table or reading that it can't use, 2 for a wrong option or a file that it can't read, 3 when it needs another reading or glance, and 101 as soon as its output is lost, as on a full disk.
 
-A year of one probe's pulses (870 MB) takes 2 or 3 seconds to decode and about 10 to learn from, in the same 1 MB or so of memory as an hour's. `--glance` takes about 12 KB more for each reading, however many senders there are.
+A year of one probe's pulses (870 MB) takes 2 or 3 seconds to decode and about 10 to learn from, in the same 1 MB or so of memory as an hour's. A capture that's mostly hiss takes about three times as long to learn from as a clean one of its size. `--glance` takes about 12 KB more for each reading, however many senders there are.
 
 ## Limits
 - **An id is a guess without `--id-bits`.** If your probes' frames all begin alike and you name only one, the others are logged under its name. Compare their frames with `inspect`, and give `--id-bits` enough bits to tell them apart.
@@ -90,6 +90,12 @@ A year of one probe's pulses (870 MB) takes 2 or 3 seconds to decode and about 1
 - **A copy that's too badly wrecked isn't counted,** so the rest can win without it. In a pulse-width or gap-width code, a copy always counts if it has a pause on each side, exactly a frame's number of bits with no overlong pulse among them, and no more than half of its pulses odd. Beyond that, and in Manchester code, it may be taken for hiss. Hiss that happens to meet that rule counts as a copy. Distrust a line with fewer `copies` than your probe sends, and move the receiver closer.
 - **A separate preamble of over half a frame before each copy can't be learned.** It counts as a damaged copy, so no burst has a majority. No option helps, so it has to be taken out of the capture.
 - **A few Manchester frames can pass for pulse-width.** Learn from a longer capture, with more different values in it.
+- **A probe with an offset isn't always refused.** Without the right `--zero`, a wrong field can fit a few readings. Give several, from wet soil to dry, and check the log against the display later. If they differ, find the offset from `inspect`'s bits, and learn again with `--zero`.
+- **Hiss, a hum or a busier sensor can still hide your probe,** and the refusal may then blame your readings. See whether `inspect` shows a burst when the display updates. If not, capture again with the receiver closer to the probe, its gain lower, or the other sensor off.
+- **A probe whose timing is further from the others' can be left out, uncounted.** That's one whose pulses are stretched by over 100 us, or whose clock is much slower or faster. Check that `inspect --id-bits N` lists every bed. Move the receiver, widen the table's ranges by hand, or learn that probe its own table from a capture of it alone.
+- **An id that comes after the moisture can swap the beds' names,** with no warning, since bits before it, such as a temperature, are taken for the id. Check with `inspect` that each bed's first bits never change. If they do, leave the names off your readings, or capture one probe at a time.
+- **Copies with no pause between them are read as one long frame, and get no vote.** Each line then has 1 of 1 copies, so a flipped bit is logged, and over 256 bits can't be read at all. Pick one copy's field with `--choose` and distrust a sudden jump, or put a pause after each copy in the capture.
+- **A table and a capture can't share one pipe.** `decode /dev/stdin` would lose the capture's start. Keep the table in a file.
 
 ## What's proved
 These follow the ten rules in NOTES.md, and hold with any `--zero`. The proofs take Stet's own library as correct. Items 1, 2 and 8 are about `learn` without `--glance`, and item 9 says what's proved with it. A *field* is the run of bits in a frame that a table reads the moisture from.
@@ -101,14 +107,15 @@ Three gaps are shared by several rules:
 
 1. **Your readings.** A reading is matched to the last burst that had begun by its second. With the table that `learn` prints, that burst is logged with the number that you typed, and the name if you gave one. A reading is called unusable just if it's over `--max`, is after the capture's end, or has no such burst or one with no majority.
 2. **No guessing.** Suppose that your probe really uses a field of up to 32 bits, in a style that NOTES.md lists. Suppose too that `--max` and `--zero` are right, that each reading is what its matched burst sent, and that one has all of the display's decimals. Then, unless you use `--choose`, a table that's learned gives what the display shows for every frame that shows from 0 to `--max`, even one that you gave no reading for. If several fields fit, there's no table. Each field on the list that you get gives every reading, and one of them would make such a table. A field that fits is only left off if it has a bit that's worth more than `--max` plus `--zero`, or is another name for a plainer field. *Only tested:* printing that list.
-3. **The vote.** A burst gets one line if it has a winning frame whose field gives a number from 0 to `max`, and otherwise none. NOTES.md says what a piece, an odd width, noise and a damaged copy are.
+3. **The vote.** A burst gets one line if it has a winning frame whose field gives a number from 0 to `max`, and otherwise none. NOTES.md says what a piece, an odd width, a scrap, noise and a damaged copy are.
    - A winner has more than half of the copies, counting the damaged ones, and more than half of the bits that aren't noise. No such majority is missed among up to 64 undamaged copies.
-   - A piece with an odd width inside it never votes, and no copy is counted in two bursts.
+   - A piece with an odd width inside it never votes, and no copy is counted in two bursts. No piece of over half a frame is left out, and the scraps that are dropped at any one time add up to under half a frame.
+   - Scraps that add up to under half a frame make no burst. If they come after a burst's last copy and are no part of it, they leave that burst as it was, and a whole copy that begins once its silence has passed starts a new burst without them.
    - No burst ends before the table's silence has passed or the capture has ended. That it does end then isn't proved, and nor is it that the table has your `--silence`.
    - In a pulse-width or gap-width code, a run of pulses that has a frame's number of bits counts as just one wrecked copy if no pulse is overlong, one before the last is odd, and no more than half are odd. A run with no odd pulse never does.
-   - *Only tested:* cutting the capture into those runs and passing each on, wrecked copies that have sync or stop pulses, which bits the pulses stand for, and how many bits a damaged Manchester copy had and whether it's noise.
+   - *Only tested:* cutting the capture into those runs and passing each on, wrecked copies that have sync or stop pulses, which scraps are parts of one faded copy, noise before such a copy, which bits the pulses stand for, and how many bits a damaged Manchester copy had and whether it's noise.
 4. **The table.** The lines that `learn` prints read back as exactly the table that it logs with, and `decode` logs with the table that it read, by the same code. *Only tested:* splitting the table's file into those lines, a `zero` line that's added by hand, and that `learn` and `decode` agree on the size limit.
-5. **Memory.** It takes no new memory to add a pulse to the histograms, to a code's trial or to a burst, to match a burst to a reading or a glance, or to count its sender. The parser, a trial, the pulses that wait for a pause, the receiver, the list of senders and the log's counts each have a fixed size. A capture is only read a chunk at a time, and no line is read past a table's first 256 KB. *Only measured, by hand:* the whole program's memory. `slow/memory.sh ./pulsecode` does that for a year's capture, thousands of senders, a 300 MB line and a burst that never ends, which all take about 1 MB, and for the worst table, which takes 6 MB.
+5. **Memory.** It takes no new memory to add a pulse to the histograms, to a code's trial or to a burst, to match a burst to a reading or a glance, or to count its sender. The parser, a trial, the pulses that wait for a pause or for the squelch, the receiver, the list of senders and the log's counts each have a fixed size. A capture is only read a chunk at a time, and no line is read past a table's first 256 KB. *Only measured, by hand:* the whole program's memory. `slow/memory.sh ./pulsecode` does that for a year's capture, thousands of senders, a 300 MB line and a burst that never ends, which all take about 1 MB, and for the worst table, which takes 6 MB.
 6. **No crash.** `learn`, `decode` and `inspect` can't overflow, index out of range or panic, whatever the capture or the table holds. *Checked as they run, and not proved:* that no count of lines, bits or copies passes 2^56, which would take a capture of 2^55 lines, and that a winning frame is long enough for `--id-bits`. `simulate` checks four facts about its own made-up frames in that way. *Only tested:* that the commands finish, and that pairing 256 senders fits on the stack.
 7. **A cut table.** This is *only tested,* by cutting a printed table at each of its bytes, with and without a `zero`.
 8. **Names.** With `--id-bits N`, each id in the table that `learn` prints has N bits and a name that you gave, and begins the frame of every reading with that name. A line only has a name if its frame begins with that name's id.
@@ -121,6 +128,6 @@ Three gaps are shared by several rules:
 10. **A zero.** The table that `learn` prints has your `--zero`, with or without `--glance`. A line's moisture is the field's number minus the table's `zero` whole units. If that's less than 0 or more than `max`, the burst is counted and not logged. That the log shows the same numbers as your display is proved for your own readings, and beyond them only on the terms of item 2.
 
 ## What's only tested
-Besides what's marked above: the numbers that are read from a capture, the squelch, the clusters, that a byte-order mark and half a last line are skipped, that hiss is taken for noise, that lost output stops a command, that names which can be told apart are accepted, the messages and the exit codes.
+Besides what's marked above: the numbers that are read from a capture, the squelch, the clusters, that far beds and close widths are read, that a probe is found in hiss, that a byte-order mark and half a last line are skipped, that hiss is taken for noise, that lost output stops a command, that names which can be told apart are accepted, the messages and the exit codes.
 
 The tests compare the capture's parser with a plain one, `learn` with a search on paper, `--glance` with trying every pairing, and the log with the simulated display over ten days in each code. No real radio has been tried.
