@@ -1,8 +1,5 @@
 # Notes
 
-## Open questions
-- Stray pulses just beside a faded copy that has room for their bits look like part of it, and are taken for that, so they can move its time by up to a copy's length. And a first or last copy that fades to under half a frame looks like stray pulses, and isn't counted. Is that the right side to err on in each?
-
 ## Rules that must always hold
 1. A field is proposed only if it gives every reading that I copied from the display, exactly.
 2. If several fields fit, I'm shown all of them and asked for another reading. The command never guesses.

@@ -88,6 +88,8 @@ A year of one probe's pulses (870 MB) takes 2 or 3 seconds to decode and about 1
 - **The bits above `--max` plus `--zero` aren't checked,** so by default 130 can be logged as 2. Widen `moisture` in the table by hand, as from `9-15` to `8-15`, and such values are left out of the log. If the display really goes that high, raise `--max`.
 - **A `zero` that you add by hand doesn't widen `moisture`.** Check that it has enough bits for `max` plus `zero`, or learn again with `--zero`.
 - **A copy that's too badly wrecked isn't counted,** so the rest can win without it. In a pulse-width or gap-width code, a copy always counts if it has a pause on each side, exactly a frame's number of bits with no overlong pulse among them, and no more than half of its pulses odd. Beyond that, and in Manchester code, it may be taken for hiss. Hiss that happens to meet that rule counts as a copy. Distrust a line with fewer `copies` than your probe sends, and move the receiver closer.
+- **Stray pulses just beside a faded copy are taken for part of it,** if it has room for their bits. That can move the burst's time by up to a copy's length.
+- **A first or last copy that fades to under half a frame isn't counted,** since it looks like stray pulses.
 - **A separate preamble of over half a frame before each copy can't be learned.** It counts as a damaged copy, so no burst has a majority. No option helps, so it has to be taken out of the capture.
 - **A few Manchester frames can pass for pulse-width.** Learn from a longer capture, with more different values in it.
 - **A probe with an offset isn't always refused.** Without the right `--zero`, a wrong field can fit a few readings. Give several, from wet soil to dry, and check the log against the display later. If they differ, find the offset from `inspect`'s bits, and learn again with `--zero`.
