@@ -1,4 +1,5 @@
 // What the tests of several modules share.
+import random
 import ./capture { Pulse }
 import ./line_code { LineCode, Range, Scheme, Widths }
 import ./transmitter { Durations, Length, Transmitter }
@@ -49,4 +50,23 @@ pub fn timed(durations: [Durations]) -> List<Pulse> {
   }
 
   pulses
+}
+
+pub fn length_of(pulses: [Durations]) -> Int { pulses.sum(pulse => pulse.on + pulse.off) }
+
+pub fn with_last_gap(take pulses: List<Durations>, gap: Int) -> List<Durations> {
+  pulses[pulses.size - 1].off = gap
+  pulses
+}
+
+// Moves a width by up to `percent`, either way.
+pub fn with_jitter(width: Int, percent: Int, edit rng: random.Rng) -> Int {
+  width + width * rng.between(-10 * percent, 10 * percent) / 1000
+}
+
+pub fn jittered(pulses: [Durations], percent: Int, edit rng: random.Rng) -> List<Durations> {
+  pulses.map(pulse => Durations {
+    on: with_jitter(pulse.on, percent, edit rng),
+    off: with_jitter(pulse.off, percent, edit rng),
+  })
 }

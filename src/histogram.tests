@@ -1,4 +1,5 @@
 import random
+import ./helpers { with_jitter }
 
 fn means(widths: [Width], is_sharp: Bool = false) -> List<Int> {
   var histogram = Histogram.new()
@@ -39,7 +40,7 @@ test "a rare width is noise" { expect means(List.filled(200, 500) + [60]) == [50
 test "two widths are found through 20% of jitter" (seed: u32, short: u8) {
   var rng = random.new(seed)
   centers = [200 + 10 * Int(short), 400 + 20 * Int(short)]
-  found = means(List.filled_by(600, i => centers[i % 2] * rng.between(80, 120) / 100)).sorted()
+  found = means(List.filled_by(600, i => with_jitter(centers[i % 2], 20, edit rng))).sorted()
   expect found.size == 2
   for at, center in centers { expect (found[at] - center).abs() * 20 < center }
 }

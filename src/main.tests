@@ -4,7 +4,7 @@ import sim
 import server/scenarios { CommandResult, becomes_true, run_command, start_command, write_file }
 import ./frame { Frame }
 import ./gate
-import ./helpers { Sensor }
+import ./helpers { Sensor, jittered }
 import ./line_code { Scheme }
 import ./listener
 import ./rehearsal
@@ -1541,13 +1541,6 @@ test "a far bed is logged, though its pulses are 70 us short and the others' 70 
 }
 
 type JitterPercent = Int where 0 <= it <= 10
-
-fn jittered(pulses: [Durations], percent: JitterPercent, edit rng: random.Rng) -> List<Durations> {
-  pulses.map(pulse => Durations {
-    on: pulse.on + pulse.on * rng.between(-10 * percent, 10 * percent) / 1000,
-    off: pulse.off + pulse.off * rng.between(-10 * percent, 10 * percent) / 1000,
-  })
-}
 
 fn random_frames(count: Size, edit rng: random.Rng) -> List<List<Bool>> {
   List.filled_by(count, _ => bits_of(0xa7, 8) + bits_of(rng.below(1 << 28), 28))

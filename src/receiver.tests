@@ -1,6 +1,6 @@
 import random
 import ./frame { Frame }
-import ./helpers { timed, typical_code }
+import ./helpers { length_of, timed, typical_code, with_last_gap }
 import ./line_code { Scheme }
 import ./listener { Listener }
 import ./transmitter { Durations, Length, bits_of, typical }
@@ -29,13 +29,6 @@ fn sent(scheme: Scheme, fate: Fate) -> List<Durations> {
   if fate is :faded { pulses[pulses.size / 3].off = 5000 }
   pulses
 }
-
-fn with_last_gap(take pulses: List<Durations>, gap: Int) -> List<Durations> {
-  pulses[pulses.size - 1].off = gap
-  pulses
-}
-
-fn length_of(pulses: [Durations]) -> Int { pulses.sum(pulse => pulse.on + pulse.off) }
 
 fn tally(number: Int, votes: Size) -> Tally {
   Tally { frame: Frame.of(bits_of(number, 32)), votes }

@@ -1,5 +1,5 @@
 import random
-import ./helpers { Sensor }
+import ./helpers { Sensor, jittered }
 import ./transmitter { Durations, Transmitter, typical }
 
 fn code_of(pulses: [Durations]) -> LineCode? {
@@ -21,12 +21,7 @@ fn traffic(
     pulses.append(radio.send(transmitter.bits_of(rng.below(1 << 40), 40)))
   }
 
-  for edit pulse in pulses {
-    pulse.on = pulse.on * rng.between(100 - jitter_percent, 100 + jitter_percent) / 100
-    pulse.off = pulse.off * rng.between(100 - jitter_percent, 100 + jitter_percent) / 100
-  }
-
-  pulses
+  jittered(pulses, jitter_percent, edit rng)
 }
 
 test "the scheme is found through 20% of jitter, and every width is read" (
