@@ -2,9 +2,13 @@
 import random
 import sim
 import server/scenarios { CommandResult, becomes_true, run_command, start_command, write_file }
+import ./end_to_end/fixtures {
+  Make, blip, burst_of, capture_of, spaced, spelled, text_of, thirty_six_bits, three_bytes,
+  timeline, twenty_bits, two_bytes,
+}
 import ./frame { Frame }
 import ./gate
-import ./helpers { Sensor, jittered }
+import ./helpers { Sensor, jittered, with_last_gap }
 import ./line_code { Scheme }
 import ./listener
 import ./rehearsal
@@ -12,32 +16,10 @@ import ./slicer
 import ./transmitter { Durations, Transmitter, bits_of }
 import ./trial
 
-fn with_tool(scene: fn()) { scenarios.run(main, autostart: false, scene) }
+pub fn with_tool(scene: fn()) { scenarios.run(main, autostart: false, scene) }
 
 fn refusal(exit_code: u8, message: Str) -> CommandResult {
   CommandResult { exit_code, stderr: "pulsecode: {message}\n" }
-}
-
-// Writes bursts in a gap-width code, ten seconds apart. A burst is its copies, with spaces between.
-fn capture_of(bursts: [Str]) -> Text {
-  var text = ""
-  for burst in bursts {
-    var left = 10_000_000
-    for bits in burst.words() {
-      for bit in bits.bytes {
-        gap = if bit == '1' { 2000 } else { 1000 }
-        text.add("500 {gap}\n")
-        left -= 500 + gap
-      }
-
-      text.add("500 4000\n")
-      left -= 4500
-    }
-
-    text.add("50 {left - 50}\n")
-  }
-
-  text
 }
 
 test "inspect shows the widths, the code and each burst" with scenarios {
@@ -65,8 +47,6 @@ test "a frame may have only one bit that's unlike the rest" with scenarios {
   })
 }
 
-fn text_of(pulses: [Durations]) -> Text { pulses.map(pulse => "{pulse.on} {pulse.off}\n").join("") }
-
 // None of these has two 1s together, and each has a different number of them.
 const moistures = [65, 42, 85]
 
@@ -75,62 +55,56 @@ const sync = Durations { on: 3000, off: 13_000 }
 // These are too short for any sensor's bits.
 type StopWidth = Int where 1 <= it < 150
 
-// Sends five copies of each moisture, ten seconds apart, and checks that they're all read as they
-// were sent. `header` comes before each copy, `stop` ends it, and `hum` blips come after each
-// burst.
-fn check_is_read(
+// Sends five copies of each moisture, and checks that they're all read as they were sent. `header`
+// comes before each copy, `stop` ends it, and `hum` blips come after each burst.
+fn check_sensor(
   sensor: Sensor,
   id: u16,
   header: [Durations],
   hum: u8 = 0,
   stop: StopWidth? = none,
 ) {
-  var expected: List<Text> = ["code: {sensor.scheme.label}, in frames of 24 bits"]
-  var capture = ""
-  for at, moisture in moistures {
-    bits = bits_of(id, 16) + bits_of(moisture, 8)
-    var sent = sensor.radio().send(bits), pulses = List<Durations>()
-    if stop is some(width) { sent = sensor.send_with_stop(bits, width) }
-    for _ in 0..5 { pulses.append(header + sent) }
-    pulses.grow_by(hum, Durations { on: 50, off: 19_950 })
-    capture.add(text_of(pulses))
-    capture.add("0 {10_000_000 - pulses.sum(pulse => pulse.on + pulse.off)}\n")
-    expected.push("0:00:{at}0  {Frame.of(bits).binary()}  5 of 5 copies")
-  }
+  frames = moistures.map(moisture => bits_of(id, 16) + bits_of(moisture, 8))
+  bursts = frames.map(bits => {
+    sent = if stop is some(width) {
+      sensor.send_with_stop(bits, width)
+    } else {
+      sensor.radio().send(bits)
+    }
 
-  with_tool(() => {
-    write_file("capture", capture)
-    expect run_command("inspect capture").stdout.lines()[3..].join("\n") == expected.join("\n")
+    (header + sent).repeat(5) + List.filled(hum, Durations { on: 50, off: 19_950 }) + [blip]
   })
+
+  check_are_read(bursts, sensor.scheme, frames, copies: 5)
 }
 
 test "sync pulses may outnumber one of the bits" with scenarios {
-  check_is_read(each(:fixed_period, :gaps), 0x4100, List.filled(8, sync))
+  check_sensor(each(:fixed_period, :gaps), 0x4100, List.filled(8, sync))
 }
 
 test "Manchester code needn't have two 1s together" with scenarios {
-  check_is_read(:manchester, 0x4100, [])
+  check_sensor(:manchester, 0x4100, [])
 }
 
 test "Manchester code isn't taken for a code that cuts it at its long gaps" with scenarios {
-  check_is_read(:stretched, 0x3f80, List.filled(5, sync), stop: 1)
+  check_sensor(:stretched, 0x3f80, List.filled(5, sync), stop: 1)
 }
 
 // Such an id has few long gaps, so the pieces between them are long enough for frames.
 test "Manchester code is read, wherever its id's only run of 1s is" with scenarios {
   low = each(0..16)
   high = each(low + 1..=16)
-  check_is_read(:stretched, u16((1 << high) - (1 << low)), List.filled(5, sync))
+  check_sensor(:stretched, u16((1 << high) - (1 << low)), List.filled(5, sync))
 }
 
 test "a pulse-width code may have a preamble of even pulses and gaps" with scenarios {
   var preamble = List.filled(6, Durations { on: 500, off: 500 })
   preamble[5].off = 5000
-  check_is_read(:fixed_period, 0xa73c, preamble)
+  check_sensor(:fixed_period, 0xa73c, preamble)
 }
 
 test "a steady hum may outnumber the sensor's pulses" with scenarios {
-  check_is_read(:gaps, 0xa73c, [], hum: 250)
+  check_sensor(:gaps, 0xa73c, [], hum: 250)
 }
 
 type SyncCount = Int where 0 <= it <= 12
@@ -141,7 +115,7 @@ test "any sensor's bits are read as they were sent, whatever its id, its sync an
   syncs: SyncCount,
   hum: u8,
 ) with scenarios {
-  check_is_read(sensor, id, List.filled(syncs, sync), hum)
+  check_sensor(sensor, id, List.filled(syncs, sync), hum)
 }
 
 test "any sensor's bits are read as they were sent, whatever its stop pulse" (
@@ -150,7 +124,7 @@ test "any sensor's bits are read as they were sent, whatever its stop pulse" (
   syncs: SyncCount,
   stop: StopWidth,
 ) with scenarios {
-  check_is_read(sensor, id, List.filled(syncs, sync), stop: stop)
+  check_sensor(sensor, id, List.filled(syncs, sync), stop: stop)
 }
 
 fn code_found_in(pulses: [Durations]) -> Text {
@@ -160,7 +134,7 @@ fn code_found_in(pulses: [Durations]) -> Text {
 
 test "copies aren't joined into one frame, even if the pause follows their only 1" with scenarios {
   sent = Sensor.fixed_period.radio().send(bits_of(1, 12))
-  var burst = sent + sent + sent
+  var burst = sent.repeat(3)
   burst[35].off = 10_000_000
   with_tool(() => {
     expect code_found_in(burst) == "code: pulse-width, in frames of 12 bits"
@@ -310,9 +284,9 @@ test "learn prints a table and then a log, and decode gets the same log from the
 
 test "a receiver's hiss between the bursts doesn't change the log" with scenarios {
   var rng = random.new(1), capture = ""
-  for bits in ["1010101011", "1011000111"] {
+  for frame in [0b1010101011, 0b1011000111] {
     // The hiss takes the place of the silence, and lasts for about five seconds.
-    capture.add(capture_of(["{bits} ".repeat(5)]).cut_text("\n50 ").0 + "\n")
+    capture.add(text_of(Sensor.gaps.radio().send(bits_of(frame, 10)).repeat(5)))
     for _ in 0..5000 {
       on = rng.between(16, 32) << rng.below(6)
       off = rng.between(16, 32) << rng.below(8)
@@ -474,34 +448,13 @@ test "a file that's too large for a table is refused at its first mistake" with 
   })
 }
 
-fn minutes_of(bursts: [List<Durations>]) -> Text { spaced(bursts, 60_000_000) }
-
-// Writes bursts that begin this many microseconds apart.
-fn spaced(bursts: [List<Durations>], apart: Int) -> Text {
-  var text = ""
-  for burst in bursts {
-    var pulses = copy burst
-    pulses[pulses.size - 1].off += apart - burst.sum(pulse => pulse.on + pulse.off)
-    text.add(text_of(pulses))
-  }
-
-  text
-}
-
-fn thrice(pulses: [Durations]) -> List<Durations> { pulses + pulses + pulses }
-
-// One copy of a frame with a byte of id and a byte of moisture.
-fn two_bytes(sensor: Sensor, moisture: Int) -> List<Durations> {
-  sensor.radio().send(bits_of(0xa7, 8) + bits_of(moisture, 8))
-}
-
 const two_byte_table = small_table.replace("bits 10", "bits 16").replace("3-9", "9-15")
 const drying = [78, 41, 23]
 const drying_readings = "0:00:05=78 0:01:05=41 0:02:05=23"
 const drying_log = "time,moisture,agreeing,copies\n0:00:00,78,3,3\n0:01:00,41,3,3\n0:02:00,23,3,3\n"
 
 test "a capture may begin with a byte-order mark, and stop in the middle of a line" with scenarios {
-  whole = minutes_of(drying.map(moisture => thrice(two_bytes(:gaps, moisture))))
+  whole = spaced(1m, drying.map(moisture => two_bytes.burst(0xa7, moisture)))
   (mark, cut) = each(("\u{feff}", "50"), ("\u{feff}", ""), ("", "500 "))
   with_tool(() => {
     write_file("whole", whole)
@@ -518,13 +471,11 @@ test "a capture may begin with a byte-order mark, and stop in the middle of a li
   })
 }
 
-// The frames of this make all begin with the same byte, and the id follows.
-fn burst_from(id: Int, moisture: Int) -> List<Durations> {
-  thrice(Sensor.gaps.radio().send(bits_of(0x51, 8) + bits_of(id, 8) + bits_of(moisture, 8)))
-}
-
 fn beans_then_leeks() -> Text {
-  minutes_of(drying.map(moisture => burst_from(0xa7, moisture)) + [burst_from(0x3c, 60)])
+  spaced(
+    1m,
+    drying.map(moisture => three_bytes.burst(0xa7, moisture)) + [three_bytes.burst(0x3c, 60)],
+  )
 }
 
 const three_byte_table = small_table.replace("bits 10", "bits 24").replace("3-9", "17-23")
@@ -573,12 +524,12 @@ test "wherever a printed table is cut off, it's refused, or logs the same values
 
 test "a probe that ends each copy with a short stop pulse is learned" with scenarios {
   sent = [78, 41, 23, 55].map(
-    moisture => Sensor.fixed_gap.send_with_stop(bits_of(0xa700 + moisture, 16), 150)
+    moisture => Sensor.fixed_gap.send_with_stop(two_bytes.frame(0xa7, moisture), 150)
   )
-  var bursts = sent.map(pulses => thrice(pulses))
+  var bursts = sent.map(pulses => pulses.repeat(3))
   bursts[3][12].on = 150  // With no pause after it, this one is damage.
   with_tool(() => {
-    write_file("capture", minutes_of(bursts))
+    write_file("capture", spaced(1m, bursts))
     expect run_command("learn capture {drying_readings}").stdout == """
       pulsecode table 1
       code       pulse-width
@@ -596,19 +547,20 @@ test "a probe that ends each copy with a short stop pulse is learned" with scena
 }
 
 test "a gap-width copy may be closed by a short stop pulse" with scenarios {
-  bursts =
-    drying.map(moisture => thrice(Sensor.gaps.send_with_stop(bits_of(0xa700 + moisture, 16), 150)))
+  bursts = drying.map(
+    moisture => Sensor.gaps.send_with_stop(two_bytes.frame(0xa7, moisture), 150).repeat(3)
+  )
   with_tool(() => {
     write_file("table", two_byte_table)
-    expect run_command("decode table", input: minutes_of(bursts)).stdout == drying_log
+    expect run_command("decode table", input: spaced(1m, bursts)).stdout == drying_log
   })
 }
 
 test "two wrecked copies count against one with a flipped bit" with scenarios {
-  clean = two_bytes(:gaps, 78)
+  clean = two_bytes.one_copy(0xa7, 78)
   var wrecked = copy clean
   for at in [1, 3, 5, 8, 10, 12] { wrecked[at].on = 200 }
-  capture = minutes_of([wrecked + two_bytes(:gaps, 14) + wrecked, clean + wrecked + clean])
+  capture = spaced(1m, [wrecked + two_bytes.one_copy(0xa7, 14) + wrecked, clean + wrecked + clean])
   with_tool(() => {
     write_file("table", two_byte_table)
     expect run_command("decode table", input: capture) == CommandResult {
@@ -667,7 +619,7 @@ test "with --id-bits, a line has a name just if it begins as that name's reading
   }
 
   with_tool(() => {
-    write_file("capture", minutes_of(frames.map(bits => thrice(Sensor.gaps.radio().send(bits)))))
+    write_file("capture", spaced(1m, frames.map(bits => burst_of(bits))))
     learned = run_command("{command} --id-bits {size}")
     if size > 17 or named.any(a => named.any(b => (a.0 == b.0) != (a.1 == b.1))) {
       expect learned.exit_code == 1
@@ -721,31 +673,21 @@ test "without --id-bits, an id is guessed, and is written in bytes" with scenari
   })
 }
 
-// Writes bursts of two copies, each with a byte of id and a byte of moisture. A burst is the
-// millisecond when it begins, its id and its moisture, which is none if its copies disagree.
-fn beds_of(bursts: [(Int, Int, Int?)], end_ms: Int) -> Text {
-  var text = "", now = 0
-  for (ms, id, moisture) in bursts {
-    values = if moisture is some(value) { [value, value] } else { [23, 22] }
-    pulses = values.flat_map(value => Sensor.gaps.radio().send(bits_of(id, 8) + bits_of(value, 8)))
-    if 1000 * ms > now { text.add("0 {1000 * ms - now}\n") }
-    text.add(text_of(pulses))
-    now = 1000 * ms + pulses.sum(pulse => pulse.on + pulse.off)
-  }
+const twice = Make { copies: 2 }
 
-  "{text}0 {1000 * end_ms - now}\n"
-}
+// A burst whose two copies disagree.
+fn spoiled(id: Int) -> List<Durations> { twice.one_copy(id, 23) + twice.one_copy(id, 22) }
 
 test "inspect --id-bits lists the senders after the bursts" with scenarios {
-  capture = beds_of(
+  capture = timeline(
     [
-      (0, 0xa7, 78),
-      (20_000, 0x3c, 41),
-      (40_000, 0x59, none),
-      (60_000, 0xa7, 77),
-      (120_000, 0xa7, 130),
+      (0s, twice.burst(0xa7, 78)),
+      (20s, twice.burst(0x3c, 41)),
+      (40s, spoiled(0x59)),
+      (60s, twice.burst(0xa7, 77)),
+      (120s, twice.burst(0xa7, 130)),
     ],
-    130_000,
+    end: 130s,
   )
 
   with_tool(() => {
@@ -774,13 +716,8 @@ test "inspect --id-bits lists the senders after the bursts" with scenarios {
 
 // With ids of nine bits, a new sender begins each second. Then the first one sends again.
 fn crowd_of(count: Size) -> Text {
-  var bursts = List<(Int, Int, Int?)>()
-  for at in 0..count {
-    bursts.push((1000 * at, at / 2, at % 2 * 128 + if at == 0 { 78 } else { 0 }))
-  }
-
-  bursts.push((1000 * count, 0, 78))
-  beds_of(bursts, 1000 * (count + 1))
+  bursts = List.filled_by(count, at => twice.burst(at / 2, if at == 0 { 78 } else { at % 2 * 128 }))
+  spaced(1s, bursts + [bursts[0]])
 }
 
 test "inspect lists 256 senders, and goes on counting them if there are more" with scenarios {
@@ -802,16 +739,16 @@ fn glance_at(readings: Str) -> CommandResult {
 fn write_three_beds() {
   write_file(
     "capture",
-    beds_of(
+    timeline(
       [
-        (0, 0xa7, 78),
-        (15_000, 0x3c, 41),
-        (30_000, 0x59, 23),
-        (45_000, 0xc5, 60),
-        (60_000, 0xa7, 77),
-        (75_000, 0x3c, 40),
+        (0s, twice.burst(0xa7, 78)),
+        (15s, twice.burst(0x3c, 41)),
+        (30s, twice.burst(0x59, 23)),
+        (45s, twice.burst(0xc5, 60)),
+        (60s, twice.burst(0xa7, 77)),
+        (75s, twice.burst(0x3c, 40)),
       ],
-      90_000,
+      end: 90s,
     ),
   )
 }
@@ -845,12 +782,9 @@ test "a glance finds which probe is which, and decode gets the same log" with sc
 }
 
 test "a name is settled once another has taken its other sender" with scenarios {
-  var capture = ""
-  for (id, moisture) in [(0xa7, 41), (0x3c, 41), (0x59, 23), (0xa7, 78), (0x3c, 40)] {
-    bits = "01010001{id.to_radix(2, 8)}{moisture.to_radix(2, 8)}"
-    capture.add(capture_of(["{bits} {bits}"]) + "0 10000000\n")
-  }
-
+  make = Make { ..three_bytes, copies: 2 }
+  sent = [(0xa7, 41), (0x3c, 41), (0x59, 23), (0xa7, 78), (0x3c, 40)]
+  capture = spaced(20s, sent.map(((id, moisture)) => make.burst(id, moisture)))
   readings = "leeks@0:00:50=41 beans@0:00:50=41 kale@0:00:50=23 beans@0:01:30=78"
   with_tool(() => {
     write_file("capture", capture)
@@ -880,8 +814,15 @@ fn in_doubt(lines: Str) -> CommandResult {
 }
 
 test "beds that show the same number need another glance, even with --choose" with scenarios {
-  capture =
-    beds_of([(0, 0xa7, 41), (15_000, 0x3c, 41), (30_000, 0x59, 23), (45_000, 0xc5, 78)], 60_000)
+  capture = timeline(
+    [
+      (0s, twice.burst(0xa7, 41)),
+      (15s, twice.burst(0x3c, 41)),
+      (30s, twice.burst(0x59, 23)),
+      (45s, twice.burst(0xc5, 78)),
+    ],
+    end: 60s,
+  )
   readings = "beans@0:00:50=41 leeks@0:00:50=41 kale@0:00:50=23 mint@0:00:50=78"
   with_tool(() => {
     write_file("capture", capture)
@@ -893,16 +834,16 @@ test "beds that show the same number need another glance, even with --choose" wi
 }
 
 test "a glance passes over a spoiled burst, and sees one that began in its second" with scenarios {
-  capture = beds_of(
+  capture = timeline(
     [
-      (0, 0xa7, 78),
-      (10_000, 0x3c, 55),
-      (20_000, 0x59, 23),
-      (30_000, 0xa7, none),
-      (40_700, 0x3c, 41),
-      (42_000, 0xc5, 23),
+      (0s, twice.burst(0xa7, 78)),
+      (10s, twice.burst(0x3c, 55)),
+      (20s, twice.burst(0x59, 23)),
+      (30s, spoiled(0xa7)),
+      (40.7s, twice.burst(0x3c, 41)),
+      (42s, twice.burst(0xc5, 23)),
     ],
-    60_000,
+    end: 60s,
   )
 
   with_tool(() => {
@@ -925,8 +866,15 @@ test "a glance passes over a spoiled burst, and sees one that began in its secon
 }
 
 test "when several fields fit a glance, they're listed" with scenarios {
-  capture =
-    beds_of([(0, 0xa7, 41), (20_000, 0x3c, 23), (40_000, 0x59, 58), (60_000, 0xa7, 78)], 80_000)
+  capture = timeline(
+    [
+      (0s, twice.burst(0xa7, 41)),
+      (20s, twice.burst(0x3c, 23)),
+      (40s, twice.burst(0x59, 58)),
+      (60s, twice.burst(0xa7, 78)),
+    ],
+    end: 80s,
+  )
   readings = "beans@0:00:50=41 leeks@0:00:50=23 kale@0:00:50=58"
   with_tool(() => {
     write_file("capture", capture)
@@ -941,9 +889,15 @@ test "when several fields fit a glance, they're listed" with scenarios {
 const no_pairing = "no field gives every reading, so check the readings and --id-bits"
 
 test "three names can't share two senders" with scenarios {
-  capture = beds_of(
-    [(0, 0xa7, 41), (15_000, 0x3c, 41), (30_000, 0x59, 41), (45_000, 0xc5, 78), (55_000, 0x59, 23)],
-    70_000,
+  capture = timeline(
+    [
+      (0s, twice.burst(0xa7, 41)),
+      (15s, twice.burst(0x3c, 41)),
+      (30s, twice.burst(0x59, 41)),
+      (45s, twice.burst(0xc5, 78)),
+      (55s, twice.burst(0x59, 23)),
+    ],
+    end: 70s,
   )
 
   with_tool(() => {
@@ -965,7 +919,10 @@ test "--glance needs --id-bits, and a name on every reading" with scenarios {
 }
 
 test "a glance is refused for the first reason that applies" with scenarios {
-  capture = beds_of([(0, 0xa7, none), (10_000, 0xa7, 78), (20_000, 0x3c, 41)], 30_000)
+  capture = timeline(
+    [(0s, spoiled(0xa7)), (10s, twice.burst(0xa7, 78)), (20s, twice.burst(0x3c, 41))],
+    end: 30s,
+  )
   with_tool(() => {
     write_file("capture", capture)
     expect run_command("learn capture --glance --id-bits 17 beans@0:00:10=101")
@@ -1012,7 +969,7 @@ test "a glance may have decimals, and leave out a final .0" with scenarios {
 }
 
 test "widening the moisture by hand leaves out the values above the max" with scenarios {
-  capture = minutes_of([78, 130, 200, 100].map(value => thrice(two_bytes(:gaps, value)))) + "500 "
+  capture = spaced(1m, [78, 130, 200, 100].map(value => two_bytes.burst(0xa7, value))) + "500 "
   with_tool(() => {
     write_file("table", two_byte_table)
     expect run_command("decode table", input: capture).stdout.lines().has("0:01:00,2,3,3")
@@ -1024,8 +981,7 @@ test "widening the moisture by hand leaves out the values above the max" with sc
 
 // Writes a burst for each id and number, ten seconds apart. A frame has a byte of each, and 1101.
 fn numbers_of(bursts: [(Int, Int)]) -> Text {
-  copies = bursts.map(((id, number)) => "{id.to_radix(2, 8)}{number.to_radix(2, 8)}1101 ".repeat(3))
-  capture_of(copies.map(burst => burst[..]))
+  spaced(10s, bursts.map(((id, number)) => Make { suffix: "1101" }.burst(id, number)))
 }
 
 const byte_table = small_table.replace("bits 10", "bits 20").replace("3-9", "8-15")
@@ -1053,7 +1009,7 @@ test "a `zero` at a table's end is taken off each number, which must then be fro
 test "a `zero` counts whole units, on a display with decimals" with scenarios {
   bursts = [0x625, 0x200, 0x199, 0x205, 0x1200, 0x1201].map(digits => {
     field = bits_of(digits, 13).reversed().map(bit => not bit)
-    thrice(Sensor.gaps.radio().send(bits_of(0xa7, 8) + field + bits_of(0b101, 3)))
+    burst_of(bits_of(0xa7, 8) + field + bits_of(0b101, 3))
   })
 
   table = small_table
@@ -1062,14 +1018,14 @@ test "a `zero` counts whole units, on a display with decimals" with scenarios {
     .replace(" 100\n", " 100.0\nzero       20\n")
   with_tool(() => {
     write_file("table", table)
-    expect run_command("decode table", input: minutes_of(bursts)).stdout.lines()[1..]
+    expect run_command("decode table", input: spaced(1m, bursts)).stdout.lines()[1..]
       == ["0:00:00,42.5,3,3", "0:01:00,0.0,3,3", "0:03:00,0.5,3,3", "0:04:00,100.0,3,3"]
   })
 }
 
 test "a table may have both the largest `zero` and the largest `max`" with scenarios {
   bursts = [99_998_999, 99_999_000, 199_998_999, 199_999_000, 0xffff_ffff].map(
-    number => thrice(Sensor.gaps.radio().send(bits_of(number, 32)))
+    number => burst_of(bits_of(number, 32))
   )
   table = small_table
     .replace("bits 10", "bits 32")
@@ -1077,7 +1033,7 @@ test "a table may have both the largest `zero` and the largest `max`" with scena
     .replace(" 100\n", " 99999.999\nzero 99999\n")
   with_tool(() => {
     write_file("table", table)
-    expect run_command("decode table", input: minutes_of(bursts)).stdout.lines()[1..]
+    expect run_command("decode table", input: spaced(1m, bursts)).stdout.lines()[1..]
       == ["0:01:00,0.000,3,3", "0:02:00,99999.999,3,3"]
   })
 }
@@ -1182,10 +1138,11 @@ test "a field may have as many bits as --max plus --zero needs, and no more" wit
 }
 
 test "a number that's sent twice, and is over 127 with its --zero, is listed twice" with scenarios {
-  bursts =
-    [135, 81, 118, 63].map(number => "10100111{number.to_radix(2, 8).repeat(2)}1101 ".repeat(3))
+  bursts = [135, 81, 118, 63].map(
+    number => spelled("10100111{number.to_radix(2, 8).repeat(2)}1101 ".repeat(3))
+  )
   with_tool(() => {
-    write_file("capture", capture_of(bursts.map(burst => burst[..])))
+    write_file("capture", spaced(10s, bursts))
     asked = run_command("learn capture --zero 40 0:00:05=95 0:00:15=41 0:00:25=78 0:00:35=23")
     expect asked.exit_code == 3 and asked.stdout == ""
     expect asked.stderr.lines()[..3] == [
@@ -1220,11 +1177,9 @@ test "with --zero, beds that show the same number need another glance" with scen
 
 test "--max plus --zero may be 99,999" with scenarios {
   command = "learn capture a@0:00:05=1.000 a@0:01:05=0.123{each(glance_or_not)}"
-  bursts = [99_999_000, 99_998_123].map(
-    number => thrice(Sensor.gaps.radio().send(bits_of(0xa7, 8) + bits_of(number, 27)))
-  )
+  bursts = [99_999_000, 99_998_123].map(number => burst_of(bits_of(0xa7, 8) + bits_of(number, 27)))
   with_tool(() => {
-    write_file("capture", minutes_of(bursts))
+    write_file("capture", spaced(1m, bursts))
     expect run_command("{command} --max 1 --zero 99998").stdout
       .ends_with("copies\n0:00:00,a,1.000,3,3\n0:01:00,a,0.123,3,3\n")
   })
@@ -1243,7 +1198,7 @@ test "a live burst is logged during hiss that never pauses" with scenarios {
   with_tool(() => {
     write_file("table", two_byte_table)
     process = start_command("decode table")
-    process.type_text(text_of(two_bytes(:gaps, 78)) + "100 1000\n".repeat(500))
+    process.type_text(text_of(two_bytes.one_copy(0xa7, 78)) + "100 1000\n".repeat(500))
     expect becomes_true(1s, () => process.stdout().contains("0:00:00,78,1,1"))
   })
 }
@@ -1355,8 +1310,8 @@ test "learn lists just the fields that fit, and each one logs the readings as th
 
   expected = fields_on_paper(readings, offset)
   with_tool(() => {
-    bursts = frames.map(bits => "{bits} ".repeat(5))
-    write_file("capture", capture_of(bursts.map(burst => burst[..])))
+    bursts = frames.map(bits => spelled("{bits} ".repeat(5)))
+    write_file("capture", spaced(10s, bursts))
     command = "learn capture {typed}--max {if has_tenths { 10 } else { 100 }}{zero_option(zero)}"
     learned = run_command(command)
     if expected.size == 1 {
@@ -1500,11 +1455,6 @@ fn check_outcome(
   }
 }
 
-// Three copies of a frame with a byte of id, a byte of moisture and 1010.
-fn twenty_bits(id: Int, moisture: Int) -> List<Durations> {
-  thrice(Sensor.gaps.radio().send(bits_of(id, 8) + bits_of(moisture, 8) + bits_of(0b1010, 4)))
-}
-
 const four_turns = [58, 41, 23, 78]
 
 // Takes bursts that are to be 20 seconds apart, whose moistures begin with `four_turns`. Three
@@ -1517,7 +1467,7 @@ fn check_is_learned(bursts: [List<Durations>], shown: [Int], frame_size: Int, co
   }
 
   with_tool(() => {
-    write_file("capture", spaced(bursts, 20_000_000))
+    write_file("capture", spaced(20s, bursts))
     asked = run_command(command)
     expect asked.stderr.contains("2. bits 10-15 ") and asked.exit_code == 3 and asked.stdout == ""
     learned = run_command("{command} 0:01:05=78").stdout
@@ -1534,7 +1484,7 @@ test "a far bed is logged, though its pulses are 70 us short and the others' 70 
   shown = [58, 41, 23, 78, 34, 54]
   bursts = List.filled_by(6, at => {
     (id, stretch) = [(0xa7, 70), (0x3c, -70), (0xa9, 70)][at % 3]
-    stretched(twenty_bits(id, shown[at]), stretch)
+    stretched(twenty_bits.burst(id, shown[at]), stretch)
   })
 
   check_is_learned(bursts, shown, 20, 3)
@@ -1546,18 +1496,24 @@ fn random_frames(count: Size, edit rng: random.Rng) -> List<List<Bool>> {
   List.filled_by(count, _ => bits_of(0xa7, 8) + bits_of(rng.below(1 << 28), 28))
 }
 
-// Takes a burst of three copies for each frame. Checks that the code and the size are found, and
-// that every copy is read as it was sent.
-fn check_all_are_read(scheme: Scheme, frames: [List<Bool>], bursts: [List<Durations>]) {
-  var expected: List<Text> = ["code: {scheme.label}, in frames of {frames[0].size} bits"]
+// Sends the bursts a minute apart, and returns what `inspect` says after their widths.
+fn inspected(bursts: [List<Durations>]) -> List<Text> {
+  write_file("capture", spaced(1m, bursts))
+  run_command("inspect capture").stdout.lines()[3..].map(line => copy line)
+}
+
+// What that is if the code and the size are found, and every copy is read as it was sent.
+fn as_sent(scheme: Scheme, frames: [List<Bool>], copies: Size) -> List<Text> {
+  var lines: List<Text> = ["code: {scheme.label}, in frames of {frames[0].size} bits"]
   for at, bits in frames {
-    expected.push("{clock.format(60 * at)}  {Frame.of(bits).binary()}  3 of 3 copies")
+    lines.push("{clock.format(60 * at)}  {Frame.of(bits).binary()}  {copies} of {copies} copies")
   }
 
-  with_tool(() => {
-    write_file("capture", minutes_of(bursts))
-    expect run_command("inspect capture").stdout.lines()[3..].join("\n") == expected.join("\n")
-  })
+  lines
+}
+
+fn check_are_read(bursts: [List<Durations>], scheme: Scheme, frames: [List<Bool>], copies: Size) {
+  with_tool(() => { expect inspected(bursts) == as_sent(scheme, frames, copies) })
 }
 
 type Stretch = Int where -100 <= it <= 100
@@ -1574,19 +1530,19 @@ test "every bed is read, however its pulses are stretched, by up to 100 us eithe
   beds = [stretch, -stretch] + others
   frames = random_frames(2 * beds.size, edit rng)
   bursts = List.filled_by(frames.size, at => {
-    sent = jittered(thrice(transmitter.typical(scheme).send(frames[at])), jitter, edit rng)
+    sent = jittered(transmitter.typical(scheme).send(frames[at]).repeat(3), jitter, edit rng)
     stretched(sent, beds[at % beds.size])
   })
 
-  check_all_are_read(scheme, frames, bursts)
+  check_are_read(bursts, scheme, frames, copies: 3)
 }
 
 test "a width that's too far from the rest for a far bed's is still damage" with scenarios {
-  var bursts = drying.map(moisture => thrice(two_bytes(:gaps, moisture)))
+  var bursts = drying.map(moisture => two_bytes.burst(0xa7, moisture))
   width = each(200, 250)
   for at in [5, 7, 9] { bursts[1][at].on = width }
   with_tool(() => {
-    write_file("capture", minutes_of(bursts))
+    write_file("capture", spaced(1m, bursts))
     expect run_command("learn capture {drying_readings}").stdout
       .ends_with(drying_log.replace("41,3,3", "41,2,3"))
   })
@@ -1594,36 +1550,27 @@ test "a width that's too far from the rest for a far bed's is still damage" with
 
 const long_table = two_byte_table.replace("bits 16", "bits 36")
 
-fn long_frame(id: Int, moisture: Int) -> List<Bool> {
-  bits_of(id, 8) + bits_of(moisture, 8) + bits_of(0xa65c5, 20)
-}
-
-fn long_copy(id: Int, moisture: Int) -> List<Durations> {
-  Sensor.gaps.radio().send(long_frame(id, moisture))
-}
-
-// Writes pulses, and then enough silence to fill this many milliseconds.
-fn lasting(ms: Int, pulses: [Durations]) -> Text { spaced([copy pulses], 1000 * ms) }
-
 fn nine_strays() -> List<Durations> { Sensor.gaps.radio().send(bits_of(0, 8)) }
 
-fn check_decodes(parts: [Text], log: Str) {
+fn check_decodes(capture: Str, log: Str) {
   with_tool(() => {
     write_file("table", long_table)
-    decoded = run_command("decode table", input: parts.join(""))
+    decoded = run_command("decode table", input: capture)
     expect decoded.stdout == "time,moisture,agreeing,copies\n{log}" and decoded.exit_code == 0
   })
 }
 
 test "stray pulses between two probes' bursts don't join them" with scenarios {
-  check_decodes(
+  capture = timeline(
     [
-      lasting(620, thrice(long_copy(0xa7, 71))),
-      lasting(420, nine_strays()),
-      lasting(8960, thrice(long_copy(0x3c, 48))),
+      (0s, thirty_six_bits.burst(0xa7, 71)),
+      (0.62s, nine_strays()),
+      (1.04s, thirty_six_bits.burst(0x3c, 48)),
     ],
-    "0:00:00,71,3,3\n0:00:01,48,3,3\n",
+    end: 10s,
   )
+
+  check_decodes(capture, "0:00:00,71,3,3\n0:00:01,48,3,3\n")
 }
 
 fn in_three_pieces(take pulses: List<Durations>) -> List<Durations> {
@@ -1632,19 +1579,22 @@ fn in_three_pieces(take pulses: List<Durations>) -> List<Durations> {
 }
 
 test "a faded copy sets a burst's time and holds it open, and stray pulses don't" with scenarios {
-  check_decodes(
+  make = thirty_six_bits
+  capture = timeline(
     [
-      lasting(19_700, thrice(long_copy(0xa7, 71))),
-      lasting(300, nine_strays()),
-      lasting(19_700, thrice(long_copy(0xa7, 70))),
-      lasting(300, in_three_pieces(long_copy(0xa7, 69))),
-      lasting(20_000, long_copy(0xa7, 69) + long_copy(0xa7, 69)),
-      lasting(400, long_copy(0xa7, 68)),
-      lasting(400, in_three_pieces(long_copy(0xa7, 68))),
-      lasting(9200, long_copy(0xa7, 68)),
+      (0s, make.burst(0xa7, 71)),
+      (19.7s, nine_strays()),
+      (20s, make.burst(0xa7, 70)),
+      (39.7s, in_three_pieces(make.one_copy(0xa7, 69))),
+      (40s, make.one_copy(0xa7, 69).repeat(2)),
+      (60s, make.one_copy(0xa7, 68)),
+      (60.4s, in_three_pieces(make.one_copy(0xa7, 68))),
+      (60.8s, make.one_copy(0xa7, 68)),
     ],
-    "0:00:00,71,3,3\n0:00:20,70,3,3\n0:00:39,69,2,3\n0:01:00,68,2,3\n",
+    end: 70s,
   )
+
+  check_decodes(capture, "0:00:00,71,3,3\n0:00:20,70,3,3\n0:00:39,69,2,3\n0:01:00,68,2,3\n")
 }
 
 // Follows a burst with a gap, and then pulses and gaps of random widths from 20 us to `widest`.
@@ -1666,7 +1616,7 @@ fn with_hiss(
 test "a probe is learned through hiss of 20 to 1,000 us" with scenarios {
   var rng = random.new(each(1, 2, 3, 4))
   bursts = four_turns.map(
-    moisture => with_hiss(twenty_bits(0xa7, moisture), 1_870_000, 5000, 1000, edit rng)
+    moisture => with_hiss(twenty_bits.burst(0xa7, moisture), 1_870_000, 5000, 1000, edit rng)
   )
   check_is_learned(bursts, four_turns, 20, 3)
 }
@@ -1683,19 +1633,16 @@ test "any code and its frame size are found through hiss, whatever its widths an
   jitter: JitterPercent,
   seed: u32,
 ) with scenarios {
-  var rng = random.new(seed), bursts = List<List<Durations>>()
-  var expected: List<Text> = ["code: {scheme.label}, in frames of 36 bits"]
-  for at, bits in random_frames(4, edit rng) {
-    sent = jittered(thrice(transmitter.typical(scheme).send(bits)), jitter, edit rng)
-    bursts.push(with_hiss(sent, 1_000_000, count, widest, edit rng))
-    expected.push("0:0{at}:00  {Frame.of(bits).binary()}  3 of 3 copies")
-  }
+  var rng = random.new(seed)
+  frames = random_frames(4, edit rng)
+  bursts = frames.map(bits => {
+    sent = jittered(transmitter.typical(scheme).send(bits).repeat(3), jitter, edit rng)
+    with_hiss(sent, 1_000_000, count, widest, edit rng)
+  })
 
   with_tool(() => {
-    write_file("capture", minutes_of(bursts))
-    shown = run_command("inspect capture").stdout
-    expect shown.lines()[3..].filter(line => not line.contains("no majority")).join("\n")
-      == expected.join("\n")
+    expect inspected(bursts).filter(line => not line.contains("no majority"))
+      == as_sent(scheme, frames, copies: 3)
   })
 }
 
@@ -1714,7 +1661,7 @@ test "a burst that's too short to be picked out is still found in mild hiss" wit
   })
 
   with_tool(() => {
-    write_file("capture", minutes_of(bursts))
+    write_file("capture", spaced(1m, bursts))
     shown = run_command("inspect capture").stdout
     expect shown.contains("code: gap-width, in frames of 10 bits") and shown.count("1 of 1") == 12
   })
@@ -1722,12 +1669,11 @@ test "a burst that's too short to be picked out is still found in mild hiss" wit
 
 // Puts a stop pulse this long after a copy's last pulse.
 fn stopped(take pulses: List<Durations>, gap: Int, width: Int = 150) -> List<Durations> {
-  pulses[pulses.size - 1].off = gap
-  pulses + [Durations { on: width, off: 9000 }]
+  with_last_gap(pulses, gap) + [Durations { on: width, off: 9000 }]
 }
 
 fn stopped_burst(moisture: Int, gap: Int) -> List<Durations> {
-  thrice(stopped(transmitter.typical(:transitions).send(bits_of(0xa700 + moisture, 16)), gap))
+  stopped(transmitter.typical(:transitions).send(two_bytes.frame(0xa7, moisture)), gap).repeat(3)
 }
 
 const manchester_table = """
@@ -1746,7 +1692,7 @@ test "a Manchester probe with a stop pulse is logged, whichever bit its frame en
     with scenarios {
   bursts = [78, 42, 24, 41, 23, 60, 77].map(moisture => stopped_burst(moisture, 500))
   with_tool(() => {
-    write_file("capture", spaced(bursts, 20_000_000))
+    write_file("capture", spaced(20s, bursts))
     expect run_command("learn capture 0:00:05=78 0:00:45=24 0:01:05=41").stdout
       == manchester_table + """
 
@@ -1764,8 +1710,7 @@ test "a Manchester probe with a stop pulse is logged, whichever bit its frame en
 }
 
 test "a saved table may count the gap before a stop pulse as one more bit" with scenarios {
-  capture =
-    spaced([stopped_burst(24, 500), stopped_burst(41, 1000), stopped_burst(23, 1000)], 20_000_000)
+  capture = spaced(20s, [stopped_burst(24, 500), stopped_burst(41, 1000), stopped_burst(23, 1000)])
   with_tool(() => {
     write_file("table", manchester_table.replace("bits 16", "bits 17"))
     expect run_command("decode table", input: capture).stdout
@@ -1785,21 +1730,18 @@ test "a stop pulse changes no Manchester frame, whether it's half a bit or a who
   bursts = List.filled_by(frames.size, at => {
     sent = transmitter.typical(:transitions).send(frames[at])
     gap = if is_late[at % 2] { 1000 } else { 500 }
-    jittered(thrice(stopped(sent, gap, width else 3000)), jitter, edit rng)
+    jittered(stopped(sent, gap, width else 3000).repeat(3), jitter, edit rng)
   })
 
-  check_all_are_read(:transitions, frames, bursts)
+  check_are_read(bursts, :transitions, frames, copies: 3)
 }
 
 test "gaps of 950 and 1,380 us are two widths" with scenarios {
   radio = Transmitter { ..Sensor.gaps.radio(), off: [950, 1380] }
+  make = Make { ..thirty_six_bits, radio, copies: 5 }
   var rng = random.new(1)
   shown = List.filled_by(each(4, 60), at => four_turns[at % 4])
-  bursts = shown.map(moisture => {
-    sent = radio.send(long_frame(0xa7, moisture))
-    jittered(thrice(sent) + sent + sent, 10, edit rng)
-  })
-
+  bursts = shown.map(moisture => jittered(make.burst(0xa7, moisture), 10, edit rng))
   check_is_learned(bursts, shown, 36, 5)
 }
 
@@ -1832,11 +1774,11 @@ test "two widths that are 40% apart are told apart, with up to 10% of jitter" (
   var rng = random.new(seed)
   frames = random_frames(6, edit rng)
   bursts = frames.map(bits => match jitter {
-    some(percent) => jittered(thrice(radio.send(bits)), percent, edit rng)
-    none => coarsely_jittered(thrice(radio.send(bits)), edit rng)
+    some(percent) => jittered(radio.send(bits).repeat(3), percent, edit rng)
+    none => coarsely_jittered(radio.send(bits).repeat(3), edit rng)
   })
 
-  check_all_are_read(scheme, frames, bursts)
+  check_are_read(bursts, scheme, frames, copies: 3)
 }
 
 // A Plain value owns no memory, so this only compiles for a type that can't grow.

@@ -1,0 +1,68 @@
+// The captures that the tests in this folder share.
+import ../helpers { Sensor, length_of }
+import ../transmitter { Durations, Transmitter, bits_of }
+
+pub fn text_of(pulses: [Durations]) -> Text {
+  pulses.map(pulse => "{pulse.on} {pulse.off}\n").join("")
+}
+
+// Writes a capture that lasts until `end`, with each burst at its time. The first is at 0.
+pub fn timeline(bursts: [(Duration, List<Durations>)], end: Duration) -> Text {
+  require bursts.is_empty() or bursts[0].0 == 0s
+
+  var text = ""
+  for at, (start, burst) in bursts {
+    next = if at + 1 < bursts.size { bursts[at + 1].0 } else { end }
+    var pulses = copy burst
+    pulses[pulses.size - 1].off += (next - start).micros() - length_of(burst)
+    text.add(text_of(pulses))
+  }
+
+  text
+}
+
+pub fn spaced(apart: Duration, bursts: [List<Durations>]) -> Text {
+  timeline(List.filled_by(bursts.size, at => (apart * at, bursts[at])), end: apart * bursts.size)
+}
+
+fn bits_in(digits: Str) -> List<Bool> { digits.bytes.map(digit => digit == '1') }
+
+// This is too short for any sensor's pulse.
+pub const blip = Durations { on: 50, off: 0 }
+
+// Takes the bits of each copy, with spaces between. Sends them in a gap-width code, and then a
+// blip.
+pub fn spelled(copies: Str) -> List<Durations> {
+  copies.words().list().flat_map(digits => Sensor.gaps.radio().send(bits_in(digits))) + [blip]
+}
+
+// Writes bursts that are spelled out, ten seconds apart.
+pub fn capture_of(bursts: [Str]) -> Text { spaced(10s, bursts.map(spelled)) }
+
+// Three copies of any frame, in a gap-width code.
+pub fn burst_of(frame: [Bool]) -> List<Durations> { Sensor.gaps.radio().send(frame).repeat(3) }
+
+// A make of probe. Its frame is its prefix, a byte of id, a byte of moisture and its suffix.
+pub data Make {
+  radio: Transmitter = Sensor.gaps.radio(),
+  prefix: Str = "",
+  suffix: Str = "",
+  copies: Size = 3,
+}
+
+pub const two_bytes = Make {}
+pub const three_bytes = Make { prefix: "01010001" }
+pub const twenty_bits = Make { suffix: "1010" }
+pub const thirty_six_bits = Make { suffix: "10100110010111000101" }
+
+pub fn Make.frame(self, id: Int, moisture: Int) -> List<Bool> {
+  bits_in(@prefix) + bits_of(id, 8) + bits_of(moisture, 8) + bits_in(@suffix)
+}
+
+pub fn Make.one_copy(self, id: Int, moisture: Int) -> List<Durations> {
+  @radio.send(@frame(id, moisture))
+}
+
+pub fn Make.burst(self, id: Int, moisture: Int) -> List<Durations> {
+  @one_copy(id, moisture).repeat(@copies)
+}
