@@ -3,8 +3,8 @@ import random
 import sim
 import server/scenarios { CommandResult, becomes_true, run_command, start_command, write_file }
 import ./end_to_end/fixtures {
-  Make, blip, burst_of, capture_of, spaced, spelled, text_of, thirty_six_bits, three_bytes,
-  timeline, twenty_bits, two_bytes,
+  gap_width_rows, ten_bit_table, two_byte_table, three_byte_table, Make, blip, burst_of, capture_of,
+  spaced, spelled, text_of, thirty_six_bits, three_bytes, timeline, twenty_bits, two_bytes,
 }
 import ./frame { Frame }
 import ./gate
@@ -191,18 +191,6 @@ test "simulate says what the display showed" with scenarios {
   })
 }
 
-const small_table = """
-  pulsecode table 1
-  code       gap-width
-  pulses-us  300-700
-  gaps-us    600-1400 1415-2800
-  silence-us 500000
-  frame-bits 10
-  moisture   3-9 high-first plain binary
-  max        100
-
-  """
-
 test "decode logs a burst once, and only if most copies agree on a possible value" with scenarios {
   capture = capture_of([
     "1010101010 1010101010 1010101010",
@@ -219,7 +207,7 @@ test "decode logs a burst once, and only if most copies agree on a possible valu
   }
 
   with_tool(() => {
-    write_file("table", small_table)
+    write_file("table", ten_bit_table)
     write_file("capture", capture)
     expect run_command("decode table capture") == expected
     expect run_command("decode table", input: capture) == expected
@@ -228,7 +216,7 @@ test "decode logs a burst once, and only if most copies agree on a possible valu
   })
 }
 
-fn check_reads_as_small_table(text: Str) {
+fn check_reads_as_ten_bit_table(text: Str) {
   with_tool(() => {
     write_file("table", text)
     expect run_command("decode table", input: capture_of(["1010101010"])) == CommandResult {
@@ -239,17 +227,17 @@ fn check_reads_as_small_table(text: Str) {
 }
 
 test "a table's heading may be lined up with its other rows" with scenarios {
-  check_reads_as_small_table(small_table.replace("pulsecode ", "pulsecode  "))
+  check_reads_as_ten_bit_table(ten_bit_table.replace("pulsecode ", "pulsecode  "))
 }
 
 test "the space around a table's words doesn't matter, on any line" with scenarios {
-  text = small_table.replace(" ", each(" ", "  ", "\t")).replace("\n", each("\n", "\r\n", " \n "))
-  check_reads_as_small_table(each("", " ") + text)
+  text = ten_bit_table.replace(" ", each(" ", "  ", "\t")).replace("\n", each("\n", "\r\n", " \n "))
+  check_reads_as_ten_bit_table(each("", " ") + text)
 }
 
 test "decode logs a burst while its input is still open" with scenarios {
   with_tool(() => {
-    write_file("table", small_table)
+    write_file("table", ten_bit_table)
     process = start_command("decode table")
     process.type_text(capture_of(["1010101010"]))
     expect becomes_true(1s, () => process.stdout().contains("0:00:00,42,1,1"))
@@ -273,7 +261,7 @@ test "learn prints a table and then a log, and decode gets the same log from the
     write_garden()
     learned = run_command("learn capture 0:00:20=71 0:00:09=43")
     expect learned == CommandResult {
-      stdout: "{small_table}\n{log}",
+      stdout: "{ten_bit_table}\n{log}",
       stderr: "pulsecode: logged 4 of 5 bursts; 1 had no majority\n",
     }
 
@@ -297,7 +285,7 @@ test "a receiver's hiss between the bursts doesn't change the log" with scenario
   }
 
   with_tool(() => {
-    write_file("table", small_table)
+    write_file("table", ten_bit_table)
     expect run_command("decode table", input: capture) == CommandResult {
       stdout: "time,moisture,agreeing,copies\n0:00:00,43,5,5\n0:00:05,71,5,5\n",
       stderr: "pulsecode: logged 2 of 2 bursts\n",
@@ -318,7 +306,7 @@ test "when several fields fit, learn lists them and prints no table" with scenar
     ]
     expect asked.stderr.lines()[3].starts_with("Please add another reading")
 
-    expect run_command("{command} --choose 1").stdout.starts_with(small_table)
+    expect run_command("{command} --choose 1").stdout.starts_with(ten_bit_table)
     expect run_command("{command} --choose 2").stdout.contains("moisture   4-9 ")
     expect run_command("{command} --choose 3") == refusal(2, "--choose must be from 1 to 2")
     expect run_command("{command} --max 63").stdout.contains("moisture   4-9 ")
@@ -381,7 +369,7 @@ test "a reading may be in the capture's last second, and no later" with scenario
   tail = each("", "50 999949\n")
   with_tool(() => {
     write_file("capture", capture_of(["1010101011", "1011000111"]) + tail)
-    expect run_command("learn capture 0:00:00=43 0:00:20=71").stdout.starts_with(small_table)
+    expect run_command("learn capture 0:00:00=43 0:00:20=71").stdout.starts_with(ten_bit_table)
     expect run_command("learn capture 0:00:00=43 0:00:21=71")
       == refusal(1, "reading 0:00:21=71: the capture had ended by then")
   })
@@ -391,9 +379,9 @@ test "a reading belongs to a burst that began in its second, and to no later one
   with_tool(() => {
     bursts = capture_of(["1011000111", "1010101011"])
     write_file("just-in", "50 999949\n" + bursts)
-    expect run_command("learn just-in 0:00:00=71 0:00:10=43").stdout.starts_with(small_table)
+    expect run_command("learn just-in 0:00:00=71 0:00:10=43").stdout.starts_with(ten_bit_table)
     write_file("just-out", "50 999950\n" + bursts)
-    expect run_command("learn just-out 0:00:10=71 0:00:11=43").stdout.starts_with(small_table)
+    expect run_command("learn just-out 0:00:10=71 0:00:11=43").stdout.starts_with(ten_bit_table)
   })
 }
 
@@ -401,7 +389,7 @@ test "named probes get a column, and a stranger gets a question mark" with scena
   with_tool(() => {
     write_file("capture", capture_of(["1010101011", "0111000111", "1010100101", "0010110100"]))
     learned = run_command("learn capture beans@0:00:00=43 leeks@0:00:10=71")
-    expect learned.stdout == small_table + """
+    expect learned.stdout == ten_bit_table + """
       probe      beans 101
       probe      leeks 011
 
@@ -421,7 +409,7 @@ test "named probes get a column, and a stranger gets a question mark" with scena
 
 test "the largest table that learn prints is the largest that decode reads" with scenarios {
   too_large = refusal(1, "a table can't be over 256 KB")
-  name = "n".repeat(256 * 1024 - "{small_table}probe       101\n\n".size)
+  name = "n".repeat(256 * 1024 - "{ten_bit_table}probe       101\n\n".size)
   with_tool(() => {
     write_file("capture", capture_of(["1011100100"]))
     learned = run_command("learn capture {name}@0:00:00=100")
@@ -439,7 +427,7 @@ test "a file that's too large for a table is refused at its first mistake" with 
   (start, filler, message) = each(
     ("", "x", "table line 1: expected `pulsecode table 1`"),
     ("pulsecode table 1\n", "x", "table line 2: expected `code SCHEME`"),
-    (small_table, "500 1000\n", "table line 9: expected `probe NAME BITS`"),
+    (ten_bit_table, "500 1000\n", "table line 9: expected `probe NAME BITS`"),
   )
 
   with_tool(() => {
@@ -448,7 +436,6 @@ test "a file that's too large for a table is refused at its first mistake" with 
   })
 }
 
-const two_byte_table = small_table.replace("bits 10", "bits 16").replace("3-9", "9-15")
 const drying = [78, 41, 23]
 const drying_readings = "0:00:05=78 0:01:05=41 0:02:05=23"
 const drying_log = "time,moisture,agreeing,copies\n0:00:00,78,3,3\n0:01:00,41,3,3\n0:02:00,23,3,3\n"
@@ -477,8 +464,6 @@ fn beans_then_leeks() -> Text {
     drying.map(moisture => three_bytes.burst(0xa7, moisture)) + [three_bytes.burst(0x3c, 60)],
   )
 }
-
-const three_byte_table = small_table.replace("bits 10", "bits 24").replace("3-9", "17-23")
 
 fn cut_off_at(line: Int) -> CommandResult {
   refusal(1, "table line {line}: it has no line end, so it may have been cut off")
@@ -969,11 +954,17 @@ test "a glance may have decimals, and leave out a final .0" with scenarios {
 }
 
 test "widening the moisture by hand leaves out the values above the max" with scenarios {
+  widened = gap_width_rows + """
+    frame-bits 16
+    moisture   8-15 high-first plain binary
+    max        100
+
+    """
   capture = spaced(1m, [78, 130, 200, 100].map(value => two_bytes.burst(0xa7, value))) + "500 "
   with_tool(() => {
     write_file("table", two_byte_table)
     expect run_command("decode table", input: capture).stdout.lines().has("0:01:00,2,3,3")
-    write_file("table", two_byte_table.replace("9-15", "8-15"))
+    write_file("table", widened)
     expect run_command("decode table", input: capture).stdout
       == "time,moisture,agreeing,copies\n0:00:00,78,3,3\n0:03:00,100,3,3\n"
   })
@@ -984,7 +975,13 @@ fn numbers_of(bursts: [(Int, Int)]) -> Text {
   spaced(10s, bursts.map(((id, number)) => Make { suffix: "1101" }.burst(id, number)))
 }
 
-const byte_table = small_table.replace("bits 10", "bits 20").replace("3-9", "8-15")
+const byte_table = gap_width_rows + """
+  frame-bits 20
+  moisture   8-15 high-first plain binary
+  max        100
+
+  """
+
 const two_probes = "probe      beans 10100111\nprobe      leeks 00111100\n"
 
 test "a `zero` at a table's end is taken off each number, which must then be from 0 to the max"
@@ -1012,10 +1009,13 @@ test "a `zero` counts whole units, on a display with decimals" with scenarios {
     burst_of(bits_of(0xa7, 8) + field + bits_of(0b101, 3))
   })
 
-  table = small_table
-    .replace("bits 10", "bits 24")
-    .replace("3-9 high-first plain binary", "8-20 low-first inverted bcd")
-    .replace(" 100\n", " 100.0\nzero       20\n")
+  table = gap_width_rows + """
+    frame-bits 24
+    moisture   8-20 low-first inverted bcd
+    max        100.0
+    zero       20
+
+    """
   with_tool(() => {
     write_file("table", table)
     expect run_command("decode table", input: spaced(1m, bursts)).stdout.lines()[1..]
@@ -1027,10 +1027,13 @@ test "a table may have both the largest `zero` and the largest `max`" with scena
   bursts = [99_998_999, 99_999_000, 199_998_999, 199_999_000, 0xffff_ffff].map(
     number => burst_of(bits_of(number, 32))
   )
-  table = small_table
-    .replace("bits 10", "bits 32")
-    .replace("3-9", "0-31")
-    .replace(" 100\n", " 99999.999\nzero 99999\n")
+  table = gap_width_rows + """
+    frame-bits 32
+    moisture   0-31 high-first plain binary
+    max        99999.999
+    zero 99999
+
+    """
   with_tool(() => {
     write_file("table", table)
     expect run_command("decode table", input: spaced(1m, bursts)).stdout.lines()[1..]
@@ -1054,7 +1057,13 @@ test "a `zero` that's repeated, isn't whole or is cut off is refused" with scena
   })
 }
 
-const zero_table = byte_table.replace("8-15", "9-15").replace("max ", "zero       20\nmax ")
+const zero_table = gap_width_rows + """
+  frame-bits 20
+  moisture   9-15 high-first plain binary
+  zero       20
+  max        100
+
+  """
 
 // The display shows 78, 41, 0, nothing, 100 and nothing.
 fn write_raised_numbers() {
@@ -1116,11 +1125,16 @@ test "wherever a table with a `zero` is cut off, it's refused or logs the same v
 }
 
 test "--zero 0 changes nothing" with scenarios {
+  table = gap_width_rows + """
+    frame-bits 20
+    moisture   9-15 high-first plain binary
+    max        100
+
+    """
   with_tool(() => {
     write_file("capture", numbers_of(drying.map(number => (0xa7, number))))
     expect run_command("learn capture --zero 0 0:00:05=78 0:00:15=41 0:00:25=23").stdout
-      == byte_table.replace("8-15", "9-15")
-        + "\ntime,moisture,agreeing,copies\n0:00:00,78,3,3\n0:00:10,41,3,3\n0:00:20,23,3,3\n"
+      == "{table}\ntime,moisture,agreeing,copies\n0:00:00,78,3,3\n0:00:10,41,3,3\n0:00:20,23,3,3\n"
   })
 }
 
@@ -1548,7 +1562,12 @@ test "a width that's too far from the rest for a far bed's is still damage" with
   })
 }
 
-const long_table = two_byte_table.replace("bits 16", "bits 36")
+const long_table = gap_width_rows + """
+  frame-bits 36
+  moisture   9-15 high-first plain binary
+  max        100
+
+  """
 
 fn nine_strays() -> List<Durations> { Sensor.gaps.radio().send(bits_of(0, 8)) }
 
@@ -1676,15 +1695,12 @@ fn stopped_burst(moisture: Int, gap: Int) -> List<Durations> {
   stopped(transmitter.typical(:transitions).send(two_bytes.frame(0xa7, moisture)), gap).repeat(3)
 }
 
-const manchester_table = """
+const manchester_rows = """
   pulsecode table 1
   code       transitions
   pulses-us  300-700 708-1400
   gaps-us    300-700 708-1400
   silence-us 500000
-  frame-bits 16
-  moisture   9-15 high-first plain binary
-  max        100
 
   """
 
@@ -1694,7 +1710,10 @@ test "a Manchester probe with a stop pulse is logged, whichever bit its frame en
   with_tool(() => {
     write_file("capture", spaced(20s, bursts))
     expect run_command("learn capture 0:00:05=78 0:00:45=24 0:01:05=41").stdout
-      == manchester_table + """
+      == manchester_rows + """
+        frame-bits 16
+        moisture   9-15 high-first plain binary
+        max        100
 
         time,moisture,agreeing,copies
         0:00:00,78,3,3
@@ -1710,9 +1729,15 @@ test "a Manchester probe with a stop pulse is logged, whichever bit its frame en
 }
 
 test "a saved table may count the gap before a stop pulse as one more bit" with scenarios {
+  table = manchester_rows + """
+    frame-bits 17
+    moisture   9-15 high-first plain binary
+    max        100
+
+    """
   capture = spaced(20s, [stopped_burst(24, 500), stopped_burst(41, 1000), stopped_burst(23, 1000)])
   with_tool(() => {
-    write_file("table", manchester_table.replace("bits 16", "bits 17"))
+    write_file("table", table)
     expect run_command("decode table", input: capture).stdout
       == "time,moisture,agreeing,copies\n0:00:00,24,3,3\n0:00:20,41,3,3\n0:00:40,23,3,3\n"
   })
@@ -1813,7 +1838,7 @@ test "any mix of bursts and noise is learned or refused, and is always decoded" 
 
   with_tool(() => {
     write_file("capture", capture)
-    write_file("table", small_table)
+    write_file("table", ten_bit_table)
     learned = run_command("learn capture 0:00:00=1")
     expect learned.exit_code is 0 | 1 | 3
     expect (learned.exit_code == 0) == (learned.stdout != "")

@@ -1,4 +1,4 @@
-// The captures that the tests in this folder share.
+// The captures and tables that the tests in this folder share.
 import ../helpers { Sensor, length_of }
 import ../transmitter { Durations, Transmitter, bits_of }
 
@@ -66,3 +66,34 @@ pub fn Make.one_copy(self, id: Int, moisture: Int) -> List<Durations> {
 pub fn Make.burst(self, id: Int, moisture: Int) -> List<Durations> {
   @one_copy(id, moisture).repeat(@copies)
 }
+
+// How a table begins, for the gap-width code that's sent above.
+pub const gap_width_rows = """
+  pulsecode table 1
+  code       gap-width
+  pulses-us  300-700
+  gaps-us    600-1400 1415-2800
+  silence-us 500000
+
+  """
+
+pub const ten_bit_table = gap_width_rows + """
+  frame-bits 10
+  moisture   3-9 high-first plain binary
+  max        100
+
+  """
+
+pub const two_byte_table = gap_width_rows + """
+  frame-bits 16
+  moisture   9-15 high-first plain binary
+  max        100
+
+  """
+
+pub const three_byte_table = gap_width_rows + """
+  frame-bits 24
+  moisture   17-23 high-first plain binary
+  max        100
+
+  """
