@@ -1,11 +1,7 @@
 // These tests run the real main on a simulated machine.
 import random
 import sim
-import server/scenarios { CommandResult, becomes_true, run_command, start_command, write_file }
-import ./end_to_end/fixtures {
-  gap_width_rows, ten_bit_table, two_byte_table, three_byte_table, Make, blip, burst_of, capture_of,
-  spaced, spelled, text_of, thirty_six_bits, three_bytes, timeline, twenty_bits, two_bytes,
-}
+import server/scenarios { CommandResult, run_command, write_file }
 import ./frame { Frame }
 import ./gate
 import ./helpers { Sensor, jittered, with_last_gap }
@@ -15,28 +11,13 @@ import ./rehearsal
 import ./slicer
 import ./transmitter { Durations, Transmitter, bits_of }
 import ./trial
+import ./end_to_end/fixtures {
+  Make, beans_then_leeks, blip, burst_of, capture_of, cut_off_at, drying, drying_log,
+  drying_readings, gap_width_rows, refusal, spaced, spelled, ten_bit_table, text_of,
+  thirty_six_bits, three_byte_table, three_bytes, timeline, twenty_bits, two_byte_table, two_bytes,
+}
 
 pub fn with_tool(scene: fn()) { scenarios.run(main, autostart: false, scene) }
-
-fn refusal(exit_code: u8, message: Str) -> CommandResult {
-  CommandResult { exit_code, stderr: "pulsecode: {message}\n" }
-}
-
-test "inspect shows the widths, the code and each burst" with scenarios {
-  with_tool(() => {
-    write_file("capture", capture_of(["1010011101 1010011101 1010011100", "1010011101 1010011100"]))
-    expect run_command("inspect capture").stdout.lines() == [
-      "57 pulses in 0:00:20",
-      "pulse widths: 500 us (50)",
-      "gap widths: 1000 us (19), 2000 us (26), 4000 us (5)",
-      "code: gap-width, in frames of 10 bits",
-      "0:00:00  10100111 01  2 of 3 copies",
-      "0:00:10  no majority among 2 copies",
-    ]
-    expect run_command("inspect capture --silence 15s").stdout.lines().last()
-      == "0:00:00  10100111 01  3 of 5 copies"
-  })
-}
 
 test "a frame may have only one bit that's unlike the rest" with scenarios {
   bits = each("10000000 0000", "00000000 0001", "01111111 1111")
@@ -162,35 +143,6 @@ test "a code is found from a single copy, even if the capture ends before its pa
   })
 }
 
-test "a capture with no bits in it is refused" with scenarios {
-  with_tool(() => {
-    write_file("empty", "")
-    empty = run_command("inspect empty")
-    expect empty.exit_code == 1 and empty.stderr.contains("they carry no bits")
-    expect empty.stdout == "0 pulses in 0:00:00\npulse widths: none\ngap widths: none\n"
-    write_file("scraps", capture_of(["1010 1010 1010"]))
-    scraps = run_command("inspect scraps")
-    expect scraps.exit_code == 1 and scraps.stderr.contains("no undamaged frame")
-  })
-}
-
-test "a capture that's missing or malformed is refused" with scenarios {
-  with_tool(() => {
-    write_file("capture", "500 1000\n500\n")
-    expect run_command("inspect capture")
-      == refusal(1, "capture line 2: expected two whole numbers, the microseconds on and off")
-    expect run_command("inspect x") == refusal(2, "\"x\": no such file or folder")
-  })
-}
-
-test "simulate says what the display showed" with scenarios {
-  with_tool(() => {
-    lines = run_command("simulate --code transitions --minutes 1 --probes 2").stdout.lines()
-    expect lines.filter(line => line.starts_with("#"))
-      == ["# display: beans@0:00:00=71", "# display: leeks@0:00:20=48"]
-  })
-}
-
 test "decode logs a burst once, and only if most copies agree on a possible value" with scenarios {
   capture = capture_of([
     "1010101010 1010101010 1010101010",
@@ -213,34 +165,6 @@ test "decode logs a burst once, and only if most copies agree on a possible valu
     expect run_command("decode table", input: capture) == expected
     expect run_command("decode capture table")
       == refusal(1, "table line 1: expected `pulsecode table 1`")
-  })
-}
-
-fn check_reads_as_ten_bit_table(text: Str) {
-  with_tool(() => {
-    write_file("table", text)
-    expect run_command("decode table", input: capture_of(["1010101010"])) == CommandResult {
-      stdout: "time,moisture,agreeing,copies\n0:00:00,42,1,1\n",
-      stderr: "pulsecode: logged 1 of 1 burst\n",
-    }
-  })
-}
-
-test "a table's heading may be lined up with its other rows" with scenarios {
-  check_reads_as_ten_bit_table(ten_bit_table.replace("pulsecode ", "pulsecode  "))
-}
-
-test "the space around a table's words doesn't matter, on any line" with scenarios {
-  text = ten_bit_table.replace(" ", each(" ", "  ", "\t")).replace("\n", each("\n", "\r\n", " \n "))
-  check_reads_as_ten_bit_table(each("", " ") + text)
-}
-
-test "decode logs a burst while its input is still open" with scenarios {
-  with_tool(() => {
-    write_file("table", ten_bit_table)
-    process = start_command("decode table")
-    process.type_text(capture_of(["1010101010"]))
-    expect becomes_true(1s, () => process.stdout().contains("0:00:00,42,1,1"))
   })
 }
 
@@ -321,15 +245,6 @@ test "a display may have decimal places" with scenarios {
   })
 }
 
-test "a capture may end in its only copy's last gap" with scenarios {
-  with_tool(() => {
-    write_file("capture", capture_of(["1011100100"]).cut_text("500 4000").0)
-    learned = run_command("learn capture 0:00:00=100")
-    expect learned.stdout.ends_with("copies\n0:00:00,100,1,1\n")
-    expect learned.stderr == "pulsecode: logged 1 of 1 burst\n"
-  })
-}
-
 test "a reading that can't be used is refused" with scenarios {
   with_tool(() => {
     write_garden()
@@ -404,106 +319,6 @@ test "named probes get a column, and a stranger gets a question mark" with scena
       1,
       "no bits before the moisture match the probes' names, so check or drop the names",
     )
-  })
-}
-
-test "the largest table that learn prints is the largest that decode reads" with scenarios {
-  too_large = refusal(1, "a table can't be over 256 KB")
-  name = "n".repeat(256 * 1024 - "{ten_bit_table}probe       101\n\n".size)
-  with_tool(() => {
-    write_file("capture", capture_of(["1011100100"]))
-    learned = run_command("learn capture {name}@0:00:00=100")
-    write_file("table", learned.stdout)
-    expect run_command("decode table capture").stdout
-      == "time,probe,moisture,agreeing,copies\n0:00:00,{name},100,1,1\n"
-
-    expect run_command("learn capture {name}n@0:00:00=100") == too_large
-    write_file("table", learned.stdout.replace(name, "{name}n"))
-    expect run_command("decode table capture") == too_large
-  })
-}
-
-test "a file that's too large for a table is refused at its first mistake" with scenarios {
-  (start, filler, message) = each(
-    ("", "x", "table line 1: expected `pulsecode table 1`"),
-    ("pulsecode table 1\n", "x", "table line 2: expected `code SCHEME`"),
-    (ten_bit_table, "500 1000\n", "table line 9: expected `probe NAME BITS`"),
-  )
-
-  with_tool(() => {
-    write_file("table", "{start}{filler.repeat(300_000 / filler.size)}")
-    expect run_command("decode table") == refusal(1, message)
-  })
-}
-
-const drying = [78, 41, 23]
-const drying_readings = "0:00:05=78 0:01:05=41 0:02:05=23"
-const drying_log = "time,moisture,agreeing,copies\n0:00:00,78,3,3\n0:01:00,41,3,3\n0:02:00,23,3,3\n"
-
-test "a capture may begin with a byte-order mark, and stop in the middle of a line" with scenarios {
-  whole = spaced(1m, drying.map(moisture => two_bytes.burst(0xa7, moisture)))
-  (mark, cut) = each(("\u{feff}", "50"), ("\u{feff}", ""), ("", "500 "))
-  with_tool(() => {
-    write_file("whole", whole)
-    write_file("capture", "{mark}{whole}{cut}")
-    write_file("table", two_byte_table)
-    expect run_command("learn capture {drying_readings}") == CommandResult {
-      stdout: "{two_byte_table}\n{drying_log}",
-      stderr: "pulsecode: logged 3 of 3 bursts\n",
-    }
-
-    expect run_command("decode table", input: "{mark}{whole}{cut}")
-      == run_command("decode table whole")
-    expect run_command("inspect capture") == run_command("inspect whole")
-  })
-}
-
-fn beans_then_leeks() -> Text {
-  spaced(
-    1m,
-    drying.map(moisture => three_bytes.burst(0xa7, moisture)) + [three_bytes.burst(0x3c, 60)],
-  )
-}
-
-fn cut_off_at(line: Int) -> CommandResult {
-  refusal(1, "table line {line}: it has no line end, so it may have been cut off")
-}
-
-test "a table that's cut off inside an id is refused" with scenarios {
-  with_tool(() => {
-    write_file("table", "{three_byte_table}probe      beans 010100")
-    write_file("capture", beans_then_leeks())
-    expect run_command("decode table capture") == cut_off_at(9)
-  })
-}
-
-test "wherever a printed table is cut off, it's refused, or logs the same values and no wrong name"
-    with scenarios {
-  (mark, line_end) = each(("", "\n"), ("\u{feff}", "\r\n"))
-  with_tool(() => {
-    write_file("capture", beans_then_leeks())
-    printed = run_command("learn capture beans@0:00:05=78 beans@0:01:05=41 leeks@0:03:05=60").stdout
-    (table, some(log)) = printed.cut_text("\n\n") else panic("no table was learned")
-    with_names = [
-      log.replace("probe,", "").replace("beans,", "").replace("leeks,", ""),
-      log.replace("leeks", "?"),
-      "{log}",
-    ]
-
-    saved = "{table}\n\ntime,".replace("\n", line_end)
-    for size in 1..=saved.size {
-      left = saved[..size]
-      write_file("table", "{mark}{left}")
-      decoded = run_command("decode table capture")
-      whole_lines = left.count("\n")
-      if whole_lines < 10 and not left.ends_with("\n") {
-        expect decoded == cut_off_at(whole_lines + 1)
-      } else if whole_lines < 8 {
-        expect decoded.exit_code == 1 and decoded.stdout == ""
-      } else {
-        expect decoded.exit_code == 0 and decoded.stdout == with_names[min(whole_lines, 10) - 8]
-      }
-    }
   })
 }
 
@@ -953,23 +768,6 @@ test "a glance may have decimals, and leave out a final .0" with scenarios {
   })
 }
 
-test "widening the moisture by hand leaves out the values above the max" with scenarios {
-  widened = gap_width_rows + """
-    frame-bits 16
-    moisture   8-15 high-first plain binary
-    max        100
-
-    """
-  capture = spaced(1m, [78, 130, 200, 100].map(value => two_bytes.burst(0xa7, value))) + "500 "
-  with_tool(() => {
-    write_file("table", two_byte_table)
-    expect run_command("decode table", input: capture).stdout.lines().has("0:01:00,2,3,3")
-    write_file("table", widened)
-    expect run_command("decode table", input: capture).stdout
-      == "time,moisture,agreeing,copies\n0:00:00,78,3,3\n0:03:00,100,3,3\n"
-  })
-}
-
 // Writes a burst for each id and number, ten seconds apart. A frame has a byte of each, and 1101.
 fn numbers_of(bursts: [(Int, Int)]) -> Text {
   spaced(10s, bursts.map(((id, number)) => Make { suffix: "1101" }.burst(id, number)))
@@ -1205,39 +1003,6 @@ test "any other --zero is refused, before the capture is read" with scenarios {
   with_tool(() => {
     refused = run_command(command)
     expect refused.exit_code == 2 and refused.stdout == "" and refused.stderr.contains("--zero")
-  })
-}
-
-test "a live burst is logged during hiss that never pauses" with scenarios {
-  with_tool(() => {
-    write_file("table", two_byte_table)
-    process = start_command("decode table")
-    process.type_text(text_of(two_bytes.one_copy(0xa7, 78)) + "100 1000\n".repeat(500))
-    expect becomes_true(1s, () => process.stdout().contains("0:00:00,78,1,1"))
-  })
-}
-
-// The simulator's comments say what the display showed. No copy is damaged, so each gives an entry.
-test "a simulated garden's log is what its display showed" with scenarios {
-  code = each("pulse-width", "gap-width", "transitions")
-  with_tool(() => {
-    write_file(
-      "first",
-      run_command("simulate --code {code} --probes 3 --minutes 2 --damage 0").stdout,
-    )
-    write_file(
-      "table",
-      run_command("learn first beans@0:00:00=71 leeks@0:00:25=48 squash@0:01:40=33").stdout,
-    )
-
-    later = run_command("simulate --code {code} --probes 3 --minutes 5 --damage 0 --seed 2").stdout
-    shown = later.lines().filter_map(line => line.strip_prefix("# display: "))
-    logged = run_command("decode table", input: later).stdout.lines()[1..].map(line => {
-      columns = line.split(',').list()
-      "{columns[1]}@{columns[0]}={columns[2]}"
-    })
-
-    expect shown.size == 15 and logged.join(" ") == shown.join(" ")
   })
 }
 
@@ -1819,29 +1584,4 @@ test "what's kept from one line or burst to the next can't grow" {
   expect has_fixed_size<Receiver>()
   expect has_fixed_size<Logbook>()
   expect has_fixed_size<Roster>()
-}
-
-// Something that can turn up in a capture.
-type Event = burst(u16) | steady(on: u16, off: u16, count: u8) | pulse(on: u32, off: u32)
-
-test "any mix of bursts and noise is learned or refused, and is always decoded" (
-  events: List<Event>,
-) with scenarios {
-  var capture = ""
-  for event in events {
-    capture.add(match event {
-      :burst(bits) => capture_of([Int(bits % 1024).to_radix(2, 10)])
-      :steady(on, off, count) => "{on} {off}\n".repeat(count)
-      :pulse(on, off) => "{on} {off}\n"
-    })
-  }
-
-  with_tool(() => {
-    write_file("capture", capture)
-    write_file("table", ten_bit_table)
-    learned = run_command("learn capture 0:00:00=1")
-    expect learned.exit_code is 0 | 1 | 3
-    expect (learned.exit_code == 0) == (learned.stdout != "")
-    expect run_command("decode table capture").exit_code == 0
-  })
 }

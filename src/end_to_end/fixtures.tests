@@ -1,4 +1,5 @@
-// The captures and tables that the tests in this folder share.
+// The captures, tables and answers that the tests in this folder share.
+import server/scenarios { CommandResult }
 import ../helpers { Sensor, length_of }
 import ../transmitter { Durations, Transmitter, bits_of }
 
@@ -97,3 +98,25 @@ pub const three_byte_table = gap_width_rows + """
   max        100
 
   """
+
+// These are for three bursts of three copies, a minute apart.
+pub const drying = [78, 41, 23]
+pub const drying_readings = "0:00:05=78 0:01:05=41 0:02:05=23"
+
+pub const drying_log =
+  "time,moisture,agreeing,copies\n0:00:00,78,3,3\n0:01:00,41,3,3\n0:02:00,23,3,3\n"
+
+pub fn beans_then_leeks() -> Text {
+  spaced(
+    1m,
+    drying.map(moisture => three_bytes.burst(0xa7, moisture)) + [three_bytes.burst(0x3c, 60)],
+  )
+}
+
+pub fn refusal(exit_code: u8, message: Str) -> CommandResult {
+  CommandResult { exit_code, stderr: "pulsecode: {message}\n" }
+}
+
+pub fn cut_off_at(line: Int) -> CommandResult {
+  refusal(1, "table line {line}: it has no line end, so it may have been cut off")
+}
