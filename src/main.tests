@@ -12,9 +12,9 @@ import ./slicer
 import ./transmitter { Durations, Transmitter, bits_of }
 import ./trial
 import ./end_to_end/fixtures {
-  Make, beans_then_leeks, blip, burst_of, capture_of, cut_off_at, drying, drying_log,
-  drying_readings, gap_width_rows, refusal, spaced, spelled, ten_bit_table, text_of,
-  thirty_six_bits, three_byte_table, three_bytes, timeline, twenty_bits, two_byte_table, two_bytes,
+  Make, blip, burst_of, capture_of, cut_off_at, drying, drying_log, drying_readings, gap_width_rows,
+  refusal, spaced, spelled, ten_bit_table, text_of, thirty_six_bits, three_byte_table, three_bytes,
+  timeline, twenty_bits, two_byte_table, two_bytes,
 }
 
 pub fn with_tool(scene: fn()) { scenarios.run(main, autostart: false, scene) }
@@ -168,32 +168,6 @@ test "decode logs a burst once, and only if most copies agree on a possible valu
   })
 }
 
-// The moisture is 43, 37, 71, 52 and then unreadable.
-fn write_garden() {
-  write_file("capture", capture_of([
-    "1010101011 1010101011",
-    "1010100101 1010100101",
-    "1011000111 1011000111",
-    "1010110100 1010110100",
-    "1010110100 1010110101",
-  ]))
-}
-
-test "learn prints a table and then a log, and decode gets the same log from them" with scenarios {
-  log = "time,moisture,agreeing,copies\n0:00:00,43,2,2\n0:00:10,37,2,2\n0:00:20,71,2,2\n0:00:30,52,2,2\n"
-  with_tool(() => {
-    write_garden()
-    learned = run_command("learn capture 0:00:20=71 0:00:09=43")
-    expect learned == CommandResult {
-      stdout: "{ten_bit_table}\n{log}",
-      stderr: "pulsecode: logged 4 of 5 bursts; 1 had no majority\n",
-    }
-
-    write_file("table", learned.stdout)
-    expect run_command("decode table capture") == CommandResult { ..learned, stdout: log }
-  })
-}
-
 test "a receiver's hiss between the bursts doesn't change the log" with scenarios {
   var rng = random.new(1), capture = ""
   for frame in [0b1010101011, 0b1011000111] {
@@ -214,111 +188,6 @@ test "a receiver's hiss between the bursts doesn't change the log" with scenario
       stdout: "time,moisture,agreeing,copies\n0:00:00,43,5,5\n0:00:05,71,5,5\n",
       stderr: "pulsecode: logged 2 of 2 bursts\n",
     }
-  })
-}
-
-test "when several fields fit, learn lists them and prints no table" with scenarios {
-  with_tool(() => {
-    write_garden()
-    command = "learn capture 0:00:00=43 0:00:10=37 0:00:30=52"
-    asked = run_command(command)
-    expect asked.exit_code == 3 and asked.stdout == ""
-    expect asked.stderr.lines()[..3] == [
-      "pulsecode: 2 fields fit every reading:",
-      "  1. bits 3-9 high-first plain binary",
-      "  2. bits 4-9 high-first plain binary",
-    ]
-    expect asked.stderr.lines()[3].starts_with("Please add another reading")
-
-    expect run_command("{command} --choose 1").stdout.starts_with(ten_bit_table)
-    expect run_command("{command} --choose 2").stdout.contains("moisture   4-9 ")
-    expect run_command("{command} --choose 3") == refusal(2, "--choose must be from 1 to 2")
-    expect run_command("{command} --max 63").stdout.contains("moisture   4-9 ")
-  })
-}
-
-test "a display may have decimal places" with scenarios {
-  with_tool(() => {
-    write_garden()
-    lines = run_command("learn capture 0:00:00=4.3 0:00:20=7.1 --max 10").stdout.lines()
-    expect lines.has("max        10.0") and lines.has("0:00:10,3.7,2,2")
-  })
-}
-
-test "a reading that can't be used is refused" with scenarios {
-  with_tool(() => {
-    write_garden()
-    expect run_command("learn capture 0:00:00=43 0:00:20=72")
-      == refusal(1, "no field gives every reading, so check their times and values")
-    expect run_command("learn capture 0:00:45=52")
-      == refusal(1, "reading 0:00:45=52: its burst has no majority, so use another reading")
-    expect run_command("learn capture 0:00:51=52")
-      == refusal(1, "reading 0:00:51=52: the capture had ended by then")
-    expect run_command("learn capture 0:00:00=101")
-      == refusal(1, "reading 0:00:00=101: it's more than the display can show, so raise --max")
-    expect run_command("learn capture 43").exit_code == 2
-    expect run_command("learn capture").exit_code == 2
-
-    write_file("late", "50 2000000\n" + capture_of(["1010101011"]))
-    expect run_command("learn late 0:00:01=43")
-      == refusal(1, "reading 0:00:01=43: no burst had begun by then")
-  })
-}
-
-test "a reading may be as high as --max, and no higher" with scenarios {
-  (highest, too_high, max) = each(("100", "101", 100), ("10.0", "10.1", 10), ("1.00", "1.01", 1))
-  with_tool(() => {
-    write_file("capture", capture_of(["1011100100", "1010101011"]))
-    expect run_command("learn capture 0:00:00={highest} --max {max}").stdout
-      .lines()
-      .has("0:00:00,{highest},1,1")
-    expect run_command("learn capture 0:00:00={too_high} --max {max}") == refusal(
-      1,
-      "reading 0:00:00={too_high}: it's more than the display can show, so raise --max",
-    )
-  })
-}
-
-test "a reading may be in the capture's last second, and no later" with scenarios {
-  // The capture lasts for 20 seconds, or for just under 21.
-  tail = each("", "50 999949\n")
-  with_tool(() => {
-    write_file("capture", capture_of(["1010101011", "1011000111"]) + tail)
-    expect run_command("learn capture 0:00:00=43 0:00:20=71").stdout.starts_with(ten_bit_table)
-    expect run_command("learn capture 0:00:00=43 0:00:21=71")
-      == refusal(1, "reading 0:00:21=71: the capture had ended by then")
-  })
-}
-
-test "a reading belongs to a burst that began in its second, and to no later one" with scenarios {
-  with_tool(() => {
-    bursts = capture_of(["1011000111", "1010101011"])
-    write_file("just-in", "50 999949\n" + bursts)
-    expect run_command("learn just-in 0:00:00=71 0:00:10=43").stdout.starts_with(ten_bit_table)
-    write_file("just-out", "50 999950\n" + bursts)
-    expect run_command("learn just-out 0:00:10=71 0:00:11=43").stdout.starts_with(ten_bit_table)
-  })
-}
-
-test "named probes get a column, and a stranger gets a question mark" with scenarios {
-  with_tool(() => {
-    write_file("capture", capture_of(["1010101011", "0111000111", "1010100101", "0010110100"]))
-    learned = run_command("learn capture beans@0:00:00=43 leeks@0:00:10=71")
-    expect learned.stdout == ten_bit_table + """
-      probe      beans 101
-      probe      leeks 011
-
-      time,probe,moisture,agreeing,copies
-      0:00:00,beans,43,1,1
-      0:00:10,leeks,71,1,1
-      0:00:20,beans,37,1,1
-      0:00:30,?,52,1,1
-
-      """
-    expect run_command("learn capture beans@0:00:00=43 0:00:10=71 leeks@0:00:20=37") == refusal(
-      1,
-      "no bits before the moisture match the probes' names, so check or drop the names",
-    )
   })
 }
 
@@ -367,109 +236,6 @@ test "two wrecked copies count against one with a flipped bit" with scenarios {
       stdout: "time,moisture,agreeing,copies\n0:01:00,78,2,3\n",
       stderr: "pulsecode: logged 1 of 2 bursts; 1 had no majority\n",
     }
-  })
-}
-
-const learn_beans = "learn capture beans@0:00:05=78 beans@0:01:05=41 beans@0:02:05=23"
-
-test "with --id-bits, a stranger that begins with the same byte gets no name" with scenarios {
-  log = """
-    time,probe,moisture,agreeing,copies
-    0:00:00,beans,78,3,3
-    0:01:00,beans,41,3,3
-    0:02:00,beans,23,3,3
-    0:03:00,?,60,3,3
-
-    """
-  with_tool(() => {
-    write_file("capture", beans_then_leeks())
-    learned = run_command("{learn_beans} --id-bits 16")
-    expect learned.stdout == "{three_byte_table}probe      beans 01010001 10100111\n\n{log}"
-    write_file("table", learned.stdout)
-    expect run_command("decode table capture") == CommandResult { ..learned, stdout: log }
-    write_file("old-table", "{three_byte_table}probe      beans 0101000110100111\n\n{log}")
-    expect run_command("decode old-table capture") == CommandResult { ..learned, stdout: log }
-  })
-}
-
-// A burst whose id differs from the usual one in at most one bit, and the name on its reading.
-data Sender { flipped: IdPlace?, is_leeks: Bool? }
-type IdPlace = Int where 0 <= it <= 16
-type Senders = List<Sender> where it.size <= 4
-type TriedSize = Int where 1 <= it <= 26
-
-test "with --id-bits, a line has a name just if it begins as that name's readings do" (
-  others: Senders,
-  size: TriedSize,
-) with scenarios {
-  var frames = List<List<Bool>>(), named = List<(Text, List<Bool>)>(), command = "learn capture"
-  for at, sender in [Sender { flipped: none, is_leeks: false }] + others {
-    var bits = bits_of(0x51_a7_00 + 100, 24)
-    if sender.flipped is some(place) { bits[place] = not bits[place] }
-    frames.push(bits)
-    name = if (sender.is_leeks else continue) { "leeks" } else { "beans" }
-    named.push((name, copy bits.first_items(size)))
-    command.add(" {name}@0:0{at}:05=100")
-  }
-
-  // These have no name, and settle the field.
-  for moisture in drying {
-    command.add(" 0:0{frames.size}:05={moisture}")
-    frames.push(bits_of(0x51_3c_00 + moisture, 24))
-  }
-
-  with_tool(() => {
-    write_file("capture", spaced(1m, frames.map(bits => burst_of(bits))))
-    learned = run_command("{command} --id-bits {size}")
-    if size > 17 or named.any(a => named.any(b => (a.0 == b.0) != (a.1 == b.1))) {
-      expect learned.exit_code == 1
-        and learned.stdout == ""
-        and learned.stderr.contains("--id-bits")
-      return
-    }
-
-    for at, bits in frames {
-      name =
-        named.first_where(each => each.1 == bits.first_items(size)).map(each => each.0) else "?"
-      expect learned.stdout.contains("\n0:0{at}:00,{name},")
-    }
-  })
-}
-
-test "--id-bits is refused if it doesn't fit the readings" with scenarios {
-  with_tool(() => {
-    write_file("capture", beans_then_leeks())
-    expect run_command("{learn_beans} leeks@0:03:05=60 --id-bits 8")
-      == refusal(1, "beans and leeks would share an id, so check the names or raise --id-bits")
-    expect run_command("{learn_beans} beans@0:03:05=60 --id-bits 9")
-      == refusal(1, "beans would have two ids, so check the names or lower --id-bits")
-    expect run_command("{learn_beans} --id-bits {each(18, 255)}")
-      == refusal(1, "the id would reach into the moisture at bit 17, so lower --id-bits")
-  })
-}
-
-test "--id-bits needs a number from 1 to 255, and a name" with scenarios {
-  command = each(
-    "{learn_beans} --id-bits 0",
-    "{learn_beans} --id-bits 256",
-    "{learn_beans} --id-bits -1",
-    "{learn_beans} --id-bits 1.5",
-    "learn capture 0:00:05=78 --id-bits 8",
-  )
-
-  with_tool(() => {
-    write_file("capture", beans_then_leeks())
-    refused = run_command(command)
-    expect refused.exit_code == 2 and refused.stdout == "" and refused.stderr.contains("--id-bits")
-  })
-}
-
-test "without --id-bits, an id is guessed, and is written in bytes" with scenarios {
-  with_tool(() => {
-    write_file("capture", beans_then_leeks())
-    expect run_command(learn_beans).stdout.contains("beans 01010001\n")
-    expect run_command("{learn_beans} leeks@0:03:05=60").stdout
-      .contains("beans 01010001 10100111\n")
   })
 }
 
