@@ -1,5 +1,5 @@
 // The captures, tables and answers that the tests in this folder share.
-import server/scenarios { CommandResult }
+import server/scenarios { CommandResult, run_command }
 import ../helpers { Sensor, length_of }
 import ../transmitter { Durations, Transmitter, bits_of }
 
@@ -119,4 +119,18 @@ pub fn refusal(exit_code: u8, message: Str) -> CommandResult {
 
 pub fn cut_off_at(line: Int) -> CommandResult {
   refusal(1, "table line {line}: it has no line end, so it may have been cut off")
+}
+
+pub const no_pairing = "no field gives every reading, so check the readings and --id-bits"
+
+pub fn in_doubt(lines: Str) -> CommandResult {
+  CommandResult {
+    exit_code: 3,
+    stderr: "pulsecode: the readings don't show which probe is which:\n{lines}"
+      + "Please add another glance, from a time when those beds differ.\n",
+  }
+}
+
+pub fn glance_at(readings: Str) -> CommandResult {
+  run_command("learn capture --glance --id-bits 8 {readings}")
 }
