@@ -1,101 +1,24 @@
 // These tests run the real main on a simulated machine.
 import random
 import server/scenarios { CommandResult, run_command, write_file }
-import ./frame { Frame }
 import ./gate
 import ./helpers { Sensor, jittered, with_last_gap }
 import ./line_code { Scheme }
 import ./listener
 import ./rehearsal
 import ./slicer
-import ./transmitter { Durations, Transmitter, bits_of }
+import ./transmitter { Durations, bits_of }
 import ./trial
 import ./end_to_end/fixtures {
-  Make, blip, capture_of, drying, drying_log, drying_readings, gap_width_rows, refusal, spaced,
-  ten_bit_table, text_of, thirty_six_bits, timeline, twenty_bits, two_byte_table, two_bytes,
+  capture_of, drying, drying_log, drying_readings, gap_width_rows, refusal, spaced, ten_bit_table,
+  text_of, thirty_six_bits, timeline, twenty_bits, two_byte_table, two_bytes,
+}
+import ./end_to_end/checks {
+  JitterPercent, StopWidth, SyncCount, as_sent, check_are_read, check_is_learned, check_sensor,
+  four_turns, inspected, random_frames, sync,
 }
 
 pub fn with_tool(scene: fn()) { scenarios.run(main, autostart: false, scene) }
-
-test "a frame may have only one bit that's unlike the rest" with scenarios {
-  bits = each("10000000 0000", "00000000 0001", "01111111 1111")
-  with_tool(() => {
-    write_file("capture", capture_of(["{bits.replace(" ", "")} ".repeat(5)]))
-    expect run_command("inspect capture").stdout.lines()[3..]
-      == ["code: gap-width, in frames of 12 bits", "0:00:00  {bits}  5 of 5 copies"]
-  })
-}
-
-// None of these has two 1s together, and each has a different number of them.
-const moistures = [65, 42, 85]
-
-const sync = Durations { on: 3000, off: 13_000 }
-
-// These are too short for any sensor's bits.
-type StopWidth = Int where 1 <= it < 150
-
-// Sends five copies of each moisture, and checks that they're all read as they were sent. `header`
-// comes before each copy, `stop` ends it, and `hum` blips come after each burst.
-fn check_sensor(
-  sensor: Sensor,
-  id: u16,
-  header: [Durations],
-  hum: u8 = 0,
-  stop: StopWidth? = none,
-) {
-  frames = moistures.map(moisture => bits_of(id, 16) + bits_of(moisture, 8))
-  bursts = frames.map(bits => {
-    sent = if stop is some(width) {
-      sensor.send_with_stop(bits, width)
-    } else {
-      sensor.radio().send(bits)
-    }
-
-    (header + sent).repeat(5) + List.filled(hum, Durations { on: 50, off: 19_950 }) + [blip]
-  })
-
-  check_are_read(bursts, sensor.scheme, frames, copies: 5)
-}
-
-test "sync pulses may outnumber one of the bits" with scenarios {
-  check_sensor(each(:fixed_period, :gaps), 0x4100, List.filled(8, sync))
-}
-
-test "Manchester code needn't have two 1s together" with scenarios {
-  check_sensor(:manchester, 0x4100, [])
-}
-
-test "Manchester code isn't taken for a code that cuts it at its long gaps" with scenarios {
-  check_sensor(:stretched, 0x3f80, List.filled(5, sync), stop: 1)
-}
-
-// Such an id has few long gaps, so the pieces between them are long enough for frames.
-test "Manchester code is read, wherever its id's only run of 1s is" with scenarios {
-  low = each(0..16)
-  high = each(low + 1..=16)
-  check_sensor(:stretched, u16((1 << high) - (1 << low)), List.filled(5, sync))
-}
-
-test "a pulse-width code may have a preamble of even pulses and gaps" with scenarios {
-  var preamble = List.filled(6, Durations { on: 500, off: 500 })
-  preamble[5].off = 5000
-  check_sensor(:fixed_period, 0xa73c, preamble)
-}
-
-test "a steady hum may outnumber the sensor's pulses" with scenarios {
-  check_sensor(:gaps, 0xa73c, [], hum: 250)
-}
-
-type SyncCount = Int where 0 <= it <= 12
-
-test "any sensor's bits are read as they were sent, whatever its id, its sync and the hum" (
-  sensor: Sensor,
-  id: u16,
-  syncs: SyncCount,
-  hum: u8,
-) with scenarios {
-  check_sensor(sensor, id, List.filled(syncs, sync), hum)
-}
 
 test "any sensor's bits are read as they were sent, whatever its stop pulse" (
   sensor: Sensor,
@@ -104,41 +27,6 @@ test "any sensor's bits are read as they were sent, whatever its stop pulse" (
   stop: StopWidth,
 ) with scenarios {
   check_sensor(sensor, id, List.filled(syncs, sync), stop: stop)
-}
-
-fn code_found_in(pulses: [Durations]) -> Text {
-  write_file("capture", text_of(pulses))
-  run_command("inspect capture").stdout.lines()[3]
-}
-
-test "copies aren't joined into one frame, even if the pause follows their only 1" with scenarios {
-  sent = Sensor.fixed_period.radio().send(bits_of(1, 12))
-  var burst = sent.repeat(3)
-  burst[35].off = 10_000_000
-  with_tool(() => {
-    expect code_found_in(burst) == "code: pulse-width, in frames of 12 bits"
-  })
-}
-
-test "Manchester code isn't passed over for a code that would accept its damaged copy"
-    with scenarios {
-  sent = Sensor.manchester.radio().send(bits_of(0xa73c, 16))
-  var damaged = copy sent
-  damaged[2].on *= 2
-  with_tool(() => {
-    expect code_found_in(sent + sent + damaged) == "code: transitions, in frames of 16 bits"
-  })
-}
-
-test "a code is found from a single copy, even if the capture ends before its pause"
-    with scenarios {
-  sensor = each(Sensor.all)
-  var sent = sensor.radio().send(bits_of(0xa7_ff_c0_03_6d, 40))
-  if sensor.scheme is :gap_width { _ = sent.pop() }  // Its closing pulse comes after the last bit.
-  sent[sent.size - 1].off = sensor.off[0]
-  with_tool(() => {
-    expect code_found_in(sent) == "code: {sensor.scheme.label}, in frames of 40 bits"
-  })
 }
 
 test "decode logs a burst once, and only if most copies agree on a possible value" with scenarios {
@@ -234,99 +122,6 @@ test "two wrecked copies count against one with a flipped bit" with scenarios {
       stdout: "time,moisture,agreeing,copies\n0:01:00,78,2,3\n",
       stderr: "pulsecode: logged 1 of 2 bursts; 1 had no majority\n",
     }
-  })
-}
-
-const four_turns = [58, 41, 23, 78]
-
-// Takes bursts that are to be 20 seconds apart, whose moistures begin with `four_turns`. Three
-// readings leave two fields, and the fourth has to give a log of every copy.
-fn check_is_learned(bursts: [List<Durations>], shown: [Int], frame_size: Int, copies: Int) {
-  command = "learn capture 0:00:05=58 0:00:25=41 0:00:45=23"
-  var log = "\n\ntime,moisture,agreeing,copies\n"
-  for at, moisture in shown {
-    log.add("{clock.format(20 * at)},{moisture},{copies},{copies}\n")
-  }
-
-  with_tool(() => {
-    write_file("capture", spaced(20s, bursts))
-    asked = run_command(command)
-    expect asked.stderr.contains("2. bits 10-15 ") and asked.exit_code == 3 and asked.stdout == ""
-    learned = run_command("{command} 0:01:05=78").stdout
-    expect learned.contains("frame-bits {frame_size}\n") and learned.ends_with(log)
-  })
-}
-
-fn stretched(pulses: [Durations], micros: Int) -> List<Durations> {
-  pulses.map(pulse => Durations { on: pulse.on + micros, off: pulse.off - micros })
-}
-
-test "a far bed is logged, though its pulses are 70 us short and the others' 70 us long"
-    with scenarios {
-  shown = [58, 41, 23, 78, 34, 54]
-  bursts = List.filled_by(6, at => {
-    (id, stretch) = [(0xa7, 70), (0x3c, -70), (0xa9, 70)][at % 3]
-    stretched(twenty_bits.burst(id, shown[at]), stretch)
-  })
-
-  check_is_learned(bursts, shown, 20, 3)
-}
-
-type JitterPercent = Int where 0 <= it <= 10
-
-fn random_frames(count: Size, edit rng: random.Rng) -> List<List<Bool>> {
-  List.filled_by(count, _ => bits_of(0xa7, 8) + bits_of(rng.below(1 << 28), 28))
-}
-
-// Sends the bursts a minute apart, and returns what `inspect` says after their widths.
-fn inspected(bursts: [List<Durations>]) -> List<Text> {
-  write_file("capture", spaced(1m, bursts))
-  run_command("inspect capture").stdout.lines()[3..].map(line => copy line)
-}
-
-// What that is if the code and the size are found, and every copy is read as it was sent.
-fn as_sent(scheme: Scheme, frames: [List<Bool>], copies: Size) -> List<Text> {
-  var lines: List<Text> = ["code: {scheme.label}, in frames of {frames[0].size} bits"]
-  for at, bits in frames {
-    lines.push("{clock.format(60 * at)}  {Frame.of(bits).binary()}  {copies} of {copies} copies")
-  }
-
-  lines
-}
-
-fn check_are_read(bursts: [List<Durations>], scheme: Scheme, frames: [List<Bool>], copies: Size) {
-  with_tool(() => { expect inspected(bursts) == as_sent(scheme, frames, copies) })
-}
-
-type Stretch = Int where -100 <= it <= 100
-type Stretches = List<Stretch> where it.size <= 5
-
-test "every bed is read, however its pulses are stretched, by up to 100 us either way" (
-  scheme: Scheme,
-  stretch: Stretch,
-  others: Stretches,
-  jitter: JitterPercent,
-  seed: u32,
-) with scenarios {
-  var rng = random.new(seed)
-  beds = [stretch, -stretch] + others
-  frames = random_frames(2 * beds.size, edit rng)
-  bursts = List.filled_by(frames.size, at => {
-    sent = jittered(transmitter.typical(scheme).send(frames[at]).repeat(3), jitter, edit rng)
-    stretched(sent, beds[at % beds.size])
-  })
-
-  check_are_read(bursts, scheme, frames, copies: 3)
-}
-
-test "a width that's too far from the rest for a far bed's is still damage" with scenarios {
-  var bursts = drying.map(moisture => two_bytes.burst(0xa7, moisture))
-  width = each(200, 250)
-  for at in [5, 7, 9] { bursts[1][at].on = width }
-  with_tool(() => {
-    write_file("capture", spaced(1m, bursts))
-    expect run_command("learn capture {drying_readings}").stdout
-      .ends_with(drying_log.replace("41,3,3", "41,2,3"))
   })
 }
 
@@ -527,51 +322,6 @@ test "a stop pulse changes no Manchester frame, whether it's half a bit or a who
   })
 
   check_are_read(bursts, :transitions, frames, copies: 3)
-}
-
-test "gaps of 950 and 1,380 us are two widths" with scenarios {
-  radio = Transmitter { ..Sensor.gaps.radio(), off: [950, 1380] }
-  make = Make { ..thirty_six_bits, radio, copies: 5 }
-  var rng = random.new(1)
-  shown = List.filled_by(each(4, 60), at => four_turns[at % 4])
-  bursts = shown.map(moisture => jittered(make.burst(0xa7, moisture), 10, edit rng))
-  check_is_learned(bursts, shown, 36, 5)
-}
-
-type ShortWidth = Int where 200 <= it <= 2500
-type PercentApart = Int where 40 <= it <= 60
-
-// A coarse timer leaves just a few values of each width.
-fn coarsely_jittered(pulses: [Durations], edit rng: random.Rng) -> List<Durations> {
-  pulses.map(pulse => Durations {
-    on: pulse.on + pulse.on / 10 * rng.between(-1, 1),
-    off: pulse.off + pulse.off / 10 * rng.between(-1, 1),
-  })
-}
-
-test "two widths that are 40% apart are told apart, with up to 10% of jitter" (
-  scheme: Scheme,
-  short: ShortWidth,
-  apart: PercentApart,
-  jitter: JitterPercent?,
-  seed: u32,
-) with scenarios {
-  long = short + (short * apart).ceil_div(100)
-  radio = Transmitter {
-    scheme,
-    on: if scheme.varies_pulses { [short, long] } else { [500, 500] },
-    off: if scheme.varies_gaps { [short, long] } else { [long, short] },
-    pause: 4 * long,
-  }
-
-  var rng = random.new(seed)
-  frames = random_frames(6, edit rng)
-  bursts = frames.map(bits => match jitter {
-    some(percent) => jittered(radio.send(bits).repeat(3), percent, edit rng)
-    none => coarsely_jittered(radio.send(bits).repeat(3), edit rng)
-  })
-
-  check_are_read(bursts, scheme, frames, copies: 3)
 }
 
 // A Plain value owns no memory, so this only compiles for a type that can't grow.
