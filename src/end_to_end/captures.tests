@@ -58,6 +58,17 @@ test "a capture that's missing or malformed is refused" with scenarios {
   })
 }
 
+test "a malformed line stops the log, and what came before it stays printed" with scenarios {
+  sound = spaced(20s, [two_bytes.burst(0xa7, 78), two_bytes.burst(0xa7, 41)])
+  with_tool(() => {
+    write_file("table", two_byte_table)
+    expect run_command("decode table", input: "{sound}500 x\n{sound}") == CommandResult {
+      ..refusal(1, "capture line 103: expected two whole numbers, the microseconds on and off"),
+      stdout: "time,moisture,agreeing,copies\n0:00:00,78,3,3\n0:00:20,41,3,3\n",
+    }
+  })
+}
+
 test "a capture with no bits in it is refused" with scenarios {
   with_tool(() => {
     write_file("empty", "")

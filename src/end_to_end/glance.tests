@@ -4,7 +4,7 @@ import ../main { with_tool }
 import ../transmitter { Durations }
 import ./fixtures {
   Make, glance_at, in_doubt, no_pairing, refusal, spaced, three_byte_table, three_bytes, timeline,
-  two_byte_table,
+  two_byte_table, two_bytes,
 }
 
 const twice = Make { copies: 2 }
@@ -272,6 +272,14 @@ test "a glance is refused for the first reason that applies" with scenarios {
     expect glance_at("{unfit} kale@0:00:30=100") == refusal(1, no_pairing)
     several = run_command("learn capture --glance --id-bits 16 leeks@0:00:20=41")
     expect several.exit_code == 3 and several.stderr.contains("fields fit every reading")
+  })
+}
+
+test "of two readings that can't be used, the first that was typed is refused" with scenarios {
+  with_tool(() => {
+    write_file("capture", spaced(20s, [two_bytes.burst(0xa7, 78), two_bytes.burst(0x3c, 41)]))
+    expect glance_at("beans@0:00:30=78 leeks@0:00:41=41 kale@0:00:30=101")
+      == refusal(1, "reading leeks@0:00:41=41: the capture had ended by then")
   })
 }
 

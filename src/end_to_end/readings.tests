@@ -1,7 +1,8 @@
 // Learning a table from readings that are matched to bursts by their times.
 import server/scenarios { CommandResult, run_command, write_file }
 import ../main { with_tool }
-import ./fixtures { capture_of, refusal, ten_bit_table }
+import ../transmitter { bits_of }
+import ./fixtures { burst_of, capture_of, gap_width_rows, refusal, spaced, ten_bit_table }
 
 // The moisture is 43, 37, 71, 52 and then unreadable.
 fn write_garden() {
@@ -49,11 +50,59 @@ test "when several fields fit, learn lists them and prints no table" with scenar
   })
 }
 
+test "--choose picks between two fields that always agree" with scenarios {
+  bursts =
+    [78, 41, 23, 54].map(moisture => burst_of(bits_of(0xa7, 8) + bits_of(moisture, 8).repeat(2)))
+  with_tool(() => {
+    write_file("capture", spaced(20s, bursts))
+    learned = run_command("learn capture --choose 2 0:00:05=78 0:00:25=41 0:00:45=23")
+    expect learned.exit_code == 0
+    expect learned.stdout == gap_width_rows + """
+      frame-bits 24
+      moisture   17-23 high-first plain binary
+      max        100
+
+      time,moisture,agreeing,copies
+      0:00:00,78,3,3
+      0:00:20,41,3,3
+      0:00:40,23,3,3
+      0:01:00,54,3,3
+
+      """
+  })
+}
+
 test "a display may have decimal places" with scenarios {
   with_tool(() => {
     write_garden()
     lines = run_command("learn capture 0:00:00=4.3 0:00:20=7.1 --max 10").stdout.lines()
     expect lines.has("max        10.0") and lines.has("0:00:10,3.7,2,2")
+  })
+}
+
+test "tenths are learned from inverted decimal digits that are sent low bit first" with scenarios {
+  bursts = [0x425, 0x1000, 0x787, 0x63, 0x210].map(digits => {
+    field = bits_of(digits, 13).reversed().map(bit => not bit)
+    burst_of(bits_of(0xa7, 8) + field + bits_of(0b010, 3))
+  })
+
+  with_tool(() => {
+    write_file("capture", spaced(20s, bursts))
+    learned = run_command("learn capture 0:00:05=42.5 0:00:25=100 0:00:45=78.7")
+    expect learned.exit_code == 0
+    expect learned.stdout == gap_width_rows + """
+      frame-bits 24
+      moisture   8-20 low-first inverted bcd
+      max        100.0
+
+      time,moisture,agreeing,copies
+      0:00:00,42.5,3,3
+      0:00:20,100.0,3,3
+      0:00:40,78.7,3,3
+      0:01:00,6.3,3,3
+      0:01:20,21.0,3,3
+
+      """
   })
 }
 

@@ -1,9 +1,9 @@
 // Probes that end each copy with a pulse that carries no bit.
 import random
-import server/scenarios { run_command, write_file }
+import server/scenarios { CommandResult, run_command, write_file }
 import ../helpers { Sensor, jittered, with_last_gap }
 import ../main { with_tool }
-import ../transmitter { Durations }
+import ../transmitter { Durations, Transmitter, bits_of }
 import ./fixtures { drying, drying_log, drying_readings, spaced, two_byte_table, two_bytes }
 import ./checks {
   JitterPercent, StopWidth, SyncCount, check_are_read, check_sensor, random_frames, sync,
@@ -40,6 +40,31 @@ test "a gap-width copy may be closed by a short stop pulse" with scenarios {
   with_tool(() => {
     write_file("table", two_byte_table)
     expect run_command("decode table", input: spaced(1m, bursts)).stdout == drying_log
+  })
+}
+
+test "an 8-bit copy whose last bit looks like a stop pulse counts against the rest" with scenarios {
+  table = """
+    pulsecode table 1
+    code       pulse-width
+    pulses-us  300-700 900-2100
+    gaps-us    600-1400
+    silence-us 500000
+    frame-bits 8
+    moisture   1-7 high-first plain binary
+    max        100
+
+    """
+  radio = Transmitter { ..Sensor.fixed_gap.radio(), pause: 9000 }
+  var copies = [78, 78, 78, 41, 41, 45].map(moisture => radio.send(bits_of(moisture, 8)))
+  for at in [1, 3, 4] { copies[at][7].on = 150 }
+  capture = spaced(20s, [copies[..3].flatten(), copies[3..].flatten()])
+  with_tool(() => {
+    write_file("table", table)
+    expect run_command("decode table", input: capture) == CommandResult {
+      stdout: "time,moisture,agreeing,copies\n0:00:00,78,2,3\n",
+      stderr: "pulsecode: logged 1 of 2 bursts; 1 had no majority\n",
+    }
   })
 }
 

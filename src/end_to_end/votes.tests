@@ -33,6 +33,40 @@ test "decode logs a burst once, and only if most copies agree on a possible valu
   })
 }
 
+test "with a longer --silence, copies that are a second apart share a vote" with scenarios {
+  bursts: List<List<Int>> = [[78, 78, 78], [41, 40, 41], [23, 23, 23], [55, 54]]
+  var copies = List<(Duration, List<Durations>)>()
+  for turn, burst in bursts {
+    for at, moisture in burst {
+      copies.push((20s * turn + 1s * at, two_bytes.one_copy(0xa7, moisture)))
+    }
+  }
+
+  with_tool(() => {
+    write_file("capture", timeline(copies, end: 80s))
+    expect run_command("learn capture --silence 2s 0:00:05=78 0:00:25=41 0:00:45=23")
+      == CommandResult {
+        stdout: """
+          pulsecode table 1
+          code       gap-width
+          pulses-us  300-700
+          gaps-us    600-1400 1415-2800
+          silence-us 2000000
+          frame-bits 16
+          moisture   9-15 high-first plain binary
+          max        100
+
+          time,moisture,agreeing,copies
+          0:00:00,78,3,3
+          0:00:20,41,2,3
+          0:00:40,23,3,3
+
+          """,
+        stderr: "pulsecode: logged 3 of 4 bursts; 1 had no majority\n",
+      }
+  })
+}
+
 test "two wrecked copies count against one with a flipped bit" with scenarios {
   clean = two_bytes.one_copy(0xa7, 78)
   var wrecked = copy clean
@@ -99,4 +133,27 @@ test "a faded copy sets a burst's time and holds it open, and stray pulses don't
   )
 
   check_decodes(capture, "0:00:00,71,3,3\n0:00:20,70,3,3\n0:00:39,69,2,3\n0:01:00,68,2,3\n")
+}
+
+fn faded_after(bits: Size, moisture: Int) -> List<Durations> {
+  thirty_six_bits.radio.send(thirty_six_bits.frame(0xa7, moisture)[..bits])
+}
+
+test "a first or last copy counts from half a frame, and takes in the strays beside it"
+    with scenarios {
+  make = thirty_six_bits
+  capture = timeline(
+    [
+      (0s, make.burst(0xa7, 71)),
+      (19.9s, faded_after(17, moisture: 70)),
+      (20s, make.one_copy(0xa7, 70).repeat(2) + faded_after(17, moisture: 70)),
+      (39.9s, faded_after(18, moisture: 69)),
+      (40s, make.one_copy(0xa7, 69).repeat(2)),
+      (59.98s, nine_strays()),
+      (60s, faded_after(20, moisture: 68) + make.one_copy(0xa7, 68).repeat(2)),
+    ],
+    end: 80s,
+  )
+
+  check_decodes(capture, "0:00:00,71,3,3\n0:00:20,70,2,2\n0:00:39,69,2,3\n0:00:59,68,2,3\n")
 }

@@ -4,6 +4,7 @@ import ../main { with_tool }
 import ../transmitter { bits_of }
 import ./fixtures {
   Make, burst_of, cut_off_at, drying, gap_width_rows, glance_at, in_doubt, refusal, spaced, spelled,
+  two_bytes,
 }
 
 // Writes a burst for each id and number, ten seconds apart. A frame has a byte of each, and 1101.
@@ -215,6 +216,33 @@ test "with --zero, a reading may have decimals, and be as high as --max and no h
       == ["0:00:00,a,7.8,3,3", "0:00:10,?,4.1,3,3", "0:00:20,a,0.0,3,3", "0:00:40,a,10.0,3,3"]
     expect run_command("{command} b@0:00:55=10.1")
       == refusal(1, "reading b@0:00:55=10.1: it's more than the display can show, so raise --max")
+  })
+}
+
+test "with --zero, two glances may span the display's whole range" with scenarios {
+  sent = [(0xa7, 98), (0x3c, 61), (0xa7, 20), (0x3c, 120), (0xa7, 19), (0x3c, 121), (0x59, 43)]
+  readings = "leeks@0:00:30=41 beans@0:00:30=78 beans@0:01:10=0 leeks@0:01:10=100"
+  with_tool(() => {
+    write_file("capture", spaced(20s, sent.map(((id, number)) => two_bytes.burst(id, number))))
+    expect glance_at("--zero 20 {readings}") == CommandResult {
+      stdout: gap_width_rows + """
+        frame-bits 16
+        moisture   9-15 high-first plain binary
+        zero       20
+        max        100
+        probe      leeks 00111100
+        probe      beans 10100111
+
+        time,probe,moisture,agreeing,copies
+        0:00:00,beans,78,3,3
+        0:00:20,leeks,41,3,3
+        0:00:40,beans,0,3,3
+        0:01:00,leeks,100,3,3
+        0:02:00,?,23,3,3
+
+        """,
+      stderr: "pulsecode: logged 5 of 7 bursts; 2 had a value that the display can't show\n",
+    }
   })
 }
 
