@@ -1,7 +1,7 @@
 // The decoding table, which is all that's needed to log a sensor, and its form as text.
 import ./amount { Amount, Scale, Zero, is_same_number }
 import ./capture { Micros }
-import ./field { Digits, Field, Order, Polarity, Style, Width, number_in }
+import ./field { Digits, Field, Order, Polarity, Style, FieldSize, number_in }
 import ./frame { Frame, FrameSize, digits_of }
 import ./line_code { LineCode, Range, Scheme, Widths }
 import ./probes { Name, Probe, gives_name }
@@ -22,15 +22,21 @@ pub fn is_heading(line: Str) -> Bool { line.words().list() == heading.words().li
 pub const max_kilobytes = 256
 pub const max_bytes = max_kilobytes * 1024
 
-// `top` is the largest number that the display can show, with as many places as it shows.
-pub data Table { signal: Signal, moisture: Field, zero: Zero = 0, top: Amount, probes: List<Probe> }
+// `max_shown` is the largest number that the display can show, with as many places as it shows.
+pub data Table {
+  signal: Signal,
+  moisture: Field,
+  zero: Zero = 0,
+  max_shown: Amount,
+  probes: List<Probe>,
+}
 
-pub spec fn Table.scale(self) -> Scale { Scale { places: @top.places, zero: @zero } }
+pub spec fn Table.scale(self) -> Scale { Scale { places: @max_shown.places, zero: @zero } }
 
 // What the display would show for this frame, if it could show it.
 pub spec fn Table.moisture_in(self, frame: Frame) -> Amount? {
-  units = (try number_in(@moisture, frame)) - @zero * 10.power(@top.places)
-  if 0 <= units <= @top.units { Amount { units, places: @top.places } } else { none }
+  units = (try number_in(@moisture, frame)) - @zero * 10.power(@max_shown.places)
+  if 0 <= units <= @max_shown.units { Amount { units, places: @max_shown.places } } else { none }
 }
 
 // Whether the table reads this frame as the reading: the same number, from the same probe.
@@ -42,8 +48,8 @@ pub spec fn Table.gives(self, frame: Frame, reading: Reading) -> Bool {
 
 // What `parse` insists on, beyond the types.
 pub spec fn Table.is_consistent(self) -> Bool {
-  @moisture.start + @moisture.width <= @signal.frame_size
-    and @top.is_in_range()
+  @moisture.start + @moisture.size <= @signal.frame_size
+    and @max_shown.is_in_range()
     and every probe in @probes { 1 <= probe.id.size <= @signal.frame_size }
 }
 
@@ -71,13 +77,13 @@ pub fn Table.lines(self) -> List<Text> {
 
   // This comes before `max`, so that a table that's cut off can't lose it and still be read.
   if @zero > 0 { settings.push(row("zero", number_text(@zero))) }
-  settings.push(row("max", @top.text()))
+  settings.push(row("max", @max_shown.text()))
 
   proof word_then_more("pulsecode", "table 1")
   proof word_then_more("table", "1")
   proof one_word("1")
   proof one_word(code.scheme.label)
-  proof one_word(@top.text())
+  proof one_word(@max_shown.text())
   settings + @probes.map(probe_row)
 }
 
@@ -152,7 +158,7 @@ pub fn Table.parse(lines: [Text]) -> Table {
   )
   var zero: Zero? = none
   rows.read_zero(edit zero)
-  top = rows.read("max", "N", words => Amount.parse(try only(words)))
+  max_shown = rows.read("max", "N", words => Amount.parse(try only(words)))
   rows.read_zero(edit zero)
   var named = List<Probe>()
   while rows.done < lines.size {
@@ -171,7 +177,7 @@ pub fn Table.parse(lines: [Text]) -> Table {
     signal: Signal { code: LineCode { scheme, on, off }, frame_size, silence },
     moisture,
     zero: zero else 0,
-    top,
+    max_shown,
     probes: named,
   }
 }
@@ -254,7 +260,7 @@ fn parse_widths(words: [Str], needs_two: Bool) -> Widths? {
 
 fn parse_field(words: [Str], frame_size: FrameSize) -> Field? {
   claim every field: Field {
-    if words == field.words() and field.start + field.width <= frame_size { result == field }
+    if words == field.words() and field.start + field.size <= frame_size { result == field }
   }
 
   [range, order, polarity, digits] = words else return none
@@ -266,7 +272,7 @@ fn parse_field(words: [Str], frame_size: FrameSize) -> Field? {
     digits: try Digits.all.first_where(each => each.label == digits),
   }
 
-  Field { start: bits.low, width: try Width.of(bits.high - bits.low + 1), style }
+  Field { start: bits.low, size: try FieldSize.of(bits.high - bits.low + 1), style }
 }
 
 fn parse_probe(words: [Str], frame_size: FrameSize) -> Probe? {

@@ -23,16 +23,16 @@ test "every table reads back as it was" (
   silence: Micros,
   moisture: Field,
   zero: Zero,
-  top: u16,
+  max_shown: u16,
   places: amount.Places,
   named: List<(Name, u16)>,
 ) {
-  width = min(moisture.width, frame_size)
+  size = min(moisture.size, frame_size)
   table = Table {
     signal: Signal { code, frame_size, silence },
-    moisture: Field { ..moisture, start: moisture.start % (frame_size - width + 1), width },
+    moisture: Field { ..moisture, start: moisture.start % (frame_size - size + 1), size },
     zero,
-    top: Amount { units: top, places },
+    max_shown: Amount { units: max_shown, places },
     probes: named.map(((name, id)) => Probe {
       name,
       id: Frame.of(bits_of(id, 1 + Int(id) % min(frame_size, 16))),

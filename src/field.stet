@@ -5,10 +5,10 @@ import ./words { is_one_line, range_word }
 part proofs/field
 
 // This is enough for a display of eight digits.
-pub const max_width = 32
+pub const max_size = 32
 
 pub type Start = Int where 0 <= it < max_bits
-pub type Width = Int where 1 <= it <= max_width
+pub type FieldSize = Int where 1 <= it <= max_size
 
 pub table Order | label: Str {
   high_first    | "high-first"
@@ -29,28 +29,28 @@ pub table Digits | label: Str {
 pub data Style { order: Order, polarity: Polarity, digits: Digits }
 
 // The first bit of a frame is bit 0.
-pub data Field { start: Start, width: Width, style: Style }
+pub data Field { start: Start, size: FieldSize, style: Style }
 
 // What a field means, for the claims. It's the sum of what its set bits are worth.
 pub spec fn number_in(field: Field, frame: Frame) -> Int? {
   claim if result is some(number) { number >= 0 }
 
-  if field.start + field.width > frame.size { return none }
+  if field.start + field.size > frame.size { return none }
   if field.style.digits is :bcd and any digit in 0..8 { is_above_nine(field, frame, digit) } {
     return none
   }
 
-  worth_below(field, frame, field.width)
+  worth_below(field, frame, field.size)
 }
 
 // Place 0 is the least significant. Any place outside the field is clear.
 spec fn is_set(field: Field, frame: Frame, place: Int) -> Bool {
   at = match field.style.order {
     :low_first => field.start + place
-    :high_first => field.start + field.width - 1 - place
+    :high_first => field.start + field.size - 1 - place
   }
 
-  0 <= place < field.width and at < frame.size and match field.style.polarity {
+  0 <= place < field.size and at < frame.size and match field.style.polarity {
     :plain => frame.bits()[at]
     :inverted => not frame.bits()[at]
   }
@@ -86,13 +86,13 @@ pub spec fn worth(place: Int, digits: Digits) -> Int {
 pub fn Field.read(self, frame: Frame) -> Int? {
   claim result == number_in(self, frame)
 
-  if @start + @width > frame.size { return none }
+  if @start + @size > frame.size { return none }
   var bits = u32(0)
-  for place in 0..@width {
+  for place in 0..@size {
     // `bits` has the field's places that are done, and nothing else.
     invariant every k in 0..32 { has_bit32(bits, k) == (k < place and is_set(self, frame, k)) }
 
-    at = if @style.order is :low_first { @start + place } else { @start + @width - 1 - place }
+    at = if @style.order is :low_first { @start + place } else { @start + @size - 1 - place }
     if frame.bit(at) != (@style.polarity is :inverted) { bits |= u32(1) << place }
   }
 
@@ -108,7 +108,7 @@ fn from_bcd(bits: u32) -> Int? {
   claim if result is some(number) { number == nibbles_below(bits, 8, :bcd) }
 
   var number = 0
-  for place in reverse 0..max_width / 4 {
+  for place in reverse 0..max_size / 4 {
     digit = (bits >> (4 * place)) & 15
     if digit > 9 { return none }
     number = number * 10 + Int(digit)
@@ -121,12 +121,12 @@ fn from_bcd(bits: u32) -> Int? {
 pub fn Field.text(self) -> Text {
   claim result.word_list() == @words() and is_one_line(result)
 
-  "{@start}-{@start + @width - 1} {@style.order.label} {@style.polarity.label} {@style.digits.label}"
+  "{@start}-{@start + @size - 1} {@style.order.label} {@style.polarity.label} {@style.digits.label}"
 }
 
 pub spec fn Field.words(self) -> [[u8]] {
   [
-    range_word(@start, @start + @width - 1),
+    range_word(@start, @start + @size - 1),
     @style.order.label,
     @style.polarity.label,
     @style.digits.label,

@@ -1,8 +1,8 @@
 import ./transmitter { bits_of }
 
-fn read(start: Start, width: Width, order: Order, polarity: Polarity, digits: Digits) -> Int? {
+fn read(start: Start, size: FieldSize, order: Order, polarity: Polarity, digits: Digits) -> Int? {
   frame = Frame.of(bits_of(0b1110_0100_0010_1011, 16))
-  Field { start, width, style: Style { order, polarity, digits } }.read(frame)
+  Field { start, size, style: Style { order, polarity, digits } }.read(frame)
 }
 
 test "each style, worked by hand" {

@@ -72,10 +72,10 @@ pub spec fn gives_all(table: Table, glimpses: [Glimpse]) -> Bool {
   }
 }
 
-spec fn is_usable(glimpse: Glimpse, capture_seconds: Int, max_shown: Int) -> Bool {
+spec fn is_usable(glimpse: Glimpse, capture_seconds: Int, whole_max: Int) -> Bool {
   shown = glimpse.reading.shown
   glimpse.reading.seconds <= capture_seconds
-    and shown.units <= max_shown * 10.power(shown.places)
+    and shown.units <= whole_max * 10.power(shown.places)
     and any frame in glimpse.frames { frame is not none }
 }
 
@@ -83,11 +83,11 @@ pub fn learn(
   signal: Signal,
   seen: Glimpses,
   capture_seconds: Int,
-  max_shown: Max,
+  whole_max: Max,
   zero: Zero,
   choice: Int?,
 ) -> Table {
-  proved require max_shown + zero <= max_whole
+  proved require whole_max + zero <= max_whole
 
   // A pairing fits the table's field, and any that does has just the table's names and ids.
   claim if succeeds {
@@ -107,18 +107,20 @@ pub fn learn(
   }
 
   claim if succeeds {
-    result.signal == signal and result.zero == zero and result.top == top_for(seen, max_shown)
+    result.signal == signal
+      and result.zero == zero
+      and result.max_shown == max_shown_for(seen, whole_max)
   }
 
   claim if succeeds { result.is_consistent() }
   claim (fails BadReading)
-    == any glimpse in seen.all { not is_usable(glimpse, capture_seconds, max_shown) }
+    == any glimpse in seen.all { not is_usable(glimpse, capture_seconds, whole_max) }
 
   // No searched field that fits is turned away, passed over for another, or left off the list.
   claim every field: Field {
-    places = top_for(seen, max_shown).places
+    places = max_shown_for(seen, whole_max).places
     if choice is none
-        and is_searched(field, signal.frame_size, (max_shown + zero) * 10.power(places))
+        and is_searched(field, signal.frame_size, (whole_max + zero) * 10.power(places))
         and has_pairing(names_in(seen.all), seen.all, field, Scale { places, zero }) {
       (succeeds and result.moisture == field)
         or (fails Unsettled(:several_fit(listed)) and listed.has(field))
@@ -129,40 +131,41 @@ pub fn learn(
   }
 
   claim if fails Unsettled(:several_fit(listed)) {
-    places = top_for(seen, max_shown).places
+    places = max_shown_for(seen, whole_max).places
     every field in listed {
       has_pairing(names_in(seen.all), seen.all, field, Scale { places, zero })
     }
   }
 
-  top = top_for(seen, max_shown)
-  for glimpse in seen.all { check_usable(glimpse, capture_seconds, max_shown) }
+  max_shown = max_shown_for(seen, whole_max)
+  for glimpse in seen.all { check_usable(glimpse, capture_seconds, whole_max) }
 
   names = names_in(seen.all)
-  scale = Scale { places: top.places, zero }
-  fields = fields_that_fit(names, seen.all, signal.frame_size, scale.number_for(top), scale)
+  scale = Scale { places: max_shown.places, zero }
+  fields = fields_that_fit(names, seen.all, signal.frame_size, scale.number_for(max_shown), scale)
   if fields.is_empty() { fail Unpaired.no_pairing }
   moisture = learner.choose(fields, choice)
   if seen.roster.id_bits > moisture.start { fail Indistinct.reaches_moisture(moisture.start) }
 
   pairing = pair(names, seen.all, moisture, scale) else never
-  table = Table { signal, moisture, zero, top, probes: settle(names, pairing, seen.roster) }
-  proof logs_the_readings(table, seen, names, pairing.slots, max_shown)
+  table = Table { signal, moisture, zero, max_shown, probes: settle(names, pairing, seen.roster) }
+
+  proof logs_the_readings(table, seen, names, pairing.slots, whole_max)
   table
 }
 
-fn top_for(seen: Glimpses, max_shown: Max) -> Amount {
+fn max_shown_for(seen: Glimpses, whole_max: Max) -> Amount {
   claim every glimpse in seen.all { glimpse.reading.shown.places <= result.places }
-  claim result.units == max_shown * 10.power(result.places) and result.is_in_range()
+  claim result.units == whole_max * 10.power(result.places) and result.is_in_range()
 
-  learner.top_of(seen.all.map(glimpse => glimpse.reading), max_shown)
+  learner.max_shown_of(seen.all.map(glimpse => glimpse.reading), whole_max)
 }
 
-fn check_usable(glimpse: Glimpse, capture_seconds: Int, max_shown: Max) {
-  claim succeeds == is_usable(glimpse, capture_seconds, max_shown)
+fn check_usable(glimpse: Glimpse, capture_seconds: Int, whole_max: Max) {
+  claim succeeds == is_usable(glimpse, capture_seconds, whole_max)
 
   reading = glimpse.reading
-  if reading.shown.units > max_shown * 10.pow(reading.shown.places) {
+  if reading.shown.units > whole_max * 10.pow(reading.shown.places) {
     fail BadReading { reading, problem: :above_max }
   }
 
@@ -186,16 +189,16 @@ fn fields_that_fit(
   names: [Name],
   glimpses: [Glimpse],
   frame_size: FrameSize,
-  top: Units,
+  max_sent: Units,
   scale: Scale,
 ) -> List<Field> {
   proved require every glimpse in glimpses { glimpse.reading.shown.places <= scale.places }
   claim every field: Field {
     result.has(field)
-      == (is_searched(field, frame_size, top) and has_pairing(names, glimpses, field, scale))
+      == (is_searched(field, frame_size, max_sent) and has_pairing(names, glimpses, field, scale))
   }
 
-  search.candidates(frame_size, top)
+  search.candidates(frame_size, max_sent)
     .filter(field => pair(names, glimpses, field, scale) is not none)
 }
 
@@ -285,13 +288,13 @@ proof fn logs_the_readings(
   seen: Glimpses,
   names: [Name],
   slots: [Slot],
-  max_shown: Max,
+  whole_max: Max,
 ) {
   require are_names_in(names, seen.all), are_paired_as(table.probes, names, slots, seen.roster)
   require fits(slots, names, seen.all, table.moisture, table.scale())
-  require table.top.units == max_shown * 10.power(table.top.places)
+  require table.max_shown.units == whole_max * 10.power(table.max_shown.places)
   require every glimpse in seen.all {
-    glimpse.reading.shown.units <= max_shown * 10.power(glimpse.reading.shown.places)
+    glimpse.reading.shown.units <= whole_max * 10.power(glimpse.reading.shown.places)
   }
 
   claim gives_all(table, seen.all)

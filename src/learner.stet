@@ -3,7 +3,7 @@ import ./amount { Amount, Scale, Zero, max_whole }
 import ./decoding { Table }
 import ./field { Field, number_in }
 import ./frame { Frame, FrameSize }
-import ./probes { IdBits, Indistinct, Probe, sends }
+import ./probes { IdBits, Indistinct, Sighting, sends }
 import ./reading { BadReading, Match, Reading }
 import ./receiver { Signal }
 import ./search { Sample, Units, could_be_used, explains, is_searched, stands_in_for }
@@ -39,15 +39,15 @@ spec fn fits(field: Field, matched: Match, scale: Scale) -> Bool {
     and scale.shows(number, matched.reading.shown)
 }
 
-spec fn is_usable(matched: Match, capture_seconds: Int, max_shown: Int) -> Bool {
+spec fn is_usable(matched: Match, capture_seconds: Int, whole_max: Int) -> Bool {
   shown = matched.reading.shown
   matched.reading.seconds <= capture_seconds
     and matched.agreed() is not none
-    and shown.units <= max_shown * 10.power(shown.places)
+    and shown.units <= whole_max * 10.power(shown.places)
 }
 
 // `--max`, with as many places as the longest reading has.
-spec fn top_for(matches: [Match], max_shown: Max) -> Amount {
+spec fn max_shown_for(matches: [Match], whole_max: Max) -> Amount {
   places = if uses_places(matches, 3) {
     3
   } else if uses_places(matches, 2) {
@@ -58,7 +58,7 @@ spec fn top_for(matches: [Match], max_shown: Max) -> Amount {
     0
   }
 
-  Amount { units: max_shown * 10.power(places), places }
+  Amount { units: whole_max * 10.power(places), places }
 }
 
 spec fn uses_places(matches: [Match], places: Int) -> Bool {
@@ -69,19 +69,21 @@ pub fn learn(
   signal: Signal,
   matches: [Match],
   capture_seconds: Int,
-  max_shown: Max,
+  whole_max: Max,
   zero: Zero,
   choice: Int?,
   id_bits: IdBits?,
 ) -> Table {
-  proved require max_shown + zero <= max_whole
-  spec places = top_for(matches, max_shown).places
-  spec largest = (max_shown + zero) * 10.power(places)
+  proved require whole_max + zero <= max_whole
+  spec places = max_shown_for(matches, whole_max).places
+  spec largest = (whole_max + zero) * 10.power(places)
 
   // The table gives every reading as it was typed, from that reading's burst.
   claim if succeeds { gives_all(result, matches) }
   claim if succeeds {
-    result.signal == signal and result.zero == zero and result.top == top_for(matches, max_shown)
+    result.signal == signal
+      and result.zero == zero
+      and result.max_shown == max_shown_for(matches, whole_max)
   }
 
   claim if succeeds { result.is_consistent() }
@@ -89,15 +91,15 @@ pub fn learn(
 
   // A reading is refused for the reasons in the notes, and for no other.
   claim (fails BadReading)
-    == any matched in matches { not is_usable(matched, capture_seconds, max_shown) }
+    == any matched in matches { not is_usable(matched, capture_seconds, whole_max) }
 
   // Whichever field the sensor really uses, the table's gives the same numbers, or the gardener is
   // shown one that does and asked for another reading. Only the names can still be refused.
   claim every real: Field {
     if choice is none
-        and real.start + real.width <= signal.frame_size
+        and real.start + real.size <= signal.frame_size
         and (every matched in matches {
-          is_usable(matched, capture_seconds, max_shown)
+          is_usable(matched, capture_seconds, whole_max)
             and fits(real, matched, Scale { places, zero })
         }) {
       (succeeds and stands_in_for(result.moisture, real, largest))
@@ -111,12 +113,12 @@ pub fn learn(
   claim every real: Field, frame: Frame, shown: Amount {
     if succeeds
         and choice is none
-        and real.start + real.width <= signal.frame_size
+        and real.start + real.size <= signal.frame_size
         and (every matched in matches { fits(real, matched, Scale { places, zero }) })
         and number_in(real, frame) is some(number)
         and Scale { places, zero }.shows(number, shown)
         and shown.places == places
-        and shown.units <= max_shown * 10.power(places) {
+        and shown.units <= whole_max * 10.power(places) {
       result.moisture_in(frame) == shown
     }
   }
@@ -126,7 +128,7 @@ pub fn learn(
     if choice is none
         and is_searched(field, signal.frame_size, largest)
         and (every matched in matches {
-          is_usable(matched, capture_seconds, max_shown)
+          is_usable(matched, capture_seconds, whole_max)
             and fits(field, matched, Scale { places, zero })
         }) {
       (succeeds and result.moisture == field)
@@ -140,17 +142,17 @@ pub fn learn(
     every field in listed, matched in matches { fits(field, matched, Scale { places, zero }) }
   }
 
-  top = top_of(matches.map(each => each.reading), max_shown)
-  scale = Scale { places: top.places, zero }
-  top_sent = scale.number_for(top)
-  samples = matches.map(each => sample_of(each, capture_seconds, scale, top_sent))
-  moisture = propose(samples, signal.frame_size, top_sent, choice)
+  max_shown = max_shown_of(matches.map(each => each.reading), whole_max)
+  scale = Scale { places: max_shown.places, zero }
+  max_sent = scale.number_for(max_shown)
+  samples = matches.map(each => sample_of(each, capture_seconds, scale, max_sent))
+  moisture = propose(samples, signal.frame_size, max_sent, choice)
 
-  var sightings = List<Probe>()
+  var sightings = List<Sighting>()
   for at, matched in matches {
     invariant every i in 0..at {
       if matches[i].reading.probe is some(name) {
-        sightings.has(Probe { name, id: samples[i].frame })
+        sightings.has(Sighting { name, frame: samples[i].frame })
       }
     }
 
@@ -158,36 +160,44 @@ pub fn learn(
       any named in matches { named.reading.probe == sighting.name }
     }
 
-    if matched.reading.probe is some(name) { sightings.push(Probe { name, id: samples[at].frame }) }
+    if matched.reading.probe is some(name) {
+      sightings.push(Sighting { name, frame: samples[at].frame })
+    }
   }
 
-  Table { signal, moisture, zero, top, probes: probes.identify(sightings, moisture.start, id_bits) }
+  Table {
+    signal,
+    moisture,
+    zero,
+    max_shown,
+    probes: probes.identify(sightings, moisture.start, id_bits),
+  }
 }
 
 // The longest reading has the display's places, since the gardener may have left out a final ".0".
-pub fn top_of(readings: [Reading], max_shown: Max) -> Amount {
-  claim result.units == max_shown * 10.power(result.places) and result.is_in_range()
+pub fn max_shown_of(readings: [Reading], whole_max: Max) -> Amount {
+  claim result.units == whole_max * 10.power(result.places) and result.is_in_range()
   claim every reading in readings { reading.shown.places <= result.places }
   claim result.places == 0 or any reading in readings { reading.shown.places == result.places }
 
   places = readings.map(each => each.shown.places).max() else 0
-  Amount { units: max_shown * 10.pow(places), places }
+  Amount { units: whole_max * 10.pow(places), places }
 }
 
-fn sample_of(matched: Match, capture_seconds: Int, scale: Scale, top: Units) -> Sample {
+fn sample_of(matched: Match, capture_seconds: Int, scale: Scale, max_sent: Units) -> Sample {
   require matched.reading.shown.places <= scale.places
 
   units = scale.number_for(matched.reading.shown)
-  if units > top {
+  if units > max_sent {
     fail BadReading { reading: matched.reading, problem: :above_max }
   }
 
   Sample { frame: matched.frame(capture_seconds), units }
 }
 
-fn propose(samples: [Sample], frame_size: FrameSize, top: Units, choice: Int?) -> Field {
+fn propose(samples: [Sample], frame_size: FrameSize, max_sent: Units, choice: Int?) -> Field {
   claim if succeeds {
-    explains(result, samples) and is_searched(result, frame_size, top)
+    explains(result, samples) and is_searched(result, frame_size, max_sent)
   }
 
   claim if fails Unsettled(:several_fit(listed)) {
@@ -199,7 +209,7 @@ fn propose(samples: [Sample], frame_size: FrameSize, top: Units, choice: Int?) -
   claim every real: Field {
     if succeeds
         and choice is none
-        and is_searched(real, frame_size, top)
+        and is_searched(real, frame_size, max_sent)
         and explains(real, samples) {
       result == real
     }
@@ -207,21 +217,21 @@ fn propose(samples: [Sample], frame_size: FrameSize, top: Units, choice: Int?) -
 
   // Nor is it turned away: it's either proposed, or on the list that the gardener is shown.
   claim every real: Field {
-    if choice is none and is_searched(real, frame_size, top) and explains(real, samples) {
+    if choice is none and is_searched(real, frame_size, max_sent) and explains(real, samples) {
       succeeds or (fails Unsettled(:several_fit(listed)) and listed.size > 1 and listed.has(real))
     }
   }
 
   // Both also hold of a field that's left out of the search: another gives the same numbers.
   claim every real: Field {
-    if choice is none and could_be_used(real, samples, frame_size, top) {
-      (succeeds and stands_in_for(result, real, top))
+    if choice is none and could_be_used(real, samples, frame_size, max_sent) {
+      (succeeds and stands_in_for(result, real, max_sent))
         or (fails Unsettled(:several_fit(listed))
-          and any field in listed { stands_in_for(field, real, top) })
+          and any field in listed { stands_in_for(field, real, max_sent) })
     }
   }
 
-  fields = match search.search(samples, frame_size, top) {
+  fields = match search.search(samples, frame_size, max_sent) {
     :nothing => fail Unsettled.none_fits
     :one(field) => [field]
     :several(fields) => fields

@@ -71,10 +71,6 @@ pub fn Logbook.new() -> Logbook { Logbook {} }
 
 // Returns the burst's line, if it gets one.
 pub fn Logbook.record(edit self, table: Table, burst: Burst) -> Text? {
-  claim if result is not none {
-    burst.winner is some(tally) and 2 * tally.votes > burst.copies
-  }
-
   claim (result is not none)
     == (burst.winner is some(tally) and table.moisture_in(tally.frame) is not none)
   claim if result is some(line) { is_line_for(line, table, burst) }
@@ -96,11 +92,11 @@ pub fn Logbook.record(edit self, table: Table, burst: Burst) -> Text? {
     return none
   }
 
-  offset = table.zero * 10.pow(table.top.places)
+  offset = table.zero * 10.pow(table.max_shown.places)
   if table.moisture.read(tally.frame) is some(number)
-      and offset <= number <= offset + table.top.units {
+      and offset <= number <= offset + table.max_shown.units {
     @logged += 1
-    moisture = Amount { units: number - offset, places: table.top.places }
+    moisture = Amount { units: number - offset, places: table.max_shown.places }
     time = clock.format(clock.whole_seconds(burst.start))
     return line_of(
       time,

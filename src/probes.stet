@@ -13,16 +13,23 @@ fn is_name(text: Str) -> Bool {
 // The frames that begin with `id` come from this probe.
 pub data Probe { name: Name, id: Frame }
 
+// A named reading, and the whole frame that its burst sent.
+pub data Sighting { name: Name, frame: Frame }
+
 pub type IdBits = Int where 1 <= it <= 255
 
 // The first is for an id whose size was guessed, and the rest for one whose size was given.
 pub type Indistinct = no_id | shared_id(Name, Name) | two_ids(Name) | reaches_moisture(start: Int)
 
-// Takes a whole frame for each named reading, and returns one Probe for each name.
-pub fn identify(sightings: [Probe], moisture_start: Int, id_bits: IdBits? = none) -> List<Probe> {
+// Returns one Probe for each name.
+pub fn identify(
+  sightings: [Sighting],
+  moisture_start: Int,
+  id_bits: IdBits? = none,
+) -> List<Probe> {
   // Each reading's own frame gets that reading's name.
   claim if succeeds {
-    every sighting in sightings { gives_name(result, sighting.id, sighting.name) }
+    every sighting in sightings { gives_name(result, sighting.frame, sighting.name) }
   }
 
   // An id ends before the moisture begins.
@@ -35,7 +42,7 @@ pub fn identify(sightings: [Probe], moisture_start: Int, id_bits: IdBits? = none
     every probe in result {
       (any sighting in sightings { is_cut_from(probe, sighting, size) })
         and every sighting in sightings {
-          if sighting.name == probe.name { sends(probe, sighting.id) }
+          if sighting.name == probe.name { sends(probe, sighting.frame) }
         }
     }
   }
@@ -56,20 +63,20 @@ pub fn identify(sightings: [Probe], moisture_start: Int, id_bits: IdBits? = none
       any probe in probes { is_cut_from(probe, x, size) }
     }
 
-    probes.push_unique(Probe { ..sighting, id: sighting.id.first_bits(size) })
+    probes.push_unique(Probe { name: sighting.name, id: sighting.frame.first_bits(size) })
   }
 
   probes
 }
 
-fn checked_size(sightings: [Probe], moisture_start: Int, size: IdBits) -> Int {
+fn checked_size(sightings: [Sighting], moisture_start: Int, size: IdBits) -> Int {
   claim succeeds == (size <= moisture_start and tells_apart(sightings, size))
   claim if succeeds { result == size }
 
   if size > moisture_start { fail Indistinct.reaches_moisture(moisture_start) }
   for a in sightings {
     for b in sightings {
-      have_one_id = a.id.shared_bits(b.id) >= size
+      have_one_id = a.frame.shared_bits(b.frame) >= size
       if a.name == b.name and not have_one_id { fail Indistinct.two_ids(a.name) }
       if a.name != b.name and have_one_id { fail Indistinct.shared_id(a.name, b.name) }
     }
@@ -81,7 +88,7 @@ fn checked_size(sightings: [Probe], moisture_start: Int, size: IdBits) -> Int {
 // Nothing marks where an id ends, and the bits after it, such as a temperature, may change later.
 // So this takes just enough bits to tell the names apart, and then the rest of that byte if the
 // readings agree on it, which keeps most strangers out.
-fn guessed_size(sightings: [Probe], moisture_start: Int) -> Int {
+fn guessed_size(sightings: [Sighting], moisture_start: Int) -> Int {
   claim if succeeds {
     1 <= result <= moisture_start and tells_apart(sightings, result)
   }
@@ -96,7 +103,7 @@ fn guessed_size(sightings: [Probe], moisture_start: Int) -> Int {
         are_sorted_out(x, y, needed, steady)
       }
 
-      shared = a.id.shared_bits(b.id)
+      shared = a.frame.shared_bits(b.frame)
       if a.name == b.name { steady = min(steady, shared) } else { needed = max(needed, shared + 1) }
     }
   }
@@ -105,17 +112,21 @@ fn guessed_size(sightings: [Probe], moisture_start: Int) -> Int {
   min(needed.round_up(8), steady)
 }
 
-spec fn tells_apart(sightings: [Probe], size: Int) -> Bool {
+spec fn tells_apart(sightings: [Sighting], size: Int) -> Bool {
   every a in sightings, b in sightings { are_sorted_out(a, b, size, size) }
 }
 
 // Two frames begin alike for `steady` bits if they have one name, and else differ within `needed`.
-spec fn are_sorted_out(a: Probe, b: Probe, needed: Int, steady: Int) -> Bool {
-  if a.name == b.name { a.id.shared_bits(b.id) >= steady } else { a.id.shared_bits(b.id) < needed }
+spec fn are_sorted_out(a: Sighting, b: Sighting, needed: Int, steady: Int) -> Bool {
+  if a.name == b.name {
+    a.frame.shared_bits(b.frame) >= steady
+  } else {
+    a.frame.shared_bits(b.frame) < needed
+  }
 }
 
-spec fn is_cut_from(probe: Probe, sighting: Probe, size: Int) -> Bool {
-  probe.name == sighting.name and probe.id.size == size and sends(probe, sighting.id)
+spec fn is_cut_from(probe: Probe, sighting: Sighting, size: Int) -> Bool {
+  probe.name == sighting.name and probe.id.size == size and sends(probe, sighting.frame)
 }
 
 pub spec fn sends(probe: Probe, frame: Frame) -> Bool { probe.id.bits().is_prefix_of(frame.bits()) }

@@ -71,20 +71,18 @@ pub type Receiver {
   start: Micros? = none,  // This is none between bursts.
   end: End = 0,
   ballot: Ballot = Ballot.new(),
-  wreckage: Wreckage = Wreckage {},
+  damage: Damage = Damage {},
   heard: ProofOnly<Heard>,
 }
   claim @heard.frame_size == @frame_size and @ballot.heard == @heard.clean()
-  claim @wreckage.bits == @heard.damaged_bits() and @wreckage.large_pieces == @heard.large_damaged()
+  claim @damage.bits == @heard.damaged_bits() and @damage.large_pieces == @heard.large_damaged()
   claim match @start {
     some(start) => @heard.pieces.first()?.start == start and @heard.pieces.last()?.end == @end
     none => @heard.pieces.is_empty()
   }
 
   // Noise alone never begins a burst.
-  claim if @start is not none {
-    @ballot.clean_copies > 0 or 2 * @wreckage.bits >= @frame_size
-  }
+  claim if @start is not none { @ballot.clean_copies > 0 or 2 * @damage.bits >= @frame_size }
 
   claim if @start is none {
     @strays == if_scrap(@strays, @frame_size) and @latest == if_scrap(@latest, @frame_size)
@@ -286,12 +284,12 @@ fn Receiver.add(edit self, held: Piece?, piece: Piece) {
 
   @heard = proof_only(@heard.plus(held).plus(piece))
   @start = @start else (held else piece).start
-  if held is some(scrap) { @wreckage.add(scrap.size, @frame_size) }
+  if held is some(scrap) { @damage.add(scrap.size, @frame_size) }
   @end = piece.end
   if piece.frame is some(frame) and frame.size == @frame_size {
     @ballot.add(frame)
   } else {
-    @wreckage.add(piece.size, @frame_size)
+    @damage.add(piece.size, @frame_size)
   }
 }
 
@@ -314,27 +312,27 @@ fn Receiver.close(edit self) -> Burst? {
   }
 
   start = try @start.take()
-  damaged = @wreckage.copies(@frame_size)
+  damaged = @damage.copies(@frame_size)
   winner = @ballot.winner(damaged)
   proof if winner is some(tally) { clean_pieces_add_up(@heard, tally.frame) }
   burst = Burst { start, copies: add_counts(@ballot.clean_copies, damaged), winner, heard: @heard }
   @heard = proof_only(Heard { pieces: [], frame_size: @frame_size })
   @ballot = Ballot.new()
-  @wreckage = Wreckage {}
+  @damage = Damage {}
   burst
 }
 
 // The pieces of a burst that aren't clean frames. They can't simply be counted, since a fade cuts
 // one copy into two pieces, and noise in a pause joins two copies into one.
-type Wreckage { bits: Size = 0, large_pieces: Size = 0 }
+type Damage { bits: Size = 0, large_pieces: Size = 0 }
 
-fn Wreckage.add(edit self, size: Size, frame_size: FrameSize) {
+fn Damage.add(edit self, size: Size, frame_size: FrameSize) {
   @bits = add_counts(@bits, size)
   if 2 * size > frame_size { @large_pieces += 1 }
 }
 
 // There was a copy for each frame's worth of bits, and at least one for each piece that's more than
 // half a frame.
-fn Wreckage.copies(self, frame_size: FrameSize) -> Size {
+fn Damage.copies(self, frame_size: FrameSize) -> Size {
   max((@bits + frame_size / 2) / frame_size, @large_pieces)
 }

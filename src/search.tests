@@ -20,12 +20,12 @@ test "low readings leave the width open, and a high one settles it" {
   expect texts(search(samples_of([43, 37, 52]), 24, 100))
     == ["9-15 high-first plain binary", "10-15 high-first plain binary"]
   expect search(samples_of([43, 37, 71]), 24, 100)
-    == :one(Field { start: 9, width: 7, style: plain })
+    == :one(Field { start: 9, size: 7, style: plain })
 }
 
 test "a display that stops at 63 needs no seventh bit" {
   expect search(samples_of([43, 37, 52]), 24, 63)
-    == :one(Field { start: 10, width: 6, style: plain })
+    == :one(Field { start: 10, size: 6, style: plain })
 }
 
 test "nothing fits if one reading is off by one" {
@@ -53,12 +53,12 @@ test "a field among random bits is never dropped, and is alone in the end" (
   seed: u32,
 ) {
   var rng = random.new(seed), samples = List<Sample>()
-  planted = Field { start, width: spelled(0, style).size, style }
-  size = start + planted.width + rng.below(7) + 1
+  planted = Field { start, size: spelled(0, style).size, style }
+  size = start + planted.size + rng.below(7) + 1
   for units in [42, 100, 0, 99] + List.filled_by(20, at => 5 * at + 1) {
     var bits = List<Bool>()
     for _ in 0..size { bits.push(rng.chance(0.5)) }
-    bits[start..start + planted.width].copy_from(spelled(units, style))
+    bits[start..start + planted.size].copy_from(spelled(units, style))
     samples.push(Sample { frame: Frame.of(bits), units })
   }
 
@@ -72,7 +72,7 @@ test "the widest display is found at either end of the longest frame" {
   digits = bits_of(0x9876_5432, 32)
   frame = Frame.of(List.filled(start, false) + digits + List.filled(224 - start, false))
   expect search([Sample { frame, units: 98_765_432 }], 256, 99_999_000)
-    == :one(Field { start, width: 32, style: Style { ..plain, digits: :bcd } })
+    == :one(Field { start, size: 32, style: Style { ..plain, digits: :bcd } })
 }
 
 test "a display of 0 or 1 lists each bit once" {

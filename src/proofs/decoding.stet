@@ -14,8 +14,8 @@ pub spec fn are_rows_of(lines: [Text], table: Table) -> Bool {
     and has_words(lines[6], "moisture", table.moisture.words())
     and (table.zero == 0 or has_words(lines[7], "zero", [decimal(table.zero)]))
     and is_row(lines[max_at], "max")
-    and values_in(lines[max_at]) is [top]
-    and amount.spells(top, table.top)
+    and values_in(lines[max_at]) is [max_shown]
+    and amount.spells(max_shown, table.max_shown)
     and every at, probe in table.probes {
       is_row(lines[max_at + 1 + at], "probe")
         and spells_probe(values_in(lines[max_at + 1 + at]), probe)

@@ -13,7 +13,7 @@ spec fn nibbles_below(bits: u32, count: Int, digits: Digits) -> Int {
 
 proof fn bits_add_up(field: Field, frame: Frame, bits: u32) {
   require every k in 0..32 { has_bit32(bits, k) == is_set(field, frame, k) }
-  claim worth_below(field, frame, field.width) == nibbles_below(bits, 8, field.style.digits)
+  claim worth_below(field, frame, field.size) == nibbles_below(bits, 8, field.style.digits)
   claim nibbles_below(bits, 8, :binary) == bits
   claim every digit in 0..8 {
     (nibble(bits, digit) > 9) == is_above_nine(field, frame, digit)
@@ -21,8 +21,8 @@ proof fn bits_add_up(field: Field, frame: Frame, bits: u32) {
     nibble_has_bits(bits, digit)
   }
 
-  prove every places in field.width..33 {
-    worth_below(field, frame, places) == worth_below(field, frame, field.width)
+  prove every places in field.size..33 {
+    worth_below(field, frame, places) == worth_below(field, frame, field.size)
   }
 
   nibbles_add_up(field, frame, bits, 8)
@@ -58,7 +58,7 @@ proof fn nibbles_add_up(field: Field, frame: Frame, bits: u32, count: Int) {
 }
 
 pub proof fn worth_is_a_power(place: Int) {
-  require 0 <= place < max_width
+  require 0 <= place < max_size
   claim worth(place, :binary) == 1 << place
   claim worth(place, :bcd) == (1 << (place % 4)) * 10.power(place / 4)
 
@@ -66,29 +66,30 @@ pub proof fn worth_is_a_power(place: Int) {
   if place >= 4 { worth_is_a_power(place - 4) }
 }
 
-// The field without the bits that are worth more than `top`, under its plainest name.
-pub spec fn stand_in(real: Field, top: Int) -> Field {
-  decreases real.width
-  claim real.start <= result.start and result.start + result.width <= real.start + real.width
-  claim if top >= 1 and real.start + real.width <= max_bits {
-    worth(result.width - 1, result.style.digits) <= top
+// The field without the bits that are worth more than `max_sent`, under its plainest name.
+pub spec fn stand_in(real: Field, max_sent: Int) -> Field {
+  decreases real.size
+  claim real.start <= result.start and result.start + result.size <= real.start + real.size
+  claim if max_sent >= 1 and real.start + real.size <= max_bits {
+    worth(result.size - 1, result.style.digits) <= max_sent
   }
 
-  claim result.width > 1 or result.style.order is :high_first
-  claim result.width > 4 or result.style.digits is :binary
+  claim result.size > 1 or result.style.order is :high_first
+  claim result.size > 4 or result.style.digits is :binary
 
-  if worth(real.width - 1, real.style.digits) > top and without_top_bit(real) is some(narrower) {
-    stand_in(narrower, top)
+  if worth(real.size - 1, real.style.digits) > max_sent
+      and without_top_bit(real) is some(narrower) {
+    stand_in(narrower, max_sent)
   } else {
     plainest(real)
   }
 }
 
 spec fn without_top_bit(field: Field) -> Field? {
-  if field.width == 1 or field.start + field.width > max_bits { return none }
+  if field.size == 1 or field.start + field.size > max_bits { return none }
   Field {
     start: if field.style.order is :high_first { field.start + 1 } else { field.start },
-    width: field.width - 1,
+    size: field.size - 1,
     style: field.style,
   }
 }
@@ -97,26 +98,27 @@ spec fn plainest(field: Field) -> Field {
   Field {
     ..field,
     style: Style {
-      order: if field.width == 1 { :high_first } else { field.style.order },
+      order: if field.size == 1 { :high_first } else { field.style.order },
       polarity: field.style.polarity,
-      digits: if field.width <= 4 { :binary } else { field.style.digits },
+      digits: if field.size <= 4 { :binary } else { field.style.digits },
     },
   }
 }
 
-pub proof fn stand_in_agrees(real: Field, top: Int, frame: Frame) {
-  decreases real.width
-  claim if number_in(real, frame) is some(units) and units <= top {
-    number_in(stand_in(real, top), frame) == units
+pub proof fn stand_in_agrees(real: Field, max_sent: Int, frame: Frame) {
+  decreases real.size
+  claim if number_in(real, frame) is some(units) and units <= max_sent {
+    number_in(stand_in(real, max_sent), frame) == units
   }
 
-  if number_in(real, frame) is some(units) and units <= top {
-    if worth(real.width - 1, real.style.digits) > top and without_top_bit(real) is some(narrower) {
+  if number_in(real, frame) is some(units) and units <= max_sent {
+    if worth(real.size - 1, real.style.digits) > max_sent
+        and without_top_bit(real) is some(narrower) {
       // The top bit is worth more than the whole number, so it's clear, and can go.
-      prove not is_set(real, frame, real.width - 1)
-      stand_in_agrees(narrower, top, frame)
+      prove not is_set(real, frame, real.size - 1)
+      stand_in_agrees(narrower, max_sent, frame)
     } else {
-      same_places_add_up_alike(plainest(real), real, frame, real.width)
+      same_places_add_up_alike(plainest(real), real, frame, real.size)
     }
   }
 }
