@@ -5,6 +5,9 @@ pub const max_whole = 99_999
 
 pub type Places = Int where 0 <= it <= 3
 
+// The largest number that a display can show, in whole units.
+pub type Max = Int where 1 <= it <= max_whole
+
 // What a probe sends when its display shows 0, in whole units.
 pub type Zero = Int where 0 <= it <= max_whole
 
@@ -65,8 +68,17 @@ pub fn Scale.number_for(self, shown: Amount) -> Int {
   require @places >= shown.places
   claim every number: Int { @shows(number, shown) == (number == result) }
 
-  shown.units * 10.pow(@places - shown.places) + @zero * 10.pow(@places)
+  shown.units * 10.pow(@places - shown.places) + @zero_units()
 }
+
+// Returns what the display shows for a probe's number, unless that's below 0 or above `max_units`.
+pub fn Scale.amount_for(self, number: Int, max_units: Units) -> Amount? {
+  offset = @zero_units()
+  if not offset <= number <= offset + max_units { return none }
+  Amount { units: number - offset, places: @places }
+}
+
+fn Scale.zero_units(self) -> Int { @zero * 10.pow(@places) }
 
 pub fn Amount.text(self) -> Text {
   claim spells(result, self)

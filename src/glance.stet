@@ -1,10 +1,10 @@
 // Learns a table from named readings, by working out which sender each name is.
-import ./amount { Amount, Scale, Zero, max_whole }
+import ./amount { Amount, Max, Scale, Zero, max_whole }
 import ./decoding { Table }
 import ./field { Field, number_in }
 import ./frame { Frame, FrameSize }
 import ./glimpse { Glimpse, Glimpses }
-import ./learner { Max, Unsettled }
+import ./learner { Unsettled }
 import ./pairing { Pairing, SlotSet, are_different, is_pairing, only }
 import ./probes { Indistinct, Name, Probe }
 import ./reading { BadReading }
@@ -73,9 +73,7 @@ pub spec fn gives_all(table: Table, glimpses: [Glimpse]) -> Bool {
 }
 
 spec fn is_usable(glimpse: Glimpse, capture_seconds: Int, whole_max: Int) -> Bool {
-  shown = glimpse.reading.shown
-  glimpse.reading.seconds <= capture_seconds
-    and shown.units <= whole_max * 10.power(shown.places)
+  glimpse.reading.is_in_range(whole_max, capture_seconds)
     and any frame in glimpse.frames { frame is not none }
 }
 
@@ -164,13 +162,8 @@ fn max_shown_for(seen: Glimpses, whole_max: Max) -> Amount {
 fn check_usable(glimpse: Glimpse, capture_seconds: Int, whole_max: Max) {
   claim succeeds == is_usable(glimpse, capture_seconds, whole_max)
 
-  reading = glimpse.reading
-  if reading.shown.units > whole_max * 10.pow(reading.shown.places) {
-    fail BadReading { reading, problem: :above_max }
-  }
-
-  if reading.seconds > capture_seconds { fail BadReading { reading, problem: :too_late } }
-  if glimpse.frames.all(frame => frame is none) { fail BadReading { reading, problem: :no_sender } }
+  glimpse.reading.check_in_range(whole_max, capture_seconds)
+  if glimpse.frames.all(frame => frame is none) { fail glimpse.reading.bad(:no_sender) }
 }
 
 // Returns each name once, in the order that they were first typed.

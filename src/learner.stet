@@ -1,5 +1,5 @@
 // Turns readings and their bursts into a decoding table.
-import ./amount { Amount, Scale, Zero, max_whole }
+import ./amount { Amount, Max, Scale, Zero, max_whole }
 import ./decoding { Table }
 import ./field { Field, number_in }
 import ./frame { Frame, FrameSize }
@@ -7,8 +7,6 @@ import ./probes { IdBits, Indistinct, Sighting, sends }
 import ./reading { BadReading, Match, Reading }
 import ./receiver { Signal }
 import ./search { Sample, Units, could_be_used, explains, is_searched, stands_in_for }
-
-pub type Max = Int where 1 <= it <= max_whole
 
 pub type Unsettled = none_fits | several_fit(List<Field>) | no_such_choice(count: Int)
 
@@ -40,10 +38,7 @@ spec fn fits(field: Field, matched: Match, scale: Scale) -> Bool {
 }
 
 spec fn is_usable(matched: Match, capture_seconds: Int, whole_max: Int) -> Bool {
-  shown = matched.reading.shown
-  matched.reading.seconds <= capture_seconds
-    and matched.agreed() is not none
-    and shown.units <= whole_max * 10.power(shown.places)
+  matched.reading.is_in_range(whole_max, capture_seconds) and matched.agreed() is not none
 }
 
 // `--max`, with as many places as the longest reading has.
@@ -145,7 +140,7 @@ pub fn learn(
   max_shown = max_shown_of(matches.map(each => each.reading), whole_max)
   scale = Scale { places: max_shown.places, zero }
   max_sent = scale.number_for(max_shown)
-  samples = matches.map(each => sample_of(each, capture_seconds, scale, max_sent))
+  samples = matches.map(each => sample_of(each, capture_seconds, whole_max, scale))
   moisture = propose(samples, signal.frame_size, max_sent, choice)
 
   var sightings = List<Sighting>()
@@ -184,15 +179,12 @@ pub fn max_shown_of(readings: [Reading], whole_max: Max) -> Amount {
   Amount { units: whole_max * 10.pow(places), places }
 }
 
-fn sample_of(matched: Match, capture_seconds: Int, scale: Scale, max_sent: Units) -> Sample {
+fn sample_of(matched: Match, capture_seconds: Int, whole_max: Max, scale: Scale) -> Sample {
   require matched.reading.shown.places <= scale.places
+  proved require whole_max + scale.zero <= max_whole
 
-  units = scale.number_for(matched.reading.shown)
-  if units > max_sent {
-    fail BadReading { reading: matched.reading, problem: :above_max }
-  }
-
-  Sample { frame: matched.frame(capture_seconds), units }
+  matched.reading.check_in_range(whole_max, capture_seconds)
+  Sample { frame: matched.frame(), units: scale.number_for(matched.reading.shown) }
 }
 
 fn propose(samples: [Sample], frame_size: FrameSize, max_sent: Units, choice: Int?) -> Field {

@@ -1,5 +1,5 @@
 // Turns bursts into the lines of a moisture log, which is CSV.
-import ./amount { Amount, is_same_number }
+import ./amount { Amount, Scale, is_same_number }
 import ./clock
 import ./decoding { Table }
 import ./frame { Frame }
@@ -92,11 +92,10 @@ pub fn Logbook.record(edit self, table: Table, burst: Burst) -> Text? {
     return none
   }
 
-  offset = table.zero * 10.pow(table.max_shown.places)
+  scale = Scale { places: table.max_shown.places, zero: table.zero }
   if table.moisture.read(tally.frame) is some(number)
-      and offset <= number <= offset + table.max_shown.units {
+      and scale.amount_for(number, table.max_shown.units) is some(moisture) {
     @logged += 1
-    moisture = Amount { units: number - offset, places: table.max_shown.places }
     time = clock.format(clock.whole_seconds(burst.start))
     return line_of(
       time,

@@ -46,7 +46,7 @@ type Command =
 type Readings = List<Reading> where it.size > 0
 
 data Learn {
-  max: learner.Max = 100,              // the largest number that the display can show
+  max: amount.Max = 100,               // the largest number that the display can show
   zero: amount.Zero = 0,               // what a probe sends when its display shows 0
   choose: Choice?,                     // if several fields fit, use this one from the list
   id_bits: probes.IdBits?,             // how many bits at the start of a frame are the probe's id

@@ -1,5 +1,5 @@
 // A reading that the gardener copied from the display, and the burst that it belongs to.
-import ./amount { Amount }
+import ./amount { Amount, Max }
 import ./clock
 import ./frame { Frame }
 import ./probes { Name }
@@ -47,6 +47,20 @@ pub table Problem | message: Str {
 
 pub data BadReading { reading: Reading, problem: Problem }
 
+// Whether the display could show the reading, and the capture hadn't ended by its time.
+pub spec fn Reading.is_in_range(self, whole_max: Int, capture_seconds: Int) -> Bool {
+  @shown.units <= whole_max * 10.power(@shown.places) and @seconds <= capture_seconds
+}
+
+pub fn Reading.check_in_range(self, whole_max: Max, capture_seconds: Int) {
+  claim succeeds == @is_in_range(whole_max, capture_seconds)
+
+  if @shown.units > whole_max * 10.pow(@shown.places) { fail @bad(:above_max) }
+  if @seconds > capture_seconds { fail @bad(:too_late) }
+}
+
+pub fn Reading.bad(self, problem: Problem) -> BadReading { BadReading { reading: self, problem } }
+
 // A reading, and the last burst so far that had begun by its time.
 pub type Match { pub readonly reading: Reading, pub readonly burst: Burst? = none }
   claim if @burst is some(burst) { had_begun(burst, @reading.seconds) }
@@ -73,17 +87,14 @@ pub fn Match.consider(edit self, burst: Burst) {
 
 // An earlier burst is never used in place of a spoiled one, since the display may have caught what
 // this receiver missed.
-pub fn Match.frame(self, capture_seconds: Int) -> Frame {
-  claim succeeds == (@reading.seconds <= capture_seconds and @agreed() is not none)
+pub fn Match.frame(self) -> Frame {
+  claim succeeds == (@agreed() is not none)
   claim if succeeds { @agreed() == result }
 
-  if @reading.seconds > capture_seconds { fail @bad(:too_late) }
-  burst = @burst else fail @bad(:too_early)
-  tally = burst.winner else fail @bad(:no_majority)
+  burst = @burst else fail @reading.bad(:too_early)
+  tally = burst.winner else fail @reading.bad(:no_majority)
   tally.frame
 }
-
-fn Match.bad(self, problem: Problem) -> BadReading { BadReading { reading: @reading, problem } }
 
 test "a reading may name its probe" {
   expect Reading.read("bed-2@0:00:01=7")?.probe == "bed-2"
