@@ -1,7 +1,7 @@
 // The decoding table, which is all that's needed to log a sensor, and its form as text.
 import ./amount { Amount, Scale, Zero, is_same_number }
 import ./capture { Micros }
-import ./field { Digits, Field, Order, Polarity, Style, FieldSize, number_in }
+import ./field { Digits, Field, FieldSize, Order, Polarity, Style, number_in }
 import ./frame { Frame, FrameSize, digits_of }
 import ./line_code { LineCode, Range, Scheme, Widths }
 import ./probes { Name, Probe, gives_name }

@@ -223,12 +223,8 @@ fn propose(samples: [Sample], frame_size: FrameSize, max_sent: Units, choice: In
     }
   }
 
-  fields = match search.search(samples, frame_size, max_sent) {
-    :nothing => fail Unsettled.none_fits
-    :one(field) => [field]
-    :several(fields) => fields
-  }
-
+  fields = search.search(samples, frame_size, max_sent)
+  if fields.is_empty() { fail Unsettled.none_fits }
   choose(fields, choice)
 }
 

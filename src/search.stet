@@ -1,6 +1,6 @@
 // Finds the fields that explain the readings from the display.
 import ./field {
-  Digits, Field, Order, Polarity, Start, Style, FieldSize, max_size, number_in, stand_in,
+  Digits, Field, FieldSize, Order, Polarity, Start, Style, max_size, number_in, stand_in,
   stand_in_agrees, worth, worth_is_a_power,
 }
 import ./frame { Frame, FrameSize }
@@ -11,39 +11,29 @@ pub type Units = Int where 0 <= it <= 99_999_999
 // The number that one frame should hold, going by the display.
 pub data Sample { frame: Frame, units: Units }
 
-pub type Verdict = nothing | one(Field) | several(List<Field>)
-
 // `max_sent` is what a probe sends for the largest number that the display can show.
-pub fn search(samples: [Sample], frame_size: FrameSize, max_sent: Units) -> Verdict {
+pub fn search(samples: [Sample], frame_size: FrameSize, max_sent: Units) -> List<Field> {
   // Whatever is proposed or listed gives every reading.
-  claim every field in fields_in(result) { explains(field, samples) }
+  claim every field in result { explains(field, samples) }
 
   // No other field does, so a field that's proposed alone can't be a wrong guess.
   claim every field: Field {
-    if is_searched(field, frame_size, max_sent) and explains(field, samples) {
-      fields_in(result).has(field)
-    }
+    if is_searched(field, frame_size, max_sent) and explains(field, samples) { result.has(field) }
   }
 
   // The sensor's own field needn't be among those that are searched, as when it has spare bits.
   claim every real: Field {
     if could_be_used(real, samples, frame_size, max_sent) {
-      any field in fields_in(result) { stands_in_for(field, real, max_sent) }
+      any field in result { stands_in_for(field, real, max_sent) }
     }
   } by {
     every_field_has_a_stand_in(real, samples, frame_size, max_sent)
   }
 
-  claim if result is :several(fields) { fields.size > 1 }
-  claim every field in fields_in(result) { is_searched(field, frame_size, max_sent) }
+  claim every field in result { is_searched(field, frame_size, max_sent) }
 
-  fields = candidates(frame_size, max_sent)
+  candidates(frame_size, max_sent)
     .filter(field => samples.all(sample => field.read(sample.frame) == sample.units))
-  match fields {
-    [] => :nothing
-    [field] => :one(field)
-    else => :several(fields)
-  }
 }
 
 pub spec fn explains(field: Field, samples: [Sample]) -> Bool {
@@ -96,14 +86,6 @@ proof fn every_field_has_a_stand_in(
     }
   } by {
     stand_in_agrees(real, max_sent, frame)
-  }
-}
-
-spec fn fields_in(verdict: Verdict) -> [Field] {
-  match verdict {
-    :nothing => []
-    :one(field) => [field]
-    :several(fields) => fields
   }
 }
 

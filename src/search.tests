@@ -8,30 +8,22 @@ fn samples_of(readings: [Units]) -> List<Sample> {
   readings.map(units => Sample { frame: Frame.of(bits_of(0xff_00_ff | (units << 8), 24)), units })
 }
 
-fn texts(verdict: Verdict) -> List<Text> {
-  match verdict {
-    :nothing => []
-    :one(field) => [field.text()]
-    :several(fields) => fields.map(field => field.text())
-  }
-}
+fn texts(fields: [Field]) -> List<Text> { fields.map(field => field.text()) }
 
 test "low readings leave the width open, and a high one settles it" {
   expect texts(search(samples_of([43, 37, 52]), 24, 100))
     == ["9-15 high-first plain binary", "10-15 high-first plain binary"]
-  expect search(samples_of([43, 37, 71]), 24, 100)
-    == :one(Field { start: 9, size: 7, style: plain })
+  expect search(samples_of([43, 37, 71]), 24, 100) == [Field { start: 9, size: 7, style: plain }]
 }
 
 test "a display that stops at 63 needs no seventh bit" {
-  expect search(samples_of([43, 37, 52]), 24, 63)
-    == :one(Field { start: 10, size: 6, style: plain })
+  expect search(samples_of([43, 37, 52]), 24, 63) == [Field { start: 10, size: 6, style: plain }]
 }
 
 test "nothing fits if one reading is off by one" {
   var samples = samples_of([43, 37, 71, 90])
   samples[each(0..4)].units += 1
-  expect search(samples, 24, 100) == :nothing
+  expect search(samples, 24, 100) == []
 }
 
 // Writes a number the way that a sensor would, and shares nothing with `Field.read`.
@@ -63,7 +55,7 @@ test "a field among random bits is never dropped, and is alone in the end" (
   }
 
   expect texts(search(samples[..1], size, 100)).has(planted.text())
-  expect search(samples, size, 100) == :one(planted)
+  expect search(samples, size, 100) == [planted]
 }
 
 // The claims are about every value of Field, so they wouldn't notice if that type shrank.
@@ -72,7 +64,7 @@ test "the widest display is found at either end of the longest frame" {
   digits = bits_of(0x9876_5432, 32)
   frame = Frame.of(List.filled(start, false) + digits + List.filled(224 - start, false))
   expect search([Sample { frame, units: 98_765_432 }], 256, 99_999_000)
-    == :one(Field { start, size: 32, style: Style { ..plain, digits: :bcd } })
+    == [Field { start, size: 32, style: Style { ..plain, digits: :bcd } }]
 }
 
 test "a display of 0 or 1 lists each bit once" {
