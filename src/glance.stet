@@ -1,10 +1,11 @@
 // Learns a table from named readings, by working out which sender each name is.
-import ./amount { Amount, Max, Scale, Zero, max_whole }
+import ./amount { Amount, Max, Scale }
 import ./decoding { Table }
 import ./field { Field, number_in }
 import ./frame { Frame, FrameSize }
 import ./glimpse { Glimpse, Glimpses }
 import ./learner { Unsettled }
+import ./options { Learn }
 import ./pairing { Pairing, SlotSet, are_different, is_pairing, only }
 import ./probes { Indistinct, Name, Probe }
 import ./reading { BadReading }
@@ -77,16 +78,7 @@ spec fn is_usable(glimpse: Glimpse, capture_seconds: Int, whole_max: Int) -> Boo
     and any frame in glimpse.frames { frame is not none }
 }
 
-pub fn learn(
-  signal: Signal,
-  seen: Glimpses,
-  capture_seconds: Int,
-  whole_max: Max,
-  zero: Zero,
-  choice: Int?,
-) -> Table {
-  proved require whole_max + zero <= max_whole
-
+pub fn learn(signal: Signal, seen: Glimpses, capture_seconds: Int, options: Learn) -> Table {
   // A pairing fits the table's field, and any that does has just the table's names and ids.
   claim if succeeds {
     has_pairing(names_in(seen.all), seen.all, result.moisture, result.scale())
@@ -106,20 +98,20 @@ pub fn learn(
 
   claim if succeeds {
     result.signal == signal
-      and result.zero == zero
-      and result.max_shown == max_shown_for(seen, whole_max)
+      and result.zero == options.zero
+      and result.max_shown == max_shown_for(seen, options.max)
   }
 
   claim if succeeds { result.is_consistent() }
   claim (fails BadReading)
-    == any glimpse in seen.all { not is_usable(glimpse, capture_seconds, whole_max) }
+    == any glimpse in seen.all { not is_usable(glimpse, capture_seconds, options.max) }
 
   // No searched field that fits is turned away, passed over for another, or left off the list.
   claim every field: Field {
-    places = max_shown_for(seen, whole_max).places
-    if choice is none
-        and is_searched(field, signal.frame_size, (whole_max + zero) * 10.power(places))
-        and has_pairing(names_in(seen.all), seen.all, field, Scale { places, zero }) {
+    places = max_shown_for(seen, options.max).places
+    if options.choose is none
+        and is_searched(field, signal.frame_size, (options.max + options.zero) * 10.power(places))
+        and has_pairing(names_in(seen.all), seen.all, field, Scale { places, zero: options.zero }) {
       (succeeds and result.moisture == field)
         or (fails Unsettled(:several_fit(listed)) and listed.has(field))
         or fails Unpaired(:several_pairings(_, _))
@@ -129,26 +121,32 @@ pub fn learn(
   }
 
   claim if fails Unsettled(:several_fit(listed)) {
-    places = max_shown_for(seen, whole_max).places
+    places = max_shown_for(seen, options.max).places
     every field in listed {
-      has_pairing(names_in(seen.all), seen.all, field, Scale { places, zero })
+      has_pairing(names_in(seen.all), seen.all, field, Scale { places, zero: options.zero })
     }
   }
 
-  max_shown = max_shown_for(seen, whole_max)
-  for glimpse in seen.all { check_usable(glimpse, capture_seconds, whole_max) }
+  max_shown = max_shown_for(seen, options.max)
+  for glimpse in seen.all { check_usable(glimpse, capture_seconds, options.max) }
 
   names = names_in(seen.all)
-  scale = Scale { places: max_shown.places, zero }
+  scale = Scale { places: max_shown.places, zero: options.zero }
   fields = fields_that_fit(names, seen.all, signal.frame_size, scale.number_for(max_shown), scale)
   if fields.is_empty() { fail Unpaired.no_pairing }
-  moisture = learner.choose(fields, choice)
+  moisture = learner.choose(fields, options.choose)
   if seen.roster.id_bits > moisture.start { fail Indistinct.reaches_moisture(moisture.start) }
 
   pairing = pair(names, seen.all, moisture, scale) else never
-  table = Table { signal, moisture, zero, max_shown, probes: settle(names, pairing, seen.roster) }
+  table = Table {
+    signal,
+    moisture,
+    zero: options.zero,
+    max_shown,
+    probes: settle(names, pairing, seen.roster),
+  }
 
-  proof logs_the_readings(table, seen, names, pairing.slots, whole_max)
+  proof logs_the_readings(table, seen, names, pairing.slots, options.max)
   table
 }
 

@@ -1,8 +1,9 @@
 // Turns readings and their bursts into a decoding table.
-import ./amount { Amount, Max, Scale, Zero, max_whole }
+import ./amount { Amount, Max, Scale, max_whole }
 import ./decoding { Table }
 import ./field { Field, number_in }
 import ./frame { Frame, FrameSize }
+import ./options { Learn }
 import ./probes { IdBits, Indistinct, Sighting, sends }
 import ./reading { BadReading, Match, Reading }
 import ./receiver { Signal }
@@ -60,42 +61,33 @@ spec fn uses_places(matches: [Match], places: Int) -> Bool {
   any matched in matches { matched.reading.shown.places == places }
 }
 
-pub fn learn(
-  signal: Signal,
-  matches: [Match],
-  capture_seconds: Int,
-  whole_max: Max,
-  zero: Zero,
-  choice: Int?,
-  id_bits: IdBits?,
-) -> Table {
-  proved require whole_max + zero <= max_whole
-  spec places = max_shown_for(matches, whole_max).places
-  spec largest = (whole_max + zero) * 10.power(places)
+pub fn learn(signal: Signal, matches: [Match], capture_seconds: Int, options: Learn) -> Table {
+  spec places = max_shown_for(matches, options.max).places
+  spec display = Scale { places, zero: options.zero }
+  spec largest = (options.max + options.zero) * 10.power(places)
 
   // The table gives every reading as it was typed, from that reading's burst.
   claim if succeeds { gives_all(result, matches) }
   claim if succeeds {
     result.signal == signal
-      and result.zero == zero
-      and result.max_shown == max_shown_for(matches, whole_max)
+      and result.zero == options.zero
+      and result.max_shown == max_shown_for(matches, options.max)
   }
 
   claim if succeeds { result.is_consistent() }
-  claim if succeeds and id_bits is some(size) { names_only(result, matches, size) }
+  claim if succeeds and options.id_bits is some(size) { names_only(result, matches, size) }
 
   // A reading is refused for the reasons in the notes, and for no other.
   claim (fails BadReading)
-    == any matched in matches { not is_usable(matched, capture_seconds, whole_max) }
+    == any matched in matches { not is_usable(matched, capture_seconds, options.max) }
 
   // Whichever field the sensor really uses, the table's gives the same numbers, or the gardener is
   // shown one that does and asked for another reading. Only the names can still be refused.
   claim every real: Field {
-    if choice is none
+    if options.choose is none
         and real.start + real.size <= signal.frame_size
         and (every matched in matches {
-          is_usable(matched, capture_seconds, whole_max)
-            and fits(real, matched, Scale { places, zero })
+          is_usable(matched, capture_seconds, options.max) and fits(real, matched, display)
         }) {
       (succeeds and stands_in_for(result.moisture, real, largest))
         or (fails Unsettled(:several_fit(listed))
@@ -107,24 +99,23 @@ pub fn learn(
   // The harm would be a log that disagrees with the display, on a frame that had no reading.
   claim every real: Field, frame: Frame, shown: Amount {
     if succeeds
-        and choice is none
+        and options.choose is none
         and real.start + real.size <= signal.frame_size
-        and (every matched in matches { fits(real, matched, Scale { places, zero }) })
+        and (every matched in matches { fits(real, matched, display) })
         and number_in(real, frame) is some(number)
-        and Scale { places, zero }.shows(number, shown)
+        and display.shows(number, shown)
         and shown.places == places
-        and shown.units <= whole_max * 10.power(places) {
+        and shown.units <= options.max * 10.power(places) {
       result.moisture_in(frame) == shown
     }
   }
 
   // No searched field that fits is passed over for another, or left off that list.
   claim every field: Field {
-    if choice is none
+    if options.choose is none
         and is_searched(field, signal.frame_size, largest)
         and (every matched in matches {
-          is_usable(matched, capture_seconds, whole_max)
-            and fits(field, matched, Scale { places, zero })
+          is_usable(matched, capture_seconds, options.max) and fits(field, matched, display)
         }) {
       (succeeds and result.moisture == field)
         or (fails Unsettled(:several_fit(listed)) and listed.size > 1 and listed.has(field))
@@ -134,14 +125,14 @@ pub fn learn(
 
   // Each field on that list gives every reading too.
   claim if fails Unsettled(:several_fit(listed)) {
-    every field in listed, matched in matches { fits(field, matched, Scale { places, zero }) }
+    every field in listed, matched in matches { fits(field, matched, display) }
   }
 
-  max_shown = max_shown_of(matches.map(each => each.reading), whole_max)
-  scale = Scale { places: max_shown.places, zero }
+  max_shown = max_shown_of(matches.map(each => each.reading), options.max)
+  scale = Scale { places: max_shown.places, zero: options.zero }
   max_sent = scale.number_for(max_shown)
-  samples = matches.map(each => sample_of(each, capture_seconds, whole_max, scale))
-  moisture = propose(samples, signal.frame_size, max_sent, choice)
+  samples = matches.map(each => sample_of(each, capture_seconds, options.max, scale))
+  moisture = propose(samples, signal.frame_size, max_sent, options.choose)
 
   var sightings = List<Sighting>()
   for at, matched in matches {
@@ -163,9 +154,9 @@ pub fn learn(
   Table {
     signal,
     moisture,
-    zero,
+    zero: options.zero,
     max_shown,
-    probes: probes.identify(sightings, moisture.start, id_bits),
+    probes: probes.identify(sightings, moisture.start, options.id_bits),
   }
 }
 

@@ -2,7 +2,6 @@
 import cli
 import io
 import system
-import ./amount
 import ./capture
 import ./clock
 import ./decoding { Table }
@@ -13,6 +12,7 @@ import ./glimpse { Glimpses }
 import ./histogram { Histogram }
 import ./learner
 import ./logbook { Logbook }
+import ./options { Inspect, Learn }
 import ./output
 import ./probes
 import ./reading { Match, Reading }
@@ -45,35 +45,12 @@ type Command =
 
 type Readings = List<Reading> where it.size > 0
 
-data Learn {
-  max: amount.Max = 100,               // the largest number that the display can show
-  zero: amount.Zero = 0,               // what a probe sends when its display shows 0
-  choose: Choice?,                     // if several fields fit, use this one from the list
-  id_bits: probes.IdBits?,             // how many bits at the start of a frame are the probe's id
-  glance: Bool,                        // work out which probe each named reading is from
-  silence: Silence = default_silence,  // how much quiet ends a burst
-} where max + zero <= amount.max_whole, "--max plus --zero can't be over 99,999"
-
-type Choice = Int where it >= 1
-
 table Misuse | message: Str {
   no_names   | "--id-bits needs a named reading, such as beans@0:05:00=42"
   bad_glance | "--glance needs --id-bits N, and a name on every reading, as in beans@0:05:00=42"
 }
 
-data Inspect {
-  id_bits: probes.IdBits?,             // list the senders, taking this many bits for the id
-  silence: Silence = default_silence,  // how much quiet ends a burst
-}
-
-// Copies follow each other within a tenth of a second, and bursts are many seconds apart.
-const default_silence = 500ms
-
-type Silence = Duration where 1ms <= it <= 1h, "must be from 1ms to 1h"
-
 Command is cli.Cli
-Learn is cli.Cli
-Inspect is cli.Cli
 
 const bad_input: u8 = 1
 const bad_usage: u8 = 2
@@ -81,9 +58,25 @@ const needs_another_reading: u8 = 3
 const lost_output: u8 = 101
 
 fn learn(path: Path, readings: [Reading], options: Learn) {
-  // The table that's printed gives every reading, from a burst that was found with its own signal.
+  // The table that's printed was learned in the way that the gardener asked for.
   claim before print_table(table) {
-    any match_readings(_, signal, asked) returned matches {
+    if options.glance { glance.learn returned table } else { learner.learn returned table }
+  }
+
+  // Either way it's learned with their own options, so no choice is made for them.
+  claim before learner.learn(_, _, seconds, used) {
+    used == options
+      and any source.take_survey(_) returned whole { seconds == whole.length / 1_000_000 }
+  }
+
+  claim before glance.learn(_, _, seconds, used) {
+    used == options
+      and any source.take_survey(_) returned whole { seconds == whole.length / 1_000_000 }
+  }
+
+  // Without a glance, it gives every reading, from a burst that was found with its own signal.
+  claim before print_table(table) {
+    options.glance or any match_readings(_, signal, asked) returned matches {
       asked == readings
         and signal == table.signal
         and learner.gives_all(table, matches)
@@ -95,14 +88,12 @@ fn learn(path: Path, readings: [Reading], options: Learn) {
     }
   }
 
-  // It's the one that was learned with the gardener's own options, so no choice is made for them.
-  claim before print_table(table) { learner.learn returned table }
-  claim before learner.learn(_, _, seconds, max_shown, zero, choice, id_bits) {
-    max_shown == options.max
-      and zero == options.zero
-      and choice == options.choose
-      and id_bits == options.id_bits
-      and any source.take_survey(_) returned survey { seconds == survey.1 / 1_000_000 }
+  // A glance has the gardener's readings, all named, and bursts that were found with its signal.
+  claim before glance.learn(signal, seen, _, _) {
+    gather_glimpses(_, signal, _, _) returned seen
+      and options.id_bits is some(size)
+      and seen.are_for(readings, size)
+      and every reading in readings { reading.probe is not none }
   }
 
   // Nothing else is printed but the log, which is made with that same table.
@@ -111,26 +102,38 @@ fn learn(path: Path, readings: [Reading], options: Learn) {
   claim if succeeds { print_log returned _ }
   claim never uses Console except [print_table, print_log]
 
+  matching = matching_for(readings, options)
+  var input = io.reader(path)
+  whole = source.take_survey(edit input)
+  signal = source.find_signal(edit input, whole.survey, options.silence.micros())
+  seconds = clock.whole_seconds(whole.length)
+  table = match matching {
+    :by_time =>
+      learner.learn(signal, match_readings(edit input, signal, readings), seconds, options)
+    :by_sender(id_bits) =>
+      glance.learn(signal, gather_glimpses(edit input, signal, readings, id_bits), seconds, options)
+  }
+
+  print_table(table)
+  source.rewind(edit input)
+  print_log(edit input, table)
+}
+
+// How a reading finds its burst. In a glance, it's compared with each sender's.
+type Matching = by_time | by_sender(probes.IdBits)
+
+fn matching_for(readings: [Reading], options: Learn) -> Matching {
+  if options.glance {
+    id_bits = options.id_bits else fail Misuse.bad_glance
+    if readings.any(each => each.probe is none) { fail Misuse.bad_glance }
+    return :by_sender(id_bits)
+  }
+
   if options.id_bits is not none and readings.all(each => each.probe is none) {
     fail Misuse.no_names
   }
 
-  var input = io.reader(path)
-  (survey, length) = source.take_survey(edit input)
-  signal = source.find_signal(edit input, survey, options.silence.micros())
-  matches = match_readings(edit input, signal, readings)
-  table = learner.learn(
-    signal,
-    matches,
-    clock.whole_seconds(length),
-    options.max,
-    options.zero,
-    options.choose,
-    options.id_bits,
-  )
-  print_table(table)
-  source.rewind(edit input)
-  print_log(edit input, table)
+  :by_time
 }
 
 fn match_readings(edit input: io.Reader, signal: Signal, readings: [Reading]) -> List<Match> {
@@ -149,45 +152,6 @@ fn match_readings(edit input: io.Reader, signal: Signal, readings: [Reading]) ->
 spec fn are_for(matches: [Match], readings: [Reading]) -> Bool {
   matches.size == readings.size
     and every at in 0..matches.size { matches[at].reading == readings[at] }
-}
-
-fn learn_from_glance(path: Path, readings: [Reading], options: Learn) {
-  // The table that's printed was learned from the gardener's own readings and options.
-  claim before print_table(table) { glance.learn returned table }
-  claim before glance.learn(signal, seen, seconds, max_shown, zero, choice) {
-    gather_glimpses(_, signal, _, _) returned seen
-      and options.id_bits is some(size)
-      and seen.are_for(readings, size)
-      and (every reading in readings { reading.probe is not none })
-      and max_shown == options.max
-      and zero == options.zero
-      and choice == options.choose
-      and any source.take_survey(_) returned survey { seconds == survey.1 / 1_000_000 }
-  }
-
-  // Nothing else is printed but the log, which is made with that same table.
-  claim before print_log(_, table) { print_table(table) returned _ }
-  claim print_table.calls.size <= 1
-  claim if succeeds { print_log returned _ }
-  claim never uses Console except [print_table, print_log]
-
-  id_bits = options.id_bits else fail Misuse.bad_glance
-  if readings.any(each => each.probe is none) { fail Misuse.bad_glance }
-  var input = io.reader(path)
-  (survey, length) = source.take_survey(edit input)
-  signal = source.find_signal(edit input, survey, options.silence.micros())
-  seen = gather_glimpses(edit input, signal, readings, id_bits)
-  table = glance.learn(
-    signal,
-    seen,
-    clock.whole_seconds(length),
-    options.max,
-    options.zero,
-    options.choose,
-  )
-  print_table(table)
-  source.rewind(edit input)
-  print_log(edit input, table)
 }
 
 fn gather_glimpses(
@@ -325,7 +289,7 @@ fn describe(widths: Histogram) -> Text {
 
 fn inspect(path: Path, options: Inspect) {
   var input = io.reader(path)
-  (survey, length) = source.take_survey(edit input)
+  source.Overview { survey, length } = source.take_survey(edit input)
   Console.print("{survey.pulse_count} pulses in {clock.format(clock.whole_seconds(length))}")
   Console.print("pulse widths: {describe(survey.on)}")
   Console.print("gap widths: {describe(survey.off)}")
@@ -358,8 +322,6 @@ fn print_senders(roster: Roster) {
 
 fn run(command: Command) {
   match command {
-    :learn(file, readings, options) if options.glance =>
-      learn_from_glance(file.path(), readings, options)
     :learn(file, readings, options) => learn(file.path(), readings, options)
     :decode(table, file) => decode(table.path(), file?.path())
     :inspect(file, options) => inspect(file.path(), options)

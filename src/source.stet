@@ -65,11 +65,13 @@ fn replay(edit input: io.Reader, setting: Setting, handle: fn(Pulse)) -> Micros 
   each_pulse(edit input, pulse => gate.push(pulse, handle))
 }
 
-// Returns the survey of the whole capture, and how long the capture lasts.
-pub fn take_survey(edit input: io.Reader, setting: Setting = :loose) -> (Survey, Micros) {
+// The survey of a whole capture, and how long the capture lasts.
+pub data Overview { survey: Survey, length: Micros }
+
+pub fn take_survey(edit input: io.Reader, setting: Setting = :loose) -> Overview {
   var survey = Survey.new(setting)
   length = replay(edit input, setting, pulse => survey.add(pulse))
-  (survey, length)
+  Overview { survey, length }
 }
 
 pub fn find_signal(edit input: io.Reader, survey: Survey, silence: Micros) -> Signal {
@@ -78,7 +80,7 @@ pub fn find_signal(edit input: io.Reader, survey: Survey, silence: Micros) -> Si
 
   // Enough hiss has more frames than a sensor does, and two close widths can pass for one. A closer
   // survey sees through both, but can miss a short burst or split a jittery width.
-  var closer = if survey.has_hiss() { take_survey(edit input, :tight).0 } else { copy survey }
+  var closer = if survey.has_hiss() { take_survey(edit input, :tight).survey } else { copy survey }
   closer.sharpen()
   if survey.has_hiss() or closer.guesses() != guesses {
     first = best_of(trials)?.guess
