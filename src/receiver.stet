@@ -148,11 +148,11 @@ pub fn Receiver.push_wreck(edit self, first: Pulse, last: Pulse) -> Burst? {
 
 // Takes the place of `push` for the end of the capture, which ends the last piece.
 pub fn Receiver.push_end(edit self) -> Burst? {
-  claim last Slicer.finish(_) returned piece
+  claim last Slicer.end_piece(_) returned piece
     and is_handed_on((old self).waiting().plus(piece), result, @waiting())
   claim @follows_silence(result)
 
-  @hear(try @slicer.finish())
+  @hear(try @slicer.end_piece())
 }
 
 // A burst is never cut in two before its silence has passed.

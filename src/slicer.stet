@@ -7,9 +7,10 @@
 // A receiver's hiss has no pauses to speak of, and most of its widths are odd. So a piece also ends
 // after a few odd pulses, and is dropped as noise if they were too much of it.
 import ./capture { Micros, Pulse, max_micros }
-import ./counts { add_counts }
-import ./frame { BitCount, Frame, FrameSize, max_bits, min_bits }
-import ./line_code { LineCode, Symbol }
+import ./draft { Draft }
+import ./frame { Frame, FrameSize, min_bits }
+import ./line_code { LineCode }
+import ./manchester { Decoder }
 
 // A pulse is odd if its own width is, or its gap's.
 const max_odd_pulses = 4
@@ -22,10 +23,6 @@ pub type End = Int where 0 <= it <= 2 * max_micros
 pub data Piece { start: Micros, end: End, size: Size, frame: Frame? }
   where size >= min_bits, if frame is some(bits) { bits.size == size }
 
-// Where the last edge was, in Manchester code. Each bit has an edge in its middle, and may have one
-// at its end. They look alike until the first long duration, which always joins two middles.
-type Phase = unknown(halves: Size) | middle | boundary
-
 pub type Slicer {
   code: LineCode,
   frame_size: FrameSize?,  // This is none until it has been learned.
@@ -33,23 +30,13 @@ pub type Slicer {
   end: End = 0,
   pulses: Size = 0,
   odd_pulses: Size = 0,
-  size: Size = 0,
-  bits: Frame = Frame.new(),
-  is_damaged: Bool = false,
-  phase: Phase = :unknown(0),
-
-  // In Manchester code, how many bits there were as the last pulse ended. It's 0 if they were
-  // damaged.
-  bits_before_gap: BitCount = 0,
-} where bits_before_gap <= bits.size
-  claim @is_damaged or @bits.size == @size
+  draft: Draft = Draft.new(),
+  manchester: Decoder = Decoder.new(),
+}
   claim if @start is none {
-    @size == 0 and @pulses == 0 and @odd_pulses == 0 and not @is_damaged
+    @draft.size == 0 and @pulses == 0 and @odd_pulses == 0 and not @draft.is_damaged
   }
-  claim if @code.scheme is not :transitions { @phase == :unknown(0) and @bits_before_gap == 0 }
-
-// Whether the piece is damaged, whatever its last gap turns out to be.
-spec fn Slicer.is_spoiled(self) -> Bool { @is_damaged and @bits_before_gap == 0 }
+  claim if @code.scheme is not :transitions { @manchester == Decoder.new() }
 
 // Whether this pulse is part of a piece. An odd one doesn't begin a piece, and an overlong one or a
 // stop pulse ends it.
@@ -57,7 +44,8 @@ spec fn Slicer.takes(self, pulse: Pulse) -> Bool {
   match @code.on.classify(pulse.on) {
     :short | :long => true
     :odd => @start is not none
-      and (@code.off.classify(pulse.off) is not :overlong or (@frame_size == 8 and @size == 7))
+      and (@code.off.classify(pulse.off) is not :overlong
+        or (@frame_size == 8 and @draft.size + @manchester.bits_in_gap() == 7))
     :overlong => false
   }
 }
@@ -83,8 +71,8 @@ pub fn Slicer.is_between_pieces(self) -> Bool { @start is none }
 // Returns the piece that this pulse ends, if it ends one.
 pub inline fn Slicer.push(edit self, pulse: Pulse) -> Piece? {
   // Once a piece has had an odd width, it never gives a frame, so it can't vote.
-  claim if (old self).is_spoiled() or (old self).takes_as_odd(pulse) {
-    result?.frame is none and (@is_between_pieces() or @is_spoiled())
+  claim if old @draft.is_damaged or (old self).takes_as_odd(pulse) {
+    result?.frame is none and (@is_between_pieces() or @draft.is_damaged)
   }
 
   // A piece ends at an overlong width, a stop pulse or its fourth odd pulse, and nowhere else.
@@ -100,20 +88,20 @@ pub inline fn Slicer.push(edit self, pulse: Pulse) -> Piece? {
   // Damaged or not, a piece grows by a bit for each width that carries one, so that its copies can
   // be counted. A piece of 8 bits or more is only dropped if over a quarter of its pulses are odd.
   claim if (old @code).scheme is not :transitions {
-    size = old @size + (old self).bits_in(pulse)
+    size = old @draft.size + (old self).bits_in(pulse)
     pulses = old @pulses + Int((old self).takes(pulse))
     odd_pulses = old @odd_pulses + Int((old self).takes_as_odd(pulse))
     if @is_between_pieces() {
       (result?.size else 0) == (if size >= 8 and 4 * odd_pulses <= pulses { size } else { 0 })
     } else {
-      @size == size and result is none
+      @draft.size == size and result is none
     }
   }
 
   on = @code.on.classify(pulse.on)
   off = @code.off.classify(pulse.off)
   is_stop = on is :odd and off is :overlong and not @needs_last_bit()
-  if on is :overlong or is_stop { return @finish() }
+  if on is :overlong or is_stop { return @end_piece() }
   if @start is none {
     if on is :odd { return none }  // This is noise or a sync pulse, ahead of the first bit.
     @start = pulse.start
@@ -123,92 +111,45 @@ pub inline fn Slicer.push(edit self, pulse: Pulse) -> Piece? {
   @pulses += 1
   if on is :odd or off is :odd {
     @odd_pulses += 1
-    @is_damaged = true
+    @draft.mark_damaged()
   }
 
   match @code.scheme {
-    :pulse_width => @add_bit(on is :long)
-    :gap_width => if off is not :overlong { @add_bit(off is :long) }
-    :transitions => {
-      @add_level(true, on)
-      @bits_before_gap = if @is_damaged { 0 } else { @bits.size }
-      if off is not :overlong { @add_level(false, off) }
-    }
+    :pulse_width => @draft.add_bit(on is :long)
+    :gap_width => if off is not :overlong { @draft.add_bit(off is :long) }
+    :transitions => @manchester.push(on, off, edit @draft)
   }
 
-  if off is :overlong or @odd_pulses >= max_odd_pulses { @finish() } else { none }
+  if off is :overlong or @odd_pulses >= max_odd_pulses { @end_piece() } else { none }
 }
 
 // A copy of the smallest frame would be noise without its last bit, and wouldn't count against the
 // rest. So an odd pulse in that place stays in the piece, as damage.
-fn Slicer.needs_last_bit(self) -> Bool { @frame_size == min_bits and @size == min_bits - 1 }
+fn Slicer.needs_last_bit(self) -> Bool {
+  @frame_size == min_bits and @manchester.size_with_gap(@draft) == min_bits - 1
+}
 
 // Ends the current piece, and returns it unless it's short enough or odd enough to be noise.
-pub fn Slicer.finish(edit self) -> Piece? {
+pub fn Slicer.end_piece(edit self) -> Piece? {
   claim @is_between_pieces()
-  claim if (old self).is_spoiled() { result?.frame is none }
+  claim if old @draft.is_damaged { result?.frame is none }
   claim if (old @code).scheme is not :transitions {
     (result?.size else 0)
-      == (if old @size >= 8 and 4 * old @odd_pulses <= old @pulses { old @size } else { 0 })
+      == (if old @draft.size >= 8 and 4 * old @odd_pulses <= old @pulses {
+        old @draft.size
+      } else {
+        0
+      })
   }
 
   start = try @start
-
-  // The gap before a stop pulse only looks like a bit. It stays if the piece is no frame without
-  // it, since a saved table may count it as one.
-  if @bits_before_gap >= min_bits and (@frame_size is none or @frame_size == @bits_before_gap) {
-    if @bits.size > @bits_before_gap { @bits = @bits.first_bits(@bits_before_gap) }
-    @size = @bits.size
-    @is_damaged = false
-  }
-
-  // With no long duration, Manchester code could be all ones or all zeros.
-  if @phase is :unknown(halves) and halves > 0 {
-    @size = halves / 2 + 1
-    @is_damaged = true
-  }
-
-  frame: Frame? = if @is_damaged { none } else { @bits }
-  piece: Piece? = if @size >= min_bits and @pulses >= min_pulses_per_odd * @odd_pulses {
-    Piece { start, end: @end, size: @size, frame }
+  if @code.scheme is :transitions { @manchester.finish(@frame_size, edit @draft) }
+  piece: Piece? = if @draft.size >= min_bits and @pulses >= min_pulses_per_odd * @odd_pulses {
+    Piece { start, end: @end, size: @draft.size, frame: @draft.frame() }
   } else {
     none
   }
 
   self = Slicer { code: @code, frame_size: @frame_size }
   piece
-}
-
-fn Slicer.add_bit(edit self, bit: Bool) {
-  proved require @start is not none
-
-  @size += 1
-  if @bits.size < max_bits { @bits.push(bit) } else { @is_damaged = true }
-}
-
-// Takes one duration of Manchester code, in which a bit is the level before its middle edge.
-fn Slicer.add_level(edit self, is_on: Bool, width: Symbol) {
-  proved require @start is not none, @code.scheme is :transitions
-
-  is_long = width is :long
-  match @phase {
-    :unknown(halves) => {
-      if not is_long {
-        @phase = :unknown(add_counts(halves, 1))
-        return
-      }
-
-      // This duration began at a middle edge. So did every second one before it, and as those edges
-      // all went the same way, their bits are all the same.
-      for _ in 0..=halves / 2 { @add_bit(not is_on) }
-    }
-    :middle => if not is_long {
-      @phase = :boundary
-      return
-    }
-    :boundary => if is_long { @is_damaged = true }
-  }
-
-  @add_bit(is_on)
-  @phase = :middle
 }

@@ -8,7 +8,7 @@ fn slice(scheme: Scheme, durations: [Durations], size: FrameSize? = none) -> Lis
     if slicer.push(pulse) is some(piece) { pieces.push(piece) }
   }
 
-  if slicer.finish() is some(piece) { pieces.push(piece) }
+  if slicer.end_piece() is some(piece) { pieces.push(piece) }
   pieces
 }
 
@@ -96,4 +96,13 @@ test "the gap before a stop pulse is only a Manchester bit if the frame's size c
   // Half a bit's gap ends a 1, and adds a bit after a 0.
   ending: List<Bool> = if last_bit { [true] } else { [false, false] }
   expect frames(:transitions, sent, 18) == [Frame.of(message + ending)]
+}
+
+test "an odd last pulse only damages an 8-bit Manchester copy if its gap isn't the eighth bit" {
+  last_bit = each(true, false)
+  bits = bits_of(0b101001, 6) + [last_bit, last_bit]
+  var sent = typical(:transitions).send(bits)
+  sent[sent.size - 1].on = 100
+  expected: Frame? = if last_bit { none } else { Frame.of(bits) }
+  expect frames(:transitions, sent, 8) == [expected]
 }

@@ -175,7 +175,7 @@ fn best_of(trials: [Trial]) -> Trial? { trials.max_by(trial => trial.score()) }
 fn find_frame_size(edit input: io.Reader, setting: Setting, code: LineCode) -> FrameSize? {
   var slicer = Slicer.new(code), bits_by_size: [Size; max_bits + 1] = [0; max_bits + 1]
   _ = replay(edit input, setting, pulse => count_bits(edit bits_by_size, slicer.push(pulse)))
-  count_bits(edit bits_by_size, slicer.finish())
+  count_bits(edit bits_by_size, slicer.end_piece())
   size = min_bits + (bits_by_size[min_bits..].find_max_by(bits => bits) else never)
   if bits_by_size[size] > 0 { size } else { none }
 }

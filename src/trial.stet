@@ -41,7 +41,7 @@ pub fn Trial.add(edit self, pulse: Pulse) {
 }
 
 // Scores the frame that the end of the capture cut off, if there was one.
-pub fn Trial.finish(edit self) { @count(@slicer.finish()) }
+pub fn Trial.finish(edit self) { @count(@slicer.end_piece()) }
 
 inline fn Trial.count(edit self, piece: Piece?) {
   if piece?.frame is some(frame) {
