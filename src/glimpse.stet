@@ -1,9 +1,9 @@
 // What each sender had last sent when the gardener glanced at the display.
+import ./burst { Burst }
 import ./clock
 import ./frame { Frame, FrameSize }
 import ./probes { IdBits }
 import ./reading { Reading, had_begun }
-import ./receiver { Burst }
 import ./senders { Roster, has_one_sender, max_senders }
 
 // A reading, and for each slot, the frame of that sender's last burst that had begun by its time.

@@ -1,9 +1,10 @@
 // Turns pulses into bursts. It holds them back from the receiver until the next pause, which shows
 // whether they were a wrecked copy. By then the receiver would have dropped some of them as hiss,
 // and might have ended their burst.
+import ./burst { Burst }
 import ./capture { Pulse }
 import ./frame { max_bits }
-import ./receiver { Burst, Receiver, Signal }
+import ./receiver { Receiver, Signal }
 import ./wreck { wreck_in }
 
 const max_run = 2 * (max_bits + 1) + 1

@@ -1,11 +1,11 @@
 // Turns bursts into the lines of a moisture log, which is CSV.
 import ./amount { Amount, Scale, is_same_number }
+import ./burst { Burst }
 import ./clock
 import ./decoding { Table }
 import ./frame { Frame }
 import ./probes { sends }
 import ./reading { Reading }
-import ./receiver { Burst }
 
 // There's only a column for the probe if the table names some.
 pub fn heading(table: Table) -> Text {

@@ -1,9 +1,9 @@
 // A reading that the gardener copied from the display, and the burst that it belongs to.
 import ./amount { Amount, Max }
+import ./burst { Burst }
 import ./clock
 import ./frame { Frame }
 import ./probes { Name }
-import ./receiver { Burst }
 
 // `seconds` is counted from the beginning of the capture.
 pub data Reading { probe: Name? = none, seconds: Int, shown: Amount }

@@ -1,4 +1,5 @@
 import random
+import ./ballot { Tally }
 import ./frame { Frame }
 import ./helpers { length_of, timed, typical_code, with_last_gap }
 import ./line_code { Scheme }

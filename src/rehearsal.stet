@@ -1,8 +1,9 @@
 // Tries a signal on a whole capture, to see what log it would give.
+import ./burst { Burst }
 import ./capture { Pulse }
 import ./counts { add_counts }
 import ./listener { Listener }
-import ./receiver { Burst, Signal }
+import ./receiver { Signal }
 
 pub type Rehearsal { pub readonly signal: Signal, listener: Listener, bursts: Bursts = Bursts {} }
 

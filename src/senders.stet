@@ -1,8 +1,8 @@
 // The senders in a capture. A sender is the first bits of a burst's winning frame.
+import ./burst { Burst }
 import ./capture { Micros }
 import ./frame { Frame, FrameSize, equal_frames_have_equal_bits }
 import ./probes { IdBits }
-import ./receiver { Burst }
 
 pub const max_senders = 256
 

@@ -1,5 +1,6 @@
 // The passes over a capture. None of them keeps its pulses, so working out a signal takes several.
 import io
+import ./burst { Burst }
 import ./capture { Micros, Parser, Pulse }
 import ./counts { add_counts }
 import ./frame { FrameSize, max_bits, min_bits }
@@ -7,7 +8,7 @@ import ./gate { Gate }
 import ./line_code { LineCode }
 import ./listener { Listener }
 import ./output
-import ./receiver { Burst, Signal }
+import ./receiver { Signal }
 import ./rehearsal { Rehearsal }
 import ./slicer { Piece, Slicer }
 import ./squelch { Setting }
