@@ -51,8 +51,7 @@ pub inline fn Listener.push<E>(edit self, pulse: Pulse, handle: fn(Burst) fails 
 // The end of the capture counts as a pause, and ends the last burst.
 pub fn Listener.finish<E>(edit self, handle: fn(Burst) fails E) {
   @end_run(handle)
-  if @receiver.push_end() is some(burst) { handle(burst) }
-  if @receiver.finish() is some(burst) { handle(burst) }
+  @receiver.finish(handle)
 }
 
 // Passes on the pulses that were held, with those of a wrecked copy as one piece.
@@ -60,9 +59,7 @@ fn Listener.end_run<E>(edit self, handle: fn(Burst) fails E) {
   run = @run[..@held]
   if wreck_in(run, @signal.code, @signal.frame_size) is some(span) {
     pass_on(edit @receiver, run[..span.first], handle)
-    last = run[span.end - 1]
-    if @receiver.push_wreck(run[span.first], last) is some(burst) { handle(burst) }
-    if @receiver.wait(last) is some(burst) { handle(burst) }
+    @receiver.push_wreck(run[span.first], run[span.end - 1], handle)
     pass_on(edit @receiver, run[span.end..], handle)
   } else {
     pass_on(edit @receiver, run, handle)
@@ -73,8 +70,5 @@ fn Listener.end_run<E>(edit self, handle: fn(Burst) fails E) {
 }
 
 fn pass_on<E>(edit receiver: Receiver, pulses: [Pulse], handle: fn(Burst) fails E) {
-  for pulse in pulses {
-    if receiver.push(pulse) is some(burst) { handle(burst) }
-    if receiver.wait(pulse) is some(burst) { handle(burst) }
-  }
+  for pulse in pulses { receiver.push(pulse, handle) }
 }

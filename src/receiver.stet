@@ -17,13 +17,52 @@ const glitch_bits = 4
 // How a sensor sends: its code, the size of its frames, and how much silence ends a burst.
 pub data Signal { code: LineCode, frame_size: FrameSize, silence: Micros }
 
+// Neighboring pieces, joined into one. They're held back while that's a scrap. Once it reaches half
+// a frame they're counted, and so is each piece that joins them afterward.
+type Group = empty | held(Piece) | counted(Piece)
+
+fn Group.whole(self) -> Piece? {
+  match self {
+    :empty => none
+    :held(whole) | :counted(whole) => whole
+  }
+}
+
+fn Group.uncounted(self) -> Piece? {
+  if self is :held(scrap) { scrap } else { none }
+}
+
+fn Group.joined_by(self, piece: Piece, frame_size: FrameSize) -> Group {
+  whole = if @whole() is some(earlier) {
+    Piece {
+      start: earlier.start,
+      end: piece.end,
+      size: add_counts(earlier.size, piece.size),
+      frame: none,
+    }
+  } else {
+    piece
+  }
+
+  if 2 * whole.size < frame_size { :held(whole) } else { :counted(whole) }
+}
+
+// Only a scrap is held back, and whatever was counted is in a burst that hasn't ended.
+spec fn Group.is_in_order(self, frame_size: Int, burst: BurstSoFar) -> Bool {
+  match self {
+    :empty => true
+    :held(whole) => 2 * whole.size < frame_size
+    :counted(whole) => 2 * whole.size >= frame_size and burst.start is not none
+  }
+}
+
 pub type Receiver {
   frame_size: FrameSize,
   silence: Micros,
   longest_bit: End,
   slicer: Slicer,
-  latest: Piece? = none,  // The last pieces that could be parts of one copy, joined.
-  strays: Piece? = none,  // The scraps between those and the copy before, joined.
+  latest: Group = :empty,  // The last pieces that could be parts of one copy.
+  strays: Group = :empty,  // The scraps between those and the copy before.
   counted: BurstSoFar,
 }
   claim @counted.heard.frame_size == @frame_size
@@ -31,9 +70,7 @@ pub type Receiver {
   // Noise alone never begins a burst.
   claim @counted.start is none or @counted.has_a_copy()
 
-  claim if @counted.start is none {
-    @strays == if_scrap(@strays, @frame_size) and @latest == if_scrap(@latest, @frame_size)
-  }
+  claim @latest.is_in_order(@frame_size, @counted) and @strays.is_in_order(@frame_size, @counted)
 
   claim every method { @frame_size == old @frame_size and @silence == old @silence }
 
@@ -49,22 +86,50 @@ pub fn Receiver.new(signal: Signal) -> Receiver {
   }
 }
 
+// A pulse can end two bursts. It may complete a copy that began after one's silence, and then its
+// own gap may be the silence after the next. This calls `handle` with each.
+pub inline fn Receiver.push<E>(edit self, pulse: Pulse, handle: fn(Burst) fails E) {
+  if @hear_pulse(pulse) is some(burst) { handle(burst) }
+  if @end_burst_if_silent(pulse) is some(burst) { handle(burst) }
+}
+
+// Takes the place of `push` for all the pulses of a wrecked copy, from `first` to `last`.
+pub fn Receiver.push_wreck<E>(edit self, first: Pulse, last: Pulse, handle: fn(Burst) fails E) {
+  if @hear_wreck(first, last) is some(burst) { handle(burst) }
+  if @end_burst_if_silent(last) is some(burst) { handle(burst) }
+}
+
+// The end of the capture ends the last piece, and then the last burst.
+pub fn Receiver.finish<E>(edit self, handle: fn(Burst) fails E) {
+  if @hear_last_piece() is some(burst) { handle(burst) }
+  if @end_burst() is some(burst) { handle(burst) }
+}
+
 // The burst so far, and the scraps that are held back.
 spec fn Receiver.waiting(self) -> Totals {
-  held =
-    (if_scrap(@strays, @frame_size)?.size else 0) + (if_scrap(@latest, @frame_size)?.size else 0)
+  held = (@strays.uncounted()?.size else 0) + (@latest.uncounted()?.size else 0)
   Totals { ..@counted.heard.totals(), damaged_bits: @counted.heard.damaged_bits() + held }
 }
 
 // The bits of the scraps that have come since the last copy.
 spec fn Receiver.scrap_bits(self) -> Int {
-  (@strays?.size else 0) + (if_scrap(@latest, @frame_size)?.size else 0)
+  (@strays.whole()?.size else 0) + (@latest.uncounted()?.size else 0)
 }
 
 spec fn Receiver.holds_only_noise(self) -> Bool { 2 * @scrap_bits() < @frame_size }
 
-// Returns the burst before, if this pulse completes a copy that began too late to be part of it.
-pub inline fn Receiver.push(edit self, pulse: Pulse) -> Burst? {
+// A burst is never cut in two before its silence has passed.
+spec fn Receiver.follows_silence(self, ended: Burst?) -> Bool {
+  if ended is some(burst) {
+    burst.heard.pieces.last() is some(piece)
+      and @counted.start is some(start)
+      and start >= piece.end + @silence
+  } else {
+    true
+  }
+}
+
+inline fn Receiver.hear_pulse(edit self, pulse: Pulse) -> Burst? {
   claim never allocates
 
   // No copy is lost, or counted in two bursts.
@@ -75,8 +140,7 @@ pub inline fn Receiver.push(edit self, pulse: Pulse) -> Burst? {
   @hear(try @slicer.push(pulse))
 }
 
-// Takes the place of `push` for all the pulses of a wrecked copy, from `first` to `last`.
-pub fn Receiver.push_wreck(edit self, first: Pulse, last: Pulse) -> Burst? {
+fn Receiver.hear_wreck(edit self, first: Pulse, last: Pulse) -> Burst? {
   claim never allocates
 
   // It's one whole copy that doesn't vote, in just one burst.
@@ -93,8 +157,7 @@ pub fn Receiver.push_wreck(edit self, first: Pulse, last: Pulse) -> Burst? {
   @hear(Piece { start: first.start, end: last.start + last.on, size: @frame_size, frame: none })
 }
 
-// Takes the place of `push` for the end of the capture, which ends the last piece.
-pub fn Receiver.push_end(edit self) -> Burst? {
+fn Receiver.hear_last_piece(edit self) -> Burst? {
   claim last Slicer.end_piece(_) returned piece
     and is_handed_on((old self).waiting().plus(piece), result, @waiting())
   claim @follows_silence(result)
@@ -102,53 +165,14 @@ pub fn Receiver.push_end(edit self) -> Burst? {
   @hear(try @slicer.end_piece())
 }
 
-// A burst is never cut in two before its silence has passed.
-spec fn Receiver.follows_silence(self, ended: Burst?) -> Bool {
-  if ended is some(burst) {
-    burst.heard.pieces.last() is some(piece)
-      and @counted.start is some(start)
-      and start >= piece.end + @silence
-  } else {
-    true
-  }
-}
-
-// Returns the burst that this pulse's gap ends, if it ends one. Silence is counted from the last
-// piece, so blips of noise don't hold it open.
-pub inline fn Receiver.wait(edit self, pulse: Pulse) -> Burst? {
-  claim never allocates
-  claim is_handed_on((old self).waiting(), result, @waiting())
-  claim if result is some(burst) {
-    burst.heard.pieces.last() is some(piece)
-      and pulse.start + pulse.on + pulse.off >= piece.end + @silence
-  }
-
-  now = pulse.start + pulse.on + pulse.off
-  if not @slicer.is_between_pieces() { return none }
-  if now - max((try @latest).end, @counted.end) >= @silence { @finish() } else { none }
-}
-
-// Ends the burst, and returns it if there was one.
-pub fn Receiver.finish(edit self) -> Burst? {
-  claim is_handed_on((old self).waiting(), result, @waiting())
-  claim @counted.heard.pieces.is_empty() and @scrap_bits() == 0
-  claim if (old self).holds_only_noise() and result is some(burst) {
-    burst.heard == old @counted.heard
-  }
-
-  @set_aside()
-  @strays = none
-  @counted.close()
-}
-
+// Returns the burst before, if this piece completes a copy that began too late to be part of it.
 fn Receiver.hear(edit self, piece: Piece) -> Burst? {
   claim is_handed_on((old self).waiting().plus(piece), result, @waiting())
   claim @follows_silence(result)
 
   // The harm would be noise that changes a burst, joins it to the next, or gives the next its time.
   claim if 2 * ((old self).scrap_bits() + piece.size) < @frame_size
-      and (if_scrap(old @latest, @frame_size) is not none
-        or not (old self).could_complete_latest(piece)) {
+      and (old @latest is :held(_) or not (old self).could_complete_latest(piece)) {
     result is none and @counted.heard == old @counted.heard
   }
 
@@ -159,28 +183,29 @@ fn Receiver.hear(edit self, piece: Piece) -> Burst? {
       and if result is some(burst) { burst.heard == old @counted.heard } else { true }
   }
 
-  if not @could_complete_latest(piece) { @set_aside() }
-  earlier = @latest.take()
-  whole = joined(earlier, piece)
+  if not @could_complete_latest(piece) { @close_latest() }
+  latest = @latest.joined_by(piece, @frame_size)
   var ended: Burst? = none
-  if earlier is some(part) and not is_scrap(part, @frame_size) {
+  if @latest is :counted(_) {
     @counted.add(none, piece)  // This is more of a copy that already counts.
-  } else if not is_scrap(whole, @frame_size) {
-    ended = @add_copy(earlier, piece)
+  } else if latest is :counted(_) {
+    ended = @count_new_copy(replace(edit @latest, :empty).uncounted(), piece)
   }
 
-  @latest = whole
+  @latest = latest
   ended
 }
 
-// Adds a new copy, and returns the burst before if the silence had passed when it began.
-fn Receiver.add_copy(edit self, held: Piece?, piece: Piece) -> Burst? {
-  proved require @latest is none, held == if_scrap(held, @frame_size)
+// Counts a new copy, and returns the burst before if the silence had passed when it began.
+fn Receiver.count_new_copy(edit self, held: Piece?, piece: Piece) -> Burst? {
+  proved require @latest is :empty, 2 * (held?.size else 0) < @frame_size
   proved require 2 * ((held?.size else 0) + piece.size) >= @frame_size
   claim is_handed_on((old self).waiting().plus(held).plus(piece), result, @waiting())
   claim @follows_silence(result)
 
-  between = if_scrap(@strays.take(), @frame_size)
+  // Strays that are still held count as damage between two copies of a burst, and are dropped
+  // between two bursts.
+  between = replace(edit @strays, :empty).uncounted()
   ended = if (held else piece).start - @counted.end >= @silence { @counted.close() } else { none }
   if @counted.start is not none and between is some(scrap) { @counted.add(none, scrap) }
   @counted.add(held, piece)
@@ -189,39 +214,50 @@ fn Receiver.add_copy(edit self, held: Piece?, piece: Piece) -> Burst? {
 
 // The parts of one copy have hardly more bits than a frame, and last no longer than one can.
 fn Receiver.could_complete_latest(self, piece: Piece) -> Bool {
-  @latest is some(latest)
+  @latest.whole() is some(latest)
     and latest.size + piece.size <= @frame_size + glitch_bits
     and (piece.end - latest.start) / @frame_size <= @longest_bit
 }
 
 // Gives up waiting for more of the latest copy. If it's only a scrap, it joins the strays, which
 // all count once they add up to a copy.
-fn Receiver.set_aside(edit self) {
-  claim @latest is none and @waiting() == (old self).waiting()
-  claim @counted.end == old @counted.end or @counted.end == (old @latest)?.end
+fn Receiver.close_latest(edit self) {
+  claim @latest is :empty and @waiting() == (old self).waiting()
+  claim @counted.end == old @counted.end or @counted.end == (old @latest).whole()?.end
   claim if (old self).holds_only_noise() {
     @counted.heard == old @counted.heard and @holds_only_noise()
   }
 
-  scrap = if_scrap(@latest.take(), @frame_size) else return
-  earlier = if_scrap(@strays, @frame_size)
-  strays = joined(@strays, scrap)
-  if not is_scrap(strays, @frame_size) { @counted.add(earlier, scrap) }
+  scrap = replace(edit @latest, :empty).uncounted() else return
+  strays = @strays.joined_by(scrap, @frame_size)
+  if strays is :counted(_) { @counted.add(@strays.uncounted(), scrap) }
   @strays = strays
 }
 
-fn is_scrap(piece: Piece, frame_size: FrameSize) -> Bool { 2 * piece.size < frame_size }
+// Returns the burst that this pulse's gap ends, if it ends one. Silence is counted from the last
+// piece, so blips of noise don't hold it open.
+inline fn Receiver.end_burst_if_silent(edit self, pulse: Pulse) -> Burst? {
+  claim never allocates
+  claim is_handed_on((old self).waiting(), result, @waiting())
+  claim if result is some(burst) {
+    burst.heard.pieces.last() is some(piece)
+      and pulse.start + pulse.on + pulse.off >= piece.end + @silence
+  }
 
-fn if_scrap(piece: Piece?, frame_size: FrameSize) -> Piece? {
-  if is_scrap(try piece, frame_size) { piece } else { none }
+  now = pulse.start + pulse.on + pulse.off
+  if not @slicer.is_between_pieces() { return none }
+  if now - max((try @latest.whole()).end, @counted.end) >= @silence { @end_burst() } else { none }
 }
 
-fn joined(earlier: Piece?, piece: Piece) -> Piece {
-  first = earlier else return piece
-  Piece {
-    start: first.start,
-    end: piece.end,
-    size: add_counts(first.size, piece.size),
-    frame: none,
+// Returns the burst, if one had begun. Scraps that never added up to a copy are dropped.
+fn Receiver.end_burst(edit self) -> Burst? {
+  claim is_handed_on((old self).waiting(), result, @waiting())
+  claim @counted.heard.pieces.is_empty() and @scrap_bits() == 0
+  claim if (old self).holds_only_noise() and result is some(burst) {
+    burst.heard == old @counted.heard
   }
+
+  @close_latest()
+  @strays = :empty
+  @counted.close()
 }
