@@ -47,7 +47,7 @@ fn Cluster.is_near(self, other: Cluster) -> Bool {
   10 * max(@mean(), other.mean()) <= 13 * min(@mean(), other.mean())
 }
 
-pub type Histogram { bins: [Cluster; bin_count], is_sharp: Bool = false }
+pub type Histogram { bins: [Cluster; bin_count] }
 
 pub fn Histogram.new() -> Histogram { Histogram { bins: [Cluster {}; bin_count] } }
 
@@ -65,12 +65,15 @@ pub fn Histogram.count(self, is_wanted: fn(Width) -> Bool) -> Size {
   count
 }
 
+// Fine clusters tell closer widths apart than coarse ones do, but may split a jittery width.
+pub type Resolution = coarse | fine
+
 // Returns the clusters, largest first. It leaves out those with under 1/128 of the durations, which
 // are noise. No two of them are near each other.
-pub fn Histogram.clusters(self) -> List<Cluster> {
+pub fn Histogram.clusters(self, resolution: Resolution) -> List<Cluster> {
   claim are_distinct(result)
 
-  var left = if @is_sharp { @gathered() } else { @bins }, found = List<Cluster>()
+  var left = if resolution is :fine { @gathered() } else { @bins }, found = List<Cluster>()
   while left.find_max_by(bin => bin.count) is some(peak) and left[peak].count > 0 {
     var hill = Cluster {}
     for at in foot_of_hill(left, peak, -1)..foot_of_hill(left, peak, 1) + 1 {
@@ -94,9 +97,6 @@ pub fn Histogram.clusters(self) -> List<Cluster> {
 }
 
 fn Histogram.least_count(self) -> Int { @bins.sum(bin => bin.count).ceil_div(128) }
-
-// From now on, `clusters` tells closer widths apart, but may split a jittery one.
-pub fn Histogram.sharpen(edit self) { @is_sharp = true }
 
 // Two widths that are 40% apart, with 10% of jitter, may have no empty bin between them, nor even a
 // dip. But each spans at most 23%, and there's a step of at least 14% from one to the other, which

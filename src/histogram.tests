@@ -1,11 +1,10 @@
 import random
 import ./helpers { with_jitter }
 
-fn means(widths: [Width], is_sharp: Bool = false) -> List<Int> {
+fn means(widths: [Width], resolution: Resolution = :coarse) -> List<Int> {
   var histogram = Histogram.new()
   for width in widths { histogram.add(width) }
-  if is_sharp { histogram.sharpen() }
-  histogram.clusters().map(cluster => cluster.mean())
+  histogram.clusters(resolution).map(cluster => cluster.mean())
 }
 
 test "the bins are in order, and each is within 7% of its widths" {
@@ -45,12 +44,12 @@ test "two widths are found through 20% of jitter" (seed: u32, short: u8) {
   for at, center in centers { expect (found[at] - center).abs() * 20 < center }
 }
 
-test "a sharp histogram splits widths 40% apart, wherever they fall in its bins, despite a stray" {
+test "fine clusters split widths 40% apart, wherever they fall in the bins, despite a stray" {
   for short in 500..1000 by 10 {
     shorts: List<Width> = List.filled_by(201, at => short * (900 + at) / 1000)
     longs: List<Width> = List.filled_by(201, at => short * 14 * (900 + at) / 10_000)
     stray: List<Width> = [short * 118 / 100]
-    found = means(shorts + longs + stray, is_sharp: true).sorted()
+    found = means(shorts + longs + stray, :fine).sorted()
     expect found.size == 2
 
     // The stray, and the few widths that spill into a bin of their own, may join either side.

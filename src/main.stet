@@ -20,6 +20,7 @@ import ./receiver { Receiver, Signal }
 import ./senders { Roster }
 import ./simulator
 import ./source
+import ./tuner
 
 // This covers every module. `stet check -v` lists the few panics that are written out.
 must only panic explicitly
@@ -105,7 +106,7 @@ fn learn(path: Path, readings: [Reading], options: Learn) {
   matching = matching_for(readings, options)
   var input = io.reader(path)
   whole = source.take_survey(edit input)
-  signal = source.find_signal(edit input, whole.survey, options.silence.micros())
+  signal = tuner.find_signal(edit input, whole.survey, options.silence.micros())
   seconds = clock.whole_seconds(whole.length)
   table = match matching {
     :by_time =>
@@ -280,9 +281,7 @@ fn print_log(edit input: io.Reader, table: Table) {
 }
 
 fn describe(widths: Histogram) -> Text {
-  var sharp = copy widths
-  sharp.sharpen()
-  clusters = sharp.clusters().map(cluster => (cluster.mean(), cluster.count)).sorted()
+  clusters = widths.clusters(:fine).map(cluster => (cluster.mean(), cluster.count)).sorted()
   if clusters.is_empty() { return "none" }
   clusters.map(((mean, count)) => "{mean} us ({count})").join(", ")
 }
@@ -294,7 +293,7 @@ fn inspect(path: Path, options: Inspect) {
   Console.print("pulse widths: {describe(survey.on)}")
   Console.print("gap widths: {describe(survey.off)}")
 
-  signal = source.find_signal(edit input, survey, options.silence.micros())
+  signal = tuner.find_signal(edit input, survey, options.silence.micros())
   Console.print("code: {signal.code.scheme.label}, in frames of {signal.frame_size} bits")
   var roster = options.id_bits.map(size => Roster.new(size, signal.frame_size))
   source.rewind(edit input)
@@ -373,7 +372,9 @@ fn main() -> u8 {
       probes.Indistinct(problem) => report(bad_input, message_for(problem))
       senders.IdTooLong(id) =>
         report(bad_input, "a frame has only {id.frame_size} bits, so lower --id-bits")
-      source.Unreadable(reason) => report(bad_input, reason.message)
+      source.NotAFile(_) =>
+        report(bad_input, "the capture is read several times, so save it in a file first")
+      tuner.NoSignal(reason) => report(bad_input, reason.message)
       output.Lost(lost) => report(lost_output, lost.message())
       io.Error(error) => report(bad_usage, "{error}")
     }

@@ -1,7 +1,9 @@
 // Gathers the timing of a whole capture in fixed histograms, and guesses what carries the bits.
 import ./capture { Pulse }
 import ./counts { add_counts }
-import ./histogram { Bin, Cluster, Histogram, Width, are_distinct, bin_count, bin_of, middle_of }
+import ./histogram {
+  Bin, Cluster, Histogram, Resolution, Width, are_distinct, bin_count, bin_of, middle_of,
+}
 import ./line_code { LineCode, Range, Symbol, Widths }
 import ./squelch { Setting, Squelch }
 import ./trial { Guess }
@@ -19,7 +21,6 @@ const gaps_tried = 5
 const max_spread = 220
 
 pub type Survey {
-  pub readonly setting: Setting,
   pub readonly pulse_count: Size = 0,
   pub readonly on: Histogram = Histogram.new(),
   pub readonly off: Histogram = Histogram.new(),
@@ -29,9 +30,7 @@ pub type Survey {
   squelch: Squelch,
 }
 
-pub fn Survey.new(setting: Setting = :loose) -> Survey {
-  Survey { setting, squelch: Squelch.new(setting) }
-}
+pub fn Survey.new(setting: Setting = :loose) -> Survey { Survey { squelch: Squelch.new(setting) } }
 
 pub fn Survey.add(edit self, pulse: Pulse) {
   claim never allocates
@@ -53,18 +52,13 @@ pub fn Survey.add(edit self, pulse: Pulse) {
 // Whether there's so much hiss that what gets past a loose squelch could mislead.
 pub fn Survey.has_hiss(self) -> Bool { 2 * @on.count(_ => true) < @pulse_count }
 
-pub fn Survey.sharpen(edit self) {
-  @on.sharpen()
-  @off.sharpen()
-}
-
 // Returns the codes that are worth a trial, likeliest first. There are none if neither the pulses
 // nor the gaps come in two widths.
-pub fn Survey.guesses(self) -> List<Guess> {
-  likeliest = @line_code() else return []
+pub fn Survey.guesses(self, resolution: Resolution) -> List<Guess> {
+  likeliest = @line_code(resolution) else return []
   var codes: List<LineCode> = [likeliest]
-  gap_choices = choices_in(@off, gaps_tried)
-  for on in choices_in(@on, pulses_tried) {
+  gap_choices = choices_in(@off.clusters(resolution), gaps_tried)
+  for on in choices_in(@on.clusters(resolution), pulses_tried) {
     for off in gap_choices {
       if on.long is not none {
         codes.push_unique(LineCode { scheme: :pulse_width, on, off })
@@ -81,8 +75,10 @@ pub fn Survey.guesses(self) -> List<Guess> {
 }
 
 // Returns each of the `count` commonest widths by itself, and then each pair of them.
-fn choices_in(durations: Histogram, count: Size) -> List<Widths> {
-  side = Side.of(durations.clusters()) else return []
+fn choices_in(take clusters: List<Cluster>, count: Size) -> List<Widths> {
+  proved require are_distinct(clusters)
+
+  side = Side.of(clusters) else return []
   means = means_of(side.clusters.first_items(count))
   var choices = means.map(mean => Widths { short: side.range_around(mean) })
   for a in 0..means.size {
@@ -99,16 +95,20 @@ fn choices_in(durations: Histogram, count: Size) -> List<Widths> {
 
 // A code may fit just the near probes, or just the far ones. Returns one that's centered between
 // them.
-pub fn Survey.recentered(self, code: LineCode) -> LineCode {
-  LineCode { scheme: code.scheme, on: recentered(code.on, @on), off: recentered(code.off, @off) }
+pub fn Survey.recentered(self, code: LineCode, resolution: Resolution) -> LineCode {
+  LineCode {
+    scheme: code.scheme,
+    on: recentered(code.on, @on, resolution),
+    off: recentered(code.off, @off, resolution),
+  }
 }
 
 // Moves the short width to where its range takes in the most, if that's more than it does now. The
 // probes' long widths are near enough to each other to make one cluster.
-fn recentered(widths: Widths, durations: Histogram) -> Widths {
+fn recentered(widths: Widths, durations: Histogram, resolution: Resolution) -> Widths {
   claim (result.long is none) == (widths.long is none)
 
-  means = means_of(durations.clusters())
+  means = means_of(durations.clusters(resolution))
   short = commonest_in(widths.short, means) else return widths
   long = commonest_in(widths.long else widths.short, means) else return widths
 
@@ -152,12 +152,16 @@ fn commonest_in(range: Range, means: [Width]) -> Width? {
 }
 
 // Returns the code with less room around its widths, so that less hiss passes for bits.
-pub fn Survey.narrowed(self, code: LineCode) -> LineCode {
-  LineCode { scheme: code.scheme, on: narrowed(code.on, @on), off: narrowed(code.off, @off) }
+pub fn Survey.narrowed(self, code: LineCode, resolution: Resolution) -> LineCode {
+  LineCode {
+    scheme: code.scheme,
+    on: narrowed(code.on, @on, resolution),
+    off: narrowed(code.off, @off, resolution),
+  }
 }
 
-fn narrowed(widths: Widths, durations: Histogram) -> Widths {
-  means = means_of(durations.clusters())
+fn narrowed(widths: Widths, durations: Histogram, resolution: Resolution) -> Widths {
+  means = means_of(durations.clusters(resolution))
   Widths {
     short: narrowed_range(widths.short, means),
     long: widths.long.map(range => narrowed_range(range, means)),
@@ -181,9 +185,9 @@ fn Survey.pulses_settle_gaps(self, on: Widths, off: Widths) -> Bool {
 }
 
 // Returns the code that the commonest widths suggest.
-fn Survey.line_code(self) -> LineCode? {
-  pulses = try Side.of(@on.clusters())
-  gaps = try Side.of(@off.clusters())
+fn Survey.line_code(self, resolution: Resolution) -> LineCode? {
+  pulses = try Side.of(@on.clusters(resolution))
+  gaps = try Side.of(@off.clusters(resolution))
   on = pulses.two_widths()
   off = gaps.two_widths()
 

@@ -5,7 +5,7 @@ import ./transmitter { Durations, Transmitter, typical }
 fn code_of(pulses: [Durations]) -> LineCode? {
   var survey = Survey.new()
   for pulse in pulses { survey.add(Pulse { start: 0, on: pulse.on, off: pulse.off }) }
-  survey.line_code()
+  survey.line_code(:coarse)
 }
 
 // Returns twenty random messages, each after the same header.
