@@ -30,6 +30,12 @@ pub fn Cluster.mean(self) -> Width {
   Int(@total / @count)
 }
 
+pub fn means_of(clusters: [Cluster]) -> List<Width> {
+  proved require every cluster in clusters { cluster.count > 0 }
+
+  clusters.map(cluster => cluster.mean())
+}
+
 fn Cluster.absorb(edit self, other: Cluster) {
   self = Cluster { count: add_counts(@count, other.count), total: @total + other.total }
 }

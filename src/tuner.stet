@@ -12,8 +12,10 @@ import io
 import ./capture { Micros }
 import ./counts { add_counts }
 import ./frame { FrameSize, max_bits, min_bits }
+import ./guesser
 import ./histogram { Resolution }
 import ./line_code { LineCode }
+import ./ranges
 import ./receiver { Signal }
 import ./rehearsal { Rehearsal }
 import ./slicer { Piece, Slicer }
@@ -55,7 +57,7 @@ data Look {
 }
 
 fn Look.new(scope: Scope, survey: Frozen<Survey>, resolution: Resolution) -> Look {
-  Look { scope, survey, resolution, guesses: survey.guesses(resolution) }
+  Look { scope, survey, resolution, guesses: guesser.guesses(survey, resolution) }
 }
 
 // Returns none if a closer look would see nothing new.
@@ -146,8 +148,8 @@ fn close_to_best(trials: [Trial]) -> List<Trial> {
 }
 
 fn Look.with_moved_ranges(self, code: LineCode) -> List<LineCode> {
-  var codes: List<LineCode> = [@survey.recentered(code, @resolution)]
-  if @tries_narrow_ranges { codes.push(@survey.narrowed(code, @resolution)) }
+  var codes: List<LineCode> = [ranges.recentered(code, @survey, @resolution)]
+  if @tries_narrow_ranges { codes.push(ranges.narrowed(code, @survey, @resolution)) }
   codes
 }
 

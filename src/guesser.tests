@@ -1,11 +1,12 @@
 import random
+import ./capture { Pulse }
 import ./helpers { Sensor, jittered }
 import ./transmitter { Durations, Transmitter, typical }
 
 fn code_of(pulses: [Durations]) -> LineCode? {
   var survey = Survey.new()
   for pulse in pulses { survey.add(Pulse { start: 0, on: pulse.on, off: pulse.off }) }
-  survey.line_code(:coarse)
+  likeliest_code(survey, :coarse)
 }
 
 // Returns twenty random messages, each after the same header.
