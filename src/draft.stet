@@ -13,7 +13,7 @@ pub type Draft {
 
 pub fn Draft.new() -> Draft { Draft {} }
 
-pub fn Draft.add_bit(edit self, bit: Bool) {
+pub inline fn Draft.add_bit(edit self, bit: Bool) {
   @size += 1
   if @bits.size < max_bits { @bits.push(bit) } else { @is_damaged = true }
 }

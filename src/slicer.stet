@@ -125,7 +125,7 @@ pub inline fn Slicer.push(edit self, pulse: Pulse) -> Piece? {
 
 // A copy of the smallest frame would be noise without its last bit, and wouldn't count against the
 // rest. So an odd pulse in that place stays in the piece, as damage.
-fn Slicer.needs_last_bit(self) -> Bool {
+inline fn Slicer.needs_last_bit(self) -> Bool {
   @frame_size == min_bits and @manchester.size_with_gap(@draft) == min_bits - 1
 }
 
