@@ -77,7 +77,7 @@ pub fn learn(signal: Signal, matches: [Match], capture_seconds: Int, options: Le
   claim if succeeds { result.is_consistent() }
   claim if succeeds and options.id_bits is some(size) { names_only(result, matches, size) }
 
-  // A reading is refused for the reasons in the notes, and for no other.
+  // A reading is refused for the reasons in the README, and for no other.
   claim (fails BadReading)
     == any matched in matches { not is_usable(matched, capture_seconds, options.max) }
 
